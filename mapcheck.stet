@@ -3,6 +3,7 @@
 
 pub module
 
+import ./core/mapping
 import ./core/positions
 
 pub type Base = positions.Base
@@ -11,3 +12,4 @@ pub type Position = positions.Position
 pub type Span = positions.Span
 pub type Numbering = positions.Numbering
 pub type Unit = positions.Unit
+pub type Entry = mapping.Entry

@@ -1,4 +1,4 @@
-fn at(line: Int, column: Int) -> Position { Position { line, column } }
+import ./helpers { at }
 
 test "a column counts the unit that the numbering names" {
   text = "a\né😀x"
