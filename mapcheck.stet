@@ -3,8 +3,10 @@
 
 pub module
 
+import ./core/lexer
 import ./core/mapping
 import ./core/positions
+import ./core/tokens
 
 pub type Base = positions.Base
 
@@ -13,3 +15,11 @@ pub type Span = positions.Span
 pub type Numbering = positions.Numbering
 pub type Unit = positions.Unit
 pub type Entry = mapping.Entry
+pub type Token = tokens.Token
+pub type Kind = tokens.Kind
+
+// Splits a text into names, numbers, quoted strings and single marks, for a quick test of a
+// language that looks like C. The keywords get the kind `:other`. It doesn't know about comments.
+pub fn simple_tokens(text: Str, keywords: [Str] = []) -> List<Token> {
+  lexer.simple_tokens(text, keywords)
+}

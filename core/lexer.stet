@@ -1,0 +1,49 @@
+// A rough lexer, for trying the package out on languages that look like C.
+
+import ./positions { Span }
+import ./tokens { Kind, Token }
+
+// Splits a text into names, numbers, quoted strings and single marks. The keywords are given the
+// kind `:other`, so that they aren't anchors. It doesn't know about comments.
+pub fn simple_tokens(text: Str, keywords: [Str] = []) -> List<Token> {
+  var tokens = List<Token>(), start = 0
+  while start < text.size {
+    (end, kind) = scan_token(text.bytes, start)
+    if not text[start].is_space() {
+      is_keyword = keywords.has(text[start..end])
+      tokens.push(Token { span: Span { start, end }, kind: if is_keyword { :other } else { kind } })
+    }
+
+    start = end
+  }
+
+  tokens
+}
+
+// Returns the end and the kind of the token that begins at `start`.
+fn scan_token(bytes: [u8], start: Int) -> (Int, Kind) {
+  claim result.0 > start
+
+  first = bytes[start]
+  if first is '"' | '\'' and string_end(bytes, start) is some(end) { return (end, :literal) }
+  if not is_in_word(first) { return (start + 1, :other) }
+
+  var end = start + 1
+  while end < bytes.size and is_in_word(bytes[end]) { end += 1 }
+  (end, if first.is_digit() { :literal } else { :name })
+}
+
+fn is_in_word(byte: u8) -> Bool {
+  byte.is_letter() or byte.is_digit() or byte is '_' | '$' or byte >= 0x80
+}
+
+// Returns the offset after the closing quote, or none if the line doesn't have one.
+fn string_end(bytes: [u8], start: Int) -> Int? {
+  var offset = start + 1
+  while offset < bytes.size and bytes[offset] != '\n' {
+    if bytes[offset] == bytes[start] { return offset + 1 }
+    offset += if bytes[offset] == '\\' { 2 } else { 1 }
+  }
+
+  none
+}

@@ -1,0 +1,43 @@
+// A text together with the tokens that the tester found in it.
+
+import ./positions { Document, Span }
+
+// In a stage's output, names and literals are the tokens that the translator has to preserve.
+pub type Kind = name | literal | other
+
+pub data Token { span: Span, kind: Kind }
+
+// The tokens are in order, and none is empty or overlaps another.
+pub type Tokenized { pub readonly document: Document, pub readonly tokens: List<Token> }
+
+// A token that's outside its text, cuts a character in two, or overlaps another token.
+pub data BadToken { span: Span }
+
+// The tokens may come in any order. Empty ones, such as a lexer's end-of-file, are left out.
+pub fn Tokenized.new(take document: Document, tokens: [Token]) -> Tokenized fails BadToken {
+  if tokens.first_where(token => not is_inside(token.span, document.text)) is some(token) {
+    fail BadToken { span: token.span }
+  }
+
+  var sorted = tokens.filter(token => token.span.start < token.span.end)
+  sorted.sort_by(token => token.span.start)
+  for index in 1..sorted.size {
+    span = sorted[index].span
+    if span.start < sorted[index - 1].span.end { fail BadToken { span } }
+  }
+
+  Tokenized { document, tokens: sorted }
+}
+
+// Whether a span runs forward, from one character's edge in the text to another's.
+pub fn is_inside(span: Span, text: Str) -> Bool {
+  span.start <= span.end and text.is_boundary(span.start) and text.is_boundary(span.end)
+}
+
+pub fn Tokenized.spelling(self, span: Span) -> Str { @document.text[span.start..span.end] }
+
+// Returns the token that holds the byte at an offset.
+pub fn Tokenized.token_at(self, offset: Int) -> Token? {
+  token = try @tokens.get(@tokens.partition_point(each => each.span.start <= offset) - 1)
+  if offset < token.span.end { token } else { none }
+}
