@@ -6,6 +6,7 @@ pub module
 import ./core/lexer
 import ./core/mapping
 import ./core/positions
+import ./core/stages
 import ./core/tokens
 
 pub type Base = positions.Base
@@ -17,6 +18,7 @@ pub type Unit = positions.Unit
 pub type Entry = mapping.Entry
 pub type Token = tokens.Token
 pub type Kind = tokens.Kind
+pub type Stage = stages.Stage
 
 // Splits a text into names, numbers, quoted strings and single marks, for a quick test of a
 // language that looks like C. The keywords get the kind `:other`. It doesn't know about comments.

@@ -12,6 +12,16 @@ pub Position is Shown {
 // The bytes of a text from `start` up to, but not including, `end`.
 pub data Span { start: Int, end: Int }
 
+pub Span is Shown {
+  fn text(self) -> Text { "bytes {@start}..{@end}" }
+}
+
+// A stretch of a text, as a finding names it. The preview is its first few characters.
+pub data Excerpt { span: Span, start: Position, end: Position, preview: Text }
+
+// Many findings may quote one huge token, so none of them keeps all of it.
+const preview_chars = 40
+
 // What a column counts.
 pub type Unit = bytes | chars | utf16
 
@@ -98,6 +108,20 @@ pub fn Document.offset_of(self, position: Position) -> Int? {
   checkpoint = @checkpoints[@checkpoints.partition_point(each => each.units <= units) - 1]
   offset = checkpoint.offset + (units - checkpoint.units)
   if offset <= line_end and @text.is_boundary(offset) { offset } else { none }
+}
+
+pub fn Document.excerpt(self, span: Span) -> Excerpt {
+  claim result.span == span
+
+  whole = @text[span.start..span.end]
+  head = whole.first_chars(preview_chars)
+  preview: Text = if head.size < whole.size { "{head}…" } else { head }
+  Excerpt { span, start: @position_of(span.start), end: @position_of(span.end), preview }
+}
+
+// Whether an offset is the first or the last position of a line.
+pub fn Document.is_line_edge(self, offset: Int) -> Bool {
+  @text.get(offset - 1) == '\n' or @text.get(offset) is some('\r' | '\n')
 }
 
 fn Document.units_before(self, offset: Int) -> Int {

@@ -1,0 +1,94 @@
+// Checks each entry by itself: its bounds, its token edges, and whether another contradicts it.
+
+import ./mapping { Entry, carried }
+import ./positions { Excerpt, Position }
+import ./stages { IndexedStage }
+import ./tokens { Tokenized }
+
+// The index is the entry's place in the stage's list. An entry may have several faults.
+pub data BadEntry { index: Int, entry: Entry, fault: EntryFault }
+
+pub type EntryFault =
+  | ends_before_start
+  | out_of_bounds(Edge)
+  | splits_token(Edge, Excerpt)
+  // The earlier entry with this index covers just the same output, but leads somewhere else.
+  | conflicts_with(Int)
+
+// One of an entry's positions. Only a copy has a `source_end`.
+pub type Edge = start | end | source | source_end
+
+// Returns the faults in the order of the entries.
+pub fn bad_entries(stage: IndexedStage) -> List<BadEntry> {
+  var found = List<BadEntry>()
+  for index, entry in stage.entries {
+    for fault in faults_of(stage, entry) { found.push(BadEntry { index, entry, fault }) }
+  }
+
+  found.append(conflicts(stage))
+  found.sorted_by(bad => bad.index)
+}
+
+fn faults_of(stage: IndexedStage, entry: Entry) -> List<EntryFault> {
+  var faults = List<EntryFault>()
+  if output_fault(stage, :start, entry.start) is some(fault) { faults.push(fault) }
+
+  // Translators give generated text placeholders for sources, such as line 0.
+  if not is_generated_at(stage, entry.start) {
+    if edge_fault(stage.input, :source, entry.source) is some(fault) { faults.push(fault) }
+  }
+
+  end = entry.end else return faults
+  if end < entry.start { return faults + [EntryFault.ends_before_start] }
+  if output_fault(stage, :end, end) is some(fault) { faults.push(fault) }
+  if entry.is_copy and source_end_fault(stage, entry, end) is some(fault) { faults.push(fault) }
+  faults
+}
+
+fn edge_fault(text: Tokenized, edge: Edge, position: Position) -> EntryFault? {
+  offset = text.document.offset_of(position) else return EntryFault.out_of_bounds(edge)
+  token = try text.token_at(offset)
+
+  // A token of several lines, such as a comment, is often given an entry for each line.
+  if token.span.start == offset or text.document.is_line_edge(offset) { return none }
+  EntryFault.splits_token(edge, text.document.excerpt(token.span))
+}
+
+// A token that's partly generated, such as a name with a prefix, can be split where that part is.
+fn output_fault(stage: IndexedStage, edge: Edge, position: Position) -> EntryFault? {
+  if stage.output.document.offset_of(position) is some(offset) {
+    if stage.generated.has(offset - 1) or stage.generated.has(offset) { return none }
+  }
+
+  edge_fault(stage.output, edge, position)
+}
+
+fn source_end_fault(stage: IndexedStage, entry: Entry, end: Position) -> EntryFault? {
+  if stage.output.document.offset_of(end) is some(offset) and stage.generated.has(offset - 1) {
+    return none
+  }
+
+  source_end =
+    carried(end, entry.start, entry.source) else return EntryFault.out_of_bounds(:source_end)
+
+  edge_fault(stage.input, :source_end, source_end)
+}
+
+fn is_generated_at(stage: IndexedStage, position: Position) -> Bool {
+  stage.output.document.offset_of(position) is some(offset) and stage.generated.has(offset)
+}
+
+fn conflicts(stage: IndexedStage) -> List<BadEntry> {
+  var found = List<BadEntry>()
+  for rivals in stage.mapping.segments.chunks_by(segment => (segment.start, segment.end)) {
+    winner = rivals[rivals.size - 1]
+    if is_generated_at(stage, winner.start) { continue }
+    for rival in rivals {
+      if rival.source == winner.source { continue }
+      entry = stage.entries[rival.index]
+      found.push(BadEntry { index: rival.index, entry, fault: :conflicts_with(winner.index) })
+    }
+  }
+
+  found
+}

@@ -1,0 +1,20 @@
+// The parts of a stage's output that the tester declared as having no origin.
+
+import ./positions { Span }
+
+// Has a flag for each byte of the output.
+pub type Generated { flags: List<Bool> }
+
+// The spans may overlap, and come in any order.
+pub fn Generated.new(spans: [Span], output_size: Size) -> Generated {
+  require spans.all(span => 0 <= span.start <= span.end <= output_size)
+
+  var flags = List.filled(output_size, false)
+  for span in spans { flags[span.start..span.end].fill(true) }
+  Generated { flags }
+}
+
+// Whether the byte at an offset is generated. One outside the output isn't.
+pub fn Generated.has(self, offset: Int) -> Bool { @flags.get(offset) == true }
+
+pub fn Generated.overlaps(self, span: Span) -> Bool { @flags[span.start..span.end].has(true) }

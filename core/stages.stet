@@ -1,0 +1,71 @@
+// What the tester supplies for one stage, and the indexed form that the checks read.
+
+import ./generated { Generated }
+import ./mapping { Entry, Mapping }
+import ./positions { Document, Numbering, Span }
+import ./tokens { Token, Tokenized, is_inside }
+
+// One run of one translator. Tokens and generated text are given in byte offsets, and entries in
+// the translator's own numbering.
+pub data Stage {
+  name: Text,
+  input: Text,
+  output: Text,
+  input_tokens: List<Token>,
+  output_tokens: List<Token>,
+  entries: List<Entry>,
+  // The parts of the output that the translator made up.
+  generated: List<Span> = [],
+  numbering: Numbering = Numbering {},
+}
+
+// A mistake in what the tester supplied. A mistake in the entries is a finding instead.
+pub data InvalidStage { name: Text, mistake: Mistake }
+
+pub type Mistake = input_token(Span) | output_token(Span) | generated_span(Span)
+
+pub InvalidStage is Shown {
+  fn text(self) -> Text {
+    bad_token = "is out of bounds, splits a character or overlaps another token"
+    problem = match @mistake {
+      :input_token(span) => "the input token at {span} {bad_token}"
+      :output_token(span) => "the output token at {span} {bad_token}"
+      :generated_span(span) => "the generated text at {span} is out of bounds or splits a character"
+    }
+
+    "stage {@name}: {problem}"
+  }
+}
+
+pub data IndexedStage {
+  name: Text,
+  input: Tokenized,
+  output: Tokenized,
+  entries: List<Entry>,
+  mapping: Mapping,
+  generated: Generated,
+}
+
+pub fn IndexedStage.new(stage: Stage) -> IndexedStage fails InvalidStage {
+  name = stage.name
+  input = Tokenized(Document(stage.input, stage.numbering), stage.input_tokens) catch bad {
+    fail InvalidStage { name, mistake: :input_token(bad.span) }
+  }
+
+  output = Tokenized(Document(stage.output, stage.numbering), stage.output_tokens) catch bad {
+    fail InvalidStage { name, mistake: :output_token(bad.span) }
+  }
+
+  if stage.generated.first_where(span => not is_inside(span, stage.output)) is some(span) {
+    fail InvalidStage { name, mistake: :generated_span(span) }
+  }
+
+  IndexedStage {
+    name,
+    input,
+    output,
+    entries: stage.entries,
+    mapping: Mapping(stage.entries),
+    generated: Generated(stage.generated, stage.output.size),
+  }
+}

@@ -1,0 +1,22 @@
+import ./helpers { name_token, span, stage_of }
+
+test "a tester's mistake is refused, and says where it is" {
+  stage = stage_of("a", "é", [])
+  expect IndexedStage(Stage { ..stage, input_tokens: [name_token(0, 2)] }) fails InvalidStage {
+    mistake: :input_token(_),
+    ..,
+  }
+
+  expect IndexedStage(Stage { ..stage, output_tokens: [name_token(0, 1)] }) fails InvalidStage {
+    mistake: :output_token(_),
+    ..,
+  }
+
+  expect IndexedStage(Stage {
+    ..stage,
+    generated: [each(span(0, 1), span(0, 3), span(2, 0))],
+  }) fails InvalidStage { mistake: :generated_span(_), .. }
+
+  expect InvalidStage { name: "lower", mistake: :generated_span(span(2, 9)) }.text()
+    == "stage lower: the generated text at bytes 2..9 is out of bounds or splits a character"
+}
