@@ -8,6 +8,9 @@ import ./core/mapping
 import ./core/positions
 import ./core/stages
 import ./core/tokens
+import ./core/renames
+
+pub type Rename = renames.Rename
 
 pub type Base = positions.Base
 

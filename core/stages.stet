@@ -3,6 +3,7 @@
 import ./generated { Generated }
 import ./mapping { Entry, Mapping }
 import ./positions { Document, Numbering, Span }
+import ./renames { Rename, Renames }
 import ./tokens { Token, Tokenized, is_inside }
 
 // One run of one translator. Tokens and generated text are given in byte offsets, and entries in
@@ -16,6 +17,7 @@ pub data Stage {
   entries: List<Entry>,
   // The parts of the output that the translator made up.
   generated: List<Span> = [],
+  renames: List<Rename> = [],
   numbering: Numbering = Numbering {},
 }
 
@@ -44,6 +46,7 @@ pub data IndexedStage {
   entries: List<Entry>,
   mapping: Mapping,
   generated: Generated,
+  renames: Renames,
 }
 
 pub fn IndexedStage.new(stage: Stage) -> IndexedStage fails InvalidStage {
@@ -67,5 +70,6 @@ pub fn IndexedStage.new(stage: Stage) -> IndexedStage fails InvalidStage {
     entries: stage.entries,
     mapping: Mapping(stage.entries),
     generated: Generated(stage.generated, stage.output.size),
+    renames: Renames(stage.renames),
   }
 }

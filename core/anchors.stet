@@ -1,0 +1,59 @@
+// Checks that each name and literal in a stage's output leads to its own text in the input.
+
+import ./positions { Excerpt, Position, Span }
+import ./stages { IndexedStage }
+import ./tokens { Token }
+
+// An output token that has to lead to a matching input token.
+pub data Anchor { span: Span, position: Position }
+
+// An anchor that didn't pass, and what it leads to instead.
+pub data WrongOrigin { anchor: Excerpt, found: Found }
+
+pub type Found =
+  | no_entry
+  | out_of_bounds(Position)
+  | between_tokens(Position)
+  | inside_token(Position, Excerpt)
+  | other_token(Excerpt)
+
+// Returns the stage's anchors, in order.
+pub fn anchors_of(stage: IndexedStage) -> List<Anchor> {
+  stage.output.tokens.filter(token => is_anchor(stage, token)).map(token => Anchor {
+    span: token.span,
+    position: stage.output.document.position_of(token.span.start),
+  })
+}
+
+// A token that's even partly generated can't be expected to match anything.
+fn is_anchor(stage: IndexedStage, token: Token) -> Bool {
+  token.kind is :name | :literal and not stage.generated.overlaps(token.span)
+}
+
+pub fn passes(stage: IndexedStage, anchor: Anchor) -> Bool {
+  stage.mapping.source_of(anchor.position) is some(source) and matches_at(stage, anchor, source)
+}
+
+// Whether an input token starts at `source`, and is the anchor's text or was renamed to it.
+pub fn matches_at(stage: IndexedStage, anchor: Anchor, source: Position) -> Bool {
+  offset = stage.input.document.offset_of(source) else return false
+  token = stage.input.token_at(offset) else return false
+  token.span.start == offset
+    and stage.renames.allows(stage.input.spelling(token.span), stage.output.spelling(anchor.span))
+}
+
+pub fn wrong_origins(stage: IndexedStage, anchors: [Anchor]) -> List<WrongOrigin> {
+  anchors.filter(anchor => not passes(stage, anchor)).map(anchor => WrongOrigin {
+    anchor: stage.output.document.excerpt(anchor.span),
+    found: found_from(stage, anchor.position),
+  })
+}
+
+// Describes what an output position leads to.
+fn found_from(stage: IndexedStage, position: Position) -> Found {
+  source = stage.mapping.source_of(position) else return :no_entry
+  offset = stage.input.document.offset_of(source) else return :out_of_bounds(source)
+  token = stage.input.token_at(offset) else return :between_tokens(source)
+  excerpt = stage.input.document.excerpt(token.span)
+  if token.span.start == offset { :other_token(excerpt) } else { :inside_token(source, excerpt) }
+}
