@@ -73,3 +73,9 @@ pub fn IndexedStage.new(stage: Stage) -> IndexedStage fails InvalidStage {
     renames: Renames(stage.renames),
   }
 }
+
+// Returns the input offset that an output offset leads to, or none if no entry covers it or its
+// source is out of bounds. The offset has to be at the edge of a character.
+pub fn IndexedStage.origin_of(self, offset: Int) -> Int? {
+  @input.document.offset_of(try @mapping.source_of(@output.document.position_of(offset)))
+}
