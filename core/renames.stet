@@ -4,18 +4,31 @@
 // renamed too, as when its quotes change.
 pub data Rename { original: Text, renamed: Text }
 
-pub type Renames { new_spellings: Map<Text, Set<Text>> }
+// For each new spelling, the ones that were renamed to it.
+pub type Renames { originals: Map<Text, Set<Text>> }
 
 pub fn Renames.new(declared: [Rename]) -> Renames {
-  var new_spellings = Map<Text, Set<Text>>()
+  var originals = Map<Text, Set<Text>>()
   for rename in declared {
-    new_spellings.get_or_insert(rename.original, Set()).add(rename.renamed)
+    originals.get_or_insert(rename.renamed, Set()).add(rename.original)
   }
 
-  Renames { new_spellings }
+  Renames { originals }
 }
 
 // Whether text that's spelled one way in the input may be spelled the other way in the output.
 pub fn Renames.allows(self, input: Str, output: Str) -> Bool {
-  input == output or (@new_spellings.get(input) is some(spellings) and spellings.has(output))
+  input == output or (@originals.get(output) is some(spellings) and spellings.has(input))
+}
+
+// Returns some output text's own spelling, and the first `limit` that were renamed to it.
+pub fn Renames.input_spellings(self, output: Str, limit: Size) -> List<Str> {
+  var spellings: List<Str> = [output]
+  originals = @originals.get(output) else return spellings
+  for original in originals {
+    if spellings.size > limit { break }
+    spellings.push(original)
+  }
+
+  spellings
 }

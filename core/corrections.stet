@@ -1,0 +1,113 @@
+// Offset corrections, and the guessing of ones that are worth trying.
+
+import ./anchors { Anchor, matches_at }
+import ./mapping { Segment, carried }
+import ./positions { Position }
+import ./stages { IndexedStage }
+
+// Which positions of a mapping are off: those that it leads to, or those that it's looked up by.
+pub type Side = source | output
+
+// Says to add these lines and columns to every position on one side of a mapping.
+pub data Correction { side: Side, lines: Int, columns: Int }
+
+// Whether an anchor passes once the correction is made.
+pub fn Correction.fixes(self, stage: IndexedStage, anchor: Anchor) -> Bool {
+  @source_of(stage, anchor.position) is some(source) and matches_at(stage, anchor, source)
+}
+
+fn Correction.source_of(self, stage: IndexedStage, position: Position) -> Position? {
+  match @side {
+    :source => moved(try stage.mapping.source_of(position), @lines, @columns)
+    :output => stage.mapping.source_of(try moved(position, -i128(@lines), -i128(@columns)))
+  }
+}
+
+fn moved(position: Position, lines: i128, columns: i128) -> Position? {
+  line = try Int.of(position.line + lines)
+  Position { line, column: try Int.of(position.column + columns) }
+}
+
+fn Correction.between(side: Side, recorded: Position, right: Position) -> Correction? {
+  lines = try Int.of(i128(right.line) - recorded.line)
+  Correction { side, lines, columns: try Int.of(i128(right.column) - recorded.column) }
+}
+
+// Where the input has each spelling that some anchor would match.
+pub type Landmarks { by_spelling: Map<Text, Places>, reach: Size }
+
+// Both lists are sorted. The second has output positions, which the mapping leads to the first.
+type Places { in_input: List<Position> = [], in_output: List<Position> = [] }
+
+type Landmark { position: Position, spelling: Str }
+
+// The reach limits the guesses for one anchor, so that a common name doesn't take quadratic time.
+pub fn Landmarks.new(stage: IndexedStage, anchors: [Anchor], reach: Size) -> Landmarks {
+  var by_spelling = Map<Text, Places>()
+  for anchor in anchors {
+    for spelling in stage.renames.input_spellings(stage.output.spelling(anchor.span), reach) {
+      _ = by_spelling.get_or_insert(spelling, Places {})
+    }
+  }
+
+  var landmarks = List<Landmark>()
+  for token in stage.input.tokens {
+    spelling = stage.input.spelling(token.span)
+    edit places = by_spelling.get(spelling) else continue
+    position = stage.input.document.position_of(token.span.start)
+    places.in_input.push(position)
+    landmarks.push(Landmark { position, spelling })
+  }
+
+  for segment in stage.mapping.segments {
+    // The first and the last are enough to reveal a drift that begins before the segment or in it.
+    reached = reached_by(segment, landmarks)
+    for index in 0..reached.size by max(reached.size - 1, 1) {
+      landmark = reached[index]
+      position = carried(landmark.position, segment.source, segment.start) else continue
+      edit places = by_spelling.get(landmark.spelling) else panic("each landmark was listed")
+      places.in_output.push(position)
+    }
+  }
+
+  for _, edit places in by_spelling { places.in_output.sort() }
+  Landmarks { by_spelling, reach }
+}
+
+// Returns the landmarks that a segment leads to.
+fn reached_by(segment: Segment, landmarks: [Landmark]) -> [Landmark] {
+  rest = landmarks[landmarks.partition_point(each => each.position < segment.source)..]
+  count = rest.partition_point(each => if segment.is_copy {
+    carried(each.position, segment.source, segment.start) is some(output) and output < segment.end
+  } else {
+    each.position == segment.source
+  })
+
+  rest[..count]
+}
+
+// Returns corrections that may fix one of the anchors, by leading it to a landmark nearby.
+pub fn Landmarks.guesses(self, stage: IndexedStage, anchor: Anchor) -> List<Correction> {
+  var guesses = List<Correction>()
+  source = stage.mapping.source_of(anchor.position)
+  for spelling in stage.renames.input_spellings(stage.output.spelling(anchor.span), @reach) {
+    places = @by_spelling.get(spelling) else panic("each anchor's spellings were listed")
+    for recorded in @nearest(places.in_output, anchor.position) {
+      if Correction.between(:output, recorded, anchor.position) is some(guess) {
+        guesses.push(guess)
+      }
+    }
+
+    recorded = source else continue
+    for right in @nearest(places.in_input, recorded) {
+      if Correction.between(:source, recorded, right) is some(guess) { guesses.push(guess) }
+    }
+  }
+
+  guesses
+}
+
+fn Landmarks.nearest(self, places: [Position], target: Position) -> [Position] {
+  middle = places.partition_point(place => place < target)
+  places[max(middle - @reach, 0)..min(middle + @reach, places.size)]
+}
