@@ -1,6 +1,6 @@
 import ./lexer { simple_tokens }
 import ./mapping { Entry }
-import ./positions { Position, Span }
+import ./positions { Document, Numbering, Position, Span }
 import ./stages { Stage }
 import ./tokens { Token }
 
@@ -21,4 +21,13 @@ pub fn stage_of(input: Str, output: Str, entries: [Entry], generated: [Span] = [
     entries,
     generated,
   }
+}
+
+// A right entry for each token of a text that's copied as it is.
+pub fn point_per_token(text: Str) -> List<Entry> {
+  document = Document(text, Numbering {})
+  simple_tokens(text).map(token => {
+    position = document.position_of(token.span.start)
+    Entry.point(position, position)
+  })
 }

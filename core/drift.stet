@@ -1,0 +1,113 @@
+// Finds runs of anchors that are all off by the same amount.
+
+import ./anchors { Anchor, passes }
+import ./corrections { Correction, Landmarks }
+import ./positions { Excerpt, Span }
+import ./stages { IndexedStage }
+
+// A range of output in which every anchor passes once the correction is made.
+pub data Drift {
+  range: Excerpt,
+  correction: Correction,
+  // How many of the range's anchors fail without it.
+  failures: Int,
+}
+
+// Nearly any one anchor can be fixed by some correction, so that shows nothing systematic.
+const min_failures = 2
+
+// The correction fixes the anchors from `first` to `last`. Those two fail without it, as do
+// `failures` in all.
+type Run { first: Int, last: Int, correction: Correction, failures: Int }
+
+// Returns drifts that don't overlap, in order.
+pub fn drifts(stage: IndexedStage, anchors: [Anchor], reach: Size) -> List<Drift> {
+  is_failing = anchors.map(anchor => not passes(stage, anchor))
+  if is_failing.count(each => each) < min_failures { return [] }
+
+  runs = best_runs(candidate_runs(stage, anchors, is_failing, reach), is_failing)
+  runs.map(run => {
+    span = Span { start: anchors[run.first].span.start, end: anchors[run.last].span.end }
+    Drift {
+      range: stage.output.document.excerpt(span),
+      correction: run.correction,
+      failures: run.failures,
+    }
+  })
+}
+
+// Follows each guess for each failing anchor as far as it goes, in both directions.
+fn candidate_runs(
+  stage: IndexedStage,
+  anchors: [Anchor],
+  is_failing: [Bool],
+  reach: Size,
+) -> List<Run> {
+  landmarks = Landmarks(stage, anchors, reach)
+  var runs = List<Run>(), followed_to = Map<Correction, Int>()
+  for seed, anchor in anchors {
+    if not is_failing[seed] { continue }
+    for correction in landmarks.guesses(stage, anchor) {
+      if followed_to.get(correction) is some(last) and seed <= last { continue }
+      run = run_around(stage, anchors, is_failing, seed, correction) else continue
+      followed_to[correction] = run.last
+      runs.push(run)
+    }
+  }
+
+  runs
+}
+
+fn run_around(
+  stage: IndexedStage,
+  anchors: [Anchor],
+  is_failing: [Bool],
+  seed: Int,
+  correction: Correction,
+) -> Run? {
+  if not correction.fixes(stage, anchors[seed]) { return none }
+
+  var start = seed, end = seed + 1
+  while start > 0 and correction.fixes(stage, anchors[start - 1]) { start -= 1 }
+  while end < anchors.size and correction.fixes(stage, anchors[end]) { end += 1 }
+  run_within(is_failing, start, end, correction)
+}
+
+// Narrows some anchors to the first and the last that fail, or returns none if too few do.
+fn run_within(is_failing: [Bool], start: Int, end: Int, correction: Correction) -> Run? {
+  part = is_failing[start..end]
+  failures = part.count(each => each)
+  if failures < min_failures { return none }
+  Run {
+    first: start + try part.find(true),
+    last: start + try part.find_last(true),
+    correction,
+    failures,
+  }
+}
+
+// Gives each anchor to the run that explains the most, or else has the smallest correction. A run
+// that loses some anchors keeps the others, since neighboring drifts may overlap by chance.
+fn best_runs(take candidates: List<Run>, is_failing: [Bool]) -> List<Run> {
+  candidates.sort_by(run => rank(run))
+  var chosen = List<Run>(), is_taken = List.filled(is_failing.size, false)
+  for run in candidates {
+    var start = run.first
+    for end in run.first..run.last + 2 {
+      if end <= run.last and not is_taken[end] { continue }
+      if run_within(is_failing, start, end, run.correction) is some(part) {
+        is_taken[part.first..part.last + 1].fill(true)
+        chosen.push(part)
+      }
+
+      start = end + 1
+    }
+  }
+
+  chosen.sorted_by(run => run.first)
+}
+
+fn rank(run: Run) -> (Int, i128, i128, Bool) {
+  Correction { side, lines, columns } = run.correction
+  (-run.failures, i128(columns).abs(), i128(lines).abs(), side is :output)
+}

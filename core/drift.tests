@@ -1,0 +1,73 @@
+import ./anchors { anchors_of }
+import ./helpers { at, point_per_token, span, stage_of }
+import ./mapping { Entry }
+import ./stages { Stage }
+
+const source = "total = price\n  tax = rate * total\nshow(tax)\nstop(1)"
+
+fn described(stage: Stage) -> List<Text> {
+  indexed = IndexedStage(stage)
+  drifts(indexed, anchors_of(indexed), 4).map(drift => {
+    Correction { side, lines, columns } = drift.correction
+    "{drift.range.start}-{drift.range.end} {side.name} {lines},{columns} fixes {drift.failures}"
+  })
+}
+
+// The source is copied, and each entry's source is then changed.
+fn with_sources(change: fn(Entry) -> (Int, Int)) -> Stage {
+  stage_of(source, source, point_per_token(source).map(entry => {
+    (lines, columns) = change(entry)
+    Entry { ..entry, source: at(entry.source.line + lines, entry.source.column + columns) }
+  }))
+}
+
+test "a right mapping has no drift" { expect described(with_sources(_ => (0, 0))) == [] }
+
+test "a header that the entries don't allow for" {
+  entries = if each(true, false) {
+    point_per_token(source)
+  } else {
+    [Entry.copied(at(1, 1), at(4, 8), at(1, 1))]
+  }
+
+  expect described(stage_of(source, "// by\n// us\n{source}", entries, [span(0, 12)]))
+    == ["3:1-6:7 output 2,0 fixes 9"]
+}
+
+test "sources that are all off, even out of bounds" {
+  expect described(with_sources(_ => (2, 0))) == ["1:1-4:7 source -2,0 fixes 9"]
+  expect described(with_sources(_ => (-1, -1))) == ["1:1-4:7 source 1,1 fixes 9"]
+}
+
+test "a range covers only the anchors that drifted" {
+  expect described(with_sources(entry => (0, if entry.start.line == 2 { 3 } else { 0 })))
+    == ["2:3-2:21 source 0,-3 fixes 3"]
+}
+
+test "a drift that grows is reported in parts" {
+  expect described(with_sources(entry => (if entry.start.line <= 2 { 2 } else { 4 }, 0)))
+    == ["1:1-2:21 source -2,0 fixes 5", "3:1-4:7 source -4,0 fixes 4"]
+}
+
+test "an anchor that the correction wouldn't fix divides the range" {
+  odd_one = each((0, 0), (7, 1))
+  expect described(with_sources(entry => if entry.start == at(2, 9) { odd_one } else { (2, 0) }))
+    == ["1:1-2:6 source -2,0 fixes 3", "2:16-4:7 source -2,0 fixes 5"]
+}
+
+test "one wrong anchor isn't a drift, and nor are several that disagree" {
+  expect described(with_sources(entry => (if entry.start == at(2, 9) { 2 } else { 0 }, 0))) == []
+  expect described(with_sources(entry => (10 * entry.start.line + entry.start.column, 0))) == []
+}
+
+test "lines that were inserted in the middle of one copy" {
+  entries = [Entry.copied(at(1, 1), at(3, 4), at(1, 1))]
+  expect described(stage_of("a b\nc d\ne f", "a b\n\nc d\ne f", entries))
+    == ["3:1-4:4 output 1,0 fixes 4"]
+}
+
+test "a long header is measured even if every name is common" {
+  text = "x = y\n".repeat(50)
+  stage = stage_of(text, "\n".repeat(200) + text, point_per_token(text))
+  expect described(stage) == ["201:1-250:6 output 200,0 fixes 100"]
+}
