@@ -1,30 +1,62 @@
 // Checks that a translator's position mappings lead back to the right original text, and finds the
 // stage at which a chain of mappings first goes wrong.
+//
+// Describe each run of a translator as a Stage, and pass them to `verify`.
 
 pub module
 
+import ./core/anchors
+import ./core/chains
+import ./core/corrections
+import ./core/drift
+import ./core/entry_checks
 import ./core/lexer
 import ./core/mapping
 import ./core/positions
+import ./core/renames
+import ./core/reports
 import ./core/stages
 import ./core/tokens
-import ./core/renames
 
-pub type Rename = renames.Rename
-
-pub type Base = positions.Base
-
-pub type Position = positions.Position
-pub type Span = positions.Span
-pub type Numbering = positions.Numbering
-pub type Unit = positions.Unit
-pub type Entry = mapping.Entry
-pub type Token = tokens.Token
-pub type Kind = tokens.Kind
-pub type Stage = stages.Stage
+// Checks a chain of one or more stages, of which the first reads the author's text. Whatever is
+// wrong with the entries is in the report. It fails only if the rest of a stage makes no sense.
+pub fn verify(chain: [Stage]) -> Report fails InvalidStage | NoStages { Chain.new(chain).verify() }
 
 // Splits a text into names, numbers, quoted strings and single marks, for a quick test of a
 // language that looks like C. The keywords get the kind `:other`. It doesn't know about comments.
 pub fn simple_tokens(text: Str, keywords: [Str] = []) -> List<Token> {
   lexer.simple_tokens(text, keywords)
 }
+
+// Places in a text.
+pub type Position = positions.Position
+pub type Span = positions.Span
+pub type Excerpt = positions.Excerpt
+pub type Numbering = positions.Numbering
+pub type Unit = positions.Unit
+pub type Base = positions.Base
+
+// What the tester supplies.
+pub type Stage = stages.Stage
+pub type Token = tokens.Token
+pub type Kind = tokens.Kind
+pub type Entry = mapping.Entry
+pub type Rename = renames.Rename
+pub type Chain = chains.Chain
+
+// Why that may be refused.
+pub type InvalidStage = stages.InvalidStage
+pub type Mistake = stages.Mistake
+pub type NoStages = chains.NoStages
+
+// What the checks find.
+pub type Report = reports.Report
+pub type StageReport = reports.StageReport
+pub type BadEntry = entry_checks.BadEntry
+pub type EntryFault = entry_checks.EntryFault
+pub type Edge = entry_checks.Edge
+pub type WrongOrigin = anchors.WrongOrigin
+pub type Found = anchors.Found
+pub type Drift = drift.Drift
+pub type Correction = corrections.Correction
+pub type Side = corrections.Side

@@ -12,8 +12,8 @@ pub type Side = source | output
 pub data Correction { side: Side, lines: Int, columns: Int }
 
 // Whether an anchor passes once the correction is made.
-pub fn Correction.fixes(self, stage: IndexedStage, anchor: Anchor) -> Bool {
-  @source_of(stage, anchor.position) is some(source) and matches_at(stage, anchor, source)
+pub fn fixes(correction: Correction, stage: IndexedStage, anchor: Anchor) -> Bool {
+  correction.source_of(stage, anchor.position) is some(source) and matches_at(stage, anchor, source)
 }
 
 fn Correction.source_of(self, stage: IndexedStage, position: Position) -> Position? {

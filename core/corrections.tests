@@ -9,7 +9,7 @@ fn fixes_for(stage: Stage, reach: Size = 4) -> List<Correction> {
   indexed = IndexedStage(stage)
   anchors = anchors_of(indexed)
   guesses = Landmarks(indexed, anchors, reach).guesses(indexed, anchors[0])
-  guesses.filter(guess => guess.fixes(indexed, anchors[0]))
+  guesses.filter(guess => fixes(guess, indexed, anchors[0]))
 }
 
 test "a source can be moved to the anchor's text, or to what was renamed to it" {

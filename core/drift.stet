@@ -1,7 +1,7 @@
 // Finds runs of anchors that are all off by the same amount.
 
 import ./anchors { Anchor, passes }
-import ./corrections { Correction, Landmarks }
+import ./corrections { Correction, Landmarks, fixes }
 import ./positions { Excerpt, Span }
 import ./stages { IndexedStage }
 
@@ -65,11 +65,11 @@ fn run_around(
   seed: Int,
   correction: Correction,
 ) -> Run? {
-  if not correction.fixes(stage, anchors[seed]) { return none }
+  if not fixes(correction, stage, anchors[seed]) { return none }
 
   var start = seed, end = seed + 1
-  while start > 0 and correction.fixes(stage, anchors[start - 1]) { start -= 1 }
-  while end < anchors.size and correction.fixes(stage, anchors[end]) { end += 1 }
+  while start > 0 and fixes(correction, stage, anchors[start - 1]) { start -= 1 }
+  while end < anchors.size and fixes(correction, stage, anchors[end]) { end += 1 }
   run_within(is_failing, start, end, correction)
 }
 

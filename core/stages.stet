@@ -24,7 +24,11 @@ pub data Stage {
 // A mistake in what the tester supplied. A mistake in the entries is a finding instead.
 pub data InvalidStage { name: Text, mistake: Mistake }
 
-pub type Mistake = input_token(Span) | output_token(Span) | generated_span(Span)
+pub type Mistake =
+  | input_token(Span)
+  | output_token(Span)
+  | generated_span(Span)
+  | not_previous_output
 
 pub InvalidStage is Shown {
   fn text(self) -> Text {
@@ -33,6 +37,7 @@ pub InvalidStage is Shown {
       :input_token(span) => "the input token at {span} {bad_token}"
       :output_token(span) => "the output token at {span} {bad_token}"
       :generated_span(span) => "the generated text at {span} is out of bounds or splits a character"
+      :not_previous_output => "its input isn't the output of the stage before it"
     }
 
     "stage {@name}: {problem}"

@@ -1,0 +1,43 @@
+import ./core/helpers { at, point_per_token, stage_of }
+
+const text = "a = b\nc(d)"
+
+fn right_stage() -> Stage { stage_of(text, text, point_per_token(text)) }
+
+fn wrong_stage() -> Stage {
+  var stage = right_stage()
+  stage.entries[0].source = at(2, 1)
+  stage
+}
+
+test "a right chain is clean" {
+  report = verify([right_stage(), right_stage()])
+  expect report.is_clean()
+  expect report.stages.map(stage => stage.anchor_count) == [4, 4]
+}
+
+test "the earliest stage with a finding is named" (is_wrong: List<Bool>) {
+  if is_wrong.is_empty() { return }
+  report = verify(is_wrong.map(each => if each { wrong_stage() } else { right_stage() }))
+  expect report.first_wrong_stage() == is_wrong.find(true)
+}
+
+test "a bad entry or an unmapped mark is enough to make a stage wrong" {
+  var stage = right_stage()
+  if each(true, false) {
+    stage.entries.push(Entry.point(at(9, 1), at(1, 1)))
+  } else {
+    stage.entries[6].end = stage.entries[6].start
+  }
+
+  report = verify([right_stage(), stage])
+  expect report.first_wrong_stage() == 1 and report.stages[1].wrong_origins == []
+}
+
+test "stages that don't make a chain are refused" {
+  expect verify([]) fails NoStages {}
+  expect verify([right_stage(), stage_of("a", "a", [])]) fails InvalidStage {
+    mistake: :not_previous_output,
+    ..,
+  }
+}
