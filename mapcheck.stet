@@ -1,7 +1,8 @@
 // Checks that a translator's position mappings lead back to the right original text, and finds the
 // stage at which a chain of mappings first goes wrong.
 //
-// Describe each run of a translator as a Stage, and pass them to `verify`.
+// Describe each run of a translator as a Stage, and pass them to `verify`. To follow single
+// positions back as well, make a Chain of them.
 
 pub module
 
@@ -17,6 +18,7 @@ import ./core/renames
 import ./core/reports
 import ./core/stages
 import ./core/tokens
+import ./core/trails
 
 // Checks a chain of one or more stages, of which the first reads the author's text. Whatever is
 // wrong with the entries is in the report. It fails only if the rest of a stage makes no sense.
@@ -60,3 +62,5 @@ pub type Found = anchors.Found
 pub type Drift = drift.Drift
 pub type Correction = corrections.Correction
 pub type Side = corrections.Side
+pub type BrokenTrail = trails.BrokenTrail
+pub type Origin = trails.Origin

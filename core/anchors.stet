@@ -34,19 +34,31 @@ pub fn passes(stage: IndexedStage, anchor: Anchor) -> Bool {
   stage.mapping.source_of(anchor.position) is some(source) and matches_at(stage, anchor, source)
 }
 
-// Whether an input token starts at `source`, and is the anchor's text or was renamed to it.
 pub fn matches_at(stage: IndexedStage, anchor: Anchor, source: Position) -> Bool {
-  offset = stage.input.document.offset_of(source) else return false
-  token = stage.input.token_at(offset) else return false
-  token.span.start == offset
-    and stage.renames.allows(stage.input.spelling(token.span), stage.output.spelling(anchor.span))
+  stage.input.document.offset_of(source) is some(offset)
+    and matching_token(stage, anchor.span, offset) is not none
+}
+
+// Returns the input token that starts at an offset, if it's spelled like the output in `span` or
+// was renamed to it.
+pub fn matching_token(stage: IndexedStage, span: Span, offset: Int) -> Token? {
+  token = try stage.input.token_at(offset)
+  is_match = token.span.start == offset
+    and stage.renames.allows(stage.input.spelling(token.span), stage.output.spelling(span))
+
+  if is_match { token } else { none }
 }
 
 pub fn wrong_origins(stage: IndexedStage, anchors: [Anchor]) -> List<WrongOrigin> {
-  anchors.filter(anchor => not passes(stage, anchor)).map(anchor => WrongOrigin {
-    anchor: stage.output.document.excerpt(anchor.span),
-    found: found_from(stage, anchor.position),
-  })
+  anchors
+    .filter(anchor => not passes(stage, anchor))
+    .map(anchor => wrong_origin(stage, anchor.span))
+}
+
+pub fn wrong_origin(stage: IndexedStage, span: Span) -> WrongOrigin {
+  anchor = stage.output.document.excerpt(span)
+  found = found_from(stage, anchor.start)
+  WrongOrigin { anchor, found }
 }
 
 // Describes what an output position leads to.

@@ -4,8 +4,10 @@ import ./anchors { anchors_of, wrong_origins }
 import ./coverage { unmapped_stretches }
 import ./drift { drifts }
 import ./entry_checks { bad_entries }
+import ./positions { Position }
 import ./reports { Report, StageReport }
 import ./stages { IndexedStage, InvalidStage, Stage }
+import ./trails { BrokenTrail, Origin, broken_trails, trace_back }
 
 pub type Chain { stages: List<IndexedStage> } where stages.size > 0
 
@@ -33,10 +35,19 @@ pub fn Chain.new(stages: [Stage]) -> Chain fails InvalidStage | NoStages {
 // Runs every check. To find a drift, each failing anchor is tried against the `drift_reach` nearest
 // tokens of its spelling in each direction. More takes longer, and may explain more failures.
 pub fn Chain.verify(self, drift_reach: Size = default_drift_reach) -> Report {
-  Report { stages: @stages.map(stage => check_stage(stage, drift_reach)) }
+  trails = broken_trails(@stages)
+  var reports = List<StageReport>()
+  for index, stage in @stages { reports.push(check_stage(stage, trails[index], drift_reach)) }
+  Report { stages: reports }
 }
 
-fn check_stage(stage: IndexedStage, drift_reach: Size) -> StageReport {
+// Follows a position in the last stage's output back through every stage, without judging what it
+// finds. Returns none if that output has no such position.
+pub fn Chain.trace(self, position: Position) -> Origin? {
+  trace_back(@stages, try @stages[@stages.size - 1].output.document.offset_of(position))
+}
+
+fn check_stage(stage: IndexedStage, trails: [BrokenTrail], drift_reach: Size) -> StageReport {
   anchors = anchors_of(stage)
   StageReport {
     name: stage.name,
@@ -45,5 +56,6 @@ fn check_stage(stage: IndexedStage, drift_reach: Size) -> StageReport {
     unmapped: unmapped_stretches(stage).map(span => stage.output.document.excerpt(span)),
     wrong_origins: wrong_origins(stage, anchors),
     drifts: drifts(stage, anchors, drift_reach),
+    broken_trails: trails,
   }
 }

@@ -33,6 +33,11 @@ fn scan_token(bytes: [u8], start: Int) -> (Int, Kind) {
   (end, if first.is_digit() { :literal } else { :name })
 }
 
+// Whether an offset is in the middle of a name or a number.
+pub fn splits_word(text: Str, offset: Int) -> Bool {
+  0 < offset < text.size and is_in_word(text[offset - 1]) and is_in_word(text[offset])
+}
+
 fn is_in_word(byte: u8) -> Bool {
   byte.is_letter() or byte.is_digit() or byte is '_' | '$' or byte >= 0x80
 }

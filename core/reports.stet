@@ -4,6 +4,7 @@ import ./anchors { WrongOrigin }
 import ./drift { Drift }
 import ./entry_checks { BadEntry }
 import ./positions { Excerpt }
+import ./trails { BrokenTrail }
 
 // Has a StageReport for each stage, in the chain's order.
 pub data Report { stages: List<StageReport> }
@@ -18,6 +19,8 @@ pub data StageReport {
   // Every anchor that failed, including those that a drift explains.
   wrong_origins: List<WrongOrigin>,
   drifts: List<Drift>,
+  // The anchors of the final output that pass every later stage, and go wrong at this one.
+  broken_trails: List<BrokenTrail>,
 }
 
 pub fn StageReport.is_clean(self) -> Bool {
@@ -25,6 +28,7 @@ pub fn StageReport.is_clean(self) -> Bool {
     and @unmapped.is_empty()
     and @wrong_origins.is_empty()
     and @drifts.is_empty()
+    and @broken_trails.is_empty()
 }
 
 pub fn Report.is_clean(self) -> Bool { @first_wrong_stage() is none }
