@@ -17,6 +17,18 @@ pub type Found =
   | inside_token(Position, Excerpt)
   | other_token(Excerpt)
 
+pub WrongOrigin is Shown {
+  fn text(self) -> Text {
+    match @found {
+      :no_entry => "{@anchor} has no entry"
+      :out_of_bounds(source) => "{@anchor} leads to {source}, which is outside the input"
+      :between_tokens(source) => "{@anchor} leads to {source}, where there's no token"
+      :inside_token(source, token) => "{@anchor} leads to {source}, which is inside {token}"
+      :other_token(token) => "{@anchor} leads to {token}"
+    }
+  }
+}
+
 // Returns the stage's anchors, in order.
 pub fn anchors_of(stage: IndexedStage) -> List<Anchor> {
   stage.output.tokens.filter(token => is_anchor(stage, token)).map(token => Anchor {

@@ -11,6 +11,20 @@ pub type Side = source | output
 // Says to add these lines and columns to every position on one side of a mapping.
 pub data Correction { side: Side, lines: Int, columns: Int }
 
+pub Correction is Shown {
+  fn text(self) -> Text {
+    var steps = List<Text>()
+    if @lines != 0 { steps.push(movement(@lines, "line", "up", "down")) }
+    if @columns != 0 { steps.push(movement(@columns, "column", "left", "right")) }
+    "move the {@side.name} positions {steps.join(" and ")}"
+  }
+}
+
+fn movement(count: i128, unit: Str, backward: Str, forward: Str) -> Text {
+  plural = if count.abs() == 1 { "" } else { "s" }
+  "{count.abs()} {unit}{plural} {if count < 0 { backward } else { forward }}"
+}
+
 // Whether an anchor passes once the correction is made.
 pub fn fixes(correction: Correction, stage: IndexedStage, anchor: Anchor) -> Bool {
   correction.source_of(stage, anchor.position) is some(source) and matches_at(stage, anchor, source)

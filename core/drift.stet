@@ -13,6 +13,12 @@ pub data Drift {
   failures: Int,
 }
 
+pub Drift is Shown {
+  fn text(self) -> Text {
+    "{@failures} anchors fail from {@range.start} to {@range.end}. To fix them, {@correction}"
+  }
+}
+
 // Nearly any one anchor can be fixed by some correction, so that shows nothing systematic.
 const min_failures = 2
 

@@ -18,6 +18,19 @@ pub type EntryFault =
 // One of an entry's positions. Only a copy has a `source_end`.
 pub type Edge = start | end | source | source_end
 
+pub BadEntry is Shown {
+  fn text(self) -> Text {
+    problem = match @fault {
+      :ends_before_start => "it ends before it starts"
+      :out_of_bounds(edge) => "its {edge.name.replace("_", " ")} is out of bounds"
+      :splits_token(edge, token) => "its {edge.name.replace("_", " ")} is inside {token}"
+      :conflicts_with(other) => "entry {other} gives the same output another source"
+    }
+
+    "entry {@index}, from {@entry.start} to source {@entry.source}: {problem}"
+  }
+}
+
 // Returns the faults in the order of the entries.
 pub fn bad_entries(stage: IndexedStage) -> List<BadEntry> {
   var found = List<BadEntry>()

@@ -35,3 +35,44 @@ pub fn Report.is_clean(self) -> Bool { @first_wrong_stage() is none }
 
 // Returns the index of the earliest stage that has a finding.
 pub fn Report.first_wrong_stage(self) -> Int? { @stages.find_where(stage => not stage.is_clean()) }
+
+pub Report is Shown {
+  fn text(self) -> Text { @summary() }
+}
+
+// Describes the report for a person, with at most `max_per_kind` findings of each kind for a stage.
+// A wrong origin that a drift explains is counted under that drift, and isn't listed.
+pub fn Report.summary(self, max_per_kind: Size = 10) -> Text {
+  var lines = List<Text>()
+  lines.push(match @first_wrong_stage() {
+    some(index) => "The mappings first go wrong at stage {index}, {@stages[index].name}."
+    none => "No faults were found."
+  })
+
+  for index, stage in @stages {
+    verdict = if stage.is_clean() { "clean" } else { "wrong" }
+    anchors = stage.anchor_count.with_noun("anchor", "anchors")
+    lines.push("Stage {index}, {stage.name}: {verdict}, {anchors} checked")
+    add_findings(edit lines, "drift", stage.drifts, max_per_kind)
+    add_findings(edit lines, "wrong origin", stage.unexplained(), max_per_kind)
+    add_findings(edit lines, "unmapped", stage.unmapped, max_per_kind)
+    add_findings(edit lines, "bad entry", stage.bad_entries, max_per_kind)
+    add_findings(edit lines, "broken trail", stage.broken_trails, max_per_kind)
+  }
+
+  lines.join("\n")
+}
+
+// Returns the wrong origins that are in no drift's range.
+pub fn StageReport.unexplained(self) -> List<WrongOrigin> {
+  @wrong_origins.filter(wrong => {
+    start = wrong.anchor.span.start
+    next = @drifts.get(@drifts.partition_point(drift => drift.range.span.end <= start))
+    not (next is some(drift) and drift.range.span.start <= start)
+  })
+}
+
+fn add_findings<T: Shown>(edit lines: List<Text>, kind: Str, findings: [T], limit: Size) {
+  for finding in findings.first_items(limit) { lines.push("  {kind}: {finding}") }
+  if findings.size > limit { lines.push("  {kind}: {findings.size - limit} not shown") }
+}

@@ -33,6 +33,10 @@ pub data BrokenTrail {
   wrong_origin: WrongOrigin,
 }
 
+pub BrokenTrail is Shown {
+  fn text(self) -> Text { "{@final_anchor} in the final output, since {@wrong_origin}" }
+}
+
 // Returns the trails that break at each stage. The last stage has none, since the anchors that
 // fail there are its wrong origins.
 pub fn broken_trails(stages: [IndexedStage]) -> List<List<BrokenTrail>> {

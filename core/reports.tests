@@ -1,0 +1,56 @@
+import ./chains { Chain }
+import ./helpers { at, point_per_token, stage_of }
+import ./mapping { Entry }
+
+test "a clean report says how much was checked" {
+  expect Chain([stage_of("a", "a", point_per_token("a"))]).verify().text()
+    == "No faults were found.\nStage 0, test: clean, 1 anchor checked"
+}
+
+test "each kind of finding is put into words" {
+  entries = [
+    Entry.point(at(1, 1), at(1, 2)),
+    Entry.point(at(1, 4), at(1, 3)),
+    Entry.point(at(1, 6), at(9, 9)),
+    Entry.point(at(1, 8), at(1, 4)),
+    Entry.point(at(1, 8), at(1, 1)),
+    Entry.range(at(2, 2), at(2, 1), at(1, 1)),
+  ]
+
+  first = stage_of("ab c", "ab p q r\ns", entries)
+  second = stage_of(first.output, "s", [Entry.point(at(1, 1), at(2, 1))])
+  expect Chain([first, second]).verify().text() == """
+    The mappings first go wrong at stage 0, test.
+    Stage 0, test: wrong, 5 anchors checked
+      wrong origin: `ab` at 1:1 leads to 1:2, which is inside `ab` at 1:1
+      wrong origin: `p` at 1:4 leads to 1:3, where there's no token
+      wrong origin: `q` at 1:6 leads to 9:9, which is outside the input
+      wrong origin: `r` at 1:8 leads to `c` at 1:4
+      wrong origin: `s` at 2:1 has no entry
+      unmapped: `q` at 1:6
+      unmapped: `s` at 2:1
+      bad entry: entry 0, from 1:1 to source 1:2: its source is inside `ab` at 1:1
+      bad entry: entry 2, from 1:6 to source 9:9: its source is out of bounds
+      bad entry: entry 4, from 1:8 to source 1:1: entry 3 gives the same output another source
+      bad entry: entry 5, from 2:2 to source 1:1: it ends before it starts
+      broken trail: `s` at 1:1 in the final output, since `s` at 2:1 has no entry
+    Stage 1, test: clean, 1 anchor checked
+    """
+}
+
+test "a drift stands for the wrong origins in its range" {
+  report = Chain([stage_of("a b", "p\n\n a b q", point_per_token("a b"))]).verify()
+  expect report.stages[0].wrong_origins.size == 4
+  expect report.stages[0].unexplained().map(wrong => wrong.anchor.preview) == ["p", "q"]
+  expect report.summary(1).lines()[2..5] == [
+    "  drift: 2 anchors fail from 3:2 to 3:5. To fix them, move the output positions 2 lines down"
+      + " and 1 column right",
+    "  wrong origin: `p` at 1:1 leads to `a` at 1:1",
+    "  wrong origin: 1 not shown",
+  ]
+}
+
+test "quoted text is cut short and escaped" {
+  report = Chain([stage_of("", "(\n\u{1b}" + "é".repeat(50), [])]).verify()
+  expect report.stages[0].unmapped[0].text() == "`(\\n\\u\{1b}{"é".repeat(37)}…` at 1:1"
+}
