@@ -1,7 +1,10 @@
 // A slow, plain version of the rules in README.md, for tests to compare the package with.
 
+import ./corrections { Correction }
 import ./mapping { Entry }
-import ./positions { Position }
+import ./positions { Position, Span }
+import ./renames { Rename }
+import ./stages { Stage }
 
 // Tries every entry.
 pub fn plain_source_of(entries: [Entry], position: Position) -> Position? {
@@ -34,4 +37,60 @@ fn plain_end(entries: [Entry], entry: Entry) -> Position {
   }
 
   end
+}
+
+// The rest is for ASCII texts in the default numbering.
+
+pub fn plain_position(text: Str, offset: Int) -> Position {
+  lines = text[..offset].split('\n').list()
+  Position { line: lines.size, column: lines[lines.size - 1].size + 1 }
+}
+
+pub fn is_declared_generated(stage: Stage, offset: Int) -> Bool {
+  stage.generated.any(span => span.start <= offset < span.end)
+}
+
+pub fn plain_anchors(stage: Stage) -> List<Span> {
+  var anchors = List<Span>()
+  for token in stage.output_tokens {
+    var is_anchor = token.kind != :other
+    for offset in token.span.start..token.span.end {
+      if is_declared_generated(stage, offset) { is_anchor = false }
+    }
+
+    if is_anchor { anchors.push(token.span) }
+  }
+
+  anchors
+}
+
+// Whether an anchor passes with a correction, which may be of nothing.
+pub fn plain_passes(stage: Stage, anchor: Span, correction: Correction) -> Bool {
+  var position = plain_position(stage.output, anchor.start)
+  if correction.side is :output {
+    position.line -= correction.lines
+    position.column -= correction.columns
+  }
+
+  var source = plain_source_of(stage.entries, position) else return false
+  if correction.side is :source {
+    source.line += correction.lines
+    source.column += correction.columns
+  }
+
+  renamed = stage.output[anchor.start..anchor.end]
+  stage.input_tokens.any(token => {
+    original = stage.input[token.span.start..token.span.end]
+    plain_position(stage.input, token.span.start) == source
+      and (original == renamed or stage.renames.has(Rename { original, renamed }))
+  })
+}
+
+pub fn plain_has_origin(stage: Stage, offset: Int) -> Bool {
+  source = plain_source_of(stage.entries, plain_position(stage.output, offset)) else return false
+  for candidate in 0..=stage.input.size {
+    if plain_position(stage.input, candidate) == source { return true }
+  }
+
+  false
 }
