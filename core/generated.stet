@@ -8,13 +8,28 @@ pub type Generated { flags: List<Bool> }
 // The spans may overlap, and come in any order.
 pub fn Generated.new(spans: [Span], output_size: Size) -> Generated {
   require spans.all(span => 0 <= span.start <= span.end <= output_size)
+  claim every offset: Int {
+    result.has(offset) == any span in spans { span.holds(offset) }
+  }
 
   var flags = List.filled(output_size, false)
-  for span in spans { flags[span.start..span.end].fill(true) }
+  for done, span in spans {
+    invariant flags.size == output_size
+    invariant every offset in 0..output_size {
+      flags[offset] == any earlier in spans[..done] { earlier.holds(offset) }
+    }
+
+    flags[span.start..span.end].fill(true)
+  }
+
   Generated { flags }
 }
 
 // Whether the byte at an offset is generated. One outside the output isn't.
 pub fn Generated.has(self, offset: Int) -> Bool { @flags.get(offset) == true }
 
-pub fn Generated.overlaps(self, span: Span) -> Bool { @flags[span.start..span.end].has(true) }
+pub fn Generated.overlaps(self, span: Span) -> Bool {
+  claim result == any offset in span.start..span.end { @has(offset) }
+
+  @flags[span.start..span.end].has(true)
+}

@@ -12,6 +12,12 @@ pub Position is Shown {
 // The bytes of a text from `start` up to, but not including, `end`.
 pub data Span { start: Int, end: Int }
 
+pub spec fn Span.holds(self, offset: Int) -> Bool { @start <= offset < @end }
+
+pub spec fn Span.overlaps(self, other: Span) -> Bool {
+  max(@start, other.start) < min(@end, other.end)
+}
+
 pub Span is Shown {
   fn text(self) -> Text { "bytes {@start}..{@end}" }
 }
@@ -78,6 +84,8 @@ pub type Document {
 type Checkpoint { offset: Int, units: Int }
 
 pub fn Document.new(take text: Text, numbering: Numbering) -> Document {
+  claim result.text == old text
+
   var line_starts: List<Int> = [0]
   var checkpoints: List<Checkpoint> = [Checkpoint { offset: 0, units: 0 }]
   var offset = 0, units = 0

@@ -8,6 +8,12 @@ pub data Rename { original: Text, renamed: Text }
 pub type Renames { originals: Map<Text, Set<Text>> }
 
 pub fn Renames.new(declared: [Rename]) -> Renames {
+  claim every input: Text, output: Text {
+    result.allows(input, output)
+      == (input == output
+        or any rename in declared { rename.original == input and rename.renamed == output })
+  }
+
   var originals = Map<Text, Set<Text>>()
   for rename in declared {
     originals.get_or_insert(rename.renamed, Set()).add(rename.original)

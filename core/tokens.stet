@@ -9,12 +9,26 @@ pub data Token { span: Span, kind: Kind }
 
 // The tokens are in order, and none is empty or overlaps another.
 pub type Tokenized { pub readonly document: Document, pub readonly tokens: List<Token> }
+  claim are_in_order(@tokens)
+
+spec fn are_in_order(tokens: [Token]) -> Bool {
+  every i, token in tokens {
+    token.span.start < token.span.end and every j in 0..i { tokens[j].span.end <= token.span.start }
+  }
+}
 
 // A token that's outside its text, cuts a character in two, or overlaps another token.
 pub data BadToken { span: Span }
 
 // The tokens may come in any order. Empty ones, such as a lexer's end-of-file, are left out.
 pub fn Tokenized.new(take document: Document, tokens: [Token]) -> Tokenized fails BadToken {
+  claim if succeeds { result.document.text == (old document).text }
+  claim if succeeds {
+    every token: Token {
+      result.tokens.has(token) == (tokens.has(token) and token.span.start < token.span.end)
+    }
+  }
+
   if tokens.first_where(token => not is_inside(token.span, document.text)) is some(token) {
     fail BadToken { span: token.span }
   }
@@ -22,6 +36,8 @@ pub fn Tokenized.new(take document: Document, tokens: [Token]) -> Tokenized fail
   var sorted = tokens.filter(token => token.span.start < token.span.end)
   sorted.sort_by(token => token.span.start)
   for index in 1..sorted.size {
+    invariant are_in_order(sorted[..min(index, sorted.size)])
+
     span = sorted[index].span
     if span.start < sorted[index - 1].span.end { fail BadToken { span } }
   }
@@ -38,6 +54,11 @@ pub fn Tokenized.spelling(self, span: Span) -> Str { @document.text[span.start..
 
 // Returns the token that holds the byte at an offset.
 pub fn Tokenized.token_at(self, offset: Int) -> Token? {
+  claim if result is some(token) { @tokens.has(token) and token.span.holds(offset) }
+  claim every token in @tokens {
+    if token.span.holds(offset) { result == token }
+  }
+
   token = try @tokens.get(@tokens.partition_point(each => each.span.start <= offset) - 1)
   if offset < token.span.end { token } else { none }
 }
