@@ -31,14 +31,37 @@ pub WrongOrigin is Shown {
 
 // Returns the stage's anchors, in order.
 pub fn anchors_of(stage: IndexedStage) -> List<Anchor> {
+  claim are_in_order(result)
+  claim every anchor in result {
+    anchor.position == stage.output.document.position_of(anchor.span.start)
+      and any token in stage.output.tokens { token.span == anchor.span and is_anchor(stage, token) }
+  }
+
+  claim every token in stage.output.tokens {
+    if is_anchor(stage, token) {
+      any anchor in result { anchor.span == token.span }
+    }
+  }
+
   stage.output.tokens.filter(token => is_anchor(stage, token)).map(token => Anchor {
     span: token.span,
     position: stage.output.document.position_of(token.span.start),
   })
 }
 
+pub spec fn are_in_order(anchors: [Anchor]) -> Bool {
+  every i, anchor in anchors {
+    anchor.span.start < anchor.span.end
+      and every j in 0..i { anchors[j].span.end <= anchor.span.start }
+  }
+}
+
 // A token that's even partly generated can't be expected to match anything.
 fn is_anchor(stage: IndexedStage, token: Token) -> Bool {
+  claim result
+    == (token.kind != :other
+      and every offset in token.span.start..token.span.end { not stage.generated.has(offset) })
+
   token.kind is :name | :literal and not stage.generated.overlaps(token.span)
 }
 
@@ -54,6 +77,11 @@ pub fn matches_at(stage: IndexedStage, anchor: Anchor, source: Position) -> Bool
 // Returns the input token that starts at an offset, if it's spelled like the output in `span` or
 // was renamed to it.
 pub fn matching_token(stage: IndexedStage, span: Span, offset: Int) -> Token? {
+  claim (result is not none) == any token in stage.input.tokens {
+    token.span.start == offset
+      and stage.renames.allows(stage.input.spelling(token.span), stage.output.spelling(span))
+  }
+
   token = try stage.input.token_at(offset)
   is_match = token.span.start == offset
     and stage.renames.allows(stage.input.spelling(token.span), stage.output.spelling(span))
@@ -62,6 +90,16 @@ pub fn matching_token(stage: IndexedStage, span: Span, offset: Int) -> Token? {
 }
 
 pub fn wrong_origins(stage: IndexedStage, anchors: [Anchor]) -> List<WrongOrigin> {
+  claim every wrong in result {
+    any anchor in anchors {
+      anchor.span == wrong.anchor.span and not passes(stage, anchor)
+    }
+  }
+
+  claim every anchor in anchors {
+    passes(stage, anchor) or any wrong in result { wrong.anchor.span == anchor.span }
+  }
+
   anchors
     .filter(anchor => not passes(stage, anchor))
     .map(anchor => wrong_origin(stage, anchor.span))

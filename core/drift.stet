@@ -1,6 +1,6 @@
 // Finds runs of anchors that are all off by the same amount.
 
-import ./anchors { Anchor, passes }
+import ./anchors { Anchor, are_in_order, passes }
 import ./corrections { Correction, Landmarks, fixes }
 import ./positions { Excerpt, Span }
 import ./stages { IndexedStage }
@@ -26,8 +26,24 @@ const min_failures = 2
 // `failures` in all.
 type Run { first: Int, last: Int, correction: Correction, failures: Int }
 
+spec fn is_sound(run: Run, stage: IndexedStage, anchors: [Anchor]) -> Bool {
+  0 <= run.first <= run.last < anchors.size
+    and every index in run.first..run.last + 1 { fixes(run.correction, stage, anchors[index]) }
+}
+
+spec fn is_part_of(part: Run, whole: Run) -> Bool {
+  whole.first <= part.first <= part.last <= whole.last and part.correction == whole.correction
+}
+
 // Returns drifts that don't overlap, in order.
 pub fn drifts(stage: IndexedStage, anchors: [Anchor], reach: Size) -> List<Drift> {
+  proved require are_in_order(anchors)
+  claim every drift in result {
+    every anchor in anchors {
+      if anchor.span.overlaps(drift.range.span) { fixes(drift.correction, stage, anchor) }
+    }
+  }
+
   is_failing = anchors.map(anchor => not passes(stage, anchor))
   if is_failing.count(each => each) < min_failures { return [] }
 
@@ -49,6 +65,8 @@ fn candidate_runs(
   is_failing: [Bool],
   reach: Size,
 ) -> List<Run> {
+  claim every run in result { is_sound(run, stage, anchors) }
+
   landmarks = Landmarks(stage, anchors, reach)
   var runs = List<Run>(), followed_to = Map<Correction, Int>()
   for seed, anchor in anchors {
@@ -71,16 +89,32 @@ fn run_around(
   seed: Int,
   correction: Correction,
 ) -> Run? {
+  claim if result is some(run) { is_sound(run, stage, anchors) }
+
   if not fixes(correction, stage, anchors[seed]) { return none }
 
   var start = seed, end = seed + 1
-  while start > 0 and fixes(correction, stage, anchors[start - 1]) { start -= 1 }
-  while end < anchors.size and fixes(correction, stage, anchors[end]) { end += 1 }
+  while start > 0 and fixes(correction, stage, anchors[start - 1]) {
+    invariant every index in start..end { fixes(correction, stage, anchors[index]) }
+
+    start -= 1
+  }
+
+  while end < anchors.size and fixes(correction, stage, anchors[end]) {
+    invariant every index in start..end { fixes(correction, stage, anchors[index]) }
+
+    end += 1
+  }
+
   run_within(is_failing, start, end, correction)
 }
 
 // Narrows some anchors to the first and the last that fail, or returns none if too few do.
 fn run_within(is_failing: [Bool], start: Int, end: Int, correction: Correction) -> Run? {
+  claim if result is some(run) {
+    start <= run.first <= run.last < end and run.correction == correction
+  }
+
   part = is_failing[start..end]
   failures = part.count(each => each)
   if failures < min_failures { return none }
@@ -95,6 +129,10 @@ fn run_within(is_failing: [Bool], start: Int, end: Int, correction: Correction) 
 // Gives each anchor to the run that explains the most, or else has the smallest correction. A run
 // that loses some anchors keeps the others, since neighboring drifts may overlap by chance.
 fn best_runs(take candidates: List<Run>, is_failing: [Bool]) -> List<Run> {
+  claim every part in result {
+    any whole in old candidates { is_part_of(part, whole) }
+  }
+
   candidates.sort_by(run => rank(run))
   var chosen = List<Run>(), is_taken = List.filled(is_failing.size, false)
   for run in candidates {

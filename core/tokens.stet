@@ -10,6 +10,7 @@ pub data Token { span: Span, kind: Kind }
 // The tokens are in order, and none is empty or overlaps another.
 pub type Tokenized { pub readonly document: Document, pub readonly tokens: List<Token> }
   claim are_in_order(@tokens)
+  claim every token in @tokens { is_inside(token.span, @document.text) }
 
 spec fn are_in_order(tokens: [Token]) -> Bool {
   every i, token in tokens {
