@@ -14,6 +14,7 @@ import ./core/entry_checks
 import ./core/lexer
 import ./core/mapping
 import ./core/positions
+import ./core/promises
 import ./core/renames
 import ./core/reports
 import ./core/stages
@@ -22,7 +23,19 @@ import ./core/trails
 
 // Checks a chain of one or more stages, of which the first reads the author's text. Whatever is
 // wrong with the entries is in the report. It fails only if the rest of a stage makes no sense.
-pub fn verify(chain: [Stage]) -> Report fails InvalidStage | NoStages { Chain.new(chain).verify() }
+pub fn verify(chain: [Stage]) -> Report fails InvalidStage | NoStages {
+  // Text that's declared as generated is never said to lack an origin, or to have a wrong one.
+  claim if succeeds { result.stages.size == chain.size }
+  claim if succeeds {
+    every index, report in result.stages {
+      every span in chain[index].generated {
+        every offset in span.start..span.end { not promises.blames(report, offset) }
+      }
+    }
+  }
+
+  Chain.new(chain).verify()
+}
 
 // Splits a text into names, numbers, quoted strings and single marks, for a quick test of a
 // language that looks like C. The keywords get the kind `:other`. It doesn't know about comments.

@@ -66,6 +66,8 @@ fn is_anchor(stage: IndexedStage, token: Token) -> Bool {
 }
 
 pub fn passes(stage: IndexedStage, anchor: Anchor) -> Bool {
+  claim result == leads_to_match(stage, anchor, stage.mapping.source_of(anchor.position))
+
   stage.mapping.source_of(anchor.position) is some(source) and matches_at(stage, anchor, source)
 }
 
@@ -77,10 +79,7 @@ pub fn matches_at(stage: IndexedStage, anchor: Anchor, source: Position) -> Bool
 // Returns the input token that starts at an offset, if it's spelled like the output in `span` or
 // was renamed to it.
 pub fn matching_token(stage: IndexedStage, span: Span, offset: Int) -> Token? {
-  claim (result is not none) == any token in stage.input.tokens {
-    token.span.start == offset
-      and stage.renames.allows(stage.input.spelling(token.span), stage.output.spelling(span))
-  }
+  claim (result is not none) == has_match(stage, span, offset)
 
   token = try stage.input.token_at(offset)
   is_match = token.span.start == offset
@@ -118,4 +117,21 @@ fn found_from(stage: IndexedStage, position: Position) -> Found {
   token = stage.input.token_at(offset) else return :between_tokens(source)
   excerpt = stage.input.document.excerpt(token.span)
   if token.span.start == offset { :other_token(excerpt) } else { :inside_token(source, excerpt) }
+}
+
+// The rule for anchors: an input token starts just at the source, and has the anchor's spelling or
+// was declared as renamed to it.
+pub spec fn leads_to_match(stage: IndexedStage, anchor: Anchor, source: Position?) -> Bool {
+  source is some(position)
+    and stage.input.document.offset_of(position) is some(offset)
+    and has_match(stage, anchor.span, offset)
+}
+
+spec fn has_match(stage: IndexedStage, span: Span, offset: Int) -> Bool {
+  any token in stage.input.tokens {
+    token.span.start == offset
+      and stage.input.document.text.slice(token.span.start, token.span.end) is some(original)
+      and stage.output.document.text.slice(span.start, span.end) is some(spelling)
+      and stage.renames.allows(original, spelling)
+  }
 }

@@ -5,6 +5,7 @@ import ./coverage { unmapped_stretches }
 import ./drift { drifts }
 import ./entry_checks { bad_entries }
 import ./positions { Position }
+import ./promises { keeps_promises }
 import ./reports { Report, StageReport }
 import ./stages { IndexedStage, InvalidStage, Stage }
 import ./trails { BrokenTrail, Origin, broken_trails, trace_back }
@@ -22,6 +23,8 @@ pub const default_drift_reach = 4
 
 // The first stage is the one that reads the author's text.
 pub fn Chain.new(stages: [Stage]) -> Chain fails InvalidStage | NoStages {
+  claim if succeeds { result.is_index_of(stages) }
+
   if stages.is_empty() { fail NoStages {} }
   for index in 1..stages.size {
     if stages[index].input != stages[index - 1].output {
@@ -35,6 +38,8 @@ pub fn Chain.new(stages: [Stage]) -> Chain fails InvalidStage | NoStages {
 // Runs every check. To find a drift, each failing anchor is tried against the `drift_reach` nearest
 // tokens of its spelling in each direction. More takes longer, and may explain more failures.
 pub fn Chain.verify(self, drift_reach: Size = default_drift_reach) -> Report {
+  claim @is_rightly_reported_by(result)
+
   trails = broken_trails(@stages)
   var reports = List<StageReport>()
   for index, stage in @stages { reports.push(check_stage(stage, trails[index], drift_reach)) }
@@ -48,6 +53,9 @@ pub fn Chain.trace(self, position: Position) -> Origin? {
 }
 
 fn check_stage(stage: IndexedStage, trails: [BrokenTrail], drift_reach: Size) -> StageReport {
+  proved require every trail in trails { stage.generated.avoids(trail.wrong_origin.anchor.span) }
+  claim keeps_promises(result, stage)
+
   anchors = anchors_of(stage)
   StageReport {
     name: stage.name,
@@ -58,4 +66,13 @@ fn check_stage(stage: IndexedStage, trails: [BrokenTrail], drift_reach: Size) ->
     drifts: drifts(stage, anchors, drift_reach),
     broken_trails: trails,
   }
+}
+
+pub spec fn Chain.is_index_of(self, stages: [Stage]) -> Bool {
+  @stages.size == stages.size and every index, stage in stages { @stages[index].is_index_of(stage) }
+}
+
+pub spec fn Chain.is_rightly_reported_by(self, report: Report) -> Bool {
+  report.stages.size == @stages.size
+    and every index, stage in @stages { keeps_promises(report.stages[index], stage) }
 }

@@ -1,6 +1,6 @@
 // Offset corrections, and the guessing of ones that are worth trying.
 
-import ./anchors { Anchor, matches_at }
+import ./anchors { Anchor, leads_to_match, matches_at }
 import ./mapping { Segment, carried }
 import ./positions { Position }
 import ./stages { IndexedStage }
@@ -27,6 +27,8 @@ fn movement(count: i128, unit: Str, backward: Str, forward: Str) -> Text {
 
 // Whether an anchor passes once the correction is made.
 pub fn fixes(correction: Correction, stage: IndexedStage, anchor: Anchor) -> Bool {
+  claim result == leads_to_match(stage, anchor, correction.source_of(stage, anchor.position))
+
   correction.source_of(stage, anchor.position) is some(source) and matches_at(stage, anchor, source)
 }
 

@@ -8,9 +8,7 @@ pub type Generated { flags: List<Bool> }
 // The spans may overlap, and come in any order.
 pub fn Generated.new(spans: [Span], output_size: Size) -> Generated {
   require spans.all(span => 0 <= span.start <= span.end <= output_size)
-  claim every offset: Int {
-    result.has(offset) == any span in spans { span.holds(offset) }
-  }
+  claim result.has_just(spans)
 
   var flags = List.filled(output_size, false)
   for done, span in spans {
@@ -32,4 +30,15 @@ pub fn Generated.overlaps(self, span: Span) -> Bool {
   claim result == any offset in span.start..span.end { @has(offset) }
 
   @flags[span.start..span.end].has(true)
+}
+
+pub spec fn Generated.avoids(self, span: Span) -> Bool {
+  every offset in span.start..span.end { not @has(offset) }
+}
+
+// Whether the generated bytes are exactly those that were declared.
+pub spec fn Generated.has_just(self, declared: [Span]) -> Bool {
+  every offset: Int {
+    @has(offset) == any span in declared { span.holds(offset) }
+  }
 }

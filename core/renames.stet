@@ -8,11 +8,7 @@ pub data Rename { original: Text, renamed: Text }
 pub type Renames { originals: Map<Text, Set<Text>> }
 
 pub fn Renames.new(declared: [Rename]) -> Renames {
-  claim every input: Text, output: Text {
-    result.allows(input, output)
-      == (input == output
-        or any rename in declared { rename.original == input and rename.renamed == output })
-  }
+  claim result.has_just(declared)
 
   var originals = Map<Text, Set<Text>>()
   for rename in declared {
@@ -37,4 +33,13 @@ pub fn Renames.input_spellings(self, output: Str, limit: Size) -> List<Str> {
   }
 
   spellings
+}
+
+// Whether the only changes of spelling that are allowed are those that were declared.
+pub spec fn Renames.has_just(self, declared: [Rename]) -> Bool {
+  every input: Text, output: Text {
+    @allows(input, output)
+      == (input == output
+        or any rename in declared { rename.original == input and rename.renamed == output })
+  }
 }

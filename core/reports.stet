@@ -34,7 +34,14 @@ pub fn StageReport.is_clean(self) -> Bool {
 pub fn Report.is_clean(self) -> Bool { @first_wrong_stage() is none }
 
 // Returns the index of the earliest stage that has a finding.
-pub fn Report.first_wrong_stage(self) -> Int? { @stages.find_where(stage => not stage.is_clean()) }
+pub fn Report.first_wrong_stage(self) -> Int? {
+  claim (result is none) == @stages.all(stage => stage.is_clean())
+  claim if result is some(index) {
+    not @stages[index].is_clean() and every earlier in @stages[..index] { earlier.is_clean() }
+  }
+
+  @stages.find_where(stage => not stage.is_clean())
+}
 
 pub Report is Shown {
   fn text(self) -> Text { @summary() }

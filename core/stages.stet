@@ -55,6 +55,8 @@ pub data IndexedStage {
 }
 
 pub fn IndexedStage.new(stage: Stage) -> IndexedStage fails InvalidStage {
+  claim if succeeds { result.is_index_of(stage) }
+
   name = stage.name
   input = Tokenized(Document(stage.input, stage.numbering), stage.input_tokens) catch bad {
     fail InvalidStage { name, mistake: :input_token(bad.span) }
@@ -77,6 +79,16 @@ pub fn IndexedStage.new(stage: Stage) -> IndexedStage fails InvalidStage {
     generated: Generated(stage.generated, stage.output.size),
     renames: Renames(stage.renames),
   }
+}
+
+// Whether the checks will read the texts, tokens, generated text and renames that the tester gave.
+pub spec fn IndexedStage.is_index_of(self, stage: Stage) -> Bool {
+  @input.document.text == stage.input
+    and @output.document.text == stage.output
+    and @input.has_just(stage.input_tokens)
+    and @output.has_just(stage.output_tokens)
+    and @generated.has_just(stage.generated)
+    and @renames.has_just(stage.renames)
 }
 
 // Returns the input offset that an output offset leads to, or none if no entry covers it or its

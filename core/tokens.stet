@@ -24,11 +24,7 @@ pub data BadToken { span: Span }
 // The tokens may come in any order. Empty ones, such as a lexer's end-of-file, are left out.
 pub fn Tokenized.new(take document: Document, tokens: [Token]) -> Tokenized fails BadToken {
   claim if succeeds { result.document.text == (old document).text }
-  claim if succeeds {
-    every token: Token {
-      result.tokens.has(token) == (tokens.has(token) and token.span.start < token.span.end)
-    }
-  }
+  claim if succeeds { result.has_just(tokens) }
 
   if tokens.first_where(token => not is_inside(token.span, document.text)) is some(token) {
     fail BadToken { span: token.span }
@@ -62,4 +58,11 @@ pub fn Tokenized.token_at(self, offset: Int) -> Token? {
 
   token = try @tokens.get(@tokens.partition_point(each => each.span.start <= offset) - 1)
   if offset < token.span.end { token } else { none }
+}
+
+// Whether these are the tokens that were declared, apart from the empty ones.
+pub spec fn Tokenized.has_just(self, declared: [Token]) -> Bool {
+  every token: Token {
+    @tokens.has(token) == (declared.has(token) and token.span.start < token.span.end)
+  }
 }

@@ -40,6 +40,13 @@ pub BrokenTrail is Shown {
 // Returns the trails that break at each stage. The last stage has none, since the anchors that
 // fail there are its wrong origins.
 pub fn broken_trails(stages: [IndexedStage]) -> List<List<BrokenTrail>> {
+  claim result.size == stages.size
+  claim every index, trails in result {
+    every trail in trails {
+      stages[index].generated.avoids(trail.wrong_origin.anchor.span)
+    }
+  }
+
   var broken = List.filled(stages.size, List<BrokenTrail>())
   last = stages[stages.size - 1]
   for anchor in anchors_of(last) {
