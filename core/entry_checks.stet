@@ -77,6 +77,8 @@ fn output_fault(stage: IndexedStage, edge: Edge, position: Position) -> EntryFau
 }
 
 fn source_end_fault(stage: IndexedStage, entry: Entry, end: Position) -> EntryFault? {
+  // An empty copy has no source end apart from its source.
+  if end == entry.start { return none }
   if stage.output.document.offset_of(end) is some(offset) and stage.generated.has(offset - 1) {
     return none
   }

@@ -41,6 +41,7 @@ test "a token of several lines may have an entry for each" {
 
 test "generated text needs neither a real source nor token edges" {
   expect faults([Entry.point(at(1, 5), at(0, 0))], [span(4, 5)]) == []
+  expect faults([Entry.copied(at(1, 5), at(1, 5), at(0, 0))], [span(4, 5)]) == []
   expect faults([Entry.point(at(1, 2), at(1, 1))], [span(0, 1)]) == []
   expect faults([Entry.copied(at(1, 1), at(1, 10), at(1, 1))], [span(3, 9)]) == []
 }
