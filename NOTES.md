@@ -12,3 +12,18 @@
 4. The stage that's named as the first to go wrong has a fault, and no earlier stage has one.
 5. No text that needs an origin goes without one unreported.
 6. However wrong the mapping entries are, I get a report and not a crash.
+
+## Other rules
+- Stages and entries are numbered from 0, as in their lists. Findings give positions in their own stage's numbering.
+- A line ends at LF or CR LF. A lone CR doesn't end one. The end of a line is in bounds, and so is the end of the text.
+- White space means ASCII white space.
+- Tokens may come in any order, and empty ones are ignored. The kinds of input tokens don't matter.
+- A rename goes one way, and two renames in one stage don't combine. A name that has a rename may also keep its spelling.
+- An entry may begin or end inside a token at the edge of a line, or next to generated text.
+- An entry that starts in generated text may have any source, such as line 0, and conflicts with no other. Its output positions still have to be in bounds.
+- An empty entry covers nothing, but it does end the point entry before it.
+- A position that would overflow an Int leads nowhere.
+- Drifts don't overlap. Where several corrections fit, the one that fixes the most failing anchors wins, then the one with the fewest columns, then the fewest lines, and then one of the source.
+- If a final anchor isn't a token of an earlier stage's output, as in a template's run of text, it has to lead to the same text there, and not to part of a longer word.
+- A trail that reaches generated text ends there without a finding, and `trace` ignores any entry that covers generated text.
+- A finding quotes at most 40 characters of a text.

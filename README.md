@@ -1,3 +1,98 @@
 # mapcheck
 
-Checks that a translator's position mappings lead back to the right original text, and finds the stage at which a chain of mappings first goes wrong.
+A Stet package that checks that a translator's position mappings lead back to the right original text, and finds the stage at which a chain of mappings first goes wrong.
+
+Add it to a program with `stet add PATH/TO/THIS/FOLDER local/mapcheck`. Then describe each run of a translator as a `Stage`:
+
+```stet
+import local/mapcheck { Entry, Position, Span, Stage, simple_tokens, verify }
+
+fn at(line: Int, column: Int) -> Position { Position { line, column } }
+
+fn main() {
+  input = "total = price * 2\n"
+  header = "// Generated\n\n"
+  output = header + input
+  stage = Stage {
+    name: "compile",
+    input,
+    output,
+    input_tokens: simple_tokens(input),
+    output_tokens: simple_tokens(output),
+    // The translator forgot its header: this should run from 3:1 to 4:1.
+    entries: [Entry.copied(at(1, 1), at(2, 1), at(1, 1))],
+    generated: [Span { start: 0, end: header.size }],
+  }
+
+  Console.print(verify([stage]).text())
+}
+```
+```
+The mappings first go wrong at stage 0, compile.
+Stage 0, compile: wrong, 3 anchors checked
+  drift: 3 anchors fail from 3:1 to 3:18. To fix them, move the output positions 2 lines down
+  unmapped: `total = price * 2` at 3:1
+```
+
+In a test, write `expect verify(stages).is_clean()`. [demo/main.stet](demo/main.stet) checks a compiler followed by a minifier, and traces a position through both.
+
+## What you supply
+
+| Field of `Stage` | What it holds |
+|-|-|
+| `input`, `output` | The texts. Each stage's input is the output of the one before. |
+| `input_tokens`, `output_tokens` | Byte spans from your lexer, each a `:name`, a `:literal` or `:other`. `simple_tokens(text, keywords)` will do for a quick test of a language like C. |
+| `entries` | The translator's mapping, in any order. |
+| `generated` | Byte spans of output that the translator made up. They never need an origin. |
+| `renames` | Each `Rename { original, renamed }` allows one change of spelling in this stage. |
+| `numbering` | How the entries count. The default is lines and characters from 1. There are also `Numbering.source_map()`, which counts UTF-16 from 0, and `Numbering.offsets()`, or you can set its fields. |
+
+| Entry | What it says |
+|-|-|
+| `Entry.point(start, source)` | All the output up to the next entry, or the end of the line, leads to `source`. This is a JavaScript source map's segment. |
+| `Entry.range(start, end, source)` | All the output from `start` up to `end` leads to `source`. |
+| `Entry.copied(start, end, source)` | That output has the layout of the input at `source`, so each position leads to its own counterpart. |
+
+Entries may nest. Where they overlap, the one that starts last wins, then the one that ends first, then the one that's listed first.
+
+Every name and literal in the output is an *anchor*, unless some of it is generated. An anchor passes if it leads to the start of an input token that's spelled the same, or was renamed to it. Give the kind `:other` to tokens that the translator needn't preserve, such as keywords, or names that it only maps by statement.
+
+`verify` fails with `NoStages` or `InvalidStage` if there are no stages, they don't join up, or the tokens or generated spans don't fit their text. Anything that's wrong with the entries is a finding.
+
+## What you get
+
+A `Report` has `is_clean()`, `first_wrong_stage()`, `text()` and `summary(max_per_kind)`. Its `stages` have every finding as data:
+
+| Field of `StageReport` | What it lists |
+|-|-|
+| `bad_entries` | Entries that are out of bounds, run backward, begin or end inside a token, or give the same output two sources. |
+| `unmapped` | Stretches of output that lead to no place in the input. White space needs no origin. |
+| `wrong_origins` | Anchors that failed, and what each leads to. `unexplained()` leaves out those in a drift. |
+| `drifts` | Ranges with two or more failing anchors, and a `Correction` with which every anchor in the range passes. |
+| `broken_trails` | Anchors of the final output that pass every later stage, and go wrong at this one. |
+
+A correction adds lines and columns to one side of the mapping: to the `:source` positions that it leads to, or to the `:output` positions that it's looked up by.
+
+`Chain(stages)` keeps the composed stages. Its `trace(position)` follows a position in the final output back to the author's text, or to the stage that generated or lost it.
+
+## Limits
+
+- An anchor that leads to the wrong one of two tokens with the same spelling passes.
+- The search for drift is bounded. Each failing anchor is tried against the 4 nearest tokens of its spelling in each direction, and likewise for the first 4 spellings that were renamed to it. `Chain(stages).verify(drift_reach: 50)` tries more. The anchors of a drift that's missed are still reported as wrong origins.
+- A stage with a million anchors took 4 to 12 seconds, or 40 if its entries were random, and the run needed under 2 GB. [test/large.stet](test/large.stet) measures the time.
+
+## What's proved
+
+These hold for every report that's returned:
+
+- Text that's declared as generated is never part of an unmapped stretch or a wrong origin, and no trail breaks in it.
+- An anchor is listed as a wrong origin exactly when it doesn't lead to an input token that's spelled the same, or was declared as renamed to it.
+- Every anchor in a drift's range passes once its correction is made.
+- A character that's neither white space nor generated is in an unmapped stretch exactly when it leads to no place in the input.
+- `first_wrong_stage()` is the earliest stage whose `is_clean()` is false.
+
+[core/promises.stet](core/promises.stet) states the first four.
+
+## What's only tested
+
+The proofs take "leads to" as given. Converting positions, looking them up in the entries and adding a correction to one are only tested, against plain models on generated inputs. Generated inputs also test that a right chain is accepted and is clean, that a spoiled stage gets the blame, that a shift of every entry is found as a drift, and that no entries cause a panic. Bad entries, `trace`, finding broken trails and the report's wording are tested by examples.
