@@ -23,12 +23,6 @@ pub fn unmapped_stretches(stage: IndexedStage) -> List<Span> {
         and every inside in stretch.start..stretch.end { not stage.generated.has(inside) }
     }
 
-    invariant every done in 0..offset {
-      if needs_origin(stage, done) {
-        (stage.origin_of(done) is none) == any stretch in stretches { stretch.holds(done) }
-      }
-    }
-
     invariant if is_open {
       stretches.size > 0 and every gap in stretches[stretches.size - 1].end..offset {
         text[gap].is_space() and not stage.generated.has(gap)

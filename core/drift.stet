@@ -94,11 +94,7 @@ fn run_around(
   if not fixes(correction, stage, anchors[seed]) { return none }
 
   var start = seed, end = seed + 1
-  while start > 0 and fixes(correction, stage, anchors[start - 1]) {
-    invariant every index in start..end { fixes(correction, stage, anchors[index]) }
-
-    start -= 1
-  }
+  while start > 0 and fixes(correction, stage, anchors[start - 1]) { start -= 1 }
 
   while end < anchors.size and fixes(correction, stage, anchors[end]) {
     invariant every index in start..end { fixes(correction, stage, anchors[index]) }

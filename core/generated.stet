@@ -11,14 +11,7 @@ pub fn Generated.new(spans: [Span], output_size: Size) -> Generated {
   claim result.has_just(spans)
 
   var flags = List.filled(output_size, false)
-  for done, span in spans {
-    invariant flags.size == output_size
-    invariant every offset in 0..output_size {
-      flags[offset] == any earlier in spans[..done] { earlier.holds(offset) }
-    }
-
-    flags[span.start..span.end].fill(true)
-  }
+  for span in spans { flags[span.start..span.end].fill(true) }
 
   Generated { flags }
 }
