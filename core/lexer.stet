@@ -8,6 +8,8 @@ import ./tokens { Kind, Token }
 pub fn simple_tokens(text: Str, keywords: [Str] = []) -> List<Token> {
   var tokens = List<Token>(), start = 0
   while start < text.size {
+    decreases text.size - start
+
     (end, kind) = scan_token(text.bytes, start)
     if not text[start].is_space() {
       is_keyword = keywords.has(text[start..end])
