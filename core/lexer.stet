@@ -6,6 +6,8 @@ import ./tokens { Kind, Token }
 // Splits a text into names, numbers, quoted strings and single marks. The keywords are given the
 // kind `:other`, so that they aren't anchors. It doesn't know about comments.
 pub fn simple_tokens(text: Str, keywords: [Str] = []) -> List<Token> {
+  claim terminates
+
   var tokens = List<Token>(), start = 0
   while start < text.size {
     decreases text.size - start
