@@ -41,3 +41,10 @@ test "stages that don't make a chain are refused" {
     ..,
   }
 }
+
+test "every stage has to read the output of the one before" {
+  var chain = List.filled(4, right_stage())
+  index = each(1..4)
+  chain[index] = Stage { ..right_stage(), name: "stray", input: "a = b\nc(e)" }
+  expect verify(chain) fails InvalidStage { name: "stray", mistake: :not_previous_output }
+}

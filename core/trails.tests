@@ -1,5 +1,6 @@
 import ./chains { Chain }
-import ./helpers { at, span, stage_of }
+import ./helpers { at, point_per_token, span, stage_of }
+import ./lexer { simple_tokens }
 import ./mapping { Entry }
 import ./positions { Numbering }
 import ./renames { Rename }
@@ -63,4 +64,44 @@ test "a name inside a run of copied text has to lead to the same whole word" {
   expect first_wrong_with("<i><b>", 4) is none
   expect first_wrong_with("<i><b>", 1) == 0
   expect first_wrong_with(each("<br>", "ab>"), 1) == 0
+}
+
+test "a name may be part of a longer word only where it already was" {
+  // The next stage reads `b` out of `abc`.
+  pick = stage_of("abc", "b", [Entry.point(at(1, 1), at(1, 2))])
+  copy_run = stage_of("abc", "abc", [Entry.copied(at(1, 1), at(1, 4), at(1, 1))])
+  expect Chain([copy_run, Stage { ..pick, input_tokens: simple_tokens(" b ") }]).verify().is_clean()
+}
+
+fn copy_of(text: Str) -> Stage { stage_of(text, text, point_per_token(text)) }
+
+test "a trail that breaks is listed at that stage alone, however far back it is" {
+  var chain = List.filled(4, copy_of("a b"))
+  wrong = each(0..3)
+  chain[wrong].entries[1].source = at(1, 1)
+
+  // Once a trail has broken, what an earlier stage does with it doesn't matter.
+  if each(true, false) { chain[0].entries[1].source = at(1, 1) }
+  for index, stage in Chain(chain).verify().stages {
+    expect stage.broken_trails.map(trail => trail.final_anchor.span)
+      == if index == wrong { [span(2, 3)] } else { [] }
+  }
+}
+
+test "a token has to lead to a token, and not just to the same text" {
+  // The name leads into a string.
+  unquote = stage_of("'a'", "a", [Entry.point(at(1, 1), at(1, 2))])
+  report = Chain([unquote, copy_of("a")]).verify()
+  expect report.stages[0].broken_trails.map(trail => trail.wrong_origin)
+    == report.stages[0].wrong_origins
+
+  expect report.stages[0].broken_trails.size == 1
+}
+
+test "a trace stops at generated text, even if an entry covers it" {
+  var chain = List.filled(3, copy_of("a b"))
+  index = each(0..3)
+  chain[index].generated = [span(2, 3)]
+  expect Chain(chain).trace(at(1, 3)) == :generated(index, at(1, 3))
+  expect Chain(chain).trace(at(1, 1)) == :source(at(1, 1))
 }
