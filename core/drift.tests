@@ -71,3 +71,38 @@ test "a long header is measured even if every name is common" {
   stage = stage_of(text, "\n".repeat(200) + text, point_per_token(text))
   expect described(stage) == ["201:1-250:6 output 200,0 fixes 100"]
 }
+
+// The output `a b c` leads to the start of line 5, and the input has it elsewhere.
+fn chosen_in(lines: [Str]) -> List<Text> {
+  described(stage_of(lines.join("\n"), "a b c", [Entry.copied(at(1, 1), at(1, 6), at(5, 1))]))
+}
+
+test "the correction that fixes the most wins, even if it's larger" {
+  expect chosen_in(["     a b c", "", "", "a b", ""]) == ["1:1-1:6 source -4,5 fixes 3"]
+}
+
+test "a tie goes to the fewest columns, and then to the fewest lines" {
+  expect chosen_in(["a b c", "", "", "", "      a b c"]) == ["1:1-1:6 source -4,0 fixes 3"]
+  expect chosen_in(["a b c", "", "", "", "", "a b c"]) == ["1:1-1:6 source 1,0 fixes 3"]
+  expect chosen_in(["", "", "", "a b c", "", "", "a b c"]) == ["1:1-1:6 source -1,0 fixes 3"]
+}
+
+test "columns to the left count as many as those to the right" {
+  stage = stage_of("a b      a b", "a b", [Entry.copied(at(1, 1), at(1, 4), at(1, 8))])
+  expect described(stage) == ["1:1-1:4 source 0,2 fixes 2"]
+}
+
+test "if moving either side would do, the source is moved" {
+  stage = stage_of("\na b", "\na b", [Entry.copied(at(1, 1), at(4, 1), at(0, 1))])
+  indexed = IndexedStage(stage)
+  upward = Correction { side: :output, lines: -1, columns: 0 }
+  expect anchors_of(indexed).all(anchor => fixes(upward, indexed, anchor))
+  expect described(stage) == ["2:1-2:4 source 1,0 fixes 2"]
+}
+
+test "a correction that loses some of its anchors keeps the rest" {
+  // One line down fixes `a b c d`, and two lines down fixes `d e f`.
+  entries = [Entry.copied(at(1, 1), at(1, 12), at(1, 1))]
+  expect described(stage_of("\na b c d\n      d e f", "a b c d e f", entries))
+    == ["1:1-1:8 source 1,0 fixes 4", "1:9-1:12 source 2,0 fixes 2"]
+}

@@ -52,3 +52,20 @@ test "two entries for the same output have to agree" {
   expect faults([first, Entry.point(at(1, 1), at(1, 5))]) == [:conflicts_with(0)]
   expect faults([first, Entry.range(at(1, 1), at(1, 4), at(1, 5))]) == []
 }
+
+test "entries that start in generated text don't conflict" {
+  rivals = [Entry.point(at(1, 5), at(1, 1)), Entry.point(at(1, 5), at(1, 5))]
+  expect faults(rivals, [span(4, 5)]) == []
+  expect faults(rivals, [each(span(3, 4), span(5, 6))]) == [:conflicts_with(0)]
+}
+
+test "an entry may begin or end inside a token on either side of generated text" {
+  // Its edge is between the `t` and the `w` of `two`.
+  entry = each(Entry.point(at(1, 8), at(1, 5)), Entry.range(at(1, 7), at(1, 8), at(1, 5)))
+  expect faults([entry], [each(span(6, 7), span(7, 9))]) == []
+  expect faults([entry], [each(span(5, 6), span(8, 9))]) is [:splits_token(_, _)]
+}
+
+test "an entry that starts in generated text still has to end in bounds" {
+  expect faults([Entry.range(at(1, 5), at(2, 1), at(0, 0))], [span(4, 9)]) == [:out_of_bounds(:end)]
+}
