@@ -69,3 +69,11 @@ test "an entry may begin or end inside a token on either side of generated text"
 test "an entry that starts in generated text still has to end in bounds" {
   expect faults([Entry.range(at(1, 5), at(2, 1), at(0, 0))], [span(4, 9)]) == [:out_of_bounds(:end)]
 }
+
+test "a lone CR isn't the edge of a line, so a token can't be split there" {
+  text = each("'a\rb'", "'a\r\r\n")
+  tokens = [name_token(0, 5)]
+  stage = stage_of(text, text, [Entry.point(at(1, 3), at(1, 1))])
+  expect bad_entries(IndexedStage(Stage { ..stage, output_tokens: tokens })).map(bad => bad.fault)
+    is [:splits_token(:start, _)]
+}

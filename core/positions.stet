@@ -147,7 +147,9 @@ pub fn Document.excerpt(self, span: Span) -> Excerpt {
 
 // Whether an offset is the first or the last position of a line.
 pub fn Document.is_line_edge(self, offset: Int) -> Bool {
-  @text.get(offset - 1) == '\n' or @text.get(offset) is some('\r' | '\n')
+  @text.get(offset - 1) == '\n'
+    or @text.get(offset) == '\n'
+    or (@text.get(offset) == '\r' and @text.get(offset + 1) == '\n')
 }
 
 fn Document.units_before(self, offset: Int) -> Int {
