@@ -20,7 +20,9 @@
 - Tokens may come in any order, and empty ones are ignored. The kinds of input tokens don't matter.
 - A rename goes one way, and two renames in one stage don't combine. A name that has a rename may also keep its spelling.
 - An entry may begin or end inside a token at the edge of a line, or next to generated text.
-- An entry that starts in generated text may have any source, such as line 0, and conflicts with no other. Its output positions still have to be in bounds.
+- An entry that starts in generated text may have any source, such as line 0, and conflicts with no other. Its output positions still have to be in bounds, and any other text that it covers is checked as usual.
+- The end of a copy's source isn't checked if the copy ends in generated text.
+- Two entries conflict only if they cover just the same output and have different sources. Whether each is a copy doesn't matter.
 - An empty entry covers nothing, but it does end the point entry before it.
 - A position that would overflow an Int leads nowhere.
 - Drifts don't overlap. Where several corrections fit, the one that fixes the most failing anchors wins, then the one with the fewest columns, then the fewest lines, and then one of the source.

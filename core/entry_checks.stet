@@ -47,14 +47,18 @@ fn faults_of(stage: IndexedStage, entry: Entry) -> List<EntryFault> {
   if output_fault(stage, :start, entry.start) is some(fault) { faults.push(fault) }
 
   // Translators give generated text placeholders for sources, such as line 0.
-  if not is_generated_at(stage, entry.start) {
-    if edge_fault(stage.input, :source, entry.source) is some(fault) { faults.push(fault) }
+  needs_source = not is_generated_at(stage, entry.start)
+  if needs_source and edge_fault(stage.input, :source, entry.source) is some(fault) {
+    faults.push(fault)
   }
 
   end = entry.end else return faults
   if end < entry.start { return faults + [EntryFault.ends_before_start] }
   if output_fault(stage, :end, end) is some(fault) { faults.push(fault) }
-  if entry.is_copy and source_end_fault(stage, entry, end) is some(fault) { faults.push(fault) }
+  if needs_source and entry.is_copy and source_end_fault(stage, entry, end) is some(fault) {
+    faults.push(fault)
+  }
+
   faults
 }
 

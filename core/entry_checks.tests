@@ -77,3 +77,13 @@ test "a lone CR isn't the edge of a line, so a token can't be split there" {
   expect bad_entries(IndexedStage(Stage { ..stage, output_tokens: tokens })).map(bad => bad.fault)
     is [:splits_token(:start, _)]
 }
+
+test "a copy that starts in generated text may have any source, wherever it ends" {
+  // It covers the generated `+` and the space after it.
+  source = each(at(0, 0), at(1, 1), at(1, Int.max_value()))
+  expect faults([Entry.copied(at(1, 5), at(1, 7), source)], [span(4, 5)]) == []
+}
+
+test "an empty copy has just one source to be wrong" {
+  expect faults([Entry.copied(at(1, 1), at(1, 1), at(0, 0))]) == [:out_of_bounds(:source)]
+}
