@@ -2,7 +2,7 @@
 
 import ./corrections { Correction }
 import ./mapping { Entry }
-import ./positions { Position, Span }
+import ./positions { Numbering, Position, Span }
 import ./renames { Rename }
 import ./stages { Stage }
 
@@ -39,11 +39,33 @@ fn plain_end(entries: [Entry], entry: Entry) -> Position {
   end
 }
 
-// The rest is for ASCII texts in the default numbering.
+// Counts from the start of the text.
+pub fn plain_position(text: Str, numbering: Numbering, offset: Int) -> Position {
+  lines: List<Str> = if numbering.has_lines {
+    text[..offset].split('\n').list()
+  } else {
+    [text[..offset]]
+  }
 
-pub fn plain_position(text: Str, offset: Int) -> Position {
-  lines = text[..offset].split('\n').list()
-  Position { line: lines.size, column: lines[lines.size - 1].size + 1 }
+  before = lines[lines.size - 1]
+  units = match numbering.unit {
+    :bytes => before.size
+    :chars => before.char_count()
+    :utf16 => before.char_list().sum(char => if Int(char) > 0xffff { 2 } else { 1 })
+  }
+
+  Position { line: numbering.first_line + lines.size - 1, column: numbering.first_column + units }
+}
+
+// Tries every offset.
+pub fn plain_offset(text: Str, numbering: Numbering, position: Position) -> Int? {
+  for offset in 0..=text.size {
+    if text.is_boundary(offset) and plain_position(text, numbering, offset) == position {
+      return offset
+    }
+  }
+
+  none
 }
 
 pub fn is_declared_generated(stage: Stage, offset: Int) -> Bool {
@@ -66,7 +88,7 @@ pub fn plain_anchors(stage: Stage) -> List<Span> {
 
 // Whether an anchor passes with a correction, which may be of nothing.
 pub fn plain_passes(stage: Stage, anchor: Span, correction: Correction) -> Bool {
-  var position = plain_position(stage.output, anchor.start)
+  var position = plain_position(stage.output, stage.numbering, anchor.start)
   if correction.side is :output {
     position.line -= correction.lines
     position.column -= correction.columns
@@ -81,16 +103,12 @@ pub fn plain_passes(stage: Stage, anchor: Span, correction: Correction) -> Bool 
   renamed = stage.output[anchor.start..anchor.end]
   stage.input_tokens.any(token => {
     original = stage.input[token.span.start..token.span.end]
-    plain_position(stage.input, token.span.start) == source
+    plain_position(stage.input, stage.numbering, token.span.start) == source
       and (original == renamed or stage.renames.has(Rename { original, renamed }))
   })
 }
 
-pub fn plain_has_origin(stage: Stage, offset: Int) -> Bool {
-  source = plain_source_of(stage.entries, plain_position(stage.output, offset)) else return false
-  for candidate in 0..=stage.input.size {
-    if plain_position(stage.input, candidate) == source { return true }
-  }
-
-  false
+pub fn plain_origin(stage: Stage, offset: Int) -> Int? {
+  position = plain_position(stage.output, stage.numbering, offset)
+  plain_offset(stage.input, stage.numbering, try plain_source_of(stage.entries, position))
 }

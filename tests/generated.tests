@@ -2,65 +2,102 @@
 
 import ../core/helpers { at, span, stage_of }
 import ../core/model {
-  is_declared_generated, plain_anchors, plain_has_origin, plain_passes, plain_position,
+  is_declared_generated, plain_anchors, plain_origin, plain_passes, plain_position,
 }
-import ../mapcheck { Chain, Correction, Entry, Rename, Stage, simple_tokens, verify }
+import ../mapcheck { Chain, Correction, Entry, Kind, Numbering, Rename, Stage, Token, verify }
 
 // With so few words, wrong positions often land on the right spelling by chance.
-table Word | text: Str {
-  a        | "a"
-  ab       | "ab"
-  b        | "b"
-  number   | "7"
-  mark     | "+"
+table Word | text: Str   | kind: Kind {
+  a        | "a"         | :name
+  ab       | "ab"        | :name
+  b        | "b"         | :name
+  number   | "7"         | :literal
+  mark     | "+"         | :other
+  accent   | "é€"        | :name
+  emoji    | "😀"        | :other
+  lines    | "`a\n é`"   | :literal
+  comment  | "#\r#\r\n#" | :other
 }
 
 table Gap | text: Str {
   space   | " "
   line    | "\n"
   indent  | "\n  "
+  cr_lf   | "\r\n"
+  lone_cr | "\r"
+  nothing | ""
 }
 
-type Treatment = point | range | copied | renamed | after_generated | dropped
+type Treatment = point | range | copied | renamed | after_generated | prefixed | dropped
 type Step { gap: Gap, treatment: Treatment }
+type Translator { steps: List<Step>, numbering: Numbering }
 type Shift = Int where -2 <= it <= 2
 
-fn text_of(words: [(Word, Gap)]) -> Text {
-  words.first_items(16).map(((word, gap)) => "{word.text}{gap.text}").join("")
+// The tests keep their own tokens, since the simple lexer has none of several lines.
+type Lexed { text: Text = "", tokens: List<Token> = [] }
+
+fn Lexed.add_token(edit self, spelling: Str, kind: Kind) {
+  @tokens.push(Token { span: span(@text.size, @text.size + spelling.size), kind })
+  @text.add(spelling)
+}
+
+fn text_of(words: [(Word, Gap)]) -> Lexed {
+  var lexed = Lexed {}
+  for (word, gap) in words.first_items(16) {
+    lexed.add_token(word.text, word.kind)
+    lexed.text.add(gap.text)
+  }
+
+  lexed
 }
 
 // Lays the tokens out anew, and records right entries for them. The steps repeat as needed.
-fn translate(input: Str, steps: [Step]) -> Stage {
-  var stage = stage_of(input, "", [])
-  for index, token in stage_of(input, "", []).input_tokens {
+fn translate(input: Lexed, translator: Translator) -> Stage {
+  Translator { steps, numbering } = translator
+  var stage = Stage { ..stage_of(input.text, "", []), input_tokens: input.tokens, numbering }
+  var output = Lexed {}
+  for index, token in input.tokens {
     step = steps.get(index % max(steps.size, 1)) else Step { gap: :space, treatment: :point }
     if step.treatment is :dropped { continue }
-    stage.output.add(step.gap.text)
+    output.text.add(step.gap.text)
+    if step.treatment is :after_generated | :prefixed {
+      stage.generated.push(span(output.text.size, output.text.size + 2))
+    }
+
+    original = input.text[token.span.start..token.span.end]
+    spelling = if step.treatment is :renamed { "b" } else { original }
+    if step.treatment is :renamed { stage.renames.push(Rename { original, renamed: spelling }) }
     if step.treatment is :after_generated {
-      stage.generated.push(span(stage.output.size, stage.output.size + 2))
-      stage.output.add("ab ")
+      output.add_token("ab", :name)
+      output.text.add(" ")
     }
 
-    start = plain_position(stage.output, stage.output.size)
-    original = input[token.span.start..token.span.end]
-    if step.treatment is :renamed {
-      stage.renames.push(Rename { original, renamed: "b" })
-      stage.output.add("b")
-    } else {
-      stage.output.add(original)
-    }
+    output.add_token(
+      if step.treatment is :prefixed { "t_{spelling}" } else { "{spelling}" },
+      token.kind,
+    )
 
-    end = plain_position(stage.output, stage.output.size)
-    source = plain_position(input, token.span.start)
-    stage.entries.push(match step.treatment {
-      :range => Entry.range(start, end, source)
-      :copied => Entry.copied(start, end, source)
-      else => Entry.point(start, source)
-    })
+    offset = output.text.size - spelling.size
+    start = plain_position(output.text, numbering, offset)
+    end = plain_position(output.text, numbering, output.text.size)
+    source = plain_position(input.text, numbering, token.span.start)
+    match step.treatment {
+      :range => stage.entries.push(Entry.range(start, end, source))
+      :copied => stage.entries.push(Entry.copied(start, end, source))
+      // Each line of the token needs a point of its own.
+      else => for inside in 0..spelling.size {
+        if inside > 0 and spelling[inside - 1] != '\n' { continue }
+        stage.entries.push(
+          Entry.point(
+            plain_position(output.text, numbering, offset + inside),
+            plain_position(input.text, numbering, token.span.start + inside),
+          )
+        )
+      }
+    }
   }
 
-  stage.output_tokens = simple_tokens(stage.output)
-  stage
+  Stage { ..stage, output: output.text, output_tokens: output.tokens }
 }
 
 // Each applies to a run of entries.
@@ -84,8 +121,8 @@ fn spoil(edit stage: Stage, damage: Damage) {
   }
 }
 
-fn spoiled(words: [(Word, Gap)], steps: [Step], damages: [Damage]) -> Stage {
-  var stage = translate(text_of(words), steps)
+fn spoiled(words: [(Word, Gap)], translator: Translator, damages: [Damage]) -> Stage {
+  var stage = translate(text_of(words), translator)
   for damage in damages.first_items(3) { spoil(edit stage, damage) }
   stage
 }
@@ -94,10 +131,10 @@ const no_correction = Correction { side: :source, lines: 0, columns: 0 }
 
 test "the wrong origins are just the anchors that the model fails" (
   words: List<(Word, Gap)>,
-  steps: List<Step>,
+  translator: Translator,
   damages: List<Damage>,
 ) {
-  stage = spoiled(words, steps, damages)
+  stage = spoiled(words, translator, damages)
   report = verify([stage]).stages[0]
   expect report.anchor_count == plain_anchors(stage).size
   expect report.wrong_origins.map(wrong => wrong.anchor.span)
@@ -106,27 +143,27 @@ test "the wrong origins are just the anchors that the model fails" (
 
 test "the unmapped text is just what the model finds" (
   words: List<(Word, Gap)>,
-  steps: List<Step>,
+  translator: Translator,
   damages: List<Damage>,
 ) {
-  stage = spoiled(words, steps, damages)
+  stage = spoiled(words, translator, damages)
   unmapped = verify([stage]).stages[0].unmapped
   for offset, byte in stage.output.bytes {
     is_reported = unmapped.any(stretch => stretch.span.start <= offset < stretch.span.end)
     if is_declared_generated(stage, offset) {
       expect not is_reported
-    } else if not byte.is_space() {
-      expect is_reported != plain_has_origin(stage, offset)
+    } else if stage.output.is_boundary(offset) and not byte.is_space() {
+      expect is_reported == (plain_origin(stage, offset) is none)
     }
   }
 }
 
 test "each drift fixes all of its range in the model" (
   words: List<(Word, Gap)>,
-  steps: List<Step>,
+  translator: Translator,
   damages: List<Damage>,
 ) {
-  stage = spoiled(words, steps, damages)
+  stage = spoiled(words, translator, damages)
   var previous_end = 0
   for drift in verify([stage]).stages[0].drifts {
     range = drift.range.span
@@ -140,12 +177,12 @@ test "each drift fixes all of its range in the model" (
 
 test "a shift of every entry is explained by one drift" (
   words: List<(Word, Gap)>,
-  steps: List<Step>,
+  translator: Translator,
   lines: Shift,
   columns: Shift,
 ) {
   harm = each(Harm.shift_source(lines, columns), Harm.shift_output(lines, columns))
-  stage = spoiled(words, steps, [Damage { first: 0, count: 255, harm }])
+  stage = spoiled(words, translator, [Damage { first: 0, count: 255, harm }])
 
   // This reach is more than the words in a text, so the search misses nothing.
   report = Chain([stage]).verify(drift_reach: 16).stages[0]
@@ -154,21 +191,23 @@ test "a shift of every entry is explained by one drift" (
   }
 }
 
-fn right_chain(words: [(Word, Gap)], first: [Step], second: [Step], third: [Step]) -> List<Stage> {
-  var chain: List<Stage> = [translate(text_of(words), first)]
-  chain.push(translate(chain[0].output, second))
-  chain.push(translate(chain[1].output, third))
+fn right_chain(words: [(Word, Gap)], translators: [Translator]) -> List<Stage> {
+  var chain = List<Stage>(), input = text_of(words)
+  for translator in translators {
+    stage = translate(input, translator)
+    input = Lexed { text: stage.output, tokens: stage.output_tokens }
+    chain.push(stage)
+  }
+
   chain
 }
 
 test "a right chain is clean, and a spoiled stage gets the blame" (
   words: List<(Word, Gap)>,
-  first: List<Step>,
-  second: List<Step>,
-  third: List<Step>,
+  translators: [Translator; 3],
   damage: Damage,
 ) {
-  var chain = right_chain(words, first, second, third)
+  var chain = right_chain(words, translators)
   expect verify(chain).is_clean()
 
   index = each(0..3)
@@ -182,10 +221,10 @@ test "a right chain is clean, and a spoiled stage gets the blame" (
 
 test "any entries at all get a report" (
   words: List<(Word, Gap)>,
-  steps: List<Step>,
+  translator: Translator,
   entries: List<Entry>,
 ) {
-  var chain = right_chain(words, steps, steps, steps)
+  var chain = right_chain(words, [translator, translator, translator])
   index = each(0, 2)
   chain[index].entries = if each(true, false) { entries } else { entries + chain[index].entries }
   expect verify(chain).text().size > 0
