@@ -1,10 +1,12 @@
 // A slow, plain version of the rules in README.md, for tests to compare the package with.
 
 import ./corrections { Correction }
+import ./entry_checks { Edge }
 import ./mapping { Entry }
 import ./positions { Numbering, Position, Span }
 import ./renames { Rename }
 import ./stages { Stage }
+import ./trails { Origin }
 
 // Tries every entry.
 pub fn plain_source_of(entries: [Entry], position: Position) -> Position? {
@@ -20,8 +22,12 @@ pub fn plain_source_of(entries: [Entry], position: Position) -> Position? {
     best = entry
   }
 
-  Entry { start, source, is_copy, .. } = try best
-  if not is_copy { return source }
+  entry = try best
+  if entry.is_copy { plain_counterpart(entry, position) } else { entry.source }
+}
+
+fn plain_counterpart(entry: Entry, position: Position) -> Position {
+  Entry { start, source, .. } = entry
   if position.line == start.line {
     Position { line: source.line, column: source.column + position.column - start.column }
   } else {
@@ -111,4 +117,100 @@ pub fn plain_passes(stage: Stage, anchor: Span, correction: Correction) -> Bool 
 pub fn plain_origin(stage: Stage, offset: Int) -> Int? {
   position = plain_position(stage.output, stage.numbering, offset)
   plain_offset(stage.input, stage.numbering, try plain_source_of(stage.entries, position))
+}
+
+// Names each fault of one entry.
+pub fn plain_faults(stage: Stage, index: Int) -> List<Text> {
+  entry = stage.entries[index]
+  is_generated = plain_offset(stage.output, stage.numbering, entry.start) is some(start)
+    and is_declared_generated(stage, start)
+
+  var faults = plain_edge_faults(stage, :start, entry.start)
+  if not is_generated { faults += plain_edge_faults(stage, :source, entry.source) }
+  if entry.end is some(end) and end < entry.start { return faults + ["backward"] }
+  if entry.end is some(end) {
+    faults += plain_edge_faults(stage, :end, end)
+    ends_in_generated = plain_offset(stage.output, stage.numbering, end) is some(offset)
+      and is_declared_generated(stage, offset - 1)
+
+    if entry.is_copy and entry.start < end and not is_generated and not ends_in_generated {
+      faults += plain_edge_faults(stage, :source_end, plain_counterpart(entry, end))
+    }
+  }
+
+  covered_to = plain_end(stage.entries, entry)
+  first = stage.entries.find_where(other => {
+    other.start == entry.start and plain_end(stage.entries, other) == covered_to
+  }) else panic("the entry itself is one")
+
+  if not is_generated and entry.start < covered_to and stage.entries[first].source != entry.source {
+    faults.push("conflicts with {first}")
+  }
+
+  faults
+}
+
+fn plain_edge_faults(stage: Stage, edge: Edge, position: Position) -> List<Text> {
+  is_output = edge is :start | :end
+  text = if is_output { stage.output } else { stage.input }
+  tokens = if is_output { stage.output_tokens } else { stage.input_tokens }
+  offset = plain_offset(text, stage.numbering, position) else return ["{edge.name} out of bounds"]
+  if text[..offset].ends_with("\n") { return [] }
+  if text[offset..].starts_with("\n") or text[offset..].starts_with("\r\n") { return [] }
+  if is_output and [offset - 1, offset].any(each => is_declared_generated(stage, each)) {
+    return []
+  }
+
+  tokens
+    .filter(token => token.span.start < offset < token.span.end)
+    .map(token => "{edge.name} inside {token.span}")
+}
+
+pub fn plain_trace(chain: [Stage], offset: Int) -> Origin {
+  index = chain.size - 1
+  stage = chain[index]
+  position = plain_position(stage.output, stage.numbering, offset)
+  if is_declared_generated(stage, offset) { return :generated(index, position) }
+  origin = plain_origin(stage, offset) else return :lost(index, position)
+  if index > 0 { return plain_trace(chain[..index], origin) }
+  :source(plain_position(stage.input, stage.numbering, origin))
+}
+
+// Returns the stage at which the trail of some final output breaks, and the span of its output.
+pub fn plain_break(chain: [Stage], span: Span) -> (Int, Span)? {
+  stage = try chain.last()
+  index = chain.size - 1
+  for offset in span.start..span.end {
+    if is_declared_generated(stage, offset) { return none }
+  }
+
+  original = plain_original(stage, span) else return (index, span)
+  plain_break(chain[..index], original)
+}
+
+fn plain_original(stage: Stage, span: Span) -> Span? {
+  start = try plain_origin(stage, span.start)
+  renamed = stage.output[span.start..span.end]
+  for token in stage.input_tokens {
+    original = stage.input[token.span.start..token.span.end]
+    is_allowed = original == renamed or stage.renames.has(Rename { original, renamed })
+    if token.span.start == start and is_allowed { return token.span }
+  }
+
+  if stage.output_tokens.any(token => token.span == span) { return none }
+  if not stage.input[start..].starts_with(renamed) { return none }
+  for distance in [0, renamed.size] {
+    if is_mid_word(stage.input, start + distance)
+        and not is_mid_word(stage.output, span.start + distance) {
+      return none
+    }
+  }
+
+  Span { start, end: start + renamed.size }
+}
+
+fn is_mid_word(text: Str, offset: Int) -> Bool {
+  [text.get(offset - 1), text.get(offset)].all(byte => {
+    byte is some('a'..='z' | 'A'..='Z' | '0'..='9' | '_' | '$' | 0x80..=0xff)
+  })
 }

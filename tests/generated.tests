@@ -2,9 +2,10 @@
 
 import ../core/helpers { at, span, stage_of }
 import ../core/model {
-  is_declared_generated, plain_anchors, plain_origin, plain_passes, plain_position,
+  is_declared_generated, plain_anchors, plain_break, plain_faults, plain_offset, plain_origin,
+  plain_passes, plain_position, plain_trace,
 }
-import ../mapcheck { Chain, Correction, Entry, Kind, Numbering, Rename, Stage, Token, verify }
+import ../mapcheck { Chain, Correction, Entry, Kind, Numbering, Rename, Span, Stage, Token, verify }
 
 // With so few words, wrong positions often land on the right spelling by chance.
 table Word | text: Str   | kind: Kind {
@@ -101,12 +102,20 @@ fn translate(input: Lexed, translator: Translator) -> Stage {
 }
 
 // Each applies to a run of entries.
-type Harm = shift_source(Shift, Shift) | shift_output(Shift, Shift) | empty | stretch(Shift)
+type Harm =
+  | shift_source(Shift, Shift)
+  | shift_output(Shift, Shift)
+  | empty
+  | stretch(Shift)
+  | share_start
+  | generate
+
 type Damage { first: u8, count: u8, harm: Harm }
 
 fn spoil(edit stage: Stage, damage: Damage) {
   if stage.entries.is_empty() { return }
   first = damage.first % stage.entries.size
+  first_start = stage.entries[first].start
   for edit entry in stage.entries[first..min(first + damage.count + 1, stage.entries.size)] {
     match damage.harm {
       :shift_source(lines, columns) =>
@@ -117,6 +126,10 @@ fn spoil(edit stage: Stage, damage: Damage) {
       }
       :empty => entry.end = entry.start
       :stretch(lines) => entry.end = at(entry.start.line + lines, 9)
+      :share_start => entry.start = first_start
+      :generate => if plain_offset(stage.output, stage.numbering, entry.start) is some(start) {
+        stage.generated.push(span(start, start + stage.output[start..].first_chars(1).size))
+      }
     }
   }
 }
@@ -156,6 +169,32 @@ test "the unmapped text is just what the model finds" (
       expect is_reported == (plain_origin(stage, offset) is none)
     }
   }
+}
+
+test "the bad entries are just what the model finds" (
+  words: List<(Word, Gap)>,
+  translator: Translator,
+  damages: List<Damage>,
+) {
+  stage = spoiled(words, translator, damages)
+  var expected = List<(Int, Text)>()
+  for index in 0..stage.entries.size {
+    for fault in plain_faults(stage, index) { expected.push((index, fault)) }
+  }
+
+  found = verify([stage]).stages[0].bad_entries
+  expect found.all(bad => bad.entry == stage.entries[bad.index])
+  expect expected == found.map(
+    bad => (
+      bad.index,
+      match bad.fault {
+        :ends_before_start => "backward"
+        :out_of_bounds(edge) => "{edge.name} out of bounds"
+        :splits_token(edge, token) => "{edge.name} inside {token.span}"
+        :conflicts_with(other) => "conflicts with {other}"
+      },
+    )
+  )
 }
 
 test "each drift fixes all of its range in the model" (
@@ -217,6 +256,46 @@ test "a right chain is clean, and a spoiled stage gets the blame" (
 
   // Some damage does no harm.
   if not verify([chain[index]]).is_clean() { expect report.first_wrong_stage() == index }
+}
+
+// A stage may know less of the tokens than its neighbors, as a template engine does.
+type Sight = both_sides | input_only | neither
+type Link { translator: Translator, damage: Damage?, sight: Sight }
+
+fn spoiled_chain(words: [(Word, Gap)], links: [Link]) -> List<Stage> {
+  var chain = right_chain(words, links.map(link => link.translator))
+  for index, link in links {
+    edit stage = chain[index]
+    if link.damage is some(damage) { spoil(edit stage, damage) }
+    if link.sight is not :both_sides and index < links.size - 1 { stage.output_tokens = [] }
+    if link.sight is :neither { stage.input_tokens = [] }
+  }
+
+  chain
+}
+
+test "trails break just where they do in the model" (words: List<(Word, Gap)>, links: [Link; 4]) {
+  chain = spoiled_chain(words, links)
+  var expected = List.filled(4, List<(Span, Span)>())
+  for anchor in plain_anchors(chain[3]) {
+    if plain_break(chain, anchor) is some((index, broken)) and index < 3 {
+      expected[index].push((anchor, broken))
+    }
+  }
+
+  expect expected == verify(chain).stages.map(stage => {
+    stage.broken_trails.map(trail => (trail.final_anchor.span, trail.wrong_origin.anchor.span))
+  })
+}
+
+test "every position is traced as in the model" (words: List<(Word, Gap)>, links: [Link; 3]) {
+  stages = spoiled_chain(words, links)
+  chain = Chain(stages)
+  Stage { output, numbering, .. } = stages[2]
+  for offset in 0..=output.size {
+    if not output.is_boundary(offset) { continue }
+    expect chain.trace(plain_position(output, numbering, offset)) == plain_trace(stages, offset)
+  }
 }
 
 test "any entries at all get a report" (
