@@ -1,5 +1,7 @@
 // Converts between byte offsets and the lines and columns that a translator records.
 
+part proofs/positions
+
 // A place in a text, as some Numbering counts it. It may be out of bounds, or even negative.
 pub data Position { line: Int, column: Int }
 
@@ -71,26 +73,100 @@ pub fn Numbering.offsets(unit: Unit = :bytes) -> Numbering {
   Numbering { first_line: 0, first_column: 0, unit, has_lines: false }
 }
 
+// No Text can be longer, but a proof's strings have no limit unless it states one.
+const max_text_size = 1 << 48
+
+// What a position means: count the lines before an offset, and the units since the last of them.
+pub spec fn position_at(text: Str, numbering: Numbering, offset: Int) -> Position {
+  opaque
+
+  require 0 <= offset <= text.size <= max_text_size
+
+  Position {
+    line: numbering.first_line + lines_to(text, numbering, offset),
+    column: numbering.first_column + column_of(text, numbering, offset),
+  }
+}
+
+// The edge of a character that has this position, if there is one.
+pub spec fn offset_at(text: Str, numbering: Numbering, position: Position) -> Int? {
+  opaque
+
+  require text.size <= max_text_size
+
+  claim if result is some(offset) {
+    text.is_boundary(offset) and position_at(text, numbering, offset) == position
+  }
+
+  claim result is not none
+    or every offset in 0..text.size + 1 { not is_at(text, numbering, offset, position) }
+
+  range_list(0, text.size + 1).find_where(offset => is_at(text, numbering, offset, position))
+}
+
+spec fn is_at(text: Str, numbering: Numbering, offset: Int, position: Position) -> Bool {
+  require text.size <= max_text_size
+
+  text.is_boundary(offset) and position_at(text, numbering, offset) == position
+}
+
+spec fn lines_to(text: [u8], numbering: Numbering, offset: Int) -> Int {
+  claim 0 <= result <= max(offset, 0)
+
+  if offset <= 0 { return 0 }
+  lines_to(text, numbering, offset - 1) + Int(starts_line(text, numbering, offset))
+}
+
+spec fn column_of(text: [u8], numbering: Numbering, offset: Int) -> Int {
+  claim 0 <= result <= 2 * max(offset, 0)
+
+  if offset <= 0 or starts_line(text, numbering, offset) { return 0 }
+  column_of(text, numbering, offset - 1) + units_at(text, numbering.unit, offset - 1)
+}
+
+spec fn starts_line(text: [u8], numbering: Numbering, offset: Int) -> Bool {
+  numbering.has_lines and 0 < offset <= text.size and text[offset - 1] == '\n'
+}
+
+// A character is counted at its first byte. One of four bytes takes two units of UTF-16.
+spec fn units_at(text: [u8], unit: Unit, offset: Int) -> Int {
+  if not 0 <= offset < text.size { return 0 }
+  if unit is :bytes { return 1 }
+  if not text.is_boundary(offset) { return 0 }
+  if unit is :utf16 and utf8_width(text[offset]) == 4 { 2 } else { 1 }
+}
+
 // A text, with an index that converts a position in logarithmic time, even on a very long line.
 pub type Document {
   pub readonly text: Text,
-  numbering: Numbering,
+  pub readonly numbering: Numbering,
   line_starts: List<Int>,
   // The text's start, and the end of each character that has more bytes than units.
   checkpoints: List<Checkpoint>,
 }
+  claim are_line_starts(@line_starts, @text, @numbering, @text.size)
+  claim are_checkpoints(@checkpoints, @text, @numbering.unit, @text.size)
 
 // Says how many units come before a byte offset.
 type Checkpoint { offset: Int, units: Int }
 
 pub fn Document.new(take text: Text, numbering: Numbering) -> Document {
-  claim result.text == old text
+  claim result.text == old text and result.numbering == numbering
 
   var line_starts: List<Int> = [0]
   var checkpoints: List<Checkpoint> = [Checkpoint { offset: 0, units: 0 }]
   var offset = 0, units = 0
   for char in text.chars {
+    invariant text.is_boundary(offset) and _rest == text[offset..]
+    invariant units == units_to(text, numbering.unit, offset)
+    invariant are_line_starts(line_starts, text, numbering, offset)
+    invariant are_checkpoints(checkpoints, text, numbering.unit, offset)
+
+    prove char.utf8_size() == utf8_width(text[offset])
+    prove (char == '\n') == (text[offset] == '\n')
+    proof across_char(text, numbering, offset)
     width = width_of(char, numbering.unit)
+    prove width == units_to(text, numbering.unit, offset + char.utf8_size()) - units
     offset += char.utf8_size()
     units += width
     if width != char.utf8_size() { checkpoints.push(Checkpoint { offset, units }) }
@@ -110,7 +186,10 @@ fn width_of(char: Char, unit: Unit) -> Int {
 
 // Returns the position of a byte offset, which has to be at the edge of a character.
 pub fn Document.position_of(self, offset: Int) -> Position {
+  claim if @text.is_boundary(offset) { result == position_at(@text, @numbering, offset) }
+
   line = @line_starts.partition_point(start => start <= offset) - 1
+  proof line_columns(self, line)
   column = @units_before(offset) - @units_before(@line_starts[line])
   Position { line: @numbering.first_line + line, column: @numbering.first_column + column }
 }
@@ -118,8 +197,10 @@ pub fn Document.position_of(self, offset: Int) -> Position {
 // Returns the byte offset of a position, or none if the text has no such position. The end of each
 // line is a position, and so is the end of the text. The middle of a character isn't.
 pub fn Document.offset_of(self, position: Position) -> Int? {
-  claim if result is some(offset) { 0 <= offset <= @text.size }
+  claim result == offset_at(@text, @numbering, position)
 
+  proof lines_rise(@text, @numbering)
+  proof units_rise(@text, @numbering.unit)
   if position.line < @numbering.first_line or position.column < @numbering.first_column {
     return none
   }
@@ -128,6 +209,7 @@ pub fn Document.offset_of(self, position: Position) -> Int? {
   column = position.column - @numbering.first_column
   line_start = try @line_starts.get(line)
   line_end = if @line_starts.get(line + 1) is some(next) { next - 1 } else { @text.size }
+  proof line_columns(self, line)
   if column > line_end - line_start { return none }
 
   units = @units_before(line_start) + column
@@ -138,6 +220,8 @@ pub fn Document.offset_of(self, position: Position) -> Int? {
 
 pub fn Document.excerpt(self, span: Span) -> Excerpt {
   claim result.span == span
+  claim result.start == position_at(@text, @numbering, span.start)
+  claim result.end == position_at(@text, @numbering, span.end)
 
   whole = @text[span.start..span.end]
   head = whole.first_chars(preview_chars)
@@ -153,6 +237,8 @@ pub fn Document.is_line_edge(self, offset: Int) -> Bool {
 }
 
 fn Document.units_before(self, offset: Int) -> Int {
+  claim if @text.is_boundary(offset) { result == units_to(@text, @numbering.unit, offset) }
+
   checkpoint = @checkpoints[@checkpoints.partition_point(each => each.offset <= offset) - 1]
   checkpoint.units + (offset - checkpoint.offset)
 }
