@@ -1,6 +1,8 @@
 // Looks positions up in a translator's entries. It never consults the texts, so entries that are
 // out of bounds still work here, which is what lets a drift be measured.
 
+part proofs/mapping
+
 import ./positions { Position }
 
 // Says where a stretch of output came from.
@@ -29,6 +31,63 @@ pub fn Entry.copied(start: Position, end: Position, source: Position) -> Entry {
   Entry { start, end, source, is_copy: true }
 }
 
+// What the entries mean: the input position that an output position leads to.
+pub spec fn source_by(entries: [Entry], position: Position) -> Position? {
+  opaque
+
+  entry =
+    entries[try range_list(0, entries.size).find_where(index => wins(entries, index, position))]
+  if entry.is_copy { counterpart(position, entry.start, entry.source) } else { entry.source }
+}
+
+// Of the entries that cover a position, the one that starts last wins, then the one that ends
+// first, and then the one that's listed first.
+spec fn wins(entries: [Entry], index: Int, position: Position) -> Bool {
+  covers(entries, index, position) and every other in 0..entries.size {
+    if covers(entries, other, position) {
+      (entries[other].start, end_of(entries, entries[index]), index)
+        <= (entries[index].start, end_of(entries, entries[other]), other)
+    }
+  }
+}
+
+spec fn covers(entries: [Entry], index: Int, position: Position) -> Bool {
+  0 <= index < entries.size and entries[index].start <= position < end_of(entries, entries[index])
+}
+
+pub spec fn end_of(entries: [Entry], entry: Entry) -> Position {
+  opaque
+
+  entry.end else next_start(entries, entry.start)
+}
+
+// The first start after this one, or else the end of its line.
+spec fn next_start(entries: [Entry], start: Position) -> Position {
+  claim result.line == start.line and start <= result
+  claim every entry in entries { not start < entry.start < result }
+  claim result.column == Int.max_value()
+    or (start < result and any entry in entries { entry.start == result })
+
+  last = entries.last() else return Position { line: start.line, column: Int.max_value() }
+  nearest = next_start(entries[..entries.size - 1], start)
+  if start < last.start < nearest { last.start } else { nearest }
+}
+
+// Where a position in a copy that begins at `start` is, in the original that begins at `source`.
+pub spec fn counterpart(position: Position, start: Position, source: Position) -> Position? {
+  if position.line == start.line {
+    position_if_fits(source.line, source.column + (position.column - start.column))
+  } else {
+    position_if_fits(source.line + (position.line - start.line), position.column)
+  }
+}
+
+// A position that would overflow an Int leads nowhere.
+pub spec fn position_if_fits(line: Int, column: Int) -> Position? {
+  if min(line, column) < Int.min_value() or max(line, column) > Int.max_value() { return none }
+  Position { line, column }
+}
+
 // An entry whose end has been worked out. The index is its place in the translator's list.
 pub data Segment { index: Int, start: Position, end: Position, source: Position, is_copy: Bool }
 
@@ -39,6 +98,8 @@ pub fn Segment.source_of(self, position: Position) -> Position? {
 // Returns where a position ends up when the text that begins at `before` is moved to `after`. Only
 // the first line's columns change. Returns none if the answer doesn't fit in an Int.
 pub fn carried(position: Position, before: Position, after: Position) -> Position? {
+  claim result == counterpart(position, before, after)
+
   if position.line == before.line {
     column = try Int.of(i128(position.column) - before.column + after.column)
     return Position { line: after.line, column }
@@ -49,33 +110,51 @@ pub fn carried(position: Position, before: Position, after: Position) -> Positio
 }
 
 pub type Mapping {
+  pub readonly entries: ProofOnly<List<Entry>>,
   // These are sorted so that where two overlap, the later one wins. None is empty.
   pub readonly segments: List<Segment>,
   // The places where the winning segment changes, in order.
   handovers: List<Handover>,
 }
+  claim are_segments_of(@segments, @entries) and are_ranked(@segments)
+  claim are_handovers(@handovers, @segments)
 
 type Handover { position: Position, segment: Int? }
 
-// Entries may come in any order, and may nest. Where they overlap, the one that starts last wins,
-// then the one that ends first, and then the one that's listed first.
+// Entries may come in any order, and may nest.
 pub fn Mapping.new(entries: [Entry]) -> Mapping {
+  claim result.entries == entries
+
   starts = entries.map(entry => entry.start).sorted()
   var segments = List<Segment>()
   for index, entry in entries {
+    invariant every segment in segments {
+      segment.index < index and is_segment_of(segment, entries)
+    }
+
+    invariant every done in 0..index { has_segment(segments, entries, done) }
+
     Entry { start, source, is_copy, .. } = entry
     end = entry.end else implied_end(start, starts)
+    prove end == end_of(entries, entry)
     if start < end {
       segments.push(Segment { index, start, end, source, is_copy })
     }
   }
 
   segments.sort_with((a, b) => (a.start, b.end, b.index) < (b.start, a.end, a.index))
+  prove are_segments_of(segments, entries)
+  prove are_ranked(segments)
   handovers = handovers_of(segments)
-  Mapping { segments, handovers }
+  Mapping { entries: proof_only(entries), segments, handovers }
 }
 
 fn implied_end(start: Position, starts: [Position]) -> Position {
+  proved require starts.sorted((a, b) => a < b)
+  claim result.line == start.line and start <= result
+  claim every each in starts { not start < each < result }
+  claim result.column == Int.max_value() or (start < result and starts.has(result))
+
   line_end = Position { line: start.line, column: Int.max_value() }
   next = starts.get(starts.partition_point(each => each <= start)) else return line_end
   if next.line == start.line { next } else { line_end }
@@ -83,14 +162,35 @@ fn implied_end(start: Position, starts: [Position]) -> Position {
 
 // Sweeps the output with a stack of the segments that have begun, whose top is the winner.
 fn handovers_of(segments: [Segment]) -> List<Handover> {
+  proved require every i, segment in segments {
+    segment.start < segment.end and every j in 0..i { segments[j].start <= segment.start }
+  }
+
+  claim are_handovers(result, segments)
+
   var handovers = List<Handover>(), begun = List<Int>()
   for index, segment in segments {
+    invariant (handovers.size == 0) == (index == 0)
+    invariant if index == 0 { begun.size == 0 } else { is_swept(handovers, begun, segments, index) }
+    invariant if 0 < index < segments.size {
+      handovers[handovers.size - 1].position <= segments[index].start
+        and (begun.size == 0
+          or segments[index].start
+            <= max(handovers[handovers.size - 1].position, segments[begun[begun.size - 1]].end))
+    }
+
+    invariant if index == segments.size { begun.size == 0 }
+
     handovers.push(Handover { position: segment.start, segment: index })
     begun.push(index)
 
     next = segments.get(index + 1)
     var position = segment.start
     while begun.last() is some(top) {
+      invariant is_swept(handovers, begun, segments, index + 1)
+      invariant position == handovers[handovers.size - 1].position
+      invariant if next is some(following) { position <= following.start }
+
       position = max(position, segments[top].end)
       if next is some(following) and following.start < position { break }
       _ = begun.pop()
@@ -103,6 +203,15 @@ fn handovers_of(segments: [Segment]) -> List<Handover> {
 
 // Returns the input position that an output position leads to, or none if no entry covers it.
 pub fn Mapping.source_of(self, position: Position) -> Position? {
-  handover = try @handovers.get(@handovers.partition_point(each => each.position <= position) - 1)
+  claim result == source_by(@entries, position)
+
+  count = @handovers.partition_point(each => each.position <= position)
+  proof last_cover_wins(
+    @segments,
+    @entries,
+    position,
+    if count == 0 { none } else { @handovers[count - 1].segment },
+  )
+  handover = try @handovers.get(count - 1)
   @segments[try handover.segment].source_of(position)
 }
