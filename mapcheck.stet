@@ -17,6 +17,7 @@ import ./core/positions
 import ./core/promises
 import ./core/renames
 import ./core/reports
+import ./core/rules
 import ./core/stages
 import ./core/tokens
 import ./core/trails
@@ -24,6 +25,9 @@ import ./core/trails
 // Checks a chain of one or more stages, of which the first reads the author's text. Whatever is
 // wrong with the entries is in the report. It fails only if the rest of a stage makes no sense.
 pub fn verify(chain: [Stage]) -> Report fails InvalidStage | NoStages {
+  // It's never the entries that get a chain refused.
+  claim succeeds == rules.is_chain(chain)
+
   // Text that's declared as generated is never said to lack an origin, or to have a wrong one.
   claim if succeeds { result.stages.size == chain.size }
   claim if succeeds {

@@ -7,6 +7,7 @@ import ./entry_checks { bad_entries }
 import ./positions { Position }
 import ./promises { keeps_promises }
 import ./reports { Report, StageReport }
+import ./rules
 import ./stages { IndexedStage, InvalidStage, Stage }
 import ./trails { BrokenTrail, Origin, broken_trails, trace_back }
 
@@ -23,6 +24,7 @@ pub const default_drift_reach = 4
 
 // The first stage is the one that reads the author's text.
 pub fn Chain.new(stages: [Stage]) -> Chain fails InvalidStage | NoStages {
+  claim succeeds == rules.is_chain(stages)
   claim if succeeds { result.is_index_of(stages) }
 
   if stages.is_empty() { fail NoStages {} }
@@ -69,7 +71,7 @@ fn check_stage(stage: IndexedStage, trails: [BrokenTrail], drift_reach: Size) ->
 }
 
 pub spec fn Chain.is_index_of(self, stages: [Stage]) -> Bool {
-  @stages.size == stages.size and every index, stage in stages { @stages[index].is_index_of(stage) }
+  @stages.size == stages.size and every index, stage in stages { @stages[index].declared == stage }
 }
 
 pub spec fn Chain.is_rightly_reported_by(self, report: Report) -> Bool {

@@ -5,10 +5,12 @@ import ./positions { Span }
 // Has a flag for each byte of the output.
 pub type Generated { flags: List<Bool> }
 
+pub spec fn Generated.output_size(self) -> Int { @flags.size }
+
 // The spans may overlap, and come in any order.
 pub fn Generated.new(spans: [Span], output_size: Size) -> Generated {
   require spans.all(span => 0 <= span.start <= span.end <= output_size)
-  claim result.has_just(spans)
+  claim result.has_just(spans) and result.output_size() == output_size
 
   var flags = List.filled(output_size, false)
   for span in spans { flags[span.start..span.end].fill(true) }

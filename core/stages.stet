@@ -4,6 +4,7 @@ import ./generated { Generated }
 import ./mapping { Entry, Mapping }
 import ./positions { Document, Numbering, Span }
 import ./renames { Rename, Renames }
+import ./rules
 import ./tokens { Token, Tokenized, is_inside }
 
 // One run of one translator. Tokens and generated text are given in byte offsets, and entries in
@@ -44,18 +45,30 @@ pub InvalidStage is Shown {
   }
 }
 
-pub data IndexedStage {
-  name: Text,
-  input: Tokenized,
-  output: Tokenized,
-  entries: List<Entry>,
-  mapping: Mapping,
-  generated: Generated,
-  renames: Renames,
+pub type IndexedStage {
+  pub readonly declared: ProofOnly<Stage>,
+  pub readonly name: Text,
+  pub readonly input: Tokenized,
+  pub readonly output: Tokenized,
+  pub readonly entries: List<Entry>,
+  pub readonly mapping: Mapping,
+  pub readonly generated: Generated,
+  pub readonly renames: Renames,
 }
+  // The checks read just what the tester gave.
+  claim rules.is_valid(@declared)
+  claim @input.document.text == @declared.input and @output.document.text == @declared.output
+  claim @input.document.numbering == @declared.numbering
+  claim @output.document.numbering == @declared.numbering
+  claim @input.has_just(@declared.input_tokens) and @output.has_just(@declared.output_tokens)
+  claim @entries == @declared.entries and @mapping.entries == @declared.entries
+  claim @generated.has_just(@declared.generated)
+    and @generated.output_size() == @declared.output.size
+  claim @renames.has_just(@declared.renames)
 
 pub fn IndexedStage.new(stage: Stage) -> IndexedStage fails InvalidStage {
-  claim if succeeds { result.is_index_of(stage) }
+  claim succeeds == rules.is_valid(stage)
+  claim if succeeds { result.declared == stage }
 
   name = stage.name
   input = Tokenized(Document(stage.input, stage.numbering), stage.input_tokens) catch bad {
@@ -71,6 +84,7 @@ pub fn IndexedStage.new(stage: Stage) -> IndexedStage fails InvalidStage {
   }
 
   IndexedStage {
+    declared: proof_only(stage),
     name,
     input,
     output,
@@ -79,16 +93,6 @@ pub fn IndexedStage.new(stage: Stage) -> IndexedStage fails InvalidStage {
     generated: Generated(stage.generated, stage.output.size),
     renames: Renames(stage.renames),
   }
-}
-
-// Whether the checks will read the texts, tokens, generated text and renames that the tester gave.
-pub spec fn IndexedStage.is_index_of(self, stage: Stage) -> Bool {
-  @input.document.text == stage.input
-    and @output.document.text == stage.output
-    and @input.has_just(stage.input_tokens)
-    and @output.has_just(stage.output_tokens)
-    and @generated.has_just(stage.generated)
-    and @renames.has_just(stage.renames)
 }
 
 // Returns the input offset that an output offset leads to, or none if no entry covers it or its

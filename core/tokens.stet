@@ -1,6 +1,7 @@
 // A text together with the tokens that the tester found in it.
 
 import ./positions { Document, Span }
+import ./rules
 
 // In a stage's output, names and literals are the tokens that the translator has to preserve.
 pub type Kind = name | literal | other
@@ -23,7 +24,8 @@ pub data BadToken { span: Span }
 
 // The tokens may come in any order. Empty ones, such as a lexer's end-of-file, are left out.
 pub fn Tokenized.new(take document: Document, tokens: [Token]) -> Tokenized fails BadToken {
-  claim if succeeds { result.document.text == (old document).text }
+  claim succeeds == rules.are_tokens_of(tokens, (old document).text)
+  claim if succeeds { result.document == old document }
   claim if succeeds { result.has_just(tokens) }
 
   if tokens.first_where(token => not is_inside(token.span, document.text)) is some(token) {
@@ -31,7 +33,9 @@ pub fn Tokenized.new(take document: Document, tokens: [Token]) -> Tokenized fail
   }
 
   var sorted = tokens.filter(token => token.span.start < token.span.end)
+  prove rules.are_apart(sorted) == rules.are_apart(tokens)
   sorted.sort_by(token => token.span.start)
+  prove rules.are_apart(sorted) == rules.are_apart(tokens)
   for index in 1..sorted.size {
     invariant are_in_order(sorted[..min(index, sorted.size)])
 
