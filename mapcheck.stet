@@ -28,8 +28,9 @@ pub fn verify(chain: [Stage]) -> Report fails InvalidStage | NoStages {
   // It's never the entries that get a chain refused.
   claim succeeds == rules.is_chain(chain)
 
+  claim if succeeds { promises.is_right_report(result, chain) }
+
   // Text that's declared as generated is never said to lack an origin, or to have a wrong one.
-  claim if succeeds { result.stages.size == chain.size }
   claim if succeeds {
     every index, report in result.stages {
       every span in chain[index].generated {

@@ -1,7 +1,8 @@
 // Checks that each name and literal in a stage's output leads to its own text in the input.
 
 import ./positions { Excerpt, Position, Span }
-import ./stages { IndexedStage }
+import ./rules
+import ./stages { IndexedStage, Stage }
 import ./tokens { Token }
 
 // An output token that has to lead to a matching input token.
@@ -31,17 +32,7 @@ pub WrongOrigin is Shown {
 
 // Returns the stage's anchors, in order.
 pub fn anchors_of(stage: IndexedStage) -> List<Anchor> {
-  claim are_in_order(result)
-  claim every anchor in result {
-    anchor.position == stage.output.document.position_of(anchor.span.start)
-      and any token in stage.output.tokens { token.span == anchor.span and is_anchor(stage, token) }
-  }
-
-  claim every token in stage.output.tokens {
-    if is_anchor(stage, token) {
-      any anchor in result { anchor.span == token.span }
-    }
-  }
+  claim are_anchors_of(result, stage.declared)
 
   stage.output.tokens.filter(token => is_anchor(stage, token)).map(token => Anchor {
     span: token.span,
@@ -49,7 +40,21 @@ pub fn anchors_of(stage: IndexedStage) -> List<Anchor> {
   })
 }
 
-pub spec fn are_in_order(anchors: [Anchor]) -> Bool {
+pub spec fn are_anchors_of(anchors: [Anchor], stage: Stage) -> Bool {
+  are_in_order(anchors)
+    and (every anchor in anchors { anchor.is_in(stage) and rules.is_anchor(stage, anchor.span) })
+    and every token in stage.output_tokens {
+      if rules.is_anchor(stage, token.span) {
+        any anchor in anchors { anchor.span == token.span }
+      }
+    }
+}
+
+pub spec fn Anchor.is_in(self, stage: Stage) -> Bool {
+  rules.fits(@span, stage.output) and rules.output_position(stage, @span.start) == @position
+}
+
+spec fn are_in_order(anchors: [Anchor]) -> Bool {
   every i, anchor in anchors {
     anchor.span.start < anchor.span.end
       and every j in 0..i { anchors[j].span.end <= anchor.span.start }
@@ -58,20 +63,21 @@ pub spec fn are_in_order(anchors: [Anchor]) -> Bool {
 
 // A token that's even partly generated can't be expected to match anything.
 fn is_anchor(stage: IndexedStage, token: Token) -> Bool {
-  claim result
-    == (token.kind != :other
-      and every offset in token.span.start..token.span.end { not stage.generated.has(offset) })
+  claim result == (token.kind != :other and rules.avoids_generated(stage.declared, token.span))
 
   token.kind is :name | :literal and not stage.generated.overlaps(token.span)
 }
 
 pub fn passes(stage: IndexedStage, anchor: Anchor) -> Bool {
-  claim result == leads_to_match(stage, anchor, stage.mapping.source_of(anchor.position))
+  proved require anchor.is_in(stage.declared)
+  claim result == rules.passes(stage.declared, anchor.span)
 
   stage.mapping.source_of(anchor.position) is some(source) and matches_at(stage, anchor, source)
 }
 
 pub fn matches_at(stage: IndexedStage, anchor: Anchor, source: Position) -> Bool {
+  proved require anchor.is_in(stage.declared)
+
   stage.input.document.offset_of(source) is some(offset)
     and matching_token(stage, anchor.span, offset) is not none
 }
@@ -79,7 +85,11 @@ pub fn matches_at(stage: IndexedStage, anchor: Anchor, source: Position) -> Bool
 // Returns the input token that starts at an offset, if it's spelled like the output in `span` or
 // was renamed to it.
 pub fn matching_token(stage: IndexedStage, span: Span, offset: Int) -> Token? {
-  claim (result is not none) == has_match(stage, span, offset)
+  proved require rules.fits(span, stage.declared.output)
+  claim (result is not none) == rules.has_match_at(stage.declared, offset, span)
+  claim if result is some(token) {
+    token.span.start == offset and rules.is_match(stage.declared, token.span, span)
+  }
 
   token = try stage.input.token_at(offset)
   is_match = token.span.start == offset
@@ -89,22 +99,30 @@ pub fn matching_token(stage: IndexedStage, span: Span, offset: Int) -> Token? {
 }
 
 pub fn wrong_origins(stage: IndexedStage, anchors: [Anchor]) -> List<WrongOrigin> {
+  proved require every anchor in anchors { anchor.is_in(stage.declared) }
   claim every wrong in result {
-    any anchor in anchors {
-      anchor.span == wrong.anchor.span and not passes(stage, anchor)
-    }
+    rules.is_placed(stage.declared, wrong.anchor)
+      and not rules.passes(stage.declared, wrong.anchor.span)
+      and any anchor in anchors { anchor.span == wrong.anchor.span }
   }
 
   claim every anchor in anchors {
-    passes(stage, anchor) or any wrong in result { wrong.anchor.span == anchor.span }
+    rules.passes(stage.declared, anchor.span)
+      or any wrong in result { wrong.anchor.span == anchor.span }
   }
 
-  anchors
-    .filter(anchor => not passes(stage, anchor))
-    .map(anchor => wrong_origin(stage, anchor.span))
+  var found = List<WrongOrigin>()
+  for anchor in anchors {
+    if not passes(stage, anchor) { found.push(wrong_origin(stage, anchor.span)) }
+  }
+
+  found
 }
 
 pub fn wrong_origin(stage: IndexedStage, span: Span) -> WrongOrigin {
+  proved require rules.fits(span, stage.declared.output)
+  claim result.anchor.span == span and rules.is_placed(stage.declared, result.anchor)
+
   anchor = stage.output.document.excerpt(span)
   found = found_from(stage, anchor.start)
   WrongOrigin { anchor, found }
@@ -117,21 +135,4 @@ fn found_from(stage: IndexedStage, position: Position) -> Found {
   token = stage.input.token_at(offset) else return :between_tokens(source)
   excerpt = stage.input.document.excerpt(token.span)
   if token.span.start == offset { :other_token(excerpt) } else { :inside_token(source, excerpt) }
-}
-
-// The rule for anchors: an input token starts just at the source, and has the anchor's spelling or
-// was declared as renamed to it.
-pub spec fn leads_to_match(stage: IndexedStage, anchor: Anchor, source: Position?) -> Bool {
-  source is some(position)
-    and stage.input.document.offset_of(position) is some(offset)
-    and has_match(stage, anchor.span, offset)
-}
-
-spec fn has_match(stage: IndexedStage, span: Span, offset: Int) -> Bool {
-  any token in stage.input.tokens {
-    token.span.start == offset
-      and stage.input.document.text.slice(token.span.start, token.span.end) is some(original)
-      and stage.output.document.text.slice(span.start, span.end) is some(spelling)
-      and stage.renames.allows(original, spelling)
-  }
 }

@@ -5,13 +5,17 @@ import ./coverage { unmapped_stretches }
 import ./drift { drifts }
 import ./entry_checks { bad_entries }
 import ./positions { Position }
-import ./promises { keeps_promises }
+import ./promises { is_right_report, keeps_promises }
 import ./reports { Report, StageReport }
 import ./rules
 import ./stages { IndexedStage, InvalidStage, Stage }
-import ./trails { BrokenTrail, Origin, broken_trails, trace_back }
+import ./trails { BrokenTrail, Origin, broken_trails, declared, trace_back }
 
 pub type Chain { stages: List<IndexedStage> } where stages.size > 0
+  claim rules.is_chain(declared(@stages))
+
+// The stages as the tester gave them.
+pub spec fn Chain.declared(self) -> List<Stage> { declared(@stages) }
 
 // A chain with no stages is refused, since it would pass without anything being checked.
 pub data NoStages {}
@@ -25,7 +29,7 @@ pub const default_drift_reach = 4
 // The first stage is the one that reads the author's text.
 pub fn Chain.new(stages: [Stage]) -> Chain fails InvalidStage | NoStages {
   claim succeeds == rules.is_chain(stages)
-  claim if succeeds { result.is_index_of(stages) }
+  claim if succeeds { result.declared() == stages }
 
   if stages.is_empty() { fail NoStages {} }
   for index in 1..stages.size {
@@ -40,7 +44,7 @@ pub fn Chain.new(stages: [Stage]) -> Chain fails InvalidStage | NoStages {
 // Runs every check. To find a drift, each failing anchor is tried against the `drift_reach` nearest
 // tokens of its spelling in each direction. More takes longer, and may explain more failures.
 pub fn Chain.verify(self, drift_reach: Size = default_drift_reach) -> Report {
-  claim @is_rightly_reported_by(result)
+  claim is_right_report(result, @declared())
 
   trails = broken_trails(@stages)
   var reports = List<StageReport>()
@@ -55,8 +59,11 @@ pub fn Chain.trace(self, position: Position) -> Origin? {
 }
 
 fn check_stage(stage: IndexedStage, trails: [BrokenTrail], drift_reach: Size) -> StageReport {
-  proved require every trail in trails { stage.generated.avoids(trail.wrong_origin.anchor.span) }
-  claim keeps_promises(result, stage)
+  proved require every trail in trails {
+    rules.avoids_generated(stage.declared, trail.wrong_origin.anchor.span)
+  }
+
+  claim keeps_promises(result, stage.declared)
 
   anchors = anchors_of(stage)
   StageReport {
@@ -68,13 +75,4 @@ fn check_stage(stage: IndexedStage, trails: [BrokenTrail], drift_reach: Size) ->
     drifts: drifts(stage, anchors, drift_reach),
     broken_trails: trails,
   }
-}
-
-pub spec fn Chain.is_index_of(self, stages: [Stage]) -> Bool {
-  @stages.size == stages.size and every index, stage in stages { @stages[index].declared == stage }
-}
-
-pub spec fn Chain.is_rightly_reported_by(self, report: Report) -> Bool {
-  report.stages.size == @stages.size
-    and every index, stage in @stages { keeps_promises(report.stages[index], stage) }
 }

@@ -1,8 +1,9 @@
 // Offset corrections, and the guessing of ones that are worth trying.
 
-import ./anchors { Anchor, leads_to_match, matches_at }
+import ./anchors { Anchor, matches_at }
 import ./mapping { Segment, carried }
 import ./positions { Position }
+import ./rules
 import ./stages { IndexedStage }
 
 // Which positions of a mapping are off: those that it leads to, or those that it's looked up by.
@@ -27,7 +28,8 @@ fn movement(count: i128, unit: Str, backward: Str, forward: Str) -> Text {
 
 // Whether an anchor passes once the correction is made.
 pub fn fixes(correction: Correction, stage: IndexedStage, anchor: Anchor) -> Bool {
-  claim result == leads_to_match(stage, anchor, correction.source_of(stage, anchor.position))
+  proved require anchor.is_in(stage.declared)
+  claim result == rules.passes_with(stage.declared, anchor.span, correction)
 
   correction.source_of(stage, anchor.position) is some(source) and matches_at(stage, anchor, source)
 }

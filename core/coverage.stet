@@ -1,17 +1,22 @@
 // Finds the output that needs an origin and has none.
 
 import ./positions { Span }
+import ./rules
 import ./stages { IndexedStage }
 
 // Returns the stretches in order. White space needs no origin, so it neither begins nor ends one.
 pub fn unmapped_stretches(stage: IndexedStage) -> List<Span> {
   claim every stretch in result {
-    every offset in stretch.start..stretch.end { not stage.generated.has(offset) }
+    rules.fits(stretch, stage.declared.output)
+      and stretch.start < stretch.end
+      and rules.needs_origin(stage.declared, stretch.start)
+      and rules.avoids_generated(stage.declared, stretch)
   }
 
-  claim every offset in 0..stage.output.document.text.size {
-    if needs_origin(stage, offset) {
-      (stage.origin_of(offset) is none) == any stretch in result { stretch.holds(offset) }
+  claim every offset in 0..stage.declared.output.size {
+    if rules.needs_origin(stage.declared, offset) {
+      (rules.origin_at(stage.declared, offset) is none)
+        == any stretch in result { stretch.holds(offset) }
     }
   }
 
@@ -21,6 +26,12 @@ pub fn unmapped_stretches(stage: IndexedStage) -> List<Span> {
     invariant every stretch in stretches {
       0 <= stretch.start < stretch.end <= offset
         and every inside in stretch.start..stretch.end { not stage.generated.has(inside) }
+    }
+
+    // Only the open stretch can end inside a character, and then it goes on.
+    invariant every index, stretch in stretches {
+      text.is_boundary(stretch.end)
+        or (is_open and index == stretches.size - 1 and stretch.end == offset)
     }
 
     invariant if is_open {
@@ -44,13 +55,4 @@ pub fn unmapped_stretches(stage: IndexedStage) -> List<Span> {
   }
 
   stretches
-}
-
-// Whether a character starts at this offset, and is neither white space nor generated.
-pub spec fn needs_origin(stage: IndexedStage, offset: Int) -> Bool {
-  text = stage.output.document.text
-  0 <= offset < text.size
-    and text.is_boundary(offset)
-    and not text[offset].is_space()
-    and not stage.generated.has(offset)
 }

@@ -1,8 +1,9 @@
 // Finds runs of anchors that are all off by the same amount.
 
-import ./anchors { Anchor, are_in_order, passes }
+import ./anchors { Anchor, are_anchors_of, passes }
 import ./corrections { Correction, Landmarks, fixes }
 import ./positions { Excerpt, Span }
+import ./rules
 import ./stages { IndexedStage }
 
 // A range of output in which every anchor passes once the correction is made.
@@ -27,8 +28,9 @@ const min_failures = 2
 type Run { first: Int, last: Int, correction: Correction, failures: Int }
 
 spec fn is_sound(run: Run, stage: IndexedStage, anchors: [Anchor]) -> Bool {
-  0 <= run.first <= run.last < anchors.size
-    and every index in run.first..run.last + 1 { fixes(run.correction, stage, anchors[index]) }
+  0 <= run.first <= run.last < anchors.size and every index in run.first..run.last + 1 {
+    rules.passes_with(stage.declared, anchors[index].span, run.correction)
+  }
 }
 
 spec fn is_part_of(part: Run, whole: Run) -> Bool {
@@ -37,10 +39,13 @@ spec fn is_part_of(part: Run, whole: Run) -> Bool {
 
 // Returns drifts that don't overlap, in order.
 pub fn drifts(stage: IndexedStage, anchors: [Anchor], reach: Size) -> List<Drift> {
-  proved require are_in_order(anchors)
+  proved require are_anchors_of(anchors, stage.declared)
+  claim every drift in result { rules.is_placed(stage.declared, drift.range) }
   claim every drift in result {
     every anchor in anchors {
-      if anchor.span.overlaps(drift.range.span) { fixes(drift.correction, stage, anchor) }
+      if anchor.span.overlaps(drift.range.span) {
+        rules.passes_with(stage.declared, anchor.span, drift.correction)
+      }
     }
   }
 
@@ -65,6 +70,7 @@ fn candidate_runs(
   is_failing: [Bool],
   reach: Size,
 ) -> List<Run> {
+  proved require every anchor in anchors { anchor.is_in(stage.declared) }
   claim every run in result { is_sound(run, stage, anchors) }
 
   landmarks = Landmarks(stage, anchors, reach)
@@ -89,6 +95,7 @@ fn run_around(
   seed: Int,
   correction: Correction,
 ) -> Run? {
+  proved require every anchor in anchors { anchor.is_in(stage.declared) }
   claim if result is some(run) { is_sound(run, stage, anchors) }
 
   if not fixes(correction, stage, anchors[seed]) { return none }
@@ -97,7 +104,9 @@ fn run_around(
   while start > 0 and fixes(correction, stage, anchors[start - 1]) { start -= 1 }
 
   while end < anchors.size and fixes(correction, stage, anchors[end]) {
-    invariant every index in start..end { fixes(correction, stage, anchors[index]) }
+    invariant every index in start..end {
+      rules.passes_with(stage.declared, anchors[index].span, correction)
+    }
 
     end += 1
   }

@@ -27,10 +27,6 @@ pub fn Generated.overlaps(self, span: Span) -> Bool {
   @flags[span.start..span.end].has(true)
 }
 
-pub spec fn Generated.avoids(self, span: Span) -> Bool {
-  every offset in span.start..span.end { not @has(offset) }
-}
-
 // Whether the generated bytes are exactly those that were declared.
 pub spec fn Generated.has_just(self, declared: [Span]) -> Bool {
   every offset: Int {

@@ -2,7 +2,9 @@
 // nothing here is compiled. `position_at`, `offset_at` and `source_by` say what positions and
 // entries mean.
 
-import ./positions { Span }
+import ./corrections { Correction }
+import ./mapping { position_if_fits, source_by }
+import ./positions { Excerpt, Position, Span, offset_at, position_at }
 import ./stages { Stage }
 import ./tokens { Token }
 
@@ -34,4 +36,96 @@ pub spec fn are_apart(tokens: [Token]) -> Bool {
 // Whether a span runs forward, from one character's edge in the text to another's.
 pub spec fn fits(span: Span, text: Str) -> Bool {
   span.start <= span.end and text.is_boundary(span.start) and text.is_boundary(span.end)
+}
+
+pub spec fn is_generated(stage: Stage, offset: Int) -> Bool {
+  any span in stage.generated { span.holds(offset) }
+}
+
+pub spec fn avoids_generated(stage: Stage, span: Span) -> Bool {
+  every offset in span.start..span.end { not is_generated(stage, offset) }
+}
+
+// Whether a character starts at this offset, and is neither white space nor generated.
+pub spec fn needs_origin(stage: Stage, offset: Int) -> Bool {
+  0 <= offset < stage.output.size
+    and stage.output.is_boundary(offset)
+    and not stage.output[offset].is_space()
+    and not is_generated(stage, offset)
+}
+
+pub spec fn output_position(stage: Stage, offset: Int) -> Position? {
+  if not stage.output.is_boundary(offset) { return none }
+  position_at(stage.output, stage.numbering, offset)
+}
+
+// The input offset that an output offset leads to.
+pub spec fn origin_at(stage: Stage, offset: Int) -> Int? {
+  opaque
+
+  source = try source_by(stage.entries, try output_position(stage, offset))
+  offset_at(stage.input, stage.numbering, source)
+}
+
+// The same, once a correction has been added to every position on its side of the mapping.
+pub spec fn corrected_origin_at(stage: Stage, offset: Int, correction: Correction) -> Int? {
+  opaque
+
+  position = try output_position(stage, offset)
+  source = try match correction.side {
+    :source => shifted(try source_by(stage.entries, position), correction.lines, correction.columns)
+    :output =>
+      source_by(stage.entries, try shifted(position, -correction.lines, -correction.columns))
+  }
+
+  offset_at(stage.input, stage.numbering, source)
+}
+
+spec fn shifted(position: Position, lines: Int, columns: Int) -> Position? {
+  position_if_fits(position.line + lines, position.column + columns)
+}
+
+// Whether a span is a name or a literal of the output, none of which is generated.
+pub spec fn is_anchor(stage: Stage, span: Span) -> Bool {
+  span.start < span.end
+    and (any token in stage.output_tokens { token.span == span and token.kind != :other })
+    and avoids_generated(stage, span)
+}
+
+// Whether some input is a token that's spelled like some output, or was declared as renamed to it.
+pub spec fn is_match(stage: Stage, input: Span, output: Span) -> Bool {
+  opaque
+
+  input.start < input.end
+    and (any token in stage.input_tokens { token.span == input })
+    and stage.input.slice(input.start, input.end) is some(original)
+    and stage.output.slice(output.start, output.end) is some(renamed)
+    and (original == renamed
+      or any rename in stage.renames { rename.original == original and rename.renamed == renamed })
+}
+
+pub spec fn has_match_at(stage: Stage, origin: Int?, output: Span) -> Bool {
+  opaque
+
+  any token in stage.input_tokens {
+    origin == token.span.start and is_match(stage, token.span, output)
+  }
+}
+
+pub spec fn passes(stage: Stage, anchor: Span) -> Bool {
+  opaque
+
+  has_match_at(stage, origin_at(stage, anchor.start), anchor)
+}
+
+pub spec fn passes_with(stage: Stage, anchor: Span, correction: Correction) -> Bool {
+  opaque
+
+  has_match_at(stage, corrected_origin_at(stage, anchor.start, correction), anchor)
+}
+
+// Whether the positions that a finding states are those of its span of the output.
+pub spec fn is_placed(stage: Stage, excerpt: Excerpt) -> Bool {
+  output_position(stage, excerpt.span.start) == excerpt.start
+    and output_position(stage, excerpt.span.end) == excerpt.end
 }

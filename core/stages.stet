@@ -96,7 +96,10 @@ pub fn IndexedStage.new(stage: Stage) -> IndexedStage fails InvalidStage {
 }
 
 // Returns the input offset that an output offset leads to, or none if no entry covers it or its
-// source is out of bounds. The offset has to be at the edge of a character.
+// source is out of bounds.
 pub fn IndexedStage.origin_of(self, offset: Int) -> Int? {
+  proved require @declared.output.is_boundary(offset)
+  claim result == rules.origin_at(@declared, offset)
+
   @input.document.offset_of(try @mapping.source_of(@output.document.position_of(offset)))
 }
