@@ -4,8 +4,8 @@ import ./anchors { anchors_of, wrong_origins }
 import ./coverage { unmapped_stretches }
 import ./drift { drifts }
 import ./entry_checks { bad_entries }
-import ./positions { Position }
-import ./promises { is_right_report, keeps_promises }
+import ./positions { Position, offset_at }
+import ./promises { is_right_origin, is_right_report, keeps_promises }
 import ./reports { Report, StageReport }
 import ./rules
 import ./stages { IndexedStage, InvalidStage, Stage }
@@ -55,6 +55,13 @@ pub fn Chain.verify(self, drift_reach: Size = default_drift_reach) -> Report {
 // Follows a position in the last stage's output back through every stage, without judging what it
 // finds. Returns none if that output has no such position.
 pub fn Chain.trace(self, position: Position) -> Origin? {
+  spec last = @declared()[@declared().size - 1]
+
+  claim match offset_at(last.output, last.numbering, position) {
+    some(offset) => result is some(origin) and is_right_origin(origin, @declared(), offset)
+    none => result is none
+  }
+
   trace_back(@stages, try @stages[@stages.size - 1].output.document.offset_of(position))
 }
 
@@ -63,7 +70,7 @@ fn check_stage(stage: IndexedStage, trails: [BrokenTrail], drift_reach: Size) ->
     rules.avoids_generated(stage.declared, trail.wrong_origin.anchor.span)
   }
 
-  claim keeps_promises(result, stage.declared)
+  claim keeps_promises(result, stage.declared) and result.broken_trails == trails
 
   anchors = anchors_of(stage)
   StageReport {

@@ -1,6 +1,7 @@
 // A rough lexer, for trying the package out on languages that look like C.
 
 import ./positions { Span }
+import ./rules
 import ./tokens { Kind, Token }
 
 // Splits a text into names, numbers, quoted strings and single marks. The keywords are given the
@@ -39,6 +40,8 @@ fn scan_token(bytes: [u8], start: Int) -> (Int, Kind) {
 
 // Whether an offset is in the middle of a name or a number.
 pub fn splits_word(text: Str, offset: Int) -> Bool {
+  claim result == rules.is_mid_word(text, offset)
+
   0 < offset < text.size and is_in_word(text[offset - 1]) and is_in_word(text[offset])
 }
 

@@ -1,14 +1,19 @@
 // What's proved of a report, in the terms of rules.stet. Nothing here is compiled.
 
+import ./positions { position_at }
 import ./reports { Report, StageReport }
 import ./rules {
-  avoids_generated, is_anchor, is_placed, needs_origin, origin_at, passes, passes_with,
+  avoids_generated, break_at, is_generated, output_position, traced_to, is_anchor, is_placed,
+  needs_origin, origin_at, passes, passes_with,
 }
 import ./stages { Stage }
+import ./trails { BrokenTrail, Origin }
 
 pub spec fn is_right_report(report: Report, chain: [Stage]) -> Bool {
-  report.stages.size == chain.size
-    and every index, stage in chain { keeps_promises(report.stages[index], stage) }
+  report.stages.size == chain.size and every index, stage in chain {
+    keeps_promises(report.stages[index], stage)
+      and lists_just_the_broken_trails(report.stages[index].broken_trails, chain, index)
+  }
 }
 
 pub spec fn keeps_promises(report: StageReport, stage: Stage) -> Bool {
@@ -71,4 +76,45 @@ spec fn states_the_right_positions(report: StageReport, stage: Stage) -> Bool {
   (every stretch in report.unmapped { is_placed(stage, stretch) })
     and (every wrong in report.wrong_origins { is_placed(stage, wrong.anchor) })
     and every drift in report.drifts { is_placed(stage, drift.range) }
+}
+
+pub spec fn lists_just_the_broken_trails(
+  trails: [BrokenTrail],
+  chain: [Stage],
+  index: Int,
+) -> Bool {
+  last = chain.last() else return false
+  (every trail in trails { is_broken_trail(trail, chain, index) })
+    and every token in last.output_tokens {
+      if is_anchor(last, token.span) and break_at(chain, token.span, index) is not none {
+        any trail in trails { trail.final_anchor.span == token.span }
+      }
+    }
+}
+
+pub spec fn is_broken_trail(trail: BrokenTrail, chain: [Stage], index: Int) -> Bool {
+  0 <= index < chain.size
+    and is_anchor(chain[chain.size - 1], trail.final_anchor.span)
+    and break_at(chain, trail.final_anchor.span, index) == trail.wrong_origin.anchor.span
+    and is_placed(chain[chain.size - 1], trail.final_anchor)
+    and is_placed(chain[index], trail.wrong_origin.anchor)
+}
+
+// Whether an offset of the final output leads to this origin.
+pub spec fn is_right_origin(origin: Origin, chain: [Stage], final_offset: Int) -> Bool {
+  match origin {
+    :source(position) => chain.first() is some(first)
+      and traced_to(chain, final_offset, -1) is some(offset)
+      and first.input.is_boundary(offset)
+      and position_at(first.input, first.numbering, offset) == position
+    :generated(index, position) => chain.get(index) is some(stage)
+      and traced_to(chain, final_offset, index) is some(offset)
+      and output_position(stage, offset) == position
+      and is_generated(stage, offset)
+    :lost(index, position) => chain.get(index) is some(stage)
+      and traced_to(chain, final_offset, index) is some(offset)
+      and output_position(stage, offset) == position
+      and not is_generated(stage, offset)
+      and origin_at(stage, offset) is none
+  }
 }

@@ -129,3 +129,68 @@ pub spec fn is_placed(stage: Stage, excerpt: Excerpt) -> Bool {
   output_position(stage, excerpt.span.start) == excerpt.start
     and output_position(stage, excerpt.span.end) == excerpt.end
 }
+
+// Follows an offset of the final output back to the output of the stage with this index, or for -1,
+// to the author's text. It's none if a later stage generated it or lost it.
+pub spec fn traced_to(chain: [Stage], final_offset: Int, index: Int) -> Int? {
+  decreases chain.size - index
+
+  if index < -1 { return none }
+  if index >= chain.size - 1 { return final_offset }
+  offset = try traced_to(chain, final_offset, index + 1)
+  if is_generated(chain[index + 1], offset) { none } else { origin_at(chain[index + 1], offset) }
+}
+
+// Follows a final anchor back to the output of the stage with this index. It's none if the trail
+// broke at a later stage, or has reached generated text.
+pub spec fn trail_at(chain: [Stage], anchor: Span, index: Int) -> Span? {
+  decreases chain.size - index
+
+  stage = try chain.get(index)
+  span = if index == chain.size - 1 {
+    anchor
+  } else {
+    try original_of(chain[index + 1], try trail_at(chain, anchor, index + 1))
+  }
+
+  if avoids_generated(stage, span) { span } else { none }
+}
+
+// The output of a stage before the last at which a final anchor's trail breaks, if it does there.
+pub spec fn break_at(chain: [Stage], anchor: Span, index: Int) -> Span? {
+  if not 0 <= index < chain.size - 1 { return none }
+  span = try trail_at(chain, anchor, index)
+  if original_of(chain[index], span) is none { span } else { none }
+}
+
+// The input that some output rightly leads to. That's a matching token, or if the output isn't a
+// token of this stage, the same text.
+pub spec fn original_of(stage: Stage, output: Span) -> Span? {
+  opaque
+
+  start = try origin_at(stage, output.start)
+  matching = stage.input_tokens.first_where(
+    token => token.span.start == start and is_match(stage, token.span, output)
+  )
+  if matching is some(token) { return token.span }
+  if any token in stage.output_tokens { token.span == output } { return none }
+
+  end = start + output.end - output.start
+  if not 0 <= start <= end <= stage.input.size { return none }
+  is_same = (try stage.input.slice(start, end))
+      == (try stage.output.slice(output.start, output.end))
+    and (is_mid_word(stage.output, output.start) or not is_mid_word(stage.input, start))
+    and (is_mid_word(stage.output, output.end) or not is_mid_word(stage.input, end))
+
+  if is_same { Span { start, end } } else { none }
+}
+
+pub spec fn is_mid_word(text: Str, offset: Int) -> Bool {
+  opaque
+
+  0 < offset < text.size and is_word_byte(text[offset - 1]) and is_word_byte(text[offset])
+}
+
+spec fn is_word_byte(byte: u8) -> Bool {
+  byte is 'a'..='z' | 'A'..='Z' | '0'..='9' | '_' | '$' | 0x80..=0xff
+}

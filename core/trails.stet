@@ -3,6 +3,7 @@
 import ./anchors { WrongOrigin, anchors_of, matching_token, wrong_origin }
 import ./lexer { splits_word }
 import ./positions { Excerpt, Position, Span }
+import ./promises { is_broken_trail, is_right_origin, lists_just_the_broken_trails }
 import ./rules
 import ./stages { IndexedStage, Stage }
 
@@ -21,9 +22,11 @@ pub spec fn declared(stages: [IndexedStage]) -> List<Stage> { stages.map(stage =
 pub fn trace_back(stages: [IndexedStage], final_offset: Int) -> Origin {
   proved require rules.is_chain(declared(stages))
   proved require stages[stages.size - 1].declared.output.is_boundary(final_offset)
+  claim is_right_origin(result, declared(stages), final_offset)
 
   var offset = final_offset
   for index, stage in reverse stages {
+    invariant rules.traced_to(declared(stages), final_offset, index - 1) == offset
     invariant if index > 0 {
       stages[index - 1].declared.output.is_boundary(offset)
     } else {
@@ -55,34 +58,85 @@ pub fn broken_trails(stages: [IndexedStage]) -> List<List<BrokenTrail>> {
   proved require rules.is_chain(declared(stages))
   claim result.size == stages.size
   claim every index, trails in result {
-    every trail in trails {
-      rules.avoids_generated(stages[index].declared, trail.wrong_origin.anchor.span)
-    }
+    lists_just_the_broken_trails(trails, declared(stages), index)
   }
 
+  spec chain = declared(stages)
   var broken = List.filled(stages.size, List<BrokenTrail>())
   last = stages[stages.size - 1]
-  for anchor in anchors_of(last) {
-    var span = step_back(last, anchor.span) else continue
-    for index, stage in reverse stages[..stages.size - 1] {
-      invariant rules.fits(span, stages[index].declared.input)
+  anchors = anchors_of(last)
+  for done, anchor in anchors {
+    invariant broken.size == stages.size
+    invariant every index, trails in broken {
+      every trail in trails { is_broken_trail(trail, chain, index) }
+    }
 
-      if stage.generated.overlaps(span) { break }
-      span = step_back(stage, span) else {
-        final_anchor = last.output.document.excerpt(anchor.span)
-        broken[index].push(BrokenTrail { final_anchor, wrong_origin: wrong_origin(stage, span) })
-        break
+    invariant every index, trails in broken {
+      every earlier in anchors[..done] {
+        rules.break_at(chain, earlier.span, index) is none
+          or any trail in trails { trail.final_anchor.span == earlier.span }
       }
     }
+
+    (index, span) = break_of(stages, anchor.span) else continue
+    final_anchor = last.output.document.excerpt(anchor.span)
+    broken[index].push(BrokenTrail {
+      final_anchor,
+      wrong_origin: wrong_origin(stages[index], span),
+    })
   }
 
   broken
 }
 
+// Returns the earlier stage at which a final anchor's trail breaks, and the span of its output.
+fn break_of(stages: [IndexedStage], anchor: Span) -> (Int, Span)? {
+  spec chain = declared(stages)
+
+  proved require rules.is_chain(chain)
+  proved require rules.is_anchor(chain[chain.size - 1], anchor)
+  claim if result is some((index, span)) {
+    0 <= index < stages.size
+      and rules.fits(span, chain[index].output)
+      and rules.break_at(chain, anchor, index) == span
+  }
+
+  claim every index in 0..stages.size {
+    rules.break_at(chain, anchor, index) is none or (result is some((found, _)) and found == index)
+  }
+
+  proof trail_stays_ended(chain, anchor)
+  var span = try step_back(stages[stages.size - 1], anchor)
+  for index, stage in reverse stages[..stages.size - 1] {
+    invariant span.start < span.end and rules.fits(span, chain[index].input)
+    invariant rules.trail_at(chain, anchor, index) is some(later)
+      and rules.original_of(chain[index], later) == span
+    invariant every later in index..stages.size { rules.break_at(chain, anchor, later) is none }
+
+    if stage.generated.overlaps(span) { break }
+    span = step_back(stage, span) else return (index, span)
+  }
+
+  none
+}
+
+proof fn trail_stays_ended(chain: [Stage], anchor: Span) {
+  claim every later in 0..chain.size {
+    every earlier in 0..later {
+      rules.trail_at(chain, anchor, earlier) is none
+        or (rules.trail_at(chain, anchor, later) is some(span)
+          and rules.original_of(chain[later], span) is not none)
+    }
+  }
+}
+
 // Returns the input that some output leads to, if that matches it.
 fn step_back(stage: IndexedStage, span: Span) -> Span? {
-  proved require rules.fits(span, stage.declared.output)
-  claim if result is some(original) { rules.fits(original, stage.declared.input) }
+  proved require span.start < span.end and rules.fits(span, stage.declared.output)
+  claim result == rules.original_of(stage.declared, span)
+  claim if result is some(original) {
+    original.start < original.end and rules.fits(original, stage.declared.input)
+  }
 
   start = try stage.origin_of(span.start)
   if matching_token(stage, span, start) is some(token) { return token.span }
@@ -90,6 +144,11 @@ fn step_back(stage: IndexedStage, span: Span) -> Span? {
 
   // This stage didn't see a token here, as when a template engine copies a run of text that the
   // next stage parses. So the text itself has to match, and not be just part of a word.
+  prove every token in stage.declared.input_tokens {
+    token.span.start != start or not rules.is_match(stage.declared, token.span, span)
+  }
+
+  prove every token in stage.declared.output_tokens { token.span != span }
   input = stage.input.document.text
   output = stage.output.document.text
   end = start + (span.end - span.start)
