@@ -20,6 +20,13 @@ pub Drift is Shown {
   }
 }
 
+pub spec fn are_in_order(drifts: [Drift]) -> Bool {
+  every i, drift in drifts {
+    drift.range.span.start < drift.range.span.end
+      and every j in 0..i { drifts[j].range.span.end <= drift.range.span.start }
+  }
+}
+
 // Nearly any one anchor can be fixed by some correction, so that shows nothing systematic.
 const min_failures = 2
 
@@ -37,10 +44,27 @@ spec fn is_part_of(part: Run, whole: Run) -> Bool {
   whole.first <= part.first <= part.last <= whole.last and part.correction == whole.correction
 }
 
+spec fn is_between_failures(run: Run, is_failing: [Bool]) -> Bool {
+  0 <= run.first < run.last < is_failing.size and is_failing[run.first] and is_failing[run.last]
+}
+
+spec fn are_apart(runs: [Run]) -> Bool {
+  every i in 0..runs.size {
+    every j in 0..i { runs[j].last < runs[i].first or runs[i].last < runs[j].first }
+  }
+}
+
 // Returns drifts that don't overlap, in order.
 pub fn drifts(stage: IndexedStage, anchors: [Anchor], reach: Size) -> List<Drift> {
   proved require are_anchors_of(anchors, stage.declared)
+  claim are_in_order(result)
   claim every drift in result { rules.is_placed(stage.declared, drift.range) }
+  claim every drift in result {
+    any anchor in anchors {
+      anchor.span.start == drift.range.span.start and not rules.passes(stage.declared, anchor.span)
+    }
+  }
+
   claim every drift in result {
     every anchor in anchors {
       if anchor.span.overlaps(drift.range.span) {
@@ -117,7 +141,10 @@ fn run_around(
 // Narrows some anchors to the first and the last that fail, or returns none if too few do.
 fn run_within(is_failing: [Bool], start: Int, end: Int, correction: Correction) -> Run? {
   claim if result is some(run) {
-    start <= run.first <= run.last < end and run.correction == correction
+    start <= run.first
+      and run.last < end
+      and run.correction == correction
+      and is_between_failures(run, is_failing)
   }
 
   part = is_failing[start..end]
@@ -134,15 +161,42 @@ fn run_within(is_failing: [Bool], start: Int, end: Int, correction: Correction) 
 // Gives each anchor to the run that explains the most, or else has the smallest correction. A run
 // that loses some anchors keeps the others, since neighboring drifts may overlap by chance.
 fn best_runs(take candidates: List<Run>, is_failing: [Bool]) -> List<Run> {
+  proved require every run in candidates { 0 <= run.first <= run.last < is_failing.size }
   claim every part in result {
     any whole in old candidates { is_part_of(part, whole) }
+  }
+
+  claim every i, run in result {
+    is_between_failures(run, is_failing) and every j in 0..i { result[j].last < run.first }
   }
 
   candidates.sort_by(run => rank(run))
   var chosen = List<Run>(), is_taken = List.filled(is_failing.size, false)
   for run in candidates {
+    invariant is_taken.size == is_failing.size and are_apart(chosen)
+    invariant every part in chosen {
+      is_between_failures(part, is_failing)
+        and every index in part.first..part.last + 1 { is_taken[index] }
+    }
+
+    invariant every part in chosen {
+      any whole in candidates { is_part_of(part, whole) }
+    }
+
     var start = run.first
     for end in run.first..run.last + 2 {
+      invariant is_taken.size == is_failing.size and are_apart(chosen)
+      invariant every part in chosen {
+        is_between_failures(part, is_failing)
+          and every index in part.first..part.last + 1 { is_taken[index] }
+      }
+
+      invariant every part in chosen {
+        any whole in candidates { is_part_of(part, whole) }
+      }
+
+      invariant run.first <= start <= end and every index in start..end { not is_taken[index] }
+
       if end <= run.last and not is_taken[end] { continue }
       if run_within(is_failing, start, end, run.correction) is some(part) {
         is_taken[part.first..part.last + 1].fill(true)

@@ -1,5 +1,6 @@
 // What's proved of a report, in the terms of rules.stet. Nothing here is compiled.
 
+import ./drift { are_in_order }
 import ./positions { position_at }
 import ./reports { Report, StageReport }
 import ./rules {
@@ -21,6 +22,7 @@ pub spec fn keeps_promises(report: StageReport, stage: Stage) -> Bool {
     and lists_just_the_failing_anchors(report, stage)
     and lists_just_the_unmapped_text(report, stage)
     and corrections_fix_their_ranges(report, stage)
+    and drifts_are_apart_and_needed(report, stage)
     and states_the_right_positions(report, stage)
 }
 
@@ -72,6 +74,17 @@ spec fn corrections_fix_their_ranges(report: StageReport, stage: Stage) -> Bool 
   }
 }
 
+// A correction can't keep its promise by stating a range with nothing to fix.
+spec fn drifts_are_apart_and_needed(report: StageReport, stage: Stage) -> Bool {
+  are_in_order(report.drifts) and every drift in report.drifts {
+    any token in stage.output_tokens {
+      token.span.start == drift.range.span.start
+        and is_anchor(stage, token.span)
+        and not passes(stage, token.span)
+    }
+  }
+}
+
 spec fn states_the_right_positions(report: StageReport, stage: Stage) -> Bool {
   (every stretch in report.unmapped { is_placed(stage, stretch) })
     and (every wrong in report.wrong_origins { is_placed(stage, wrong.anchor) })
@@ -116,5 +129,14 @@ pub spec fn is_right_origin(origin: Origin, chain: [Stage], final_offset: Int) -
       and output_position(stage, offset) == position
       and not is_generated(stage, offset)
       and origin_at(stage, offset) is none
+  }
+}
+
+// The report's text leaves a wrong origin out only if it suggests a correction that fixes it.
+pub proof fn no_wrong_origin_is_hidden(report: StageReport, stage: Stage) {
+  require keeps_promises(report, stage)
+  claim every wrong in report.wrong_origins {
+    report.unexplained().has(wrong)
+      or any drift in report.drifts { passes_with(stage, wrong.anchor.span, drift.correction) }
   }
 }

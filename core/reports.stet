@@ -1,7 +1,7 @@
 // What the checks found.
 
 import ./anchors { WrongOrigin }
-import ./drift { Drift }
+import ./drift { Drift, are_in_order }
 import ./entry_checks { BadEntry }
 import ./positions { Excerpt }
 import ./trails { BrokenTrail }
@@ -24,6 +24,14 @@ pub data StageReport {
 }
 
 pub fn StageReport.is_clean(self) -> Bool {
+  claim result
+    == (@bad_entries.size
+        + @unmapped.size
+        + @wrong_origins.size
+        + @drifts.size
+        + @broken_trails.size
+      == 0)
+
   @bad_entries.is_empty()
     and @unmapped.is_empty()
     and @wrong_origins.is_empty()
@@ -31,7 +39,11 @@ pub fn StageReport.is_clean(self) -> Bool {
     and @broken_trails.is_empty()
 }
 
-pub fn Report.is_clean(self) -> Bool { @first_wrong_stage() is none }
+pub fn Report.is_clean(self) -> Bool {
+  claim result == every stage in @stages { stage.is_clean() }
+
+  @first_wrong_stage() is none
+}
 
 // Returns the index of the earliest stage that has a finding.
 pub fn Report.first_wrong_stage(self) -> Int? {
@@ -72,6 +84,12 @@ pub fn Report.summary(self, max_per_kind: Size = 10) -> Text {
 
 // Returns the wrong origins that are in no drift's range.
 pub fn StageReport.unexplained(self) -> List<WrongOrigin> {
+  claim if are_in_order(@drifts) {
+    result == @wrong_origins.filter(wrong => {
+      not @drifts.any(drift => drift.range.span.holds(wrong.anchor.span.start))
+    })
+  }
+
   @wrong_origins.filter(wrong => {
     start = wrong.anchor.span.start
     next = @drifts.get(@drifts.partition_point(drift => drift.range.span.end <= start))

@@ -54,3 +54,11 @@ test "quoted text is cut short and escaped" {
   report = Chain([stage_of("", "(\n\u{1b}" + "é".repeat(50), [])]).verify()
   expect report.stages[0].unmapped[0].text() == "`(\\n\\u\{1b}{"é".repeat(37)}…` at 1:1"
 }
+
+test "a wrong origin that only touches a drift's range isn't explained by it" {
+  // `'p'` ends where the range starts, and `'q'` starts where it ends.
+  report =
+    Chain([stage_of("a b", "'p'a b'q'", [Entry.copied(at(1, 1), at(1, 10), at(1, 1))])]).verify()
+  expect report.stages[0].drifts.map(drift => drift.range.preview) == ["a b"]
+  expect report.stages[0].unexplained().map(wrong => wrong.anchor.preview) == ["'p'", "'q'"]
+}
