@@ -1,9 +1,10 @@
 // Checks each entry by itself: its bounds, its token edges, and whether another contradicts it.
 
-import ./mapping { Entry, carried }
-import ./positions { Excerpt, Position }
+import ./mapping { Entry, carried, last_rival_is_listed_first }
+import ./positions { Excerpt, Position, offset_at }
+import ./rules
 import ./stages { IndexedStage }
-import ./tokens { Tokenized }
+import ./tokens { Token, Tokenized }
 
 // The index is the entry's place in the stage's list. An entry may have several faults.
 pub data BadEntry { index: Int, entry: Entry, fault: EntryFault }
@@ -33,9 +34,30 @@ pub BadEntry is Shown {
 
 // Returns the faults in the order of the entries.
 pub fn bad_entries(stage: IndexedStage) -> List<BadEntry> {
+  claim every bad in result {
+    stage.declared.entries.get(bad.index) == bad.entry
+      and rules.is_bad_entry(stage.declared, bad.index)
+  }
+
+  claim every index in 0..stage.declared.entries.size {
+    if rules.is_bad_entry(stage.declared, index) {
+      any bad in result { bad.index == index }
+    }
+  }
+
   var found = List<BadEntry>()
   for index, entry in stage.entries {
-    for fault in faults_of(stage, entry) { found.push(BadEntry { index, entry, fault }) }
+    invariant every bad in found {
+      stage.entries.get(bad.index) == bad.entry
+        and not rules.has_good_edges(stage.declared, bad.entry)
+    }
+
+    invariant every done in 0..index {
+      rules.has_good_edges(stage.declared, stage.entries[done])
+        or any bad in found { bad.index == done }
+    }
+
+    found.append(faults_of(stage, entry).map(fault => BadEntry { index, entry, fault }))
   }
 
   found.append(conflicts(stage))
@@ -43,6 +65,10 @@ pub fn bad_entries(stage: IndexedStage) -> List<BadEntry> {
 }
 
 fn faults_of(stage: IndexedStage, entry: Entry) -> List<EntryFault> {
+  claim result.is_empty() == rules.has_good_edges(stage.declared, entry)
+
+  proof empty_tokens_split_nothing(stage.input, stage.declared.input_tokens)
+  proof empty_tokens_split_nothing(stage.output, stage.declared.output_tokens)
   var faults = List<EntryFault>()
   if output_fault(stage, :start, entry.start) is some(fault) { faults.push(fault) }
 
@@ -62,7 +88,19 @@ fn faults_of(stage: IndexedStage, entry: Entry) -> List<EntryFault> {
   faults
 }
 
+proof fn empty_tokens_split_nothing(text: Tokenized, declared: [Token]) {
+  require text.has_just(declared)
+  claim every offset: Int {
+    rules.may_split(text.document.text, text.tokens, offset)
+      == rules.may_split(text.document.text, declared, offset)
+  }
+}
+
 fn edge_fault(text: Tokenized, edge: Edge, position: Position) -> EntryFault? {
+  claim (result is none)
+    == (offset_at(text.document.text, text.document.numbering, position) is some(offset)
+      and rules.may_split(text.document.text, text.tokens, offset))
+
   offset = text.document.offset_of(position) else return EntryFault.out_of_bounds(edge)
   token = try text.token_at(offset)
 
@@ -97,16 +135,41 @@ fn is_generated_at(stage: IndexedStage, position: Position) -> Bool {
   stage.output.document.offset_of(position) is some(offset) and stage.generated.has(offset)
 }
 
+// Segments for the same output are neighbors, and the last of them wins.
 fn conflicts(stage: IndexedStage) -> List<BadEntry> {
-  var found = List<BadEntry>()
-  for rivals in stage.mapping.segments.chunks_by(segment => (segment.start, segment.end)) {
-    winner = rivals[rivals.size - 1]
-    if is_generated_at(stage, winner.start) { continue }
-    for rival in rivals {
-      if rival.source == winner.source { continue }
-      entry = stage.entries[rival.index]
-      found.push(BadEntry { index: rival.index, entry, fault: :conflicts_with(winner.index) })
+  claim every bad in result {
+    stage.entries.get(bad.index) == bad.entry and rules.is_overruled(stage.declared, bad.index)
+  }
+
+  claim every index in 0..stage.entries.size {
+    if rules.is_overruled(stage.declared, index) {
+      any bad in result { bad.index == index }
     }
+  }
+
+  segments = stage.mapping.segments
+  var found = List<BadEntry>(), last = segments.size - 1
+  for place, rival in reverse segments {
+    invariant place == segments.size
+      or (place <= last < segments.size and segments[last].covers_same_as(segments[place]))
+    invariant place < segments.size or last == segments.size - 1
+    invariant last + 1 == segments.size or not segments[last].covers_same_as(segments[last + 1])
+    invariant every bad in found {
+      stage.entries.get(bad.index) == bad.entry and rules.is_overruled(stage.declared, bad.index)
+    }
+
+    invariant every done in place..segments.size {
+      if rules.is_overruled(stage.declared, segments[done].index) {
+        any bad in found { bad.index == segments[done].index }
+      }
+    }
+
+    if not rival.covers_same_as(segments[last]) { last = place }
+    winner = segments[last]
+    proof last_rival_is_listed_first(stage.mapping, last)
+    if rival.source == winner.source or is_generated_at(stage, rival.start) { continue }
+    entry = stage.entries[rival.index]
+    found.push(BadEntry { index: rival.index, entry, fault: :conflicts_with(winner.index) })
   }
 
   found

@@ -95,6 +95,10 @@ pub fn Segment.source_of(self, position: Position) -> Position? {
   if @is_copy { carried(position, @start, @source) } else { @source }
 }
 
+pub fn Segment.covers_same_as(self, other: Segment) -> Bool {
+  @start == other.start and @end == other.end
+}
+
 // Returns where a position ends up when the text that begins at `before` is moved to `after`. Only
 // the first line's columns change. Returns none if the answer doesn't fit in an Int.
 pub fn carried(position: Position, before: Position, after: Position) -> Position? {

@@ -4,8 +4,8 @@ import ./drift { are_in_order }
 import ./positions { position_at }
 import ./reports { Report, StageReport }
 import ./rules {
-  avoids_generated, break_at, is_generated, output_position, traced_to, is_anchor, is_placed,
-  needs_origin, origin_at, passes, passes_with,
+  avoids_generated, break_at, is_generated, output_position, traced_to, is_anchor, is_bad_entry,
+  is_placed, needs_origin, origin_at, passes, passes_with,
 }
 import ./stages { Stage }
 import ./trails { BrokenTrail, Origin }
@@ -19,6 +19,7 @@ pub spec fn is_right_report(report: Report, chain: [Stage]) -> Bool {
 
 pub spec fn keeps_promises(report: StageReport, stage: Stage) -> Bool {
   spares_generated_text(report, stage)
+    and lists_just_the_bad_entries(report, stage)
     and lists_just_the_failing_anchors(report, stage)
     and lists_just_the_unmapped_text(report, stage)
     and corrections_fix_their_ranges(report, stage)
@@ -38,6 +39,17 @@ spec fn spares_generated_text(report: StageReport, stage: Stage) -> Bool {
     and (every wrong in report.wrong_origins { avoids_generated(stage, wrong.anchor.span) })
     and every trail in report.broken_trails {
       avoids_generated(stage, trail.wrong_origin.anchor.span)
+    }
+}
+
+spec fn lists_just_the_bad_entries(report: StageReport, stage: Stage) -> Bool {
+  (every bad in report.bad_entries {
+    stage.entries.get(bad.index) == bad.entry and is_bad_entry(stage, bad.index)
+  })
+    and every index in 0..stage.entries.size {
+      if is_bad_entry(stage, index) {
+        any bad in report.bad_entries { bad.index == index }
+      }
     }
 }
 

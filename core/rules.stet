@@ -3,7 +3,7 @@
 // entries mean.
 
 import ./corrections { Correction }
-import ./mapping { position_if_fits, source_by }
+import ./mapping { Entry, counterpart, end_of, position_if_fits, source_by }
 import ./positions { Excerpt, Position, Span, offset_at, position_at }
 import ./stages { Stage }
 import ./tokens { Token }
@@ -128,6 +128,69 @@ pub spec fn passes_with(stage: Stage, anchor: Span, correction: Correction) -> B
 pub spec fn is_placed(stage: Stage, excerpt: Excerpt) -> Bool {
   output_position(stage, excerpt.span.start) == excerpt.start
     and output_position(stage, excerpt.span.end) == excerpt.end
+}
+
+pub spec fn is_bad_entry(stage: Stage, index: Int) -> Bool {
+  opaque
+
+  stage.entries.get(index) is some(entry)
+    and (not has_good_edges(stage, entry) or is_overruled(stage, index))
+}
+
+pub spec fn has_good_edges(stage: Stage, entry: Entry) -> Bool {
+  opaque
+
+  if not is_output_edge(stage, entry.start) { return false }
+  if not (starts_in_generated(stage, entry) or is_input_edge(stage, entry.source)) { return false }
+  end = entry.end else return true
+  if end < entry.start or not is_output_edge(stage, end) { return false }
+  not entry.is_copy
+    or starts_in_generated(stage, entry)
+    or (offset_at(stage.output, stage.numbering, end) is some(offset)
+      and is_generated(stage, offset - 1))
+    or (counterpart(end, entry.start, entry.source) is some(source_end)
+      and is_input_edge(stage, source_end))
+}
+
+// Whether the first entry for just the same output has another source.
+pub spec fn is_overruled(stage: Stage, index: Int) -> Bool {
+  opaque
+
+  entries = stage.entries
+  entry = entries.get(index) else return false
+  end = end_of(entries, entry)
+  entry.start < end
+    and not starts_in_generated(stage, entry)
+    and entries.find_where(other => other.start == entry.start and end_of(entries, other) == end)
+      is some(first)
+    and entries[first].source != entry.source
+}
+
+spec fn starts_in_generated(stage: Stage, entry: Entry) -> Bool {
+  offset_at(stage.output, stage.numbering, entry.start) is some(offset)
+    and is_generated(stage, offset)
+}
+
+spec fn is_input_edge(stage: Stage, position: Position) -> Bool {
+  offset_at(stage.input, stage.numbering, position) is some(offset)
+    and may_split(stage.input, stage.input_tokens, offset)
+}
+
+spec fn is_output_edge(stage: Stage, position: Position) -> Bool {
+  offset_at(stage.output, stage.numbering, position) is some(offset)
+    and (may_split(stage.output, stage.output_tokens, offset)
+      or is_generated(stage, offset - 1)
+      or is_generated(stage, offset))
+}
+
+// Whether an offset is inside no token, or is next to an LF or before a CR LF.
+pub spec fn may_split(text: Str, tokens: [Token], offset: Int) -> Bool {
+  opaque
+
+  (every token in tokens { not token.span.start < offset < token.span.end })
+    or text.get(offset - 1) == '\n'
+    or text.get(offset) == '\n'
+    or (text.get(offset) == '\r' and text.get(offset + 1) == '\n')
 }
 
 // Follows an offset of the final output back to the output of the stage with this index, or for -1,

@@ -115,3 +115,17 @@ proof fn last_cover_wins(segments: [Segment], entries: [Entry], position: Positi
     prove every other in 0..entries.size { not covers(entries, other, position) }
   }
 }
+
+// The last of the segments for some output comes from the first of the entries for it.
+pub proof fn last_rival_is_listed_first(mapping: Mapping, last: Int) {
+  spec segments = mapping.segments
+  spec entries = mapping.entries
+
+  require 0 <= last < segments.size
+  require last + 1 == segments.size or not segments[last].covers_same_as(segments[last + 1])
+
+  claim 0 <= segments[last].index < entries.size
+  claim every entry in entries[..segments[last].index] {
+    entry.start != segments[last].start or end_of(entries, entry) != segments[last].end
+  }
+}
