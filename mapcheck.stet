@@ -30,6 +30,15 @@ pub fn verify(chain: [Stage]) -> Report fails InvalidStage | NoStages {
 
   claim if succeeds { promises.is_right_report(result, chain) }
 
+  // The stage that's named has a fault, and no earlier one has. If none is named, none has a fault.
+  claim if succeeds {
+    named = result.first_wrong_stage()
+    (if named is some(index) { rules.has_fault(chain, index) } else { true })
+      and every earlier in 0..(named else chain.size) { not rules.has_fault(chain, earlier) }
+  } by {
+    promises.is_clean_unless_at_fault(result, chain)
+  }
+
   // Text that's declared as generated is never said to lack an origin, or to have a wrong one.
   claim if succeeds {
     every index, report in result.stages {

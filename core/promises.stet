@@ -1,11 +1,12 @@
 // What's proved of a report, in the terms of rules.stet. Nothing here is compiled.
 
 import ./drift { are_in_order }
-import ./positions { position_at }
+import ./positions { Span, position_at }
 import ./reports { Report, StageReport }
 import ./rules {
-  avoids_generated, break_at, is_generated, output_position, traced_to, is_anchor, is_bad_entry,
-  is_placed, needs_origin, origin_at, passes, passes_with,
+  avoids_generated, break_at, is_generated, output_position, traced_to, has_fault, is_anchor,
+  is_chain, original_of, trail_at, is_bad_entry, is_placed, needs_origin, origin_at, passes,
+  passes_with,
 }
 import ./stages { Stage }
 import ./trails { BrokenTrail, Origin }
@@ -150,5 +151,72 @@ pub proof fn no_wrong_origin_is_hidden(report: StageReport, stage: Stage) {
   claim every wrong in report.wrong_origins {
     report.unexplained().has(wrong)
       or any drift in report.drifts { passes_with(stage, wrong.anchor.span, drift.correction) }
+  }
+}
+
+pub proof fn is_clean_unless_at_fault(report: Report, chain: [Stage]) {
+  require is_right_report(report, chain)
+  claim every index, stage in report.stages { stage.is_clean() != has_fault(chain, index) } by {
+    prove if not stage.bad_entries.is_empty() {
+      is_bad_entry(chain[index], stage.bad_entries[0].index)
+    }
+
+    prove if not stage.unmapped.is_empty() {
+      origin_at(chain[index], stage.unmapped[0].span.start) is none
+    }
+
+    prove if not stage.wrong_origins.is_empty() {
+      is_anchor(chain[index], stage.wrong_origins[0].anchor.span)
+    }
+
+    prove if not stage.drifts.is_empty() { is_placed(chain[index], stage.drifts[0].range) }
+    prove if not stage.broken_trails.is_empty() {
+      is_broken_trail(stage.broken_trails[0], chain, index)
+    }
+  }
+}
+
+// A clean report never lets a name or a literal be traced to other text than its own, unless the
+// tester declared that text was generated or renamed.
+pub proof fn clean_chain_leads_to_the_same_text(report: Report, chain: [Stage], anchor: Span) {
+  require is_chain(chain), is_right_report(report, chain), report.is_clean()
+  require every stage in chain { stage.generated.is_empty() and stage.renames.is_empty() }
+  require is_anchor(chain[chain.size - 1], anchor)
+  claim traced_to(chain, anchor.start, -1) is some(start)
+    and chain[0].input.slice(start, start + anchor.end - anchor.start) is some(original)
+    and chain[chain.size - 1].output.slice(anchor.start, anchor.end) == original
+
+  is_clean_unless_at_fault(report, chain)
+  prove every index in 0..chain.size {
+    report.stages[index].is_clean() and not has_fault(chain, index)
+  }
+
+  keeps_its_text(chain, anchor, 0)
+}
+
+proof fn keeps_its_text(chain: [Stage], anchor: Span, index: Int) {
+  decreases chain.size - index
+  require is_chain(chain), 0 <= index < chain.size
+  require every each in 0..chain.size { not has_fault(chain, each) }
+  require every stage in chain { stage.generated.is_empty() and stage.renames.is_empty() }
+  require is_anchor(chain[chain.size - 1], anchor)
+  claim trail_at(chain, anchor, index) is some(span)
+    and original_of(chain[index], span) is some(original)
+    and traced_to(chain, anchor.start, index - 1) == original.start
+    and chain[index].input.slice(original.start, original.end) is some(text)
+    and chain[chain.size - 1].output.slice(anchor.start, anchor.end) == text
+
+  if index < chain.size - 1 { keeps_its_text(chain, anchor, index + 1) }
+  prove not has_fault(chain, index)
+  prove trail_at(chain, anchor, index) is some(span) and original_of(chain[index], span) is not none
+  if trail_at(chain, anchor, index) is some(span) { original_has_the_same_text(chain[index], span) }
+}
+
+proof fn original_has_the_same_text(stage: Stage, span: Span) {
+  require stage.renames.is_empty()
+  claim if original_of(stage, span) is some(original) {
+    origin_at(stage, span.start) == original.start
+      and stage.input.slice(original.start, original.end) is some(text)
+      and stage.output.slice(span.start, span.end) == text
   }
 }

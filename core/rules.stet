@@ -257,3 +257,21 @@ pub spec fn is_mid_word(text: Str, offset: Int) -> Bool {
 spec fn is_word_byte(byte: u8) -> Bool {
   byte is 'a'..='z' | 'A'..='Z' | '0'..='9' | '_' | '$' | 0x80..=0xff
 }
+
+// Whether anything is wrong with the stage that has this index.
+pub spec fn has_fault(chain: [Stage], index: Int) -> Bool {
+  opaque
+
+  stage = chain.get(index) else return false
+  last = chain[chain.size - 1]
+  (any entry in 0..stage.entries.size { is_bad_entry(stage, entry) })
+    or (any offset in 0..stage.output.size {
+      needs_origin(stage, offset) and origin_at(stage, offset) is none
+    })
+    or (any token in stage.output_tokens {
+      is_anchor(stage, token.span) and not passes(stage, token.span)
+    })
+    or any token in last.output_tokens {
+      is_anchor(last, token.span) and break_at(chain, token.span, index) is not none
+    }
+}
