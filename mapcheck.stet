@@ -6,6 +6,10 @@
 
 pub module
 
+// However wrong the entries are, the tester gets a report.
+must not panic
+must terminate
+
 import ./core/anchors
 import ./core/chains
 import ./core/corrections
@@ -54,6 +58,8 @@ pub fn verify(chain: [Stage]) -> Report fails InvalidStage | NoStages {
 // Splits a text into names, numbers, quoted strings and single marks, for a quick test of a
 // language that looks like C. The keywords get the kind `:other`. It doesn't know about comments.
 pub fn simple_tokens(text: Str, keywords: [Str] = []) -> List<Token> {
+  claim rules.are_tokens_of(result, text)
+
   lexer.simple_tokens(text, keywords)
 }
 

@@ -34,10 +34,28 @@ pub WrongOrigin is Shown {
 pub fn anchors_of(stage: IndexedStage) -> List<Anchor> {
   claim are_anchors_of(result, stage.declared)
 
-  stage.output.tokens.filter(token => is_anchor(stage, token)).map(token => Anchor {
-    span: token.span,
-    position: stage.output.document.position_of(token.span.start),
-  })
+  var anchors = List<Anchor>()
+  for done, token in stage.output.tokens {
+    invariant are_in_order(anchors)
+    invariant every anchor in anchors {
+      anchor.is_in(stage.declared)
+        and rules.is_anchor(stage.declared, anchor.span)
+        and done > 0
+        and anchor.span.end <= stage.output.tokens[done - 1].span.end
+    }
+
+    invariant every earlier in stage.output.tokens[..done] {
+      if earlier.kind != :other and rules.avoids_generated(stage.declared, earlier.span) {
+        any anchor in anchors { anchor.span == earlier.span }
+      }
+    }
+
+    if not is_anchor(stage, token) { continue }
+    position = stage.output.document.position_of(token.span.start)
+    anchors.push(Anchor { span: token.span, position })
+  }
+
+  anchors
 }
 
 pub spec fn are_anchors_of(anchors: [Anchor], stage: Stage) -> Bool {
@@ -63,6 +81,7 @@ spec fn are_in_order(anchors: [Anchor]) -> Bool {
 
 // A token that's even partly generated can't be expected to match anything.
 fn is_anchor(stage: IndexedStage, token: Token) -> Bool {
+  proved require rules.fits(token.span, stage.declared.output)
   claim result == (token.kind != :other and rules.avoids_generated(stage.declared, token.span))
 
   token.kind is :name | :literal and not stage.generated.overlaps(token.span)

@@ -21,9 +21,10 @@ pub Correction is Shown {
   }
 }
 
-fn movement(count: i128, unit: Str, backward: Str, forward: Str) -> Text {
-  plural = if count.abs() == 1 { "" } else { "s" }
-  "{count.abs()} {unit}{plural} {if count < 0 { backward } else { forward }}"
+fn movement(count: Int, unit: Str, backward: Str, forward: Str) -> Text {
+  distance = i128(count).abs()
+  plural = if distance == 1 { "" } else { "s" }
+  "{distance} {unit}{plural} {if count < 0 { backward } else { forward }}"
 }
 
 // Whether an anchor passes once the correction is made.
@@ -41,7 +42,10 @@ fn Correction.source_of(self, stage: IndexedStage, position: Position) -> Positi
   }
 }
 
-fn moved(position: Position, lines: i128, columns: i128) -> Position? {
+// An Int, or the opposite of one.
+type Distance = i128 where -(1 << 63) <= it <= 1 << 63
+
+fn moved(position: Position, lines: Distance, columns: Distance) -> Position? {
   line = try Int.of(position.line + lines)
   Position { line, column: try Int.of(position.column + columns) }
 }
@@ -54,6 +58,23 @@ fn Correction.between(side: Side, recorded: Position, right: Position) -> Correc
 // Where the input has each spelling that some anchor would match.
 pub type Landmarks { by_spelling: Map<Text, Places>, reach: Size }
 
+// Whether each spelling that's tried for an anchor is listed.
+pub spec fn Landmarks.knows(self, stage: IndexedStage, anchor: Anchor) -> Bool {
+  has_spellings(@by_spelling, stage, anchor, @reach)
+}
+
+spec fn has_spellings(
+  by_spelling: Map<Text, Places>,
+  stage: IndexedStage,
+  anchor: Anchor,
+  reach: Size,
+) -> Bool {
+  anchor.is_in(stage.declared)
+    and every spelling in stage.renames.input_spellings(stage.output.spelling(anchor.span), reach) {
+      by_spelling.has(spelling)
+    }
+}
+
 // Both lists are sorted. The second has output positions, which the mapping leads to the first.
 type Places { in_input: List<Position> = [], in_output: List<Position> = [] }
 
@@ -61,6 +82,9 @@ type Landmark { position: Position, spelling: Str }
 
 // The reach limits the guesses for one anchor, so that a common name doesn't take quadratic time.
 pub fn Landmarks.new(stage: IndexedStage, anchors: [Anchor], reach: Size) -> Landmarks {
+  proved require every anchor in anchors { anchor.is_in(stage.declared) }
+  claim every anchor in anchors { result.knows(stage, anchor) }
+
   var by_spelling = Map<Text, Places>()
   for anchor in anchors {
     for spelling in stage.renames.input_spellings(stage.output.spelling(anchor.span), reach) {
@@ -70,6 +94,8 @@ pub fn Landmarks.new(stage: IndexedStage, anchors: [Anchor], reach: Size) -> Lan
 
   var landmarks = List<Landmark>()
   for token in stage.input.tokens {
+    invariant every landmark in landmarks { by_spelling.has(landmark.spelling) }
+
     spelling = stage.input.spelling(token.span)
     edit places = by_spelling.get(spelling) else continue
     position = stage.input.document.position_of(token.span.start)
@@ -78,13 +104,16 @@ pub fn Landmarks.new(stage: IndexedStage, anchors: [Anchor], reach: Size) -> Lan
   }
 
   for segment in stage.mapping.segments {
+    invariant every landmark in landmarks { by_spelling.has(landmark.spelling) }
+
     // The first and the last are enough to reveal a drift that begins before the segment or in it.
     reached = reached_by(segment, landmarks)
     for index in 0..reached.size by max(reached.size - 1, 1) {
+      invariant every landmark in landmarks { by_spelling.has(landmark.spelling) }
+
       landmark = reached[index]
       position = carried(landmark.position, segment.source, segment.start) else continue
-      edit places = by_spelling.get(landmark.spelling) else panic("each landmark was listed")
-      places.in_output.push(position)
+      by_spelling[landmark.spelling].in_output.push(position)
     }
   }
 
@@ -94,6 +123,10 @@ pub fn Landmarks.new(stage: IndexedStage, anchors: [Anchor], reach: Size) -> Lan
 
 // Returns the landmarks that a segment leads to.
 fn reached_by(segment: Segment, landmarks: [Landmark]) -> [Landmark] {
+  claim every landmark in result {
+    any each in landmarks { each.spelling == landmark.spelling }
+  }
+
   rest = landmarks[landmarks.partition_point(each => each.position < segment.source)..]
   count = rest.partition_point(each => if segment.is_copy {
     carried(each.position, segment.source, segment.start) is some(output) and output < segment.end
@@ -106,10 +139,12 @@ fn reached_by(segment: Segment, landmarks: [Landmark]) -> [Landmark] {
 
 // Returns corrections that may fix one of the anchors, by leading it to a landmark nearby.
 pub fn Landmarks.guesses(self, stage: IndexedStage, anchor: Anchor) -> List<Correction> {
+  proved require @knows(stage, anchor)
+
   var guesses = List<Correction>()
   source = stage.mapping.source_of(anchor.position)
   for spelling in stage.renames.input_spellings(stage.output.spelling(anchor.span), @reach) {
-    places = @by_spelling.get(spelling) else panic("each anchor's spellings were listed")
+    places = @by_spelling[spelling]
     for recorded in @nearest(places.in_output, anchor.position) {
       if Correction.between(:output, recorded, anchor.position) is some(guess) {
         guesses.push(guess)

@@ -32,7 +32,7 @@ const min_failures = 2
 
 // The correction fixes the anchors from `first` to `last`. Those two fail without it, as do
 // `failures` in all.
-type Run { first: Int, last: Int, correction: Correction, failures: Int }
+type Run { first: Int, last: Int, correction: Correction, failures: Size }
 
 spec fn is_sound(run: Run, stage: IndexedStage, anchors: [Anchor]) -> Bool {
   0 <= run.first <= run.last < anchors.size and every index in run.first..run.last + 1 {
@@ -95,6 +95,7 @@ fn candidate_runs(
   reach: Size,
 ) -> List<Run> {
   proved require every anchor in anchors { anchor.is_in(stage.declared) }
+  proved require is_failing.size == anchors.size
   claim every run in result { is_sound(run, stage, anchors) }
 
   landmarks = Landmarks(stage, anchors, reach)
@@ -120,6 +121,7 @@ fn run_around(
   correction: Correction,
 ) -> Run? {
   proved require every anchor in anchors { anchor.is_in(stage.declared) }
+  proved require 0 <= seed < anchors.size and is_failing.size == anchors.size
   claim if result is some(run) { is_sound(run, stage, anchors) }
 
   if not fixes(correction, stage, anchors[seed]) { return none }
@@ -140,6 +142,7 @@ fn run_around(
 
 // Narrows some anchors to the first and the last that fail, or returns none if too few do.
 fn run_within(is_failing: [Bool], start: Int, end: Int, correction: Correction) -> Run? {
+  proved require 0 <= start <= end <= is_failing.size
   claim if result is some(run) {
     start <= run.first
       and run.last < end

@@ -22,6 +22,7 @@ pub fn Generated.new(spans: [Span], output_size: Size) -> Generated {
 pub fn Generated.has(self, offset: Int) -> Bool { @flags.get(offset) == true }
 
 pub fn Generated.overlaps(self, span: Span) -> Bool {
+  proved require 0 <= span.start <= span.end <= @output_size()
   claim result == any offset in span.start..span.end { @has(offset) }
 
   @flags[span.start..span.end].has(true)

@@ -8,9 +8,13 @@ import ./tokens { Kind, Token }
 // kind `:other`, so that they aren't anchors. It doesn't know about comments.
 pub fn simple_tokens(text: Str, keywords: [Str] = []) -> List<Token> {
   claim terminates
+  claim rules.are_tokens_of(result, text)
 
   var tokens = List<Token>(), start = 0
   while start < text.size {
+    invariant text.is_boundary(start)
+    invariant rules.are_tokens_of(tokens, text)
+      and every token in tokens { token.span.end <= start }
     decreases text.size - start
 
     (end, kind) = scan_token(text.bytes, start)
@@ -27,7 +31,8 @@ pub fn simple_tokens(text: Str, keywords: [Str] = []) -> List<Token> {
 
 // Returns the end and the kind of the token that begins at `start`.
 fn scan_token(bytes: [u8], start: Int) -> (Int, Kind) {
-  claim result.0 > start
+  proved require 0 <= start < bytes.size and is_utf8(bytes) and bytes.is_boundary(start)
+  claim result.0 > start and bytes.is_boundary(result.0)
 
   first = bytes[start]
   if first is '"' | '\'' and string_end(bytes, start) is some(end) { return (end, :literal) }
@@ -51,6 +56,9 @@ fn is_in_word(byte: u8) -> Bool {
 
 // Returns the offset after the closing quote, or none if the line doesn't have one.
 fn string_end(bytes: [u8], start: Int) -> Int? {
+  proved require 0 <= start < bytes.size
+  claim if result is some(end) { start < end <= bytes.size and bytes[end - 1] == bytes[start] }
+
   var offset = start + 1
   while offset < bytes.size and bytes[offset] != '\n' {
     if bytes[offset] == bytes[start] { return offset + 1 }

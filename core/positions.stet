@@ -2,6 +2,8 @@
 
 part proofs/positions
 
+import ./rules
+
 // A place in a text, as some Numbering counts it. It may be out of bounds, or even negative.
 pub data Position { line: Int, column: Int }
 
@@ -184,9 +186,10 @@ fn width_of(char: Char, unit: Unit) -> Int {
   }
 }
 
-// Returns the position of a byte offset, which has to be at the edge of a character.
+// Returns the position of a byte offset.
 pub fn Document.position_of(self, offset: Int) -> Position {
-  claim if @text.is_boundary(offset) { result == position_at(@text, @numbering, offset) }
+  proved require @text.is_boundary(offset)
+  claim result == position_at(@text, @numbering, offset)
 
   line = @line_starts.partition_point(start => start <= offset) - 1
   proof line_columns(self, line)
@@ -219,6 +222,7 @@ pub fn Document.offset_of(self, position: Position) -> Int? {
 }
 
 pub fn Document.excerpt(self, span: Span) -> Excerpt {
+  proved require rules.fits(span, @text)
   claim result.span == span
   claim result.start == position_at(@text, @numbering, span.start)
   claim result.end == position_at(@text, @numbering, span.end)
@@ -230,14 +234,15 @@ pub fn Document.excerpt(self, span: Span) -> Excerpt {
 }
 
 // Whether an offset is the first or the last position of a line.
-pub fn Document.is_line_edge(self, offset: Int) -> Bool {
+pub fn Document.is_line_edge(self, offset: Size) -> Bool {
   @text.get(offset - 1) == '\n'
     or @text.get(offset) == '\n'
     or (@text.get(offset) == '\r' and @text.get(offset + 1) == '\n')
 }
 
 fn Document.units_before(self, offset: Int) -> Int {
-  claim if @text.is_boundary(offset) { result == units_to(@text, @numbering.unit, offset) }
+  proved require @text.is_boundary(offset)
+  claim result == units_to(@text, @numbering.unit, offset)
 
   checkpoint = @checkpoints[@checkpoints.partition_point(each => each.offset <= offset) - 1]
   checkpoint.units + (offset - checkpoint.offset)

@@ -51,7 +51,11 @@ pub fn is_inside(span: Span, text: Str) -> Bool {
   span.start <= span.end and text.is_boundary(span.start) and text.is_boundary(span.end)
 }
 
-pub fn Tokenized.spelling(self, span: Span) -> Str { @document.text[span.start..span.end] }
+pub fn Tokenized.spelling(self, span: Span) -> Str {
+  proved require rules.fits(span, @document.text)
+
+  @document.text[span.start..span.end]
+}
 
 // Returns the token that holds the byte at an offset.
 pub fn Tokenized.token_at(self, offset: Int) -> Token? {
