@@ -129,13 +129,7 @@ fn run_around(
   var start = seed, end = seed + 1
   while start > 0 and fixes(correction, stage, anchors[start - 1]) { start -= 1 }
 
-  while end < anchors.size and fixes(correction, stage, anchors[end]) {
-    invariant every index in start..end {
-      rules.passes_with(stage.declared, anchors[index].span, correction)
-    }
-
-    end += 1
-  }
+  while end < anchors.size and fixes(correction, stage, anchors[end]) { end += 1 }
 
   run_within(is_failing, start, end, correction)
 }
@@ -176,8 +170,8 @@ fn best_runs(take candidates: List<Run>, is_failing: [Bool]) -> List<Run> {
   candidates.sort_by(run => rank(run))
   var chosen = List<Run>(), is_taken = List.filled(is_failing.size, false)
   for run in candidates {
-    invariant is_taken.size == is_failing.size and are_apart(chosen)
-    invariant every part in chosen {
+    // Each chosen run's anchors are taken, which is what keeps later ones apart from it.
+    invariant are_apart(chosen) and every part in chosen {
       is_between_failures(part, is_failing)
         and every index in part.first..part.last + 1 { is_taken[index] }
     }
@@ -192,10 +186,6 @@ fn best_runs(take candidates: List<Run>, is_failing: [Bool]) -> List<Run> {
       invariant every part in chosen {
         is_between_failures(part, is_failing)
           and every index in part.first..part.last + 1 { is_taken[index] }
-      }
-
-      invariant every part in chosen {
-        any whole in candidates { is_part_of(part, whole) }
       }
 
       invariant run.first <= start <= end and every index in start..end { not is_taken[index] }

@@ -12,9 +12,6 @@ pub fn simple_tokens(text: Str, keywords: [Str] = []) -> List<Token> {
 
   var tokens = List<Token>(), start = 0
   while start < text.size {
-    invariant text.is_boundary(start)
-    invariant rules.are_tokens_of(tokens, text)
-      and every token in tokens { token.span.end <= start }
     decreases text.size - start
 
     (end, kind) = scan_token(text.bytes, start)

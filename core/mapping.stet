@@ -140,15 +140,12 @@ pub fn Mapping.new(entries: [Entry]) -> Mapping {
 
     Entry { start, source, is_copy, .. } = entry
     end = entry.end else implied_end(start, starts)
-    prove end == end_of(entries, entry)
     if start < end {
       segments.push(Segment { index, start, end, source, is_copy })
     }
   }
 
   segments.sort_with((a, b) => (a.start, b.end, b.index) < (b.start, a.end, a.index))
-  prove are_segments_of(segments, entries)
-  prove are_ranked(segments)
   handovers = handovers_of(segments)
   Mapping { entries: proof_only(entries), segments, handovers }
 }
@@ -182,8 +179,6 @@ fn handovers_of(segments: [Segment]) -> List<Handover> {
           or segments[index].start
             <= max(handovers[handovers.size - 1].position, segments[begun[begun.size - 1]].end))
     }
-
-    invariant if index == segments.size { begun.size == 0 }
 
     handovers.push(Handover { position: segment.start, segment: index })
     begun.push(index)

@@ -164,11 +164,10 @@ pub fn Document.new(take text: Text, numbering: Numbering) -> Document {
     invariant are_line_starts(line_starts, text, numbering, offset)
     invariant are_checkpoints(checkpoints, text, numbering.unit, offset)
 
-    prove char.utf8_size() == utf8_width(text[offset])
-    prove (char == '\n') == (text[offset] == '\n')
+    // The rules count bytes, so this says what the character is in those terms.
+    prove char.utf8_size() == utf8_width(text[offset]) and (char == '\n') == (text[offset] == '\n')
     proof across_char(text, numbering, offset)
     width = width_of(char, numbering.unit)
-    prove width == units_to(text, numbering.unit, offset + char.utf8_size()) - units
     offset += char.utf8_size()
     units += width
     if width != char.utf8_size() { checkpoints.push(Checkpoint { offset, units }) }

@@ -156,24 +156,7 @@ pub proof fn no_wrong_origin_is_hidden(report: StageReport, stage: Stage) {
 
 pub proof fn is_clean_unless_at_fault(report: Report, chain: [Stage]) {
   require is_right_report(report, chain)
-  claim every index, stage in report.stages { stage.is_clean() != has_fault(chain, index) } by {
-    prove if not stage.bad_entries.is_empty() {
-      is_bad_entry(chain[index], stage.bad_entries[0].index)
-    }
-
-    prove if not stage.unmapped.is_empty() {
-      origin_at(chain[index], stage.unmapped[0].span.start) is none
-    }
-
-    prove if not stage.wrong_origins.is_empty() {
-      is_anchor(chain[index], stage.wrong_origins[0].anchor.span)
-    }
-
-    prove if not stage.drifts.is_empty() { is_placed(chain[index], stage.drifts[0].range) }
-    prove if not stage.broken_trails.is_empty() {
-      is_broken_trail(stage.broken_trails[0], chain, index)
-    }
-  }
+  claim every index, stage in report.stages { stage.is_clean() != has_fault(chain, index) }
 }
 
 // A clean report never lets a name or a literal be traced to other text than its own, unless the
@@ -185,11 +168,6 @@ pub proof fn clean_chain_leads_to_the_same_text(report: Report, chain: [Stage], 
   claim traced_to(chain, anchor.start, -1) is some(start)
     and chain[0].input.slice(start, start + anchor.end - anchor.start) is some(original)
     and chain[chain.size - 1].output.slice(anchor.start, anchor.end) == original
-
-  is_clean_unless_at_fault(report, chain)
-  prove every index in 0..chain.size {
-    report.stages[index].is_clean() and not has_fault(chain, index)
-  }
 
   keeps_its_text(chain, anchor, 0)
 }
@@ -207,16 +185,5 @@ proof fn keeps_its_text(chain: [Stage], anchor: Span, index: Int) {
     and chain[chain.size - 1].output.slice(anchor.start, anchor.end) == text
 
   if index < chain.size - 1 { keeps_its_text(chain, anchor, index + 1) }
-  prove not has_fault(chain, index)
   prove trail_at(chain, anchor, index) is some(span) and original_of(chain[index], span) is not none
-  if trail_at(chain, anchor, index) is some(span) { original_has_the_same_text(chain[index], span) }
-}
-
-proof fn original_has_the_same_text(stage: Stage, span: Span) {
-  require stage.renames.is_empty()
-  claim if original_of(stage, span) is some(original) {
-    origin_at(stage, span.start) == original.start
-      and stage.input.slice(original.start, original.end) is some(text)
-      and stage.output.slice(span.start, span.end) == text
-  }
 }

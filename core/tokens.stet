@@ -33,9 +33,7 @@ pub fn Tokenized.new(take document: Document, tokens: [Token]) -> Tokenized fail
   }
 
   var sorted = tokens.filter(token => token.span.start < token.span.end)
-  prove rules.are_apart(sorted) == rules.are_apart(tokens)
   sorted.sort_by(token => token.span.start)
-  prove rules.are_apart(sorted) == rules.are_apart(tokens)
   for index in 1..sorted.size {
     invariant are_in_order(sorted[..min(index, sorted.size)])
 

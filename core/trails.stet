@@ -66,7 +66,6 @@ pub fn broken_trails(stages: [IndexedStage]) -> List<List<BrokenTrail>> {
   last = stages[stages.size - 1]
   anchors = anchors_of(last)
   for done, anchor in anchors {
-    invariant broken.size == stages.size
     invariant every index, trails in broken {
       every trail in trails { is_broken_trail(trail, chain, index) }
     }
@@ -108,7 +107,6 @@ fn break_of(stages: [IndexedStage], anchor: Span) -> (Int, Span)? {
   proof trail_stays_ended(chain, anchor)
   var span = try step_back(stages[stages.size - 1], anchor)
   for index, stage in reverse stages[..stages.size - 1] {
-    invariant span.start < span.end and rules.fits(span, chain[index].input)
     invariant rules.trail_at(chain, anchor, index) is some(later)
       and rules.original_of(chain[index], later) == span
     invariant every later in index..stages.size { rules.break_at(chain, anchor, later) is none }

@@ -105,14 +105,7 @@ proof fn last_cover_wins(segments: [Segment], entries: [Entry], position: Positi
     }
 
   if winner is some(index) {
-    prove wins(entries, segments[index].index, position)
-    prove every other in 0..entries.size {
-      if wins(entries, other, position) { other == segments[index].index }
-    }
-
     prove range_list(0, entries.size)[segments[index].index] == segments[index].index
-  } else {
-    prove every other in 0..entries.size { not covers(entries, other, position) }
   }
 }
 
