@@ -237,6 +237,13 @@ pub spec fn original_of(stage: Stage, output: Span) -> Span? {
   )
   if matching is some(token) { return token.span }
   if any token in stage.output_tokens { token.span == output } { return none }
+  same_text_at(stage, start, output)
+}
+
+// The input at `start`, if it has the same text as some output and doesn't cut a word where that
+// doesn't.
+pub spec fn same_text_at(stage: Stage, start: Int, output: Span) -> Span? {
+  opaque
 
   end = start + output.end - output.start
   if not 0 <= start <= end <= stage.input.size { return none }

@@ -137,16 +137,37 @@ fn step_back(stage: IndexedStage, span: Span) -> Span? {
   }
 
   start = try stage.origin_of(span.start)
-  if matching_token(stage, span, start) is some(token) { return token.span }
+  if matching_token(stage, span, start) is some(token) {
+    // Tokens don't overlap, so no other one starts there.
+    prove every other in stage.declared.input_tokens {
+      if other.span.start == start and rules.is_match(stage.declared, other.span, span) {
+        other.span == token.span
+      }
+    }
+
+    return token.span
+  }
+
   if stage.output.token_at(span.start)?.span == span { return none }
 
-  // This stage didn't see a token here, as when a template engine copies a run of text that the
-  // next stage parses. So the text itself has to match, and not be just part of a word.
+  // The stage saw no token here, as when a template engine copies text that the next stage parses.
   prove every token in stage.declared.input_tokens {
     token.span.start != start or not rules.is_match(stage.declared, token.span, span)
   }
 
   prove every token in stage.declared.output_tokens { token.span != span }
+  same_text_at(stage, start, span)
+}
+
+// The text itself has to match, and not be just part of a word.
+fn same_text_at(stage: IndexedStage, start: Size, span: Span) -> Span? {
+  proved require rules.fits(span, stage.declared.output)
+  claim result == rules.same_text_at(stage.declared, start, span)
+  claim if result is some(original) {
+    original.end - original.start == span.end - span.start
+      and rules.fits(original, stage.declared.input)
+  }
+
   input = stage.input.document.text
   output = stage.output.document.text
   end = start + (span.end - span.start)
