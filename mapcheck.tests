@@ -48,3 +48,12 @@ test "every stage has to read the output of the one before" {
   chain[index] = Stage { ..right_stage(), name: "stray", input: "a = b\nc(e)" }
   expect verify(chain) fails InvalidStage { name: "stray", mistake: :not_previous_output }
 }
+
+test "a drift is sought past three nearer tokens of each spelling, or more if asked" {
+  decoys = each(3, 4)
+  input = "x\n" + "b a\n".repeat(decoys) + "a b"
+  stage = stage_of(input, "a b", [Entry.copied(at(1, 1), at(1, 4), at(1, 1))])
+  report = verify([stage]).stages[0]
+  expect report.wrong_origins.size == 2 and report.drifts.size == if decoys < 4 { 1 } else { 0 }
+  expect Chain([stage]).verify(drift_reach: 5).stages[0].drifts.size == 1
+}

@@ -106,3 +106,10 @@ test "a correction that loses some of its anchors keeps the rest" {
   expect described(stage_of("\na b c d\n      d e f", "a b c d e f", entries))
     == ["1:1-1:8 source 1,0 fixes 4", "1:9-1:12 source 2,0 fixes 2"]
 }
+
+test "anchors that pass anyway don't count for a correction" {
+  // Each `b` passes as it is. One line down fixes `a b b b c`, and two lines down fixes `c d e`.
+  input = "  b b b\na b b b c\n        c d e"
+  expect described(stage_of(input, "a b b b c d e", [Entry.copied(at(1, 1), at(1, 14), at(1, 1))]))
+    == ["1:9-1:14 source 2,0 fixes 3"]
+}

@@ -6,6 +6,7 @@ test "a column counts the unit that the numbering names" {
   expect Document(text, Numbering { unit: :bytes }).position_of(8) == at(2, 7)
   expect Document(text, Numbering.source_map()).position_of(8) == at(1, 3)
   expect Document(text, Numbering.offsets()).position_of(8) == at(0, 8)
+  expect Document(text, Numbering.offsets(:chars)).position_of(8) == at(0, 4)
 }
 
 test "a position outside the text has no offset" {

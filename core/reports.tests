@@ -1,6 +1,7 @@
 import ./chains { Chain }
 import ./helpers { at, point_per_token, stage_of }
 import ./mapping { Entry }
+import ./stages { Stage }
 
 test "a clean report says how much was checked" {
   expect Chain([stage_of("a", "a", point_per_token("a"))]).verify().text()
@@ -61,4 +62,27 @@ test "a wrong origin that only touches a drift's range isn't explained by it" {
     Chain([stage_of("a b", "'p'a b'q'", [Entry.copied(at(1, 1), at(1, 10), at(1, 1))])]).verify()
   expect report.stages[0].drifts.map(drift => drift.range.preview) == ["a b"]
   expect report.stages[0].unexplained().map(wrong => wrong.anchor.preview) == ["'p'", "'q'"]
+}
+
+test "the text names the first wrong stage, and gives each stage its own verdict" {
+  right = stage_of("+", "+", point_per_token("+"))
+  chain = [
+    right,
+    Stage { ..right, name: "lower", entries: [] },
+    Stage { ..right, name: "emit", entries: [] },
+  ]
+  expect Chain(chain).verify().text() == """
+    The mappings first go wrong at stage 1, lower.
+    Stage 0, test: clean, 0 anchors checked
+    Stage 1, lower: wrong, 0 anchors checked
+      unmapped: `+` at 1:1
+    Stage 2, emit: wrong, 0 anchors checked
+      unmapped: `+` at 1:1
+    """
+}
+
+test "the text has ten findings of a kind, and counts the rest" {
+  text = Chain([stage_of("", "a ".repeat(12), [])]).verify().text()
+  expect text.lines()[11..13]
+    == ["  wrong origin: `a` at 1:19 has no entry", "  wrong origin: 2 not shown"]
 }
