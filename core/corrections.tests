@@ -34,8 +34,12 @@ test "a correction that would overflow isn't offered" {
 }
 
 test "the nearest entry is tried, even if one that starts earlier leads there from further on" {
-  // The anchor is on line 4. The copy leads to it from line 10, and the point from line 5.
-  entries = [Entry.copied(at(1, 1), at(11, 1), at(-8, 1)), Entry.point(at(5, 1), at(1, 1))]
+  // The anchor is on line 4. The copy leads to it from line 10, and points from lines 5 and 7.
+  entries = [
+    Entry.copied(at(1, 1), at(11, 1), at(-8, 1)),
+    Entry.point(at(5, 1), at(1, 1)),
+    Entry.point(at(7, 1), at(1, 1)),
+  ]
   expect fixes_for(stage_of("a", "\n\n\na", entries), 1).filter(each => each.side is :output)
     == [Correction { side: :output, lines: -1, columns: 0 }]
 }
@@ -54,5 +58,5 @@ test worded {
   :source, -1, 0              => "move the source positions 1 line up"
   :output, 0, -2              => "move the output positions 2 columns left"
   :source, 3, -1              => "move the source positions 3 lines down and 1 column left"
-  :output, Int.min_value(), 4 => "move the output positions 9223372036854775808 lines up and 4 columns right"
+  :output, Int.min_value(), 0 => "move the output positions 9223372036854775808 lines up"
 }
