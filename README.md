@@ -83,16 +83,34 @@ A correction adds lines and columns to one side of the mapping: to the `:source`
 
 ## What's proved
 
-These hold for every report that's returned:
+These hold for `verify`, and for `Chain(stages)` and its methods, in every numbering:
 
+- A chain is refused exactly when it's empty, any two neighbors don't join up, tokens overlap, or a token or a generated span doesn't fit its text. The entries never get it refused.
+- Nothing in the package panics, and every call ends, whatever the entries are. That includes putting a report into words.
 - Text that's declared as generated is never part of an unmapped stretch or a wrong origin, and no trail breaks in it.
-- An anchor is listed as a wrong origin exactly when it doesn't lead to an input token that's spelled the same, or was declared as renamed to it.
-- Every anchor in a drift's range passes once its correction is made.
+- An anchor is listed as a wrong origin exactly when it doesn't lead to the start of an input token that's spelled the same, or was declared as renamed to it.
 - A character that's neither white space nor generated is in an unmapped stretch exactly when it leads to no place in the input.
-- `first_wrong_stage()` is the earliest stage whose `is_clean()` is false.
+- An entry is listed as bad exactly when it's out of bounds, runs backward, splits a token or conflicts with an earlier one, apart from the exceptions in [NOTES.md](NOTES.md).
+- Every anchor in a drift's range passes once its correction is made. Each range starts at an anchor that fails, and no two overlap.
+- `unexplained()` leaves out just the wrong origins that start in a drift's range, and that drift's correction fixes them.
+- A broken trail is listed at a stage before the last exactly when a final anchor is rightly followed back through every later stage, meets no generated text, and goes wrong at that one.
+- The start and end positions of unmapped stretches, failing anchors, broken trails and drifts are right in their stage's numbering.
+- A stage's `is_clean()` is false exactly when it has a bad entry, unmapped text, a failing anchor or a broken trail. `first_wrong_stage()` is the earliest such stage, and the report is clean if there's none.
+- `trace` follows the entries of each stage in turn, and stops at the first stage that generated the text or has no origin for it.
+- If the report is clean, and no stage declares renames or generated text, every name and literal in the final output leads to the very same text in the author's input.
+- The tokens from `simple_tokens` fit their text and don't overlap.
 
-[core/promises.stet](core/promises.stet) states the first four.
+"Leads to" is part of what's proved. Converting a position gives the same answer as counting from the start of the text, and a lookup gives the same as trying every entry. [core/rules.stet](core/rules.stet) defines the terms from what you declared, without calling the checks' code, and [core/promises.stet](core/promises.stet) states the promises in those terms.
+
+The proofs don't cover running out of memory, or how long a call takes. They assume the claims of Stet's standard library.
 
 ## What's only tested
 
-The proofs take "leads to" as given. Converting positions, looking them up in the entries and adding a correction to one are only tested, against plain models on generated inputs. Generated inputs also test that a right chain is accepted and is clean, that a spoiled stage gets the blame, that a shift of every entry is found as a drift, and that no entries cause a panic. Bad entries, `trace`, finding broken trails and the report's wording are tested by examples.
+- **That a drift is found at all,** which correction wins, and its count of `failures`. Finding none would keep every promise above, and the anchors would still be listed as wrong origins. Generated inputs test that a shift of every entry is found and that the count is right. Examples test the ranking and the reach.
+- **What a finding says is wrong:** a bad entry's `fault`, a wrong origin's `found`, and each `preview`. Faults are compared with a plain model, and the rest have examples.
+- **The order of findings** other than drifts, that none is listed twice, where one unmapped stretch ends and the next begins, and `anchor_count`.
+- **The wording** of reports, corrections and failures, and which mistake an `InvalidStage` names.
+- **How `simple_tokens` splits a text,** and what the shorthands for an `Entry` or a `Numbering` make.
+- **Speed,** by [test/large.stet](test/large.stet).
+
+[tests/generated.tests](tests/generated.tests) also checks the rules themselves. It runs a made-up translator, whose right chains have to be clean, then spoils the entries and compares reports and traces with a separate [plain model](core/model.tests). Its texts come in every numbering, with characters of several bytes, CR LF and tokens of several lines.

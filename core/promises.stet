@@ -4,9 +4,8 @@ import ./drift { are_in_order }
 import ./positions { Span, position_at }
 import ./reports { Report, StageReport }
 import ./rules {
-  avoids_generated, break_at, is_generated, output_position, traced_to, has_fault, is_anchor,
-  is_chain, original_of, trail_at, is_bad_entry, is_placed, needs_origin, origin_at, passes,
-  passes_with,
+  avoids_generated, break_at, has_fault, is_anchor, is_bad_entry, is_chain, is_generated, is_placed,
+  needs_origin, origin_at, original_of, output_position, passes, passes_with, traced_to, trail_at,
 }
 import ./stages { Stage }
 import ./trails { BrokenTrail, Origin }
@@ -145,7 +144,7 @@ pub spec fn is_right_origin(origin: Origin, chain: [Stage], final_offset: Int) -
   }
 }
 
-// The report's text leaves a wrong origin out only if it suggests a correction that fixes it.
+// `unexplained` leaves a wrong origin out only if the report has a correction that fixes it.
 pub proof fn no_wrong_origin_is_hidden(report: StageReport, stage: Stage) {
   require keeps_promises(report, stage)
   claim every wrong in report.wrong_origins {
