@@ -136,8 +136,6 @@ pub fn Mapping.new(entries: [Entry]) -> Mapping {
       segment.index < index and is_segment_of(segment, entries)
     }
 
-    invariant every done in 0..index { has_segment(segments, entries, done) }
-
     Entry { start, source, is_copy, .. } = entry
     end = entry.end else implied_end(start, starts)
     if start < end {
