@@ -113,3 +113,16 @@ test "anchors that pass anyway don't count for a correction" {
   expect described(stage_of(input, "a b b b c d e", [Entry.copied(at(1, 1), at(1, 14), at(1, 1))]))
     == ["1:9-1:14 source 2,0 fixes 3"]
 }
+
+test "no columns are suggested for the later lines of a copy, which they wouldn't move" {
+  // Each line was indented, but only the first can be mended by moving the entry.
+  entries = [Entry.copied(at(1, 1), at(3, 1), at(1, 1))]
+  expect described(stage_of("a b\nc d\n", "  a b\n  c d\n", entries))
+    == ["1:3-1:6 source 0,-2 fixes 2"]
+}
+
+test "one correction mends a copy whose header ends in the middle of a line" {
+  entries = [Entry.copied(at(1, 1), at(3, 1), at(1, 1))]
+  expect described(stage_of("a b\nc d\n", "\n\n(((a b\nc d\n", entries, [span(0, 5)]))
+    == ["3:4-4:4 output 2,3 fixes 4"]
+}
