@@ -92,20 +92,27 @@ pub fn plain_anchors(stage: Stage) -> List<Span> {
   anchors
 }
 
-// Whether an anchor passes with a correction, which may be of nothing.
-pub fn plain_passes(stage: Stage, anchor: Span, correction: Correction) -> Bool {
-  var position = plain_position(stage.output, stage.numbering, anchor.start)
-  if correction.side is :output {
-    position.line -= correction.lines
-    position.column -= correction.columns
+// Does what a correction says, as the translator's author would.
+pub fn with_correction(take stage: Stage, correction: Correction) -> Stage {
+  for edit entry in stage.entries {
+    if correction.side is :source {
+      entry.source = plain_moved(entry.source, correction)
+    } else {
+      entry.start = plain_moved(entry.start, correction)
+      entry.end = entry.end.map(end => plain_moved(end, correction))
+    }
   }
 
-  var source = plain_source_of(stage.entries, position) else return false
-  if correction.side is :source {
-    source.line += correction.lines
-    source.column += correction.columns
-  }
+  stage
+}
 
+fn plain_moved(position: Position, correction: Correction) -> Position {
+  Position { line: position.line + correction.lines, column: position.column + correction.columns }
+}
+
+pub fn plain_passes(stage: Stage, anchor: Span) -> Bool {
+  position = plain_position(stage.output, stage.numbering, anchor.start)
+  source = plain_source_of(stage.entries, position) else return false
   renamed = stage.output[anchor.start..anchor.end]
   stage.input_tokens.any(token => {
     original = stage.input[token.span.start..token.span.end]

@@ -1,11 +1,13 @@
 // What's proved of a report, in the terms of rules.stet. Nothing here is compiled.
 
-import ./drift { are_in_order }
+import ./drift { Drift, are_in_order }
+import ./mapping { Entry }
 import ./positions { Span, position_at }
 import ./reports { Report, StageReport }
 import ./rules {
-  avoids_generated, break_at, has_fault, is_anchor, is_bad_entry, is_chain, is_generated, is_placed,
-  needs_origin, origin_at, original_of, output_position, passes, passes_with, traced_to, trail_at,
+  are_corrected, avoids_generated, break_at, has_fault, have_modest_columns, is_anchor,
+  is_bad_entry, is_chain, is_generated, is_placed, is_valid, needs_origin, origin_at, original_of,
+  output_position, passes, passes_with, traced_to, trail_at,
 }
 import ./stages { Stage }
 import ./trails { BrokenTrail, Origin }
@@ -151,6 +153,21 @@ pub proof fn no_wrong_origin_is_hidden(report: StageReport, stage: Stage) {
     report.unexplained().has(wrong)
       or any drift in report.drifts { passes_with(stage, wrong.anchor.span, drift.correction) }
   }
+}
+
+// Once a drift's correction has been added to the entries, every anchor in its range passes.
+pub proof fn corrected_entries_pass(
+  report: StageReport,
+  stage: Stage,
+  drift: Drift,
+  entries: List<Entry>,
+  anchor: Span,
+) {
+  require is_valid(stage), keeps_promises(report, stage), report.drifts.has(drift)
+  require is_anchor(stage, anchor), anchor.overlaps(drift.range.span)
+  require are_corrected(entries, stage.entries, drift.correction)
+  require have_modest_columns(entries), have_modest_columns(stage.entries)
+  claim passes(Stage { ..stage, entries }, anchor)
 }
 
 pub proof fn is_clean_unless_at_fault(report: Report, chain: [Stage]) {

@@ -81,6 +81,36 @@ pub spec fn corrected_origin_at(stage: Stage, offset: Int, correction: Correctio
   offset_at(stage.input, stage.numbering, source)
 }
 
+// Whether `corrected` is what some entries become when a correction is added to each of them.
+pub spec fn are_corrected(corrected: [Entry], entries: [Entry], correction: Correction) -> Bool {
+  corrected.size == entries.size
+    and every index, entry in entries { is_corrected(corrected[index], entry, correction) }
+}
+
+spec fn is_corrected(corrected: Entry, entry: Entry, correction: Correction) -> Bool {
+  Correction { side, lines, columns } = correction
+  corrected.is_copy == entry.is_copy and match side {
+    :source => corrected.start == entry.start
+      and corrected.end == entry.end
+      and shifted(entry.source, lines, columns) == corrected.source
+    :output => corrected.source == entry.source
+      and shifted(entry.start, lines, columns) == corrected.start
+      and match corrected.end {
+        some(moved) => entry.end is some(end) and shifted(end, lines, columns) == moved
+        none => entry.end is none
+      }
+  }
+}
+
+// Whether the output columns are far from the largest Int, which stands for the end of a line.
+pub spec fn have_modest_columns(entries: [Entry]) -> Bool {
+  every entry in entries {
+    is_modest(entry.start) and is_modest(entry.end else entry.start)
+  }
+}
+
+spec fn is_modest(position: Position) -> Bool { -(1 << 60) <= position.column <= 1 << 60 }
+
 spec fn shifted(position: Position, lines: Int, columns: Int) -> Position? {
   position_if_fits(position.line + lines, position.column + columns)
 }

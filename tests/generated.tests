@@ -3,9 +3,9 @@
 import ../core/helpers { at, span, stage_of }
 import ../core/model {
   is_declared_generated, plain_anchors, plain_break, plain_faults, plain_offset, plain_origin,
-  plain_passes, plain_position, plain_trace,
+  plain_passes, plain_position, plain_trace, with_correction,
 }
-import ../mapcheck { Chain, Correction, Entry, Kind, Numbering, Rename, Span, Stage, Token, verify }
+import ../mapcheck { Chain, Entry, Kind, Numbering, Rename, Span, Stage, Token, verify }
 
 // With so few words, wrong positions often land on the right spelling by chance.
 table Word | text: Str   | kind: Kind {
@@ -33,6 +33,7 @@ type Treatment = point | range | copied | renamed | after_generated | prefixed |
 type Step { gap: Gap, treatment: Treatment }
 type Translator { steps: List<Step>, numbering: Numbering }
 type Shift = Int where -2 <= it <= 2
+type CopySize = Int where 2 <= it <= 16
 
 // The tests keep their own tokens, since the simple lexer has none of several lines.
 type Lexed { text: Text = "", tokens: List<Token> = [] }
@@ -140,8 +141,6 @@ fn spoiled(words: [(Word, Gap)], translator: Translator, damages: [Damage]) -> S
   stage
 }
 
-const no_correction = Correction { side: :source, lines: 0, columns: 0 }
-
 test "the wrong origins are just the anchors that the model fails" (
   words: List<(Word, Gap)>,
   translator: Translator,
@@ -151,7 +150,7 @@ test "the wrong origins are just the anchors that the model fails" (
   report = verify([stage]).stages[0]
   expect report.anchor_count == plain_anchors(stage).size
   expect report.wrong_origins.map(wrong => wrong.anchor.span)
-    == plain_anchors(stage).filter(anchor => not plain_passes(stage, anchor, no_correction))
+    == plain_anchors(stage).filter(anchor => not plain_passes(stage, anchor))
 }
 
 test "the unmapped text is just what the model finds" (
@@ -197,21 +196,66 @@ test "the bad entries are just what the model finds" (
   )
 }
 
+fn expect_drifts_to_fix_their_ranges(stage: Stage) {
+  var previous_end = 0
+  for drift in verify([stage]).stages[0].drifts {
+    range = drift.range.span
+    inside = plain_anchors(stage).filter(each => each.start < range.end and range.start < each.end)
+    corrected = with_correction(stage, drift.correction)
+    expect inside.all(anchor => plain_passes(corrected, anchor))
+    expect drift.failures == inside.count(anchor => not plain_passes(stage, anchor))
+    expect drift.failures >= 2 and previous_end <= range.start
+    previous_end = range.end
+  }
+}
+
 test "each drift fixes all of its range in the model" (
   words: List<(Word, Gap)>,
   translator: Translator,
   damages: List<Damage>,
 ) {
-  stage = spoiled(words, translator, damages)
-  var previous_end = 0
-  for drift in verify([stage]).stages[0].drifts {
-    range = drift.range.span
-    inside = plain_anchors(stage).filter(each => each.start < range.end and range.start < each.end)
-    expect inside.all(anchor => plain_passes(stage, anchor, drift.correction))
-    expect drift.failures == inside.count(anchor => not plain_passes(stage, anchor, no_correction))
-    expect drift.failures >= 2 and previous_end <= range.start
-    previous_end = range.end
+  expect_drifts_to_fix_their_ranges(spoiled(words, translator, damages))
+}
+
+// Has one copy for each `size` tokens, which is right only where their layout was kept.
+fn in_long_copies(take stage: Stage, size: CopySize) -> Stage {
+  inputs = stage.input_tokens.chunks(size).list()
+  stage.entries = []
+  for index, outputs in stage.output_tokens.chunks(size).list() {
+    stage.entries.push(
+      Entry.copied(
+        plain_position(stage.output, stage.numbering, outputs[0].span.start),
+        plain_position(stage.output, stage.numbering, outputs[outputs.size - 1].span.end),
+        plain_position(stage.input, stage.numbering, inputs[index][0].span.start),
+      )
+    )
   }
+
+  stage
+}
+
+test "each drift fixes all of its range, even in copies of several lines" (
+  words: List<(Word, Gap)>,
+  new_gap: (Gap, Gap),
+  size: CopySize,
+  numbering: Numbering,
+  damage: Damage?,
+) {
+  input = text_of(words)
+  output =
+    text_of(words.map(((word, gap)) => (word, if gap == new_gap.0 { new_gap.1 } else { gap })))
+  var stage = in_long_copies(
+    Stage {
+      ..stage_of(input.text, output.text, []),
+      input_tokens: input.tokens,
+      output_tokens: output.tokens,
+      numbering,
+    },
+    size,
+  )
+
+  if damage is some(harm) { spoil(edit stage, harm) }
+  expect_drifts_to_fix_their_ranges(stage)
 }
 
 test "a shift of every entry is explained by one drift" (
