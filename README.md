@@ -71,13 +71,14 @@ A `Report` has `is_clean()`, `first_wrong_stage()`, `text()` and `summary(max_pe
 | `drifts` | Ranges with two or more failing anchors, and a `Correction` with which every anchor in the range passes. |
 | `broken_trails` | Anchors of the final output that pass every later stage, and go wrong at this one. |
 
-A correction adds lines and columns to one side of the mapping: to the `:source` positions that it leads to, or to the `:output` positions that it's looked up by.
+A correction adds lines and columns to one side of the entries: to each `source`, or for `:output`, to each `start` and `end`.
 
 `Chain(stages)` keeps the composed stages. Its `trace(position)` follows a position in the final output back to the author's text, or to the stage that generated or lost it.
 
 ## Limits
 
 - An anchor that leads to the wrong one of two tokens with the same spelling passes.
+- Moving a copy doesn't change the columns of its later lines. So if those were indented, their anchors are wrong origins that no drift explains. Give each line an entry of its own.
 - The search for drift is bounded. Each failing anchor is tried against the 4 nearest tokens of its spelling in each direction, and likewise for the first 4 spellings that were renamed to it. `Chain(stages).verify(drift_reach: 50)` tries more. The anchors of a drift that's missed are still reported as wrong origins.
 - A stage with a million anchors took 4 to 12 seconds, or 40 if its entries were random, and the run needed under 2 GB. [test/large.stet](test/large.stet) measures the time.
 
@@ -91,7 +92,7 @@ These hold for `verify`, and for `Chain(stages)` and its methods, in every numbe
 - An anchor is listed as a wrong origin exactly when it doesn't lead to the start of an input token that's spelled the same, or was declared as renamed to it.
 - A character that's neither white space nor generated is in an unmapped stretch exactly when it leads to no place in the input.
 - An entry is listed as bad exactly when it's out of bounds, runs backward, splits a token or conflicts with an earlier one, apart from the exceptions in [NOTES.md](NOTES.md).
-- Every anchor in a drift's range passes once its correction is made. Each range starts at an anchor that fails, and no two overlap.
+- Every anchor in a drift's range passes once its correction is added to every entry, unless that overflows or an output column is beyond ±2^60. Each range starts at an anchor that fails, and no two overlap.
 - `unexplained()` leaves out just the wrong origins that start in a drift's range, and that drift's correction fixes them.
 - A broken trail is listed at a stage before the last exactly when a final anchor is rightly followed back through every later stage, meets no generated text, and goes wrong at that one.
 - The start and end positions of unmapped stretches, failing anchors, broken trails and drifts are right in their stage's numbering.

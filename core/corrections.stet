@@ -6,10 +6,10 @@ import ./positions { Position }
 import ./rules
 import ./stages { IndexedStage }
 
-// Which positions of a mapping are off: those that it leads to, or those that it's looked up by.
+// Which positions of the entries are off: their sources, or their starts and ends.
 pub type Side = source | output
 
-// Says to add these lines and columns to every position on one side of a mapping.
+// Says to add these lines and columns to one side of every entry.
 pub data Correction { side: Side, lines: Int, columns: Int }
 
 pub Correction is Shown {
@@ -35,10 +35,17 @@ pub fn fixes(correction: Correction, stage: IndexedStage, anchor: Anchor) -> Boo
   correction.source_of(stage, anchor.position) is some(source) and matches_at(stage, anchor, source)
 }
 
+// It's the entry that moves, and not the answer, since a copy's later lines keep their columns.
 fn Correction.source_of(self, stage: IndexedStage, position: Position) -> Position? {
   match @side {
-    :source => moved(try stage.mapping.source_of(position), @lines, @columns)
-    :output => stage.mapping.source_of(try moved(position, -i128(@lines), -i128(@columns)))
+    :source => {
+      segment = try stage.mapping.segment_for(position)
+      Segment { ..segment, source: try moved(segment.source, @lines, @columns) }.source_of(position)
+    }
+    :output => {
+      segment = try stage.mapping.segment_for(try moved(position, -i128(@lines), -i128(@columns)))
+      Segment { ..segment, start: try moved(segment.start, @lines, @columns) }.source_of(position)
+    }
   }
 }
 

@@ -35,9 +35,20 @@ pub fn Entry.copied(start: Position, end: Position, source: Position) -> Entry {
 pub spec fn source_by(entries: [Entry], position: Position) -> Position? {
   opaque
 
-  entry =
-    entries[try range_list(0, entries.size).find_where(index => wins(entries, index, position))]
-  if entry.is_copy { counterpart(position, entry.start, entry.source) } else { entry.source }
+  entries[try winner_at(entries, position)].leads_to(position)
+}
+
+// The index of the entry that says where an output position leads.
+pub spec fn winner_at(entries: [Entry], position: Position) -> Int? {
+  opaque
+
+  claim if result is some(index) { 0 <= index < entries.size }
+
+  range_list(0, entries.size).find_where(index => wins(entries, index, position))
+}
+
+pub spec fn Entry.leads_to(self, position: Position) -> Position? {
+  if @is_copy { counterpart(position, @start, @source) } else { @source }
 }
 
 // Of the entries that cover a position, the one that starts last wins, then the one that ends
@@ -202,6 +213,14 @@ fn handovers_of(segments: [Segment]) -> List<Handover> {
 pub fn Mapping.source_of(self, position: Position) -> Position? {
   claim result == source_by(@entries, position)
 
+  (try @segment_for(position)).source_of(position)
+}
+
+// Returns the segment that wins at an output position.
+pub fn Mapping.segment_for(self, position: Position) -> Segment? {
+  claim result?.index == winner_at(@entries, position)
+  claim if result is some(segment) { is_segment_of(segment, @entries) }
+
   count = @handovers.partition_point(each => each.position <= position)
   proof last_cover_wins(
     @segments,
@@ -210,5 +229,5 @@ pub fn Mapping.source_of(self, position: Position) -> Position? {
     if count == 0 { none } else { @handovers[count - 1].segment },
   )
   handover = try @handovers.get(count - 1)
-  @segments[try handover.segment].source_of(position)
+  @segments[try handover.segment]
 }

@@ -1,13 +1,15 @@
 // What's proved of a report, in the terms of rules.stet. Nothing here is compiled.
 
+import ./corrections { Correction }
 import ./drift { Drift, are_in_order }
-import ./mapping { Entry }
-import ./positions { Span, position_at }
+import ./mapping { Entry, position_if_fits, same_entry_wins, source_by }
+import ./positions { Position, Span, position_at }
 import ./reports { Report, StageReport }
 import ./rules {
-  are_corrected, avoids_generated, break_at, has_fault, have_modest_columns, is_anchor,
-  is_bad_entry, is_chain, is_generated, is_placed, is_valid, needs_origin, origin_at, original_of,
-  output_position, passes, passes_with, traced_to, trail_at,
+  are_corrected, avoids_generated, break_at, corrected_origin_at, corrected_source, has_fault,
+  have_modest_columns, is_anchor, is_bad_entry, is_chain, is_generated, is_match, is_placed,
+  is_valid, needs_origin, origin_at, original_of, output_position, passes, passes_with, traced_to,
+  trail_at,
 }
 import ./stages { Stage }
 import ./trails { BrokenTrail, Origin }
@@ -168,6 +170,38 @@ pub proof fn corrected_entries_pass(
   require are_corrected(entries, stage.entries, drift.correction)
   require have_modest_columns(entries), have_modest_columns(stage.entries)
   claim passes(Stage { ..stage, entries }, anchor)
+
+  corrected = Stage { ..stage, entries }
+  prove passes_with(stage, anchor, drift.correction)
+  if output_position(stage, anchor.start) is some(position) {
+    prove corrected_source(stage.entries, position, drift.correction) is not none
+    corrected_entries_agree(entries, stage.entries, drift.correction, position)
+  }
+
+  prove origin_at(corrected, anchor.start)
+    == corrected_origin_at(stage, anchor.start, drift.correction)
+  prove every token in stage.input_tokens {
+    is_match(corrected, token.span, anchor) == is_match(stage, token.span, anchor)
+  }
+}
+
+proof fn corrected_entries_agree(
+  corrected: [Entry],
+  entries: [Entry],
+  correction: Correction,
+  position: Position,
+) {
+  require are_corrected(corrected, entries, correction), 0 <= position.column <= 1 << 60
+  require have_modest_columns(corrected), have_modest_columns(entries)
+  require corrected_source(entries, position, correction) is not none
+  claim source_by(corrected, position) == corrected_source(entries, position, correction)
+
+  Correction { side, lines, columns } = correction
+  if side is :source {
+    same_entry_wins(corrected, entries, 0, 0, position, position)
+  } else if position_if_fits(position.line - lines, position.column - columns) is some(recorded) {
+    same_entry_wins(corrected, entries, lines, columns, position, recorded)
+  }
 }
 
 pub proof fn is_clean_unless_at_fault(report: Report, chain: [Stage]) {

@@ -3,7 +3,7 @@
 // entries mean.
 
 import ./corrections { Correction }
-import ./mapping { Entry, counterpart, end_of, position_if_fits, source_by }
+import ./mapping { Entry, counterpart, end_of, position_if_fits, source_by, winner_at }
 import ./positions { Excerpt, Position, Span, offset_at, position_at }
 import ./stages { Stage }
 import ./tokens { Token }
@@ -67,18 +67,28 @@ pub spec fn origin_at(stage: Stage, offset: Int) -> Int? {
   offset_at(stage.input, stage.numbering, source)
 }
 
-// The same, once a correction has been added to every position on its side of the mapping.
+// The same, once a correction has been added to its side of every entry.
 pub spec fn corrected_origin_at(stage: Stage, offset: Int, correction: Correction) -> Int? {
   opaque
 
-  position = try output_position(stage, offset)
-  source = try match correction.side {
-    :source => shifted(try source_by(stage.entries, position), correction.lines, correction.columns)
-    :output =>
-      source_by(stage.entries, try shifted(position, -correction.lines, -correction.columns))
+  source = try corrected_source(stage.entries, try output_position(stage, offset), correction)
+  offset_at(stage.input, stage.numbering, source)
+}
+
+// `promises.corrected_entries_pass` shows that the corrected entries do say this.
+pub spec fn corrected_source(
+  entries: [Entry],
+  position: Position,
+  correction: Correction,
+) -> Position? {
+  Correction { side, lines, columns } = correction
+  if side is :source {
+    entry = entries[try winner_at(entries, position)]
+    return Entry { ..entry, source: try shifted(entry.source, lines, columns) }.leads_to(position)
   }
 
-  offset_at(stage.input, stage.numbering, source)
+  entry = entries[try winner_at(entries, try shifted(position, -lines, -columns))]
+  Entry { ..entry, start: try shifted(entry.start, lines, columns) }.leads_to(position)
 }
 
 // Whether `corrected` is what some entries become when a correction is added to each of them.

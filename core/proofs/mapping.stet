@@ -92,17 +92,8 @@ proof fn last_cover_wins(segments: [Segment], entries: [Entry], position: Positi
     index <= (winner else -1) or not segment.start <= position < segment.end
   }
 
-  claim source_by(entries, position)
-    == if winner is some(index) {
-      segment = segments[index]
-      if segment.is_copy {
-        counterpart(position, segment.start, segment.source)
-      } else {
-        segment.source
-      }
-    } else {
-      none
-    }
+  claim winner_at(entries, position)
+    == if winner is some(index) { segments[index].index } else { none }
 
   if winner is some(index) {
     prove range_list(0, entries.size)[segments[index].index] == segments[index].index
@@ -121,4 +112,64 @@ pub proof fn last_rival_is_listed_first(mapping: Mapping, last: Int) {
   claim every entry in entries[..segments[last].index] {
     entry.start != segments[last].start or end_of(entries, entry) != segments[last].end
   }
+}
+
+// Whether one position is these lines and columns on from another.
+pub spec fn is_moved(after: Position, before: Position, lines: Int, columns: Int) -> Bool {
+  after.line == before.line + lines
+    and after.column == before.column + columns
+    and max(after.column, before.column) < Int.max_value()
+}
+
+// Whether the output positions of some entries have all been moved alike.
+pub spec fn are_moved(after: [Entry], before: [Entry], lines: Int, columns: Int) -> Bool {
+  after.size == before.size and every index, entry in before {
+    is_moved(after[index].start, entry.start, lines, columns) and match after[index].end {
+      some(moved) => entry.end is some(end) and is_moved(moved, end, lines, columns)
+      none => entry.end is none
+    }
+  }
+}
+
+// Moving every entry doesn't change which one wins, at a position that moves with them.
+pub proof fn same_entry_wins(
+  after: [Entry],
+  before: [Entry],
+  lines: Int,
+  columns: Int,
+  moved: Position,
+  position: Position,
+) {
+  require are_moved(after, before, lines, columns), is_moved(moved, position, lines, columns)
+  claim winner_at(after, moved) == winner_at(before, position)
+
+  prove every index in 0..before.size { has_moved_end(after, before, lines, columns, index) } by {
+    end_moves(after, before, lines, columns, index)
+  }
+
+  prove every index in 0..before.size {
+    covers(after, index, moved) == covers(before, index, position)
+  }
+
+  prove every index in 0..before.size { wins(after, index, moved) == wins(before, index, position) }
+}
+
+// An entry that runs to the end of its line still does.
+spec fn has_moved_end(
+  after: [Entry],
+  before: [Entry],
+  lines: Int,
+  columns: Int,
+  index: Int,
+) -> Bool {
+  if not 0 <= index < min(after.size, before.size) { return false }
+  moved = end_of(after, after[index])
+  end = end_of(before, before[index])
+  is_moved(moved, end, lines, columns)
+    or (moved.line == end.line + lines and min(moved.column, end.column) == Int.max_value())
+}
+
+proof fn end_moves(after: [Entry], before: [Entry], lines: Int, columns: Int, index: Int) {
+  require are_moved(after, before, lines, columns), 0 <= index < before.size
+  claim has_moved_end(after, before, lines, columns, index)
 }
