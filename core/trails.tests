@@ -105,3 +105,14 @@ test "a trace stops at generated text, even if an entry covers it" {
   expect Chain(chain).trace(at(1, 3)) == :generated(index, at(1, 3))
   expect Chain(chain).trace(at(1, 1)) == :source(at(1, 1))
 }
+
+test "a run of copied text may be just one name" {
+  text = each("b;", "b")
+  copy_run = Stage {
+    ..stage_of(text, text, [Entry.copied(at(1, 1), at(1, text.size + 1), at(1, 1))]),
+    input_tokens: [],
+    output_tokens: [Token { span: span(0, text.size), kind: :other }],
+  }
+
+  expect Chain([copy_run, copy_of(text)]).verify().is_clean()
+}
