@@ -33,6 +33,7 @@ type Treatment = point | range | copied | renamed | after_generated | prefixed |
 type Step { gap: Gap, treatment: Treatment }
 type Translator { steps: List<Step>, numbering: Numbering }
 type Shift = Int where -2 <= it <= 2
+type RunSize = Int where 1 <= it <= 3
 type CopySize = Int where 2 <= it <= 16
 
 // The tests keep their own tokens, since the simple lexer has none of several lines.
@@ -300,6 +301,38 @@ test "a right chain is clean, and a spoiled stage gets the blame" (
 
   // Some damage does no harm.
   if not verify([chain[index]]).is_clean() { expect report.first_wrong_stage() == index }
+}
+
+// Joins tokens into runs, each of which takes as many of them as the next of the sizes says.
+fn runs_of(tokens: [Token], sizes: [RunSize]) -> List<Token> {
+  var runs = List<Token>(), first = 0
+  for size in sizes {
+    last = tokens.get(first + size - 1) else break
+    runs.push(Token { span: span(tokens[first].span.start, last.span.end), kind: :other })
+    first += size
+  }
+
+  runs
+}
+
+test "a stage that only copies is never blamed, however it divides its text into runs" (
+  words: List<(Word, Gap)>,
+  translators: [Translator; 2],
+  input_runs: List<RunSize>,
+  output_runs: List<RunSize>,
+) {
+  var chain = right_chain(words, translators)
+  index = each(0, 1)
+  Stage { input: text, input_tokens: tokens, .. } = chain[index]
+  whole = Entry.copied(at(1, 1), plain_position(text, Numbering {}, text.size), at(1, 1))
+  copier = Stage {
+    ..stage_of(text, text, [whole]),
+    input_tokens: runs_of(tokens, input_runs),
+    output_tokens: runs_of(tokens, output_runs),
+  }
+
+  chain.insert(index, copier)
+  expect verify(chain).is_clean()
 }
 
 // A stage may know less of the tokens than its neighbors, as a template engine does.
