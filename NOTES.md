@@ -26,7 +26,7 @@
 - An empty entry covers nothing, but it does end the point entry before it.
 - A position that would overflow an Int leads nowhere.
 - Drifts don't overlap. Where several corrections fit, the one that fixes the most failing anchors wins, then the one with the fewest columns, then the fewest lines, and then one of the source.
-- If a final anchor isn't a token of an earlier stage's output, as in a template's run of text, it has to lead to the same text there, and not to part of a longer word.
+- If a final anchor isn't a name or a literal of an earlier stage's output, as in a template's run of text, it may also lead to the same text there, though not to part of a longer word.
 - A trail that reaches generated text ends there without a finding, and `trace` ignores any entry that covers generated text.
 - A report's text lists at most 10 findings of each kind for a stage, and counts the rest.
 - A finding quotes at most 40 characters of a text.

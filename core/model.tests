@@ -204,7 +204,7 @@ fn plain_original(stage: Stage, span: Span) -> Span? {
     if token.span.start == start and is_allowed { return token.span }
   }
 
-  if stage.output_tokens.any(token => token.span == span) { return none }
+  if stage.output_tokens.any(token => token.span == span and token.kind != :other) { return none }
   if not stage.input[start..].starts_with(renamed) { return none }
   for distance in [0, renamed.size] {
     if is_mid_word(stage.input, start + distance)

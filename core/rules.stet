@@ -267,7 +267,7 @@ pub spec fn break_at(chain: [Stage], anchor: Span, index: Int) -> Span? {
 }
 
 // The input that some output rightly leads to. That's a matching token, or if the output isn't a
-// token of this stage, the same text.
+// name or a literal of this stage, the same text.
 pub spec fn original_of(stage: Stage, output: Span) -> Span? {
   opaque
 
@@ -276,7 +276,10 @@ pub spec fn original_of(stage: Stage, output: Span) -> Span? {
     token => token.span.start == start and is_match(stage, token.span, output)
   )
   if matching is some(token) { return token.span }
-  if any token in stage.output_tokens { token.span == output } { return none }
+  if any token in stage.output_tokens { token.span == output and token.kind != :other } {
+    return none
+  }
+
   same_text_at(stage, start, output)
 }
 

@@ -148,14 +148,19 @@ fn step_back(stage: IndexedStage, span: Span) -> Span? {
     return token.span
   }
 
-  if stage.output.token_at(span.start)?.span == span { return none }
+  if stage.output.token_at(span.start) is some(token)
+      and token.span == span
+      and token.kind != :other {
+    return none
+  }
 
-  // The stage saw no token here, as when a template engine copies text that the next stage parses.
+  // The stage saw no name or literal here, as when a template engine copies text that the next
+  // stage parses.
   prove every token in stage.declared.input_tokens {
     token.span.start != start or not rules.is_match(stage.declared, token.span, span)
   }
 
-  prove every token in stage.declared.output_tokens { token.span != span }
+  prove every token in stage.declared.output_tokens { token.span != span or token.kind == :other }
   same_text_at(stage, start, span)
 }
 
