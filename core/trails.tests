@@ -116,3 +116,17 @@ test "a run of copied text may be just one name" {
 
   expect Chain([copy_run, copy_of(text)]).verify().is_clean()
 }
+
+test "a fault isn't hidden by a later stage that drops the name or loses it" {
+  // Only the second stage knows that `b` is a name, and the first leads it to `i`.
+  copy_run = Stage {
+    ..stage_of("<i><b>", "<b>", [Entry.copied(at(1, 1), at(1, 4), at(1, 1))]),
+    input_tokens: [],
+    output_tokens: [],
+  }
+
+  parse = stage_of("<b>", "b", [Entry.point(at(1, 1), at(1, 2))])
+  last = each(stage_of("b", "", []), stage_of("b", "\nb", [Entry.point(at(1, 1), at(1, 1))]))
+  expect Chain([copy_run, parse]).verify().first_wrong_stage() == 0
+  expect Chain([copy_run, parse, last]).verify().first_wrong_stage() == 0
+}
