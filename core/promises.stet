@@ -209,6 +209,12 @@ pub proof fn is_clean_unless_at_fault(report: Report, chain: [Stage]) {
   claim every index, stage in report.stages { stage.is_clean() != has_fault(chain, index) }
 }
 
+// A stage that's wrong is still wrong when more stages are added, whatever they do.
+pub proof fn no_later_stage_hides_a_fault(chain: [Stage], count: Int, index: Int) {
+  require 0 <= index < count <= chain.size, has_fault(chain[..count], index)
+  claim has_fault(chain, index)
+}
+
 // A clean report never lets a name or a literal be traced to other text than its own, unless the
 // tester declared that text was generated or renamed.
 pub proof fn clean_chain_leads_to_the_same_text(report: Report, chain: [Stage], anchor: Span) {

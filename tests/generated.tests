@@ -365,6 +365,14 @@ test "trails break just where they do in the model" (words: List<(Word, Gap)>, l
   })
 }
 
+test "adding a stage never clears an earlier one" (words: List<(Word, Gap)>, links: [Link; 4]) {
+  chain = spoiled_chain(words, links)
+  longer = verify(chain).stages
+  for index, stage in verify(chain[..each(1..4)]).stages {
+    expect stage.is_clean() or not longer[index].is_clean()
+  }
+}
+
 test "every position is traced as in the model" (words: List<(Word, Gap)>, links: [Link; 3]) {
   stages = spoiled_chain(words, links)
   chain = Chain(stages)
