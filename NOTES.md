@@ -9,7 +9,7 @@
 1. Text that I declared as generated is never reported for lacking an origin, or for having a wrong one.
 2. An anchor passes only if it leads to an input token that's spelled the same, or that I declared as renamed to it. Every other anchor is reported.
 3. An offset correction is suggested only if it fixes every anchor in the range that it states.
-4. The stage that's named as the first to go wrong has a fault, and no earlier stage has one.
+4. The stage that's named as the first to go wrong has a fault, and no earlier stage has one. Adding a stage never clears an earlier one.
 5. No text that needs an origin goes without one unreported.
 6. However wrong the mapping entries are, I get a report and not a crash.
 
@@ -26,7 +26,7 @@
 - An empty entry covers nothing, but it does end the point entry before it.
 - A position that would overflow an Int leads nowhere.
 - Drifts don't overlap. Where several corrections fit, the one that fixes the most failing anchors wins, then the one with the fewest columns, then the fewest lines, and then one of the source.
-- If a final anchor isn't a name or a literal of an earlier stage's output, as in a template's run of text, it may also lead to the same text there, though not to part of a longer word.
+- If an anchor isn't a name or a literal of an earlier stage's output, as in a template's run of text, it may also lead to the same text there, though not to part of a longer word.
 - A trail that reaches generated text ends there without a finding, and `trace` ignores any entry that covers generated text.
 - A report's text lists at most 10 findings of each kind for a stage, and counts the rest.
 - A finding quotes at most 40 characters of a text.

@@ -69,7 +69,7 @@ A `Report` has `is_clean()`, `first_wrong_stage()`, `text()` and `summary(max_pe
 | `unmapped` | Stretches of output that lead to no place in the input. White space needs no origin. |
 | `wrong_origins` | Anchors that failed, and what each leads to. `unexplained()` leaves out those in a drift. |
 | `drifts` | Ranges with two or more failing anchors, and a `Correction` with which every anchor in the range passes. |
-| `broken_trails` | Anchors of the final output that pass every later stage, and go wrong at this one. |
+| `broken_trails` | Anchors of later stages that are rightly followed back to this one, and go wrong here. Each is of the final output, unless a stage dropped it or lost it, so `final_stage` says which output has it. |
 
 A correction adds lines and columns to one side of the entries: to each `source`, or for `:output`, to each `start` and `end`.
 
@@ -94,7 +94,8 @@ These hold for `verify`, and for `Chain(stages)` and its methods, in every numbe
 - An entry is listed as bad exactly when it's out of bounds, runs backward, splits a token or conflicts with an earlier one, apart from the exceptions in [NOTES.md](NOTES.md).
 - Every anchor in a drift's range passes once its correction is added to every entry, unless that overflows or an output column is beyond ±2^60. Each range starts at an anchor that fails, and no two overlap.
 - `unexplained()` leaves out just the wrong origins that start in a drift's range, and that drift's correction fixes them.
-- A broken trail is listed at a stage before the last exactly when a final anchor is rightly followed back through every later stage, meets no generated text, and goes wrong at that one.
+- A trail is listed as broken at some text of a stage exactly when an anchor of a later stage is rightly followed back to that text, meets no generated text, and goes wrong there. Every such anchor of the final output is named.
+- A stage that's wrong is still wrong when more stages are added.
 - The start and end positions of unmapped stretches, failing anchors, broken trails and drifts are right in their stage's numbering.
 - A stage's `is_clean()` is false exactly when it has a bad entry, unmapped text, a failing anchor or a broken trail. `first_wrong_stage()` is the earliest such stage, and the report is clean if there's none.
 - `trace` follows the entries of each stage in turn, and stops at the first stage that generated the text or has no origin for it.

@@ -195,6 +195,18 @@ pub fn plain_break(chain: [Stage], span: Span) -> (Int, Span)? {
   plain_break(chain[..index], original)
 }
 
+// Whether the trail of some final output passes this span of the output of the stage `index`.
+pub fn plain_reaches(chain: [Stage], span: Span, index: Int, target: Span) -> Bool {
+  stage = chain[chain.size - 1]
+  if index == chain.size - 1 { return span == target }
+  for offset in span.start..span.end {
+    if is_declared_generated(stage, offset) { return false }
+  }
+
+  plain_original(stage, span) is some(original)
+    and plain_reaches(chain[..chain.size - 1], original, index, target)
+}
+
 fn plain_original(stage: Stage, span: Span) -> Span? {
   start = try plain_origin(stage, span.start)
   renamed = stage.output[span.start..span.end]

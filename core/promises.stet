@@ -107,25 +107,31 @@ spec fn states_the_right_positions(report: StageReport, stage: Stage) -> Bool {
     and every drift in report.drifts { is_placed(stage, drift.range) }
 }
 
+// Every place where a trail breaks is listed, and so is every such anchor of the last stage.
 pub spec fn lists_just_the_broken_trails(
   trails: [BrokenTrail],
   chain: [Stage],
   index: Int,
 ) -> Bool {
-  last = chain.last() else return false
-  (every trail in trails { is_broken_trail(trail, chain, index) })
-    and every token in last.output_tokens {
-      if is_anchor(last, token.span) and break_at(chain, token.span, index) is not none {
-        any trail in trails { trail.final_anchor.span == token.span }
+  (every trail in trails { is_broken_trail(trail, chain, index) }) and every from, later in chain {
+    every token in later.output_tokens {
+      if is_anchor(later, token.span) and break_at(chain, from, token.span, index) is some(span) {
+        any trail in trails {
+          trail.wrong_origin.anchor.span == span
+            and (from < chain.size - 1
+              or (trail.final_stage == from and trail.final_anchor.span == token.span))
+        }
       }
     }
+  }
 }
 
 pub spec fn is_broken_trail(trail: BrokenTrail, chain: [Stage], index: Int) -> Bool {
-  0 <= index < chain.size
-    and is_anchor(chain[chain.size - 1], trail.final_anchor.span)
-    and break_at(chain, trail.final_anchor.span, index) == trail.wrong_origin.anchor.span
-    and is_placed(chain[chain.size - 1], trail.final_anchor)
+  from = trail.final_stage
+  0 <= index < from < chain.size
+    and is_anchor(chain[from], trail.final_anchor.span)
+    and break_at(chain, from, trail.final_anchor.span, index) == trail.wrong_origin.anchor.span
+    and is_placed(chain[from], trail.final_anchor)
     and is_placed(chain[index], trail.wrong_origin.anchor)
 }
 
@@ -213,6 +219,20 @@ pub proof fn is_clean_unless_at_fault(report: Report, chain: [Stage]) {
 pub proof fn no_later_stage_hides_a_fault(chain: [Stage], count: Int, index: Int) {
   require 0 <= index < count <= chain.size, has_fault(chain[..count], index)
   claim has_fault(chain, index)
+
+  trails_ignore_later_stages(chain, count, index)
+}
+
+proof fn trails_ignore_later_stages(chain: [Stage], count: Int, index: Int) {
+  decreases count - index
+  require 0 <= index <= count <= chain.size
+  claim every from in 0..count {
+    every anchor: Span {
+      trail_at(chain[..count], from, anchor, index) == trail_at(chain, from, anchor, index)
+    }
+  }
+
+  if index < count { trails_ignore_later_stages(chain, count, index + 1) }
 }
 
 // A clean report never lets a name or a literal be traced to other text than its own, unless the
@@ -234,12 +254,13 @@ proof fn keeps_its_text(chain: [Stage], anchor: Span, index: Int) {
   require every each in 0..chain.size { not has_fault(chain, each) }
   require every stage in chain { stage.generated.is_empty() and stage.renames.is_empty() }
   require is_anchor(chain[chain.size - 1], anchor)
-  claim trail_at(chain, anchor, index) is some(span)
+  claim trail_at(chain, chain.size - 1, anchor, index) is some(span)
     and original_of(chain[index], span) is some(original)
     and traced_to(chain, anchor.start, index - 1) == original.start
     and chain[index].input.slice(original.start, original.end) is some(text)
     and chain[chain.size - 1].output.slice(anchor.start, anchor.end) == text
 
   if index < chain.size - 1 { keeps_its_text(chain, anchor, index + 1) }
-  prove trail_at(chain, anchor, index) is some(span) and original_of(chain[index], span) is not none
+  prove trail_at(chain, chain.size - 1, anchor, index) is some(span)
+    and original_of(chain[index], span) is not none
 }

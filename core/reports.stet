@@ -19,7 +19,8 @@ pub data StageReport {
   // Every anchor that failed, including those that a drift explains.
   wrong_origins: List<WrongOrigin>,
   drifts: List<Drift>,
-  // The anchors of the final output that pass every later stage, and go wrong at this one.
+  // The anchors of later stages that are rightly followed back to this one, and go wrong here.
+  // Those of the last stage come first.
   broken_trails: List<BrokenTrail>,
 }
 

@@ -34,7 +34,7 @@ test "each kind of finding is put into words" {
       bad entry: entry 2, from 1:6 to source 9:9: its source is out of bounds
       bad entry: entry 4, from 1:8 to source 1:1: entry 3 gives the same output another source
       bad entry: entry 5, from 2:2 to source 1:1: it ends before it starts
-      broken trail: `s` at 1:1 in the final output, since `s` at 2:1 has no entry
+      broken trail: `s` at 1:1 in the output of stage 1, since `s` at 2:1 has no entry
     Stage 1, test: clean, 1 anchor checked
     """
 }

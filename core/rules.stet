@@ -244,25 +244,25 @@ pub spec fn traced_to(chain: [Stage], final_offset: Int, index: Int) -> Int? {
   if is_generated(chain[index + 1], offset) { none } else { origin_at(chain[index + 1], offset) }
 }
 
-// Follows a final anchor back to the output of the stage with this index. It's none if the trail
-// broke at a later stage, or has reached generated text.
-pub spec fn trail_at(chain: [Stage], anchor: Span, index: Int) -> Span? {
-  decreases chain.size - index
+// Follows an anchor of the stage `from` back to the output of the stage `index`. It's none if the
+// trail broke at a later stage, or has reached generated text.
+pub spec fn trail_at(chain: [Stage], from: Int, anchor: Span, index: Int) -> Span? {
+  decreases from - index
 
-  stage = try chain.get(index)
-  span = if index == chain.size - 1 {
+  if not 0 <= index <= from < chain.size { return none }
+  span = if index == from {
     anchor
   } else {
-    try original_of(chain[index + 1], try trail_at(chain, anchor, index + 1))
+    try original_of(chain[index + 1], try trail_at(chain, from, anchor, index + 1))
   }
 
-  if avoids_generated(stage, span) { span } else { none }
+  if avoids_generated(chain[index], span) { span } else { none }
 }
 
-// The output of a stage before the last at which a final anchor's trail breaks, if it does there.
-pub spec fn break_at(chain: [Stage], anchor: Span, index: Int) -> Span? {
-  if not 0 <= index < chain.size - 1 { return none }
-  span = try trail_at(chain, anchor, index)
+// The output of an earlier stage at which an anchor's trail breaks, if it does there.
+pub spec fn break_at(chain: [Stage], from: Int, anchor: Span, index: Int) -> Span? {
+  if not 0 <= index < from < chain.size { return none }
+  span = try trail_at(chain, from, anchor, index)
   if original_of(chain[index], span) is none { span } else { none }
 }
 
@@ -313,7 +313,6 @@ pub spec fn has_fault(chain: [Stage], index: Int) -> Bool {
   opaque
 
   stage = chain.get(index) else return false
-  last = chain[chain.size - 1]
   (any entry in 0..stage.entries.size { is_bad_entry(stage, entry) })
     or (any offset in 0..stage.output.size {
       needs_origin(stage, offset) and origin_at(stage, offset) is none
@@ -321,7 +320,9 @@ pub spec fn has_fault(chain: [Stage], index: Int) -> Bool {
     or (any token in stage.output_tokens {
       is_anchor(stage, token.span) and not passes(stage, token.span)
     })
-    or any token in last.output_tokens {
-      is_anchor(last, token.span) and break_at(chain, token.span, index) is not none
+    or any from, later in chain {
+      any token in later.output_tokens {
+        is_anchor(later, token.span) and break_at(chain, from, token.span, index) is not none
+      }
     }
 }

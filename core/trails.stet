@@ -1,4 +1,4 @@
-// Composes the stages, by following the final output back to the author's text.
+// Composes the stages, by following their output back to the author's text.
 
 import ./anchors { WrongOrigin, anchors_of, matching_token, wrong_origin }
 import ./lexer { splits_word }
@@ -41,15 +41,48 @@ pub fn trace_back(stages: [IndexedStage], final_offset: Int) -> Origin {
   :source(stages[0].input.document.position_of(offset))
 }
 
-// An anchor of the final output that passes the later stages, and goes wrong at an earlier one.
+// An anchor of a later stage that's rightly followed back, until it goes wrong at an earlier one.
 pub data BrokenTrail {
+  // The index of the stage whose output has the anchor. That's the last stage, unless those after
+  // it dropped the anchor or lost it.
+  final_stage: Int,
   final_anchor: Excerpt,
-  // What it was in that stage's output, and what that leads to.
+  // What it was in the earlier stage's output, and what that leads to.
   wrong_origin: WrongOrigin,
 }
 
 pub BrokenTrail is Shown {
-  fn text(self) -> Text { "{@final_anchor} in the final output, since {@wrong_origin}" }
+  fn text(self) -> Text {
+    "{@final_anchor} in the output of stage {@final_stage}, since {@wrong_origin}"
+  }
+}
+
+// An anchor, and the span of some stage's output that it has been followed back to.
+type Trail { final_stage: Int, final_anchor: Span, span: Span }
+
+// Whether these are the trails that reach the stage `index` from the stage `first` and later ones.
+spec fn are_trails(trails: [Trail], chain: [Stage], first: Int, index: Int) -> Bool {
+  (every trail in trails { first <= trail.final_stage and is_trail(trail, chain, index) })
+    and every from in max(first, 0)..chain.size {
+      every token in chain[from].output_tokens {
+        if rules.is_anchor(chain[from], token.span)
+            and rules.trail_at(chain, from, token.span, index) is some(span) {
+          any trail in trails {
+            trail.span == span
+              and (from < chain.size - 1
+                or (trail.final_stage == from and trail.final_anchor == token.span))
+          }
+        }
+      }
+    }
+}
+
+spec fn is_trail(trail: Trail, chain: [Stage], index: Int) -> Bool {
+  0 <= index <= trail.final_stage < chain.size
+    and rules.is_anchor(chain[trail.final_stage], trail.final_anchor)
+    and rules.trail_at(chain, trail.final_stage, trail.final_anchor, index) == trail.span
+    and trail.span.start < trail.span.end
+    and rules.fits(trail.span, chain[index].output)
 }
 
 // Returns the trails that break at each stage. The last stage has none, since the anchors that
@@ -62,70 +95,101 @@ pub fn broken_trails(stages: [IndexedStage]) -> List<List<BrokenTrail>> {
   }
 
   spec chain = declared(stages)
-  var broken = List.filled(stages.size, List<BrokenTrail>())
-  last = stages[stages.size - 1]
-  anchors = anchors_of(last)
-  for done, anchor in anchors {
-    invariant every index, trails in broken {
-      every trail in trails { is_broken_trail(trail, chain, index) }
+  var broken = List.filled(stages.size, List<BrokenTrail>()), trails = List<Trail>()
+  for index in reverse 1..stages.size {
+    invariant broken.size == stages.size and are_trails(trails, chain, index, index - 1)
+    invariant every done in index - 1..stages.size {
+      lists_just_the_broken_trails(broken[done], chain, done)
     }
 
-    invariant every index, trails in broken {
-      every earlier in anchors[..done] {
-        rules.break_at(chain, earlier.span, index) is none
-          or any trail in trails { trail.final_anchor.span == earlier.span }
-      }
-    }
-
-    (index, span) = break_of(stages, anchor.span) else continue
-    final_anchor = last.output.document.excerpt(anchor.span)
-    broken[index].push(BrokenTrail {
-      final_anchor,
-      wrong_origin: wrong_origin(stages[index], span),
-    })
+    trails = stepped_back(stages, index, with_own_anchors(stages, index, trails))
+    broken[index - 1] = breaks_at(stages, index - 1, trails)
   }
 
   broken
 }
 
-// Returns the earlier stage at which a final anchor's trail breaks, and the span of its output.
-fn break_of(stages: [IndexedStage], anchor: Span) -> (Int, Span)? {
+// Starts a trail at each of a stage's anchors, unless one from a later stage already passes it.
+fn with_own_anchors(stages: [IndexedStage], index: Int, take trails: List<Trail>) -> List<Trail> {
   spec chain = declared(stages)
 
-  proved require rules.is_chain(chain)
-  proved require rules.is_anchor(chain[chain.size - 1], anchor)
-  claim if result is some((index, span)) {
-    0 <= index < stages.size
-      and rules.fits(span, chain[index].output)
-      and rules.break_at(chain, anchor, index) == span
+  proved require rules.is_chain(chain) and 0 <= index < stages.size
+  proved require are_trails(trails, chain, index + 1, index)
+  claim are_trails(result, chain, index, index)
+
+  reached = Set.of(trails.map(trail => trail.span))
+  anchors = anchors_of(stages[index])
+  prove index < chain.size - 1 or trails.size == 0
+  for done, anchor in anchors {
+    invariant every trail in trails { is_trail(trail, chain, index) }
+    invariant every trail in old trails { trails.has(trail) }
+    invariant every earlier in anchors[..done] {
+      (any trail in old trails { trail.span == earlier.span })
+        or trails.has(Trail { final_stage: index, final_anchor: earlier.span, span: earlier.span })
+    }
+
+    if reached.has(anchor.span) { continue }
+    trails.push(Trail { final_stage: index, final_anchor: anchor.span, span: anchor.span })
   }
 
-  claim every index in 0..stages.size {
-    rules.break_at(chain, anchor, index) is none or (result is some((found, _)) and found == index)
-  }
-
-  proof trail_stays_ended(chain, anchor)
-  var span = try step_back(stages[stages.size - 1], anchor)
-  for index, stage in reverse stages[..stages.size - 1] {
-    invariant rules.trail_at(chain, anchor, index) is some(later)
-      and rules.original_of(chain[index], later) == span
-    invariant every later in index..stages.size { rules.break_at(chain, anchor, later) is none }
-
-    if stage.generated.overlaps(span) { break }
-    span = step_back(stage, span) else return (index, span)
-  }
-
-  none
+  trails
 }
 
-proof fn trail_stays_ended(chain: [Stage], anchor: Span) {
-  claim every later in 0..chain.size {
-    every earlier in 0..later {
-      rules.trail_at(chain, anchor, earlier) is none
-        or (rules.trail_at(chain, anchor, later) is some(span)
-          and rules.original_of(chain[later], span) is not none)
+// Follows trails to the output of the stage before. Those that break or reach generated text end.
+fn stepped_back(stages: [IndexedStage], index: Int, trails: [Trail]) -> List<Trail> {
+  spec chain = declared(stages)
+
+  proved require rules.is_chain(chain) and 0 < index < stages.size
+  proved require are_trails(trails, chain, index, index)
+  claim are_trails(result, chain, index, index - 1)
+
+  var stepped = List<Trail>()
+  for done, trail in trails {
+    invariant every each in stepped {
+      index <= each.final_stage and is_trail(each, chain, index - 1)
     }
+
+    invariant every earlier in trails[..done] {
+      if rules.original_of(chain[index], earlier.span) is some(span)
+          and rules.avoids_generated(chain[index - 1], span) {
+        stepped.has(Trail { ..earlier, span })
+      }
+    }
+
+    span = step_back(stages[index], trail.span) else continue
+    if not stages[index - 1].generated.overlaps(span) { stepped.push(Trail { ..trail, span }) }
   }
+
+  stepped
+}
+
+fn breaks_at(stages: [IndexedStage], index: Int, trails: [Trail]) -> List<BrokenTrail> {
+  spec chain = declared(stages)
+
+  proved require rules.is_chain(chain) and 0 <= index < stages.size
+  proved require are_trails(trails, chain, index + 1, index)
+  claim lists_just_the_broken_trails(result, chain, index)
+
+  var broken = List<BrokenTrail>()
+  for done, trail in trails {
+    invariant every each in broken { is_broken_trail(each, chain, index) }
+    invariant every earlier in trails[..done] {
+      rules.original_of(chain[index], earlier.span) is not none or any each in broken {
+        each.final_stage == earlier.final_stage
+          and each.final_anchor.span == earlier.final_anchor
+          and each.wrong_origin.anchor.span == earlier.span
+      }
+    }
+
+    if step_back(stages[index], trail.span) is not none { continue }
+    broken.push(BrokenTrail {
+      final_stage: trail.final_stage,
+      final_anchor: stages[trail.final_stage].output.document.excerpt(trail.final_anchor),
+      wrong_origin: wrong_origin(stages[index], trail.span),
+    })
+  }
+
+  broken
 }
 
 // Returns the input that some output leads to, if that matches it.

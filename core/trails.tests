@@ -80,12 +80,15 @@ test "a trail that breaks is listed at that stage alone, however far back it is"
   wrong = each(0..3)
   chain[wrong].entries[1].source = at(1, 1)
 
-  // Once a trail has broken, what an earlier stage does with it doesn't matter.
-  if each(true, false) { chain[0].entries[1].source = at(1, 1) }
-  for index, stage in Chain(chain).verify().stages {
-    expect stage.broken_trails.map(trail => trail.final_anchor.span)
-      == if index == wrong { [span(2, 3)] } else { [] }
-  }
+  // Once a trail has broken, an earlier fault is found by a new one, from the stage before.
+  is_first_wrong = each(true, false)
+  if is_first_wrong { chain[0].entries[1].source = at(1, 1) }
+  var expected = List.filled(4, List<(Int, Span)>())
+  expected[wrong].push((3, span(2, 3)))
+  if is_first_wrong and wrong == 2 { expected[0].push((1, span(2, 3))) }
+  expect expected == Chain(chain).verify().stages.map(stage => {
+    stage.broken_trails.map(trail => (trail.final_stage, trail.final_anchor.span))
+  })
 }
 
 test "a token has to lead to a token, and not just to the same text" {

@@ -9,8 +9,8 @@ test "the demo finds the header's drift, and is clean once that's corrected" {
     Stage 0, compile: wrong, 5 anchors checked
       drift: 5 anchors fail from 3:5 to 4:11. To fix them, move the output positions 2 lines down
       unmapped: `var total = price * 2\\nshow(total)` at 3:1
-      broken trail: `t` at 0:17 in the final output, since `total` at 3:5 has no entry
-      broken trail: `price` at 0:19 in the final output, since `price` at 3:13 has no entry
+      broken trail: `t` at 0:17 in the output of stage 1, since `total` at 3:5 has no entry
+      broken trail: `price` at 0:19 in the output of stage 1, since `price` at 3:13 has no entry
       broken trail: 3 not shown
     Stage 1, minify: clean, 6 anchors checked
 

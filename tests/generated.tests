@@ -3,7 +3,7 @@
 import ../core/helpers { at, span, stage_of }
 import ../core/model {
   is_declared_generated, plain_anchors, plain_break, plain_faults, plain_offset, plain_origin,
-  plain_passes, plain_position, plain_trace, with_correction,
+  plain_passes, plain_position, plain_reaches, plain_trace, with_correction,
 }
 import ../mapcheck { Chain, Entry, Kind, Numbering, Rename, Span, Stage, Token, verify }
 
@@ -353,15 +353,24 @@ fn spoiled_chain(words: [(Word, Gap)], links: [Link]) -> List<Stage> {
 
 test "trails break just where they do in the model" (words: List<(Word, Gap)>, links: [Link; 4]) {
   chain = spoiled_chain(words, links)
-  var expected = List.filled(4, List<(Span, Span)>())
-  for anchor in plain_anchors(chain[3]) {
-    if plain_break(chain, anchor) is some((index, broken)) and index < 3 {
-      expected[index].push((anchor, broken))
+  var expected = List.filled(4, List<(Int, Span, Span)>()), started = List<(Int, Span)>()
+  for from in reverse 0..4 {
+    for anchor in plain_anchors(chain[from]) {
+      if started.any(((later, other)) => plain_reaches(chain[..later + 1], other, from, anchor)) {
+        continue
+      }
+
+      started.push((from, anchor))
+      if plain_break(chain[..from + 1], anchor) is some((index, broken)) and index < from {
+        expected[index].push((from, anchor, broken))
+      }
     }
   }
 
   expect expected == verify(chain).stages.map(stage => {
-    stage.broken_trails.map(trail => (trail.final_anchor.span, trail.wrong_origin.anchor.span))
+    stage.broken_trails.map(
+      trail => (trail.final_stage, trail.final_anchor.span, trail.wrong_origin.anchor.span)
+    )
   })
 }
 
