@@ -133,3 +133,19 @@ test "a fault isn't hidden by a later stage that drops the name or loses it" {
   expect Chain([copy_run, parse]).verify().first_wrong_stage() == 0
   expect Chain([copy_run, parse, last]).verify().first_wrong_stage() == 0
 }
+
+test "text that leads to white space with no origin is unmapped" {
+  // The first stage doesn't map its line's end, and that's where the second says its `;` is from.
+  text = each("a\n", "a")
+  emit = stage_of("a", text, [Entry.range(at(1, 1), at(1, 2), at(1, 1))])
+  finish = stage_of(text, "a;", [Entry.point(at(1, 1), at(1, 1)), Entry.point(at(1, 2), at(1, 2))])
+  chain = Chain([emit, finish])
+  expect chain.trace(at(1, 2)) == :lost(0, at(1, 2))
+  expect chain.verify().stages.map(stage => stage.unmapped.map(stretch => stretch.span))
+    == [[], [span(1, 2)]]
+
+  // It's enough if that white space has an origin, or was generated.
+  expect Chain([stage_of("a", text, point_per_token("a")), finish]).verify().is_clean()
+  expect Chain([Stage { ..emit, generated: [span(1, text.size)] }, finish]).verify().is_clean()
+    == (text == "a\n")
+}
