@@ -235,6 +235,18 @@ proof fn trails_ignore_later_stages(chain: [Stage], count: Int, index: Int) {
   if index < count { trails_ignore_later_stages(chain, count, index + 1) }
 }
 
+// If the report is clean, all the final text is traced to the author's text or to generated text.
+pub proof fn clean_chain_loses_nothing(
+  report: Report,
+  chain: [Stage],
+  offset: Int,
+  origin: Origin,
+) {
+  require is_chain(chain), is_right_report(report, chain), report.is_clean()
+  require needs_origin(chain[chain.size - 1], offset), is_right_origin(origin, chain, offset)
+  claim origin is not :lost(_, _)
+}
+
 // A clean report never lets a name or a literal be traced to other text than its own, unless the
 // tester declared that text was generated or renamed.
 pub proof fn clean_chain_leads_to_the_same_text(report: Report, chain: [Stage], anchor: Span) {

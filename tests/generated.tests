@@ -392,6 +392,19 @@ test "every position is traced as in the model" (words: List<(Word, Gap)>, links
   }
 }
 
+test "text that can't be traced is always reported" (words: List<(Word, Gap)>, links: [Link; 3]) {
+  stages = spoiled_chain(words, links)
+  chain = Chain(stages)
+  has_unmapped = chain.verify().stages.any(stage => not stage.unmapped.is_empty())
+  Stage { output, numbering, .. } = stages[2]
+  for offset, byte in output.bytes {
+    if not output.is_boundary(offset) or byte.is_space() { continue }
+    if chain.trace(plain_position(output, numbering, offset)) is some(:lost(_, _)) {
+      expect has_unmapped
+    }
+  }
+}
+
 test "any entries at all get a report" (
   words: List<(Word, Gap)>,
   translator: Translator,
