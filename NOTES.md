@@ -16,7 +16,7 @@
 ## Other rules
 - Stages and entries are numbered from 0, as in their lists. Findings give positions in their own stage's numbering.
 - A line ends at LF or CR LF. A lone CR doesn't end one. The end of a line is in bounds, and so is the end of the text. So is the place between a CR and its LF, where some lexers end a comment.
-- White space means ASCII white space.
+- White space means ASCII white space. Text that leads to the very end of an earlier stage's output is treated as if it led to white space.
 - Tokens may come in any order, and empty ones are ignored. The kinds of input tokens don't matter.
 - A rename goes one way, and two renames in one stage don't combine. A name that has a rename may also keep its spelling.
 - An entry may begin or end inside a token at the edge of a line, or next to generated text.

@@ -66,7 +66,7 @@ A `Report` has `is_clean()`, `first_wrong_stage()`, `text()` and `summary(max_pe
 | Field of `StageReport` | What it lists |
 |-|-|
 | `bad_entries` | Entries that are out of bounds, run backward, begin or end inside a token, or give the same output two sources. |
-| `unmapped` | Stretches of output that lead to no place in the input. White space needs no origin. |
+| `unmapped` | Stretches of output that lead to no place in the input. White space needs no origin, so text that leads to an earlier stage's white space, and no further, is unmapped too. |
 | `wrong_origins` | Anchors that failed, and what each leads to. `unexplained()` leaves out those in a drift. |
 | `drifts` | Ranges with two or more failing anchors, and a `Correction` with which every anchor in the range passes. |
 | `broken_trails` | Anchors of later stages that are rightly followed back to this one, and go wrong here. Each is of the final output, unless a stage dropped it or lost it, so `final_stage` says which output has it. |
@@ -90,7 +90,7 @@ These hold for `verify`, and for `Chain(stages)` and its methods, in every numbe
 - Nothing in the package panics, and every call ends, whatever the entries are. That includes putting a report into words.
 - Text that's declared as generated is never part of an unmapped stretch or a wrong origin, and no trail breaks in it.
 - An anchor is listed as a wrong origin exactly when it doesn't lead to the start of an input token that's spelled the same, or was declared as renamed to it.
-- A character that's neither white space nor generated is in an unmapped stretch exactly when it leads to no place in the input.
+- A character that's neither white space nor generated is in an unmapped stretch exactly when it leads to no place in the input, or is lost in the white space of earlier stages.
 - An entry is listed as bad exactly when it's out of bounds, runs backward, splits a token or conflicts with an earlier one, apart from the exceptions in [NOTES.md](NOTES.md).
 - Every anchor in a drift's range passes once its correction is added to every entry, unless that overflows or an output column is beyond ±2^60. Each range starts at an anchor that fails, and no two overlap.
 - `unexplained()` leaves out just the wrong origins that start in a drift's range, and that drift's correction fixes them.
@@ -99,6 +99,7 @@ These hold for `verify`, and for `Chain(stages)` and its methods, in every numbe
 - The start and end positions of unmapped stretches, failing anchors, broken trails and drifts are right in their stage's numbering.
 - A stage's `is_clean()` is false exactly when it has a bad entry, unmapped text, a failing anchor or a broken trail. `first_wrong_stage()` is the earliest such stage, and the report is clean if there's none.
 - `trace` follows the entries of each stage in turn, and stops at the first stage that generated the text or has no origin for it.
+- If the report is clean, `trace` loses no character of the final output, other than white space.
 - If the report is clean, and no stage declares renames or generated text, every name and literal in the final output leads to the very same text in the author's input.
 - The tokens from `simple_tokens` fit their text and don't overlap.
 

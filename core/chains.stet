@@ -5,11 +5,11 @@ import ./coverage { unmapped_stretches }
 import ./drift { drifts }
 import ./entry_checks { bad_entries }
 import ./positions { Position, offset_at }
-import ./promises { is_right_origin, is_right_report, keeps_promises }
+import ./promises { is_right_origin, is_right_report, keeps_promises, lists_just_the_unmapped_text }
 import ./reports { Report, StageReport }
 import ./rules
-import ./stages { IndexedStage, InvalidStage, Stage }
-import ./trails { BrokenTrail, Origin, broken_trails, declared, trace_back }
+import ./stages { IndexedStage, InvalidStage, Stage, declared }
+import ./trails { BrokenTrail, Origin, broken_trails, trace_back }
 
 pub type Chain { stages: List<IndexedStage> } where stages.size > 0
   claim rules.is_chain(declared(@stages))
@@ -48,7 +48,10 @@ pub fn Chain.verify(self, drift_reach: Size = default_drift_reach) -> Report {
 
   trails = broken_trails(@stages)
   var reports = List<StageReport>()
-  for index, stage in @stages { reports.push(check_stage(stage, trails[index], drift_reach)) }
+  for index in 0..@stages.size {
+    reports.push(check_stage(@stages, index, trails[index], drift_reach))
+  }
+
   Report { stages: reports }
 }
 
@@ -65,19 +68,29 @@ pub fn Chain.trace(self, position: Position) -> Origin? {
   trace_back(@stages, try @stages[@stages.size - 1].output.document.offset_of(position))
 }
 
-fn check_stage(stage: IndexedStage, trails: [BrokenTrail], drift_reach: Size) -> StageReport {
+fn check_stage(
+  stages: [IndexedStage],
+  index: Int,
+  trails: [BrokenTrail],
+  drift_reach: Size,
+) -> StageReport {
+  spec chain = declared(stages)
+
+  proved require rules.is_chain(chain) and 0 <= index < stages.size
   proved require every trail in trails {
-    rules.avoids_generated(stage.declared, trail.wrong_origin.anchor.span)
+    rules.avoids_generated(chain[index], trail.wrong_origin.anchor.span)
   }
 
-  claim keeps_promises(result, stage.declared) and result.broken_trails == trails
+  claim keeps_promises(result, chain[index]) and result.broken_trails == trails
+  claim lists_just_the_unmapped_text(result, chain, index)
 
+  stage = stages[index]
   anchors = anchors_of(stage)
   StageReport {
     name: stage.name,
     anchor_count: anchors.size,
     bad_entries: bad_entries(stage),
-    unmapped: unmapped_stretches(stage).map(span => stage.output.document.excerpt(span)),
+    unmapped: unmapped_stretches(stages, index).map(span => stage.output.document.excerpt(span)),
     wrong_origins: wrong_origins(stage, anchors),
     drifts: drifts(stage, anchors, drift_reach),
     broken_trails: trails,

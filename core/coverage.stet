@@ -2,24 +2,27 @@
 
 import ./positions { Span }
 import ./rules
-import ./stages { IndexedStage }
+import ./stages { IndexedStage, declared }
 
 // Returns the stretches in order. White space needs no origin, so it neither begins nor ends one.
-pub fn unmapped_stretches(stage: IndexedStage) -> List<Span> {
+pub fn unmapped_stretches(stages: [IndexedStage], index: Int) -> List<Span> {
+  spec chain = declared(stages)
+
+  proved require rules.is_chain(chain) and 0 <= index < stages.size
   claim every stretch in result {
-    rules.fits(stretch, stage.declared.output)
+    rules.fits(stretch, chain[index].output)
       and stretch.start < stretch.end
-      and rules.needs_origin(stage.declared, stretch.start)
-      and rules.avoids_generated(stage.declared, stretch)
+      and rules.needs_origin(chain[index], stretch.start)
+      and rules.avoids_generated(chain[index], stretch)
   }
 
-  claim every offset in 0..stage.declared.output.size {
-    if rules.needs_origin(stage.declared, offset) {
-      (rules.origin_at(stage.declared, offset) is none)
-        == any stretch in result { stretch.holds(offset) }
+  claim every offset in 0..chain[index].output.size {
+    if rules.needs_origin(chain[index], offset) {
+      rules.leads_nowhere(chain, index, offset) == any stretch in result { stretch.holds(offset) }
     }
   }
 
+  stage = stages[index]
   text = stage.output.document.text
   var stretches = List<Span>(), is_open = false
   for offset, byte in text.bytes {
@@ -29,9 +32,9 @@ pub fn unmapped_stretches(stage: IndexedStage) -> List<Span> {
     }
 
     // Only the open stretch can end inside a character, and then it goes on.
-    invariant every index, stretch in stretches {
+    invariant every place, stretch in stretches {
       text.is_boundary(stretch.end)
-        or (is_open and index == stretches.size - 1 and stretch.end == offset)
+        or (is_open and place == stretches.size - 1 and stretch.end == offset)
     }
 
     invariant if is_open {
@@ -44,7 +47,7 @@ pub fn unmapped_stretches(stage: IndexedStage) -> List<Span> {
       is_open = false
     } else if byte.is_space() {
       continue
-    } else if text.is_boundary(offset) and stage.origin_of(offset) is not none {
+    } else if text.is_boundary(offset) and not leads_nowhere(stages, index, offset) {
       is_open = false
     } else if is_open {
       stretches[stretches.size - 1].end = offset + 1
@@ -55,4 +58,30 @@ pub fn unmapped_stretches(stage: IndexedStage) -> List<Span> {
   }
 
   stretches
+}
+
+// An earlier stage needn't map its white space, so text that leads there may go no further. Any
+// other text that it doesn't map is its own fault.
+fn leads_nowhere(stages: [IndexedStage], index: Int, offset: Int) -> Bool {
+  spec chain = declared(stages)
+
+  proved require rules.is_chain(chain) and 0 <= index < stages.size
+  proved require chain[index].output.is_boundary(offset)
+  claim result == rules.leads_nowhere(chain, index, offset)
+
+  var origin = stages[index].origin_of(offset) else return true
+  for earlier, stage in reverse stages[..index] {
+    invariant chain[earlier].input.is_boundary(origin)
+    invariant rules.leads_nowhere(chain, index, offset)
+      == (earlier > 0
+        and not rules.needs_origin(chain[earlier - 1], origin)
+        and not rules.is_generated(chain[earlier - 1], origin)
+        and rules.leads_nowhere(chain, earlier - 1, origin))
+
+    is_text = stage.output.document.text.get(origin) is some(byte) and not byte.is_space()
+    if is_text or stage.generated.has(origin) { return false }
+    origin = stage.origin_of(origin) else return true
+  }
+
+  false
 }

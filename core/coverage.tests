@@ -3,7 +3,7 @@ import ./mapping { Entry }
 
 fn unmapped(output: Str, entries: [Entry], generated: [Span] = []) -> List<Text> {
   stage = IndexedStage(stage_of("a b", output, entries, generated))
-  unmapped_stretches(stage).map(stretch => output[stretch.start..stretch.end])
+  unmapped_stretches([stage], 0).map(stretch => output[stretch.start..stretch.end])
 }
 
 test "a stretch runs across white space, but doesn't begin or end with it" {

@@ -183,6 +183,16 @@ pub fn plain_trace(chain: [Stage], offset: Int) -> Origin {
   :source(plain_position(stage.input, stage.numbering, origin))
 }
 
+// Whether an offset of the final output is lost, having met only white space on its way back.
+pub fn plain_leads_nowhere(chain: [Stage], offset: Int) -> Bool {
+  origin = plain_origin(chain[chain.size - 1], offset) else return true
+  earlier = chain[..chain.size - 1]
+  earlier.last() is some(stage)
+    and stage.output[origin..].first_chars(1).is_blank()
+    and not is_declared_generated(stage, origin)
+    and plain_leads_nowhere(earlier, origin)
+}
+
 // Returns the stage at which the trail of some final output breaks, and the span of its output.
 pub fn plain_break(chain: [Stage], span: Span) -> (Int, Span)? {
   stage = try chain.last()

@@ -8,8 +8,8 @@ import ./reports { Report, StageReport }
 import ./rules {
   are_corrected, avoids_generated, break_at, corrected_origin_at, corrected_source, has_fault,
   have_modest_columns, is_anchor, is_bad_entry, is_chain, is_generated, is_match, is_placed,
-  is_valid, needs_origin, origin_at, original_of, output_position, passes, passes_with, traced_to,
-  trail_at,
+  is_valid, leads_nowhere, needs_origin, origin_at, original_of, output_position, passes,
+  passes_with, traced_to, trail_at,
 }
 import ./stages { Stage }
 import ./trails { BrokenTrail, Origin }
@@ -17,6 +17,7 @@ import ./trails { BrokenTrail, Origin }
 pub spec fn is_right_report(report: Report, chain: [Stage]) -> Bool {
   report.stages.size == chain.size and every index, stage in chain {
     keeps_promises(report.stages[index], stage)
+      and lists_just_the_unmapped_text(report.stages[index], chain, index)
       and lists_just_the_broken_trails(report.stages[index].broken_trails, chain, index)
   }
 }
@@ -25,7 +26,6 @@ pub spec fn keeps_promises(report: StageReport, stage: Stage) -> Bool {
   spares_generated_text(report, stage)
     and lists_just_the_bad_entries(report, stage)
     and lists_just_the_failing_anchors(report, stage)
-    and lists_just_the_unmapped_text(report, stage)
     and corrections_fix_their_ranges(report, stage)
     and drifts_are_apart_and_needed(report, stage)
     and states_the_right_positions(report, stage)
@@ -68,13 +68,14 @@ spec fn lists_just_the_failing_anchors(report: StageReport, stage: Stage) -> Boo
     }
 }
 
-spec fn lists_just_the_unmapped_text(report: StageReport, stage: Stage) -> Bool {
+pub spec fn lists_just_the_unmapped_text(report: StageReport, chain: [Stage], index: Int) -> Bool {
+  stage = chain.get(index) else return false
   (every stretch in report.unmapped {
     stretch.span.holds(stretch.span.start) and needs_origin(stage, stretch.span.start)
   })
     and every offset in 0..stage.output.size {
       if needs_origin(stage, offset) {
-        (origin_at(stage, offset) is none)
+        leads_nowhere(chain, index, offset)
           == any stretch in report.unmapped { stretch.span.holds(offset) }
       }
     }
@@ -221,6 +222,17 @@ pub proof fn no_later_stage_hides_a_fault(chain: [Stage], count: Int, index: Int
   claim has_fault(chain, index)
 
   trails_ignore_later_stages(chain, count, index)
+  origins_ignore_later_stages(chain, count, index)
+}
+
+proof fn origins_ignore_later_stages(chain: [Stage], count: Int, index: Int) {
+  decreases index
+  require 0 <= index < count <= chain.size
+  claim every offset: Int {
+    leads_nowhere(chain[..count], index, offset) == leads_nowhere(chain, index, offset)
+  }
+
+  if index > 0 { origins_ignore_later_stages(chain, count, index - 1) }
 }
 
 proof fn trails_ignore_later_stages(chain: [Stage], count: Int, index: Int) {
@@ -245,6 +257,20 @@ pub proof fn clean_chain_loses_nothing(
   require is_chain(chain), is_right_report(report, chain), report.is_clean()
   require needs_origin(chain[chain.size - 1], offset), is_right_origin(origin, chain, offset)
   claim origin is not :lost(_, _)
+
+  is_clean_unless_at_fault(report, chain)
+  if origin is :lost(index, _) { leads_somewhere(chain, offset, index) }
+}
+
+proof fn leads_somewhere(chain: [Stage], final_offset: Int, index: Int) {
+  decreases chain.size - index
+  require 0 <= index < chain.size, needs_origin(chain[chain.size - 1], final_offset)
+  require every each in 0..chain.size { not has_fault(chain, each) }
+  claim if traced_to(chain, final_offset, index) is some(offset) {
+    is_generated(chain[index], offset) or not leads_nowhere(chain, index, offset)
+  }
+
+  if index < chain.size - 1 { leads_somewhere(chain, final_offset, index + 1) }
 }
 
 // A clean report never lets a name or a literal be traced to other text than its own, unless the

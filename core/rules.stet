@@ -67,7 +67,21 @@ pub spec fn origin_at(stage: Stage, offset: Int) -> Int? {
   offset_at(stage.input, stage.numbering, source)
 }
 
-// The same, once a correction has been added to its side of every entry.
+// Whether an offset of a stage's output has no origin, or leads only through white space that
+// needs none to a place that has none. The end of a text counts as white space.
+pub spec fn leads_nowhere(chain: [Stage], index: Int, offset: Int) -> Bool {
+  decreases index
+
+  stage = chain.get(index) else return false
+  origin = origin_at(stage, offset) else return true
+  index > 0
+    and not needs_origin(chain[index - 1], origin)
+    and not is_generated(chain[index - 1], origin)
+    and leads_nowhere(chain, index - 1, origin)
+}
+
+// The input offset that an output offset leads to, once a correction has been added to its side of
+// every entry.
 pub spec fn corrected_origin_at(stage: Stage, offset: Int, correction: Correction) -> Int? {
   opaque
 
@@ -315,7 +329,7 @@ pub spec fn has_fault(chain: [Stage], index: Int) -> Bool {
   stage = chain.get(index) else return false
   (any entry in 0..stage.entries.size { is_bad_entry(stage, entry) })
     or (any offset in 0..stage.output.size {
-      needs_origin(stage, offset) and origin_at(stage, offset) is none
+      needs_origin(stage, offset) and leads_nowhere(chain, index, offset)
     })
     or (any token in stage.output_tokens {
       is_anchor(stage, token.span) and not passes(stage, token.span)

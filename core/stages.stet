@@ -66,6 +66,8 @@ pub type IndexedStage {
     and @generated.output_size() == @declared.output.size
   claim @renames.has_just(@declared.renames)
 
+pub spec fn declared(stages: [IndexedStage]) -> List<Stage> { stages.map(stage => stage.declared) }
+
 pub fn IndexedStage.new(stage: Stage) -> IndexedStage fails InvalidStage {
   claim succeeds == rules.is_valid(stage)
   claim if succeeds { result.declared == stage }

@@ -5,7 +5,7 @@ import ./lexer { splits_word }
 import ./positions { Excerpt, Position, Span }
 import ./promises { is_broken_trail, is_right_origin, lists_just_the_broken_trails }
 import ./rules
-import ./stages { IndexedStage, Stage }
+import ./stages { IndexedStage, Stage, declared }
 
 // Where a position in the final output leads. A stage is given by its index, and the position
 // beside it is in that stage's output.
@@ -15,8 +15,6 @@ pub type Origin =
   | generated(Int, Position)
   // That stage has no entry for it, or one that leads out of bounds.
   | lost(Int, Position)
-
-pub spec fn declared(stages: [IndexedStage]) -> List<Stage> { stages.map(stage => stage.declared) }
 
 // Stages are joined by byte offsets, so each may have its own numbering.
 pub fn trace_back(stages: [IndexedStage], final_offset: Int) -> Origin {

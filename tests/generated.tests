@@ -2,10 +2,12 @@
 
 import ../core/helpers { at, span, stage_of }
 import ../core/model {
-  is_declared_generated, plain_anchors, plain_break, plain_faults, plain_offset, plain_origin,
-  plain_passes, plain_position, plain_reaches, plain_trace, with_correction,
+  is_declared_generated, plain_anchors, plain_break, plain_faults, plain_leads_nowhere,
+  plain_offset, plain_passes, plain_position, plain_reaches, plain_trace, with_correction,
 }
-import ../mapcheck { Chain, Entry, Kind, Numbering, Rename, Span, Stage, Token, verify }
+import ../mapcheck {
+  Chain, Entry, Kind, Numbering, Rename, Span, Stage, StageReport, Token, verify,
+}
 
 // With so few words, wrong positions often land on the right spelling by chance.
 table Word | text: Str   | kind: Kind {
@@ -154,21 +156,25 @@ test "the wrong origins are just the anchors that the model fails" (
     == plain_anchors(stage).filter(anchor => not plain_passes(stage, anchor))
 }
 
-test "the unmapped text is just what the model finds" (
-  words: List<(Word, Gap)>,
-  translator: Translator,
-  damages: List<Damage>,
-) {
-  stage = spoiled(words, translator, damages)
-  unmapped = verify([stage]).stages[0].unmapped
+fn expect_last_stage_unmapped_as_in_model(chain: [Stage]) {
+  stage = chain[chain.size - 1]
+  unmapped = verify(chain).stages[chain.size - 1].unmapped
   for offset, byte in stage.output.bytes {
     is_reported = unmapped.any(stretch => stretch.span.start <= offset < stretch.span.end)
     if is_declared_generated(stage, offset) {
       expect not is_reported
     } else if stage.output.is_boundary(offset) and not byte.is_space() {
-      expect is_reported == (plain_origin(stage, offset) is none)
+      expect is_reported == plain_leads_nowhere(chain, offset)
     }
   }
+}
+
+test "the unmapped text is just what the model finds" (
+  words: List<(Word, Gap)>,
+  translator: Translator,
+  damages: List<Damage>,
+) {
+  expect_last_stage_unmapped_as_in_model([spoiled(words, translator, damages)])
 }
 
 test "the bad entries are just what the model finds" (
@@ -297,7 +303,17 @@ test "a right chain is clean, and a spoiled stage gets the blame" (
   index = each(0..3)
   spoil(edit chain[index], damage)
   report = verify(chain)
-  for other, stage in report.stages { expect other == index or stage.is_clean() }
+  for other, stage in report.stages {
+    if other == index { continue }
+    expect StageReport { ..stage, unmapped: [] }.is_clean()
+
+    // A later stage may lead to white space that the spoiled one no longer maps.
+    for stretch in stage.unmapped {
+      expect other > index
+      expect plain_trace(chain[..other + 1], stretch.span.start) is :lost(lost_at, _)
+        and lost_at == index
+    }
+  }
 
   // Some damage does no harm.
   if not verify([chain[index]]).is_clean() { expect report.first_wrong_stage() == index }
@@ -390,6 +406,13 @@ test "every position is traced as in the model" (words: List<(Word, Gap)>, links
     if not output.is_boundary(offset) { continue }
     expect chain.trace(plain_position(output, numbering, offset)) == plain_trace(stages, offset)
   }
+}
+
+test "a later stage's unmapped text is as in the model" (
+  words: List<(Word, Gap)>,
+  links: [Link; 3],
+) {
+  expect_last_stage_unmapped_as_in_model(spoiled_chain(words, links))
 }
 
 test "text that can't be traced is always reported" (words: List<(Word, Gap)>, links: [Link; 3]) {
