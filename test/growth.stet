@@ -6,7 +6,7 @@ import ../mapcheck { Entry, Position, Rename, Span, Stage, simple_tokens, verify
 
 const cpu_limit = 5s
 
-data TooSlow { cases: Int }
+data Failed { cases: Int }
 
 fn at(line: Int, column: Int) -> Position { Position { line, column } }
 
@@ -21,17 +21,73 @@ fn stage_of(input: Str, output: Str, entries: [Entry]) -> Stage {
   }
 }
 
-fn is_quick(title: Str, build: concurrent fn() -> Stage) -> Bool {
+// If the stage's entries are all off alike, speed mustn't come from missing that drift.
+fn passes(title: Str, build: concurrent fn() -> Stage, is_one_drift: Bool = false) -> Bool {
   started = Clock.monotonic()
-  tasks.isolated(limits: tasks.Limits { cpu: :total(cpu_limit) }, () => {
-    _ = verify([build()])
+  is_explained = tasks.isolated(limits: tasks.Limits { cpu: :total(cpu_limit) }, () => {
+    report = verify([build()]).stages[0]
+    report.wrong_origins.size < 2 or (report.drifts.size == 1 and report.unexplained().is_empty())
   }) catch tasks.StopReport(_) {
     Console.print("{title}: TOO SLOW")
     return false
   }
 
-  Console.print("{title}: {Clock.monotonic() - started}")
-  true
+  is_missed = is_one_drift and not is_explained
+  Console.print(
+    "{title}: {Clock.monotonic() - started}{if is_missed { ", DRIFT MISSED" } else { "" }}"
+  )
+  not is_missed
+}
+
+type Pattern = one_name | few_names | all_different
+type Entries = one_copy | copy_per_line | point_per_token
+
+table Fault            | is_one_drift: Bool {
+  short_header         | true
+  long_header          | true
+  sources_past_the_end | true
+  text_repeated        | false
+  half_left_out        | false
+}
+
+// Each line has two anchors.
+const lines = 15_000
+
+fn faulty_stage(pattern: Pattern, style: Entries, fault: Fault) -> Stage {
+  input = List
+    .filled_by(lines, line => match pattern {
+      :one_name => "x=x\n"
+      :few_names => "x={line % 3}\n"
+      :all_different => "x{line}={line}\n"
+    })
+    .join("")
+
+  output = match fault {
+    :short_header => "\n\n" + input
+    :long_header => "\n".repeat(lines) + input
+    :sources_past_the_end => input
+    :text_repeated => input + input
+    :half_left_out => input.replace("x", " x").last_bytes(input.size / 2)
+  }
+
+  offset = if fault is :sources_past_the_end { lines } else { 0 }
+  var entries = List<Entry>()
+  for index, text in input.lines() {
+    line = index + 1
+    match style {
+      :one_copy => if line == 1 {
+        entries.push(Entry.copied(at(1, 1), at(lines + 1, 1), at(1 + offset, 1)))
+      }
+      :copy_per_line =>
+        entries.push(Entry.copied(at(line, 1), at(line + 1, 1), at(line + offset, 1)))
+      :point_per_token => for token in simple_tokens(text) {
+        column = token.span.start + 1
+        entries.push(Entry.point(at(line, column), at(line + offset, column)))
+      }
+    }
+  }
+
+  stage_of(input, output, entries)
 }
 
 fn table_of_zeros() -> Stage {
@@ -55,11 +111,20 @@ fn quotes_that_never_close() -> Stage { stage_of(`\"\'`.repeat(200_000), "", [])
 
 fn main() {
   var results: List<Bool> = [
-    is_quick("a table of zeros", table_of_zeros),
-    is_quick("overlapping generated spans", overlapping_generated_spans),
-    is_quick("names that lead to a huge token", names_that_lead_to_a_huge_token),
-    is_quick("quotes that never close", quotes_that_never_close),
+    passes("a table of zeros", table_of_zeros),
+    passes("overlapping generated spans", overlapping_generated_spans),
+    passes("names that lead to a huge token", names_that_lead_to_a_huge_token),
+    passes("quotes that never close", quotes_that_never_close),
   ]
 
-  if results.has(false) { fail TooSlow { cases: results.count(each => not each) } }
+  for pattern in Pattern.all {
+    for style in Entries.all {
+      for fault in Fault.all {
+        title = "{pattern.name}, {style.name}, {fault.name}"
+        results.push(passes(title, () => faulty_stage(pattern, style, fault), fault.is_one_drift))
+      }
+    }
+  }
+
+  if results.has(false) { fail Failed { cases: results.count(each => not each) } }
 }
