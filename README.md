@@ -79,7 +79,7 @@ A correction adds lines and columns to one side of the entries: to each `source`
 
 - An anchor that leads to the wrong one of two tokens with the same spelling passes.
 - Moving a copy doesn't change the columns of its later lines. So if those were indented, their anchors are wrong origins that no drift explains. Give each line an entry of its own.
-- The search for drift is bounded. Each failing anchor is tried against the 4 nearest tokens of its spelling in each direction, and likewise for the first 4 spellings that were renamed to it. `Chain(stages).verify(drift_reach: 50)` tries more. The anchors of a drift that's missed are still reported as wrong origins.
+- The search for drift is bounded. Each failing anchor is tried against the 4 nearest tokens of its spelling in each direction, and likewise for the first 4 spellings that were renamed to it. `Chain(stages).verify(drift_reach: 50)` tries more. In long text that repeats, such as a table of zeros, and just after it, only some of the anchors are tried. The anchors of a drift that's missed are still reported as wrong origins.
 - A stage with a million anchors took 4 to 12 seconds, or 40 if its entries were random, and the run needed under 2 GB. [test/large.stet](test/large.stet) measures the time.
 
 ## What's proved

@@ -99,12 +99,18 @@ fn candidate_runs(
   claim every run in result { is_sound(run, stage, anchors) }
 
   landmarks = Landmarks(stage, anchors, reach)
-  var runs = List<Run>(), followed_to = Map<Correction, Int>()
+  last_seed = is_failing.find_last(true)
+  var runs = List<Run>(), followed_to = Map<Correction, Int>(), steps = 0
   for seed, anchor in anchors {
     if not is_failing[seed] { continue }
+
+    // The last is never skipped, since it may be the only one to reveal a long header.
+    if steps > step_allowance(anchors.size, seed, reach) and seed != last_seed { continue }
     for correction in landmarks.guesses(stage, anchor) {
       if followed_to.get(correction) is some(last) and seed <= last { continue }
-      run = run_around(stage, anchors, is_failing, seed, correction) else continue
+      (start, end) = fixed_around(stage, anchors, seed, correction) else continue
+      steps = steps.saturating_add(end - start - 1)
+      run = run_within(is_failing, start, end, correction) else continue
       followed_to[correction] = run.last
       runs.push(run)
     }
@@ -113,16 +119,27 @@ fn candidate_runs(
   runs
 }
 
-fn run_around(
+// In text that repeats, such as a table of zeros, each seed has new guesses that work for long. So
+// seeds are skipped while the search is over an allowance, which grows as it goes. Small stages and
+// ordinary text never reach it.
+fn step_allowance(anchor_count: Size, seed: Size, reach: Size) -> i128 {
+  1_000_000 + 4 * i128(reach) * (anchor_count + seed)
+}
+
+// Returns the start and the end of the anchors around the seed that a correction fixes.
+fn fixed_around(
   stage: IndexedStage,
   anchors: [Anchor],
-  is_failing: [Bool],
   seed: Int,
   correction: Correction,
-) -> Run? {
+) -> (Int, Int)? {
   proved require every anchor in anchors { anchor.is_in(stage.declared) }
-  proved require 0 <= seed < anchors.size and is_failing.size == anchors.size
-  claim if result is some(run) { is_sound(run, stage, anchors) }
+  proved require 0 <= seed < anchors.size
+  claim if result is some((start, end)) {
+    0 <= start < end <= anchors.size and every index in start..end {
+      rules.passes_with(stage.declared, anchors[index].span, correction)
+    }
+  }
 
   if not fixes(correction, stage, anchors[seed]) { return none }
 
@@ -131,7 +148,7 @@ fn run_around(
 
   while end < anchors.size and fixes(correction, stage, anchors[end]) { end += 1 }
 
-  run_within(is_failing, start, end, correction)
+  (start, end)
 }
 
 // Narrows some anchors to the first and the last that fail, or returns none if too few do.

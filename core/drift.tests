@@ -126,3 +126,15 @@ test "one correction mends a copy whose header ends in the middle of a line" {
   expect described(stage_of("a b\nc d\n", "\n\n(((a b\nc d\n", entries, [span(0, 5)]))
     == ["3:4-4:4 output 2,3 fixes 4"]
 }
+
+test "the search goes on after a table that used up its allowance" {
+  zeros = "0, ".repeat(2000)
+  names = List.filled_by(500, n => "v{n.zero_pad(3)}").join(" ")
+  entries = [
+    Entry.copied(at(1, 1), at(1, zeros.size + 1), at(1, 1)),
+    Entry.copied(at(2, 1), at(2, names.size + 1), at(5, 1)),
+  ]
+
+  stage = stage_of("{zeros}\n{names}", " {zeros}\n{names}\nstray", entries)
+  expect described(stage).last() == "2:1-2:2500 source -3,0 fixes 500"
+}
