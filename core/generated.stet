@@ -12,8 +12,21 @@ pub fn Generated.new(spans: [Span], output_size: Size) -> Generated {
   require spans.all(span => 0 <= span.start <= span.end <= output_size)
   claim result.has_just(spans) and result.output_size() == output_size
 
-  var flags = List.filled(output_size, false)
-  for span in spans { flags[span.start..span.end].fill(true) }
+  // Each flag is set once, however many spans hold it.
+  sorted = spans.sorted_by(span => span.start)
+  var flags = List.filled(output_size, false), filled_to = 0
+  for done, span in sorted {
+    invariant flags.size == output_size and 0 <= filled_to <= output_size
+    invariant every offset, flag in flags {
+      flag == any earlier in sorted[..done] { earlier.holds(offset) }
+    }
+
+    invariant done == sorted.size or every offset in sorted[done].start..filled_to { flags[offset] }
+
+    if span.end <= filled_to { continue }
+    flags[max(span.start, filled_to)..span.end].fill(true)
+    filled_to = span.end
+  }
 
   Generated { flags }
 }

@@ -10,11 +10,11 @@ pub fn simple_tokens(text: Str, keywords: [Str] = []) -> List<Token> {
   claim terminates
   claim rules.are_tokens_of(result, text)
 
-  var tokens = List<Token>(), start = 0
+  var tokens = List<Token>(), start = 0, unclosed_to = Map<u8, Int>()
   while start < text.size {
     decreases text.size - start
 
-    (end, kind) = scan_token(text.bytes, start)
+    (end, kind) = scan_token(text.bytes, start, edit unclosed_to)
     if not text[start].is_space() {
       is_keyword = keywords.has(text[start..end])
       tokens.push(Token { span: Span { start, end }, kind: if is_keyword { :other } else { kind } })
@@ -27,12 +27,15 @@ pub fn simple_tokens(text: Str, keywords: [Str] = []) -> List<Token> {
 }
 
 // Returns the end and the kind of the token that begins at `start`.
-fn scan_token(bytes: [u8], start: Int) -> (Int, Kind) {
+fn scan_token(bytes: [u8], start: Int, edit unclosed_to: Map<u8, Int>) -> (Int, Kind) {
   proved require 0 <= start < bytes.size and is_utf8(bytes) and bytes.is_boundary(start)
   claim result.0 > start and bytes.is_boundary(result.0)
 
   first = bytes[start]
-  if first is '"' | '\'' and string_end(bytes, start) is some(end) { return (end, :literal) }
+  if first is '"' | '\'' and string_end(bytes, start, edit unclosed_to) is some(end) {
+    return (end, :literal)
+  }
+
   if not is_in_word(first) { return (start + 1, :other) }
 
   var end = start + 1
@@ -51,10 +54,13 @@ fn is_in_word(byte: u8) -> Bool {
   byte.is_letter() or byte.is_digit() or byte is '_' | '$' or byte >= 0x80
 }
 
-// Returns the offset after the closing quote, or none if the line doesn't have one.
-fn string_end(bytes: [u8], start: Int) -> Int? {
+// Returns the offset after the closing quote, or none if the line doesn't have one. Then no later
+// quote of that kind on the line is closed either, so `unclosed_to` saves searching again for each.
+fn string_end(bytes: [u8], start: Int, edit unclosed_to: Map<u8, Int>) -> Int? {
   proved require 0 <= start < bytes.size
   claim if result is some(end) { start < end <= bytes.size and bytes[end - 1] == bytes[start] }
+
+  if unclosed_to.get(bytes[start]) is some(limit) and start < limit { return none }
 
   var offset = start + 1
   while offset < bytes.size and bytes[offset] != '\n' {
@@ -62,5 +68,6 @@ fn string_end(bytes: [u8], start: Int) -> Int? {
     offset += if bytes[offset] == '\\' { 2 } else { 1 }
   }
 
+  unclosed_to[bytes[start]] = offset
   none
 }

@@ -11,6 +11,7 @@ expect described("let café = f(42)")
 
 expect described(`"a \" b" 'c'`) == `literal:"a \" b" literal:'c'`
 expect described("it's\nok'") == "name:it other:' name:s name:ok other:'"
+expect described(`' "a" \'` + "\n'b'") == `other:' literal:"a" other:\ other:' literal:'b'`
 
 test "the tokens of any text are valid" (text: Text) {
   tokens = simple_tokens(text)
