@@ -57,3 +57,10 @@ test "a drift is sought past three nearer tokens of each spelling, or more if as
   expect report.wrong_origins.size == 2 and report.drifts.size == if decoys < 4 { 1 } else { 0 }
   expect Chain([stage]).verify(drift_reach: 5).stages[0].drifts.size == 1
 }
+
+test "a right mapping of a literal is clean with the simple tokens" {
+  literal = each("1.5", ".5", "2e-3", "'a\\\r\nb'")
+  var entries: List<Entry> = [Entry.point(at(1, 1), at(1, 2))]
+  if literal.has('\n') { entries.push(Entry.point(at(2, 1), at(2, 1))) }
+  expect verify([stage_of(" {literal}", literal, entries)]).is_clean()
+}
