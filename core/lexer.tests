@@ -17,3 +17,51 @@ test "the tokens of any text are valid" (text: Text) {
   tokens = simple_tokens(text)
   expect Tokenized(Document(text, Numbering {}), tokens).tokens == tokens
 }
+
+table Fraction | text: Str {
+  whole        | ""
+  tenths       | ".5"
+  long         | ".0625"
+}
+
+table Exponent | text: Str {
+  absent       | ""
+  plain        | "e3"
+  negative     | "e-3"
+  positive     | "E+10"
+}
+
+table Piece    | text: Str {
+  letter       | "a"
+  space        | " "
+  escaped_mark | `\'\"`
+  backslash    | `\\`
+  continued    | "\\\n"
+  continued_cr | "\\\r\n"
+}
+
+type Literal =
+  | decimal(u8, Fraction, Exponent)
+  | below_one(Exponent)
+  | hex(u8)
+  | quoted(Bool, List<Piece>)
+
+fn spelling_of(literal: Literal) -> Text {
+  match literal {
+    :decimal(whole, fraction, exponent) => "{whole}{fraction.text}{exponent.text}"
+    :below_one(exponent) => ".25{exponent.text}"
+    :hex(number) => "0x{number.hex(1)}e"
+    :quoted(is_single, pieces) => {
+      quote = if is_single { "'" } else { `"` }
+      "{quote}{pieces.map(piece => piece.text).join("")}{quote}"
+    }
+  }
+}
+
+test "each literal is one token, whatever is beside it" (literals: List<Literal>) {
+  spellings = literals.map(literal => spelling_of(literal))
+  text = spellings.join(each(" ", "+", "-", ",", "\r\n"))
+  tokens = simple_tokens(text).filter(token => token.kind != :other)
+  expect tokens.all(token => token.kind == :literal)
+  expect tokens.map(token => "{text[token.span.start..token.span.end]}") == spellings
+}
