@@ -36,12 +36,39 @@ fn scan_token(bytes: [u8], start: Int, edit unclosed_to: Map<u8, Int>) -> (Int, 
     return (end, :literal)
   }
 
+  if starts_number(bytes, start) { return (number_end(bytes, start), :literal) }
   if not is_in_word(first) { return (start + 1, :other) }
 
   var end = start + 1
   while end < bytes.size and is_in_word(bytes[end]) { end += 1 }
-  (end, if first.is_digit() { :literal } else { :name })
+  (end, :name)
 }
+
+// A number may start with its point, as in `.5`, but not in `0..5` or `pair.0`.
+fn starts_number(bytes: [u8], start: Size) -> Bool {
+  if bytes.get(start) != '.' { return is_digit_at(bytes, start) }
+  is_digit_at(bytes, start + 1)
+    and not (bytes.get(start - 1) is some(before) and (before == '.' or is_in_word(before)))
+}
+
+// A number takes in letters, and also a point or an exponent's sign that has a digit after it.
+fn number_end(bytes: [u8], start: Int) -> Int {
+  proved require 0 <= start < bytes.size and is_utf8(bytes)
+  claim result > start and bytes.is_boundary(result)
+
+  is_hex = bytes.get(start + 1) is some('x' | 'X')
+  var end = start + 1
+  while end < bytes.size {
+    is_sign = bytes[end] is '+' | '-' and bytes[end - 1] is 'e' | 'E' and not is_hex
+    joins_digits = (is_sign or bytes[end] == '.') and is_digit_at(bytes, end + 1)
+    if not (is_in_word(bytes[end]) or joins_digits) { break }
+    end += 1
+  }
+
+  end
+}
+
+fn is_digit_at(bytes: [u8], offset: Int) -> Bool { bytes.get(offset) is some('0'..='9') }
 
 // Whether an offset is in the middle of a name or a number.
 pub fn splits_word(text: Str, offset: Int) -> Bool {
@@ -65,7 +92,13 @@ fn string_end(bytes: [u8], start: Int, edit unclosed_to: Map<u8, Int>) -> Int? {
   var offset = start + 1
   while offset < bytes.size and bytes[offset] != '\n' {
     if bytes[offset] == bytes[start] { return offset + 1 }
-    offset += if bytes[offset] == '\\' { 2 } else { 1 }
+    offset += if bytes[offset] != '\\' {
+      1
+    } else if bytes[offset + 1..].starts_with("\r\n") {
+      3
+    } else {
+      2
+    }
   }
 
   unclosed_to[bytes[start]] = offset

@@ -13,6 +13,10 @@ expect described(`"a \" b" 'c'`) == `literal:"a \" b" literal:'c'`
 expect described("it's\nok'") == "name:it other:' name:s name:ok other:'"
 expect described(`' "a" \'` + "\n'b'") == `other:' literal:"a" other:\ other:' literal:'b'`
 
+expect described("0..5 a.0 1.b e-1")
+  == "literal:0 other:. other:. literal:5 name:a other:. literal:0 literal:1 other:. name:b name:e"
+    + " other:- literal:1"
+
 test "the tokens of any text are valid" (text: Text) {
   tokens = simple_tokens(text)
   expect Tokenized(Document(text, Numbering {}), tokens).tokens == tokens
