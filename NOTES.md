@@ -2,22 +2,27 @@
 
 ## Open questions
 - **Which names and literals count as "preserved"?** The spec doesn't say who decides. Here the tester does: every output token of kind `:name` or `:literal` is an anchor, unless some of it is declared as generated. So a name that the input doesn't have at all fails, since it may be a rename that nobody declared.
+- **Must every stage preserve a later stage's anchors?** Here it must. So a stage is named if it maps a name only by its statement, even with the kind `:other`, or if it builds a later stage's literal from two pieces that it maps rightly. The trail could end there with no finding instead, but then a clean chain might lead a name to other text.
 - **Does a fault count if a later stage throws that text away?** Here it does. The first wrong stage is the earliest one with any finding.
+- **Which stage is wrong if text leads to white space that an earlier stage doesn't map?** Here it's the later one, where that text is unmapped. Naming the earlier one would blame a right stage whenever a later one had drifted.
+- **Should the wrong one of two tokens with the same spelling pass?** Here it does, since the text matches. Catching it would mean assuming that a translator keeps its tokens in order.
+- **Should a copy conflict with a range that has the same output and source?** Here it doesn't, and the one that's listed first wins. They disagree after their first position, so the other could be a bad entry.
+- **Should a lone CR, U+2028 or U+2029 end a line?** Here none does, in any numbering. They do in JavaScript, so a right source map of a text that has one may be reported as drifting.
 - **Can a stage have several inputs, as a bundler does?** The spec speaks of one, so a stage has one.
 
 ## Rules that must always hold
 1. Text that I declared as generated is never reported for lacking an origin, or for having a wrong one.
 2. An anchor passes only if it leads to an input token that's spelled the same, or that I declared as renamed to it. Every other anchor is reported.
-3. An offset correction is suggested only if it fixes every anchor in the range that it states.
+3. An offset correction is suggested only if adding it to my entries fixes every anchor in the range that it states.
 4. The stage that's named as the first to go wrong has a fault, and no earlier stage has one. Adding a stage never clears an earlier one.
-5. No text that needs an origin goes without one unreported.
+5. No text that needs an origin goes without one unreported, in one stage or through the whole chain.
 6. However wrong the mapping entries are, I get a report and not a crash.
 
 ## Other rules
 - Stages and entries are numbered from 0, as in their lists. Findings give positions in their own stage's numbering.
 - A line ends at LF or CR LF. A lone CR doesn't end one. The end of a line is in bounds, and so is the end of the text. So is the place between a CR and its LF, where some lexers end a comment.
 - White space means ASCII white space. Text that leads to the very end of an earlier stage's output is treated as if it led to white space.
-- Tokens may come in any order, and empty ones are ignored. The kinds of input tokens don't matter.
+- Tokens may come in any order, and empty ones are ignored, though they still have to be in bounds. The kinds of input tokens don't matter.
 - A rename goes one way, and two renames in one stage don't combine. A name that has a rename may also keep its spelling.
 - An entry may begin or end inside a token at the edge of a line, or next to generated text.
 - An entry that starts in generated text may have any source, such as line 0, and conflicts with no other. Its output positions still have to be in bounds, and any other text that it covers is checked as usual.
@@ -29,4 +34,5 @@
 - If an anchor isn't a name or a literal of an earlier stage's output, as in a template's run of text, it may also lead to the same text there, though not to part of a longer word.
 - A trail that reaches generated text ends there without a finding, and `trace` ignores any entry that covers generated text.
 - A report's text lists at most 10 findings of each kind for a stage, and counts the rest.
+- `simple_tokens` takes any character that isn't ASCII for a letter, even a byte order mark.
 - A finding quotes at most 40 characters of a text.

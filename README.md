@@ -55,7 +55,7 @@ In a test, write `expect verify(stages).is_clean()`. [demo/main.stet](demo/main.
 
 Entries may nest. Where they overlap, the one that starts last wins, then the one that ends first, then the one that's listed first.
 
-Every name and literal in the output is an *anchor*, unless some of it is generated. An anchor passes if it leads to the start of an input token that's spelled the same, or was renamed to it. Give the kind `:other` to tokens that the translator needn't preserve, such as keywords, or names that it only maps by statement.
+Every name and literal in the output is an *anchor*, unless some of it is generated. An anchor passes if it leads to the start of an input token that's spelled the same, or was renamed to it. Give the kind `:other` to tokens that the translator needn't preserve, such as keywords, or names that it only maps by statement. In a chain, such a name needs that kind in every later stage too, since each anchor is followed back through all the stages before it.
 
 `verify` fails with `NoStages` or `InvalidStage` if there are no stages, they don't join up, or the tokens or generated spans don't fit their text. Anything that's wrong with the entries is a finding.
 
@@ -78,6 +78,8 @@ A correction adds lines and columns to one side of the entries: to each `source`
 ## Limits
 
 - An anchor that leads to the wrong one of two tokens with the same spelling passes.
+- Only an anchor's start is looked up, so the later lines of a literal may lead anywhere in the input.
+- A stage that doesn't find the names in its text, such as a template engine, is checked by the anchors of the stage that does. If those fail there, a fault in the earlier stage may only show once the later one is mended.
 - Moving a copy doesn't change the columns of its later lines. So if those were indented, their anchors are wrong origins that no drift explains. Give each line an entry of its own.
 - The search for drift is bounded. Each failing anchor is tried against the 4 nearest tokens of its spelling in each direction, and likewise for the first 4 spellings that were renamed to it. `Chain(stages).verify(drift_reach: 50)` tries more. In long text that repeats, such as a table of zeros, and just after it, only some of the anchors are tried. The anchors of a drift that's missed are still reported as wrong origins.
 - A stage with a million anchors took 4 to 12 seconds, or 40 if its entries were random, and the run needed under 2 GB. [test/large.stet](test/large.stet) measures the time.
@@ -114,6 +116,6 @@ The proofs don't cover running out of memory, or how long a call takes. They ass
 - **The order of findings** other than drifts, that none is listed twice, where one unmapped stretch ends and the next begins, and `anchor_count`.
 - **The wording** of reports, corrections and failures, and which mistake an `InvalidStage` names.
 - **How `simple_tokens` splits a text,** and what the shorthands for an `Entry` or a `Numbering` make.
-- **Speed,** by [test/large.stet](test/large.stet).
+- **Speed,** by [test/large.stet](test/large.stet), and by [test/growth.stet](test/growth.stet), which limits the time for inputs that repeat or overlap.
 
 [tests/generated.tests](tests/generated.tests) also checks the rules themselves. It runs a made-up translator, whose right chains have to be clean, then spoils the entries and compares reports and traces with a separate [plain model](core/model.tests). Its texts come in every numbering, with characters of several bytes, CR LF and tokens of several lines.
