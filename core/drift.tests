@@ -138,3 +138,10 @@ test "the search goes on after a table that used up its allowance" {
   stage = stage_of("{zeros}\n{names}", " {zeros}\n{names}\nstray", entries)
   expect described(stage).last() == "2:1-2:2500 source -3,0 fixes 500"
 }
+
+test "a correction has no columns if it works without them" {
+  // The nearest tokens are far to the right, but the copy's later lines keep their columns.
+  entries = [Entry.copied(at(1, 1), at(3, 5), at(9, 1))]
+  expect described(stage_of("(\nx x\n x x x x x x x x x", "(\nx x\n x x", entries))
+    == ["2:1-3:5 source -8,0 fixes 4"]
+}
