@@ -139,7 +139,7 @@ test "the search goes on after a table that used up its allowance" {
   expect described(stage).last() == "2:1-2:2500 source -3,0 fixes 500"
 }
 
-test "a correction has no columns if it works without them" {
+test "a correction has no columns that make no difference" {
   // The nearest tokens are far to the right, but the copy's later lines keep their columns.
   entries = [Entry.copied(at(1, 1), at(3, 5), at(9, 1))]
   expect described(stage_of("(\nx x\n x x x x x x x x x", "(\nx x\n x x", entries))

@@ -265,6 +265,27 @@ test "each drift fixes all of its range, even in copies of several lines" (
   expect_drifts_to_fix_their_ranges(stage)
 }
 
+test "a copy with no anchor on its first line is never moved sideways" (
+  words: List<(Word, Gap)>,
+  kept: u8,
+  lines: Shift,
+) {
+  first_line: List<(Word, Gap)> = [(:mark, :line)]
+  input = text_of(first_line + words)
+  output = text_of(first_line + words.first_items(kept % 16))
+  end = plain_position(output.text, Numbering {}, output.text.size)
+  var stage = Stage {
+    ..stage_of(input.text, output.text, [Entry.copied(at(1, 1), end, at(1, 1))]),
+    input_tokens: input.tokens,
+    output_tokens: output.tokens,
+  }
+
+  harm = each(Harm.shift_source(lines, 0), Harm.shift_output(lines, 0))
+  spoil(edit stage, Damage { first: 0, count: 0, harm })
+  drifts = Chain([stage]).verify(drift_reach: each(1, 4)).stages[0].drifts
+  expect drifts.all(drift => drift.correction.columns == 0)
+}
+
 test "a shift of every entry is explained by one drift" (
   words: List<(Word, Gap)>,
   translator: Translator,
