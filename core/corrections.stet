@@ -154,17 +154,29 @@ pub fn Landmarks.guesses(self, stage: IndexedStage, anchor: Anchor) -> List<Corr
     places = @by_spelling[spelling]
     for recorded in @nearest(places.in_output, anchor.position) {
       if Correction.between(:output, recorded, anchor.position) is some(guess) {
-        guesses.push(guess)
+        guesses.push(guess.as_seen_at(stage, recorded))
       }
     }
 
     recorded = source else continue
     for right in @nearest(places.in_input, recorded) {
-      if Correction.between(:source, recorded, right) is some(guess) { guesses.push(guess) }
+      if Correction.between(:source, recorded, right) is some(guess) {
+        guesses.push(guess.as_seen_at(stage, anchor.position))
+      }
     }
   }
 
   guesses
+}
+
+// Any columns would do on a copy's later lines, so a guess that's made there has none.
+fn Correction.as_seen_at(self, stage: IndexedStage, position: Position) -> Correction {
+  segment = stage.mapping.segment_for(position) else return self
+  if segment.is_copy and segment.start.line != position.line {
+    Correction { ..self, columns: 0 }
+  } else {
+    self
+  }
 }
 
 fn Landmarks.nearest(self, places: [Position], target: Position) -> [Position] {

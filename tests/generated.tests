@@ -265,7 +265,7 @@ test "each drift fixes all of its range, even in copies of several lines" (
   expect_drifts_to_fix_their_ranges(stage)
 }
 
-test "a copy with no anchor on its first line is never moved sideways" (
+test "a copy is moved sideways only if its first line then has an anchor" (
   words: List<(Word, Gap)>,
   kept: u8,
   lines: Shift,
@@ -282,8 +282,12 @@ test "a copy with no anchor on its first line is never moved sideways" (
 
   harm = each(Harm.shift_source(lines, 0), Harm.shift_output(lines, 0))
   spoil(edit stage, Damage { first: 0, count: 0, harm })
-  drifts = Chain([stage]).verify(drift_reach: each(1, 4)).stages[0].drifts
-  expect drifts.all(drift => drift.correction.columns == 0)
+  anchor_lines = plain_anchors(stage)
+    .map(anchor => plain_position(stage.output, stage.numbering, anchor.start).line)
+  for drift in Chain([stage]).verify(drift_reach: each(1, 4)).stages[0].drifts {
+    corrected = with_correction(stage, drift.correction)
+    expect drift.correction.columns == 0 or anchor_lines.has(corrected.entries[0].start.line)
+  }
 }
 
 test "a shift of every entry is explained by one drift" (
