@@ -181,12 +181,9 @@ pub proof fn corrected_entries_pass(
   corrected = Stage { ..stage, entries }
   prove passes_with(stage, anchor, drift.correction)
   if output_position(stage, anchor.start) is some(position) {
-    prove corrected_source(stage.entries, position, drift.correction) is not none
     corrected_entries_agree(entries, stage.entries, drift.correction, position)
   }
 
-  prove origin_at(corrected, anchor.start)
-    == corrected_origin_at(stage, anchor.start, drift.correction)
   prove every token in stage.input_tokens {
     is_match(corrected, token.span, anchor) == is_match(stage, token.span, anchor)
   }
@@ -222,17 +219,6 @@ pub proof fn no_later_stage_hides_a_fault(chain: [Stage], count: Int, index: Int
   claim has_fault(chain, index)
 
   trails_ignore_later_stages(chain, count, index)
-  origins_ignore_later_stages(chain, count, index)
-}
-
-proof fn origins_ignore_later_stages(chain: [Stage], count: Int, index: Int) {
-  decreases index
-  require 0 <= index < count <= chain.size
-  claim every offset: Int {
-    leads_nowhere(chain[..count], index, offset) == leads_nowhere(chain, index, offset)
-  }
-
-  if index > 0 { origins_ignore_later_stages(chain, count, index - 1) }
 }
 
 proof fn trails_ignore_later_stages(chain: [Stage], count: Int, index: Int) {

@@ -92,13 +92,10 @@ pub fn broken_trails(stages: [IndexedStage]) -> List<List<BrokenTrail>> {
     lists_just_the_broken_trails(trails, declared(stages), index)
   }
 
-  spec chain = declared(stages)
   var broken = List.filled(stages.size, List<BrokenTrail>()), trails = List<Trail>()
   for index in reverse 1..stages.size {
-    invariant broken.size == stages.size and are_trails(trails, chain, index, index - 1)
-    invariant every done in index - 1..stages.size {
-      lists_just_the_broken_trails(broken[done], chain, done)
-    }
+    // The trails are those that reach this stage's output from the stages after it.
+    invariant are_trails(trails, declared(stages), index, index - 1)
 
     trails = stepped_back(stages, index, with_own_anchors(stages, index, trails))
     broken[index - 1] = breaks_at(stages, index - 1, trails)
@@ -143,10 +140,6 @@ fn stepped_back(stages: [IndexedStage], index: Int, trails: [Trail]) -> List<Tra
 
   var stepped = List<Trail>()
   for done, trail in trails {
-    invariant every each in stepped {
-      index <= each.final_stage and is_trail(each, chain, index - 1)
-    }
-
     invariant every earlier in trails[..done] {
       if rules.original_of(chain[index], earlier.span) is some(span)
           and rules.avoids_generated(chain[index - 1], span) {

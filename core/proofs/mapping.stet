@@ -143,33 +143,5 @@ pub proof fn same_entry_wins(
   require are_moved(after, before, lines, columns), is_moved(moved, position, lines, columns)
   claim winner_at(after, moved) == winner_at(before, position)
 
-  prove every index in 0..before.size { has_moved_end(after, before, lines, columns, index) } by {
-    end_moves(after, before, lines, columns, index)
-  }
-
-  prove every index in 0..before.size {
-    covers(after, index, moved) == covers(before, index, position)
-  }
-
   prove every index in 0..before.size { wins(after, index, moved) == wins(before, index, position) }
-}
-
-// An entry that runs to the end of its line still does.
-spec fn has_moved_end(
-  after: [Entry],
-  before: [Entry],
-  lines: Int,
-  columns: Int,
-  index: Int,
-) -> Bool {
-  if not 0 <= index < min(after.size, before.size) { return false }
-  moved = end_of(after, after[index])
-  end = end_of(before, before[index])
-  is_moved(moved, end, lines, columns)
-    or (moved.line == end.line + lines and min(moved.column, end.column) == Int.max_value())
-}
-
-proof fn end_moves(after: [Entry], before: [Entry], lines: Int, columns: Int, index: Int) {
-  require are_moved(after, before, lines, columns), 0 <= index < before.size
-  claim has_moved_end(after, before, lines, columns, index)
 }
