@@ -64,3 +64,19 @@ test "a right mapping of a literal is clean with the simple tokens" {
   if literal.has('\n') { entries.push(Entry.point(at(2, 1), at(2, 1))) }
   expect verify([stage_of(" {literal}", literal, entries)]).is_clean()
 }
+
+test "a copy wins over a range for the same output, in either order" {
+  copied = Entry.copied(at(1, 1), at(1, 4), at(1, 1))
+  range = Entry.range(at(1, 1), at(1, 4), at(1, 1))
+  chain = Chain([stage_of("a b", "a b", each([copied, range], [range, copied]))])
+  expect chain.verify().is_clean()
+  expect chain.trace(at(1, 3)) == :source(at(1, 3))
+}
+
+test "the second of a copy and a range is the one that conflicts, whichever wins" {
+  copied = Entry.copied(at(1, 1), at(1, 4), at(1, 1))
+  range = Entry.range(at(1, 1), at(1, 4), at(1, 3))
+  report = verify([stage_of("a b", "a b", each([copied, range], [range, copied]))]).stages[0]
+  expect report.bad_entries is [BadEntry { index: 1, fault: :conflicts_with(0), .. }]
+  expect report.wrong_origins == []
+}
