@@ -52,12 +52,12 @@ pub spec fn Entry.leads_to(self, position: Position) -> Position? {
 }
 
 // Of the entries that cover a position, the one that starts last wins, then the one that ends
-// first, and then the one that's listed first.
+// first, then a copy, and then the one that's listed first.
 spec fn wins(entries: [Entry], index: Int, position: Position) -> Bool {
   covers(entries, index, position) and every other in 0..entries.size {
     if covers(entries, other, position) {
-      (entries[other].start, end_of(entries, entries[index]), index)
-        <= (entries[index].start, end_of(entries, entries[other]), other)
+      (entries[other].start, end_of(entries, entries[index]), entries[other].is_copy, index)
+        <= (entries[index].start, end_of(entries, entries[other]), entries[index].is_copy, other)
     }
   }
 }

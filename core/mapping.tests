@@ -1,3 +1,4 @@
+import random
 import ./helpers { at }
 import ./model { plain_source_of }
 
@@ -47,6 +48,29 @@ test "a lookup agrees with trying every entry" (small: List<SmallEntry>) {
   for line in -1..5 {
     for column in -1..5 {
       expect mapping.source_of(at(line, column)) == plain_source_of(entries, at(line, column))
+    }
+  }
+}
+
+test "the order of entries that don't conflict makes no difference" (
+  small: List<SmallEntry>,
+  seed: u32,
+) {
+  var entries = List<Entry>()
+  for entry in small {
+    start = at(entry.start.0, entry.start.1)
+    end = entry.end.map(end => at(end.0, end.1))
+    source = at(10 * start.line + start.column, 5)
+    entries.push(Entry { start, end, source, is_copy: entry.is_copy })
+  }
+
+  listed = Mapping(entries)
+  var rng = random.new(seed)
+  rng.shuffle(edit entries)
+  shuffled = Mapping(entries)
+  for line in -1..5 {
+    for column in -1..5 {
+      expect shuffled.source_of(at(line, column)) == listed.source_of(at(line, column))
     }
   }
 }

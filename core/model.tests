@@ -16,7 +16,11 @@ pub fn plain_source_of(entries: [Entry], position: Position) -> Position? {
     if position < entry.start or position >= end { continue }
     if best is some(other) {
       if other.start > entry.start { continue }
-      if other.start == entry.start and plain_end(entries, other) <= end { continue }
+      if other.start == entry.start {
+        other_end = plain_end(entries, other)
+        if other_end < end { continue }
+        if other_end == end and (other.is_copy or not entry.is_copy) { continue }
+      }
     }
 
     best = entry

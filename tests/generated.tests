@@ -113,6 +113,7 @@ type Harm =
   | stretch(Shift)
   | share_start
   | generate
+  | add_twin(Shift)
 
 type Damage { first: u8, count: u8, harm: Harm }
 
@@ -120,6 +121,7 @@ fn spoil(edit stage: Stage, damage: Damage) {
   if stage.entries.is_empty() { return }
   first = damage.first % stage.entries.size
   first_start = stage.entries[first].start
+  var twins = List<Entry>()
   for edit entry in stage.entries[first..min(first + damage.count + 1, stage.entries.size)] {
     match damage.harm {
       :shift_source(lines, columns) =>
@@ -134,8 +136,14 @@ fn spoil(edit stage: Stage, damage: Damage) {
       :generate => if plain_offset(stage.output, stage.numbering, entry.start) is some(start) {
         stage.generated.push(span(start, start + stage.output[start..].first_chars(1).size))
       }
+      :add_twin(columns) => {
+        source = at(entry.source.line, entry.source.column + columns)
+        twins.push(Entry { ..entry, source, is_copy: not entry.is_copy })
+      }
     }
   }
+
+  stage.entries.append(twins)
 }
 
 fn spoiled(words: [(Word, Gap)], translator: Translator, damages: [Damage]) -> Stage {
