@@ -6,7 +6,6 @@
 - **Does a fault count if a later stage throws that text away?** Here it does. The first wrong stage is the earliest one with any finding.
 - **Which stage is wrong if text leads to white space that an earlier stage doesn't map?** Here it's the later one, where that text is unmapped. Naming the earlier one would blame a right stage whenever a later one had drifted.
 - **Should the wrong one of two tokens with the same spelling pass?** Here it does, since the text matches. Catching it would mean assuming that a translator keeps its tokens in order.
-- **Should a copy conflict with a range that has the same output and source?** Here it doesn't, and the one that's listed first wins. They disagree after their first position, so the other could be a bad entry.
 - **Should a lone CR, U+2028 or U+2029 end a line?** Here none does, in any numbering. They do in JavaScript, so a right source map of a text that has one may be reported as drifting.
 - **Can a stage have several inputs, as a bundler does?** The spec speaks of one, so a stage has one.
 
@@ -27,7 +26,7 @@
 - An entry may begin or end inside a token at the edge of a line, or next to generated text.
 - An entry that starts in generated text may have any source, such as line 0, and conflicts with no other. Its output positions still have to be in bounds, and any other text that it covers is checked as usual.
 - The end of a copy's source isn't checked if the copy ends in generated text.
-- Two entries conflict only if they cover just the same output and have different sources. Whether each is a copy doesn't matter.
+- Two entries conflict only if they cover just the same output and have different sources. Whether each is a copy doesn't matter. The bad entry is the one that differs from the first that's listed, even if it's a copy and wins.
 - An empty entry covers nothing, but it does end the point entry before it.
 - A position that would overflow an Int leads nowhere.
 - Drifts don't overlap. Where several corrections fit, the one that fixes the most failing anchors wins, then the one with the fewest columns, then the fewest lines, and then one of the source.

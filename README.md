@@ -53,7 +53,7 @@ In a test, write `expect verify(stages).is_clean()`. [demo/main.stet](demo/main.
 | `Entry.range(start, end, source)` | All the output from `start` up to `end` leads to `source`. |
 | `Entry.copied(start, end, source)` | That output has the layout of the input at `source`, so each position leads to its own counterpart. |
 
-Entries may nest. Where they overlap, the one that starts last wins, then the one that ends first, then the one that's listed first.
+Entries may nest. Where they overlap, the one that starts last wins, then the one that ends first, then a copy, and then the one that's listed first.
 
 Every name and literal in the output is an *anchor*, unless some of it is generated. An anchor passes if it leads to the start of an input token that's spelled the same, or was renamed to it. Give the kind `:other` to tokens that the translator needn't preserve, such as keywords, or names that it only maps by statement. In a chain, such a name needs that kind in every later stage too, since each anchor is followed back through all the stages before it.
 

@@ -1,6 +1,6 @@
 // Checks each entry by itself: its bounds, its token edges, and whether another contradicts it.
 
-import ./mapping { Entry, carried, last_rival_is_listed_first }
+import ./mapping { Entry, carried }
 import ./positions { Excerpt, Position, offset_at }
 import ./rules
 import ./stages { IndexedStage }
@@ -135,7 +135,7 @@ fn is_generated_at(stage: IndexedStage, position: Position) -> Bool {
   stage.output.document.offset_of(position) is some(offset) and stage.generated.has(offset)
 }
 
-// Segments for the same output are neighbors, and the last of them wins.
+// Each entry has to agree with the first that's listed for its output, even if another one wins.
 fn conflicts(stage: IndexedStage) -> List<BadEntry> {
   claim every bad in result {
     stage.entries.get(bad.index) == bad.entry and rules.is_overruled(stage.declared, bad.index)
@@ -148,12 +148,13 @@ fn conflicts(stage: IndexedStage) -> List<BadEntry> {
   }
 
   segments = stage.mapping.segments
-  var found = List<BadEntry>(), last = segments.size - 1
+  var found = List<BadEntry>(), first_place = 0
   for place, rival in reverse segments {
     invariant place == segments.size
-      or (place <= last < segments.size and segments[last].covers_same_as(segments[place]))
-    invariant place < segments.size or last == segments.size - 1
-    invariant last + 1 == segments.size or not segments[last].covers_same_as(segments[last + 1])
+      or (0 <= first_place < segments.size
+        and segments[first_place].covers_same_as(segments[place])
+        and stage.mapping.is_listed_first(segments[first_place]))
+
     invariant every bad in found {
       stage.entries.get(bad.index) == bad.entry and rules.is_overruled(stage.declared, bad.index)
     }
@@ -164,12 +165,14 @@ fn conflicts(stage: IndexedStage) -> List<BadEntry> {
       }
     }
 
-    if not rival.covers_same_as(segments[last]) { last = place }
-    winner = segments[last]
-    proof last_rival_is_listed_first(stage.mapping, last)
-    if rival.source == winner.source or is_generated_at(stage, rival.start) { continue }
+    if place + 1 == segments.size or not rival.covers_same_as(segments[place + 1]) {
+      first_place = stage.mapping.first_rival(place)
+    }
+
+    first = segments[first_place]
+    if rival.source == first.source or is_generated_at(stage, rival.start) { continue }
     entry = stage.entries[rival.index]
-    found.push(BadEntry { index: rival.index, entry, fault: :conflicts_with(winner.index) })
+    found.push(BadEntry { index: rival.index, entry, fault: :conflicts_with(first.index) })
   }
 
   found

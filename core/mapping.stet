@@ -154,7 +154,9 @@ pub fn Mapping.new(entries: [Entry]) -> Mapping {
     }
   }
 
-  segments.sort_with((a, b) => (a.start, b.end, b.index) < (b.start, a.end, a.index))
+  segments.sort_with(
+    (a, b) => (a.start, b.end, a.is_copy, b.index) < (b.start, a.end, b.is_copy, a.index)
+  )
   handovers = handovers_of(segments)
   Mapping { entries: proof_only(entries), segments, handovers }
 }
@@ -230,4 +232,40 @@ pub fn Mapping.segment_for(self, position: Position) -> Segment? {
   )
   handover = try @handovers.get(count - 1)
   @segments[try handover.segment]
+}
+
+// Segments for the same output are neighbors. Given the place of the last of them, this returns the
+// place of the one whose entry is listed first.
+pub fn Mapping.first_rival(self, last: Int) -> Int {
+  proved require 0 <= last < @segments.size
+  proved require last + 1 == @segments.size
+    or not @segments[last].covers_same_as(@segments[last + 1])
+
+  claim 0 <= result <= last and @segments[result].covers_same_as(@segments[last])
+  claim @is_listed_first(@segments[result])
+
+  var first = last
+  for place, rival in reverse @segments[..last] {
+    invariant place <= first <= last
+    invariant every done in place..last + 1 {
+      @segments[done].covers_same_as(@segments[last])
+        and @segments[first].index <= @segments[done].index
+    }
+
+    if not rival.covers_same_as(@segments[last]) { break }
+    if rival.index < @segments[first].index { first = place }
+  }
+
+  prove every segment in @segments {
+    if segment.covers_same_as(@segments[last]) { @segments[first].index <= segment.index }
+  }
+
+  first
+}
+
+// Whether no earlier entry covers just the same output as a segment.
+pub spec fn Mapping.is_listed_first(self, segment: Segment) -> Bool {
+  0 <= segment.index < @entries.size and every entry in @entries[..segment.index] {
+    entry.start != segment.start or end_of(@entries, entry) != segment.end
+  }
 }

@@ -27,7 +27,8 @@ spec fn are_segments_of(segments: [Segment], entries: [Entry]) -> Bool {
 spec fn are_ranked(segments: [Segment]) -> Bool {
   every i, later in segments {
     every earlier in segments[..i] {
-      (earlier.start, later.end, later.index) <= (later.start, earlier.end, earlier.index)
+      (earlier.start, later.end, earlier.is_copy, later.index)
+        <= (later.start, earlier.end, later.is_copy, earlier.index)
     }
   }
 }
@@ -100,20 +101,6 @@ proof fn last_cover_wins(segments: [Segment], entries: [Entry], position: Positi
   }
 }
 
-// The last of the segments for some output comes from the first of the entries for it.
-pub proof fn last_rival_is_listed_first(mapping: Mapping, last: Int) {
-  spec segments = mapping.segments
-  spec entries = mapping.entries
-
-  require 0 <= last < segments.size
-  require last + 1 == segments.size or not segments[last].covers_same_as(segments[last + 1])
-
-  claim 0 <= segments[last].index < entries.size
-  claim every entry in entries[..segments[last].index] {
-    entry.start != segments[last].start or end_of(entries, entry) != segments[last].end
-  }
-}
-
 // Whether one position is these lines and columns on from another.
 pub spec fn is_moved(after: Position, before: Position, lines: Int, columns: Int) -> Bool {
   after.line == before.line + lines
@@ -124,10 +111,12 @@ pub spec fn is_moved(after: Position, before: Position, lines: Int, columns: Int
 // Whether the output positions of some entries have all been moved alike.
 pub spec fn are_moved(after: [Entry], before: [Entry], lines: Int, columns: Int) -> Bool {
   after.size == before.size and every index, entry in before {
-    is_moved(after[index].start, entry.start, lines, columns) and match after[index].end {
-      some(moved) => entry.end is some(end) and is_moved(moved, end, lines, columns)
-      none => entry.end is none
-    }
+    after[index].is_copy == entry.is_copy
+      and is_moved(after[index].start, entry.start, lines, columns)
+      and match after[index].end {
+        some(moved) => entry.end is some(end) and is_moved(moved, end, lines, columns)
+        none => entry.end is none
+      }
   }
 }
 
