@@ -1,4 +1,4 @@
-import ./core/helpers { at, point_per_token, stage_of }
+import ./core/helpers { at, name_token, point_per_token, stage_of }
 
 const text = "a = b\nc(d)"
 
@@ -79,4 +79,39 @@ test "the second of a copy and a range is the one that conflicts, whichever wins
   report = verify([stage_of("a b", "a b", each([copied, range], [range, copied]))]).stages[0]
   expect report.bad_entries is [BadEntry { index: 1, fault: :conflicts_with(0), .. }]
   expect report.wrong_origins == []
+}
+
+// Each of these ends a line in JavaScript.
+const line_ends: List<Str> = ["\n", "\r\n", "\r", "\u{2028}", "\u{2029}"]
+
+test "a right source map is clean, whatever ends the lines of its input" {
+  line_end = each(line_ends)
+  entries = [
+    Entry.point(at(0, 0), at(0, 0)),
+    Entry.point(at(0, 2), at(1, 0)),
+    Entry.point(at(0, 4), at(1, 2)),
+  ]
+
+  b = 1 + line_end.size
+  stage = Stage {
+    ..stage_of("a{line_end}b c", "a b c", entries),
+    input_tokens: [0, b, b + 2].map(start => name_token(start, start + 1)),
+    numbering: Numbering.source_map(),
+  }
+
+  expect verify([stage]).text() == "No faults were found.\nStage 0, test: clean, 3 anchors checked"
+}
+
+test "a source map's output may have any line ends, and they need no origin" {
+  output = "a{each(line_ends).repeat(2)}b"
+  entries = [Entry.point(at(0, 0), at(0, 0)), Entry.point(at(2, 0), at(0, 2))]
+  stage = Stage {
+    ..stage_of("a b", output, entries),
+    output_tokens: [name_token(0, 1), name_token(output.size - 1, output.size)],
+    numbering: Numbering.source_map(),
+  }
+
+  chain = Chain([stage])
+  expect chain.verify().is_clean()
+  expect chain.trace(at(2, 0)) == :source(at(0, 2))
 }

@@ -9,6 +9,12 @@ test "a column counts the unit that the numbering names" {
   expect Document(text, Numbering.offsets(:chars)).position_of(8) == at(0, 4)
 }
 
+test "a lone CR, U+2028 or U+2029 ends no line in the other numberings" {
+  text = "a{each("\r", "\u{2028}", "\u{2029}")}b"
+  expect Document(text, Numbering {}).position_of(text.size - 1) == at(1, 3)
+  expect Document(text, Numbering.offsets(:chars)).position_of(text.size - 1) == at(0, 2)
+}
+
 test "a position outside the text has no offset" {
   document = Document("ab\r\n😀", Numbering.source_map())
   expect document.offset_of(at(1, 2)) == 8
