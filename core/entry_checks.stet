@@ -91,15 +91,15 @@ fn faults_of(stage: IndexedStage, entry: Entry) -> List<EntryFault> {
 proof fn empty_tokens_split_nothing(text: Tokenized, declared: [Token]) {
   require text.has_just(declared)
   claim every offset: Int {
-    rules.may_split(text.document.text, text.tokens, offset)
-      == rules.may_split(text.document.text, declared, offset)
+    rules.may_split(text.document.text, text.document.numbering, text.tokens, offset)
+      == rules.may_split(text.document.text, text.document.numbering, declared, offset)
   }
 }
 
 fn edge_fault(text: Tokenized, edge: Edge, position: Position) -> EntryFault? {
   claim (result is none)
     == (offset_at(text.document.text, text.document.numbering, position) is some(offset)
-      and rules.may_split(text.document.text, text.tokens, offset))
+      and rules.may_split(text.document.text, text.document.numbering, text.tokens, offset))
 
   offset = text.document.offset_of(position) else return EntryFault.out_of_bounds(edge)
   token = try text.token_at(offset)

@@ -1,6 +1,6 @@
 // A rough lexer, for trying the package out on languages that look like C.
 
-import ./positions { Span }
+import ./positions { Document, Span }
 import ./rules
 import ./tokens { Kind, Token }
 
@@ -71,9 +71,10 @@ fn number_end(bytes: [u8], start: Int) -> Int {
 fn is_digit_at(bytes: [u8], offset: Int) -> Bool { bytes.get(offset) is some('0'..='9') }
 
 // Whether an offset is in the middle of a name or a number.
-pub fn splits_word(text: Str, offset: Int) -> Bool {
-  claim result == rules.is_mid_word(text, offset)
+pub fn splits_word(document: Document, offset: Int) -> Bool {
+  claim result == rules.is_mid_word(document.text, document.numbering, offset)
 
+  text = document.text
   0 < offset < text.size and is_in_word(text[offset - 1]) and is_in_word(text[offset])
 }
 

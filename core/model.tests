@@ -49,14 +49,30 @@ fn plain_end(entries: [Entry], entry: Entry) -> Position {
   end
 }
 
-// Counts from the start of the text.
-pub fn plain_position(text: Str, numbering: Numbering, offset: Int) -> Position {
-  lines: List<Str> = if numbering.has_lines {
-    text[..offset].split('\n').list()
-  } else {
-    [text[..offset]]
+// Writes each line end of a text as an LF, for a numbering that has others.
+fn with_lfs(text: Str, numbering: Numbering) -> Text {
+  if not numbering.has_javascript_line_ends { return text }
+  text.replace("\r\n", "\n").replace("\r", "\n").replace("\u{2028}", "\n").replace("\u{2029}", "\n")
+}
+
+// The text before an offset, with LFs for its line ends. Half of a CR LF hasn't ended a line yet.
+pub fn plain_head(text: Str, numbering: Numbering, offset: Int) -> Text {
+  if text[..offset].ends_with("\r") and text[offset..].starts_with("\n") {
+    return with_lfs(text[..offset - 1], numbering) + "\r"
   }
 
+  with_lfs(text[..offset], numbering)
+}
+
+// Whether a text has nothing but ASCII white space and line ends.
+pub fn plain_is_blank(text: Str, numbering: Numbering) -> Bool {
+  with_lfs(text, numbering).trim().is_empty()
+}
+
+// Counts from the start of the text.
+pub fn plain_position(text: Str, numbering: Numbering, offset: Int) -> Position {
+  head = plain_head(text, numbering, offset)
+  lines: List<Str> = if numbering.has_lines { head.split('\n').list() } else { [text[..offset]] }
   before = lines[lines.size - 1]
   units = match numbering.unit {
     :bytes => before.size
@@ -166,8 +182,9 @@ fn plain_edge_faults(stage: Stage, edge: Edge, position: Position) -> List<Text>
   text = if is_output { stage.output } else { stage.input }
   tokens = if is_output { stage.output_tokens } else { stage.input_tokens }
   offset = plain_offset(text, stage.numbering, position) else return ["{edge.name} out of bounds"]
-  if text[..offset].ends_with("\n") { return [] }
-  if text[offset..].starts_with("\n") or text[offset..].starts_with("\r\n") { return [] }
+  rest = with_lfs(text[offset..], stage.numbering)
+  if plain_head(text, stage.numbering, offset).ends_with("\n") { return [] }
+  if rest.starts_with("\n") or rest.starts_with("\r\n") { return [] }
   if is_output and [offset - 1, offset].any(each => is_declared_generated(stage, each)) {
     return []
   }
@@ -192,7 +209,7 @@ pub fn plain_leads_nowhere(chain: [Stage], offset: Int) -> Bool {
   origin = plain_origin(chain[chain.size - 1], offset) else return true
   earlier = chain[..chain.size - 1]
   earlier.last() is some(stage)
-    and stage.output[origin..].first_chars(1).is_blank()
+    and plain_is_blank(stage.output[origin..].first_chars(1), stage.numbering)
     and not is_declared_generated(stage, origin)
     and plain_leads_nowhere(earlier, origin)
 }
@@ -233,8 +250,8 @@ fn plain_original(stage: Stage, span: Span) -> Span? {
   if stage.output_tokens.any(token => token.span == span and token.kind != :other) { return none }
   if not stage.input[start..].starts_with(renamed) { return none }
   for distance in [0, renamed.size] {
-    if is_mid_word(stage.input, start + distance)
-        and not is_mid_word(stage.output, span.start + distance) {
+    if is_mid_word(stage.input, stage.numbering, start + distance)
+        and not is_mid_word(stage.output, stage.numbering, span.start + distance) {
       return none
     }
   }
@@ -242,8 +259,9 @@ fn plain_original(stage: Stage, span: Span) -> Span? {
   Span { start, end: start + renamed.size }
 }
 
-fn is_mid_word(text: Str, offset: Int) -> Bool {
-  [text.get(offset - 1), text.get(offset)].all(byte => {
+fn is_mid_word(text: Str, numbering: Numbering, offset: Int) -> Bool {
+  before = with_lfs(text[..offset], numbering).bytes.last()
+  [before, with_lfs(text[offset..], numbering).get(0)].all(byte => {
     byte is some('a'..='z' | 'A'..='Z' | '0'..='9' | '_' | '$' | 0x80..=0xff)
   })
 }

@@ -63,11 +63,13 @@ pub data Numbering {
   unit: Unit = :chars,
   // If this is false, the whole text is one line, so a column is an offset from its start.
   has_lines: Bool = true,
+  // If this is true, a lone CR, U+2028 and U+2029 count as an LF does, as they do in JavaScript.
+  has_javascript_line_ends: Bool = false,
 }
 
 // The numbering of JavaScript's source maps.
 pub fn Numbering.source_map() -> Numbering {
-  Numbering { first_line: 0, first_column: 0, unit: :utf16 }
+  Numbering { first_line: 0, first_column: 0, unit: :utf16, has_javascript_line_ends: true }
 }
 
 // For a translator that records plain offsets. Each is a column of line 0.
@@ -127,7 +129,7 @@ spec fn column_of(text: [u8], numbering: Numbering, offset: Int) -> Int {
 }
 
 spec fn starts_line(text: [u8], numbering: Numbering, offset: Int) -> Bool {
-  numbering.has_lines and 0 < offset <= text.size and text[offset - 1] == '\n'
+  numbering.has_lines and rules.is_after_line_end(text, numbering, offset)
 }
 
 // A character is counted at its first byte. One of four bytes takes two units of UTF-16.

@@ -27,19 +27,22 @@ test "a position outside the text has no offset" {
 
 test "an empty text has one position" { expect Document("", Numbering {}).offset_of(at(1, 1)) == 0 }
 
-table Piece       | text: Str | chars: Int | utf16: Int {
-  letter          | "a"       | 1          | 1
-  line_feed       | "\n"      | 1          | 1
-  carriage_return | "\r"      | 1          | 1
-  accent          | "é"       | 1          | 1
-  euro            | "€"       | 1          | 1
-  emoji           | "😀"      | 1          | 2
+table Piece       | text: Str  | chars: Int | utf16: Int {
+  letter          | "a"        | 1          | 1
+  line_feed       | "\n"       | 1          | 1
+  carriage_return | "\r"       | 1          | 1
+  accent          | "é"        | 1          | 1
+  euro            | "€"        | 1          | 1
+  separator       | "\u{2028}" | 1          | 1
+  paragraph       | "\u{2029}" | 1          | 1
+  hyphen          | "\u{2027}" | 1          | 1
+  emoji           | "😀"       | 1          | 2
 }
 
 test "conversions agree with counting from the start" (pieces: List<Piece>, numbering: Numbering) {
   var text = "", position = at(numbering.first_line, numbering.first_column)
   var offsets = Map.of_pairs([(position, 0)])
-  for piece in pieces {
+  for index, piece in pieces {
     text.add(piece.text)
     position.column += match numbering.unit {
       :bytes => piece.text.size
@@ -47,7 +50,15 @@ test "conversions agree with counting from the start" (pieces: List<Piece>, numb
       :utf16 => piece.utf16
     }
 
-    if piece is :line_feed and numbering.has_lines {
+    ends_line = match piece {
+      :line_feed => true
+      :carriage_return =>
+        numbering.has_javascript_line_ends and pieces.get(index + 1) is not some(:line_feed)
+      :separator | :paragraph => numbering.has_javascript_line_ends
+      else => false
+    }
+
+    if ends_line and numbering.has_lines {
       position = at(position.line + 1, numbering.first_column)
     }
 

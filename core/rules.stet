@@ -4,7 +4,7 @@
 
 import ./corrections { Correction }
 import ./mapping { Entry, counterpart, end_of, position_if_fits, source_by, winner_at }
-import ./positions { Excerpt, Position, Span, offset_at, position_at }
+import ./positions { Excerpt, Numbering, Position, Span, offset_at, position_at }
 import ./stages { Stage }
 import ./tokens { Token }
 
@@ -46,11 +46,44 @@ pub spec fn avoids_generated(stage: Stage, span: Span) -> Bool {
   every offset in span.start..span.end { not is_generated(stage, offset) }
 }
 
+// Whether a line end finishes at this offset. A CR that has an LF after it doesn't end a line
+// itself.
+pub spec fn is_after_line_end(text: [u8], numbering: Numbering, offset: Int) -> Bool {
+  text.get(offset - 1) == '\n'
+    or (numbering.has_javascript_line_ends
+      and text.get(offset - 1) == '\r'
+      and text.get(offset) != '\n')
+    or is_separator(text, numbering, offset - 3)
+}
+
+pub spec fn is_before_line_end(text: [u8], numbering: Numbering, offset: Int) -> Bool {
+  text.get(offset) == '\n'
+    or (text.get(offset) == '\r'
+      and (numbering.has_javascript_line_ends or text.get(offset + 1) == '\n'))
+    or is_separator(text, numbering, offset)
+}
+
+// Whether the three bytes of U+2028 or U+2029 start here, in a numbering for which they end a line.
+pub spec fn is_separator(text: [u8], numbering: Numbering, offset: Int) -> Bool {
+  numbering.has_javascript_line_ends
+    and text.get(offset) == 0xe2
+    and text.get(offset + 1) == 0x80
+    and text.get(offset + 2) is some(0xa8 | 0xa9)
+}
+
+// Whether the byte at an offset is ASCII white space, or part of a line end.
+pub spec fn is_white_space(text: [u8], numbering: Numbering, offset: Int) -> Bool {
+  (text.get(offset) is some(byte) and byte.is_space())
+    or is_separator(text, numbering, offset)
+    or is_separator(text, numbering, offset - 1)
+    or is_separator(text, numbering, offset - 2)
+}
+
 // Whether a character starts at this offset, and is neither white space nor generated.
 pub spec fn needs_origin(stage: Stage, offset: Int) -> Bool {
   0 <= offset < stage.output.size
     and stage.output.is_boundary(offset)
-    and not stage.output[offset].is_space()
+    and not is_white_space(stage.output, stage.numbering, offset)
     and not is_generated(stage, offset)
 }
 
@@ -227,24 +260,23 @@ spec fn starts_in_generated(stage: Stage, entry: Entry) -> Bool {
 
 spec fn is_input_edge(stage: Stage, position: Position) -> Bool {
   offset_at(stage.input, stage.numbering, position) is some(offset)
-    and may_split(stage.input, stage.input_tokens, offset)
+    and may_split(stage.input, stage.numbering, stage.input_tokens, offset)
 }
 
 spec fn is_output_edge(stage: Stage, position: Position) -> Bool {
   offset_at(stage.output, stage.numbering, position) is some(offset)
-    and (may_split(stage.output, stage.output_tokens, offset)
+    and (may_split(stage.output, stage.numbering, stage.output_tokens, offset)
       or is_generated(stage, offset - 1)
       or is_generated(stage, offset))
 }
 
-// Whether an offset is inside no token, or is next to an LF or before a CR LF.
-pub spec fn may_split(text: Str, tokens: [Token], offset: Int) -> Bool {
+// Whether an offset is inside no token, or is next to a line end.
+pub spec fn may_split(text: Str, numbering: Numbering, tokens: [Token], offset: Int) -> Bool {
   opaque
 
   (every token in tokens { not token.span.start < offset < token.span.end })
-    or text.get(offset - 1) == '\n'
-    or text.get(offset) == '\n'
-    or (text.get(offset) == '\r' and text.get(offset + 1) == '\n')
+    or is_after_line_end(text, numbering, offset)
+    or is_before_line_end(text, numbering, offset)
 }
 
 // Follows an offset of the final output back to the output of the stage with this index, or for -1,
@@ -306,20 +338,23 @@ pub spec fn same_text_at(stage: Stage, start: Int, output: Span) -> Span? {
   if not 0 <= start <= end <= stage.input.size { return none }
   is_same = (try stage.input.slice(start, end))
       == (try stage.output.slice(output.start, output.end))
-    and (is_mid_word(stage.output, output.start) or not is_mid_word(stage.input, start))
-    and (is_mid_word(stage.output, output.end) or not is_mid_word(stage.input, end))
+    and (is_mid_word(stage.output, stage.numbering, output.start)
+      or not is_mid_word(stage.input, stage.numbering, start))
+    and (is_mid_word(stage.output, stage.numbering, output.end)
+      or not is_mid_word(stage.input, stage.numbering, end))
 
   if is_same { Span { start, end } } else { none }
 }
 
-pub spec fn is_mid_word(text: Str, offset: Int) -> Bool {
+pub spec fn is_mid_word(text: Str, numbering: Numbering, offset: Int) -> Bool {
   opaque
 
-  0 < offset < text.size and is_word_byte(text[offset - 1]) and is_word_byte(text[offset])
+  is_word_byte(text, numbering, offset - 1) and is_word_byte(text, numbering, offset)
 }
 
-spec fn is_word_byte(byte: u8) -> Bool {
-  byte is 'a'..='z' | 'A'..='Z' | '0'..='9' | '_' | '$' | 0x80..=0xff
+spec fn is_word_byte(text: Str, numbering: Numbering, offset: Int) -> Bool {
+  text.get(offset) is some('a'..='z' | 'A'..='Z' | '0'..='9' | '_' | '$' | 0x80..=0xff)
+    and not is_white_space(text, numbering, offset)
 }
 
 // Whether anything is wrong with the stage that has this index.

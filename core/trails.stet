@@ -228,10 +228,10 @@ fn same_text_at(stage: IndexedStage, start: Size, span: Span) -> Span? {
       and rules.fits(original, stage.declared.input)
   }
 
-  input = stage.input.document.text
-  output = stage.output.document.text
+  input = stage.input.document
+  output = stage.output.document
   end = start + (span.end - span.start)
-  if input.slice(start, end) != stage.output.spelling(span) { return none }
+  if input.text.slice(start, end) != stage.output.spelling(span) { return none }
   if splits_word(input, start) and not splits_word(output, span.start) { return none }
   if splits_word(input, end) and not splits_word(output, span.end) { return none }
   Span { start, end }

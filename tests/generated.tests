@@ -2,33 +2,36 @@
 
 import ../core/helpers { at, span, stage_of }
 import ../core/model {
-  is_declared_generated, plain_anchors, plain_break, plain_faults, plain_leads_nowhere,
-  plain_offset, plain_passes, plain_position, plain_reaches, plain_trace, with_correction,
+  is_declared_generated, plain_anchors, plain_break, plain_faults, plain_head, plain_is_blank,
+  plain_leads_nowhere, plain_offset, plain_passes, plain_position, plain_reaches, plain_trace,
+  with_correction,
 }
 import ../mapcheck {
   Chain, Entry, Kind, Numbering, Rename, Span, Stage, StageReport, Token, verify,
 }
 
 // With so few words, wrong positions often land on the right spelling by chance.
-table Word | text: Str   | kind: Kind {
-  a        | "a"         | :name
-  ab       | "ab"        | :name
-  b        | "b"         | :name
-  number   | "7"         | :literal
-  mark     | "+"         | :other
-  accent   | "é€"        | :name
-  emoji    | "😀"        | :other
-  lines    | "`a\n é`"   | :literal
-  comment  | "#\r#\r\n#" | :other
+table Word | text: Str              | kind: Kind {
+  a        | "a"                    | :name
+  ab       | "ab"                   | :name
+  b        | "b"                    | :name
+  number   | "7"                    | :literal
+  mark     | "+"                    | :other
+  accent   | "é€"                   | :name
+  emoji    | "😀"                   | :other
+  lines    | "`a\n é`"              | :literal
+  comment  | "#\r#\r\n#"            | :other
+  verse    | "`b\u{2028}é\u{2029}`" | :literal
 }
 
-table Gap | text: Str {
-  space   | " "
-  line    | "\n"
-  indent  | "\n  "
-  cr_lf   | "\r\n"
-  lone_cr | "\r"
-  nothing | ""
+table Gap   | text: Str {
+  space     | " "
+  line      | "\n"
+  indent    | "\n  "
+  cr_lf     | "\r\n"
+  lone_cr   | "\r"
+  separator | "\u{2028}"
+  nothing   | ""
 }
 
 type Treatment = point | range | copied | renamed | after_generated | prefixed | dropped
@@ -64,6 +67,10 @@ fn translate(input: Lexed, translator: Translator) -> Stage {
   for index, token in input.tokens {
     step = steps.get(index % max(steps.size, 1)) else Step { gap: :space, treatment: :point }
     if step.treatment is :dropped { continue }
+    if not plain_is_blank(step.gap.text, numbering) {
+      stage.generated.push(span(output.text.size, output.text.size + step.gap.text.size))
+    }
+
     output.text.add(step.gap.text)
     if step.treatment is :after_generated | :prefixed {
       stage.generated.push(span(output.text.size, output.text.size + 2))
@@ -91,7 +98,8 @@ fn translate(input: Lexed, translator: Translator) -> Stage {
       :copied => stage.entries.push(Entry.copied(start, end, source))
       // Each line of the token needs a point of its own.
       else => for inside in 0..spelling.size {
-        if inside > 0 and spelling[inside - 1] != '\n' { continue }
+        if not spelling.is_boundary(inside) { continue }
+        if inside > 0 and not plain_head(spelling, numbering, inside).ends_with("\n") { continue }
         stage.entries.push(
           Entry.point(
             plain_position(output.text, numbering, offset + inside),
@@ -164,14 +172,19 @@ test "the wrong origins are just the anchors that the model fails" (
     == plain_anchors(stage).filter(anchor => not plain_passes(stage, anchor))
 }
 
+fn is_text_at(stage: Stage, offset: Int) -> Bool {
+  stage.output.is_boundary(offset)
+    and not plain_is_blank(stage.output[offset..].first_chars(1), stage.numbering)
+}
+
 fn expect_last_stage_unmapped_as_in_model(chain: [Stage]) {
   stage = chain[chain.size - 1]
   unmapped = verify(chain).stages[chain.size - 1].unmapped
-  for offset, byte in stage.output.bytes {
+  for offset in 0..stage.output.size {
     is_reported = unmapped.any(stretch => stretch.span.start <= offset < stretch.span.end)
     if is_declared_generated(stage, offset) {
       expect not is_reported
-    } else if stage.output.is_boundary(offset) and not byte.is_space() {
+    } else if is_text_at(stage, offset) {
       expect is_reported == plain_leads_nowhere(chain, offset)
     }
   }
@@ -453,12 +466,53 @@ test "text that can't be traced is always reported" (words: List<(Word, Gap)>, l
   chain = Chain(stages)
   has_unmapped = chain.verify().stages.any(stage => not stage.unmapped.is_empty())
   Stage { output, numbering, .. } = stages[2]
-  for offset, byte in output.bytes {
-    if not output.is_boundary(offset) or byte.is_space() { continue }
+  for offset in 0..output.size {
+    if not is_text_at(stages[2], offset) { continue }
     if chain.trace(plain_position(output, numbering, offset)) is some(:lost(_, _)) {
       expect has_unmapped
     }
   }
+}
+
+// Leaves LF as the only line end that any numbering would find, and moves no offset.
+fn with_only_lfs(text: Str) -> Text {
+  text.replace("\r", "\t").replace("\u{2028}", "€").replace("\u{2029}", "€")
+}
+
+fn with_texts(take stage: Stage, rewrite: fn(Str) -> Text) -> Stage {
+  for edit token in stage.input_tokens { token.span = rewritten(token.span, stage.input, rewrite) }
+  for edit token in stage.output_tokens {
+    token.span = rewritten(token.span, stage.output, rewrite)
+  }
+
+  for edit made_up in stage.generated { made_up = rewritten(made_up, stage.output, rewrite) }
+  for edit rename in stage.renames { rename.original = rewrite(rename.original) }
+  Stage { ..stage, input: rewrite(stage.input), output: rewrite(stage.output) }
+}
+
+fn rewritten(part: Span, text: Str, rewrite: fn(Str) -> Text) -> Span {
+  span(rewrite(text[..part.start]).size, rewrite(text[..part.end]).size)
+}
+
+test "each of JavaScript's line ends gets the report that an LF would" (
+  words: List<(Word, Gap)>,
+  links: [Link; 3],
+) {
+  (line_end, quoted) = each(("\r", `\u{d}`), ("\u{2028}", `\u{2028}`), ("\u{2029}", `\u{2029}`))
+  var with_lf = spoiled_chain(words, links).map(stage => with_texts(stage, with_only_lfs))
+  var with_other = List<Stage>()
+  for edit stage in with_lf {
+    // Offsets in bytes would rightly count a longer line end as more.
+    if not stage.numbering.has_lines and stage.numbering.unit is :bytes {
+      stage.numbering.unit = :chars
+    }
+
+    stage.numbering.has_javascript_line_ends = true
+    with_other.push(with_texts(stage, text => text.replace("\n", line_end)))
+    stage.numbering.has_javascript_line_ends = false
+  }
+
+  expect verify(with_other).summary(1000).replace(quoted, `\n`) == verify(with_lf).summary(1000)
 }
 
 test "any entries at all get a report" (
