@@ -6,21 +6,22 @@
 - **Does a fault count if a later stage throws that text away?** Here it does. The first wrong stage is the earliest one with any finding.
 - **Which stage is wrong if text leads to white space that an earlier stage doesn't map?** Here it's the later one, where that text is unmapped. Naming the earlier one would blame a right stage whenever a later one had drifted.
 - **Should the wrong one of two tokens with the same spelling pass?** Here it does, since the text matches. Catching it would mean assuming that a translator keeps its tokens in order.
-- **Should a lone CR, U+2028 or U+2029 end a line?** Here none does, in any numbering. They do in JavaScript, so a right source map of a text that has one may be reported as drifting.
+- **Which stage is wrong if only the earlier one takes U+2028 for a line end?** That one needn't map it. A later stage that copies it, in a numbering where it's text, then leads to unmapped white space, and is named. Giving both `has_javascript_line_ends` avoids that.
+- **Should `simple_tokens` end a line at a lone CR, U+2028 or U+2029?** It's given no numbering, so it doesn't, and it takes the last two for letters. A text that has them needs tokens from a real lexer.
 - **Can a stage have several inputs, as a bundler does?** The spec speaks of one, so a stage has one.
 
 ## Rules that must always hold
 1. Text that I declared as generated is never reported for lacking an origin, or for having a wrong one.
 2. An anchor passes only if it leads to an input token that's spelled the same, or that I declared as renamed to it. Every other anchor is reported.
-3. An offset correction is suggested only if adding it to my entries fixes every anchor in the range that it states.
+3. An offset correction is suggested only if adding it to my entries fixes every anchor in the range that it states, whatever ends the lines.
 4. The stage that's named as the first to go wrong has a fault, and no earlier stage has one. Adding a stage never clears an earlier one.
 5. No text that needs an origin goes without one unreported, in one stage or through the whole chain.
 6. However wrong the mapping entries are, I get a report and not a crash.
 
 ## Other rules
 - Stages and entries are numbered from 0, as in their lists. Findings give positions in their own stage's numbering.
-- A line ends at LF or CR LF. A lone CR doesn't end one. The end of a line is in bounds, and so is the end of the text. So is the place between a CR and its LF, where some lexers end a comment.
-- White space means ASCII white space. Text that leads to the very end of an earlier stage's output is treated as if it led to white space.
+- A line ends at LF or CR LF. In a numbering with `has_javascript_line_ends`, a lone CR, U+2028 and U+2029 count as an LF does in every rule, and CR LF is still one line end. The end of a line is in bounds, and so is the end of the text. So is the place between a CR and its LF, where some lexers end a comment.
+- White space means ASCII white space, and the line ends of the numbering of the stage whose text it is. Text that leads to the very end of an earlier stage's output is treated as if it led to white space.
 - Tokens may come in any order, and empty ones are ignored, though they still have to be in bounds. The kinds of input tokens don't matter.
 - A rename goes one way, and two renames in one stage don't combine. A name that has a rename may also keep its spelling.
 - An entry may begin or end inside a token at the edge of a line, or next to generated text.

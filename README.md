@@ -45,7 +45,7 @@ In a test, write `expect verify(stages).is_clean()`. [demo/main.stet](demo/main.
 | `entries` | The translator's mapping, in any order. |
 | `generated` | Byte spans of output that the translator made up. They never need an origin. |
 | `renames` | Each `Rename { original, renamed }` allows one change of spelling in this stage. |
-| `numbering` | How the entries count. The default is lines and characters from 1. There are also `Numbering.source_map()`, which counts UTF-16 from 0, and `Numbering.offsets()`, or you can set its fields. |
+| `numbering` | How the entries count. The default is lines and characters from 1. There are also `Numbering.source_map()`, which counts UTF-16 from 0, and `Numbering.offsets()`, or you can set its fields. With `has_javascript_line_ends`, which only `source_map()` sets, a lone CR, U+2028 and U+2029 count as an LF does in both texts. |
 
 | Entry | What it says |
 |-|-|
@@ -118,4 +118,4 @@ The proofs don't cover running out of memory, or how long a call takes. They ass
 - **How `simple_tokens` splits a text,** and what the shorthands for an `Entry` or a `Numbering` make.
 - **Speed,** by [test/large.stet](test/large.stet), and by [test/growth.stet](test/growth.stet), which limits the time for inputs that repeat or overlap.
 
-[tests/generated.tests](tests/generated.tests) also checks the rules themselves. It runs a made-up translator, whose right chains have to be clean, then spoils the entries and compares reports and traces with a separate [plain model](core/model.tests). Its texts come in every numbering, with characters of several bytes, CR LF and tokens of several lines.
+[tests/generated.tests](tests/generated.tests) also checks the rules themselves. It runs a made-up translator, whose right chains have to be clean, then spoils the entries and compares reports and traces with a separate [plain model](core/model.tests). Its texts come in every numbering, with characters of several bytes, every kind of line end and tokens of several lines.

@@ -23,9 +23,10 @@ pub fn unmapped_stretches(stages: [IndexedStage], index: Int) -> List<Span> {
   }
 
   stage = stages[index]
-  text = stage.output.document.text
+  document = stage.output.document
+  text = document.text
   var stretches = List<Span>(), is_open = false
-  for offset, byte in text.bytes {
+  for offset in 0..text.size {
     invariant every stretch in stretches {
       0 <= stretch.start < stretch.end <= offset
         and every inside in stretch.start..stretch.end { not stage.generated.has(inside) }
@@ -37,15 +38,19 @@ pub fn unmapped_stretches(stages: [IndexedStage], index: Int) -> List<Span> {
         or (is_open and place == stretches.size - 1 and stretch.end == offset)
     }
 
+    invariant if is_open and stretches.size > 0 and stretches[stretches.size - 1].end == offset {
+      not rules.is_white_space(text, document.numbering, offset - 1)
+    }
+
     invariant if is_open {
       stretches.size > 0 and every gap in stretches[stretches.size - 1].end..offset {
-        text[gap].is_space() and not stage.generated.has(gap)
+        rules.is_white_space(text, document.numbering, gap) and not stage.generated.has(gap)
       }
     }
 
     if stage.generated.has(offset) {
       is_open = false
-    } else if byte.is_space() {
+    } else if document.is_white_space(offset) {
       continue
     } else if text.is_boundary(offset) and not leads_nowhere(stages, index, offset) {
       is_open = false
@@ -78,7 +83,8 @@ fn leads_nowhere(stages: [IndexedStage], index: Int, offset: Int) -> Bool {
         and not rules.is_generated(chain[earlier - 1], origin)
         and rules.leads_nowhere(chain, earlier - 1, origin))
 
-    is_text = stage.output.document.text.get(origin) is some(byte) and not byte.is_space()
+    document = stage.output.document
+    is_text = origin < document.text.size and not document.is_white_space(origin)
     if is_text or stage.generated.has(origin) { return false }
     origin = stage.origin_of(origin) else return true
   }

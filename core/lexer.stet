@@ -75,7 +75,10 @@ pub fn splits_word(document: Document, offset: Int) -> Bool {
   claim result == rules.is_mid_word(document.text, document.numbering, offset)
 
   text = document.text
-  0 < offset < text.size and is_in_word(text[offset - 1]) and is_in_word(text[offset])
+  0 < offset < text.size
+    and [offset - 1, offset].all(
+      each => is_in_word(text[each]) and not document.is_white_space(each)
+    )
 }
 
 fn is_in_word(byte: u8) -> Bool {

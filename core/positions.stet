@@ -167,16 +167,35 @@ pub fn Document.new(take text: Text, numbering: Numbering) -> Document {
     invariant are_checkpoints(checkpoints, text, numbering.unit, offset)
 
     // The rules count bytes, so this says what the character is in those terms.
-    prove char.utf8_size() == utf8_width(text[offset]) and (char == '\n') == (text[offset] == '\n')
+    prove char.utf8_size() == utf8_width(text[offset])
     proof across_char(text, numbering, offset)
     width = width_of(char, numbering.unit)
     offset += char.utf8_size()
     units += width
     if width != char.utf8_size() { checkpoints.push(Checkpoint { offset, units }) }
-    if char == '\n' and numbering.has_lines { line_starts.push(offset) }
+    if numbering.has_lines and follows_line_end(text, numbering, offset) {
+      line_starts.push(offset)
+    }
   }
 
   Document { text, numbering, line_starts, checkpoints }
+}
+
+fn follows_line_end(text: Str, numbering: Numbering, offset: Size) -> Bool {
+  claim result == rules.is_after_line_end(text, numbering, offset)
+
+  match text.get(offset - 1) {
+    some('\n') => true
+    some('\r') => numbering.has_javascript_line_ends and text.get(offset) != '\n'
+    else => numbering.has_javascript_line_ends and has_separator_at(text, offset - 3)
+  }
+}
+
+// Whether U+2028 or U+2029 starts at an offset.
+fn has_separator_at(text: Str, offset: Int) -> Bool {
+  text.get(offset) == 0xe2
+    and text.get(offset + 1) == 0x80
+    and text.get(offset + 2) is some(0xa8 | 0xa9)
 }
 
 fn width_of(char: Char, unit: Unit) -> Int {
@@ -236,9 +255,21 @@ pub fn Document.excerpt(self, span: Span) -> Excerpt {
 
 // Whether an offset is the first or the last position of a line.
 pub fn Document.is_line_edge(self, offset: Size) -> Bool {
-  @text.get(offset - 1) == '\n'
-    or @text.get(offset) == '\n'
-    or (@text.get(offset) == '\r' and @text.get(offset + 1) == '\n')
+  follows_line_end(@text, @numbering, offset) or match @text.get(offset) {
+    some('\n') => true
+    some('\r') => @numbering.has_javascript_line_ends or @text.get(offset + 1) == '\n'
+    else => @numbering.has_javascript_line_ends and has_separator_at(@text, offset)
+  }
+}
+
+// Whether the byte at an offset is ASCII white space, or part of a line end.
+pub fn Document.is_white_space(self, offset: Int) -> Bool {
+  proved require 0 <= offset < @text.size
+  claim result == rules.is_white_space(@text, @numbering, offset)
+
+  @text[offset].is_space()
+    or (@numbering.has_javascript_line_ends
+      and [0, 1, 2].any(back => has_separator_at(@text, offset - back)))
 }
 
 fn Document.units_before(self, offset: Int) -> Int {

@@ -149,3 +149,31 @@ test "text that leads to white space with no origin is unmapped" {
   expect Chain([Stage { ..emit, generated: [span(1, text.size)] }, finish]).verify().is_clean()
     == (text == "a\n")
 }
+
+test "each stage's own numbering says whether U+2028 needs an origin there" {
+  text = "\u{2028}"
+  emit = Stage { ..stage_of("", text, []), output_tokens: [], numbering: Numbering.source_map() }
+  is_line_end = each(true, false)
+  finish = Stage {
+    ..stage_of(text, text, [Entry.point(at(1, 1), at(1, 1))]),
+    output_tokens: [],
+    numbering: Numbering { has_javascript_line_ends: is_line_end },
+  }
+
+  expect Chain([emit, finish]).verify().stages.map(stage => stage.unmapped.size)
+    == [0, if is_line_end { 0 } else { 1 }]
+}
+
+test "a line end of JavaScript isn't part of a word" {
+  line_end = each("\u{2028}", "\u{2029}")
+  is_line_end = each(true, false)
+  source = if is_line_end { at(2, 1) } else { at(1, 2) }
+  copy_run = Stage {
+    ..stage_of("{line_end}b{line_end}", "b", [Entry.point(at(1, 1), source)]),
+    input_tokens: [],
+    output_tokens: [],
+    numbering: Numbering { has_javascript_line_ends: is_line_end },
+  }
+
+  expect Chain([copy_run, copy_of("b")]).verify().is_clean() == is_line_end
+}

@@ -386,11 +386,16 @@ test "a stage that only copies is never blamed, however it divides its text into
   var chain = right_chain(words, translators)
   index = each(0, 1)
   Stage { input: text, input_tokens: tokens, .. } = chain[index]
-  whole = Entry.copied(at(1, 1), plain_position(text, Numbering {}, text.size), at(1, 1))
+
+  // Otherwise it would need an origin for a U+2028 that the stage before it needn't map.
+  has_javascript_line_ends = index > 0 and chain[0].numbering.has_javascript_line_ends
+  numbering = Numbering { has_javascript_line_ends }
+  whole = Entry.copied(at(1, 1), plain_position(text, numbering, text.size), at(1, 1))
   copier = Stage {
     ..stage_of(text, text, [whole]),
     input_tokens: runs_of(tokens, input_runs),
     output_tokens: runs_of(tokens, output_runs),
+    numbering,
   }
 
   chain.insert(index, copier)

@@ -46,7 +46,7 @@ proof fn across_char(text: Str, numbering: Numbering, offset: Int) {
 
   claim text.is_boundary(end) and every inside in offset + 1..end { not text.is_boundary(inside) }
   claim lines_to(text, numbering, end)
-    == lines_to(text, numbering, offset) + Int(numbering.has_lines and text[offset] == '\n')
+    == lines_to(text, numbering, offset) + Int(starts_line(text, numbering, end))
   claim units_to(text, numbering.unit, end) - units_to(text, numbering.unit, offset)
     == if numbering.unit is :bytes { end - offset } else { units_at(text, numbering.unit, offset) }
 }
