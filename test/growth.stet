@@ -21,22 +21,29 @@ fn stage_of(input: Str, output: Str, entries: [Entry]) -> Stage {
   }
 }
 
-// If the stage's entries are all off alike, speed mustn't come from missing that drift.
-fn passes(title: Str, build: concurrent fn() -> Stage, is_one_drift: Bool = false) -> Bool {
+// Runs a check within the limit, and prints how it went.
+fn holds_in_time<E: Copy>(title: Str, check: concurrent fn() -> Bool fails E) -> Bool {
   started = Clock.monotonic()
-  is_explained = tasks.isolated(limits: tasks.Limits { cpu: :total(cpu_limit) }, () => {
-    report = verify([build()]).stages[0]
-    report.wrong_origins.size < 2 or (report.drifts.size == 1 and report.unexplained().is_empty())
-  }) catch tasks.StopReport(_) {
+  holds = tasks.isolated(
+    limits: tasks.Limits { cpu: :total(cpu_limit) },
+    () => check(),
+  ) catch tasks.StopReport(_) {
     Console.print("{title}: TOO SLOW")
     return false
   }
 
-  is_missed = is_one_drift and not is_explained
-  Console.print(
-    "{title}: {Clock.monotonic() - started}{if is_missed { ", DRIFT MISSED" } else { "" }}"
-  )
-  not is_missed
+  Console.print("{title}: {Clock.monotonic() - started}{if holds { "" } else { ", WRONG REPORT" }}")
+  holds
+}
+
+// If the stage's entries are all off alike, speed mustn't come from missing that drift.
+fn passes(title: Str, build: concurrent fn() -> Stage, is_one_drift: Bool = false) -> Bool {
+  holds_in_time(title, () => {
+    report = verify([build()]).stages[0]
+    not is_one_drift
+      or report.wrong_origins.size < 2
+      or (report.drifts.size == 1 and report.unexplained().is_empty())
+  })
 }
 
 type Pattern = one_name | few_names | all_different
@@ -107,6 +114,14 @@ fn names_that_lead_to_a_huge_token() -> Stage {
   Stage { ..stage_of(huge, "x ".repeat(30_000), [Entry.point(at(1, 1), at(1, 1))]), renames }
 }
 
+fn renamed_from(huge: Str, count: Size) -> Stage {
+  output = "x ".repeat(count)
+  Stage {
+    ..stage_of(huge, output, [Entry.range(at(1, 1), at(1, output.size + 1), at(1, 1))]),
+    renames: [Rename { original: huge, renamed: "x" }],
+  }
+}
+
 fn quotes_that_never_close() -> Stage { stage_of(`\"\'`.repeat(200_000), "", []) }
 
 fn main() {
@@ -115,6 +130,9 @@ fn main() {
     passes("overlapping generated spans", overlapping_generated_spans),
     passes("names that lead to a huge token", names_that_lead_to_a_huge_token),
     passes("quotes that never close", quotes_that_never_close),
+    holds_in_time("names that were renamed from a huge token", () => {
+      verify([renamed_from("a".repeat(3_200_000), 320_000)]).is_clean()
+    }),
   ]
 
   for pattern in Pattern.all {
