@@ -122,6 +122,54 @@ fn renamed_from(huge: Str, count: Size) -> Stage {
   }
 }
 
+// What the stage before does to make the huge token, if there's such a stage.
+type Maker = nobody | copier | renamer | wrong_renamer
+type Trouble = no_trouble | stray_names | sources_off
+
+fn maker_of(huge: Str, maker: Maker) -> Stage? {
+  points = [Entry.point(at(1, 1), at(1, 1))]
+  match maker {
+    :nobody => none
+    :copier => stage_of(huge, huge, points)
+    :renamer => Stage {
+      ..stage_of("h", huge, points),
+      renames: [Rename { original: "h", renamed: huge }],
+    }
+    :wrong_renamer => stage_of("h", huge, points)
+  }
+}
+
+// Every check that meets the huge token has to meet it once, and not once for each name.
+fn checks_names_from_a_huge_token(maker: Maker, trouble: Trouble, has_points: Bool) -> Bool {
+  huge = "a".repeat(2_000_000)
+  names = 100_000
+  var stage = renamed_from(huge, names)
+  if has_points {
+    stage.entries = List.filled_by(names, n => Entry.point(at(1, 2 * n + 1), at(1, 1)))
+  }
+
+  match trouble {
+    :no_trouble => {}
+    :stray_names => {
+      stage.output.add("\nx x")
+      stage.output_tokens = simple_tokens(stage.output)
+    }
+    :sources_off => for edit entry in stage.entries { entry.source.line += 1 }
+  }
+
+  chain: List<Stage> = if maker_of(huge, maker) is some(first) { [first, stage] } else { [stage] }
+  reports = verify(chain).stages
+  last = reports[reports.size - 1]
+  has_right_findings = match trouble {
+    :no_trouble => last.is_clean()
+    :stray_names => last.wrong_origins.size == 2
+    :sources_off => last.drifts.map(drift => drift.failures) == [names]
+  }
+
+  trails = if maker is :wrong_renamer and trouble is not :sources_off { names } else { 0 }
+  has_right_findings and reports[0].broken_trails.size == trails
+}
+
 fn quotes_that_never_close() -> Stage { stage_of(`\"\'`.repeat(200_000), "", []) }
 
 fn main() {
@@ -140,6 +188,17 @@ fn main() {
       for fault in Fault.all {
         title = "{pattern.name}, {style.name}, {fault.name}"
         results.push(passes(title, () => faulty_stage(pattern, style, fault), fault.is_one_drift))
+      }
+    }
+  }
+
+  for maker in Maker.all {
+    for trouble in Trouble.all {
+      for has_points in [false, true] {
+        title = "a huge token from {maker.name}, {trouble.name}, {if has_points { "points" } else { "a range" }}"
+        results.push(
+          holds_in_time(title, () => checks_names_from_a_huge_token(maker, trouble, has_points))
+        )
       }
     }
   }
