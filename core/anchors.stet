@@ -111,8 +111,9 @@ pub fn matching_token(stage: IndexedStage, span: Span, offset: Int) -> Token? {
   }
 
   token = try stage.input.token_at(offset)
+  spelling = stage.output.spelling(span)
   is_match = token.span.start == offset
-    and stage.renames.allows(stage.input.spelling(token.span), stage.output.spelling(span))
+    and (stage.input.spelling(token.span) == spelling or stage.renames.allows(token, spelling))
 
   if is_match { token } else { none }
 }

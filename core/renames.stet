@@ -1,59 +1,91 @@
 // The changes of spelling that the tester declared for a stage.
 
+import ./tokens { Token, Tokenized }
+
 // One name may be given several new ones, and several may get the same one. A literal can be
 // renamed too, as when its quotes change.
 pub data Rename { original: Text, renamed: Text }
 
-// For each new spelling, the ones that were renamed to it.
-pub type Renames { originals: Map<Text, Set<Text>>, longest_original: Size }
-
-pub fn Renames.new(declared: [Rename]) -> Renames {
-  claim result.has_just(declared)
-
-  var originals = Map<Text, Set<Text>>(), longest_original = 0
-  for done, rename in declared {
-    invariant 0 <= longest_original <= 1 << 48
-    invariant every earlier in declared[..done] { earlier.original.size <= longest_original }
-    invariant every input: Text, output: Text {
-      (originals.get(output) is some(spellings) and spellings.has(input))
-        == any earlier in declared[..done] {
-          earlier.original == input and earlier.renamed == output
-        }
-    }
-
-    originals.get_or_insert(rename.renamed, Set()).add(rename.original)
-    longest_original = max(longest_original, rename.original.size)
+// Many anchors may lead to one huge token, which would be slow to hash for each. So an original
+// spelling is known by a number, which is the index of the first rename that has it.
+pub type Renames {
+  declared: List<Rename>,
+  // For each new spelling, the numbers of those that were renamed to it.
+  originals: Map<Text, Set<Int>>,
+  // The number of each input token that has one, by the token's start.
+  token_numbers: Map<Int, Int>,
+}
+  claim every _, numbers in @originals {
+    every number in numbers { 0 <= number < @declared.size }
   }
 
-  Renames { originals, longest_original }
+pub fn Renames.new(declared: [Rename], input: Tokenized) -> Renames {
+  claim result.has_just(declared, input)
+
+  var numbers = Map<Text, Int>(), originals = Map<Text, Set<Int>>()
+  for index, rename in declared {
+    invariant every spelling, number in numbers {
+      0 <= number < index and declared[number].original == spelling
+    }
+
+    invariant every earlier in declared[..index] {
+      numbers.get(earlier.original) is some(number)
+        and originals.get(earlier.renamed) is some(known)
+        and known.has(number)
+    }
+
+    invariant every renamed, known in originals {
+      every number in known {
+        0 <= number < index and any earlier in declared[..index] {
+          earlier.renamed == renamed and earlier.original == declared[number].original
+        }
+      }
+    }
+
+    number = numbers.get_or_insert(rename.original, index)
+    originals.get_or_insert(rename.renamed, Set()).add(number)
+  }
+
+  var token_numbers = Map<Int, Int>()
+  for done, token in input.tokens {
+    invariant every place, each in input.tokens {
+      token_numbers.get(each.span.start)
+        == if place < done { numbers.get(input.spelling(each.span)) } else { none }
+    }
+
+    number = numbers.get(input.spelling(token.span)) else continue
+    token_numbers[token.span.start] = number
+  }
+
+  Renames { declared, originals, token_numbers }
 }
 
-// Whether text that's spelled one way in the input may be spelled the other way in the output.
-pub fn Renames.allows(self, input: Str, output: Str) -> Bool {
-  if input == output { return true }
-
-  // Many anchors may lead to one huge token, which would be slow to hash for each.
-  if input.size > @longest_original { return false }
-  @originals.get(output) is some(spellings) and spellings.has(input)
+// Whether an input token was declared as renamed to some output text.
+pub fn Renames.allows(self, token: Token, output: Str) -> Bool {
+  @token_numbers.get(token.span.start) is some(number)
+    and @originals.get(output) is some(numbers)
+    and numbers.has(number)
 }
 
 // Returns some output text's own spelling, and the first `limit` that were renamed to it.
 pub fn Renames.input_spellings(self, output: Str, limit: Size) -> List<Str> {
   var spellings: List<Str> = [output]
-  originals = @originals.get(output) else return spellings
-  for original in originals {
+  numbers = @originals.get(output) else return spellings
+  for number in numbers {
     if spellings.size > limit { break }
-    spellings.push(original)
+    spellings.push(@declared[number].original)
   }
 
   spellings
 }
 
 // Whether the only changes of spelling that are allowed are those that were declared.
-pub spec fn Renames.has_just(self, declared: [Rename]) -> Bool {
-  every input: Text, output: Text {
-    @allows(input, output)
-      == (input == output
-        or any rename in declared { rename.original == input and rename.renamed == output })
+pub spec fn Renames.has_just(self, declared: [Rename], input: Tokenized) -> Bool {
+  every token in input.tokens {
+    every output: Text {
+      @allows(token, output) == any rename in declared {
+        rename.original == input.spelling(token.span) and rename.renamed == output
+      }
+    }
   }
 }

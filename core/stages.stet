@@ -64,7 +64,7 @@ pub type IndexedStage {
   claim @entries == @declared.entries and @mapping.entries == @declared.entries
   claim @generated.has_just(@declared.generated)
     and @generated.output_size() == @declared.output.size
-  claim @renames.has_just(@declared.renames)
+  claim @renames.has_just(@declared.renames, @input)
 
 pub spec fn declared(stages: [IndexedStage]) -> List<Stage> { stages.map(stage => stage.declared) }
 
@@ -85,6 +85,7 @@ pub fn IndexedStage.new(stage: Stage) -> IndexedStage fails InvalidStage {
     fail InvalidStage { name, mistake: :generated_span(span) }
   }
 
+  renames = Renames(stage.renames, input)
   IndexedStage {
     declared: proof_only(stage),
     name,
@@ -93,7 +94,7 @@ pub fn IndexedStage.new(stage: Stage) -> IndexedStage fails InvalidStage {
     entries: stage.entries,
     mapping: Mapping(stage.entries),
     generated: Generated(stage.generated, stage.output.size),
-    renames: Renames(stage.renames),
+    renames,
   }
 }
 
