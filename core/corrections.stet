@@ -62,76 +62,82 @@ fn Correction.between(side: Side, recorded: Position, right: Position) -> Correc
   Correction { side, lines, columns: try Int.of(i128(right.column) - recorded.column) }
 }
 
-// Where the input has each spelling that some anchor would match.
-pub type Landmarks { by_spelling: Map<Text, Places>, reach: Size }
+// Where the input has each spelling that some anchor would match. Many anchors and entries may lead
+// to one huge token, which would be slow to hash for each, so those spellings are numbered.
+pub type Landmarks {
+  by_number: List<Places>,
+  // For the spelling of each anchor, the numbers of those that are tried for it.
+  tried: Map<Text, List<Int>>,
+  reach: Size,
+}
+  claim every _, numbers in @tried { are_below(numbers, @by_number.size) }
 
-// Whether each spelling that's tried for an anchor is listed.
-pub spec fn Landmarks.knows(self, stage: IndexedStage, anchor: Anchor) -> Bool {
-  has_spellings(@by_spelling, stage, anchor, @reach)
+spec fn are_below(numbers: [Int], limit: Int) -> Bool {
+  every number in numbers { 0 <= number < limit }
 }
 
-spec fn has_spellings(
-  by_spelling: Map<Text, Places>,
-  stage: IndexedStage,
-  anchor: Anchor,
-  reach: Size,
-) -> Bool {
-  anchor.is_in(stage.declared)
-    and every spelling in stage.renames.input_spellings(stage.output.spelling(anchor.span), reach) {
-      by_spelling.has(spelling)
-    }
+pub spec fn Landmarks.knows(self, stage: IndexedStage, anchor: Anchor) -> Bool {
+  anchor.is_in(stage.declared) and @tried.has(stage.output.spelling(anchor.span))
 }
 
 // Both lists are sorted. The second has output positions, which the mapping leads to the first.
 type Places { in_input: List<Position> = [], in_output: List<Position> = [] }
 
-type Landmark { position: Position, spelling: Str }
+type Landmark { position: Position, number: Int }
 
 // The reach limits the guesses for one anchor, so that a common name doesn't take quadratic time.
 pub fn Landmarks.new(stage: IndexedStage, anchors: [Anchor], reach: Size) -> Landmarks {
   proved require every anchor in anchors { anchor.is_in(stage.declared) }
   claim every anchor in anchors { result.knows(stage, anchor) }
 
-  var by_spelling = Map<Text, Places>()
-  for anchor in anchors {
-    for spelling in stage.renames.input_spellings(stage.output.spelling(anchor.span), reach) {
-      _ = by_spelling.get_or_insert(spelling, Places {})
+  var numbers = Map<Text, Int>(), tried = Map<Text, List<Int>>()
+  for done, anchor in anchors {
+    invariant every _, number in numbers { 0 <= number < numbers.size }
+    invariant every _, each in tried { are_below(each, numbers.size) }
+    invariant every earlier in anchors[..done] { tried.has(stage.output.spelling(earlier.span)) }
+
+    output = stage.output.spelling(anchor.span)
+    if tried.has(output) { continue }
+    var own = List<Int>()
+    for spelling in stage.renames.input_spellings(output, reach) {
+      invariant every _, number in numbers { 0 <= number < numbers.size }
+      invariant every _, each in tried { are_below(each, numbers.size) }
+      invariant are_below(own, numbers.size)
+
+      own.push(numbers.get_or_insert(spelling, numbers.size))
     }
+
+    tried[output] = own
   }
 
-  var landmarks = List<Landmark>()
+  var by_number = List.filled(numbers.size, Places {}), landmarks = List<Landmark>()
   for token in stage.input.tokens {
-    invariant every landmark in landmarks { by_spelling.has(landmark.spelling) }
+    invariant every landmark in landmarks { 0 <= landmark.number < by_number.size }
 
-    spelling = stage.input.spelling(token.span)
-    edit places = by_spelling.get(spelling) else continue
+    number = numbers.get(stage.input.spelling(token.span)) else continue
     position = stage.input.document.position_of(token.span.start)
-    places.in_input.push(position)
-    landmarks.push(Landmark { position, spelling })
+    by_number[number].in_input.push(position)
+    landmarks.push(Landmark { position, number })
   }
 
   for segment in stage.mapping.segments {
-    invariant every landmark in landmarks { by_spelling.has(landmark.spelling) }
-
     // The first and the last are enough to reveal a drift that begins before the segment or in it.
     reached = reached_by(segment, landmarks)
     for index in 0..reached.size by max(reached.size - 1, 1) {
-      invariant every landmark in landmarks { by_spelling.has(landmark.spelling) }
-
       landmark = reached[index]
       position = carried(landmark.position, segment.source, segment.start) else continue
-      by_spelling[landmark.spelling].in_output.push(position)
+      by_number[landmark.number].in_output.push(position)
     }
   }
 
-  for _, edit places in by_spelling { places.in_output.sort() }
-  Landmarks { by_spelling, reach }
+  for edit places in by_number { places.in_output.sort() }
+  Landmarks { by_number, tried, reach }
 }
 
 // Returns the landmarks that a segment leads to.
 fn reached_by(segment: Segment, landmarks: [Landmark]) -> [Landmark] {
   claim every landmark in result {
-    any each in landmarks { each.spelling == landmark.spelling }
+    any each in landmarks { each.number == landmark.number }
   }
 
   rest = landmarks[landmarks.partition_point(each => each.position < segment.source)..]
@@ -150,8 +156,8 @@ pub fn Landmarks.guesses(self, stage: IndexedStage, anchor: Anchor) -> List<Corr
 
   var guesses = List<Correction>()
   source = stage.mapping.source_of(anchor.position)
-  for spelling in stage.renames.input_spellings(stage.output.spelling(anchor.span), @reach) {
-    places = @by_spelling[spelling]
+  for number in @tried[stage.output.spelling(anchor.span)] {
+    places = @by_number[number]
     for recorded in @nearest(places.in_output, anchor.position) {
       if Correction.between(:output, recorded, anchor.position) is some(guess) {
         guesses.push(guess.as_seen_at(stage, recorded))
