@@ -3,9 +3,9 @@
 import ./anchors { WrongOrigin, anchors_of, matching_token, wrong_origin }
 import ./lexer { splits_word }
 import ./positions { Excerpt, Position, Span }
-import ./promises { is_broken_trail, is_right_origin, lists_just_the_broken_trails }
+import ./promises { is_right_origin, lists_just_the_broken_trails }
 import ./rules
-import ./stages { IndexedStage, Stage, declared }
+import ./stages { IndexedStage, declared }
 
 // Where a position in the final output leads. A stage is given by its index, and the position
 // beside it is in that stage's output.
@@ -55,32 +55,17 @@ pub BrokenTrail is Shown {
   }
 }
 
-// An anchor, and the span of some stage's output that it has been followed back to.
-type Trail { final_stage: Int, final_anchor: Span, span: Span }
+// Where a trail begins: an anchor of some stage, and the input that it rightly leads to.
+type Start { stage: Int, anchor: Span, original: Span }
 
-// Whether these are the trails that reach the stage `index` from the stage `first` and later ones.
-spec fn are_trails(trails: [Trail], chain: [Stage], first: Int, index: Int) -> Bool {
-  (every trail in trails { first <= trail.final_stage and is_trail(trail, chain, index) })
-    and every from in max(first, 0)..chain.size {
-      every token in chain[from].output_tokens {
-        if rules.is_anchor(chain[from], token.span)
-            and rules.trail_at(chain, from, token.span, index) is some(span) {
-          any trail in trails {
-            trail.span == span
-              and (from < chain.size - 1
-                or (trail.final_stage == from and trail.final_anchor == token.span))
-          }
-        }
-      }
-    }
-}
+// Some output of a stage that doesn't lead to matching input.
+type Break { stage: Int, span: Span }
 
-spec fn is_trail(trail: Trail, chain: [Stage], index: Int) -> Bool {
-  0 <= index <= trail.final_stage < chain.size
-    and rules.is_anchor(chain[trail.final_stage], trail.final_anchor)
-    and rules.trail_at(chain, trail.final_stage, trail.final_anchor, index) == trail.span
-    and trail.span.start < trail.span.end
-    and rules.fits(trail.span, chain[index].output)
+// Where trails go. Many may meet at one huge token, so from there they're followed as one.
+type Routes {
+  starts: List<Start>,
+  // For each stage, the spans of its output that trails from later stages come to.
+  reached: List<Set<Span>>,
 }
 
 // Returns the trails that break at each stage. The last stage has none, since the anchors that
@@ -92,95 +77,58 @@ pub fn broken_trails(stages: [IndexedStage]) -> List<List<BrokenTrail>> {
     lists_just_the_broken_trails(trails, declared(stages), index)
   }
 
-  var broken = List.filled(stages.size, List<BrokenTrail>()), trails = List<Trail>()
-  for index in reverse 1..stages.size {
-    // The trails are those that reach this stage's output from the stages after it.
-    invariant are_trails(trails, declared(stages), index, index - 1)
-
-    trails = stepped_back(stages, index, with_own_anchors(stages, index, trails))
-    broken[index - 1] = breaks_at(stages, index - 1, trails)
+  routes = routes_of(stages)
+  breaks = breaks_by_input(stages, routes.reached)
+  var broken = List.filled(stages.size, List<BrokenTrail>())
+  for start in routes.starts {
+    each = breaks[start.stage].get(start.original) else continue
+    broken[each.stage].push(BrokenTrail {
+      final_stage: start.stage,
+      final_anchor: stages[start.stage].output.document.excerpt(start.anchor),
+      wrong_origin: wrong_origin(stages[each.stage], each.span),
+    })
   }
 
   broken
 }
 
 // Starts a trail at each of a stage's anchors, unless one from a later stage already passes it.
-fn with_own_anchors(stages: [IndexedStage], index: Int, take trails: List<Trail>) -> List<Trail> {
-  spec chain = declared(stages)
-
-  proved require rules.is_chain(chain) and 0 <= index < stages.size
-  proved require are_trails(trails, chain, index + 1, index)
-  claim are_trails(result, chain, index, index)
-
-  reached = Set.of(trails.map(trail => trail.span))
-  anchors = anchors_of(stages[index])
-  prove index < chain.size - 1 or trails.size == 0
-  for done, anchor in anchors {
-    invariant every trail in trails { is_trail(trail, chain, index) }
-    invariant every trail in old trails { trails.has(trail) }
-    invariant every earlier in anchors[..done] {
-      (any trail in old trails { trail.span == earlier.span })
-        or trails.has(Trail { final_stage: index, final_anchor: earlier.span, span: earlier.span })
+fn routes_of(stages: [IndexedStage]) -> Routes {
+  var starts = List<Start>(), reached = List.filled(stages.size, Set<Span>())
+  for index in reverse 1..stages.size {
+    stage = stages[index]
+    passed = reached[index].filter(span => not stage.generated.overlaps(span))
+    var originals = Set.of(passed.filter_map(span => step_back(stage, span)))
+    for anchor in anchors_of(stage) {
+      if passed.has(anchor.span) { continue }
+      original = step_back(stage, anchor.span) else continue
+      starts.push(Start { stage: index, anchor: anchor.span, original })
+      originals.add(original)
     }
 
-    if reached.has(anchor.span) { continue }
-    trails.push(Trail { final_stage: index, final_anchor: anchor.span, span: anchor.span })
+    reached[index - 1] = originals
   }
 
-  trails
+  Routes { starts, reached }
 }
 
-// Follows trails to the output of the stage before. Those that break or reach generated text end.
-fn stepped_back(stages: [IndexedStage], index: Int, trails: [Trail]) -> List<Trail> {
-  spec chain = declared(stages)
-
-  proved require rules.is_chain(chain) and 0 < index < stages.size
-  proved require are_trails(trails, chain, index, index)
-  claim are_trails(result, chain, index, index - 1)
-
-  var stepped = List<Trail>()
-  for done, trail in trails {
-    invariant every earlier in trails[..done] {
-      if rules.original_of(chain[index], earlier.span) is some(span)
-          and rules.avoids_generated(chain[index - 1], span) {
-        stepped.has(Trail { ..earlier, span })
+// For each stage, says where the trails that come to each span of its input go on to break.
+fn breaks_by_input(stages: [IndexedStage], reached: [Set<Span>]) -> List<Map<Span, Break>> {
+  var breaks: List<Map<Span, Break>> = [Map()]
+  for index, stage in stages {
+    var by_output = Map<Span, Break>()
+    for span in reached[index] {
+      if stage.generated.overlaps(span) { continue }
+      by_output[span] = match step_back(stage, span) {
+        some(original) => breaks[index].get(original) else continue
+        none => Break { stage: index, span }
       }
     }
 
-    span = step_back(stages[index], trail.span) else continue
-    if not stages[index - 1].generated.overlaps(span) { stepped.push(Trail { ..trail, span }) }
+    breaks.push(by_output)
   }
 
-  stepped
-}
-
-fn breaks_at(stages: [IndexedStage], index: Int, trails: [Trail]) -> List<BrokenTrail> {
-  spec chain = declared(stages)
-
-  proved require rules.is_chain(chain) and 0 <= index < stages.size
-  proved require are_trails(trails, chain, index + 1, index)
-  claim lists_just_the_broken_trails(result, chain, index)
-
-  var broken = List<BrokenTrail>()
-  for done, trail in trails {
-    invariant every each in broken { is_broken_trail(each, chain, index) }
-    invariant every earlier in trails[..done] {
-      rules.original_of(chain[index], earlier.span) is not none or any each in broken {
-        each.final_stage == earlier.final_stage
-          and each.final_anchor.span == earlier.final_anchor
-          and each.wrong_origin.anchor.span == earlier.span
-      }
-    }
-
-    if step_back(stages[index], trail.span) is not none { continue }
-    broken.push(BrokenTrail {
-      final_stage: trail.final_stage,
-      final_anchor: stages[trail.final_stage].output.document.excerpt(trail.final_anchor),
-      wrong_origin: wrong_origin(stages[index], trail.span),
-    })
-  }
-
-  broken
+  breaks
 }
 
 // Returns the input that some output leads to, if that matches it.
