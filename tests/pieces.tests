@@ -1,0 +1,82 @@
+// Templates that build a literal from pieces, with a right compiler after them.
+
+import ../core/helpers { at, span, stage_of }
+import ../mapcheck { Entry, Rename, Stage, Token, verify }
+
+// Makes a token of the kind `:other` from each run of a text.
+fn tokens_of(runs: [Str]) -> List<Token> {
+  var tokens = List<Token>(), start = 0
+  for run in runs {
+    tokens.push(Token { span: span(start, start + run.size), kind: :other })
+    start += run.size
+  }
+
+  tokens
+}
+
+fn template(input: [Str], output: [Str], entries: [Entry]) -> Stage {
+  Stage {
+    ..stage_of(input.join(""), output.join(""), entries),
+    input_tokens: tokens_of(input),
+    output_tokens: tokens_of(output),
+  }
+}
+
+// A copy and a range, each given by its columns on the first line.
+fn copied(start: Int, end: Int, source: Int) -> Entry {
+  Entry.copied(at(1, start), at(1, end), at(1, source))
+}
+
+fn range(start: Int, end: Int, source: Int) -> Entry {
+  Entry.range(at(1, start), at(1, end), at(1, source))
+}
+
+// Adds a compiler that keeps the last output as it is, and gives each finding with its stage.
+fn findings(templates: [Stage]) -> List<Text> {
+  text = templates[templates.size - 1].output
+  report = verify(templates + [stage_of(text, text, [copied(1, text.char_count() + 1, 1)])])
+  var found = List<Text>()
+  for index, stage in report.stages {
+    expect stage.bad_entries == [] and stage.unmapped == [] and stage.wrong_origins == []
+    for trail in stage.broken_trails { found.push("{index}: {trail}") }
+  }
+
+  found
+}
+
+const with_comment: List<Str> = [`say("Hi `, `{#c#}`, `there")`]
+
+fn drop_comment(second_entry: Entry) -> Stage {
+  template(with_comment, [`say("Hi `, `there")`], [copied(1, 9, 1), second_entry])
+}
+
+test "a literal may be joined from pieces that are mapped rightly" {
+  expect findings([drop_comment(copied(9, 16, 14))]) == []
+}
+
+test "a piece that leads to other text is named, and the whole isn't" {
+  expect findings([drop_comment(range(9, 16, 9))]) == [
+    "0: `\"Hi there\"` at 1:5 in the output of stage 1, since `there\"` at 1:9 leads to"
+      + " `\{#c#}` at 1:9",
+  ]
+}
+
+test "a value that's filled in has to be declared as renamed or generated" {
+  entries = [copied(1, 9, 1), range(9, 12, 9), copied(12, 15, 14)]
+  fill_in = template([`say("Hi `, `{{n}}`, `!")`], [`say("Hi `, "Ann", `!")`], entries)
+  expect findings([Stage { ..fill_in, renames: [Rename { original: `{{n}}`, renamed: "Ann" }] }])
+    == []
+  expect findings([Stage { ..fill_in, generated: [span(8, 11)] }]) == []
+  expect findings([fill_in]) == [
+    "0: `\"Hi Ann!\"` at 1:5 in the output of stage 1, since `Ann` at 1:9 leads to"
+      + " `\{\{n}}` at 1:9",
+  ]
+}
+
+test "a piece is followed back through earlier stages" {
+  first = template(with_comment, with_comment, [copied(1, 14, 1), range(14, 21, 1)])
+  expect findings([first, drop_comment(copied(9, 16, 14))]) == [
+    "0: `\"Hi there\"` at 1:5 in the output of stage 2, since `there\"` at 1:14 leads to"
+      + " `say(\"Hi ` at 1:1",
+  ]
+}
