@@ -101,7 +101,7 @@ pub fn is_declared_generated(stage: Stage, offset: Int) -> Bool {
 pub fn plain_anchors(stage: Stage) -> List<Span> {
   var anchors = List<Span>()
   for token in stage.output_tokens {
-    var is_anchor = token.kind != :other
+    var is_anchor = token.kind != :other and token.span.start < token.span.end
     for offset in token.span.start..token.span.end {
       if is_declared_generated(stage, offset) { is_anchor = false }
     }
@@ -214,31 +214,47 @@ pub fn plain_leads_nowhere(chain: [Stage], offset: Int) -> Bool {
     and plain_leads_nowhere(earlier, origin)
 }
 
-// Returns the stage at which the trail of some final output breaks, and the span of its output.
-pub fn plain_break(chain: [Stage], span: Span) -> (Int, Span)? {
-  stage = try chain.last()
+// Returns each piece that some final output is followed back through, with its stage.
+pub fn plain_trail(chain: [Stage], span: Span) -> List<(Int, Span)> {
+  stage = chain.last() else return []
   index = chain.size - 1
-  for offset in span.start..span.end {
-    if is_declared_generated(stage, offset) { return none }
+  var trail = List<(Int, Span)>()
+  for piece in plain_pieces(stage, span) {
+    trail.push_unique((index, piece))
+    original = plain_original(stage, piece) else continue
+    for step in plain_trail(chain[..index], original) { trail.push_unique(step) }
   }
 
-  original = plain_original(stage, span) else return (index, span)
-  plain_break(chain[..index], original)
+  trail
 }
 
-// Whether the trail of some final output passes this span of the output of the stage `index`.
-pub fn plain_reaches(chain: [Stage], span: Span, index: Int, target: Span) -> Bool {
-  stage = chain[chain.size - 1]
-  if index == chain.size - 1 { return span == target }
+fn plain_pieces(stage: Stage, span: Span) -> List<Span> {
   for offset in span.start..span.end {
-    if is_declared_generated(stage, offset) { return false }
+    if is_declared_generated(stage, offset) { return [] }
   }
 
-  plain_original(stage, span) is some(original)
-    and plain_reaches(chain[..chain.size - 1], original, index, target)
+  across = stage.output_tokens
+    .map(token => token.span)
+    .filter(token => token.start < token.end and token.start < span.end and span.start < token.end)
+  if plain_original(stage, span) is not none or across.size < 2 { return [span] }
+
+  var pieces = List<Span>(), start = span.start
+  for end in span.start + 1..=span.end {
+    if end < span.end and not across.any(token => token.start == end or token.end == end) {
+      continue
+    }
+
+    if not plain_is_blank(stage.output[start..end], stage.numbering) {
+      pieces.push(Span { start, end })
+    }
+
+    start = end
+  }
+
+  pieces
 }
 
-fn plain_original(stage: Stage, span: Span) -> Span? {
+pub fn plain_original(stage: Stage, span: Span) -> Span? {
   start = try plain_origin(stage, span.start)
   renamed = stage.output[span.start..span.end]
   for token in stage.input_tokens {

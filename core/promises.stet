@@ -1,15 +1,17 @@
 // What's proved of a report, in the terms of rules.stet. Nothing here is compiled.
 
+part proofs/promises
+
 import ./corrections { Correction }
 import ./drift { Drift, are_in_order }
 import ./mapping { Entry, position_if_fits, same_entry_wins, source_by }
 import ./positions { Position, Span, position_at }
 import ./reports { Report, StageReport }
 import ./rules {
-  are_corrected, avoids_generated, break_at, corrected_origin_at, corrected_source, has_fault,
-  have_modest_columns, is_anchor, is_bad_entry, is_chain, is_generated, is_match, is_placed,
-  is_valid, leads_nowhere, needs_origin, origin_at, original_of, output_position, passes,
-  passes_with, traced_to, trail_at,
+  are_corrected, avoids_generated, breaks_at, corrected_origin_at, corrected_source, fails_at,
+  has_fault, have_modest_columns, is_anchor, is_bad_entry, is_chain, is_cut, is_generated, is_match,
+  is_piece, is_placed, is_token_edge, is_valid, is_white_space, leads_nowhere, needs_origin,
+  origin_at, original_of, output_position, passes, passes_with, traced_to,
 }
 import ./stages { Stage }
 import ./trails { BrokenTrail, Origin }
@@ -116,11 +118,13 @@ pub spec fn lists_just_the_broken_trails(
 ) -> Bool {
   (every trail in trails { is_broken_trail(trail, chain, index) }) and every from, later in chain {
     every token in later.output_tokens {
-      if is_anchor(later, token.span) and break_at(chain, from, token.span, index) is some(span) {
-        any trail in trails {
-          trail.wrong_origin.anchor.span == span
-            and (from < chain.size - 1
-              or (trail.final_stage == from and trail.final_anchor.span == token.span))
+      every broken: Span {
+        if is_anchor(later, token.span) and breaks_at(chain, from, token.span, index, broken) {
+          any trail in trails {
+            trail.wrong_origin.anchor.span == broken
+              and (from < chain.size - 1
+                or (trail.final_stage == from and trail.final_anchor.span == token.span))
+          }
         }
       }
     }
@@ -131,7 +135,7 @@ pub spec fn is_broken_trail(trail: BrokenTrail, chain: [Stage], index: Int) -> B
   from = trail.final_stage
   0 <= index < from < chain.size
     and is_anchor(chain[from], trail.final_anchor.span)
-    and break_at(chain, from, trail.final_anchor.span, index) == trail.wrong_origin.anchor.span
+    and breaks_at(chain, from, trail.final_anchor.span, index, trail.wrong_origin.anchor.span)
     and is_placed(chain[from], trail.final_anchor)
     and is_placed(chain[index], trail.wrong_origin.anchor)
 }
@@ -218,19 +222,14 @@ pub proof fn no_later_stage_hides_a_fault(chain: [Stage], count: Int, index: Int
   require 0 <= index < count <= chain.size, has_fault(chain[..count], index)
   claim has_fault(chain, index)
 
-  trails_ignore_later_stages(chain, count, index)
-}
-
-proof fn trails_ignore_later_stages(chain: [Stage], count: Int, index: Int) {
-  decreases count - index
-  require 0 <= index <= count <= chain.size
-  claim every from in 0..count {
-    every anchor: Span {
-      trail_at(chain[..count], from, anchor, index) == trail_at(chain, from, anchor, index)
+  prove every from in 0..count {
+    every span: Span, broken: Span {
+      fails_at(chain[..count], from, span, index, broken)
+        == fails_at(chain, from, span, index, broken)
     }
+  } by {
+    trails_ignore_later_stages(chain, count, from, index)
   }
-
-  if index < count { trails_ignore_later_stages(chain, count, index + 1) }
 }
 
 // If the report is clean, all the final text is traced to the author's text or to generated text.
@@ -259,32 +258,71 @@ proof fn leads_somewhere(chain: [Stage], final_offset: Int, index: Int) {
   if index < chain.size - 1 { leads_somewhere(chain, final_offset, index + 1) }
 }
 
-// A clean report never lets a name or a literal be traced to other text than its own, unless the
-// tester declared that text was generated or renamed.
+// A clean report never lets a name or a literal that isn't cut be traced to other text than its
+// own, unless the tester declared that text was generated or renamed.
 pub proof fn clean_chain_leads_to_the_same_text(report: Report, chain: [Stage], anchor: Span) {
   require is_chain(chain), is_right_report(report, chain), report.is_clean()
   require every stage in chain { stage.generated.is_empty() and stage.renames.is_empty() }
-  require is_anchor(chain[chain.size - 1], anchor)
+  require is_anchor(chain[chain.size - 1], anchor), is_never_cut(chain, chain.size - 1, anchor)
   claim traced_to(chain, anchor.start, -1) is some(start)
     and chain[0].input.slice(start, start + anchor.end - anchor.start) is some(original)
     and chain[chain.size - 1].output.slice(anchor.start, anchor.end) == original
 
-  keeps_its_text(chain, anchor, 0)
+  is_clean_unless_at_fault(report, chain)
+  final_anchor_never_fails(chain, anchor)
+  whole_keeps_its_text(chain, anchor.start, chain.size - 1, anchor)
 }
 
-proof fn keeps_its_text(chain: [Stage], anchor: Span, index: Int) {
-  decreases chain.size - index
-  require is_chain(chain), 0 <= index < chain.size
-  require every each in 0..chain.size { not has_fault(chain, each) }
-  require every stage in chain { stage.generated.is_empty() and stage.renames.is_empty() }
-  require is_anchor(chain[chain.size - 1], anchor)
-  claim trail_at(chain, chain.size - 1, anchor, index) is some(span)
-    and original_of(chain[index], span) is some(original)
-    and traced_to(chain, anchor.start, index - 1) == original.start
-    and chain[index].input.slice(original.start, original.end) is some(text)
-    and chain[chain.size - 1].output.slice(anchor.start, anchor.end) == text
+// Whether some output of the stage `index` is cut neither there nor at an earlier stage.
+spec fn is_never_cut(chain: [Stage], index: Int, span: Span) -> Bool {
+  decreases index
 
-  if index < chain.size - 1 { keeps_its_text(chain, anchor, index + 1) }
-  prove trail_at(chain, chain.size - 1, anchor, index) is some(span)
-    and original_of(chain[index], span) is not none
+  stage = chain.get(index) else return true
+  not is_cut(stage, span)
+    and if original_of(stage, span) is some(original) {
+      is_never_cut(chain, index - 1, original)
+    } else {
+      true
+    }
+}
+
+// The same holds piece by piece for one that is cut, and only white space is left out.
+pub proof fn clean_chain_leads_each_piece_to_the_same_text(
+  report: Report,
+  chain: [Stage],
+  anchor: Span,
+  offset: Int,
+) {
+  require is_chain(chain), is_right_report(report, chain), report.is_clean()
+  require every stage in chain { stage.generated.is_empty() and stage.renames.is_empty() }
+  require is_anchor(chain[chain.size - 1], anchor), anchor.holds(offset)
+  claim is_kept(chain, chain.size - 1, anchor, offset)
+
+  is_clean_unless_at_fault(report, chain)
+  final_anchor_never_fails(chain, anchor)
+  piece_keeps_its_text(chain, chain.size - 1, anchor, offset)
+}
+
+// Whether a byte of some output of the stage `index` is white space, or is in a piece that leads to
+// the very same text, and likewise at each stage back to the author's input.
+spec fn is_kept(chain: [Stage], index: Int, span: Span, offset: Int) -> Bool {
+  decreases index
+
+  stage = chain.get(index) else return index == -1
+  is_white_space(stage.output, stage.numbering, offset) or any piece: Span {
+    is_piece(stage, span, piece)
+      and piece.holds(offset)
+      and same_text_of(stage, piece) is some(original)
+      and is_kept(chain, index - 1, original, original.start + (offset - piece.start))
+  }
+}
+
+// The input that some output leads to, if that's the very same text.
+spec fn same_text_of(stage: Stage, output: Span) -> Span? {
+  start = try origin_at(stage, output.start)
+  end = start + (output.end - output.start)
+  if not 0 <= start <= end <= stage.input.size { return none }
+  is_same =
+    (try stage.input.slice(start, end)) == (try stage.output.slice(output.start, output.end))
+  if is_same { Span { start, end } } else { none }
 }

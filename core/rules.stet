@@ -290,26 +290,77 @@ pub spec fn traced_to(chain: [Stage], final_offset: Int, index: Int) -> Int? {
   if is_generated(chain[index + 1], offset) { none } else { origin_at(chain[index + 1], offset) }
 }
 
-// Follows an anchor of the stage `from` back to the output of the stage `index`. It's none if the
-// trail broke at a later stage, or has reached generated text.
-pub spec fn trail_at(chain: [Stage], from: Int, anchor: Span, index: Int) -> Span? {
-  decreases from - index
-
-  if not 0 <= index <= from < chain.size { return none }
-  span = if index == from {
-    anchor
-  } else {
-    try original_of(chain[index + 1], try trail_at(chain, from, anchor, index + 1))
-  }
-
-  if avoids_generated(chain[index], span) { span } else { none }
+// Whether the trail of an anchor of the stage `from` breaks at some output of an earlier stage.
+pub spec fn breaks_at(chain: [Stage], from: Int, anchor: Span, index: Int, broken: Span) -> Bool {
+  0 <= from < chain.size
+    and original_of(chain[from], anchor) is some(original)
+    and fails_at(chain, from - 1, original, index, broken)
 }
 
-// The output of an earlier stage at which an anchor's trail breaks, if it does there.
-pub spec fn break_at(chain: [Stage], from: Int, anchor: Span, index: Int) -> Span? {
-  if not 0 <= index < from < chain.size { return none }
-  span = try trail_at(chain, from, anchor, index)
-  if original_of(chain[index], span) is none { span } else { none }
+// Whether some output of the stage `from` is followed back to a piece of the output of the stage
+// `index`, which doesn't lead to matching input.
+pub spec fn fails_at(chain: [Stage], from: Int, span: Span, index: Int, broken: Span) -> Bool {
+  decreases from
+
+  claim if result {
+    0 <= index <= from < chain.size and avoids_generated(chain[index], broken)
+  }
+
+  0 <= from < chain.size and any piece: Span {
+    is_piece(chain[from], span, piece) and match original_of(chain[from], piece) {
+      some(original) => fails_at(chain, from - 1, original, index, broken)
+      none => index == from and broken == piece
+    }
+  }
+}
+
+// Whether a piece is followed back by itself, when a trail comes to some whole text of the output.
+// None is if that touches generated text, and the whole is the only one unless it's cut.
+pub spec fn is_piece(stage: Stage, whole: Span, piece: Span) -> Bool {
+  opaque
+
+  avoids_generated(stage, whole)
+    and if is_cut(stage, whole) {
+      runs_between_edges(stage, whole, piece) and has_text(stage, piece)
+    } else {
+      piece == whole
+    }
+}
+
+pub spec fn is_cut(stage: Stage, whole: Span) -> Bool {
+  original_of(stage, whole) is none and lies_across_two(stage.output_tokens, whole)
+}
+
+pub spec fn lies_across_two(tokens: [Token], span: Span) -> Bool {
+  opaque
+
+  any first in tokens {
+    any second in tokens {
+      first.span != second.span and first.span.overlaps(span) and second.span.overlaps(span)
+    }
+  }
+}
+
+// Whether a piece is what's left between two neighboring cuts, or a cut and an end of the whole.
+pub spec fn runs_between_edges(stage: Stage, whole: Span, piece: Span) -> Bool {
+  whole.start <= piece.start < piece.end <= whole.end
+    and (piece.start == whole.start or is_token_edge(stage.output_tokens, piece.start))
+    and (piece.end == whole.end or is_token_edge(stage.output_tokens, piece.end))
+    and every offset in piece.start + 1..piece.end {
+      not is_token_edge(stage.output_tokens, offset)
+    }
+}
+
+pub spec fn is_token_edge(tokens: [Token], offset: Int) -> Bool {
+  opaque
+
+  any token in tokens {
+    token.span.start < token.span.end and (token.span.start == offset or token.span.end == offset)
+  }
+}
+
+pub spec fn has_text(stage: Stage, span: Span) -> Bool {
+  any offset in span.start..span.end { not is_white_space(stage.output, stage.numbering, offset) }
 }
 
 // The input that some output rightly leads to. That's a matching token, or if the output isn't a
@@ -371,7 +422,8 @@ pub spec fn has_fault(chain: [Stage], index: Int) -> Bool {
     })
     or any from, later in chain {
       any token in later.output_tokens {
-        is_anchor(later, token.span) and break_at(chain, from, token.span, index) is not none
+        is_anchor(later, token.span)
+          and any broken: Span { breaks_at(chain, from, token.span, index, broken) }
       }
     }
 }

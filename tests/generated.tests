@@ -2,9 +2,9 @@
 
 import ../core/helpers { at, span, stage_of }
 import ../core/model {
-  is_declared_generated, plain_anchors, plain_break, plain_faults, plain_head, plain_is_blank,
-  plain_leads_nowhere, plain_offset, plain_passes, plain_position, plain_reaches, plain_trace,
-  with_correction,
+  is_declared_generated, plain_anchors, plain_faults, plain_head, plain_is_blank,
+  plain_leads_nowhere, plain_offset, plain_passes, plain_position, plain_original, plain_trail,
+  plain_trace, with_correction,
 }
 import ../mapcheck {
   Chain, Entry, Kind, Numbering, Rename, Span, Stage, StageReport, Token, verify,
@@ -418,18 +418,16 @@ fn spoiled_chain(words: [(Word, Gap)], links: [Link]) -> List<Stage> {
   chain
 }
 
-test "trails break just where they do in the model" (words: List<(Word, Gap)>, links: [Link; 4]) {
-  chain = spoiled_chain(words, links)
-  var expected = List.filled(4, List<(Int, Span, Span)>()), started = List<(Int, Span)>()
-  for from in reverse 0..4 {
+fn expect_trails_as_in_model(chain: [Stage]) {
+  var expected = List.filled(chain.size, List<(Int, Span, Span)>()), passed = List<(Int, Span)>()
+  for from in reverse 0..chain.size {
     for anchor in plain_anchors(chain[from]) {
-      if started.any(((later, other)) => plain_reaches(chain[..later + 1], other, from, anchor)) {
-        continue
-      }
-
-      started.push((from, anchor))
-      if plain_break(chain[..from + 1], anchor) is some((index, broken)) and index < from {
-        expected[index].push((from, anchor, broken))
+      if passed.has((from, anchor)) { continue }
+      for (index, piece) in plain_trail(chain[..from + 1], anchor) {
+        passed.push((index, piece))
+        if index < from and plain_original(chain[index], piece) is none {
+          expected[index].push((from, anchor, piece))
+        }
       }
     }
   }
@@ -441,12 +439,125 @@ test "trails break just where they do in the model" (words: List<(Word, Gap)>, l
   })
 }
 
-test "adding a stage never clears an earlier one" (words: List<(Word, Gap)>, links: [Link; 4]) {
-  chain = spoiled_chain(words, links)
+test "trails break just where they do in the model" (words: List<(Word, Gap)>, links: [Link; 4]) {
+  expect_trails_as_in_model(spoiled_chain(words, links))
+}
+
+fn expect_no_stage_to_be_cleared(chain: [Stage]) {
   longer = verify(chain).stages
-  for index, stage in verify(chain[..each(1..4)]).stages {
+  for index, stage in verify(chain[..each(1..chain.size)]).stages {
     expect stage.is_clean() or not longer[index].is_clean()
   }
+}
+
+test "adding a stage never clears an earlier one" (words: List<(Word, Gap)>, links: [Link; 4]) {
+  expect_no_stage_to_be_cleared(spoiled_chain(words, links))
+}
+
+// How a template makes the next run of its output. A value that it fills in is one character, so
+// that no trail comes to just part of one.
+type Run = copied(RunSize) | after_comment(RunSize) | filled_in
+type Template { runs: List<Run>, numbering: Numbering }
+
+// Makes up a right template with this output, cut anywhere but in a CR LF. The runs repeat as
+// needed.
+fn template_for(text: Str, template: Template) -> Stage {
+  Template { runs, numbering } = template
+  var input = Lexed {}, output = Lexed {}, renames = List<Rename>(), sources = List<(Int, Bool)>()
+  while output.text.size < text.size {
+    run = runs.get(sources.size % max(runs.size, 1)) else Run.after_comment(1)
+    rest = text[output.text.size..]
+    var size =
+      rest.first_chars(if run is :copied(chars) | :after_comment(chars) { chars } else { 1 }).size
+    if rest.bytes[size - 1..].starts_with("\r\n") { size += 1 }
+    is_copy = run is not :filled_in or size > rest.first_chars(1).size
+    if run is :after_comment(_) { input.add_token("#c#", :other) }
+    if not is_copy {
+      renames.push(Rename { original: "<v a>", renamed: rest[..size] })
+    }
+
+    sources.push((input.text.size, is_copy))
+    input.add_token(if is_copy { rest[..size] } else { "<v a>" }, :other)
+    output.add_token(rest[..size], :other)
+  }
+
+  var stage = Stage {
+    ..stage_of(input.text, text, []),
+    input_tokens: input.tokens,
+    renames,
+    numbering,
+  }
+
+  for index, (source, is_copy) in sources {
+    stage.entries.push(Entry {
+      start: plain_position(text, numbering, output.tokens[index].span.start),
+      end: plain_position(text, numbering, output.tokens[index].span.end),
+      source: plain_position(input.text, numbering, source),
+      is_copy,
+    })
+  }
+
+  Stage { ..stage, output_tokens: output.tokens }
+}
+
+fn after_templates(take chain: List<Stage>, templates: [Template]) -> List<Stage> {
+  for template in templates { chain.insert(0, template_for(chain[0].input, template)) }
+  chain
+}
+
+test "right templates are never blamed, wherever they cut their text" (
+  words: List<(Word, Gap)>,
+  translator: Translator,
+  templates: [Template; 2],
+) {
+  expect verify(after_templates(right_chain(words, [translator]), templates)).is_clean()
+}
+
+// Besides wrong entries, a template may have text between its tokens, names, and empty tokens.
+type Flaw = wrong(Damage) | no_token(u8) | name(u8) | empty_token(u8) | no_renames
+
+fn flawed_templates(
+  words: [(Word, Gap)],
+  link: Link,
+  templates: [(Template, List<Flaw>)],
+) -> List<Stage> {
+  var chain =
+    after_templates(spoiled_chain(words.first_items(6), [link]), templates.map(each => each.0))
+  for index, (_, flaws) in templates {
+    edit stage = chain[templates.size - 1 - index]
+    for flaw in flaws.first_items(6) {
+      count = stage.output_tokens.size
+      if count == 0 { break }
+      match flaw {
+        :wrong(damage) => spoil(edit stage, damage)
+        :no_token(place) => _ = stage.output_tokens.swap_remove(place % count)
+        :name(place) => stage.output_tokens[place % count].kind = :name
+        :empty_token(chars) => {
+          offset = stage.output.first_chars(chars % 16).size
+          stage.output_tokens.push(Token { span: span(offset, offset), kind: :other })
+        }
+        :no_renames => stage.renames = []
+      }
+    }
+  }
+
+  chain
+}
+
+test "the pieces that fail are just those that do in the model" (
+  words: List<(Word, Gap)>,
+  link: Link,
+  templates: [(Template, List<Flaw>); 2],
+) {
+  expect_trails_as_in_model(flawed_templates(words, link, templates))
+}
+
+test "adding a stage never clears an earlier template" (
+  words: List<(Word, Gap)>,
+  link: Link,
+  templates: [(Template, List<Flaw>); 2],
+) {
+  expect_no_stage_to_be_cleared(flawed_templates(words, link, templates))
 }
 
 test "every position is traced as in the model" (words: List<(Word, Gap)>, links: [Link; 3]) {
