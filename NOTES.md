@@ -1,24 +1,25 @@
 # Notes
 
 ## Open questions
-- **Which names and literals count as "preserved"?** The spec doesn't say who decides. Here the tester does: every output token of kind `:name` or `:literal` is an anchor, unless some of it is declared as generated. So a name that the input doesn't have at all fails, since it may be a rename that nobody declared.
-- **Must every stage preserve a later stage's anchors?** Here it must. So a stage is named if it maps a name only by its statement, even with the kind `:other`, or if it builds a later stage's literal from two pieces that it maps rightly. The trail could end there with no finding instead, but then a clean chain might lead a name to other text.
-- **Does a fault count if a later stage throws that text away?** Here it does. The first wrong stage is the earliest one with any finding.
-- **Which stage is wrong if text leads to white space that an earlier stage doesn't map?** Here it's the later one, where that text is unmapped. Naming the earlier one would blame a right stage whenever a later one had drifted.
-- **Should the wrong one of two tokens with the same spelling pass?** Here it does, since the text matches. Catching it would mean assuming that a translator keeps its tokens in order.
 - **Which stage is wrong if only the earlier one takes U+2028 for a line end?** That one needn't map it. A later stage that copies it, in a numbering where it's text, then leads to unmapped white space, and is named. Giving both `has_javascript_line_ends` avoids that.
 - **Should `simple_tokens` end a line at a lone CR, U+2028 or U+2029?** It's given no numbering, so it doesn't, and it takes the last two for letters. A text that has them needs tokens from a real lexer.
-- **Can a stage have several inputs, as a bundler does?** The spec speaks of one, so a stage has one.
 
 ## Rules that must always hold
 1. Text that I declared as generated is never reported for lacking an origin, or for having a wrong one.
 2. An anchor passes only if it leads to an input token that's spelled the same, or that I declared as renamed to it. Every other anchor is reported.
-3. An offset correction is suggested only if adding it to my entries fixes every anchor in the range that it states, whatever ends the lines.
-4. The stage that's named as the first to go wrong has a fault, and no earlier stage has one. Adding a stage never clears an earlier one.
-5. No text that needs an origin goes without one unreported, in one stage or through the whole chain.
-6. However wrong the mapping entries are, I get a report and not a crash.
+3. A piece of a later stage's anchor passes only if it leads to the same text, or through a rename that I declared. Every other piece that's followed back is reported.
+4. An offset correction is suggested only if adding it to my entries fixes every anchor in the range that it states, whatever ends the lines.
+5. The stage that's named as the first to go wrong has a fault, and no earlier stage has one. Adding a stage never clears an earlier one.
+6. No text that needs an origin goes without one unreported, in one stage or through the whole chain.
+7. However wrong the mapping entries are, I get a report and not a crash.
 
 ## Other rules
+- Every output token of kind `:name` or `:literal` is an anchor, unless some of it is generated. So a name that the input doesn't have fails.
+- Every stage must preserve a later stage's anchors, whole or piece by piece. So a stage is named if it maps such a name only by its statement, even with the kind `:other`.
+- A fault counts even if a later stage drops that text.
+- If text leads to white space that an earlier stage doesn't map, it's the later stage that's wrong.
+- An anchor that leads to the wrong one of two tokens with the same spelling passes.
+- A stage has one input.
 - Stages and entries are numbered from 0, as in their lists. Findings give positions in their own stage's numbering.
 - A line ends at LF or CR LF. In a numbering with `has_javascript_line_ends`, a lone CR, U+2028 and U+2029 count as an LF does in every rule, and CR LF is still one line end. The end of a line is in bounds, and so is the end of the text. So is the place between a CR and its LF, where some lexers end a comment.
 - White space means ASCII white space, and the line ends of the numbering of the stage whose text it is. Text that leads to the very end of an earlier stage's output is treated as if it led to white space.
@@ -32,7 +33,10 @@
 - A position that would overflow an Int leads nowhere.
 - Drifts don't overlap. Where several corrections fit, the one that fixes the most failing anchors wins, then the one with the fewest columns, then the fewest lines, and then one of the source.
 - If an anchor isn't a name or a literal of an earlier stage's output, as in a template's run of text, it may also lead to the same text there, though not to part of a longer word.
-- A trail that reaches generated text ends there without a finding, and `trace` ignores any entry that covers generated text.
+- When text is cut, what lies between two tokens is a piece too. A piece keeps any white space at its ends, and has to be all of a token's new spelling to pass by a rename.
+- If several pieces of one anchor come to the same failing text, that's one broken trail. A piece that's just an anchor of its stage is listed under the later anchor alone, as a whole one is.
+- A trail that touches generated text ends there without a finding, and isn't cut. A piece that touches it ends by itself.
+- `trace` ignores any entry that covers generated text.
 - A report's text lists at most 10 findings of each kind for a stage, and counts the rest.
 - `simple_tokens` takes any character that isn't ASCII for a letter, even a byte order mark.
 - A finding quotes at most 40 characters of a text.

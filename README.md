@@ -57,6 +57,8 @@ Entries may nest. Where they overlap, the one that starts last wins, then the on
 
 Every name and literal in the output is an *anchor*, unless some of it is generated. An anchor passes if it leads to the start of an input token that's spelled the same, or was renamed to it. Give the kind `:other` to tokens that the translator needn't preserve, such as keywords, or names that it only maps by statement. In a chain, such a name needs that kind in every later stage too, since each anchor is followed back through all the stages before it.
 
+A template may build a later stage's literal from pieces. So where text that's followed back doesn't pass as a whole, and lies across two or more of that stage's output tokens, it's cut at their edges. Each piece then has to lead to the same text, or to an input token that was renamed to it, and may be cut again further back. A piece that's only white space is left out, and a stage's own anchors are never cut.
+
 `verify` fails with `NoStages` or `InvalidStage` if there are no stages, they don't join up, or the tokens or generated spans don't fit their text. Anything that's wrong with the entries is a finding.
 
 ## What you get
@@ -69,7 +71,7 @@ A `Report` has `is_clean()`, `first_wrong_stage()`, `text()` and `summary(max_pe
 | `unmapped` | Stretches of output that lead to no place in the input. White space needs no origin, so text that leads to an earlier stage's white space, and no further, is unmapped too. |
 | `wrong_origins` | Anchors that failed, and what each leads to. `unexplained()` leaves out those in a drift. |
 | `drifts` | Ranges with two or more failing anchors, and a `Correction` with which every anchor in the range passes. |
-| `broken_trails` | Anchors of later stages that are rightly followed back to this one, and go wrong here. Each is of the final output, unless a stage dropped it or lost it, so `final_stage` says which output has it. |
+| `broken_trails` | Anchors of later stages that are rightly followed back to this one, and go wrong here, with one finding for each piece that does. Each is of the final output, unless a stage dropped it or lost it, so `final_stage` says which output has it. |
 
 A correction adds lines and columns to one side of the entries: to each `source`, or for `:output`, to each `start` and `end`.
 

@@ -66,6 +66,29 @@ pub fn Tokenized.token_at(self, offset: Int) -> Token? {
   if offset < token.span.end { token } else { none }
 }
 
+// Whether a span overlaps two or more tokens.
+pub fn Tokenized.has_two_in(self, span: Span) -> Bool {
+  proved require span.start < span.end
+  claim result == rules.lies_across_two(@tokens, span)
+
+  first = @tokens.partition_point(each => each.span.end <= span.start)
+  @tokens.get(first + 1) is some(second) and second.span.start < span.end
+}
+
+// Returns the first start or end of a token that's after an offset.
+pub fn Tokenized.edge_after(self, offset: Int) -> Int? {
+  claim if result is some(edge) {
+    offset < edge and rules.is_token_edge(@tokens, edge) and @document.text.is_boundary(edge)
+  }
+
+  claim every between in offset + 1..(result else @document.text.size) {
+    not rules.is_token_edge(@tokens, between)
+  }
+
+  token = try @tokens.get(@tokens.partition_point(each => each.span.end <= offset))
+  if offset < token.span.start { token.span.start } else { token.span.end }
+}
+
 // Whether these are the tokens that were declared, apart from the empty ones.
 pub spec fn Tokenized.has_just(self, declared: [Token]) -> Bool {
   every token: Token {

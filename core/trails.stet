@@ -45,7 +45,8 @@ pub data BrokenTrail {
   // it dropped the anchor or lost it.
   final_stage: Int,
   final_anchor: Excerpt,
-  // What it was in the earlier stage's output, and what that leads to.
+  // What it was in the earlier stage's output, or the piece of it that fails, and what that leads
+  // to.
   wrong_origin: WrongOrigin,
 }
 
@@ -58,7 +59,7 @@ pub BrokenTrail is Shown {
 // Where a trail begins: an anchor of some stage, and the input that it rightly leads to.
 type Start { stage: Int, anchor: Span, original: Span }
 
-// Some output of a stage that doesn't lead to matching input.
+// A piece of a stage's output that doesn't lead to matching input.
 type Break { stage: Int, span: Span }
 
 // Where trails go. Many may meet at one huge token, so from there they're followed as one.
@@ -81,12 +82,14 @@ pub fn broken_trails(stages: [IndexedStage]) -> List<List<BrokenTrail>> {
   breaks = breaks_by_input(stages, routes.reached)
   var broken = List.filled(stages.size, List<BrokenTrail>())
   for start in routes.starts {
-    each = breaks[start.stage].get(start.original) else continue
-    broken[each.stage].push(BrokenTrail {
-      final_stage: start.stage,
-      final_anchor: stages[start.stage].output.document.excerpt(start.anchor),
-      wrong_origin: wrong_origin(stages[each.stage], each.span),
-    })
+    found = breaks[start.stage].get(start.original) else continue
+    for each in found {
+      broken[each.stage].push(BrokenTrail {
+        final_stage: start.stage,
+        final_anchor: stages[start.stage].output.document.excerpt(start.anchor),
+        wrong_origin: wrong_origin(stages[each.stage], each.span),
+      })
+    }
   }
 
   broken
@@ -97,7 +100,8 @@ fn routes_of(stages: [IndexedStage]) -> Routes {
   var starts = List<Start>(), reached = List.filled(stages.size, Set<Span>())
   for index in reverse 1..stages.size {
     stage = stages[index]
-    passed = reached[index].filter(span => not stage.generated.overlaps(span))
+    var passed = Set<Span>()
+    for span in reached[index] { passed.extend(pieces_of(stage, span)) }
     var originals = Set.of(passed.filter_map(span => step_back(stage, span)))
     for anchor in anchors_of(stage) {
       if passed.has(anchor.span) { continue }
@@ -113,22 +117,64 @@ fn routes_of(stages: [IndexedStage]) -> Routes {
 }
 
 // For each stage, says where the trails that come to each span of its input go on to break.
-fn breaks_by_input(stages: [IndexedStage], reached: [Set<Span>]) -> List<Map<Span, Break>> {
-  var breaks: List<Map<Span, Break>> = [Map()]
-  for index, stage in stages {
-    var by_output = Map<Span, Break>()
+fn breaks_by_input(stages: [IndexedStage], reached: [Set<Span>]) -> List<Map<Span, Set<Break>>> {
+  var breaks: List<Map<Span, Set<Break>>> = [Map()]
+  for index in 0..stages.size {
+    var by_output = Map<Span, Set<Break>>()
     for span in reached[index] {
-      if stage.generated.overlaps(span) { continue }
-      by_output[span] = match step_back(stage, span) {
-        some(original) => breaks[index].get(original) else continue
-        none => Break { stage: index, span }
-      }
+      found = breaks_from(stages, index, span, breaks[index])
+      if not found.is_empty() { by_output[span] = found }
     }
 
     breaks.push(by_output)
   }
 
   breaks
+}
+
+// Returns where a trail that comes to some output of a stage breaks, there or further back.
+fn breaks_from(
+  stages: [IndexedStage],
+  index: Int,
+  span: Span,
+  by_input: Map<Span, Set<Break>>,
+) -> Set<Break> {
+  var found = Set<Break>(), merged = Set<Span>()
+  for piece in pieces_of(stages[index], span) {
+    match step_back(stages[index], piece) {
+      none => found.add(Break { stage: index, span: piece })
+      // Many pieces may lead to one huge token, whose breaks are only added once.
+      some(original) => if by_input.get(original) is some(earlier) and merged.add(original) {
+        found.add_all(earlier)
+      }
+    }
+  }
+
+  found
+}
+
+// Returns the pieces in which some output is followed back, in order. That's the whole of it,
+// unless it fails and lies across several tokens, as a literal that a template put together does.
+fn pieces_of(stage: IndexedStage, whole: Span) -> List<Span> {
+  if stage.generated.overlaps(whole) { return [] }
+  if not stage.output.has_two_in(whole) or step_back(stage, whole) is not none { return [whole] }
+
+  var pieces = List<Span>(), start = whole.start
+  while start < whole.end {
+    piece = Span { start, end: min(stage.output.edge_after(start) else whole.end, whole.end) }
+    if has_text(stage, piece) { pieces.push(piece) }
+    start = piece.end
+  }
+
+  pieces
+}
+
+fn has_text(stage: IndexedStage, span: Span) -> Bool {
+  for offset in span.start..span.end {
+    if not stage.output.document.is_white_space(offset) { return true }
+  }
+
+  false
 }
 
 // Returns the input that some output leads to, if that matches it.

@@ -2,7 +2,7 @@
 // about a tenth of its limit or less, and would need several times the limit if it did grow so.
 
 import tasks
-import ../mapcheck { Entry, Position, Rename, Span, Stage, simple_tokens, verify }
+import ../mapcheck { Entry, Position, Rename, Span, Stage, Token, simple_tokens, verify }
 
 const cpu_limit = 5s
 
@@ -122,8 +122,32 @@ fn renamed_from(huge: Str, count: Size) -> Stage {
   }
 }
 
+// Repeats a piece, as a token each time, and leads them all to the start of the input.
+fn joined_from(input: Str, piece: Str, count: Size) -> Stage {
+  output_tokens = List.filled_by(count, n => Token {
+    span: Span { start: n * piece.size, end: (n + 1) * piece.size },
+    kind: :other,
+  })
+
+  Stage { ..stage_of(input, piece.repeat(count), [Entry.point(at(1, 1), at(1, 1))]), output_tokens }
+}
+
+// Each piece of a name was renamed from the whole name, so the ways back multiply at each stage.
+fn checks_pieces_of_pieces(count: Size, stages: Size) -> Bool {
+  name = "a".repeat(count)
+  multiply = Stage {
+    ..joined_from(name, "a", count),
+    renames: [Rename { original: name, renamed: "a" }],
+  }
+
+  var chain = List.filled(stages, multiply)
+  chain.insert(0, joined_from("?", "a", count))
+  chain.push(renamed_from(name, 1))
+  verify(chain).stages[0].broken_trails.size == count
+}
+
 // What the stage before does to make the huge token, if there's such a stage.
-type Maker = nobody | copier | renamer | wrong_renamer
+type Maker = nobody | copier | joiner | renamer | wrong_renamer
 type Trouble = no_trouble | stray_names | sources_off
 
 fn maker_of(huge: Str, maker: Maker) -> Stage? {
@@ -131,6 +155,7 @@ fn maker_of(huge: Str, maker: Maker) -> Stage? {
   match maker {
     :nobody => none
     :copier => stage_of(huge, huge, points)
+    :joiner => joined_from("a".repeat(20), "a".repeat(20), huge.size / 20)
     :renamer => Stage {
       ..stage_of("h", huge, points),
       renames: [Rename { original: "h", renamed: huge }],
@@ -181,6 +206,8 @@ fn main() {
     holds_in_time("names that were renamed from a huge token", () => {
       verify([renamed_from("a".repeat(3_200_000), 320_000)]).is_clean()
     }),
+    holds_in_time("many pieces of pieces", () => checks_pieces_of_pieces(100_000, 1)),
+    holds_in_time("pieces of pieces in many stages", () => checks_pieces_of_pieces(2, 100)),
   ]
 
   for pattern in Pattern.all {

@@ -1,7 +1,7 @@
 // Templates that build a literal from pieces, with a right compiler after them.
 
 import ../core/helpers { at, span, stage_of }
-import ../mapcheck { Entry, Rename, Stage, Token, verify }
+import ../mapcheck { Entry, Numbering, Rename, Stage, Token, verify }
 
 // Makes a token of the kind `:other` from each run of a text.
 fn tokens_of(runs: [Str]) -> List<Token> {
@@ -79,4 +79,55 @@ test "a piece is followed back through earlier stages" {
     "0: `\"Hi there\"` at 1:5 in the output of stage 2, since `there\"` at 1:14 leads to"
       + " `say(\"Hi ` at 1:1",
   ]
+}
+
+// The output's runs make up one literal, and all of them lead to a `?`.
+fn all_wrong(runs: [Str]) -> Stage {
+  template(["?"], runs, [range(1, runs.join("").char_count() + 1, 1)])
+}
+
+fn failing_pieces(first: Stage) -> List<Text> {
+  text = first.output
+  compile = Stage {
+    ..stage_of(text, text, [Entry.copied(at(0, 0), at(0, text.size), at(0, 0))]),
+    numbering: Numbering.offsets(),
+  }
+
+  verify([first, compile]).stages[0].broken_trails.map(trail => trail.wrong_origin.anchor.preview)
+}
+
+test "each piece that fails is listed in order, unless it's only white space" {
+  expect failing_pieces(all_wrong(["'a ", " \t", " b", "'"])) == ["'a ", " b", "'"]
+}
+
+test "a piece of U+2028 is left out where that ends a line" {
+  stage = all_wrong(["'", "\u{2028}", "'"])
+  expect failing_pieces(stage).size == 3
+  expect failing_pieces(Stage { ..stage, numbering: Numbering.source_map() }) == ["'", "'"]
+}
+
+test "text between tokens is a piece too, but it takes two tokens to cut any" {
+  var stage = all_wrong(["'", "a", "b", "c", "'"])
+  stage.output_tokens = [stage.output_tokens[1], stage.output_tokens[3]]
+  expect failing_pieces(stage) == ["'", "a", "b", "c", "'"]
+  stage.output_tokens[1].span.end = 3
+  expect failing_pieces(stage) == ["'abc'"]
+}
+
+test "text that passes whole isn't cut" {
+  expect findings([template(["'a", "b'"], ["'a", "b'"], [range(1, 5, 1)])]) == []
+}
+
+test "a piece may be cut again, and ends by itself in generated text" {
+  first = template(["'a", "?"], ["'a", "b", "#", "c'"], [copied(1, 3, 1), range(3, 7, 3)])
+  second = template(["'ab", "#", "c'"], ["'ab", "c'"], [copied(1, 4, 1), copied(4, 6, 5)])
+  expect findings([Stage { ..first, generated: [span(4, 6)] }, second])
+    == ["0: `'abc'` at 1:1 in the output of stage 2, since `b` at 1:3 leads to `?` at 1:3"]
+}
+
+test "two pieces that fail at the same text are listed once" {
+  first = template(["'", "?"], ["'", "a"], [range(1, 2, 1), range(2, 3, 2)])
+  twice = template(["'", "a"], ["'", "a", "a", "'"], [range(1, 5, 1), range(2, 4, 2)])
+  expect findings([first, twice])
+    == ["0: `'aa'` at 1:1 in the output of stage 2, since `a` at 1:2 leads to `?` at 1:2"]
 }
