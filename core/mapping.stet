@@ -246,12 +246,6 @@ pub fn Mapping.first_rival(self, last: Int) -> Int {
 
   var first = last
   for place, rival in reverse @segments[..last] {
-    invariant place <= first <= last
-    invariant every done in place..last + 1 {
-      @segments[done].covers_same_as(@segments[last])
-        and @segments[first].index <= @segments[done].index
-    }
-
     if not rival.covers_same_as(@segments[last]) { break }
     if rival.index < @segments[first].index { first = place }
   }

@@ -222,7 +222,6 @@ pub fn Document.position_of(self, offset: Int) -> Position {
 pub fn Document.offset_of(self, position: Position) -> Int? {
   claim result == offset_at(@text, @numbering, position)
 
-  proof lines_rise(@text, @numbering)
   proof units_rise(@text, @numbering.unit)
   if position.line < @numbering.first_line or position.column < @numbering.first_column {
     return none

@@ -227,8 +227,6 @@ pub proof fn no_later_stage_hides_a_fault(chain: [Stage], count: Int, index: Int
       fails_at(chain[..count], from, span, index, broken)
         == fails_at(chain, from, span, index, broken)
     }
-  } by {
-    trails_ignore_later_stages(chain, count, from, index)
   }
 }
 

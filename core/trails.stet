@@ -329,13 +329,9 @@ fn pieces_of(stage: IndexedStage, whole: Span) -> List<Span> {
   var pieces = List<Span>(), start = whole.start
   while start < whole.end {
     decreases whole.end - start
-    invariant whole.start <= start <= whole.end and stage.declared.output.is_boundary(start)
     invariant start == whole.start
       or start == whole.end
       or rules.is_token_edge(stage.declared.output_tokens, start)
-    invariant every piece in pieces {
-      is_text_of(piece, stage.declared.output) and rules.is_piece(stage.declared, whole, piece)
-    }
 
     invariant every piece: Span {
       if rules.is_piece(stage.declared, whole, piece) and piece.start < start { pieces.has(piece) }

@@ -51,15 +51,6 @@ proof fn across_char(text: Str, numbering: Numbering, offset: Int) {
     == if numbering.unit is :bytes { end - offset } else { units_at(text, numbering.unit, offset) }
 }
 
-proof fn lines_rise(text: [u8], numbering: Numbering) {
-  claim every later in 0..text.size + 1 {
-    every earlier in 0..later {
-      lines_to(text, numbering, earlier) + Int(starts_line(text, numbering, later))
-        <= lines_to(text, numbering, later)
-    }
-  }
-}
-
 // Each character is at least one unit, and no more units than bytes.
 proof fn units_rise(text: Str, unit: Unit) {
   require is_utf8(text)

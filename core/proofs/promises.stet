@@ -2,17 +2,6 @@
 
 part of promises
 
-proof fn trails_ignore_later_stages(chain: [Stage], count: Int, from: Int, index: Int) {
-  decreases from
-  require 0 <= count <= chain.size, from < count
-  claim every span: Span, broken: Span {
-    fails_at(chain[..count], from, span, index, broken)
-      == fails_at(chain, from, span, index, broken)
-  }
-
-  if from >= 0 { trails_ignore_later_stages(chain, count, from - 1, index) }
-}
-
 spec fn never_fails(chain: [Stage], from: Int, span: Span) -> Bool {
   every index in 0..chain.size {
     every broken: Span { not fails_at(chain, from, span, index, broken) }
@@ -24,12 +13,7 @@ proof fn final_anchor_never_fails(chain: [Stage], anchor: Span) {
   require is_anchor(chain[chain.size - 1], anchor)
   claim never_fails(chain, chain.size - 1, anchor)
 
-  last = chain.size - 1
-  prove passes(chain[last], anchor)
-  prove original_of(chain[last], anchor) is not none
-  prove every index in 0..chain.size {
-    every broken: Span { not breaks_at(chain, last, anchor, index, broken) }
-  }
+  prove original_of(chain[chain.size - 1], anchor) is not none
 }
 
 // Without renames, a piece of text that never fails leads to the same text, which never fails.
@@ -41,16 +25,6 @@ proof fn piece_steps_back(chain: [Stage], index: Int, span: Span, piece: Span) {
     and never_fails(chain, index - 1, original)
 
   prove not fails_at(chain, index, span, index, piece)
-
-  if original_of(chain[index], piece) is some(original) {
-    prove every earlier in 0..chain.size {
-      every broken: Span {
-        if fails_at(chain, index - 1, original, earlier, broken) {
-          fails_at(chain, index, span, earlier, broken)
-        }
-      }
-    }
-  }
 }
 
 proof fn whole_keeps_its_text(chain: [Stage], final_offset: Int, index: Int, span: Span) {

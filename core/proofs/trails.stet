@@ -166,14 +166,7 @@ proof fn anchor_is_listed(
   prove is_leg(chain[from], legs[from].arrivals, legs[from].starts, legs[from - 1].arrivals)
 
   if is_passed(chain[from], legs[from].arrivals, anchor) {
-    prove any span in legs[from].arrivals {
-      rules.fails_at(chain, from, span, each.stage, each.span)
-    }
-
     arrivals_are_listed(broken, legs, chain, from, each)
-  } else if rules.original_of(chain[from], anchor) is some(original) {
-    prove legs[from].starts.has(Start { anchor, original })
-    prove lists_start(broken, chain, from, Start { anchor, original })
   }
 }
 
