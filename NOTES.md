@@ -33,7 +33,7 @@
 - A position that would overflow an Int leads nowhere.
 - Drifts don't overlap. Where several corrections fit, the one that fixes the most failing anchors wins, then the one with the fewest columns, then the fewest lines, and then one of the source.
 - If an anchor isn't a name or a literal of an earlier stage's output, as in a template's run of text, it may also lead to the same text there, though not to part of a longer word.
-- When text is cut, what lies between two tokens is a piece too. A piece keeps any white space at its ends, and has to be all of a token's new spelling to pass by a rename.
+- When text is cut, what lies between two tokens is a piece too. A piece keeps any white space at its ends, and a rename has to give just the piece's text.
 - If several pieces of one anchor come to the same failing text, that's one broken trail. A piece that's just an anchor of its stage is listed under the later anchor alone, as a whole one is.
 - A trail that touches generated text ends there without a finding, and isn't cut. A piece that touches it ends by itself.
 - `trace` ignores any entry that covers generated text.

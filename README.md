@@ -82,6 +82,7 @@ A correction adds lines and columns to one side of the entries: to each `source`
 - An anchor that leads to the wrong one of two tokens with the same spelling passes.
 - Only an anchor's start is looked up, so the later lines of a literal may lead anywhere in the input.
 - A stage that doesn't find the names in its text, such as a template engine, is checked by the anchors of the stage that does. If those fail there, a fault in the earlier stage may only show once the later one is mended.
+- `simple_tokens` takes U+2028 and U+2029 for letters, so a source map of a text that has them needs tokens from a real lexer.
 - Moving a copy doesn't change the columns of its later lines. So if those were indented, their anchors are wrong origins that no drift explains. Give each line an entry of its own.
 - The search for drift is bounded. Each failing anchor is tried against the 4 nearest tokens of its spelling in each direction, and likewise for the first 4 spellings that were renamed to it. `Chain(stages).verify(drift_reach: 50)` tries more. In long text that repeats, such as a table of zeros, and just after it, only some of the anchors are tried. The anchors of a drift that's missed are still reported as wrong origins.
 - A stage with a million anchors took 4 to 12 seconds, or 40 if its entries were random, and the run needed under 2 GB. [test/large.stet](test/large.stet) measures the time.
@@ -98,13 +99,13 @@ These hold for `verify`, and for `Chain(stages)` and its methods, in every numbe
 - An entry is listed as bad exactly when it's out of bounds, runs backward, splits a token or conflicts with an earlier one, apart from the exceptions in [NOTES.md](NOTES.md).
 - Every anchor in a drift's range passes once its correction is added to every entry, unless that overflows or an output column is beyond ±2^60. Each range starts at an anchor that fails, and no two overlap.
 - `unexplained()` leaves out just the wrong origins that start in a drift's range, and that drift's correction fixes them.
-- A trail is listed as broken at some text of a stage exactly when an anchor of a later stage is rightly followed back to that text, meets no generated text, and goes wrong there. Every such anchor of the final output is named.
+- A trail is listed as broken at some text of a stage exactly when an anchor of a later stage, or a piece of one, is rightly followed back to that text, meets no generated text, and goes wrong there without being cut. Every such anchor of the final output is named.
 - A stage that's wrong is still wrong when more stages are added.
 - The start and end positions of unmapped stretches, failing anchors, broken trails and drifts are right in their stage's numbering.
 - A stage's `is_clean()` is false exactly when it has a bad entry, unmapped text, a failing anchor or a broken trail. `first_wrong_stage()` is the earliest such stage, and the report is clean if there's none.
 - `trace` follows the entries of each stage in turn, and stops at the first stage that generated the text or has no origin for it.
 - If the report is clean, `trace` loses no character of the final output, other than white space.
-- If the report is clean, and no stage declares renames or generated text, every name and literal in the final output leads to the very same text in the author's input.
+- If the report is clean, and no stage declares renames or generated text, every name and literal in the final output that's never cut leads to the very same text in the author's input. For the others, that holds piece by piece: each character but white space is in a piece that leads to the very same text, at every stage.
 - The tokens from `simple_tokens` fit their text and don't overlap.
 
 "Leads to" is part of what's proved. Converting a position gives the same answer as counting from the start of the text, and a lookup gives the same as trying every entry. [core/rules.stet](core/rules.stet) defines the terms from what you declared, without calling the checks' code, and [core/promises.stet](core/promises.stet) states the promises in those terms.
@@ -115,9 +116,10 @@ The proofs don't cover running out of memory, or how long a call takes. They ass
 
 - **That a drift is found at all,** which correction wins, and its count of `failures`. Finding none would keep every promise above, and the anchors would still be listed as wrong origins. Generated inputs test that a shift of every entry is found and that the count is right. Examples test the ranking and the reach.
 - **What a finding says is wrong:** a bad entry's `fault`, a wrong origin's `found`, and each `preview`. Faults are compared with a plain model, and the rest have examples.
+- **That the order of the entries makes no difference** to a lookup, unless two cover just the same output and have different sources.
 - **The order of findings** other than drifts, that none is listed twice, where one unmapped stretch ends and the next begins, and `anchor_count`.
 - **The wording** of reports, corrections and failures, and which mistake an `InvalidStage` names.
 - **How `simple_tokens` splits a text,** and what the shorthands for an `Entry` or a `Numbering` make.
-- **Speed,** by [test/large.stet](test/large.stet), and by [test/growth.stet](test/growth.stet), which limits the time for inputs that repeat or overlap.
+- **Speed,** by [test/large.stet](test/large.stet), and by [test/growth.stet](test/growth.stet), which limits the time for inputs that repeat or overlap, and for many names that lead to one huge token.
 
-[tests/generated.tests](tests/generated.tests) also checks the rules themselves. It runs a made-up translator, whose right chains have to be clean, then spoils the entries and compares reports and traces with a separate [plain model](core/model.tests). Its texts come in every numbering, with characters of several bytes, every kind of line end and tokens of several lines.
+[tests/generated.tests](tests/generated.tests) also checks the rules themselves. It runs a made-up translator and made-up templates, whose right chains have to be clean, then spoils the entries and compares reports and traces with a separate [plain model](core/model.tests). Its texts come in every numbering, with characters of several bytes, every kind of line end and tokens of several lines.

@@ -48,8 +48,8 @@ pub data BrokenTrail {
   // it dropped the anchor or lost it.
   final_stage: Int,
   final_anchor: Excerpt,
-  // What it was in the earlier stage's output, or the piece of it that fails, and what that leads
-  // to.
+  // What it, or the piece of it that fails, was in the earlier stage's output, and where that
+  // leads.
   wrong_origin: WrongOrigin,
 }
 
@@ -69,8 +69,7 @@ type Leg { arrivals: Set<Span>, starts: List<Start> }
 // A piece of a stage's output that doesn't lead to matching input.
 type Break { stage: Int, span: Span }
 
-// Where the trails that come to each span of a text go on to break. A span with no breaks is left
-// out.
+// Where the trails that come to each span of a text go on to break, for the spans that have any.
 type Breaks = Map<Span, Set<Break>>
 
 // Returns the trails that break at each stage. The last stage has none, since the anchors that
@@ -102,10 +101,8 @@ pub fn broken_trails(stages: [IndexedStage]) -> List<List<BrokenTrail>> {
       prove is_start(start, chain[from]) and legs[from - 1].arrivals.has(start.original)
       prove has_breaks_of(breaks[from - 1], chain, from - 1, start.original)
       found = breaks[from - 1].get(start.original) else continue
-      spec before = broken
       add_trails(edit broken, stages, from, start.anchor, found)
       prove lists_start(broken, chain, from, start)
-      prove every other in legs[from].starts[..done] { lists_start(broken, chain, from, other) }
     }
   }
 
@@ -118,6 +115,7 @@ pub fn broken_trails(stages: [IndexedStage]) -> List<List<BrokenTrail>> {
   broken
 }
 
+// Lists each break of one anchor under the stage at which it is.
 fn add_trails(
   edit broken: List<List<BrokenTrail>>,
   stages: [IndexedStage],
