@@ -1,17 +1,18 @@
 # Notes
 
 ## Open questions
-- **Which stage is wrong if only the earlier one takes U+2028 for a line end?** That one needn't map it. A later stage that copies it, in a numbering where it's text, then leads to unmapped white space, and is named. Giving both `has_javascript_line_ends` avoids that.
-- **Should `simple_tokens` end a line at a lone CR, U+2028 or U+2029?** It's given no numbering, so it doesn't, and it takes the last two for letters. A text that has them needs tokens from a real lexer.
+- **Does "today's programs still compile" cover a pattern that lists every field of a record?** I took it not to, since an entry has to say more than it did. `Stage`, `Entry`, `WrongOrigin` and `BadEntry` have new fields with defaults, so such a pattern needs a `..`.
+- **Should a null in a map's `sources`, or a null for `names` or `sourcesContent`, be read?** It fails as a wrong type. Only an item of `sourcesContent` may be null.
 
 ## Rules that must always hold
 1. Text that I declared as generated is never reported for lacking an origin, or for having a wrong one.
-2. An anchor passes only if it leads to an input token that's spelled the same, or that I declared as renamed to it. Every other anchor is reported.
-3. A piece of a later stage's anchor passes only if it leads to the same text, or through a rename that I declared. Every other piece that's followed back is reported.
-4. An offset correction is suggested only if adding it to my entries fixes every anchor in the range that it states, whatever ends the lines.
+2. An anchor passes only if, in the input that its entry names, it leads to a token that's spelled the same, that I declared as renamed to it, or that the entry's own name fits. Every other anchor is reported.
+3. A piece of a later stage's anchor passes only if it leads to the same text, or through a rename that I declared or an entry's fitting name. Every other piece that's followed back is reported.
+4. An offset correction is suggested only if adding it to my entries fixes every anchor in the range that it states, whatever ends the lines. It never changes an entry's input or its name.
 5. The stage that's named as the first to go wrong has a fault, and no earlier stage has one. Adding a stage never clears an earlier one.
 6. No text that needs an origin goes without one unreported, in one stage or through the whole chain.
 7. However wrong the mapping entries are, I get a report and not a crash.
+8. Whatever a source map's text is, I get either just the entries that it encodes or a failure that says why, and never a crash.
 
 ## Other rules
 - Every output token of kind `:name` or `:literal` is an anchor, unless some of it is generated. So a name that the input doesn't have fails.
@@ -19,16 +20,21 @@
 - A fault counts even if a later stage drops that text.
 - If text leads to white space that an earlier stage doesn't map, it's the later stage that's wrong.
 - An anchor that leads to the wrong one of two tokens with the same spelling passes.
-- A stage has one input.
+- A stage that copies a U+2028 as text is wrong if the stage before took it for a line end and didn't map it. Giving both `has_javascript_line_ends` avoids that.
+- The first stage may have any number of inputs, even none, and a later one has exactly one. Inputs are told apart by their place in the list, so two may have the same name.
+- A stage that has `inputs` is refused if it also has an `input` or `input_tokens`. A stage's renames hold in all of its inputs.
 - Stages and entries are numbered from 0, as in their lists. Findings give positions in their own stage's numbering.
 - A line ends at LF or CR LF. In a numbering with `has_javascript_line_ends`, a lone CR, U+2028 and U+2029 count as an LF does in every rule, and CR LF is still one line end. The end of a line is in bounds, and so is the end of the text. So is the place between a CR and its LF, where some lexers end a comment.
 - White space means ASCII white space, and the line ends of the numbering of the stage whose text it is. Text that leads to the very end of an earlier stage's output is treated as if it led to white space.
 - Tokens may come in any order, and empty ones are ignored, though they still have to be in bounds. The kinds of input tokens don't matter.
 - A rename goes one way, and two renames in one stage don't combine. A name that has a rename may also keep its spelling.
 - An entry may begin or end inside a token at the edge of a line, or next to generated text.
-- An entry that starts in generated text may have any source, such as line 0, and conflicts with no other. Its output positions still have to be in bounds, and any other text that it covers is checked as usual.
+- An entry that starts in generated text may have any source, such as line 0 or an input that isn't listed, and any name, even one that isn't listed. It conflicts with no other. Its output positions still have to be in bounds, and any other text that it covers is checked as usual.
 - The end of a copy's source isn't checked if the copy ends in generated text.
-- Two entries conflict only if they cover just the same output and have different sources. Whether each is a copy doesn't matter. The bad entry is the one that differs from the first that's listed, even if it's a copy and wins.
+- Two entries conflict only if they cover just the same output and have different sources. The same position in two inputs is two sources, and having no source differs from having one. Names don't matter, and nor does whether each is a copy. The bad entry is the one that differs from the first that's listed, even if it's a copy and wins.
+- An entry with no source isn't bad for that. The spans where such entries win take in any line end that they cover, and neighboring ones are joined.
+- A name that fits renames just the whole output token that starts at its entry's start, of any kind. The name of an entry that leads nowhere never fits.
+- An anchor that keeps its spelling passes even if its entry's name doesn't fit. The entry is still bad.
 - An empty entry covers nothing, but it does end the point entry before it.
 - A position that would overflow an Int leads nowhere.
 - Drifts don't overlap. Where several corrections fit, the one that fixes the most failing anchors wins, then the one with the fewest columns, then the fewest lines, and then one of the source.
@@ -38,5 +44,8 @@
 - A trail that touches generated text ends there without a finding, and isn't cut. A piece that touches it ends by itself.
 - `trace` ignores any entry that covers generated text.
 - A report's text lists at most 10 findings of each kind for a stage, and counts the rest.
-- `simple_tokens` takes any character that isn't ASCII for a letter, even a byte order mark.
-- A finding quotes at most 40 characters of a text.
+- `simple_tokens` takes any character that isn't ASCII for a letter, even a byte order mark, U+2028 or U+2029. Only an LF ends its lines.
+- A finding quotes at most 40 characters of a text or of an entry's name, but all of an input's name.
+- In a map's `mappings`, an empty segment fails, even after a line's last comma. A number may have any count of leading zeros, and minus zero is 0. Only the numbers as they're written have to be under 2^31 in size, and not their sums.
+- A map's `sourceRoot` is ignored, so a text is supplied under just the name in `sources`. A text that's supplied for no source is ignored too.
+- If a map repeats a field, the last one counts, as in JavaScript. Its `sourcesContent` may be shorter or longer than its `sources`.
