@@ -15,6 +15,7 @@ import ./core/chains
 import ./core/corrections
 import ./core/drift
 import ./core/entry_checks
+import ./core/inputs
 import ./core/lexer
 import ./core/mapping
 import ./core/positions
@@ -73,6 +74,7 @@ pub type Base = positions.Base
 
 // What the tester supplies.
 pub type Stage = stages.Stage
+pub type Input = inputs.Input
 pub type Token = tokens.Token
 pub type Kind = tokens.Kind
 pub type Entry = mapping.Entry

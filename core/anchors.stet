@@ -1,5 +1,6 @@
 // Checks that each name and literal in a stage's output leads to its own text in the input.
 
+import ./mapping { Lead }
 import ./positions { Excerpt, Position, Span }
 import ./rules
 import ./stages { IndexedStage, Stage }
@@ -17,6 +18,8 @@ pub type Found =
   | between_tokens(Position)
   | inside_token(Position, Excerpt)
   | other_token(Excerpt)
+  // The stage has no input with this index.
+  | unknown_input(Int)
 
 pub WrongOrigin is Shown {
   fn text(self) -> Text {
@@ -26,6 +29,7 @@ pub WrongOrigin is Shown {
       :between_tokens(source) => "{@anchor} leads to {source}, where there's no token"
       :inside_token(source, token) => "{@anchor} leads to {source}, which is inside {token}"
       :other_token(token) => "{@anchor} leads to {token}"
+      :unknown_input(index) => "{@anchor} leads to source {index}, which isn't listed"
     }
   }
 }
@@ -91,29 +95,24 @@ pub fn passes(stage: IndexedStage, anchor: Anchor) -> Bool {
   proved require anchor.is_in(stage.declared)
   claim result == rules.passes(stage.declared, anchor.span)
 
-  stage.mapping.source_of(anchor.position) is some(source) and matches_at(stage, anchor, source)
+  stage.mapping.source_of(anchor.position) is some(lead)
+    and matching_token(stage, anchor.span, lead) is not none
 }
 
-pub fn matches_at(stage: IndexedStage, anchor: Anchor, source: Position) -> Bool {
-  proved require anchor.is_in(stage.declared)
-
-  stage.input.document.offset_of(source) is some(offset)
-    and matching_token(stage, anchor.span, offset) is not none
-}
-
-// Returns the input token that starts at an offset, if it's spelled like the output in `span` or
-// was renamed to it.
-pub fn matching_token(stage: IndexedStage, span: Span, offset: Int) -> Token? {
+// Returns the input token that starts at a lead, if it's spelled like the output in `span` or was
+// renamed to it.
+pub fn matching_token(stage: IndexedStage, span: Span, lead: Lead) -> Token? {
   proved require rules.fits(span, stage.declared.output)
-  claim (result is not none) == rules.has_match_at(stage.declared, offset, span)
+  claim (result is not none) == rules.has_match_at(stage.declared, lead, span)
   claim if result is some(token) {
-    token.span.start == offset and rules.is_match(stage.declared, token.span, span)
+    rules.offset_of(stage.declared, lead) == token.span.start
+      and rules.is_match(stage.declared, lead, token.span, span)
   }
 
-  token = try stage.input.token_at(offset)
+  token = try stage.token_starting_at(lead)
   spelling = stage.output.spelling(span)
-  is_match = token.span.start == offset
-    and (stage.input.spelling(token.span) == spelling or stage.renames.allows(token, spelling))
+  is_match = stage.inputs[lead.input].spelling(token.span) == spelling
+    or stage.renames.allows(lead.input, token, spelling)
 
   if is_match { token } else { none }
 }
@@ -150,9 +149,11 @@ pub fn wrong_origin(stage: IndexedStage, span: Span) -> WrongOrigin {
 
 // Describes what an output position leads to.
 fn found_from(stage: IndexedStage, position: Position) -> Found {
-  source = stage.mapping.source_of(position) else return :no_entry
-  offset = stage.input.document.offset_of(source) else return :out_of_bounds(source)
-  token = stage.input.token_at(offset) else return :between_tokens(source)
-  excerpt = stage.input.document.excerpt(token.span)
+  lead = stage.mapping.source_of(position) else return :no_entry
+  input = stage.inputs.get(lead.input) else return :unknown_input(lead.input)
+  source = lead.position
+  offset = input.document.offset_of(source) else return :out_of_bounds(source)
+  token = input.token_at(offset) else return :between_tokens(source)
+  excerpt = input.document.excerpt(token.span)
   if token.span.start == offset { :other_token(excerpt) } else { :inside_token(source, excerpt) }
 }

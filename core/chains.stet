@@ -8,7 +8,7 @@ import ./positions { Position, offset_at }
 import ./promises { is_right_origin, is_right_report, keeps_promises, lists_just_the_unmapped_text }
 import ./reports { Report, StageReport }
 import ./rules
-import ./stages { IndexedStage, InvalidStage, Stage, declared }
+import ./stages { IndexedStage, InvalidStage, Stage, declared, only_input }
 import ./trails { BrokenTrail, Origin, broken_trails, trace_back }
 
 pub type Chain { stages: List<IndexedStage> } where stages.size > 0
@@ -33,8 +33,10 @@ pub fn Chain.new(stages: [Stage]) -> Chain fails InvalidStage | NoStages {
 
   if stages.is_empty() { fail NoStages {} }
   for index in 1..stages.size {
-    if stages[index].input != stages[index - 1].output {
-      fail InvalidStage { name: stages[index].name, mistake: :not_previous_output }
+    name = stages[index].name
+    input = only_input(stages[index]) else fail InvalidStage { name, mistake: :not_one_input }
+    if input != stages[index - 1].output {
+      fail InvalidStage { name, mistake: :not_previous_output }
     }
   }
 

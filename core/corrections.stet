@@ -1,7 +1,7 @@
 // Offset corrections, and the guessing of ones that are worth trying.
 
-import ./anchors { Anchor, matches_at }
-import ./mapping { Segment, carried }
+import ./anchors { Anchor, matching_token }
+import ./mapping { Lead, Segment, carried }
 import ./positions { Position }
 import ./rules
 import ./stages { IndexedStage }
@@ -32,11 +32,12 @@ pub fn fixes(correction: Correction, stage: IndexedStage, anchor: Anchor) -> Boo
   proved require anchor.is_in(stage.declared)
   claim result == rules.passes_with(stage.declared, anchor.span, correction)
 
-  correction.source_of(stage, anchor.position) is some(source) and matches_at(stage, anchor, source)
+  correction.source_of(stage, anchor.position) is some(lead)
+    and matching_token(stage, anchor.span, lead) is not none
 }
 
 // It's the entry that moves, and not the answer, since a copy's later lines keep their columns.
-fn Correction.source_of(self, stage: IndexedStage, position: Position) -> Position? {
+fn Correction.source_of(self, stage: IndexedStage, position: Position) -> Lead? {
   match @side {
     :source => {
       segment = try stage.mapping.segment_for(position)
@@ -62,8 +63,8 @@ fn Correction.between(side: Side, recorded: Position, right: Position) -> Correc
   Correction { side, lines, columns: try Int.of(i128(right.column) - recorded.column) }
 }
 
-// Where the input has each spelling that some anchor would match. Many anchors and entries may lead
-// to one huge token, which would be slow to hash for each, so those spellings are numbered.
+// Where the inputs have each spelling that some anchor would match. Many anchors and entries may
+// lead to one huge token, which would be slow to hash for each, so those spellings are numbered.
 pub type Landmarks {
   by_number: List<Places>,
   // For the spelling of each anchor, the numbers of those that are tried for it.
@@ -81,9 +82,14 @@ pub spec fn Landmarks.knows(self, stage: IndexedStage, anchor: Anchor) -> Bool {
 }
 
 // Both lists are sorted. The second has output positions, which the mapping leads to the first.
-type Places { in_input: List<Position> = [], in_output: List<Position> = [] }
+type Places { in_input: List<Place> = [], in_output: List<Position> = [] }
 
-type Landmark { position: Position, number: Int }
+// A position in the input with this index.
+type Place { input: Int, position: Position }
+
+Place is Ordered
+
+type Landmark { place: Place, number: Int }
 
 // The reach limits the guesses for one anchor, so that a common name doesn't take quadratic time.
 pub fn Landmarks.new(stage: IndexedStage, anchors: [Anchor], reach: Size) -> Landmarks {
@@ -111,13 +117,17 @@ pub fn Landmarks.new(stage: IndexedStage, anchors: [Anchor], reach: Size) -> Lan
   }
 
   var by_number = List.filled(numbers.size, Places {}), landmarks = List<Landmark>()
-  for token in stage.input.tokens {
+  for index, input in stage.inputs {
     invariant every landmark in landmarks { 0 <= landmark.number < by_number.size }
 
-    number = numbers.get(stage.input.spelling(token.span)) else continue
-    position = stage.input.document.position_of(token.span.start)
-    by_number[number].in_input.push(position)
-    landmarks.push(Landmark { position, number })
+    for token in input.tokens {
+      invariant every landmark in landmarks { 0 <= landmark.number < by_number.size }
+
+      number = numbers.get(input.spelling(token.span)) else continue
+      place = Place { input: index, position: input.document.position_of(token.span.start) }
+      by_number[number].in_input.push(place)
+      landmarks.push(Landmark { place, number })
+    }
   }
 
   for segment in stage.mapping.segments {
@@ -125,7 +135,7 @@ pub fn Landmarks.new(stage: IndexedStage, anchors: [Anchor], reach: Size) -> Lan
     reached = reached_by(segment, landmarks)
     for index in 0..reached.size by max(reached.size - 1, 1) {
       landmark = reached[index]
-      position = carried(landmark.position, segment.source, segment.start) else continue
+      position = carried(landmark.place.position, segment.source, segment.start) else continue
       by_number[landmark.number].in_output.push(position)
     }
   }
@@ -140,11 +150,14 @@ fn reached_by(segment: Segment, landmarks: [Landmark]) -> [Landmark] {
     any each in landmarks { each.number == landmark.number }
   }
 
-  rest = landmarks[landmarks.partition_point(each => each.position < segment.source)..]
+  source = Place { input: segment.input, position: segment.source }
+  rest = landmarks[landmarks.partition_point(each => each.place < source)..]
   count = rest.partition_point(each => if segment.is_copy {
-    carried(each.position, segment.source, segment.start) is some(output) and output < segment.end
+    each.place.input == source.input
+      and carried(each.place.position, segment.source, segment.start) is some(output)
+      and output < segment.end
   } else {
-    each.position == segment.source
+    each.place == source
   })
 
   rest[..count]
@@ -155,7 +168,7 @@ pub fn Landmarks.guesses(self, stage: IndexedStage, anchor: Anchor) -> List<Corr
   proved require @knows(stage, anchor)
 
   var guesses = List<Correction>()
-  source = stage.mapping.source_of(anchor.position)
+  lead = stage.mapping.source_of(anchor.position)
   for number in @tried[stage.output.spelling(anchor.span)] {
     places = @by_number[number]
     for recorded in @nearest(places.in_output, anchor.position) {
@@ -164,9 +177,13 @@ pub fn Landmarks.guesses(self, stage: IndexedStage, anchor: Anchor) -> List<Corr
       }
     }
 
-    recorded = source else continue
-    for right in @nearest(places.in_input, recorded) {
-      if Correction.between(:source, recorded, right) is some(guess) {
+    recorded = lead else continue
+    for right in @nearest(places.in_input, Place {
+      input: recorded.input,
+      position: recorded.position,
+    }) {
+      if right.input != recorded.input { continue }
+      if Correction.between(:source, recorded.position, right.position) is some(guess) {
         guesses.push(guess.as_seen_at(stage, anchor.position))
       }
     }
@@ -185,7 +202,7 @@ fn Correction.as_seen_at(self, stage: IndexedStage, position: Position) -> Corre
   }
 }
 
-fn Landmarks.nearest(self, places: [Position], target: Position) -> [Position] {
+fn Landmarks.nearest<T: Ordered>(self, places: [T], target: T) -> [T] {
   middle = places.partition_point(place => place < target)
   places[max(middle - @reach, 0)..min(middle + @reach, places.size)]
 }

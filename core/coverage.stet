@@ -76,7 +76,7 @@ fn leads_nowhere(stages: [IndexedStage], index: Int, offset: Int) -> Bool {
 
   var origin = stages[index].origin_of(offset) else return true
   for earlier, stage in reverse stages[..index] {
-    invariant chain[earlier].input.is_boundary(origin)
+    invariant earlier == 0 or chain[earlier - 1].output.is_boundary(origin)
     invariant rules.leads_nowhere(chain, index, offset)
       == (earlier > 0
         and not rules.needs_origin(chain[earlier - 1], origin)

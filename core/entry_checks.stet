@@ -15,6 +15,7 @@ pub type EntryFault =
   | splits_token(Edge, Excerpt)
   // The earlier entry with this index covers just the same output, but leads somewhere else.
   | conflicts_with(Int)
+  | unknown_input
 
 // One of an entry's positions. Only a copy has a `source_end`.
 pub type Edge = start | end | source | source_end
@@ -26,6 +27,7 @@ pub BadEntry is Shown {
       :out_of_bounds(edge) => "its {edge.name.replace("_", " ")} is out of bounds"
       :splits_token(edge, token) => "its {edge.name.replace("_", " ")} is inside {token}"
       :conflicts_with(other) => "entry {other} gives the same output another source"
+      :unknown_input => "there's no source {@entry.input}"
     }
 
     "entry {@index}, from {@entry.start} to source {@entry.source}: {problem}"
@@ -67,16 +69,13 @@ pub fn bad_entries(stage: IndexedStage) -> List<BadEntry> {
 fn faults_of(stage: IndexedStage, entry: Entry) -> List<EntryFault> {
   claim result.is_empty() == rules.has_good_edges(stage.declared, entry)
 
-  proof empty_tokens_split_nothing(stage.input, stage.declared.input_tokens)
   proof empty_tokens_split_nothing(stage.output, stage.declared.output_tokens)
   var faults = List<EntryFault>()
   if output_fault(stage, :start, entry.start) is some(fault) { faults.push(fault) }
 
   // Translators give generated text placeholders for sources, such as line 0.
   needs_source = not is_generated_at(stage, entry.start)
-  if needs_source and edge_fault(stage.input, :source, entry.source) is some(fault) {
-    faults.push(fault)
-  }
+  if needs_source and source_fault(stage, entry) is some(fault) { faults.push(fault) }
 
   end = entry.end else return faults
   if end < entry.start { return faults + [EntryFault.ends_before_start] }
@@ -118,6 +117,12 @@ fn output_fault(stage: IndexedStage, edge: Edge, position: Position) -> EntryFau
   edge_fault(stage.output, edge, position)
 }
 
+fn source_fault(stage: IndexedStage, entry: Entry) -> EntryFault? {
+  input = stage.inputs.get(entry.input) else return EntryFault.unknown_input
+  proof empty_tokens_split_nothing(input, rules.input_tokens(stage.declared, entry.input))
+  edge_fault(input, :source, entry.source)
+}
+
 fn source_end_fault(stage: IndexedStage, entry: Entry, end: Position) -> EntryFault? {
   // An empty copy has no source end apart from its source.
   if end == entry.start { return none }
@@ -125,10 +130,12 @@ fn source_end_fault(stage: IndexedStage, entry: Entry, end: Position) -> EntryFa
     return none
   }
 
+  input = try stage.inputs.get(entry.input)
+  proof empty_tokens_split_nothing(input, rules.input_tokens(stage.declared, entry.input))
   source_end =
     carried(end, entry.start, entry.source) else return EntryFault.out_of_bounds(:source_end)
 
-  edge_fault(stage.input, :source_end, source_end)
+  edge_fault(input, :source_end, source_end)
 }
 
 fn is_generated_at(stage: IndexedStage, position: Position) -> Bool {
@@ -170,7 +177,7 @@ fn conflicts(stage: IndexedStage) -> List<BadEntry> {
     }
 
     first = segments[first_place]
-    if rival.source == first.source or is_generated_at(stage, rival.start) { continue }
+    if rival.has_same_source_as(first) or is_generated_at(stage, rival.start) { continue }
     entry = stage.entries[rival.index]
     found.push(BadEntry { index: rival.index, entry, fault: :conflicts_with(first.index) })
   }

@@ -1,3 +1,4 @@
+import ./inputs { Input }
 import ./lexer { simple_tokens }
 import ./mapping { Entry }
 import ./positions { Document, Numbering, Position, Span }
@@ -21,6 +22,17 @@ pub fn stage_of(input: Str, output: Str, entries: [Entry], generated: [Span] = [
     entries,
     generated,
   }
+}
+
+// A stage whose inputs are named a.js, b.js and so on.
+pub fn bundle_of(texts: [Str], output: Str, entries: [Entry]) -> Stage {
+  inputs = List.filled_by(texts.size, index => Input {
+    name: "{"abcdef"[index..index + 1]}.js",
+    text: texts[index],
+    tokens: simple_tokens(texts[index]),
+  })
+
+  Stage { name: "test", inputs, output, output_tokens: simple_tokens(output), entries }
 }
 
 // A right entry for each token of a text that's copied as it is.

@@ -16,7 +16,12 @@ pub data Entry {
   // If this is true, later positions keep their distance from the start. Otherwise they all lead to
   // `source`.
   is_copy: Bool = false,
+  // The index of the stage's input that `source` is in.
+  input: Int = 0,
 }
+
+// Where an entry says that an output position came from. The input and the position may not exist.
+pub data Lead { input: Int, position: Position }
 
 // An entry like a segment of a JavaScript source map.
 pub fn Entry.point(start: Position, source: Position) -> Entry { Entry { start, source } }
@@ -31,8 +36,8 @@ pub fn Entry.copied(start: Position, end: Position, source: Position) -> Entry {
   Entry { start, end, source, is_copy: true }
 }
 
-// What the entries mean: the input position that an output position leads to.
-pub spec fn source_by(entries: [Entry], position: Position) -> Position? {
+// What the entries mean: where an output position leads.
+pub spec fn source_by(entries: [Entry], position: Position) -> Lead? {
   opaque
 
   entries[try winner_at(entries, position)].leads_to(position)
@@ -47,8 +52,9 @@ pub spec fn winner_at(entries: [Entry], position: Position) -> Int? {
   range_list(0, entries.size).find_where(index => wins(entries, index, position))
 }
 
-pub spec fn Entry.leads_to(self, position: Position) -> Position? {
-  if @is_copy { counterpart(position, @start, @source) } else { @source }
+internal spec fn Entry.leads_to(self, position: Position) -> Lead? {
+  source = if @is_copy { try counterpart(position, @start, @source) } else { @source }
+  Lead { input: @input, position: source }
 }
 
 // Of the entries that cover a position, the one that starts last wins, then the one that ends
@@ -100,10 +106,22 @@ pub spec fn position_if_fits(line: Int, column: Int) -> Position? {
 }
 
 // An entry whose end has been worked out. The index is its place in the translator's list.
-pub data Segment { index: Int, start: Position, end: Position, source: Position, is_copy: Bool }
+pub data Segment {
+  index: Int,
+  start: Position,
+  end: Position,
+  source: Position,
+  is_copy: Bool,
+  input: Int,
+}
 
-pub fn Segment.source_of(self, position: Position) -> Position? {
-  if @is_copy { carried(position, @start, @source) } else { @source }
+pub fn Segment.source_of(self, position: Position) -> Lead? {
+  source = if @is_copy { try carried(position, @start, @source) } else { @source }
+  Lead { input: @input, position: source }
+}
+
+pub fn Segment.has_same_source_as(self, other: Segment) -> Bool {
+  @input == other.input and @source == other.source
 }
 
 pub fn Segment.covers_same_as(self, other: Segment) -> Bool {
@@ -147,10 +165,10 @@ pub fn Mapping.new(entries: [Entry]) -> Mapping {
       segment.index < index and is_segment_of(segment, entries)
     }
 
-    Entry { start, source, is_copy, .. } = entry
+    Entry { start, source, is_copy, input, .. } = entry
     end = entry.end else implied_end(start, starts)
     if start < end {
-      segments.push(Segment { index, start, end, source, is_copy })
+      segments.push(Segment { index, start, end, source, is_copy, input })
     }
   }
 
@@ -211,8 +229,8 @@ fn handovers_of(segments: [Segment]) -> List<Handover> {
   handovers
 }
 
-// Returns the input position that an output position leads to, or none if no entry covers it.
-pub fn Mapping.source_of(self, position: Position) -> Position? {
+// Returns where an output position leads, or none if no entry covers it.
+pub fn Mapping.source_of(self, position: Position) -> Lead? {
   claim result == source_by(@entries, position)
 
   (try @segment_for(position)).source_of(position)

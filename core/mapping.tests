@@ -5,22 +5,22 @@ import ./model { plain_source_of }
 test "a point runs to the next entry, or to the end of its line" {
   mapping = Mapping([Entry.point(at(1, 9), at(7, 7)), Entry.point(at(1, 3), at(5, 5))])
   expect mapping.source_of(at(1, 2)) is none
-  expect mapping.source_of(at(1, each(3, 8))) == at(5, 5)
-  expect mapping.source_of(at(1, each(9, 500))) == at(7, 7)
+  expect mapping.source_of(at(1, each(3, 8)))?.position == at(5, 5)
+  expect mapping.source_of(at(1, each(9, 500)))?.position == at(7, 7)
   expect mapping.source_of(at(2, 1)) is none
 }
 
 test "a copy moves the columns of its first line only" {
   mapping = Mapping([Entry.copied(at(1, 3), at(2, 6), at(10, 20))])
-  expect mapping.source_of(at(1, 5)) == at(10, 22)
-  expect mapping.source_of(at(2, 5)) == at(11, 5)
+  expect mapping.source_of(at(1, 5))?.position == at(10, 22)
+  expect mapping.source_of(at(2, 5))?.position == at(11, 5)
   expect mapping.source_of(at(2, 6)) is none
 }
 
 test "an outer entry resumes after an inner one" {
   inner = Entry.range(at(1, 4), at(1, 6), at(9, 9))
   mapping = Mapping([inner, Entry.copied(at(1, 1), at(1, 10), at(2, 1))])
-  expect [3, 4, 5, 6].map(column => mapping.source_of(at(1, column)) else at(0, 0))
+  expect [3, 4, 5, 6].map(column => mapping.source_of(at(1, column))?.position else at(0, 0))
     == [at(2, 3), at(9, 9), at(9, 9), at(2, 6)]
 }
 
@@ -47,7 +47,8 @@ test "a lookup agrees with trying every entry" (small: List<SmallEntry>) {
   mapping = Mapping(entries)
   for line in -1..5 {
     for column in -1..5 {
-      expect mapping.source_of(at(line, column)) == plain_source_of(entries, at(line, column))
+      expect mapping.source_of(at(line, column))?.position
+        == plain_source_of(entries, at(line, column))
     }
   }
 }

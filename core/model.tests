@@ -2,6 +2,7 @@
 
 import ./corrections { Correction }
 import ./entry_checks { Edge }
+import ./inputs { Input }
 import ./mapping { Entry }
 import ./positions { Numbering, Position, Span }
 import ./renames { Rename }
@@ -9,7 +10,7 @@ import ./stages { Stage }
 import ./trails { Origin }
 
 // Tries every entry.
-pub fn plain_source_of(entries: [Entry], position: Position) -> Position? {
+fn plain_winner(entries: [Entry], position: Position) -> Entry? {
   var best: Entry? = none
   for entry in entries {
     end = plain_end(entries, entry)
@@ -26,7 +27,11 @@ pub fn plain_source_of(entries: [Entry], position: Position) -> Position? {
     best = entry
   }
 
-  entry = try best
+  best
+}
+
+pub fn plain_source_of(entries: [Entry], position: Position) -> Position? {
+  entry = try plain_winner(entries, position)
   if entry.is_copy { plain_counterpart(entry, position) } else { entry.source }
 }
 
@@ -94,6 +99,16 @@ pub fn plain_offset(text: Str, numbering: Numbering, position: Position) -> Int?
   none
 }
 
+fn plain_input(stage: Stage, entry: Entry) -> Input? {
+  inputs = stage.inputs else [Input { name: "", text: stage.input, tokens: stage.input_tokens }]
+  inputs.get(entry.input)
+}
+
+// The entry that wins at an output offset.
+fn entry_at(stage: Stage, offset: Int) -> Entry? {
+  plain_winner(stage.entries, plain_position(stage.output, stage.numbering, offset))
+}
+
 pub fn is_declared_generated(stage: Stage, offset: Int) -> Bool {
   stage.generated.any(span => span.start <= offset < span.end)
 }
@@ -134,16 +149,19 @@ pub fn plain_passes(stage: Stage, anchor: Span) -> Bool {
   position = plain_position(stage.output, stage.numbering, anchor.start)
   source = plain_source_of(stage.entries, position) else return false
   renamed = stage.output[anchor.start..anchor.end]
-  stage.input_tokens.any(token => {
-    original = stage.input[token.span.start..token.span.end]
-    plain_position(stage.input, stage.numbering, token.span.start) == source
+  entry = entry_at(stage, anchor.start) else return false
+  input = plain_input(stage, entry) else return false
+  input.tokens.any(token => {
+    original = input.text[token.span.start..token.span.end]
+    plain_position(input.text, stage.numbering, token.span.start) == source
       and (original == renamed or stage.renames.has(Rename { original, renamed }))
   })
 }
 
 pub fn plain_origin(stage: Stage, offset: Int) -> Int? {
   position = plain_position(stage.output, stage.numbering, offset)
-  plain_offset(stage.input, stage.numbering, try plain_source_of(stage.entries, position))
+  input = try plain_input(stage, try entry_at(stage, offset))
+  plain_offset(input.text, stage.numbering, try plain_source_of(stage.entries, position))
 }
 
 // Names each fault of one entry.
@@ -152,16 +170,20 @@ pub fn plain_faults(stage: Stage, index: Int) -> List<Text> {
   is_generated = plain_offset(stage.output, stage.numbering, entry.start) is some(start)
     and is_declared_generated(stage, start)
 
-  var faults = plain_edge_faults(stage, :start, entry.start)
-  if not is_generated { faults += plain_edge_faults(stage, :source, entry.source) }
+  var faults = plain_edge_faults(stage, entry, :start, entry.start)
+  if not is_generated and plain_input(stage, entry) is none { faults.push("unknown input") }
+  if not is_generated {
+    faults += plain_edge_faults(stage, entry, :source, entry.source)
+  }
+
   if entry.end is some(end) and end < entry.start { return faults + ["backward"] }
   if entry.end is some(end) {
-    faults += plain_edge_faults(stage, :end, end)
+    faults += plain_edge_faults(stage, entry, :end, end)
     ends_in_generated = plain_offset(stage.output, stage.numbering, end) is some(offset)
       and is_declared_generated(stage, offset - 1)
 
     if entry.is_copy and entry.start < end and not is_generated and not ends_in_generated {
-      faults += plain_edge_faults(stage, :source_end, plain_counterpart(entry, end))
+      faults += plain_edge_faults(stage, entry, :source_end, plain_counterpart(entry, end))
     }
   }
 
@@ -170,17 +192,24 @@ pub fn plain_faults(stage: Stage, index: Int) -> List<Text> {
     other.start == entry.start and plain_end(stage.entries, other) == covered_to
   }) else panic("the entry itself is one")
 
-  if not is_generated and entry.start < covered_to and stage.entries[first].source != entry.source {
+  rival = stage.entries[first]
+  is_same_source = rival.input == entry.input and rival.source == entry.source
+  if not is_generated and entry.start < covered_to and not is_same_source {
     faults.push("conflicts with {first}")
   }
 
   faults
 }
 
-fn plain_edge_faults(stage: Stage, edge: Edge, position: Position) -> List<Text> {
+fn plain_edge_faults(stage: Stage, entry: Entry, edge: Edge, position: Position) -> List<Text> {
   is_output = edge is :start | :end
-  text = if is_output { stage.output } else { stage.input }
-  tokens = if is_output { stage.output_tokens } else { stage.input_tokens }
+  output = Input { name: "", text: stage.output, tokens: stage.output_tokens }
+  Input { text, tokens, .. } = if is_output {
+    output
+  } else {
+    plain_input(stage, entry) else return []
+  }
+
   offset = plain_offset(text, stage.numbering, position) else return ["{edge.name} out of bounds"]
   rest = with_lfs(text[offset..], stage.numbering)
   if plain_head(text, stage.numbering, offset).ends_with("\n") { return [] }
@@ -201,7 +230,9 @@ pub fn plain_trace(chain: [Stage], offset: Int) -> Origin {
   if is_declared_generated(stage, offset) { return :generated(index, position) }
   origin = plain_origin(stage, offset) else return :lost(index, position)
   if index > 0 { return plain_trace(chain[..index], origin) }
-  :source(plain_position(stage.input, stage.numbering, origin))
+  entry = entry_at(stage, offset) else panic("it has an origin")
+  input = plain_input(stage, entry) else panic("it has an origin")
+  :source(plain_position(input.text, stage.numbering, origin))
 }
 
 // Whether an offset of the final output is lost, having met only white space on its way back.
@@ -257,16 +288,18 @@ fn plain_pieces(stage: Stage, span: Span) -> List<Span> {
 pub fn plain_original(stage: Stage, span: Span) -> Span? {
   start = try plain_origin(stage, span.start)
   renamed = stage.output[span.start..span.end]
-  for token in stage.input_tokens {
-    original = stage.input[token.span.start..token.span.end]
+  entry = try entry_at(stage, span.start)
+  input = try plain_input(stage, entry)
+  for token in input.tokens {
+    original = input.text[token.span.start..token.span.end]
     is_allowed = original == renamed or stage.renames.has(Rename { original, renamed })
     if token.span.start == start and is_allowed { return token.span }
   }
 
   if stage.output_tokens.any(token => token.span == span and token.kind != :other) { return none }
-  if not stage.input[start..].starts_with(renamed) { return none }
+  if not input.text[start..].starts_with(renamed) { return none }
   for distance in [0, renamed.size] {
-    if is_mid_word(stage.input, stage.numbering, start + distance)
+    if is_mid_word(input.text, stage.numbering, start + distance)
         and not is_mid_word(stage.output, stage.numbering, span.start + distance) {
       return none
     }

@@ -8,10 +8,11 @@ import ./mapping { Entry, position_if_fits, same_entry_wins, source_by }
 import ./positions { Position, Span, position_at }
 import ./reports { Report, StageReport }
 import ./rules {
-  are_corrected, avoids_generated, breaks_at, corrected_origin_at, corrected_source, fails_at,
-  has_fault, have_modest_columns, is_anchor, is_bad_entry, is_chain, is_cut, is_generated, is_match,
-  is_piece, is_placed, is_token_edge, is_valid, is_white_space, leads_nowhere, needs_origin,
-  origin_at, original_of, output_position, passes, passes_with, traced_to,
+  are_corrected, avoids_generated, breaks_at, corrected_lead_at, input_text, input_tokens, lead_at,
+  corrected_source, fails_at, has_fault, have_modest_columns, is_anchor, is_bad_entry, is_chain,
+  is_cut, is_generated, is_match, is_piece, is_placed, is_token_edge, is_valid, is_white_space,
+  leads_nowhere, needs_origin, origin_at, original_of, output_position, passes, passes_with,
+  traced_to,
 }
 import ./stages { Stage }
 import ./trails { BrokenTrail, Origin }
@@ -144,9 +145,10 @@ pub spec fn is_broken_trail(trail: BrokenTrail, chain: [Stage], index: Int) -> B
 pub spec fn is_right_origin(origin: Origin, chain: [Stage], final_offset: Int) -> Bool {
   match origin {
     :source(position) => chain.first() is some(first)
+      and author_input(chain, final_offset) is some(input)
       and traced_to(chain, final_offset, -1) is some(offset)
-      and first.input.is_boundary(offset)
-      and position_at(first.input, first.numbering, offset) == position
+      and input_text(first, input).is_boundary(offset)
+      and position_at(input_text(first, input), first.numbering, offset) == position
     :generated(index, position) => chain.get(index) is some(stage)
       and traced_to(chain, final_offset, index) is some(offset)
       and output_position(stage, offset) == position
@@ -157,6 +159,11 @@ pub spec fn is_right_origin(origin: Origin, chain: [Stage], final_offset: Int) -
       and not is_generated(stage, offset)
       and origin_at(stage, offset) is none
   }
+}
+
+// The index of the first stage's input that an offset of the final output leads to.
+spec fn author_input(chain: [Stage], final_offset: Int) -> Int? {
+  lead_at(try chain.first(), try traced_to(chain, final_offset, 0))?.input
 }
 
 // `unexplained` leaves a wrong origin out only if the report has a correction that fixes it.
@@ -188,8 +195,10 @@ pub proof fn corrected_entries_pass(
     corrected_entries_agree(entries, stage.entries, drift.correction, position)
   }
 
-  prove every token in stage.input_tokens {
-    is_match(corrected, token.span, anchor) == is_match(stage, token.span, anchor)
+  if lead_at(corrected, anchor.start) is some(lead) {
+    prove every token in input_tokens(stage, lead.input) {
+      is_match(corrected, lead, token.span, anchor) == is_match(stage, lead, token.span, anchor)
+    }
   }
 }
 
@@ -263,7 +272,9 @@ pub proof fn clean_chain_leads_to_the_same_text(report: Report, chain: [Stage], 
   require every stage in chain { stage.generated.is_empty() and stage.renames.is_empty() }
   require is_anchor(chain[chain.size - 1], anchor), is_never_cut(chain, chain.size - 1, anchor)
   claim traced_to(chain, anchor.start, -1) is some(start)
-    and chain[0].input.slice(start, start + anchor.end - anchor.start) is some(original)
+    and author_input(chain, anchor.start) is some(input)
+    and input_text(chain[0], input).slice(start, start + anchor.end - anchor.start)
+      is some(original)
     and chain[chain.size - 1].output.slice(anchor.start, anchor.end) == original
 
   is_clean_unless_at_fault(report, chain)
@@ -317,10 +328,10 @@ spec fn is_kept(chain: [Stage], index: Int, span: Span, offset: Int) -> Bool {
 
 // The input that some output leads to, if that's the very same text.
 spec fn same_text_of(stage: Stage, output: Span) -> Span? {
+  input = input_text(stage, (try lead_at(stage, output.start)).input)
   start = try origin_at(stage, output.start)
   end = start + (output.end - output.start)
-  if not 0 <= start <= end <= stage.input.size { return none }
-  is_same =
-    (try stage.input.slice(start, end)) == (try stage.output.slice(output.start, output.end))
+  if not 0 <= start <= end <= input.size { return none }
+  is_same = (try input.slice(start, end)) == (try stage.output.slice(output.start, output.end))
   if is_same { Span { start, end } } else { none }
 }

@@ -1,5 +1,6 @@
 // The changes of spelling that the tester declared for a stage.
 
+import ./spellings { TokenNumbers }
 import ./tokens { Token, Tokenized }
 
 // One name may be given several new ones, and several may get the same one. A literal can be
@@ -12,15 +13,14 @@ pub type Renames {
   declared: List<Rename>,
   // For each new spelling, the numbers of those that were renamed to it.
   originals: Map<Text, Set<Int>>,
-  // The number of each input token that has one, by the token's start.
-  token_numbers: Map<Int, Int>,
+  token_numbers: TokenNumbers,
 }
   claim every _, numbers in @originals {
     every number in numbers { 0 <= number < @declared.size }
   }
 
-pub fn Renames.new(declared: [Rename], input: Tokenized) -> Renames {
-  claim result.has_just(declared, input)
+pub fn Renames.new(declared: [Rename], inputs: [Tokenized]) -> Renames {
+  claim result.has_just(declared, inputs)
 
   var numbers = Map<Text, Int>(), originals = Map<Text, Set<Int>>()
   for index, rename in declared {
@@ -46,23 +46,12 @@ pub fn Renames.new(declared: [Rename], input: Tokenized) -> Renames {
     originals.get_or_insert(rename.renamed, Set()).add(number)
   }
 
-  var token_numbers = Map<Int, Int>()
-  for done, token in input.tokens {
-    invariant every place, each in input.tokens {
-      token_numbers.get(each.span.start)
-        == if place < done { numbers.get(input.spelling(each.span)) } else { none }
-    }
-
-    number = numbers.get(input.spelling(token.span)) else continue
-    token_numbers[token.span.start] = number
-  }
-
-  Renames { declared, originals, token_numbers }
+  Renames { declared, originals, token_numbers: TokenNumbers(inputs, numbers) }
 }
 
-// Whether an input token was declared as renamed to some output text.
-pub fn Renames.allows(self, token: Token, output: Str) -> Bool {
-  @token_numbers.get(token.span.start) is some(number)
+// Whether a token of the input with this index was declared as renamed to some output text.
+pub fn Renames.allows(self, input: Int, token: Token, output: Str) -> Bool {
+  @token_numbers.get(input, token) is some(number)
     and @originals.get(output) is some(numbers)
     and numbers.has(number)
 }
@@ -80,11 +69,13 @@ pub fn Renames.input_spellings(self, output: Str, limit: Size) -> List<Str> {
 }
 
 // Whether the only changes of spelling that are allowed are those that were declared.
-pub spec fn Renames.has_just(self, declared: [Rename], input: Tokenized) -> Bool {
-  every token in input.tokens {
-    every output: Text {
-      @allows(token, output) == any rename in declared {
-        rename.original == input.spelling(token.span) and rename.renamed == output
+pub spec fn Renames.has_just(self, declared: [Rename], inputs: [Tokenized]) -> Bool {
+  every index, input in inputs {
+    every token in input.tokens {
+      every output: Text {
+        @allows(index, token, output) == any rename in declared {
+          rename.original == input.spelling(token.span) and rename.renamed == output
+        }
       }
     }
   }

@@ -3,7 +3,7 @@
 // entries mean.
 
 import ./corrections { Correction }
-import ./mapping { Entry, counterpart, end_of, position_if_fits, source_by, winner_at }
+import ./mapping { Entry, Lead, counterpart, end_of, position_if_fits, source_by, winner_at }
 import ./positions { Excerpt, Numbering, Position, Span, offset_at, position_at }
 import ./stages { Stage }
 import ./tokens { Token }
@@ -12,13 +12,38 @@ import ./tokens { Token }
 pub spec fn is_chain(stages: [Stage]) -> Bool {
   stages.size > 0
     and (every stage in stages { is_valid(stage) })
-    and every index in 1..stages.size { stages[index].input == stages[index - 1].output }
+    and every index in 1..stages.size {
+      input_count(stages[index]) == 1 and input_text(stages[index], 0) == stages[index - 1].output
+    }
 }
 
 pub spec fn is_valid(stage: Stage) -> Bool {
-  are_tokens_of(stage.input_tokens, stage.input)
+  has_valid_inputs(stage)
     and are_tokens_of(stage.output_tokens, stage.output)
     and every span in stage.generated { fits(span, stage.output) }
+}
+
+pub spec fn has_valid_inputs(stage: Stage) -> Bool {
+  inputs = stage.inputs else return are_tokens_of(stage.input_tokens, stage.input)
+  stage.input.size == 0
+    and stage.input_tokens.size == 0
+    and every input in inputs { are_tokens_of(input.tokens, input.text) }
+}
+
+// A stage that lists no `inputs` has one, whose index is 0.
+pub spec fn input_count(stage: Stage) -> Int {
+  if stage.inputs is some(inputs) { inputs.size } else { 1 }
+}
+
+// An input that the stage doesn't have has no text and no tokens.
+pub spec fn input_text(stage: Stage, index: Int) -> Str {
+  if not 0 <= index < input_count(stage) { return "" }
+  if stage.inputs is some(inputs) { inputs[index].text } else { stage.input }
+}
+
+pub spec fn input_tokens(stage: Stage, index: Int) -> [Token] {
+  if not 0 <= index < input_count(stage) { return [] }
+  if stage.inputs is some(inputs) { inputs[index].tokens } else { stage.input_tokens }
 }
 
 pub spec fn are_tokens_of(tokens: [Token], text: Str) -> Bool {
@@ -92,12 +117,21 @@ pub spec fn output_position(stage: Stage, offset: Int) -> Position? {
   position_at(stage.output, stage.numbering, offset)
 }
 
+pub spec fn lead_at(stage: Stage, offset: Int) -> Lead? {
+  source_by(stage.entries, try output_position(stage, offset))
+}
+
+// The offset of a lead, in the input that it names and no other.
+pub spec fn offset_of(stage: Stage, lead: Lead) -> Int? {
+  if not 0 <= lead.input < input_count(stage) { return none }
+  offset_at(input_text(stage, lead.input), stage.numbering, lead.position)
+}
+
 // The input offset that an output offset leads to.
 pub spec fn origin_at(stage: Stage, offset: Int) -> Int? {
   opaque
 
-  source = try source_by(stage.entries, try output_position(stage, offset))
-  offset_at(stage.input, stage.numbering, source)
+  offset_of(stage, try lead_at(stage, offset))
 }
 
 // Whether an offset of a stage's output has no origin, or leads only through white space that
@@ -113,13 +147,11 @@ pub spec fn leads_nowhere(chain: [Stage], index: Int, offset: Int) -> Bool {
     and leads_nowhere(chain, index - 1, origin)
 }
 
-// The input offset that an output offset leads to, once a correction has been added to its side of
-// every entry.
-pub spec fn corrected_origin_at(stage: Stage, offset: Int, correction: Correction) -> Int? {
+// Where an output offset leads, once a correction has been added to its side of every entry.
+pub spec fn corrected_lead_at(stage: Stage, offset: Int, correction: Correction) -> Lead? {
   opaque
 
-  source = try corrected_source(stage.entries, try output_position(stage, offset), correction)
-  offset_at(stage.input, stage.numbering, source)
+  corrected_source(stage.entries, try output_position(stage, offset), correction)
 }
 
 // `promises.corrected_entries_pass` shows that the corrected entries do say this.
@@ -127,7 +159,7 @@ pub spec fn corrected_source(
   entries: [Entry],
   position: Position,
   correction: Correction,
-) -> Position? {
+) -> Lead? {
   Correction { side, lines, columns } = correction
   if side is :source {
     entry = entries[try winner_at(entries, position)]
@@ -146,7 +178,7 @@ pub spec fn are_corrected(corrected: [Entry], entries: [Entry], correction: Corr
 
 spec fn is_corrected(corrected: Entry, entry: Entry, correction: Correction) -> Bool {
   Correction { side, lines, columns } = correction
-  corrected.is_copy == entry.is_copy and match side {
+  corrected.is_copy == entry.is_copy and corrected.input == entry.input and match side {
     :source => corrected.start == entry.start
       and corrected.end == entry.end
       and shifted(entry.source, lines, columns) == corrected.source
@@ -179,36 +211,38 @@ pub spec fn is_anchor(stage: Stage, span: Span) -> Bool {
     and avoids_generated(stage, span)
 }
 
-// Whether some input is a token that's spelled like some output, or was declared as renamed to it.
-pub spec fn is_match(stage: Stage, input: Span, output: Span) -> Bool {
+// Whether some of a lead's input is a token that's spelled like some output, or was declared as
+// renamed to it.
+pub spec fn is_match(stage: Stage, lead: Lead, input: Span, output: Span) -> Bool {
   opaque
 
   input.start < input.end
-    and (any token in stage.input_tokens { token.span == input })
-    and stage.input.slice(input.start, input.end) is some(original)
+    and (any token in input_tokens(stage, lead.input) { token.span == input })
+    and input_text(stage, lead.input).slice(input.start, input.end) is some(original)
     and stage.output.slice(output.start, output.end) is some(renamed)
     and (original == renamed
       or any rename in stage.renames { rename.original == original and rename.renamed == renamed })
 }
 
-pub spec fn has_match_at(stage: Stage, origin: Int?, output: Span) -> Bool {
+pub spec fn has_match_at(stage: Stage, lead: Lead, output: Span) -> Bool {
   opaque
 
-  any token in stage.input_tokens {
-    origin == token.span.start and is_match(stage, token.span, output)
+  any token in input_tokens(stage, lead.input) {
+    offset_of(stage, lead) == token.span.start and is_match(stage, lead, token.span, output)
   }
 }
 
 pub spec fn passes(stage: Stage, anchor: Span) -> Bool {
   opaque
 
-  has_match_at(stage, origin_at(stage, anchor.start), anchor)
+  lead_at(stage, anchor.start) is some(lead) and has_match_at(stage, lead, anchor)
 }
 
 pub spec fn passes_with(stage: Stage, anchor: Span, correction: Correction) -> Bool {
   opaque
 
-  has_match_at(stage, corrected_origin_at(stage, anchor.start, correction), anchor)
+  corrected_lead_at(stage, anchor.start, correction) is some(lead)
+    and has_match_at(stage, lead, anchor)
 }
 
 // Whether the positions that a finding states are those of its span of the output.
@@ -228,7 +262,10 @@ pub spec fn has_good_edges(stage: Stage, entry: Entry) -> Bool {
   opaque
 
   if not is_output_edge(stage, entry.start) { return false }
-  if not (starts_in_generated(stage, entry) or is_input_edge(stage, entry.source)) { return false }
+  if not (starts_in_generated(stage, entry) or is_input_edge(stage, entry.input, entry.source)) {
+    return false
+  }
+
   end = entry.end else return true
   if end < entry.start or not is_output_edge(stage, end) { return false }
   not entry.is_copy
@@ -236,7 +273,7 @@ pub spec fn has_good_edges(stage: Stage, entry: Entry) -> Bool {
     or (offset_at(stage.output, stage.numbering, end) is some(offset)
       and is_generated(stage, offset - 1))
     or (counterpart(end, entry.start, entry.source) is some(source_end)
-      and is_input_edge(stage, source_end))
+      and is_input_edge(stage, entry.input, source_end))
 }
 
 // Whether the first entry for just the same output has another source.
@@ -250,7 +287,7 @@ pub spec fn is_overruled(stage: Stage, index: Int) -> Bool {
     and not starts_in_generated(stage, entry)
     and entries.find_where(other => other.start == entry.start and end_of(entries, other) == end)
       is some(first)
-    and entries[first].source != entry.source
+    and (entries[first].input != entry.input or entries[first].source != entry.source)
 }
 
 spec fn starts_in_generated(stage: Stage, entry: Entry) -> Bool {
@@ -258,9 +295,10 @@ spec fn starts_in_generated(stage: Stage, entry: Entry) -> Bool {
     and is_generated(stage, offset)
 }
 
-spec fn is_input_edge(stage: Stage, position: Position) -> Bool {
-  offset_at(stage.input, stage.numbering, position) is some(offset)
-    and may_split(stage.input, stage.numbering, stage.input_tokens, offset)
+spec fn is_input_edge(stage: Stage, input: Int, position: Position) -> Bool {
+  0 <= input < input_count(stage)
+    and offset_at(input_text(stage, input), stage.numbering, position) is some(offset)
+    and may_split(input_text(stage, input), stage.numbering, input_tokens(stage, input), offset)
 }
 
 spec fn is_output_edge(stage: Stage, position: Position) -> Bool {
@@ -368,31 +406,31 @@ pub spec fn has_text(stage: Stage, span: Span) -> Bool {
 pub spec fn original_of(stage: Stage, output: Span) -> Span? {
   opaque
 
-  start = try origin_at(stage, output.start)
-  matching = stage.input_tokens.first_where(
-    token => token.span.start == start and is_match(stage, token.span, output)
-  )
+  lead = try lead_at(stage, output.start)
+  start = try offset_of(stage, lead)
+  matching = input_tokens(stage, lead.input)
+    .first_where(token => token.span.start == start and is_match(stage, lead, token.span, output))
   if matching is some(token) { return token.span }
   if any token in stage.output_tokens { token.span == output and token.kind != :other } {
     return none
   }
 
-  same_text_at(stage, start, output)
+  same_text_at(stage, lead.input, start, output)
 }
 
-// The input at `start`, if it has the same text as some output and doesn't cut a word where that
-// doesn't.
-pub spec fn same_text_at(stage: Stage, start: Int, output: Span) -> Span? {
+// What's at `start` in the input with this index, if it has the same text as some output and
+// doesn't cut a word where that doesn't.
+pub spec fn same_text_at(stage: Stage, index: Int, start: Int, output: Span) -> Span? {
   opaque
 
+  input = input_text(stage, index)
   end = start + output.end - output.start
-  if not 0 <= start <= end <= stage.input.size { return none }
-  is_same = (try stage.input.slice(start, end))
-      == (try stage.output.slice(output.start, output.end))
+  if not 0 <= start <= end <= input.size { return none }
+  is_same = (try input.slice(start, end)) == (try stage.output.slice(output.start, output.end))
     and (is_mid_word(stage.output, stage.numbering, output.start)
-      or not is_mid_word(stage.input, stage.numbering, start))
+      or not is_mid_word(input, stage.numbering, start))
     and (is_mid_word(stage.output, stage.numbering, output.end)
-      or not is_mid_word(stage.input, stage.numbering, end))
+      or not is_mid_word(input, stage.numbering, end))
 
   if is_same { Span { start, end } } else { none }
 }

@@ -1,7 +1,8 @@
 // What the tester supplies for one stage, and the indexed form that the checks read.
 
 import ./generated { Generated }
-import ./mapping { Entry, Mapping }
+import ./inputs { Input }
+import ./mapping { Entry, Lead, Mapping }
 import ./positions { Document, Numbering, Span }
 import ./renames { Rename, Renames }
 import ./rules
@@ -11,15 +12,18 @@ import ./tokens { Token, Tokenized, is_inside }
 // the translator's own numbering.
 pub data Stage {
   name: Text,
-  input: Text,
+  input: Text = "",
   output: Text,
-  input_tokens: List<Token>,
+  input_tokens: List<Token> = [],
   output_tokens: List<Token>,
   entries: List<Entry>,
   // The parts of the output that the translator made up.
   generated: List<Span> = [],
   renames: List<Rename> = [],
   numbering: Numbering = Numbering {},
+  // Named inputs, in place of `input` and `input_tokens`. Only the first stage of a chain may have
+  // more or fewer than one.
+  inputs: List<Input>? = none,
 }
 
 // A mistake in what the tester supplied. A mistake in the entries is a finding instead.
@@ -30,6 +34,8 @@ pub type Mistake =
   | output_token(Span)
   | generated_span(Span)
   | not_previous_output
+  | not_one_input
+  | input_and_inputs
 
 pub InvalidStage is Shown {
   fn text(self) -> Text {
@@ -39,6 +45,8 @@ pub InvalidStage is Shown {
       :output_token(span) => "the output token at {span} {bad_token}"
       :generated_span(span) => "the generated text at {span} is out of bounds or splits a character"
       :not_previous_output => "its input isn't the output of the stage before it"
+      :not_one_input => "it needs exactly one input, since it isn't the first stage"
+      :input_and_inputs => "it has `inputs`, so it can't have an `input` or `input_tokens` too"
     }
 
     "stage {@name}: {problem}"
@@ -48,7 +56,7 @@ pub InvalidStage is Shown {
 pub type IndexedStage {
   pub readonly declared: ProofOnly<Stage>,
   pub readonly name: Text,
-  pub readonly input: Tokenized,
+  pub readonly inputs: List<Tokenized>,
   pub readonly output: Tokenized,
   pub readonly entries: List<Entry>,
   pub readonly mapping: Mapping,
@@ -57,14 +65,25 @@ pub type IndexedStage {
 }
   // The checks read just what the tester gave.
   claim rules.is_valid(@declared)
-  claim @input.document.text == @declared.input and @output.document.text == @declared.output
-  claim @input.document.numbering == @declared.numbering
+  claim are_inputs_of(@inputs, @declared)
+  claim @output.document.text == @declared.output
   claim @output.document.numbering == @declared.numbering
-  claim @input.has_just(@declared.input_tokens) and @output.has_just(@declared.output_tokens)
+  claim @output.has_just(@declared.output_tokens)
   claim @entries == @declared.entries and @mapping.entries == @declared.entries
   claim @generated.has_just(@declared.generated)
     and @generated.output_size() == @declared.output.size
-  claim @renames.has_just(@declared.renames, @input)
+  claim @renames.has_just(@declared.renames, @inputs)
+
+spec fn are_inputs_of(inputs: [Tokenized], stage: Stage) -> Bool {
+  inputs.size == rules.input_count(stage)
+    and every index, input in inputs { is_input_of(input, stage, index) }
+}
+
+spec fn is_input_of(input: Tokenized, stage: Stage, index: Int) -> Bool {
+  input.document.text == rules.input_text(stage, index)
+    and input.document.numbering == stage.numbering
+    and input.has_just(rules.input_tokens(stage, index))
+}
 
 pub spec fn declared(stages: [IndexedStage]) -> List<Stage> { stages.map(stage => stage.declared) }
 
@@ -73,10 +92,7 @@ pub fn IndexedStage.new(stage: Stage) -> IndexedStage fails InvalidStage {
   claim if succeeds { result.declared == stage }
 
   name = stage.name
-  input = Tokenized(Document(stage.input, stage.numbering), stage.input_tokens) catch bad {
-    fail InvalidStage { name, mistake: :input_token(bad.span) }
-  }
-
+  inputs = inputs_of(stage)
   output = Tokenized(Document(stage.output, stage.numbering), stage.output_tokens) catch bad {
     fail InvalidStage { name, mistake: :output_token(bad.span) }
   }
@@ -85,11 +101,11 @@ pub fn IndexedStage.new(stage: Stage) -> IndexedStage fails InvalidStage {
     fail InvalidStage { name, mistake: :generated_span(span) }
   }
 
-  renames = Renames(stage.renames, input)
+  renames = Renames(stage.renames, inputs)
   IndexedStage {
     declared: proof_only(stage),
     name,
-    input,
+    inputs,
     output,
     entries: stage.entries,
     mapping: Mapping(stage.entries),
@@ -98,11 +114,72 @@ pub fn IndexedStage.new(stage: Stage) -> IndexedStage fails InvalidStage {
   }
 }
 
+fn inputs_of(stage: Stage) -> List<Tokenized> fails InvalidStage {
+  claim succeeds == rules.has_valid_inputs(stage)
+  claim if succeeds { are_inputs_of(result, stage) }
+
+  inputs = stage.inputs else return [tokenized_input(stage, stage.input, stage.input_tokens)]
+  if not stage.input.is_empty() or not stage.input_tokens.is_empty() {
+    fail InvalidStage { name: stage.name, mistake: :input_and_inputs }
+  }
+
+  inputs.map(input => tokenized_input(stage, input.text, input.tokens))
+}
+
+fn tokenized_input(stage: Stage, text: Str, tokens: [Token]) -> Tokenized fails InvalidStage {
+  Tokenized(Document(text, stage.numbering), tokens) catch bad {
+    fail InvalidStage { name: stage.name, mistake: :input_token(bad.span) }
+  }
+}
+
+// Returns the text of the stage's input, unless it has more or fewer than one.
+pub fn only_input(stage: Stage) -> Str? {
+  claim result
+    == if rules.input_count(stage) == 1 { some(rules.input_text(stage, 0)) } else { none }
+
+  inputs = stage.inputs else return stage.input
+  if inputs.size == 1 { inputs[0].text } else { none }
+}
+
+// Returns where the entries say that an output offset came from.
+pub fn IndexedStage.lead_at(self, offset: Int) -> Lead? {
+  proved require @declared.output.is_boundary(offset)
+  claim result == rules.lead_at(@declared, offset)
+
+  @mapping.source_of(@output.document.position_of(offset))
+}
+
+// Returns the offset of a lead in its own input, or none if there's no such input or position.
+pub fn IndexedStage.offset_of(self, lead: Lead) -> Int? {
+  claim result == rules.offset_of(@declared, lead)
+
+  (try @inputs.get(lead.input)).document.offset_of(lead.position)
+}
+
+// Returns the token of a lead's input that starts just there.
+pub fn IndexedStage.token_starting_at(self, lead: Lead) -> Token? {
+  claim if result is some(token) {
+    0 <= lead.input < @inputs.size
+      and @inputs[lead.input].tokens.has(token)
+      and rules.offset_of(@declared, lead) == token.span.start
+  }
+
+  claim every token in rules.input_tokens(@declared, lead.input) {
+    if token.span.start < token.span.end and rules.offset_of(@declared, lead) == token.span.start {
+      result == token
+    }
+  }
+
+  offset = try @offset_of(lead)
+  token = try @inputs[lead.input].token_at(offset)
+  if token.span.start == offset { token } else { none }
+}
+
 // Returns the input offset that an output offset leads to, or none if no entry covers it or its
 // source is out of bounds.
 pub fn IndexedStage.origin_of(self, offset: Int) -> Int? {
   proved require @declared.output.is_boundary(offset)
   claim result == rules.origin_at(@declared, offset)
 
-  @input.document.offset_of(try @mapping.source_of(@output.document.position_of(offset)))
+  @offset_of(try @lead_at(offset))
 }

@@ -25,21 +25,20 @@ pub fn trace_back(stages: [IndexedStage], final_offset: Int) -> Origin {
   proved require stages[stages.size - 1].declared.output.is_boundary(final_offset)
   claim is_right_origin(result, declared(stages), final_offset)
 
-  var offset = final_offset
-  for index, stage in reverse stages {
-    invariant rules.traced_to(declared(stages), final_offset, index - 1) == offset
-    invariant if index > 0 {
-      stages[index - 1].declared.output.is_boundary(offset)
-    } else {
-      stages[0].declared.input.is_boundary(offset)
-    }
+  var index = stages.size - 1, offset = final_offset
+  loop {
+    decreases index
+    invariant 0 <= index < stages.size and stages[index].declared.output.is_boundary(offset)
+    invariant rules.traced_to(declared(stages), final_offset, index) == offset
 
+    stage = stages[index]
     position = stage.output.document.position_of(offset)
     if stage.generated.has(offset) { return :generated(index, position) }
-    offset = stage.origin_of(offset) else return :lost(index, position)
+    lead = stage.mapping.source_of(position) else return :lost(index, position)
+    offset = stage.offset_of(lead) else return :lost(index, position)
+    if index == 0 { return :source(lead.position) }
+    index -= 1
   }
-
-  :source(stages[0].input.document.position_of(offset))
 }
 
 // An anchor of a later stage that's rightly followed back, until it goes wrong at an earlier one.
@@ -169,9 +168,10 @@ fn legs_of(stages: [IndexedStage]) -> List<Leg> {
 // Starts a trail at each of a stage's anchors, unless one from a later stage already passes it.
 // Also returns the spans of the input that all the trails lead to.
 fn step_all_back(stage: IndexedStage, arrivals: Set<Span>) -> (List<Start>, Set<Span>) {
+  proved require stage.inputs.size == 1
   proved require every span in arrivals { is_text_of(span, stage.declared.output) }
   claim is_leg(stage.declared, arrivals, result.0, result.1)
-  claim every span in result.1 { is_text_of(span, stage.declared.input) }
+  claim every span in result.1 { is_text_of(span, rules.input_text(stage.declared, 0)) }
 
   var pieces = Set<Span>()
   for span in arrivals {
@@ -211,7 +211,7 @@ fn step_all_back(stage: IndexedStage, arrivals: Set<Span>) -> (List<Start>, Set<
     }
 
     invariant every span in departures {
-      is_text_of(span, stage.declared.input)
+      is_text_of(span, rules.input_text(stage.declared, 0))
         and is_departure(stage.declared, arrivals, starts, span)
     }
 
@@ -359,14 +359,17 @@ fn step_back(stage: IndexedStage, span: Span) -> Span? {
   proved require span.start < span.end and rules.fits(span, stage.declared.output)
   claim result == rules.original_of(stage.declared, span)
   claim if result is some(original) {
-    original.start < original.end and rules.fits(original, stage.declared.input)
+    rules.lead_at(stage.declared, span.start) is some(lead)
+      and 0 <= lead.input < stage.inputs.size
+      and is_text_of(original, rules.input_text(stage.declared, lead.input))
   }
 
-  start = try stage.origin_of(span.start)
-  if matching_token(stage, span, start) is some(token) {
+  lead = try stage.lead_at(span.start)
+  if matching_token(stage, span, lead) is some(token) {
     // Tokens don't overlap, so no other one starts there.
-    prove every other in stage.declared.input_tokens {
-      if other.span.start == start and rules.is_match(stage.declared, other.span, span) {
+    prove every other in rules.input_tokens(stage.declared, lead.input) {
+      if other.span.start == token.span.start
+          and rules.is_match(stage.declared, lead, other.span, span) {
         other.span == token.span
       }
     }
@@ -382,24 +385,25 @@ fn step_back(stage: IndexedStage, span: Span) -> Span? {
 
   // The stage saw no name or literal here, as when a template engine copies text that the next
   // stage parses.
-  prove every token in stage.declared.input_tokens {
-    token.span.start != start or not rules.is_match(stage.declared, token.span, span)
+  start = try stage.offset_of(lead)
+  prove every token in rules.input_tokens(stage.declared, lead.input) {
+    token.span.start != start or not rules.is_match(stage.declared, lead, token.span, span)
   }
 
   prove every token in stage.declared.output_tokens { token.span != span or token.kind == :other }
-  same_text_at(stage, start, span)
+  same_text_at(stage, lead.input, start, span)
 }
 
 // The text itself has to match, and not be just part of a word.
-fn same_text_at(stage: IndexedStage, start: Size, span: Span) -> Span? {
-  proved require rules.fits(span, stage.declared.output)
-  claim result == rules.same_text_at(stage.declared, start, span)
+fn same_text_at(stage: IndexedStage, index: Int, start: Size, span: Span) -> Span? {
+  proved require 0 <= index < stage.inputs.size and rules.fits(span, stage.declared.output)
+  claim result == rules.same_text_at(stage.declared, index, start, span)
   claim if result is some(original) {
     original.end - original.start == span.end - span.start
-      and rules.fits(original, stage.declared.input)
+      and rules.fits(original, rules.input_text(stage.declared, index))
   }
 
-  input = stage.input.document
+  input = stage.inputs[index].document
   output = stage.output.document
   end = start + (span.end - span.start)
   if input.text.slice(start, end) != stage.output.spelling(span) { return none }

@@ -219,6 +219,7 @@ test "the bad entries are just what the model finds" (
         :out_of_bounds(edge) => "{edge.name} out of bounds"
         :splits_token(edge, token) => "{edge.name} inside {token.span}"
         :conflicts_with(other) => "conflicts with {other}"
+        :unknown_input => "unknown input"
       },
     )
   )
@@ -638,7 +639,15 @@ test "any entries at all get a report" (
 ) {
   var chain = right_chain(words, [translator, translator, translator])
   index = each(0, 2)
-  chain[index].entries = if each(true, false) { entries } else { entries + chain[index].entries }
+
+  // Few of the inputs that are drawn exist, so the entries are tried in the real one too.
+  tried = if each(true, false) {
+    entries
+  } else {
+    entries.map(entry => Entry { ..entry, input: 0 })
+  }
+
+  chain[index].entries = if each(true, false) { tried } else { tried + chain[index].entries }
   expect verify(chain).text().size > 0
 }
 

@@ -8,6 +8,7 @@ spec fn is_segment_of(segment: Segment, entries: [Entry]) -> Bool {
     and segment.end == end_of(entries, entry)
     and segment.source == entry.source
     and segment.is_copy == entry.is_copy
+    and segment.input == entry.input
     and segment.start < segment.end
 }
 

@@ -34,7 +34,8 @@ proof fn whole_keeps_its_text(chain: [Stage], final_offset: Int, index: Int, spa
   require never_fails(chain, index, span), is_never_cut(chain, index, span)
   require traced_to(chain, final_offset, index) == span.start
   claim traced_to(chain, final_offset, -1) is some(start)
-    and chain[0].input.slice(start, start + span.end - span.start) is some(original)
+    and author_input(chain, final_offset) is some(input)
+    and input_text(chain[0], input).slice(start, start + span.end - span.start) is some(original)
     and chain[index].output.slice(span.start, span.end) == original
 
   piece_steps_back(chain, index, span, span)

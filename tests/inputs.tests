@@ -1,0 +1,101 @@
+// A first stage may have any number of inputs.
+
+import ../core/helpers { at, bundle_of, point_per_token, stage_of }
+import ../mapcheck { Chain, Entry, Input, InvalidStage, Position, Rename, Stage, Token, verify }
+
+fn point_in(input: Int, start: Position, source: Position) -> Entry {
+  Entry { start, source, input }
+}
+
+// Each input is copied to a line of its own.
+fn two_lines(first: Str, second: Str) -> Stage {
+  bundle_of([first, second], "{first}\n{second}", [
+    Entry.copied(at(1, 1), at(1, first.size + 1), at(1, 1)),
+    Entry { ..Entry.copied(at(2, 1), at(2, second.size + 1), at(1, 1)), input: 1 },
+  ])
+}
+
+test "each input has its own positions" {
+  chain = Chain([two_lines("x y", "zz w")])
+  expect chain.verify().is_clean() and chain.verify().stages[0].anchor_count == 4
+  expect chain.trace(at(2, 4)) == :source(at(1, 4))
+}
+
+test "an anchor is judged in its entry's input alone" {
+  report = verify([bundle_of(["x", "y"], "y", [point_in(0, at(1, 1), at(1, 1))])]).stages[0]
+  expect report.wrong_origins.map(wrong => wrong.found) is [:other_token(_)]
+}
+
+test "so are bounds and token edges" {
+  entry = point_in(1, at(1, 1), at(1, each(2, 4)))
+  expect verify([bundle_of(["", "+ + +"], "+", [entry])]).is_clean()
+  expect verify([bundle_of(["+ + +", "ab"], "+", [entry])]).stages[0].bad_entries.size == 1
+}
+
+test "a copy doesn't run on into the next input" {
+  whole = Entry.copied(at(1, 1), at(2, 2), at(1, 1))
+  report = verify([bundle_of([each("x", "x\n"), "y"], "x\ny", [whole])]).stages[0]
+  expect report.bad_entries.map(bad => bad.fault) == [:out_of_bounds(:source_end)]
+  expect report.wrong_origins.map(wrong => wrong.anchor.preview) == ["y"]
+}
+
+test "the same position in two inputs is two sources" {
+  rivals = [point_in(0, at(1, 1), at(1, 1)), point_in(1, at(1, 1), at(1, 1))]
+  expect verify([bundle_of(["x", "x"], "x", rivals)]).stages[0].bad_entries.map(bad => bad.fault)
+    == [:conflicts_with(0)]
+}
+
+test "an input that isn't listed leads nowhere" {
+  input = each(-1, 1, Int.max_value())
+  chain = Chain([stage_of("x", "x", [point_in(input, at(1, 1), at(1, 1))])])
+  expect chain.trace(at(1, 1)) == :lost(0, at(1, 1))
+  expect chain.verify().text().lines()[2..] == [
+    "  wrong origin: `x` at 1:1 leads to source {input}, which isn't listed",
+    "  unmapped: `x` at 1:1",
+    "  bad entry: entry 0, from 1:1 to source 1:1: there's no source {input}",
+  ]
+}
+
+test "a rename holds in every input, and just for its own spelling" {
+  entries = [0, 1, 2].map(input => point_in(input, at(1, 2 * input + 1), at(1, 1)))
+  renames = [Rename { original: "x", renamed: "a" }]
+  report = verify([Stage { ..bundle_of(["x", "y", "x"], "a a a", entries), renames }]).stages[0]
+  expect report.wrong_origins.map(wrong => wrong.anchor.start) == [at(1, 3)]
+}
+
+test "a drift may span several inputs" {
+  var stage = two_lines("x y", "z w")
+  for edit entry in stage.entries { entry.source.line += 2 }
+  expect verify([stage]).stages[0].drifts.map(drift => drift.text())
+    == ["4 anchors fail from 1:1 to 2:4. To fix them, move the source positions 2 lines up"]
+}
+
+test "no correction moves an entry to another input" {
+  var stage = two_lines("x y", "z w")
+  stage.entries[1].input = 0
+  report = verify([stage]).stages[0]
+  expect report.wrong_origins.size == 2 and report.drifts == []
+}
+
+test "only the first stage may have more or fewer inputs than one" {
+  first = bundle_of([], "", [])
+  expect verify([first, bundle_of([""], "", [])]).is_clean()
+  texts: List<Str> = if each(true, false) { [] } else { ["", ""] }
+  expect verify([first, bundle_of(texts, "", [])]) fails InvalidStage {
+    mistake: :not_one_input,
+    ..,
+  }
+
+  expect verify([first, bundle_of(["x"], "", [])]) fails InvalidStage {
+    mistake: :not_previous_output,
+    ..,
+  }
+}
+
+test "an input that `inputs` would hide is refused" {
+  old_style = stage_of("x", "x", point_per_token("x"))
+  inputs = bundle_of(["x"], "", []).inputs
+  stage =
+    each(Stage { ..old_style, inputs, input: "" }, Stage { ..old_style, inputs, input_tokens: [] })
+  expect verify([stage]) fails InvalidStage { mistake: :input_and_inputs, .. }
+}
