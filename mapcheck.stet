@@ -98,4 +98,5 @@ pub type Drift = drift.Drift
 pub type Correction = corrections.Correction
 pub type Side = corrections.Side
 pub type BrokenTrail = trails.BrokenTrail
+pub type InputLabel = inputs.InputLabel
 pub type Origin = trails.Origin

@@ -1,5 +1,6 @@
 // Checks that each name and literal in a stage's output leads to its own text in the input.
 
+import ./inputs { InputLabel, in_input }
 import ./mapping { Lead }
 import ./positions { Excerpt, Position, Span }
 import ./rules
@@ -10,7 +11,12 @@ import ./tokens { Token }
 pub data Anchor { span: Span, position: Position }
 
 // An anchor that didn't pass, and what it leads to instead.
-pub data WrongOrigin { anchor: Excerpt, found: Found }
+pub data WrongOrigin {
+  anchor: Excerpt,
+  found: Found,
+  // The input that `found` is in, if it's one of several.
+  input: Frozen<InputLabel>? = none,
+}
 
 pub type Found =
   | no_entry
@@ -23,12 +29,16 @@ pub type Found =
 
 pub WrongOrigin is Shown {
   fn text(self) -> Text {
+    place = in_input(@input)
     match @found {
       :no_entry => "{@anchor} has no entry"
-      :out_of_bounds(source) => "{@anchor} leads to {source}, which is outside the input"
-      :between_tokens(source) => "{@anchor} leads to {source}, where there's no token"
-      :inside_token(source, token) => "{@anchor} leads to {source}, which is inside {token}"
-      :other_token(token) => "{@anchor} leads to {token}"
+      :out_of_bounds(source) => {
+        input = @input.map(label => "{label}") else "the input"
+        "{@anchor} leads to {source}, which is outside {input}"
+      }
+      :between_tokens(source) => "{@anchor} leads to {source}{place}, where there's no token"
+      :inside_token(source, token) => "{@anchor} leads to {source}{place}, which is inside {token}"
+      :other_token(token) => "{@anchor} leads to {token}{place}"
       :unknown_input(index) => "{@anchor} leads to source {index}, which isn't listed"
     }
   }
@@ -143,13 +153,11 @@ pub fn wrong_origin(stage: IndexedStage, span: Span) -> WrongOrigin {
   claim result.anchor.span == span and rules.is_placed(stage.declared, result.anchor)
 
   anchor = stage.output.document.excerpt(span)
-  found = found_from(stage, anchor.start)
-  WrongOrigin { anchor, found }
+  lead = stage.mapping.source_of(anchor.start) else return WrongOrigin { anchor, found: :no_entry }
+  WrongOrigin { anchor, found: found_at(stage, lead), input: stage.label_of(lead.input) }
 }
 
-// Describes what an output position leads to.
-fn found_from(stage: IndexedStage, position: Position) -> Found {
-  lead = stage.mapping.source_of(position) else return :no_entry
+fn found_at(stage: IndexedStage, lead: Lead) -> Found {
   input = stage.inputs.get(lead.input) else return :unknown_input(lead.input)
   source = lead.position
   offset = input.document.offset_of(source) else return :out_of_bounds(source)

@@ -1,5 +1,6 @@
 // Checks each entry by itself: its bounds, its token edges, and whether another contradicts it.
 
+import ./inputs { InputLabel, in_input }
 import ./mapping { Entry, carried }
 import ./positions { Excerpt, Position, offset_at }
 import ./rules
@@ -7,7 +8,13 @@ import ./stages { IndexedStage }
 import ./tokens { Token, Tokenized }
 
 // The index is the entry's place in the stage's list. An entry may have several faults.
-pub data BadEntry { index: Int, entry: Entry, fault: EntryFault }
+pub data BadEntry {
+  index: Int,
+  entry: Entry,
+  fault: EntryFault,
+  // The input that the entry leads to, if it's one of several.
+  input: Frozen<InputLabel>? = none,
+}
 
 pub type EntryFault =
   | ends_before_start
@@ -30,7 +37,7 @@ pub BadEntry is Shown {
       :unknown_input => "there's no source {@entry.input}"
     }
 
-    "entry {@index}, from {@entry.start} to source {@entry.source}: {problem}"
+    "entry {@index}, from {@entry.start} to source {@entry.source}{in_input(@input)}: {problem}"
   }
 }
 
@@ -59,11 +66,18 @@ pub fn bad_entries(stage: IndexedStage) -> List<BadEntry> {
         or any bad in found { bad.index == done }
     }
 
-    found.append(faults_of(stage, entry).map(fault => BadEntry { index, entry, fault }))
+    found.append(faults_of(stage, entry).map(fault => bad_entry(stage, index, fault)))
   }
 
   found.append(conflicts(stage))
   found.sorted_by(bad => bad.index)
+}
+
+fn bad_entry(stage: IndexedStage, index: Int, take fault: EntryFault) -> BadEntry {
+  proved require 0 <= index < stage.entries.size
+
+  entry = stage.entries[index]
+  BadEntry { index, entry, fault, input: stage.label_of(entry.input) }
 }
 
 fn faults_of(stage: IndexedStage, entry: Entry) -> List<EntryFault> {
@@ -178,8 +192,7 @@ fn conflicts(stage: IndexedStage) -> List<BadEntry> {
 
     first = segments[first_place]
     if rival.has_same_source_as(first) or is_generated_at(stage, rival.start) { continue }
-    entry = stage.entries[rival.index]
-    found.push(BadEntry { index: rival.index, entry, fault: :conflicts_with(first.index) })
+    found.push(bad_entry(stage, rival.index, :conflicts_with(first.index)))
   }
 
   found

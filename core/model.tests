@@ -2,7 +2,7 @@
 
 import ./corrections { Correction }
 import ./entry_checks { Edge }
-import ./inputs { Input }
+import ./inputs { Input, InputLabel }
 import ./mapping { Entry }
 import ./positions { Numbering, Position, Span }
 import ./renames { Rename }
@@ -232,7 +232,13 @@ pub fn plain_trace(chain: [Stage], offset: Int) -> Origin {
   if index > 0 { return plain_trace(chain[..index], origin) }
   entry = entry_at(stage, offset) else panic("it has an origin")
   input = plain_input(stage, entry) else panic("it has an origin")
-  :source(plain_position(input.text, stage.numbering, origin))
+  source = plain_position(input.text, stage.numbering, origin)
+  if plain_label(stage, entry) is some(label) { :source_in(label, source) } else { :source(source) }
+}
+
+pub fn plain_label(stage: Stage, entry: Entry) -> Frozen<InputLabel>? {
+  if (try stage.inputs).size < 2 { return none }
+  Frozen.of(InputLabel { index: entry.input, name: (try plain_input(stage, entry)).name })
 }
 
 // Whether an offset of the final output is lost, having met only white space on its way back.

@@ -29,22 +29,24 @@ pub Span is Shown {
 // A stretch of a text, as a finding names it. The preview is its first few characters.
 pub data Excerpt { span: Span, start: Position, end: Position, preview: Text }
 
-// The preview is escaped, so that a finding stays on one line and can't control a terminal.
 pub Excerpt is Shown {
-  fn text(self) -> Text {
-    var shown = ""
-    for char in @preview.chars {
-      if char == '\n' {
-        shown.add("\\n")
-      } else if char.is_unsafe_to_print() {
-        shown.add("\\u\{{Int(char).hex(1)}}")
-      } else {
-        shown.push_char(char)
-      }
-    }
+  fn text(self) -> Text { "`{escaped(@preview)}` at {@start}" }
+}
 
-    "`{shown}` at {@start}"
+// What a finding quotes is escaped, so that it stays on one line and can't control a terminal.
+pub fn escaped(text: Str) -> Text {
+  var shown = ""
+  for char in text.chars {
+    if char == '\n' {
+      shown.add("\\n")
+    } else if char.is_unsafe_to_print() {
+      shown.add("\\u\{{Int(char).hex(1)}}")
+    } else {
+      shown.push_char(char)
+    }
   }
+
+  shown
 }
 
 // Many findings may quote one huge token, so none of them keeps all of it.

@@ -4,6 +4,7 @@ part proofs/promises
 
 import ./corrections { Correction }
 import ./drift { Drift, are_in_order }
+import ./inputs { InputLabel }
 import ./mapping { Entry, position_if_fits, same_entry_wins, source_by }
 import ./positions { Position, Span, position_at }
 import ./reports { Report, StageReport }
@@ -12,7 +13,7 @@ import ./rules {
   corrected_source, fails_at, has_fault, have_modest_columns, is_anchor, is_bad_entry, is_chain,
   is_cut, is_generated, is_match, is_piece, is_placed, is_token_edge, is_valid, is_white_space,
   leads_nowhere, needs_origin, origin_at, original_of, output_position, passes, passes_with,
-  traced_to,
+  says_which_input, traced_to,
 }
 import ./stages { Stage }
 import ./trails { BrokenTrail, Origin }
@@ -144,11 +145,8 @@ pub spec fn is_broken_trail(trail: BrokenTrail, chain: [Stage], index: Int) -> B
 // Whether an offset of the final output leads to this origin.
 pub spec fn is_right_origin(origin: Origin, chain: [Stage], final_offset: Int) -> Bool {
   match origin {
-    :source(position) => chain.first() is some(first)
-      and author_input(chain, final_offset) is some(input)
-      and traced_to(chain, final_offset, -1) is some(offset)
-      and input_text(first, input).is_boundary(offset)
-      and position_at(input_text(first, input), first.numbering, offset) == position
+    :source(position) => is_right_source(none, position, chain, final_offset)
+    :source_in(label, position) => is_right_source(label, position, chain, final_offset)
     :generated(index, position) => chain.get(index) is some(stage)
       and traced_to(chain, final_offset, index) is some(offset)
       and output_position(stage, offset) == position
@@ -159,6 +157,20 @@ pub spec fn is_right_origin(origin: Origin, chain: [Stage], final_offset: Int) -
       and not is_generated(stage, offset)
       and origin_at(stage, offset) is none
   }
+}
+
+spec fn is_right_source(
+  label: Frozen<InputLabel>?,
+  position: Position,
+  chain: [Stage],
+  final_offset: Int,
+) -> Bool {
+  chain.first() is some(first)
+    and author_input(chain, final_offset) is some(input)
+    and says_which_input(first, input, label)
+    and traced_to(chain, final_offset, -1) is some(offset)
+    and input_text(first, input).is_boundary(offset)
+    and position_at(input_text(first, input), first.numbering, offset) == position
 }
 
 // The index of the first stage's input that an offset of the final output leads to.

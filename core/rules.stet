@@ -3,6 +3,7 @@
 // entries mean.
 
 import ./corrections { Correction }
+import ./inputs { InputLabel }
 import ./mapping { Entry, Lead, counterpart, end_of, position_if_fits, source_by, winner_at }
 import ./positions { Excerpt, Numbering, Position, Span, offset_at, position_at }
 import ./stages { Stage }
@@ -44,6 +45,22 @@ pub spec fn input_text(stage: Stage, index: Int) -> Str {
 pub spec fn input_tokens(stage: Stage, index: Int) -> [Token] {
   if not 0 <= index < input_count(stage) { return [] }
   if stage.inputs is some(inputs) { inputs[index].tokens } else { stage.input_tokens }
+}
+
+// Whether a label is given just if an input is one of several, and is then that input's.
+pub spec fn says_which_input(stage: Stage, input: Int?, label: Frozen<InputLabel>?) -> Bool {
+  if input is some(index) and 0 <= index < input_count(stage) and input_count(stage) > 1 {
+    label is some(given) and is_label_of(stage, index, given)
+  } else {
+    label is none
+  }
+}
+
+pub spec fn is_label_of(stage: Stage, index: Int, label: Frozen<InputLabel>) -> Bool {
+  label.index == index
+    and stage.inputs is some(inputs)
+    and inputs.get(index) is some(input)
+    and label.name == input.name
 }
 
 pub spec fn are_tokens_of(tokens: [Token], text: Str) -> Bool {

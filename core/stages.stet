@@ -1,7 +1,7 @@
 // What the tester supplies for one stage, and the indexed form that the checks read.
 
 import ./generated { Generated }
-import ./inputs { Input }
+import ./inputs { InputLabel, Input }
 import ./mapping { Entry, Lead, Mapping }
 import ./positions { Document, Numbering, Span }
 import ./renames { Rename, Renames }
@@ -35,6 +35,8 @@ pub type Mistake =
   | generated_span(Span)
   | not_previous_output
   | not_one_input
+  // As `input_token`, in a stage that has several inputs.
+  | input_token_in(InputLabel, Span)
   | input_and_inputs
 
 pub InvalidStage is Shown {
@@ -42,6 +44,7 @@ pub InvalidStage is Shown {
     bad_token = "is out of bounds, splits a character or overlaps another token"
     problem = match @mistake {
       :input_token(span) => "the input token at {span} {bad_token}"
+      :input_token_in(input, span) => "the input token at {span} in {input} {bad_token}"
       :output_token(span) => "the output token at {span} {bad_token}"
       :generated_span(span) => "the generated text at {span} is out of bounds or splits a character"
       :not_previous_output => "its input isn't the output of the stage before it"
@@ -57,6 +60,8 @@ pub type IndexedStage {
   pub readonly declared: ProofOnly<Stage>,
   pub readonly name: Text,
   pub readonly inputs: List<Tokenized>,
+  // This has a label for each input if there are several, and is empty otherwise.
+  labels: List<Frozen<InputLabel>>,
   pub readonly output: Tokenized,
   pub readonly entries: List<Entry>,
   pub readonly mapping: Mapping,
@@ -65,7 +70,7 @@ pub type IndexedStage {
 }
   // The checks read just what the tester gave.
   claim rules.is_valid(@declared)
-  claim are_inputs_of(@inputs, @declared)
+  claim are_inputs_of(@inputs, @declared) and are_labels_of(@labels, @declared)
   claim @output.document.text == @declared.output
   claim @output.document.numbering == @declared.numbering
   claim @output.has_just(@declared.output_tokens)
@@ -85,6 +90,11 @@ spec fn is_input_of(input: Tokenized, stage: Stage, index: Int) -> Bool {
     and input.has_just(rules.input_tokens(stage, index))
 }
 
+spec fn are_labels_of(labels: [Frozen<InputLabel>], stage: Stage) -> Bool {
+  labels.size == (if rules.input_count(stage) > 1 { rules.input_count(stage) } else { 0 })
+    and every index, label in labels { rules.is_label_of(stage, index, label) }
+}
+
 pub spec fn declared(stages: [IndexedStage]) -> List<Stage> { stages.map(stage => stage.declared) }
 
 pub fn IndexedStage.new(stage: Stage) -> IndexedStage fails InvalidStage {
@@ -92,7 +102,8 @@ pub fn IndexedStage.new(stage: Stage) -> IndexedStage fails InvalidStage {
   claim if succeeds { result.declared == stage }
 
   name = stage.name
-  inputs = inputs_of(stage)
+  labels = labels_of(stage)
+  inputs = inputs_of(stage, labels)
   output = Tokenized(Document(stage.output, stage.numbering), stage.output_tokens) catch bad {
     fail InvalidStage { name, mistake: :output_token(bad.span) }
   }
@@ -106,6 +117,7 @@ pub fn IndexedStage.new(stage: Stage) -> IndexedStage fails InvalidStage {
     declared: proof_only(stage),
     name,
     inputs,
+    labels,
     output,
     entries: stage.entries,
     mapping: Mapping(stage.entries),
@@ -114,21 +126,36 @@ pub fn IndexedStage.new(stage: Stage) -> IndexedStage fails InvalidStage {
   }
 }
 
-fn inputs_of(stage: Stage) -> List<Tokenized> fails InvalidStage {
+fn labels_of(stage: Stage) -> List<Frozen<InputLabel>> {
+  claim are_labels_of(result, stage)
+
+  inputs = stage.inputs else return []
+  if inputs.size == 1 { return [] }
+  List.filled_by(inputs.size, index => Frozen.of(InputLabel { index, name: inputs[index].name }))
+}
+
+fn inputs_of(stage: Stage, labels: [Frozen<InputLabel>]) -> List<Tokenized> fails InvalidStage {
   claim succeeds == rules.has_valid_inputs(stage)
   claim if succeeds { are_inputs_of(result, stage) }
 
-  inputs = stage.inputs else return [tokenized_input(stage, stage.input, stage.input_tokens)]
+  inputs = stage.inputs else return [tokenized(stage, stage.input, stage.input_tokens, none)]
   if not stage.input.is_empty() or not stage.input_tokens.is_empty() {
     fail InvalidStage { name: stage.name, mistake: :input_and_inputs }
   }
 
-  inputs.map(input => tokenized_input(stage, input.text, input.tokens))
+  var indexed = List<Tokenized>()
+  for index, input in inputs {
+    indexed.push(tokenized(stage, input.text, input.tokens, labels.get(index)))
+  }
+
+  indexed
 }
 
-fn tokenized_input(stage: Stage, text: Str, tokens: [Token]) -> Tokenized fails InvalidStage {
+fn tokenized(stage: Stage, text: Str, tokens: [Token], label: Frozen<InputLabel>?) -> Tokenized
+    fails InvalidStage {
   Tokenized(Document(text, stage.numbering), tokens) catch bad {
-    fail InvalidStage { name: stage.name, mistake: :input_token(bad.span) }
+    input = label else fail InvalidStage { name: stage.name, mistake: :input_token(bad.span) }
+    fail InvalidStage { name: stage.name, mistake: :input_token_in(input.value, bad.span) }
   }
 }
 
@@ -139,6 +166,13 @@ pub fn only_input(stage: Stage) -> Str? {
 
   inputs = stage.inputs else return stage.input
   if inputs.size == 1 { inputs[0].text } else { none }
+}
+
+// Returns the label of the input with this index, if it's one of several.
+pub fn IndexedStage.label_of(self, input: Int?) -> Frozen<InputLabel>? {
+  claim rules.says_which_input(@declared, input, result)
+
+  @labels.get(try input)
 }
 
 // Returns where the entries say that an output offset came from.

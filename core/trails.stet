@@ -3,6 +3,7 @@
 part proofs/trails
 
 import ./anchors { WrongOrigin, anchors_of, matching_token, wrong_origin }
+import ./inputs { InputLabel }
 import ./lexer { splits_word }
 import ./positions { Excerpt, Position, Span }
 import ./promises { is_broken_trail, is_right_origin, lists_just_the_broken_trails }
@@ -13,11 +14,22 @@ import ./tokens { Token, Tokenized }
 // Where a position in the final output leads. A stage is given by its index, and the position
 // beside it is in that stage's output.
 pub type Origin =
-  // A position in the first stage's input.
+  // A position in the first stage's input, if it has just one.
   | source(Position)
   | generated(Int, Position)
   // That stage has no entry for it, or one that leads out of bounds.
   | lost(Int, Position)
+  // A position in one of the first stage's several inputs.
+  | source_in(Frozen<InputLabel>, Position)
+
+pub fn Origin.in_words(self) -> Text {
+  match self {
+    :source(position) => "{position} in the input"
+    :source_in(input, position) => "{position} in {input}"
+    :generated(stage, position) => "generated at {position} by stage {stage}"
+    :lost(stage, position) => "lost at {position} by stage {stage}"
+  }
+}
 
 // Stages are joined by byte offsets, so each may have its own numbering.
 pub fn trace_back(stages: [IndexedStage], final_offset: Int) -> Origin {
@@ -36,7 +48,11 @@ pub fn trace_back(stages: [IndexedStage], final_offset: Int) -> Origin {
     if stage.generated.has(offset) { return :generated(index, position) }
     lead = stage.mapping.source_of(position) else return :lost(index, position)
     offset = stage.offset_of(lead) else return :lost(index, position)
-    if index == 0 { return :source(lead.position) }
+    if index == 0 {
+      input = stage.label_of(lead.input) else return :source(lead.position)
+      return :source_in(input, lead.position)
+    }
+
     index -= 1
   }
 }

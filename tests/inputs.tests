@@ -1,7 +1,9 @@
 // A first stage may have any number of inputs.
 
-import ../core/helpers { at, bundle_of, point_per_token, stage_of }
-import ../mapcheck { Chain, Entry, Input, InvalidStage, Position, Rename, Stage, Token, verify }
+import ../core/helpers { at, bundle_of, name_token, point_per_token, span, stage_of }
+import ../mapcheck {
+  Chain, Entry, InputLabel, InvalidStage, Position, Rename, Stage, Token, verify,
+}
 
 fn point_in(input: Int, start: Position, source: Position) -> Entry {
   Entry { start, source, input }
@@ -18,7 +20,8 @@ fn two_lines(first: Str, second: Str) -> Stage {
 test "each input has its own positions" {
   chain = Chain([two_lines("x y", "zz w")])
   expect chain.verify().is_clean() and chain.verify().stages[0].anchor_count == 4
-  expect chain.trace(at(2, 4)) == :source(at(1, 4))
+  expect chain.trace(at(2, 4)) is some(:source_in(InputLabel { index: 1, name: "b.js" }, position))
+    and position == at(1, 4)
 }
 
 test "an anchor is judged in its entry's input alone" {
@@ -98,4 +101,67 @@ test "an input that `inputs` would hide is refused" {
   stage =
     each(Stage { ..old_style, inputs, input: "" }, Stage { ..old_style, inputs, input_tokens: [] })
   expect verify([stage]) fails InvalidStage { mistake: :input_and_inputs, .. }
+}
+
+test "each finding that gives an input position says which input" {
+  entries = [
+    point_in(0, at(1, 1), at(1, 2)),
+    point_in(1, at(1, 3), at(1, 2)),
+    point_in(0, at(1, 5), at(9, 9)),
+    point_in(1, at(1, 7), at(1, 3)),
+  ]
+
+  first = bundle_of(["ab", "c d"], "p q r s\nt", entries)
+  report = verify([first, stage_of(first.output, "s", [Entry.point(at(1, 1), at(1, 7))])])
+  expect report.text().lines()[2..] == [
+    "  wrong origin: `p` at 1:1 leads to 1:2 in a.js, which is inside `ab` at 1:1",
+    "  wrong origin: `q` at 1:3 leads to 1:2 in b.js, where there's no token",
+    "  wrong origin: `r` at 1:5 leads to 9:9, which is outside a.js",
+    "  wrong origin: `s` at 1:7 leads to `d` at 1:3 in b.js",
+    "  wrong origin: `t` at 2:1 has no entry",
+    "  unmapped: `r` at 1:5",
+    "  unmapped: `t` at 2:1",
+    "  bad entry: entry 0, from 1:1 to source 1:2 in a.js: its source is inside `ab` at 1:1",
+    "  bad entry: entry 2, from 1:5 to source 9:9 in a.js: its source is out of bounds",
+    "  broken trail: `s` at 1:1 in the output of stage 1, since `s` at 1:7 leads to `d` at 1:3 in b.js",
+    "Stage 1, test: clean, 1 anchor checked",
+  ]
+
+  stage = report.stages[0]
+  expect stage.wrong_origins.map(wrong => wrong.input?.index)
+    == [some(0), some(1), some(0), some(1), none]
+  expect stage.bad_entries.map(bad => bad.input?.index) == [some(0), some(0)]
+  expect stage.broken_trails[0].wrong_origin.input?.name == "b.js"
+}
+
+test "a stage with one named input gets the report that it would without the name" {
+  entries = [Entry.point(at(1, 1), at(1, 2)), Entry.point(at(1, 3), at(1, 4))]
+  named = Chain([bundle_of(["ab c"], "p q", entries)])
+  expect named.verify() == verify([stage_of("ab c", "p q", entries)])
+  expect named.trace(at(1, 3)) == :source(at(1, 4))
+}
+
+test "a trace is put into words" {
+  bundle = Chain([two_lines("x", "y")])
+  expect bundle.trace(at(2, 1))?.in_words() == "1:1 in b.js"
+  single = Chain([stage_of("x", "x\ny\nz", point_per_token("x"), [span(2, 3)])])
+  expect [1, 2, 3].filter_map(line => single.trace(at(line, 1))?.in_words())
+    == ["1:1 in the input", "generated at 2:1 by stage 0", "lost at 3:1 by stage 0"]
+}
+
+test "an input's name is escaped, and one without a name has its index" {
+  expect InputLabel { index: 2, name: "a\n\u{1b}.js" }.text() == `a\n\u{1b}.js`
+  expect InputLabel { index: 2, name: "" }.text() == "source 2"
+}
+
+test "a token that doesn't fit is refused, and its input is named" {
+  var stage = two_lines("x y", "z")
+  if edit stage.inputs is some(inputs) { inputs[1].tokens = [name_token(2, 3)] }
+  expect verify([stage]) fails InvalidStage {
+    mistake: :input_token_in(InputLabel { index: 1, .. }, _),
+    ..,
+  }
+
+  words = verify([stage]).text() catch e { "{e}" }
+  expect words.starts_with("stage test: the input token at bytes 2..3 in b.js is out of bounds")
 }
