@@ -26,6 +26,7 @@ pub type Found =
   | other_token(Excerpt)
   // The stage has no input with this index.
   | unknown_input(Int)
+  | no_source
 
 pub WrongOrigin is Shown {
   fn text(self) -> Text {
@@ -40,6 +41,7 @@ pub WrongOrigin is Shown {
       :inside_token(source, token) => "{@anchor} leads to {source}{place}, which is inside {token}"
       :other_token(token) => "{@anchor} leads to {token}{place}"
       :unknown_input(index) => "{@anchor} leads to source {index}, which isn't listed"
+      :no_source => "{@anchor} has an entry with no source"
     }
   }
 }
@@ -153,7 +155,12 @@ pub fn wrong_origin(stage: IndexedStage, span: Span) -> WrongOrigin {
   claim result.anchor.span == span and rules.is_placed(stage.declared, result.anchor)
 
   anchor = stage.output.document.excerpt(span)
-  lead = stage.mapping.source_of(anchor.start) else return WrongOrigin { anchor, found: :no_entry }
+  lead = stage.mapping.source_of(anchor.start) else {
+    is_sourceless =
+      stage.mapping.segment_for(anchor.start) is some(segment) and segment.input is none
+    return WrongOrigin { anchor, found: if is_sourceless { :no_source } else { :no_entry } }
+  }
+
   WrongOrigin { anchor, found: found_at(stage, lead), input: stage.label_of(lead.input) }
 }
 

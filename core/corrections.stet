@@ -150,10 +150,11 @@ fn reached_by(segment: Segment, landmarks: [Landmark]) -> [Landmark] {
     any each in landmarks { each.number == landmark.number }
   }
 
-  source = Place { input: segment.input, position: segment.source }
+  input = segment.input else return []
+  source = Place { input, position: segment.source }
   rest = landmarks[landmarks.partition_point(each => each.place < source)..]
   count = rest.partition_point(each => if segment.is_copy {
-    each.place.input == source.input
+    each.place.input == input
       and carried(each.place.position, segment.source, segment.start) is some(output)
       and output < segment.end
   } else {

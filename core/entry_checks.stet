@@ -22,7 +22,8 @@ pub type EntryFault =
   | splits_token(Edge, Excerpt)
   // The earlier entry with this index covers just the same output, but leads somewhere else.
   | conflicts_with(Int)
-  | unknown_input
+  // The stage has no input with this index.
+  | unknown_input(Int)
 
 // One of an entry's positions. Only a copy has a `source_end`.
 pub type Edge = start | end | source | source_end
@@ -34,10 +35,16 @@ pub BadEntry is Shown {
       :out_of_bounds(edge) => "its {edge.name.replace("_", " ")} is out of bounds"
       :splits_token(edge, token) => "its {edge.name.replace("_", " ")} is inside {token}"
       :conflicts_with(other) => "entry {other} gives the same output another source"
-      :unknown_input => "there's no source {@entry.input}"
+      :unknown_input(index) => "there's no source {index}"
     }
 
-    "entry {@index}, from {@entry.start} to source {@entry.source}{in_input(@input)}: {problem}"
+    source: Text = if @entry.input is none {
+      "no source"
+    } else {
+      "source {@entry.source}{in_input(@input)}"
+    }
+
+    "entry {@index}, from {@entry.start} to {source}: {problem}"
   }
 }
 
@@ -132,8 +139,9 @@ fn output_fault(stage: IndexedStage, edge: Edge, position: Position) -> EntryFau
 }
 
 fn source_fault(stage: IndexedStage, entry: Entry) -> EntryFault? {
-  input = stage.inputs.get(entry.input) else return EntryFault.unknown_input
-  proof empty_tokens_split_nothing(input, rules.input_tokens(stage.declared, entry.input))
+  index = try entry.input
+  input = stage.inputs.get(index) else return EntryFault.unknown_input(index)
+  proof empty_tokens_split_nothing(input, rules.input_tokens(stage.declared, index))
   edge_fault(input, :source, entry.source)
 }
 
@@ -144,8 +152,9 @@ fn source_end_fault(stage: IndexedStage, entry: Entry, end: Position) -> EntryFa
     return none
   }
 
-  input = try stage.inputs.get(entry.input)
-  proof empty_tokens_split_nothing(input, rules.input_tokens(stage.declared, entry.input))
+  index = try entry.input
+  input = try stage.inputs.get(index)
+  proof empty_tokens_split_nothing(input, rules.input_tokens(stage.declared, index))
   source_end =
     carried(end, entry.start, entry.source) else return EntryFault.out_of_bounds(:source_end)
 

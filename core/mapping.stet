@@ -16,8 +16,9 @@ pub data Entry {
   // If this is true, later positions keep their distance from the start. Otherwise they all lead to
   // `source`.
   is_copy: Bool = false,
-  // The index of the stage's input that `source` is in.
-  input: Int = 0,
+  // The index of the stage's input that `source` is in. If it's none, the entry leads nowhere,
+  // and `source` means nothing.
+  input: Int? = 0,
 }
 
 // Where an entry says that an output position came from. The input and the position may not exist.
@@ -34,6 +35,11 @@ pub fn Entry.range(start: Position, end: Position, source: Position) -> Entry {
 // An entry for a stretch that keeps the layout that it had in the input. It may span lines.
 pub fn Entry.copied(start: Position, end: Position, source: Position) -> Entry {
   Entry { start, end, source, is_copy: true }
+}
+
+// A point for output that has no source, like a source map's segment of one number.
+pub fn Entry.sourceless(start: Position) -> Entry {
+  Entry { start, source: Position { line: 0, column: 0 }, input: none }
 }
 
 // What the entries mean: where an output position leads.
@@ -54,7 +60,7 @@ pub spec fn winner_at(entries: [Entry], position: Position) -> Int? {
 
 internal spec fn Entry.leads_to(self, position: Position) -> Lead? {
   source = if @is_copy { try counterpart(position, @start, @source) } else { @source }
-  Lead { input: @input, position: source }
+  Lead { input: try @input, position: source }
 }
 
 // Of the entries that cover a position, the one that starts last wins, then the one that ends
@@ -112,16 +118,16 @@ pub data Segment {
   end: Position,
   source: Position,
   is_copy: Bool,
-  input: Int,
+  input: Int?,
 }
 
 pub fn Segment.source_of(self, position: Position) -> Lead? {
   source = if @is_copy { try carried(position, @start, @source) } else { @source }
-  Lead { input: @input, position: source }
+  Lead { input: try @input, position: source }
 }
 
 pub fn Segment.has_same_source_as(self, other: Segment) -> Bool {
-  @input == other.input and @source == other.source
+  @input == other.input and (@input is none or @source == other.source)
 }
 
 pub fn Segment.covers_same_as(self, other: Segment) -> Bool {
@@ -229,7 +235,7 @@ fn handovers_of(segments: [Segment]) -> List<Handover> {
   handovers
 }
 
-// Returns where an output position leads, or none if no entry covers it.
+// Returns where an output position leads, or none if no entry gives it a source.
 pub fn Mapping.source_of(self, position: Position) -> Lead? {
   claim result == source_by(@entries, position)
 

@@ -32,6 +32,7 @@ fn plain_winner(entries: [Entry], position: Position) -> Entry? {
 
 pub fn plain_source_of(entries: [Entry], position: Position) -> Position? {
   entry = try plain_winner(entries, position)
+  if entry.input is none { return none }
   if entry.is_copy { plain_counterpart(entry, position) } else { entry.source }
 }
 
@@ -101,11 +102,11 @@ pub fn plain_offset(text: Str, numbering: Numbering, position: Position) -> Int?
 
 fn plain_input(stage: Stage, entry: Entry) -> Input? {
   inputs = stage.inputs else [Input { name: "", text: stage.input, tokens: stage.input_tokens }]
-  inputs.get(entry.input)
+  inputs.get(try entry.input)
 }
 
 // The entry that wins at an output offset.
-fn entry_at(stage: Stage, offset: Int) -> Entry? {
+pub fn entry_at(stage: Stage, offset: Int) -> Entry? {
   plain_winner(stage.entries, plain_position(stage.output, stage.numbering, offset))
 }
 
@@ -171,7 +172,10 @@ pub fn plain_faults(stage: Stage, index: Int) -> List<Text> {
     and is_declared_generated(stage, start)
 
   var faults = plain_edge_faults(stage, entry, :start, entry.start)
-  if not is_generated and plain_input(stage, entry) is none { faults.push("unknown input") }
+  if not is_generated and entry.input is some(input) and plain_input(stage, entry) is none {
+    faults.push("unknown input {input}")
+  }
+
   if not is_generated {
     faults += plain_edge_faults(stage, entry, :source, entry.source)
   }
@@ -193,7 +197,8 @@ pub fn plain_faults(stage: Stage, index: Int) -> List<Text> {
   }) else panic("the entry itself is one")
 
   rival = stage.entries[first]
-  is_same_source = rival.input == entry.input and rival.source == entry.source
+  is_same_source = rival.input.map(input => (input, rival.source))
+    == entry.input.map(input => (input, entry.source))
   if not is_generated and entry.start < covered_to and not is_same_source {
     faults.push("conflicts with {first}")
   }
@@ -238,7 +243,7 @@ pub fn plain_trace(chain: [Stage], offset: Int) -> Origin {
 
 pub fn plain_label(stage: Stage, entry: Entry) -> Frozen<InputLabel>? {
   if (try stage.inputs).size < 2 { return none }
-  Frozen.of(InputLabel { index: entry.input, name: (try plain_input(stage, entry)).name })
+  Frozen.of(InputLabel { index: try entry.input, name: (try plain_input(stage, entry)).name })
 }
 
 // Whether an offset of the final output is lost, having met only white space on its way back.

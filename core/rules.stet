@@ -138,6 +138,13 @@ pub spec fn lead_at(stage: Stage, offset: Int) -> Lead? {
   source_by(stage.entries, try output_position(stage, offset))
 }
 
+// Whether the entry that wins at an output offset is one with no source.
+pub spec fn has_no_source(stage: Stage, offset: Int) -> Bool {
+  output_position(stage, offset) is some(position)
+    and winner_at(stage.entries, position) is some(index)
+    and stage.entries[index].input is none
+}
+
 // The offset of a lead, in the input that it names and no other.
 pub spec fn offset_of(stage: Stage, lead: Lead) -> Int? {
   if not 0 <= lead.input < input_count(stage) { return none }
@@ -279,18 +286,19 @@ pub spec fn has_good_edges(stage: Stage, entry: Entry) -> Bool {
   opaque
 
   if not is_output_edge(stage, entry.start) { return false }
-  if not (starts_in_generated(stage, entry) or is_input_edge(stage, entry.input, entry.source)) {
+  if entry.end is some(end) and (end < entry.start or not is_output_edge(stage, end)) {
     return false
   }
 
+  input = entry.input else return true
+  if starts_in_generated(stage, entry) { return true }
+  if not is_input_edge(stage, input, entry.source) { return false }
   end = entry.end else return true
-  if end < entry.start or not is_output_edge(stage, end) { return false }
   not entry.is_copy
-    or starts_in_generated(stage, entry)
     or (offset_at(stage.output, stage.numbering, end) is some(offset)
       and is_generated(stage, offset - 1))
     or (counterpart(end, entry.start, entry.source) is some(source_end)
-      and is_input_edge(stage, entry.input, source_end))
+      and is_input_edge(stage, input, source_end))
 }
 
 // Whether the first entry for just the same output has another source.
@@ -304,7 +312,8 @@ pub spec fn is_overruled(stage: Stage, index: Int) -> Bool {
     and not starts_in_generated(stage, entry)
     and entries.find_where(other => other.start == entry.start and end_of(entries, other) == end)
       is some(first)
-    and (entries[first].input != entry.input or entries[first].source != entry.source)
+    and (entries[first].input != entry.input
+      or (entry.input is not none and entries[first].source != entry.source))
 }
 
 spec fn starts_in_generated(stage: Stage, entry: Entry) -> Bool {

@@ -6,6 +6,7 @@ import ./mapping { Entry, Lead, Mapping }
 import ./positions { Document, Numbering, Span }
 import ./renames { Rename, Renames }
 import ./rules
+import ./sourceless
 import ./tokens { Token, Tokenized, is_inside }
 
 // One run of one translator. Tokens and generated text are given in byte offsets, and entries in
@@ -25,6 +26,10 @@ pub data Stage {
   // more or fewer than one.
   inputs: List<Input>? = none,
 }
+
+// Returns the spans of output where an entry with no source wins. If the translator made that text
+// up, add them to `generated`.
+pub fn Stage.sourceless_spans(self) -> List<Span> { sourceless.spans_of(self) }
 
 // A mistake in what the tester supplied. A mistake in the entries is a finding instead.
 pub data InvalidStage { name: Text, mistake: Mistake }

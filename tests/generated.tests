@@ -2,7 +2,7 @@
 
 import ../core/helpers { at, span, stage_of }
 import ../core/model {
-  is_declared_generated, plain_anchors, plain_faults, plain_head, plain_is_blank,
+  entry_at, is_declared_generated, plain_anchors, plain_faults, plain_head, plain_is_blank,
   plain_leads_nowhere, plain_offset, plain_passes, plain_position, plain_original, plain_trail,
   plain_trace, with_correction,
 }
@@ -122,6 +122,8 @@ type Harm =
   | share_start
   | generate
   | add_twin(Shift)
+  | no_source
+  | other_input(Shift)
 
 type Damage { first: u8, count: u8, harm: Harm }
 
@@ -144,6 +146,8 @@ fn spoil(edit stage: Stage, damage: Damage) {
       :generate => if plain_offset(stage.output, stage.numbering, entry.start) is some(start) {
         stage.generated.push(span(start, start + stage.output[start..].first_chars(1).size))
       }
+      :no_source => entry.input = none
+      :other_input(distance) => entry.input = (entry.input else 0) + distance
       :add_twin(columns) => {
         source = at(entry.source.line, entry.source.column + columns)
         twins.push(Entry { ..entry, source, is_copy: not entry.is_copy })
@@ -198,6 +202,29 @@ test "the unmapped text is just what the model finds" (
   expect_last_stage_unmapped_as_in_model([spoiled(words, translator, damages)])
 }
 
+test "the spans with no source are just where such entries win in the model" (
+  words: List<(Word, Gap)>,
+  translator: Translator,
+  damages: List<Damage>,
+  first: u8,
+) {
+  var stage = spoiled(words, translator, damages)
+  spoil(edit stage, Damage { first, count: 2, harm: :no_source })
+  var expected = List<Span>()
+  for start in 0..stage.output.size {
+    if not stage.output.is_boundary(start) { continue }
+    if not (entry_at(stage, start) is some(entry) and entry.input is none) { continue }
+    end = start + stage.output[start..].first_chars(1).size
+    if edit expected.last() is some(last) and last.end == start {
+      last.end = end
+    } else {
+      expected.push(span(start, end))
+    }
+  }
+
+  expect stage.sourceless_spans() == expected
+}
+
 test "the bad entries are just what the model finds" (
   words: List<(Word, Gap)>,
   translator: Translator,
@@ -219,7 +246,7 @@ test "the bad entries are just what the model finds" (
         :out_of_bounds(edge) => "{edge.name} out of bounds"
         :splits_token(edge, token) => "{edge.name} inside {token.span}"
         :conflicts_with(other) => "conflicts with {other}"
-        :unknown_input => "unknown input"
+        :unknown_input(input) => "unknown input {input}"
       },
     )
   )
