@@ -112,7 +112,7 @@ pub fn passes(stage: IndexedStage, anchor: Anchor) -> Bool {
 }
 
 // Returns the input token that starts at a lead, if it's spelled like the output in `span` or was
-// renamed to it.
+// renamed to it, by the tester or by the lead's name.
 pub fn matching_token(stage: IndexedStage, span: Span, lead: Lead) -> Token? {
   proved require rules.fits(span, stage.declared.output)
   claim (result is not none) == rules.has_match_at(stage.declared, lead, span)
@@ -125,6 +125,9 @@ pub fn matching_token(stage: IndexedStage, span: Span, lead: Lead) -> Token? {
   spelling = stage.output.spelling(span)
   is_match = stage.inputs[lead.input].spelling(token.span) == spelling
     or stage.renames.allows(lead.input, token, spelling)
+    or (lead.name is some(name)
+      and stage.names.fits(name, lead.input, token)
+      and stage.output.token_at(span.start)?.span == span)
 
   if is_match { token } else { none }
 }

@@ -1,8 +1,9 @@
-// Checks each entry by itself: its bounds, its token edges, and whether another contradicts it.
+// Checks each entry by itself: its bounds, its token edges, its name, and whether another
+// contradicts it.
 
 import ./inputs { InputLabel, in_input }
-import ./mapping { Entry, carried }
-import ./positions { Excerpt, Position, offset_at }
+import ./mapping { Entry, Lead, carried }
+import ./positions { Excerpt, Position, escaped, offset_at, preview_of }
 import ./rules
 import ./stages { IndexedStage }
 import ./tokens { Token, Tokenized }
@@ -24,6 +25,10 @@ pub type EntryFault =
   | conflicts_with(Int)
   // The stage has no input with this index.
   | unknown_input(Int)
+  // The stage has no name with this index.
+  | unknown_name(Int)
+  // The source isn't the start of a token that the name fits. This has a preview of the name.
+  | unfitting_name(Text)
 
 // One of an entry's positions. Only a copy has a `source_end`.
 pub type Edge = start | end | source | source_end
@@ -36,6 +41,8 @@ pub BadEntry is Shown {
       :splits_token(edge, token) => "its {edge.name.replace("_", " ")} is inside {token}"
       :conflicts_with(other) => "entry {other} gives the same output another source"
       :unknown_input(index) => "there's no source {index}"
+      :unknown_name(index) => "there's no name {index}"
+      :unfitting_name(name) => "its name `{escaped(name)}` doesn't fit its source"
     }
 
     source: Text = if @entry.input is none {
@@ -65,11 +72,11 @@ pub fn bad_entries(stage: IndexedStage) -> List<BadEntry> {
   for index, entry in stage.entries {
     invariant every bad in found {
       stage.entries.get(bad.index) == bad.entry
-        and not rules.has_good_edges(stage.declared, bad.entry)
+        and not rules.is_good_alone(stage.declared, bad.entry)
     }
 
     invariant every done in 0..index {
-      rules.has_good_edges(stage.declared, stage.entries[done])
+      rules.is_good_alone(stage.declared, stage.entries[done])
         or any bad in found { bad.index == done }
     }
 
@@ -88,7 +95,7 @@ fn bad_entry(stage: IndexedStage, index: Int, take fault: EntryFault) -> BadEntr
 }
 
 fn faults_of(stage: IndexedStage, entry: Entry) -> List<EntryFault> {
-  claim result.is_empty() == rules.has_good_edges(stage.declared, entry)
+  claim result.is_empty() == rules.is_good_alone(stage.declared, entry)
 
   proof empty_tokens_split_nothing(stage.output, stage.declared.output_tokens)
   var faults = List<EntryFault>()
@@ -97,6 +104,8 @@ fn faults_of(stage: IndexedStage, entry: Entry) -> List<EntryFault> {
   // Translators give generated text placeholders for sources, such as line 0.
   needs_source = not is_generated_at(stage, entry.start)
   if needs_source and source_fault(stage, entry) is some(fault) { faults.push(fault) }
+
+  if needs_source and name_fault(stage, entry) is some(fault) { faults.push(fault) }
 
   end = entry.end else return faults
   if end < entry.start { return faults + [EntryFault.ends_before_start] }
@@ -143,6 +152,16 @@ fn source_fault(stage: IndexedStage, entry: Entry) -> EntryFault? {
   input = stage.inputs.get(index) else return EntryFault.unknown_input(index)
   proof empty_tokens_split_nothing(input, rules.input_tokens(stage.declared, index))
   edge_fault(input, :source, entry.source)
+}
+
+fn name_fault(stage: IndexedStage, entry: Entry) -> EntryFault? {
+  claim (result is none) == rules.has_good_name(stage.declared, entry)
+
+  index = try entry.name
+  name = stage.names.declared.get(index) else return EntryFault.unknown_name(index)
+  fits = entry.input is some(input)
+    and stage.has_fitting_name(Lead { input, position: entry.source, name: index })
+  if fits { none } else { EntryFault.unfitting_name(preview_of(name)) }
 }
 
 fn source_end_fault(stage: IndexedStage, entry: Entry, end: Position) -> EntryFault? {

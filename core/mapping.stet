@@ -19,10 +19,18 @@ pub data Entry {
   // The index of the stage's input that `source` is in. If it's none, the entry leads nowhere,
   // and `source` means nothing.
   input: Int? = 0,
+  // The index in the stage's `names` of what the token at `source` is called. If that fits, the
+  // output token at `start` may be spelled in any way.
+  name: Int? = none,
 }
 
 // Where an entry says that an output position came from. The input and the position may not exist.
-pub data Lead { input: Int, position: Position }
+pub data Lead {
+  input: Int,
+  position: Position,
+  // The entry's name, if the output position is the entry's start.
+  name: Int?,
+}
 
 // An entry like a segment of a JavaScript source map.
 pub fn Entry.point(start: Position, source: Position) -> Entry { Entry { start, source } }
@@ -60,7 +68,7 @@ pub spec fn winner_at(entries: [Entry], position: Position) -> Int? {
 
 internal spec fn Entry.leads_to(self, position: Position) -> Lead? {
   source = if @is_copy { try counterpart(position, @start, @source) } else { @source }
-  Lead { input: try @input, position: source }
+  Lead { input: try @input, position: source, name: if position == @start { @name } else { none } }
 }
 
 // Of the entries that cover a position, the one that starts last wins, then the one that ends
@@ -119,11 +127,12 @@ pub data Segment {
   source: Position,
   is_copy: Bool,
   input: Int?,
+  name: Int?,
 }
 
 pub fn Segment.source_of(self, position: Position) -> Lead? {
   source = if @is_copy { try carried(position, @start, @source) } else { @source }
-  Lead { input: try @input, position: source }
+  Lead { input: try @input, position: source, name: if position == @start { @name } else { none } }
 }
 
 pub fn Segment.has_same_source_as(self, other: Segment) -> Bool {
@@ -171,10 +180,10 @@ pub fn Mapping.new(entries: [Entry]) -> Mapping {
       segment.index < index and is_segment_of(segment, entries)
     }
 
-    Entry { start, source, is_copy, input, .. } = entry
+    Entry { start, source, is_copy, input, name, .. } = entry
     end = entry.end else implied_end(start, starts)
     if start < end {
-      segments.push(Segment { index, start, end, source, is_copy, input })
+      segments.push(Segment { index, start, end, source, is_copy, input, name })
     }
   }
 

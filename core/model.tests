@@ -149,13 +149,34 @@ fn plain_moved(position: Position, correction: Correction) -> Position {
 pub fn plain_passes(stage: Stage, anchor: Span) -> Bool {
   position = plain_position(stage.output, stage.numbering, anchor.start)
   source = plain_source_of(stage.entries, position) else return false
-  renamed = stage.output[anchor.start..anchor.end]
   entry = entry_at(stage, anchor.start) else return false
   input = plain_input(stage, entry) else return false
   input.tokens.any(token => {
     original = input.text[token.span.start..token.span.end]
     plain_position(input.text, stage.numbering, token.span.start) == source
-      and (original == renamed or stage.renames.has(Rename { original, renamed }))
+      and plain_allows(stage, entry, original, anchor)
+  })
+}
+
+// Whether the input token that an entry leads some output to may be spelled as that output is.
+fn plain_allows(stage: Stage, entry: Entry, original: Str, output: Span) -> Bool {
+  renamed = stage.output[output.start..output.end]
+  original == renamed
+    or stage.renames.has(Rename { original, renamed })
+    or (plain_name_fits(stage, entry)
+      and entry.start == plain_position(stage.output, stage.numbering, output.start)
+      and stage.output_tokens.any(token => token.span == output))
+}
+
+fn plain_name_fits(stage: Stage, entry: Entry) -> Bool {
+  name = stage.names.get(entry.name else return false) else return false
+  input = plain_input(stage, entry) else return false
+  input.tokens.any(token => {
+    spelling = input.text[token.span.start..token.span.end]
+    unquoted = ["'", "\""].filter_map(quote => spelling.strip_prefix(quote)?.strip_suffix(quote))
+    not spelling.is_empty()
+      and plain_position(input.text, stage.numbering, token.span.start) == entry.source
+      and (spelling == name or unquoted.has(name))
   })
 }
 
@@ -178,6 +199,10 @@ pub fn plain_faults(stage: Stage, index: Int) -> List<Text> {
 
   if not is_generated {
     faults += plain_edge_faults(stage, entry, :source, entry.source)
+  }
+
+  if not is_generated and entry.name is some(name) and not plain_name_fits(stage, entry) {
+    faults.push(if 0 <= name < stage.names.size { "unfitting name" } else { "unknown name {name}" })
   }
 
   if entry.end is some(end) and end < entry.start { return faults + ["backward"] }
@@ -303,8 +328,9 @@ pub fn plain_original(stage: Stage, span: Span) -> Span? {
   input = try plain_input(stage, entry)
   for token in input.tokens {
     original = input.text[token.span.start..token.span.end]
-    is_allowed = original == renamed or stage.renames.has(Rename { original, renamed })
-    if token.span.start == start and is_allowed { return token.span }
+    if token.span.start == start and plain_allows(stage, entry, original, span) {
+      return token.span
+    }
   }
 
   if stage.output_tokens.any(token => token.span == span and token.kind != :other) { return none }

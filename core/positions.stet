@@ -52,6 +52,11 @@ pub fn escaped(text: Str) -> Text {
 // Many findings may quote one huge token, so none of them keeps all of it.
 const preview_chars = 40
 
+pub fn preview_of(text: Str) -> Text {
+  head = text.first_chars(preview_chars)
+  if head.size < text.size { "{head}…" } else { head }
+}
+
 // What a column counts.
 pub type Unit = bytes | chars | utf16
 
@@ -248,9 +253,7 @@ pub fn Document.excerpt(self, span: Span) -> Excerpt {
   claim result.start == position_at(@text, @numbering, span.start)
   claim result.end == position_at(@text, @numbering, span.end)
 
-  whole = @text[span.start..span.end]
-  head = whole.first_chars(preview_chars)
-  preview: Text = if head.size < whole.size { "{head}…" } else { head }
+  preview = preview_of(@text[span.start..span.end])
   Excerpt { span, start: @position_of(span.start), end: @position_of(span.end), preview }
 }
 

@@ -277,11 +277,16 @@ proof fn leads_somewhere(chain: [Stage], final_offset: Int, index: Int) {
   if index < chain.size - 1 { leads_somewhere(chain, final_offset, index + 1) }
 }
 
+// Whether a stage is declared to generate nothing and rename nothing, even by its entries' names.
+spec fn keeps_its_text(stage: Stage) -> Bool {
+  stage.generated.is_empty() and stage.renames.is_empty() and stage.names.is_empty()
+}
+
 // A clean report never lets a name or a literal that isn't cut be traced to other text than its
 // own, unless the tester declared that text was generated or renamed.
 pub proof fn clean_chain_leads_to_the_same_text(report: Report, chain: [Stage], anchor: Span) {
   require is_chain(chain), is_right_report(report, chain), report.is_clean()
-  require every stage in chain { stage.generated.is_empty() and stage.renames.is_empty() }
+  require every stage in chain { keeps_its_text(stage) }
   require is_anchor(chain[chain.size - 1], anchor), is_never_cut(chain, chain.size - 1, anchor)
   claim traced_to(chain, anchor.start, -1) is some(start)
     and author_input(chain, anchor.start) is some(input)
@@ -315,7 +320,7 @@ pub proof fn clean_chain_leads_each_piece_to_the_same_text(
   offset: Int,
 ) {
   require is_chain(chain), is_right_report(report, chain), report.is_clean()
-  require every stage in chain { stage.generated.is_empty() and stage.renames.is_empty() }
+  require every stage in chain { keeps_its_text(stage) }
   require is_anchor(chain[chain.size - 1], anchor), anchor.holds(offset)
   claim is_kept(chain, chain.size - 1, anchor, offset)
 

@@ -202,17 +202,20 @@ pub spec fn are_corrected(corrected: [Entry], entries: [Entry], correction: Corr
 
 spec fn is_corrected(corrected: Entry, entry: Entry, correction: Correction) -> Bool {
   Correction { side, lines, columns } = correction
-  corrected.is_copy == entry.is_copy and corrected.input == entry.input and match side {
-    :source => corrected.start == entry.start
-      and corrected.end == entry.end
-      and shifted(entry.source, lines, columns) == corrected.source
-    :output => corrected.source == entry.source
-      and shifted(entry.start, lines, columns) == corrected.start
-      and match corrected.end {
-        some(moved) => entry.end is some(end) and shifted(end, lines, columns) == moved
-        none => entry.end is none
-      }
-  }
+  corrected.is_copy == entry.is_copy
+    and corrected.input == entry.input
+    and corrected.name == entry.name
+    and match side {
+      :source => corrected.start == entry.start
+        and corrected.end == entry.end
+        and shifted(entry.source, lines, columns) == corrected.source
+      :output => corrected.source == entry.source
+        and shifted(entry.start, lines, columns) == corrected.start
+        and match corrected.end {
+          some(moved) => entry.end is some(end) and shifted(end, lines, columns) == moved
+          none => entry.end is none
+        }
+    }
 }
 
 // Whether the output columns are far from the largest Int, which stands for the end of a line.
@@ -236,7 +239,7 @@ pub spec fn is_anchor(stage: Stage, span: Span) -> Bool {
 }
 
 // Whether some of a lead's input is a token that's spelled like some output, or was declared as
-// renamed to it.
+// renamed to it. A name that fits the token renames it to a whole output token.
 pub spec fn is_match(stage: Stage, lead: Lead, input: Span, output: Span) -> Bool {
   opaque
 
@@ -245,7 +248,30 @@ pub spec fn is_match(stage: Stage, lead: Lead, input: Span, output: Span) -> Boo
     and input_text(stage, lead.input).slice(input.start, input.end) is some(original)
     and stage.output.slice(output.start, output.end) is some(renamed)
     and (original == renamed
-      or any rename in stage.renames { rename.original == original and rename.renamed == renamed })
+      or (any rename in stage.renames { rename.original == original and rename.renamed == renamed })
+      or (lead.name is some(name)
+        and name_fits(stage.names, name, original)
+        and output.start < output.end
+        and any token in stage.output_tokens { token.span == output }))
+}
+
+// Whether the name with this index is listed, and is a spelling or what that has between quotes.
+pub spec fn name_fits(names: [Text], index: Int, spelling: [u8]) -> Bool {
+  names.get(index) is some(name)
+    and (spelling == name.bytes
+      or spelling == ['"'] + name.bytes + ['"']
+      or spelling == ['\''] + name.bytes + ['\''])
+}
+
+pub spec fn has_fitting_name(stage: Stage, lead: Lead) -> Bool {
+  opaque
+
+  lead.name is some(name) and any token in input_tokens(stage, lead.input) {
+    token.span.start < token.span.end
+      and offset_of(stage, lead) == token.span.start
+      and input_text(stage, lead.input).slice(token.span.start, token.span.end) is some(spelling)
+      and name_fits(stage.names, name, spelling)
+  }
 }
 
 pub spec fn has_match_at(stage: Stage, lead: Lead, output: Span) -> Bool {
@@ -279,12 +305,24 @@ pub spec fn is_bad_entry(stage: Stage, index: Int) -> Bool {
   opaque
 
   stage.entries.get(index) is some(entry)
-    and (not has_good_edges(stage, entry) or is_overruled(stage, index))
+    and (not is_good_alone(stage, entry) or is_overruled(stage, index))
 }
 
-pub spec fn has_good_edges(stage: Stage, entry: Entry) -> Bool {
+// Whether an entry is good, leaving aside any others for the same output.
+pub spec fn is_good_alone(stage: Stage, entry: Entry) -> Bool {
   opaque
 
+  has_good_edges(stage, entry)
+    and (starts_in_generated(stage, entry) or has_good_name(stage, entry))
+}
+
+pub spec fn has_good_name(stage: Stage, entry: Entry) -> Bool {
+  entry.name is none
+    or (entry.input is some(input)
+      and has_fitting_name(stage, Lead { input, position: entry.source, name: entry.name }))
+}
+
+spec fn has_good_edges(stage: Stage, entry: Entry) -> Bool {
   if not is_output_edge(stage, entry.start) { return false }
   if entry.end is some(end) and (end < entry.start or not is_output_edge(stage, end)) {
     return false

@@ -21,6 +21,7 @@ fn numbers_in(input: Tokenized, numbers: Map<Text, Int>) -> Map<Int, Int> {
   }
 
   var by_start = Map<Int, Int>()
+  if numbers.is_empty() { return by_start }
   for done, token in input.tokens {
     invariant every place, each in input.tokens {
       by_start.get(each.span.start)

@@ -3,6 +3,7 @@
 import ./generated { Generated }
 import ./inputs { InputLabel, Input }
 import ./mapping { Entry, Lead, Mapping }
+import ./names { Names }
 import ./positions { Document, Numbering, Span }
 import ./renames { Rename, Renames }
 import ./rules
@@ -25,6 +26,8 @@ pub data Stage {
   // Named inputs, in place of `input` and `input_tokens`. Only the first stage of a chain may have
   // more or fewer than one.
   inputs: List<Input>? = none,
+  // The names that entries give by index.
+  names: List<Text> = [],
 }
 
 // Returns the spans of output where an entry with no source wins. If the translator made that text
@@ -72,6 +75,7 @@ pub type IndexedStage {
   pub readonly mapping: Mapping,
   pub readonly generated: Generated,
   pub readonly renames: Renames,
+  pub readonly names: Names,
 }
   // The checks read just what the tester gave.
   claim rules.is_valid(@declared)
@@ -83,6 +87,7 @@ pub type IndexedStage {
   claim @generated.has_just(@declared.generated)
     and @generated.output_size() == @declared.output.size
   claim @renames.has_just(@declared.renames, @inputs)
+  claim @names.declared == @declared.names and @names.is_right_for(@inputs)
 
 spec fn are_inputs_of(inputs: [Tokenized], stage: Stage) -> Bool {
   inputs.size == rules.input_count(stage)
@@ -118,6 +123,7 @@ pub fn IndexedStage.new(stage: Stage) -> IndexedStage fails InvalidStage {
   }
 
   renames = Renames(stage.renames, inputs)
+  names = Names(stage.names, inputs)
   IndexedStage {
     declared: proof_only(stage),
     name,
@@ -128,6 +134,7 @@ pub fn IndexedStage.new(stage: Stage) -> IndexedStage fails InvalidStage {
     mapping: Mapping(stage.entries),
     generated: Generated(stage.generated, stage.output.size),
     renames,
+    names,
   }
 }
 
@@ -212,6 +219,15 @@ pub fn IndexedStage.token_starting_at(self, lead: Lead) -> Token? {
   offset = try @offset_of(lead)
   token = try @inputs[lead.input].token_at(offset)
   if token.span.start == offset { token } else { none }
+}
+
+// Whether a lead has a name, and is the start of a token that it fits.
+pub fn IndexedStage.has_fitting_name(self, lead: Lead) -> Bool {
+  claim result == rules.has_fitting_name(@declared, lead)
+
+  lead.name is some(name)
+    and @token_starting_at(lead) is some(token)
+    and @names.fits(name, lead.input, token)
 }
 
 // Returns the input offset that an output offset leads to, or none if no entry covers it or its

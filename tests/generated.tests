@@ -247,6 +247,8 @@ test "the bad entries are just what the model finds" (
         :splits_token(edge, token) => "{edge.name} inside {token.span}"
         :conflicts_with(other) => "conflicts with {other}"
         :unknown_input(input) => "unknown input {input}"
+        :unknown_name(name) => "unknown name {name}"
+        :unfitting_name(_) => "unfitting name"
       },
     )
   )

@@ -9,6 +9,7 @@ spec fn is_segment_of(segment: Segment, entries: [Entry]) -> Bool {
     and segment.source == entry.source
     and segment.is_copy == entry.is_copy
     and segment.input == entry.input
+    and segment.name == entry.name
     and segment.start < segment.end
 }
 

@@ -18,7 +18,7 @@ proof fn final_anchor_never_fails(chain: [Stage], anchor: Span) {
 
 // Without renames, a piece of text that never fails leads to the same text, which never fails.
 proof fn piece_steps_back(chain: [Stage], index: Int, span: Span, piece: Span) {
-  require 0 <= index < chain.size, chain[index].renames.is_empty()
+  require 0 <= index < chain.size, keeps_its_text(chain[index])
   require never_fails(chain, index, span), is_piece(chain[index], span, piece)
   claim original_of(chain[index], piece) is some(original)
     and same_text_of(chain[index], piece) == original
@@ -30,7 +30,7 @@ proof fn piece_steps_back(chain: [Stage], index: Int, span: Span, piece: Span) {
 proof fn whole_keeps_its_text(chain: [Stage], final_offset: Int, index: Int, span: Span) {
   decreases index
   require is_chain(chain), 0 <= index < chain.size
-  require every stage in chain { stage.generated.is_empty() and stage.renames.is_empty() }
+  require every stage in chain { keeps_its_text(stage) }
   require never_fails(chain, index, span), is_never_cut(chain, index, span)
   require traced_to(chain, final_offset, index) == span.start
   claim traced_to(chain, final_offset, -1) is some(start)
@@ -47,7 +47,7 @@ proof fn whole_keeps_its_text(chain: [Stage], final_offset: Int, index: Int, spa
 proof fn piece_keeps_its_text(chain: [Stage], index: Int, span: Span, offset: Int) {
   decreases index
   require 0 <= index < chain.size, never_fails(chain, index, span), span.holds(offset)
-  require every stage in chain { stage.generated.is_empty() and stage.renames.is_empty() }
+  require every stage in chain { keeps_its_text(stage) }
   claim is_kept(chain, index, span, offset)
 
   stage = chain[index]

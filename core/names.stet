@@ -1,0 +1,46 @@
+// The names that a stage's entries give to the tokens that they lead to.
+
+import ./rules
+import ./spellings { TokenNumbers }
+import ./tokens { Token, Tokenized }
+
+// Many entries may have one huge name, which would be slow to compare for each. So each spelling
+// that a name fits is known by a number.
+pub type Names {
+  pub readonly declared: List<Text>,
+  // For each name, the numbers of the spellings that it fits.
+  spellings: List<[Int; 3]>,
+  token_numbers: TokenNumbers,
+}
+
+pub fn Names.new(declared: [Text], inputs: [Tokenized]) -> Names {
+  claim result.declared == declared and result.is_right_for(inputs)
+
+  var numbers = Map<Text, Int>(), spellings = List<[Int; 3]>()
+  for name in declared {
+    spellings.push([
+      numbers.get_or_insert(name, numbers.size),
+      numbers.get_or_insert("\"{name}\"", numbers.size),
+      numbers.get_or_insert("'{name}'", numbers.size),
+    ])
+  }
+
+  Names { declared, spellings, token_numbers: TokenNumbers(inputs, numbers) }
+}
+
+// Whether the name with this index fits a token of an input. One that isn't listed fits none.
+pub fn Names.fits(self, name: Int, input: Int, token: Token) -> Bool {
+  @spellings.get(name) is some(numbers)
+    and @token_numbers.get(input, token) is some(number)
+    and numbers.has(number)
+}
+
+pub spec fn Names.is_right_for(self, inputs: [Tokenized]) -> Bool {
+  every index, input in inputs {
+    every token in input.tokens {
+      every name: Int {
+        @fits(name, index, token) == rules.name_fits(@declared, name, input.spelling(token.span))
+      }
+    }
+  }
+}

@@ -1,0 +1,128 @@
+// An entry's name stands for a rename of one token.
+
+import ../core/helpers { at, bundle_of, point_per_token, span, stage_of }
+import ../mapcheck { Entry, Stage, StageReport, Token, verify }
+
+// A point from a column of the first line to another, with the name that has this index.
+fn named(start: Int, source: Int, name: Int = 0) -> Entry {
+  Entry { start: at(1, start), source: at(1, source), name }
+}
+
+fn with_total(input: Str, output: Str, entries: [Entry]) -> Stage {
+  Stage { ..stage_of(input, output, entries), names: ["total"] }
+}
+
+fn report_of(stage: Stage) -> StageReport { verify([stage]).stages[0] }
+
+fn failing_columns(stage: Stage) -> List<Int> {
+  report_of(stage).wrong_origins.map(wrong => wrong.anchor.start.column)
+}
+
+test "a name fits its own spelling, or that between a pair of quotes" {
+  expect report_of(with_total(each("total", "'total'", `"total"`), "a", [named(1, 1)])).is_clean()
+}
+
+test "a name may have quotes itself, be empty, or be listed twice" {
+  names: List<Text> = ["total", "'total'", "", "total"]
+  entries = [named(1, 1, each(0, 1, 3)), named(3, 9, 2)]
+  expect report_of(Stage { ..stage_of("'total' ''", "a b", entries), names }).is_clean()
+}
+
+test "any other name allows nothing, and makes a bad entry" {
+  input = each("totals", "Total", `'total"`, "`total`", "''total''", " total")
+  tokens = [Token { span: span(input.size - input.trim().size, input.size), kind: :name }]
+  report = report_of(Stage { ..with_total(input, "a", [named(1, 1)]), input_tokens: tokens })
+  expect report.wrong_origins.size == 1
+  expect report.bad_entries.map(bad => bad.text())
+    == ["entry 0, from 1:1 to source 1:1: its name `total` doesn't fit its source"]
+}
+
+test "so does a name that isn't listed" {
+  name = each(-1, 1)
+  report = report_of(with_total("total", "a", [named(1, 1, name)]))
+  expect report.wrong_origins.size == 1
+  expect report.bad_entries.map(bad => bad.text())
+    == ["entry 0, from 1:1 to source 1:1: there's no name {name}"]
+}
+
+test "an anchor that keeps its spelling passes, even if its entry's name is wrong" {
+  report = report_of(with_total("price", "price", [named(1, 1)]))
+  expect report.wrong_origins == [] and report.bad_entries.size == 1
+}
+
+test "a name has to fit in its entry's own input" {
+  stage = bundle_of(["total", "price"], "a b", [named(1, 1), Entry { ..named(3, 1), input: 1 }])
+  expect failing_columns(Stage { ..stage, names: ["total"] }) == [3]
+}
+
+test "the name of an entry with no source doesn't fit" {
+  entry = Entry { ..named(1, 1), input: none }
+  expect report_of(with_total("total", "a", [entry])).bad_entries.map(bad => bad.fault)
+    == [:unfitting_name("total")]
+}
+
+test "an entry that starts in generated text may have any name and any input" {
+  entry = Entry { ..named(1, 1, each(0, 7)), input: each(none, some(0), some(7)) }
+  expect report_of(Stage { ..with_total("price", "a", [entry]), generated: [span(0, 1)] })
+    .is_clean()
+}
+
+test "a name renames just the token at its entry's start" {
+  expect failing_columns(with_total("total", "a a", [named(1, 1)])) == [3]
+  expect failing_columns(with_total("total", " a", [named(1, 1)])) == [2]
+  copied = Entry { ..Entry.copied(at(1, 1), at(1, 8), at(1, 1)), name: 0 }
+  expect failing_columns(with_total("total total", "a     a", [copied])) == [7]
+}
+
+test "a name only counts if its entry wins" {
+  plain = Entry.point(at(1, 1), at(1, 1))
+  expect report_of(with_total("total", "a", [named(1, 1), plain])).is_clean()
+  report = report_of(with_total("total", "a", [plain, named(1, 1)]))
+  expect report.wrong_origins.size == 1 and report.bad_entries == []
+}
+
+fn copy_of(text: Str) -> Stage { stage_of(text, text, point_per_token(text)) }
+
+test "a trail is followed through names" {
+  second = Stage { ..stage_of("a", "b", [named(1, 1)]), names: ["a"] }
+  expect verify([with_total("total", "a", [named(1, 1)]), second, copy_of("b")]).is_clean()
+  report = verify([with_total("price", "a", [named(1, 1)]), second])
+  expect report.stages[0].broken_trails.size == 1 and report.stages[1].is_clean()
+}
+
+// A template fills `total` in between two quotes, and knows none of its output as a name.
+fn template(ends: [Int]) -> Stage {
+  Stage {
+    ..with_total("' total", "'ab'", [
+      Entry.point(at(1, 1), at(1, 1)),
+      named(2, 3),
+      Entry.point(at(1, 4), at(1, 1)),
+    ]),
+    output_tokens: List.filled_by(ends.size - 1, n => Token {
+      span: span(ends[n], ends[n + 1]),
+      kind: :other,
+    }),
+  }
+}
+
+fn broken_pieces(chain: [Stage]) -> List<Text> {
+  verify(chain).stages[0].broken_trails.map(trail => trail.wrong_origin.anchor.preview)
+}
+
+test "a name counts for a piece that's just its token" {
+  expect verify([template([0, 1, 3, 4]), copy_of("'ab'")]).is_clean()
+  expect broken_pieces([template([0, 1, 2, 3, 4]), copy_of("'ab'")]) == ["b"]
+}
+
+test "a name doesn't count for part of its token, or for more than it" {
+  end = each(2, 4)
+  output = "'ab'"[1..end]
+  tokens = [Token { span: span(1, end), kind: :name }]
+  pick = Stage {
+    ..stage_of("'ab'", output, [Entry.point(at(1, 1), at(1, 2))]),
+    input_tokens: tokens,
+    output_tokens: [Token { span: span(0, output.size), kind: :name }],
+  }
+
+  expect broken_pieces([template([1, 3]), pick]) == [output]
+}
