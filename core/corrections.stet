@@ -69,6 +69,10 @@ pub type Landmarks {
   by_number: List<Places>,
   // For the spelling of each anchor, the numbers of those that are tried for it.
   tried: Map<Text, List<Int>>,
+  // Where the inputs have each spelling that a name fits, by its number among the stage's Names.
+  named_tokens: Map<Int, List<Place>>,
+  // The starts of the entries whose names fit, in order. An anchor of any spelling passes there.
+  named_starts: List<Position>,
   reach: Size,
 }
   claim every _, numbers in @tried { are_below(numbers, @by_number.size) }
@@ -141,7 +145,32 @@ pub fn Landmarks.new(stage: IndexedStage, anchors: [Anchor], reach: Size) -> Lan
   }
 
   for edit places in by_number { places.in_output.sort() }
-  Landmarks { by_number, tried, reach }
+  Landmarks {
+    by_number,
+    tried,
+    named_tokens: named_tokens(stage),
+    named_starts: named_starts(stage),
+    reach,
+  }
+}
+
+fn named_tokens(stage: IndexedStage) -> Map<Int, List<Place>> {
+  var places = Map<Int, List<Place>>()
+  for index, input in stage.inputs {
+    for token in input.tokens {
+      number = stage.names.number_of(index, token) else continue
+      position = input.document.position_of(token.span.start)
+      places.get_or_insert(number, []).push(Place { input: index, position })
+    }
+  }
+
+  places
+}
+
+fn named_starts(stage: IndexedStage) -> List<Position> {
+  stage.mapping.segments.filter_map(segment => {
+    if stage.has_fitting_name(try segment.source_of(segment.start)) { segment.start } else { none }
+  })
 }
 
 // Returns the landmarks that a segment leads to.
@@ -172,25 +201,52 @@ pub fn Landmarks.guesses(self, stage: IndexedStage, anchor: Anchor) -> List<Corr
   lead = stage.mapping.source_of(anchor.position)
   for number in @tried[stage.output.spelling(anchor.span)] {
     places = @by_number[number]
-    for recorded in @nearest(places.in_output, anchor.position) {
-      if Correction.between(:output, recorded, anchor.position) is some(guess) {
-        guesses.push(guess.as_seen_at(stage, recorded))
-      }
+    @guess_output(edit guesses, stage, anchor, places.in_output)
+    if lead is some(recorded) {
+      @guess_source(edit guesses, stage, anchor, recorded, places.in_input)
     }
+  }
 
-    recorded = lead else continue
-    for right in @nearest(places.in_input, Place {
-      input: recorded.input,
-      position: recorded.position,
-    }) {
-      if right.input != recorded.input { continue }
-      if Correction.between(:source, recorded.position, right.position) is some(guess) {
-        guesses.push(guess.as_seen_at(stage, anchor.position))
-      }
+  @guess_output(edit guesses, stage, anchor, @named_starts)
+  if lead is some(recorded) and recorded.name is some(name) {
+    for number in stage.names.spellings_of(name) {
+      @guess_source(edit guesses, stage, anchor, recorded, @named_tokens.get(number) else continue)
     }
   }
 
   guesses
+}
+
+// Adds the corrections that would move the nearest of some output positions to an anchor.
+fn Landmarks.guess_output(
+  self,
+  edit guesses: List<Correction>,
+  stage: IndexedStage,
+  anchor: Anchor,
+  positions: [Position],
+) {
+  for recorded in @nearest(positions, anchor.position) {
+    if Correction.between(:output, recorded, anchor.position) is some(guess) {
+      guesses.push(guess.as_seen_at(stage, recorded))
+    }
+  }
+}
+
+// Adds the corrections that would move an anchor's lead to the nearest places in its own input.
+fn Landmarks.guess_source(
+  self,
+  edit guesses: List<Correction>,
+  stage: IndexedStage,
+  anchor: Anchor,
+  lead: Lead,
+  places: [Place],
+) {
+  for right in @nearest(places, Place { input: lead.input, position: lead.position }) {
+    if right.input == lead.input
+        and Correction.between(:source, lead.position, right.position) is some(guess) {
+      guesses.push(guess.as_seen_at(stage, anchor.position))
+    }
+  }
 }
 
 // Any columns would do on a copy's later lines, so a guess that's made there has none.

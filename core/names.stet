@@ -30,10 +30,16 @@ pub fn Names.new(declared: [Text], inputs: [Tokenized]) -> Names {
 
 // Whether the name with this index fits a token of an input. One that isn't listed fits none.
 pub fn Names.fits(self, name: Int, input: Int, token: Token) -> Bool {
-  @spellings.get(name) is some(numbers)
-    and @token_numbers.get(input, token) is some(number)
-    and numbers.has(number)
+  @number_of(input, token) is some(number) and @spellings_of(name).has(number)
 }
+
+// Returns the numbers of the spellings that the name with this index fits.
+pub fn Names.spellings_of(self, name: Int) -> [Int] {
+  if 0 <= name < @spellings.size { @spellings[name] } else { [] }
+}
+
+// Returns the number of an input token's spelling, if some name fits it.
+pub fn Names.number_of(self, input: Int, token: Token) -> Int? { @token_numbers.get(input, token) }
 
 pub spec fn Names.is_right_for(self, inputs: [Tokenized]) -> Bool {
   every index, input in inputs {

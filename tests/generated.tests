@@ -34,7 +34,7 @@ table Gap   | text: Str {
   nothing   | ""
 }
 
-type Treatment = point | range | copied | renamed | after_generated | prefixed | dropped
+type Treatment = point | range | copied | renamed | named | after_generated | prefixed | dropped
 type Step { gap: Gap, treatment: Treatment }
 type Translator { steps: List<Step>, numbering: Numbering }
 type Shift = Int where -2 <= it <= 2
@@ -77,7 +77,7 @@ fn translate(input: Lexed, translator: Translator) -> Stage {
     }
 
     original = input.text[token.span.start..token.span.end]
-    spelling = if step.treatment is :renamed { "b" } else { original }
+    spelling = if step.treatment is :renamed | :named { "b" } else { original }
     if step.treatment is :renamed { stage.renames.push(Rename { original, renamed: spelling }) }
     if step.treatment is :after_generated {
       output.add_token("ab", :name)
@@ -96,6 +96,10 @@ fn translate(input: Lexed, translator: Translator) -> Stage {
     match step.treatment {
       :range => stage.entries.push(Entry.range(start, end, source))
       :copied => stage.entries.push(Entry.copied(start, end, source))
+      :named => {
+        stage.entries.push(Entry { start, source, name: stage.names.size })
+        stage.names.push(original)
+      }
       // Each line of the token needs a point of its own.
       else => for inside in 0..spelling.size {
         if not spelling.is_boundary(inside) { continue }
@@ -124,6 +128,7 @@ type Harm =
   | add_twin(Shift)
   | no_source
   | other_input(Shift)
+  | other_name(Shift)
 
 type Damage { first: u8, count: u8, harm: Harm }
 
@@ -148,6 +153,7 @@ fn spoil(edit stage: Stage, damage: Damage) {
       }
       :no_source => entry.input = none
       :other_input(distance) => entry.input = (entry.input else 0) + distance
+      :other_name(distance) => entry.name = (entry.name else 0) + distance
       :add_twin(columns) => {
         source = at(entry.source.line, entry.source.column + columns)
         twins.push(Entry { ..entry, source, is_copy: not entry.is_copy })
@@ -633,6 +639,7 @@ fn with_texts(take stage: Stage, rewrite: fn(Str) -> Text) -> Stage {
 
   for edit made_up in stage.generated { made_up = rewritten(made_up, stage.output, rewrite) }
   for edit rename in stage.renames { rename.original = rewrite(rename.original) }
+  for edit name in stage.names { name = rewrite(name) }
   Stage { ..stage, input: rewrite(stage.input), output: rewrite(stage.output) }
 }
 

@@ -126,3 +126,33 @@ test "a name doesn't count for part of its token, or for more than it" {
 
   expect broken_pieces([template([1, 3]), pick]) == [output]
 }
+
+fn drifts_of(input: Str, output: Str) -> List<Text> {
+  stage = Stage {
+    ..stage_of(input, output, [named(1, 1), named(3, 9, 1)]),
+    names: ["total", "price"],
+  }
+
+  report_of(stage).drifts.map(drift => "{drift.failures}: {drift.correction}")
+}
+
+test "a drift on either side is found where names do all the renaming" {
+  input = each("total   price", "'total' \"price\"")
+  expect drifts_of("\n\n{input}", "a b") == ["2: move the source positions 2 lines down"]
+  expect drifts_of(input, "\n\n a b")
+    == ["2: move the output positions 2 lines down and 1 column right"]
+}
+
+test "no correction relies on a name that wouldn't fit" {
+  expect drifts_of("\n\nprice   total", "a b") == []
+  expect drifts_of("price   total", "\n\na b") == []
+}
+
+test "a long header is measured, though every name is common and every token is renamed" {
+  input = "total + total\n".repeat(50)
+  entries = point_per_token(input)
+    .map(entry => Entry { ..entry, name: if entry.start.column == 7 { none } else { 0 } })
+  output = "\n".repeat(each(2, 200)) + "a     + b\n".repeat(50)
+  report = report_of(with_total(input, output, entries))
+  expect report.drifts.size == 1 and report.unexplained() == []
+}
