@@ -3,11 +3,11 @@
 import ../core/helpers { at, span, stage_of }
 import ../core/model {
   entry_at, is_declared_generated, plain_anchors, plain_faults, plain_head, plain_is_blank,
-  plain_leads_nowhere, plain_offset, plain_passes, plain_position, plain_original, plain_trail,
-  plain_trace, with_correction,
+  plain_label, plain_leads_nowhere, plain_offset, plain_passes, plain_position, plain_original,
+  plain_trail, plain_trace, with_correction,
 }
 import ../mapcheck {
-  Chain, Entry, Kind, Numbering, Rename, Span, Stage, StageReport, Token, verify,
+  Chain, Entry, Input, Kind, Numbering, Rename, Span, Stage, StageReport, Token, verify,
 }
 
 // With so few words, wrong positions often land on the right spelling by chance.
@@ -164,10 +164,61 @@ fn spoil(edit stage: Stage, damage: Damage) {
   stage.entries.append(twins)
 }
 
-fn spoiled(words: [(Word, Gap)], translator: Translator, damages: [Damage]) -> Stage {
-  var stage = translate(text_of(words), translator)
+// Cuts a right stage's input before some of its tokens, and makes each part an input of its own.
+fn bundled(take stage: Stage, sizes: [RunSize]) -> Stage {
+  if sizes.is_empty() { return stage }
+  Stage { input: text, input_tokens: tokens, numbering, .. } = stage
+  var starts: List<Int> = [0], count = 0
+  for size in sizes {
+    count += size
+    starts.push((tokens.get(count) else break).span.start)
+  }
+
+  inputs = List.filled_by(starts.size, index => {
+    start = starts[index]
+    end = starts.get(index + 1) else text.size
+    own = tokens.filter(token => start <= token.span.start < end)
+    Input {
+      name: "part {index}",
+      text: text[start..end],
+      tokens: own.map(token => Token {
+        ..token,
+        span: span(token.span.start - start, token.span.end - start),
+      }),
+    }
+  })
+
+  var entries = stage.entries
+  for edit entry in entries {
+    offset = plain_offset(text, numbering, entry.source) else panic("the entries are right")
+    index = starts.count(start => start <= offset) - 1
+    entry.input = index
+    entry.source = plain_position(inputs[index].text, numbering, offset - starts[index])
+  }
+
+  Stage { ..stage, input: "", input_tokens: [], inputs, entries }
+}
+
+fn spoiled(
+  words: [(Word, Gap)],
+  translator: Translator,
+  damages: [Damage],
+  input_sizes: [RunSize] = [],
+) -> Stage {
+  var stage = bundled(translate(text_of(words), translator), input_sizes)
   for damage in damages.first_items(3) { spoil(edit stage, damage) }
   stage
+}
+
+fn expect_wrong_origins_as_in_model(stage: Stage) {
+  report = verify([stage]).stages[0]
+  expect report.anchor_count == plain_anchors(stage).size
+  expect report.wrong_origins.map(wrong => wrong.anchor.span)
+    == plain_anchors(stage).filter(anchor => not plain_passes(stage, anchor))
+  for wrong in report.wrong_origins {
+    entry = entry_at(stage, wrong.anchor.span.start)
+    expect wrong.input == if entry is some(winner) { plain_label(stage, winner) } else { none }
+  }
 }
 
 test "the wrong origins are just the anchors that the model fails" (
@@ -175,11 +226,7 @@ test "the wrong origins are just the anchors that the model fails" (
   translator: Translator,
   damages: List<Damage>,
 ) {
-  stage = spoiled(words, translator, damages)
-  report = verify([stage]).stages[0]
-  expect report.anchor_count == plain_anchors(stage).size
-  expect report.wrong_origins.map(wrong => wrong.anchor.span)
-    == plain_anchors(stage).filter(anchor => not plain_passes(stage, anchor))
+  expect_wrong_origins_as_in_model(spoiled(words, translator, damages))
 }
 
 fn is_text_at(stage: Stage, offset: Int) -> Bool {
@@ -231,12 +278,7 @@ test "the spans with no source are just where such entries win in the model" (
   expect stage.sourceless_spans() == expected
 }
 
-test "the bad entries are just what the model finds" (
-  words: List<(Word, Gap)>,
-  translator: Translator,
-  damages: List<Damage>,
-) {
-  stage = spoiled(words, translator, damages)
+fn expect_bad_entries_as_in_model(stage: Stage) {
   var expected = List<(Int, Text)>()
   for index in 0..stage.entries.size {
     for fault in plain_faults(stage, index) { expected.push((index, fault)) }
@@ -244,6 +286,7 @@ test "the bad entries are just what the model finds" (
 
   found = verify([stage]).stages[0].bad_entries
   expect found.all(bad => bad.entry == stage.entries[bad.index])
+  expect found.all(bad => bad.input == plain_label(stage, bad.entry))
   expect expected == found.map(
     bad => (
       bad.index,
@@ -258,6 +301,14 @@ test "the bad entries are just what the model finds" (
       },
     )
   )
+}
+
+test "the bad entries are just what the model finds" (
+  words: List<(Word, Gap)>,
+  translator: Translator,
+  damages: List<Damage>,
+) {
+  expect_bad_entries_as_in_model(spoiled(words, translator, damages))
 }
 
 fn expect_drifts_to_fix_their_ranges(stage: Stage) {
@@ -279,6 +330,20 @@ test "each drift fixes all of its range in the model" (
   damages: List<Damage>,
 ) {
   expect_drifts_to_fix_their_ranges(spoiled(words, translator, damages))
+}
+
+test "a stage with several inputs gets the model's findings" (
+  words: List<(Word, Gap)>,
+  translator: Translator,
+  damages: List<Damage>,
+  input_sizes: [RunSize; 4],
+) {
+  expect verify([spoiled(words, translator, [], input_sizes)]).is_clean()
+  stage = spoiled(words, translator, damages, input_sizes)
+  expect_wrong_origins_as_in_model(stage)
+  expect_last_stage_unmapped_as_in_model([stage])
+  expect_bad_entries_as_in_model(stage)
+  expect_drifts_to_fix_their_ranges(stage)
 }
 
 // Has one copy for each `size` tokens, which is right only where their layout was kept.
@@ -352,9 +417,11 @@ test "a shift of every entry is explained by one drift" (
   translator: Translator,
   lines: Shift,
   columns: Shift,
+  input_sizes: List<RunSize>,
 ) {
   harm = each(Harm.shift_source(lines, columns), Harm.shift_output(lines, columns))
-  stage = spoiled(words, translator, [Damage { first: 0, count: 255, harm }])
+  sizes = input_sizes.first_items(each(0, 4))
+  stage = spoiled(words, translator, [Damage { first: 0, count: 255, harm }], sizes)
 
   // This reach is more than the words in a text, so the search misses nothing.
   report = Chain([stage]).verify(drift_reach: 16).stages[0]
@@ -442,8 +509,9 @@ test "a stage that only copies is never blamed, however it divides its text into
 type Sight = both_sides | input_only | neither
 type Link { translator: Translator, damage: Damage?, sight: Sight }
 
-fn spoiled_chain(words: [(Word, Gap)], links: [Link]) -> List<Stage> {
+fn spoiled_chain(words: [(Word, Gap)], links: [Link], input_sizes: [RunSize] = []) -> List<Stage> {
   var chain = right_chain(words, links.map(link => link.translator))
+  chain[0] = bundled(chain[0], input_sizes)
   for index, link in links {
     edit stage = chain[index]
     if link.damage is some(damage) { spoil(edit stage, damage) }
@@ -596,14 +664,29 @@ test "adding a stage never clears an earlier template" (
   expect_no_stage_to_be_cleared(flawed_templates(words, link, templates))
 }
 
-test "every position is traced as in the model" (words: List<(Word, Gap)>, links: [Link; 3]) {
-  stages = spoiled_chain(words, links)
+fn expect_traces_as_in_model(stages: [Stage]) {
   chain = Chain(stages)
   Stage { output, numbering, .. } = stages[2]
   for offset in 0..=output.size {
     if not output.is_boundary(offset) { continue }
     expect chain.trace(plain_position(output, numbering, offset)) == plain_trace(stages, offset)
   }
+}
+
+test "every position is traced as in the model" (words: List<(Word, Gap)>, links: [Link; 3]) {
+  expect_traces_as_in_model(spoiled_chain(words, links))
+}
+
+test "a chain that begins with several inputs is followed as in the model" (
+  words: List<(Word, Gap)>,
+  links: [Link; 3],
+  input_sizes: [RunSize; 4],
+) {
+  chain = spoiled_chain(words, links, input_sizes)
+  expect_traces_as_in_model(chain)
+  expect_trails_as_in_model(chain)
+  expect_last_stage_unmapped_as_in_model(chain)
+  expect_no_stage_to_be_cleared(chain)
 }
 
 test "a later stage's unmapped text is as in the model" (
