@@ -43,3 +43,37 @@ pub fn point_per_token(text: Str) -> List<Entry> {
     Entry.point(position, position)
   })
 }
+
+// Writes points, whose lines are in order, as a source map's `mappings`.
+pub fn encoded(entries: [Entry]) -> Text {
+  var mappings = "", line = 0, previous = [0; 5]
+  for index, entry in entries {
+    if index > 0 and entry.start.line == line { mappings.push(',') }
+    while line < entry.start.line {
+      mappings.push(';')
+      line += 1
+      previous[0] = 0
+    }
+
+    var numbers: List<Int> = [entry.start.column]
+    if entry.input is some(input) { numbers += [input, entry.source.line, entry.source.column] }
+    if entry.name is some(name) { numbers.push(name) }
+    for kind, number in numbers {
+      add_number(edit mappings, number - previous[kind])
+      previous[kind] = number
+    }
+  }
+
+  mappings
+}
+
+fn add_number(edit mappings: Text, number: Int) {
+  alphabet = "ABCDEFGHIJKLMNOPQRSTUVWXYZabcdefghijklmnopqrstuvwxyz0123456789+/"
+  var bits = (number.abs() << 1) | Int(number < 0)
+  loop {
+    digit = (bits & 31) | if bits > 31 { 32 } else { 0 }
+    mappings.add(alphabet[digit..digit + 1])
+    bits >>= 5
+    if bits == 0 { break }
+  }
+}
