@@ -2,7 +2,8 @@
 // stage at which a chain of mappings first goes wrong.
 //
 // Describe each run of a translator as a Stage, and pass them to `verify`. To follow single
-// positions back as well, make a Chain of them.
+// positions back as well, make a Chain of them. For a stage that a JavaScript source map describes,
+// start with `read_source_map`.
 
 pub module
 
@@ -23,6 +24,8 @@ import ./core/promises
 import ./core/renames
 import ./core/reports
 import ./core/rules
+import ./core/segments
+import ./core/source_maps
 import ./core/stages
 import ./core/tokens
 import ./core/trails
@@ -56,6 +59,14 @@ pub fn verify(chain: [Stage]) -> Report fails InvalidStage | NoStages {
   Chain.new(chain).verify()
 }
 
+// Reads the text of a version 3 source map, whose `stage` method then makes a Stage. A source's
+// text is the one that's supplied under its name, or else the map's own. Entries that are wrong but
+// can be decoded are left for `verify` to find.
+pub fn read_source_map(text: Str, supplied: Map<Text, Text> = Map()) -> SourceMap
+    fails UnreadableMap {
+  source_maps.read(text, supplied)
+}
+
 // Splits a text into names, numbers, quoted strings and single marks, for a quick test of a
 // language that looks like C. The keywords get the kind `:other`. It doesn't know about comments.
 pub fn simple_tokens(text: Str, keywords: [Str] = []) -> List<Token> {
@@ -81,10 +92,17 @@ pub type Entry = mapping.Entry
 pub type Rename = renames.Rename
 pub type Chain = chains.Chain
 
-// Why that may be refused.
+// A source map that has been read.
+pub type SourceMap = source_maps.SourceMap
+pub type Source = source_maps.Source
+
+// Why those may be refused.
 pub type InvalidStage = stages.InvalidStage
 pub type Mistake = stages.Mistake
 pub type NoStages = chains.NoStages
+pub type UnreadableMap = source_maps.UnreadableMap
+pub type BadSegment = segments.BadSegment
+pub type SegmentProblem = segments.SegmentProblem
 
 // What the checks find.
 pub type Report = reports.Report
