@@ -2,7 +2,7 @@
 // about a tenth of its limit or less, and would need several times the limit if it did grow so.
 
 import tasks
-import ../mapcheck { Entry, Position, Rename, Span, Stage, Token, simple_tokens, verify }
+import ../mapcheck { Entry, Input, Position, Rename, Span, Stage, Token, simple_tokens, verify }
 
 const cpu_limit = 5s
 
@@ -195,6 +195,46 @@ fn checks_names_from_a_huge_token(maker: Maker, trouble: Trouble, has_points: Bo
   has_right_findings and reports[0].broken_trails.size == trails
 }
 
+// Every entry has one huge name, which fits its token or differs from it only at the end.
+fn checks_a_huge_name(does_fit: Bool, line: Int) -> Bool {
+  huge = "a".repeat(2_000_000)
+  count = 100_000
+  entries =
+    List.filled_by(count, n => Entry { start: at(1, 2 * n + 1), source: at(line, 1), name: 0 })
+  stage = stage_of(huge + if does_fit { "a" } else { "b" }, "x ".repeat(count), entries)
+  report = verify([Stage { ..stage, names: [huge + "a"] }]).stages[0]
+
+  // A source that's out of bounds is one fault, and the name that can't fit there is another.
+  faults = if line != 1 { 2 } else { Int(not does_fit) }
+  report.bad_entries.size == faults * count and report.drifts.size == Int(does_fit and line != 1)
+}
+
+fn bundle_of(take inputs: List<Input>, output: Str, entries: [Entry]) -> Stage {
+  Stage { name: "growth", inputs, output, output_tokens: simple_tokens(output), entries }
+}
+
+// Each input has a name and a rename of its own, and all are a line off.
+fn many_inputs_with_many_renames() -> Stage {
+  count = 50_000
+  names = List.filled_by(count, n => "v{n}")
+  inputs = names.map(name => Input { name, text: name, tokens: simple_tokens(name) })
+  entries = List.filled_by(count, n => Entry {
+    start: at(1, 2 * n + 1),
+    source: at(2, 1),
+    input: n,
+    name: n,
+  })
+
+  renames = names.map(original => Rename { original, renamed: "y" })
+  Stage { ..bundle_of(inputs, "x ".repeat(count), entries), names, renames }
+}
+
+fn findings_in_an_input_with_a_huge_name() -> Stage {
+  input = Input { name: "a".repeat(2_000_000), text: "", tokens: [] }
+  entries = List.filled_by(100_000, n => Entry.point(at(1, 2 * n + 1), at(2, 1)))
+  bundle_of([input, input], "x ".repeat(entries.size), entries)
+}
+
 fn quotes_that_never_close() -> Stage { stage_of(`\"\'`.repeat(200_000), "", []) }
 
 fn main() {
@@ -208,6 +248,11 @@ fn main() {
     }),
     holds_in_time("many pieces of pieces", () => checks_pieces_of_pieces(100_000, 1)),
     holds_in_time("pieces of pieces in many stages", () => checks_pieces_of_pieces(2, 100)),
+    holds_in_time("a huge name that fits", () => checks_a_huge_name(true, 1)),
+    holds_in_time("a huge name that nearly fits", () => checks_a_huge_name(false, 1)),
+    holds_in_time("a huge name that's a line off", () => checks_a_huge_name(true, 2)),
+    passes("many inputs with many renames", many_inputs_with_many_renames, is_one_drift: true),
+    passes("findings in an input with a huge name", findings_in_an_input_with_a_huge_name),
   ]
 
   for pattern in Pattern.all {
