@@ -3,6 +3,7 @@
 import ./inputs { InputLabel, in_input }
 import ./mapping { Lead }
 import ./positions { Excerpt, Position, Span }
+import ./promises { names_its_input }
 import ./rules
 import ./stages { IndexedStage, Stage }
 import ./tokens { Token }
@@ -127,15 +128,22 @@ pub fn matching_token(stage: IndexedStage, span: Span, lead: Lead) -> Token? {
     or stage.renames.allows(lead.input, token, spelling)
     or (lead.name is some(name)
       and stage.names.fits(name, lead.input, token)
-      and stage.output.token_at(span.start)?.span == span)
+      and is_output_token(stage, span))
 
   if is_match { token } else { none }
+}
+
+fn is_output_token(stage: IndexedStage, span: Span) -> Bool {
+  claim result == rules.is_output_token(stage.declared, span)
+
+  stage.output.token_at(span.start)?.span == span
 }
 
 pub fn wrong_origins(stage: IndexedStage, anchors: [Anchor]) -> List<WrongOrigin> {
   proved require every anchor in anchors { anchor.is_in(stage.declared) }
   claim every wrong in result {
     rules.is_placed(stage.declared, wrong.anchor)
+      and names_its_input(wrong, stage.declared)
       and not rules.passes(stage.declared, wrong.anchor.span)
       and any anchor in anchors { anchor.span == wrong.anchor.span }
   }
@@ -156,6 +164,7 @@ pub fn wrong_origins(stage: IndexedStage, anchors: [Anchor]) -> List<WrongOrigin
 pub fn wrong_origin(stage: IndexedStage, span: Span) -> WrongOrigin {
   proved require rules.fits(span, stage.declared.output)
   claim result.anchor.span == span and rules.is_placed(stage.declared, result.anchor)
+  claim names_its_input(result, stage.declared)
 
   anchor = stage.output.document.excerpt(span)
   lead = stage.mapping.source_of(anchor.start) else {

@@ -60,6 +60,7 @@ pub fn bad_entries(stage: IndexedStage) -> List<BadEntry> {
   claim every bad in result {
     stage.declared.entries.get(bad.index) == bad.entry
       and rules.is_bad_entry(stage.declared, bad.index)
+      and rules.says_which_input(stage.declared, bad.entry.input, bad.input)
   }
 
   claim every index in 0..stage.declared.entries.size {
@@ -188,6 +189,10 @@ fn is_generated_at(stage: IndexedStage, position: Position) -> Bool {
 fn conflicts(stage: IndexedStage) -> List<BadEntry> {
   claim every bad in result {
     stage.entries.get(bad.index) == bad.entry and rules.is_overruled(stage.declared, bad.index)
+  }
+
+  claim every bad in result {
+    rules.says_which_input(stage.declared, bad.entry.input, bad.input)
   }
 
   claim every index in 0..stage.entries.size {

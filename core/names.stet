@@ -17,15 +17,41 @@ pub fn Names.new(declared: [Text], inputs: [Tokenized]) -> Names {
   claim result.declared == declared and result.is_right_for(inputs)
 
   var numbers = Map<Text, Int>(), spellings = List<[Int; 3]>()
-  for name in declared {
-    spellings.push([
-      numbers.get_or_insert(name, numbers.size),
-      numbers.get_or_insert("\"{name}\"", numbers.size),
-      numbers.get_or_insert("'{name}'", numbers.size),
-    ])
+  for done, name in declared {
+    invariant spellings.size == done and is_numbering(numbers)
+    invariant every index, each in spellings { are_numbers_of(each, declared[index], numbers) }
+
+    bare = number_for(edit numbers, name)
+    in_double_quotes = number_for(edit numbers, "\"{name}\"")
+    spellings.push([bare, in_double_quotes, number_for(edit numbers, "'{name}'")])
   }
 
   Names { declared, spellings, token_numbers: TokenNumbers(inputs, numbers) }
+}
+
+fn number_for(edit numbers: Map<Text, Int>, spelling: Str) -> Int {
+  proved require is_numbering(numbers)
+  claim is_numbering(numbers) and numbers.get(spelling) == result
+  claim every known, number in old numbers { numbers.get(known) == number }
+
+  numbers.get_or_insert(spelling, numbers.size)
+}
+
+// Whether each spelling has a number of its own.
+spec fn is_numbering(numbers: Map<Text, Int>) -> Bool {
+  every spelling, number in numbers {
+    number < numbers.size and every other, same in numbers { same != number or other == spelling }
+  }
+}
+
+spec fn are_numbers_of(each: [Int; 3], name: Text, numbers: Map<Text, Int>) -> Bool {
+  (any spelling, number in numbers { number == each[0] and spelling.bytes == name.bytes })
+    and (any spelling, number in numbers {
+      number == each[1] and spelling.bytes == ['"'] + name.bytes + ['"']
+    })
+    and (any spelling, number in numbers {
+      number == each[2] and spelling.bytes == ['\''] + name.bytes + ['\'']
+    })
 }
 
 // Whether the name with this index fits a token of an input. One that isn't listed fits none.

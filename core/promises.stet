@@ -2,6 +2,7 @@
 
 part proofs/promises
 
+import ./anchors { WrongOrigin }
 import ./corrections { Correction }
 import ./drift { Drift, are_in_order }
 import ./inputs { InputLabel }
@@ -33,6 +34,7 @@ pub spec fn keeps_promises(report: StageReport, stage: Stage) -> Bool {
     and corrections_fix_their_ranges(report, stage)
     and drifts_are_apart_and_needed(report, stage)
     and states_the_right_positions(report, stage)
+    and states_the_right_inputs(report, stage)
 }
 
 // Whether the report says that a byte of the output has no origin, or a wrong one.
@@ -112,6 +114,17 @@ spec fn states_the_right_positions(report: StageReport, stage: Stage) -> Bool {
     and every drift in report.drifts { is_placed(stage, drift.range) }
 }
 
+spec fn states_the_right_inputs(report: StageReport, stage: Stage) -> Bool {
+  (every bad in report.bad_entries { says_which_input(stage, bad.entry.input, bad.input) })
+    and every wrong in report.wrong_origins { names_its_input(wrong, stage) }
+}
+
+pub spec fn names_its_input(wrong: WrongOrigin, stage: Stage) -> Bool {
+  opaque
+
+  says_which_input(stage, lead_at(stage, wrong.anchor.span.start)?.input, wrong.input)
+}
+
 // Every place where a trail breaks is listed, and so is every such anchor of the last stage.
 pub spec fn lists_just_the_broken_trails(
   trails: [BrokenTrail],
@@ -140,6 +153,7 @@ pub spec fn is_broken_trail(trail: BrokenTrail, chain: [Stage], index: Int) -> B
     and breaks_at(chain, from, trail.final_anchor.span, index, trail.wrong_origin.anchor.span)
     and is_placed(chain[from], trail.final_anchor)
     and is_placed(chain[index], trail.wrong_origin.anchor)
+    and names_its_input(trail.wrong_origin, chain[index])
 }
 
 // Whether an offset of the final output leads to this origin.

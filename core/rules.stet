@@ -251,8 +251,11 @@ pub spec fn is_match(stage: Stage, lead: Lead, input: Span, output: Span) -> Boo
       or (any rename in stage.renames { rename.original == original and rename.renamed == renamed })
       or (lead.name is some(name)
         and name_fits(stage.names, name, original)
-        and output.start < output.end
-        and any token in stage.output_tokens { token.span == output }))
+        and is_output_token(stage, output)))
+}
+
+pub spec fn is_output_token(stage: Stage, span: Span) -> Bool {
+  span.start < span.end and any token in stage.output_tokens { token.span == span }
 }
 
 // Whether the name with this index is listed, and is a spelling or what that has between quotes.

@@ -18,6 +18,15 @@ pub fn spans_of(stage: Stage) -> List<Span> {
   mapping = Mapping(stage.entries)
   var spans = List<Span>(), start: Int? = none
   for offset in 0..stage.output.size {
+    invariant if start is some(first) { first < offset and stage.output.is_boundary(first) }
+    invariant every span in spans { rules.fits(span, stage.output) and span.end < offset }
+    invariant every done in 0..offset {
+      if stage.output.is_boundary(done) {
+        rules.has_no_source(stage, done)
+          == ((start else offset) <= done or any span in spans { span.holds(done) })
+      }
+    }
+
     if not stage.output.is_boundary(offset) { continue }
     winner = mapping.segment_for(document.position_of(offset))
     if winner is some(segment) and segment.input is none {
