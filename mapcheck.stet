@@ -15,6 +15,7 @@ import ./core/anchors
 import ./core/chains
 import ./core/corrections
 import ./core/drift
+import ./core/encoding
 import ./core/entry_checks
 import ./core/inputs
 import ./core/lexer
@@ -64,6 +65,17 @@ pub fn verify(chain: [Stage]) -> Report fails InvalidStage | NoStages {
 // can be decoded are left for `verify` to find.
 pub fn read_source_map(text: Str, supplied: Map<Text, Text> = Map()) -> SourceMap
     fails UnreadableMap {
+  spec encoded = source_maps.mappings_in(text)
+
+  // The entries are just those that the map encodes, and only a segment that's bad is refused.
+  claim if succeeds {
+    encoded is some(mappings) and encoding.encodes(mappings, result.entries)
+  }
+
+  claim if fails :bad_segment(bad) {
+    encoded is some(mappings) and encoding.is_first_unreadable(mappings, bad.line, bad.place)
+  }
+
   source_maps.read(text, supplied)
 }
 

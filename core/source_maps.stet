@@ -1,6 +1,7 @@
 // Reads a version 3 source map, and makes a stage of it.
 
 import json
+import ./encoding
 import ./inputs { Input }
 import ./mapping { Entry }
 import ./positions { Numbering, escaped }
@@ -43,7 +44,25 @@ pub UnreadableMap is Shown {
 // The fields that aren't read may hold any JSON.
 const options = json.Options { allow_duplicates: true, keep_deeper_raw: true }
 
+// The string that a JSON text has under `mappings`.
+pub spec fn mappings_in(text: Str) -> List<u8>? {
+  if json.parse_with(text, options) returns document {
+    document.root().at("mappings").as_text().map(each => each.bytes)
+  } else {
+    none
+  }
+}
+
 pub fn read(text: Str, supplied: Map<Text, Text>) -> SourceMap fails UnreadableMap {
+  claim if succeeds {
+    mappings_in(text) is some(mappings) and encoding.encodes(mappings, result.entries)
+  }
+
+  claim if fails :bad_segment(bad) {
+    mappings_in(text) is some(mappings)
+      and encoding.is_first_unreadable(mappings, bad.line, bad.place)
+  }
+
   document = json.parse_with(text, options) catch e { fail :not_json("{e}") }
   map = document.root()
   _ = map.at("version").decimal(3, 3, places: 0) catch _ { fail :not_version_3 }
@@ -108,6 +127,8 @@ pub fn SourceMap.stage<E>(
   output_tokens: [Token],
   tokens_of: fn(Source) -> List<Token> fails E,
 ) -> Stage fails E {
+  claim if succeeds { result.entries == @entries and result.names == @names }
+
   inputs = @sources.map(source => Input {
     name: source.name,
     text: source.text,
