@@ -6,7 +6,7 @@ import ./anchors { WrongOrigin }
 import ./corrections { Correction }
 import ./drift { Drift, are_in_order }
 import ./inputs { InputLabel }
-import ./mapping { Entry, position_if_fits, same_entry_wins, source_by }
+import ./mapping { Entry, position_if_fits, same_entry_wins, source_by, winner_at }
 import ./positions { Position, Span, position_at }
 import ./reports { Report, StageReport }
 import ./rules {
@@ -14,7 +14,7 @@ import ./rules {
   corrected_source, fails_at, has_fault, have_modest_columns, is_anchor, is_bad_entry, is_chain,
   is_cut, is_generated, is_match, is_piece, is_placed, is_token_edge, is_valid, is_white_space,
   leads_nowhere, needs_origin, origin_at, original_of, output_position, passes, passes_with,
-  says_which_input, traced_to,
+  name_fits, says_which_input, traced_to,
 }
 import ./stages { Stage }
 import ./trails { BrokenTrail, Origin }
@@ -199,6 +199,28 @@ pub proof fn no_wrong_origin_is_hidden(report: StageReport, stage: Stage) {
     report.unexplained().has(wrong)
       or any drift in report.drifts { passes_with(stage, wrong.anchor.span, drift.correction) }
   }
+}
+
+// No anchor is excused by a token of another input, or by the name of an entry that starts
+// elsewhere.
+pub proof fn anchor_passes_by_its_own_entry(report: StageReport, stage: Stage, anchor: Span) {
+  require is_valid(stage), keeps_promises(report, stage), is_anchor(stage, anchor)
+  require every wrong in report.wrong_origins { wrong.anchor.span != anchor }
+  claim output_position(stage, anchor.start) is some(position)
+    and winner_at(stage.entries, position) is some(index)
+    and stage.entries[index].input is some(input)
+    and any token in input_tokens(stage, input) {
+      origin_at(stage, anchor.start) == token.span.start
+        and input_text(stage, input).slice(token.span.start, token.span.end) is some(original)
+        and stage.output.slice(anchor.start, anchor.end) is some(renamed)
+        and (original == renamed
+          or (any rename in stage.renames {
+            rename.original == original and rename.renamed == renamed
+          })
+          or (stage.entries[index].start == position
+            and stage.entries[index].name is some(name)
+            and name_fits(stage.names, name, original)))
+    }
 }
 
 // Once a drift's correction has been added to the entries, every anchor in its range passes.
