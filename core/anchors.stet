@@ -104,7 +104,20 @@ fn is_anchor(stage: IndexedStage, token: Token) -> Bool {
   token.kind is :name | :literal and not stage.generated.overlaps(token.span)
 }
 
-pub fn passes(stage: IndexedStage, anchor: Anchor) -> Bool {
+// Returns whether each anchor fails.
+pub fn failing(stage: IndexedStage, anchors: [Anchor]) -> List<Bool> {
+  proved require every anchor in anchors { anchor.is_in(stage.declared) }
+  claim marks_the_failing(result, anchors, stage.declared)
+
+  anchors.map(anchor => not passes(stage, anchor))
+}
+
+pub spec fn marks_the_failing(is_failing: [Bool], anchors: [Anchor], stage: Stage) -> Bool {
+  is_failing.size == anchors.size
+    and every index, anchor in anchors { is_failing[index] != rules.passes(stage, anchor.span) }
+}
+
+fn passes(stage: IndexedStage, anchor: Anchor) -> Bool {
   proved require anchor.is_in(stage.declared)
   claim result == rules.passes(stage.declared, anchor.span)
 
@@ -139,7 +152,12 @@ fn is_output_token(stage: IndexedStage, span: Span) -> Bool {
   stage.output.token_at(span.start)?.span == span
 }
 
-pub fn wrong_origins(stage: IndexedStage, anchors: [Anchor]) -> List<WrongOrigin> {
+pub fn wrong_origins(
+  stage: IndexedStage,
+  anchors: [Anchor],
+  is_failing: [Bool],
+) -> List<WrongOrigin> {
+  proved require marks_the_failing(is_failing, anchors, stage.declared)
   proved require every anchor in anchors { anchor.is_in(stage.declared) }
   claim every wrong in result {
     rules.is_placed(stage.declared, wrong.anchor)
@@ -154,8 +172,8 @@ pub fn wrong_origins(stage: IndexedStage, anchors: [Anchor]) -> List<WrongOrigin
   }
 
   var found = List<WrongOrigin>()
-  for anchor in anchors {
-    if not passes(stage, anchor) { found.push(wrong_origin(stage, anchor.span)) }
+  for index, anchor in anchors {
+    if is_failing[index] { found.push(wrong_origin(stage, anchor.span)) }
   }
 
   found

@@ -5,7 +5,8 @@ import ./stages { Stage }
 
 fn found_in(stage: Stage) -> List<Found> {
   indexed = IndexedStage(stage)
-  wrong_origins(indexed, anchors_of(indexed)).map(wrong => wrong.found)
+  anchors = anchors_of(indexed)
+  wrong_origins(indexed, anchors, failing(indexed, anchors)).map(wrong => wrong.found)
 }
 
 // The whole output leads to one column of the input.

@@ -1,6 +1,6 @@
 // A chain of stages, each of which translates the output of the one before.
 
-import ./anchors { anchors_of, wrong_origins }
+import ./anchors { anchors_of, failing, wrong_origins }
 import ./coverage { unmapped_stretches }
 import ./drift { drifts }
 import ./entry_checks { bad_entries }
@@ -88,13 +88,14 @@ fn check_stage(
 
   stage = stages[index]
   anchors = anchors_of(stage)
+  is_failing = failing(stage, anchors)
   StageReport {
     name: stage.name,
     anchor_count: anchors.size,
     bad_entries: bad_entries(stage),
     unmapped: unmapped_stretches(stages, index).map(span => stage.output.document.excerpt(span)),
-    wrong_origins: wrong_origins(stage, anchors),
-    drifts: drifts(stage, anchors, drift_reach),
+    wrong_origins: wrong_origins(stage, anchors, is_failing),
+    drifts: drifts(stage, anchors, is_failing, drift_reach),
     broken_trails: trails,
   }
 }

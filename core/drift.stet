@@ -1,6 +1,6 @@
 // Finds runs of anchors that are all off by the same amount.
 
-import ./anchors { Anchor, are_anchors_of, passes }
+import ./anchors { Anchor, are_anchors_of, marks_the_failing }
 import ./corrections { Correction, Landmarks, fixes }
 import ./positions { Excerpt, Span }
 import ./rules
@@ -55,8 +55,14 @@ spec fn are_apart(runs: [Run]) -> Bool {
 }
 
 // Returns drifts that don't overlap, in order.
-pub fn drifts(stage: IndexedStage, anchors: [Anchor], reach: Size) -> List<Drift> {
+pub fn drifts(
+  stage: IndexedStage,
+  anchors: [Anchor],
+  is_failing: [Bool],
+  reach: Size,
+) -> List<Drift> {
   proved require are_anchors_of(anchors, stage.declared)
+  proved require marks_the_failing(is_failing, anchors, stage.declared)
   claim are_in_order(result)
   claim every drift in result { rules.is_placed(stage.declared, drift.range) }
   claim every drift in result {
@@ -73,7 +79,6 @@ pub fn drifts(stage: IndexedStage, anchors: [Anchor], reach: Size) -> List<Drift
     }
   }
 
-  is_failing = anchors.map(anchor => not passes(stage, anchor))
   if is_failing.count(each => each) < min_failures { return [] }
 
   runs = best_runs(candidate_runs(stage, anchors, is_failing, reach), is_failing)

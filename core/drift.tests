@@ -1,4 +1,4 @@
-import ./anchors { anchors_of }
+import ./anchors { anchors_of, failing }
 import ./helpers { at, point_per_token, span, stage_of }
 import ./mapping { Entry }
 import ./stages { Stage }
@@ -7,7 +7,8 @@ const source = "total = price\n  tax = rate * total\nshow(tax)\nstop(1)"
 
 fn described(stage: Stage) -> List<Text> {
   indexed = IndexedStage(stage)
-  drifts(indexed, anchors_of(indexed), 4).map(drift => {
+  anchors = anchors_of(indexed)
+  drifts(indexed, anchors, failing(indexed, anchors), 4).map(drift => {
     Correction { side, lines, columns } = drift.correction
     "{drift.range.start}-{drift.range.end} {side.name} {lines},{columns} fixes {drift.failures}"
   })
