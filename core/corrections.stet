@@ -73,6 +73,9 @@ pub type Landmarks {
   named_tokens: Map<Int, List<Place>>,
   // The starts of the entries whose names fit, in order. An anchor of any spelling passes there.
   named_starts: List<Position>,
+  // The same, by the step from each to the next. No spelling says which of them an anchor belongs
+  // to, but a drift keeps the steps, so they can.
+  named_by_step: Map<Step, List<Position>>,
   reach: Size,
 }
   claim every _, numbers in @tried { are_below(numbers, @by_number.size) }
@@ -92,6 +95,13 @@ type Places { in_input: List<Place> = [], in_output: List<Position> = [] }
 type Place { input: Int, position: Position }
 
 Place is Ordered
+
+// How far one position is from another.
+type Step { lines: i128, columns: i128 }
+
+fn Step.between(from: Position, to: Position) -> Step {
+  Step { lines: i128(to.line) - from.line, columns: i128(to.column) - from.column }
+}
 
 type Landmark { place: Place, number: Int }
 
@@ -145,11 +155,13 @@ pub fn Landmarks.new(stage: IndexedStage, anchors: [Anchor], reach: Size) -> Lan
   }
 
   for edit places in by_number { places.in_output.sort() }
+  starts = named_starts(stage)
   Landmarks {
     by_number,
     tried,
     named_tokens: named_tokens(stage),
-    named_starts: named_starts(stage),
+    named_by_step: by_step(starts),
+    named_starts: starts,
     reach,
   }
 }
@@ -173,6 +185,16 @@ fn named_starts(stage: IndexedStage) -> List<Position> {
   })
 }
 
+fn by_step(positions: [Position]) -> Map<Step, List<Position>> {
+  var groups = Map<Step, List<Position>>()
+  for index in 1..positions.size {
+    from = positions[index - 1]
+    groups.get_or_insert(Step.between(from, positions[index]), []).push(from)
+  }
+
+  groups
+}
+
 // Returns the landmarks that a segment leads to.
 fn reached_by(segment: Segment, landmarks: [Landmark]) -> [Landmark] {
   claim every landmark in result {
@@ -193,8 +215,14 @@ fn reached_by(segment: Segment, landmarks: [Landmark]) -> [Landmark] {
   rest[..count]
 }
 
-// Returns corrections that may fix one of the anchors, by leading it to a landmark nearby.
-pub fn Landmarks.guesses(self, stage: IndexedStage, anchor: Anchor) -> List<Correction> {
+// Returns corrections that may fix one of the anchors, by leading it to a landmark nearby. `next`
+// is the anchor after it.
+pub fn Landmarks.guesses(
+  self,
+  stage: IndexedStage,
+  anchor: Anchor,
+  next: Anchor? = none,
+) -> List<Correction> {
   proved require @knows(stage, anchor)
 
   var guesses = List<Correction>()
@@ -208,6 +236,11 @@ pub fn Landmarks.guesses(self, stage: IndexedStage, anchor: Anchor) -> List<Corr
   }
 
   @guess_output(edit guesses, stage, anchor, @named_starts)
+  if next is some(after)
+      and @named_by_step.get(Step.between(anchor.position, after.position)) is some(starts) {
+    @guess_output(edit guesses, stage, anchor, starts)
+  }
+
   if lead is some(recorded) and recorded.name is some(name) {
     for number in stage.names.spellings_of(name) {
       @guess_source(edit guesses, stage, anchor, recorded, @named_tokens.get(number) else continue)

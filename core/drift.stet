@@ -111,7 +111,7 @@ fn candidate_runs(
 
     // The last is never skipped, since it may be the only one to reveal a long header.
     if steps > step_allowance(anchors.size, seed, reach) and seed != last_seed { continue }
-    for correction in landmarks.guesses(stage, anchor) {
+    for correction in landmarks.guesses(stage, anchor, anchors.get(seed + 1)) {
       if followed_to.get(correction) is some(last) and seed <= last { continue }
       (start, end) = fixed_around(stage, anchors, seed, correction) else continue
       steps = steps.saturating_add(end - start - 1)

@@ -1,6 +1,7 @@
 // Checks that no shape of input takes time that grows with the square of its size. Each case needs
 // about a tenth of its limit or less, and would need several times the limit if it did grow so.
 
+import random
 import tasks
 import ../mapcheck { Entry, Input, Position, Rename, Span, Stage, Token, simple_tokens, verify }
 
@@ -209,6 +210,18 @@ fn checks_a_huge_name(does_fit: Bool, line: Int) -> Bool {
   report.bad_entries.size == faults * count and report.drifts.size == Int(does_fit and line != 1)
 }
 
+// Every name fits, so any anchor may be tried at any entry, and many short runs match by chance.
+fn names_at_random_places(count: Size) -> Stage {
+  var rng = random.new(1), output = "", entries = List<Entry>(), column = 1
+  for _ in 0..count {
+    output.add("x".pad_end(2 + rng.below(3)))
+    entries.push(Entry { start: at(1, column), source: at(1, 1), name: 0 })
+    column += 2 + rng.below(3)
+  }
+
+  Stage { ..stage_of("total", output, entries), names: ["total"] }
+}
+
 fn bundle_of(take inputs: List<Input>, output: Str, entries: [Entry]) -> Stage {
   Stage { name: "growth", inputs, output, output_tokens: simple_tokens(output), entries }
 }
@@ -252,6 +265,7 @@ fn main() {
     holds_in_time("a huge name that nearly fits", () => checks_a_huge_name(false, 1)),
     holds_in_time("a huge name that's a line off", () => checks_a_huge_name(true, 2)),
     passes("many inputs with many renames", many_inputs_with_many_renames, is_one_drift: true),
+    passes("names at random places", () => names_at_random_places(20_000)),
     passes("findings in an input with a huge name", findings_in_an_input_with_a_huge_name),
   ]
 

@@ -1,5 +1,6 @@
 // An entry's name stands for a rename of one token.
 
+import random
 import ../core/helpers { at, bundle_of, point_per_token, span, stage_of }
 import ../mapcheck { Entry, Stage, StageReport, Token, verify }
 
@@ -155,4 +156,29 @@ test "a long header is measured, though every name is common and every token is 
   output = "\n".repeat(each(2, 200)) + "a     + b\n".repeat(50)
   report = report_of(with_total(input, output, entries))
   expect report.drifts.size == 1 and report.unexplained() == []
+}
+
+// Has 60 tokens of one name, with gaps that vary as they do in real text.
+fn module_of(name: Str, line_end: Str, seed: Int) -> Text {
+  var rng = random.new(seed), text = ""
+  for n in 0..60 {
+    text.add(name.pad_end(6 + rng.below(20)))
+    if n % 10 == 9 { text.add(line_end) }
+  }
+
+  text
+}
+
+test "a drift that grows is found in each part, though every token is renamed" {
+  // The entries don't allow for what's put before each module.
+  is_one_line = each(true, false)
+  line_end = if is_one_line { "" } else { "\n" }
+  header: Text = if is_one_line { " ".repeat(200) } else { "\n\n" }
+  input = [1, 2, 3].map(seed => module_of("total", line_end, seed)).join("")
+  output = [1, 2, 3].map(seed => header + module_of("a", line_end, seed)).join("")
+  entries = point_per_token(input).map(entry => Entry { ..entry, name: 0 })
+  report = report_of(with_total(input, output, entries))
+  expect report.unexplained() == []
+  expect report.drifts.map(drift => (drift.correction.lines, drift.correction.columns))
+    == [1, 2, 3].map(n => if is_one_line { (0, 200 * n) } else { (2 * n, 0) })
 }
