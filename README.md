@@ -36,15 +36,62 @@ Stage 0, compile: wrong, 3 anchors checked
 
 In a test, write `expect verify(stages).is_clean()`. [demo/main.stet](demo/main.stet) checks a compiler followed by a minifier, and traces a position through both.
 
+## Checking a source map
+
+`read_source_map` reads a version 3 source map. Its `sources` then have each name and text, and `stage` makes a `Stage` from the output and your tokens. This is [demo/bundle.stet](demo/bundle.stet), whose map has a wrong name:
+
+```stet
+import local/mapcheck { Chain, Position, read_source_map, simple_tokens }
+
+const output = "t=1;init();show(t)"
+const map_text = """
+  \{"version": 3, "sources": ["a.js", "b.js"], "sourcesContent": ["total = 1", null],
+   "names": ["total", "price"], "mappings": "AAAAA,CAAM,CAAE,E,OCAR,KAAKC"}
+  """
+
+fn main() {
+  // The map has no text for b.js, so it's supplied.
+  map = read_source_map(map_text, Map.of_pairs([("b.js", "show(total)")]))
+  var stage =
+    map.stage("bundle", output, simple_tokens(output), source => simple_tokens(source.text))
+
+  // The bundler made up `init();`, and gave it no source.
+  stage.generated = stage.sourceless_spans()
+
+  chain = Chain([stage])
+  Console.print(chain.verify().text())
+  if chain.trace(Position { line: 0, column: 11 }) is some(origin) {
+    Console.print("`show` comes from {origin.in_words()}.")
+  }
+}
+```
+```
+The mappings first go wrong at stage 0, bundle.
+Stage 0, bundle: wrong, 4 anchors checked
+  wrong origin: `t` at 0:16 leads to `total` at 0:5 in b.js
+  bad entry: entry 5, from 0:16 to source 0:5 in b.js: its name `price` doesn't fit its source
+`show` comes from 0:0 in b.js.
+```
+
+Each segment becomes one point, in the map's order. A source's text is the one that you supply under its name, or else its `sourcesContent`. Reading fails with an `UnreadableMap` that says why, if:
+
+- the text isn't JSON, isn't version 3, has `sections`, or lacks `sources` or `mappings`, or a field that's read has the wrong type;
+- a source has no text;
+- a segment has a character that isn't Base64, an unfinished number, a number of size 2^31 or more, or other than 1, 4 or 5 numbers.
+
+Anything else, such as a negative position or a source that isn't listed, is left for `verify` to find.
+
 ## What you supply
 
 | Field of `Stage` | What it holds |
 |-|-|
 | `input`, `output` | The texts. Each stage's input is the output of the one before. |
 | `input_tokens`, `output_tokens` | Byte spans from your lexer, each a `:name`, a `:literal` or `:other`. `simple_tokens(text, keywords)` will do for a quick test of a language like C. |
+| `inputs` | In place of `input` and `input_tokens`, a list of `Input { name, text, tokens }`. The first stage may have any number, and a later one needs exactly one. |
 | `entries` | The translator's mapping, in any order. |
-| `generated` | Byte spans of output that the translator made up. They never need an origin. |
+| `generated` | Byte spans of output that the translator made up. They never need an origin. `stage.sourceless_spans()` gives those where an entry with no source wins. |
 | `renames` | Each `Rename { original, renamed }` allows one change of spelling in this stage. |
+| `names` | The names that entries give by index. |
 | `numbering` | How the entries count. The default is lines and characters from 1. There are also `Numbering.source_map()`, which counts UTF-16 from 0, and `Numbering.offsets()`, or you can set its fields. With `has_javascript_line_ends`, which only `source_map()` sets, a lone CR, U+2028 and U+2029 count as an LF does in both texts. |
 
 | Entry | What it says |
@@ -52,6 +99,9 @@ In a test, write `expect verify(stages).is_clean()`. [demo/main.stet](demo/main.
 | `Entry.point(start, source)` | All the output up to the next entry, or the end of the line, leads to `source`. This is a JavaScript source map's segment. |
 | `Entry.range(start, end, source)` | All the output from `start` up to `end` leads to `source`. |
 | `Entry.copied(start, end, source)` | That output has the layout of the input at `source`, so each position leads to its own counterpart. |
+| `Entry.sourceless(start)` | This covers output as a point does, but leads nowhere. |
+
+An entry's `input` is the index of the input that it leads to, which is 0 unless you set it, or none for no source. It's judged in that input alone. Its `name` is an index in `names`, as in `Entry { start, source, input: 1, name: 0 }`. The name *fits* if the source is the start of a token that's spelled so, or so between a pair of single or double quotes. It's then a rename for just the output token that starts at the entry's start, if the entry wins there.
 
 Entries may nest. Where they overlap, the one that starts last wins, then the one that ends first, then a copy, and then the one that's listed first.
 
@@ -59,7 +109,7 @@ Every name and literal in the output is an *anchor*, unless some of it is genera
 
 A template may build a later stage's literal from pieces. So where text that's followed back doesn't pass as a whole, and lies across two or more of that stage's output tokens, it's cut at their edges. Each piece then has to lead to the same text, or to an input token that was renamed to it, and may be cut again further back. A piece that's only white space is left out, and a stage's own anchors are never cut.
 
-`verify` fails with `NoStages` or `InvalidStage` if there are no stages, they don't join up, or the tokens or generated spans don't fit their text. Anything that's wrong with the entries is a finding.
+`verify` fails with `NoStages` or `InvalidStage` if there are no stages, they don't join up, a later one has more or fewer inputs than one, a stage has both kinds of input, or the tokens or generated spans don't fit their text. Anything that's wrong with the entries is a finding.
 
 ## What you get
 
@@ -67,15 +117,17 @@ A `Report` has `is_clean()`, `first_wrong_stage()`, `text()` and `summary(max_pe
 
 | Field of `StageReport` | What it lists |
 |-|-|
-| `bad_entries` | Entries that are out of bounds, run backward, begin or end inside a token, or give the same output two sources. |
+| `bad_entries` | Entries that are out of bounds, run backward, begin or end inside a token, give the same output two sources, or have an input that isn't listed or a name that doesn't fit. |
 | `unmapped` | Stretches of output that lead to no place in the input. White space needs no origin, so text that leads to an earlier stage's white space, and no further, is unmapped too. |
 | `wrong_origins` | Anchors that failed, and what each leads to. `unexplained()` leaves out those in a drift. |
 | `drifts` | Ranges with two or more failing anchors, and a `Correction` with which every anchor in the range passes. |
 | `broken_trails` | Anchors of later stages that are rightly followed back to this one, and go wrong here, with one finding for each piece that does. Each is of the final output, unless a stage dropped it or lost it, so `final_stage` says which output has it. |
 
-A correction adds lines and columns to one side of the entries: to each `source`, or for `:output`, to each `start` and `end`.
+A correction adds lines and columns to one side of the entries: to each `source`, or for `:output`, to each `start` and `end`. Each entry keeps its input and its name.
 
-`Chain(stages)` keeps the composed stages. Its `trace(position)` follows a position in the final output back to the author's text, or to the stage that generated or lost it.
+`Chain(stages)` keeps the composed stages. Its `trace(position)` follows a position in the final output back to the author's text, or to the stage that generated or lost it, and `in_words()` describes the answer.
+
+Where a stage has several inputs, the `input` of a bad entry or a wrong origin has the `index` and the `name` of the one that it leads to, and `trace` gives `:source_in(input, position)` in place of `:source(position)`.
 
 ## Limits
 
@@ -84,28 +136,41 @@ A correction adds lines and columns to one side of the entries: to each `source`
 - A stage that doesn't find the names in its text, such as a template engine, is checked by the anchors of the stage that does. If those fail there, a fault in the earlier stage may only show once the later one is mended.
 - `simple_tokens` takes U+2028 and U+2029 for letters, so a source map of a text that has them needs tokens from a real lexer.
 - Moving a copy doesn't change the columns of its later lines. So if those were indented, their anchors are wrong origins that no drift explains. Give each line an entry of its own.
-- The search for drift is bounded. Each failing anchor is tried against the 4 nearest tokens of its spelling in each direction, and likewise for the first 4 spellings that were renamed to it. `Chain(stages).verify(drift_reach: 50)` tries more. In long text that repeats, such as a table of zeros, and just after it, only some of the anchors are tried. The anchors of a drift that's missed are still reported as wrong origins.
+- The search for drift is bounded. Each failing anchor is tried against the 4 nearest tokens of its spelling in each direction, and likewise for the first 4 spellings that were renamed to it, and for the tokens that its entry's name fits. It's also tried at the 4 nearest entries with a fitting name, and the 4 nearest that are as far from the next as it is from the next anchor. `Chain(stages).verify(drift_reach: 50)` tries more. In long text that repeats, such as a table of zeros, and just after it, only some of the anchors are tried. The anchors of a drift that's missed are still reported as wrong origins.
+- A name that fits allows any spelling. So a few failing anchors may be called a drift just because some named entries are spaced as they are.
+- A map's text has to be under 1 GiB, which is the limit of Stet's JSON parser.
+- A right map of a million segments and 5,000 sources was read and checked in under 2 seconds, and one with a drift in 3 to 8. [test/large_map.stet](test/large_map.stet) measures that.
 - A stage with a million anchors took 4 to 12 seconds, or 40 if its entries were random, and the run needed under 2 GB. [test/large.stet](test/large.stet) measures the time.
 
 ## What's proved
 
+Of `read_source_map`:
+
+- It never panics and always ends, whatever the text is.
+- If it succeeds, every segment of the map's `mappings` is well formed, and the entries are just the points that they encode, in order. `stage` keeps those entries and the names.
+- If it fails for a segment, the line and the place are those of the first one that isn't well formed. Its other reasons for failing are only tested.
+
+[core/encoding.stet](core/encoding.stet) says what `mappings` mean, without calling the decoder.
+
 These hold for `verify`, and for `Chain(stages)` and its methods, in every numbering:
 
-- A chain is refused exactly when it's empty, any two neighbors don't join up, tokens overlap, or a token or a generated span doesn't fit its text. The entries never get it refused.
+- A chain is refused exactly when it's empty, any two neighbors don't join up, a later stage has more or fewer inputs than one, a stage has both kinds of input, tokens overlap, or a token or a generated span doesn't fit its text. The entries never get it refused.
 - Nothing in the package panics, and every call ends, whatever the entries are. That includes putting a report into words.
 - Text that's declared as generated is never part of an unmapped stretch or a wrong origin, and no trail breaks in it.
-- An anchor is listed as a wrong origin exactly when it doesn't lead to the start of an input token that's spelled the same, or was declared as renamed to it.
+- An anchor is listed as a wrong origin exactly when it doesn't lead, in the input that its entry names, to the start of a token that's spelled the same, was declared as renamed to it, or is fitted by the name of an entry that starts at the anchor and wins there.
 - A character that's neither white space nor generated is in an unmapped stretch exactly when it leads to no place in the input, or is lost in the white space of earlier stages.
-- An entry is listed as bad exactly when it's out of bounds, runs backward, splits a token or conflicts with an earlier one, apart from the exceptions in [NOTES.md](NOTES.md).
+- An entry is listed as bad exactly when it's out of bounds, runs backward, splits a token, conflicts with an earlier one, or has an input that isn't listed or a name that doesn't fit, apart from the exceptions in [NOTES.md](NOTES.md).
 - Every anchor in a drift's range passes once its correction is added to every entry, unless that overflows or an output column is beyond ±2^60. Each range starts at an anchor that fails, and no two overlap.
 - `unexplained()` leaves out just the wrong origins that start in a drift's range, and that drift's correction fixes them.
 - A trail is listed as broken at some text of a stage exactly when an anchor of a later stage, or a piece of one, is rightly followed back to that text, meets no generated text, and goes wrong there without being cut. Every such anchor of the final output is named.
 - A stage that's wrong is still wrong when more stages are added.
 - The start and end positions of unmapped stretches, failing anchors, broken trails and drifts are right in their stage's numbering.
+- Where a stage has several inputs, each bad entry, wrong origin, broken trail and trace that leads to one has its index and its name.
+- A character is in one of `sourceless_spans()` exactly when an entry with no source wins there, and those spans fit the output.
 - A stage's `is_clean()` is false exactly when it has a bad entry, unmapped text, a failing anchor or a broken trail. `first_wrong_stage()` is the earliest such stage, and the report is clean if there's none.
 - `trace` follows the entries of each stage in turn, and stops at the first stage that generated the text or has no origin for it.
 - If the report is clean, `trace` loses no character of the final output, other than white space.
-- If the report is clean, and no stage declares renames or generated text, every name and literal in the final output that's never cut leads to the very same text in the author's input. For the others, that holds piece by piece: each character but white space is in a piece that leads to the very same text, at every stage.
+- If the report is clean, and no stage declares renames, names or generated text, every name and literal in the final output that's never cut leads to the very same text in the author's input. For the others, that holds piece by piece: each character but white space is in a piece that leads to the very same text, at every stage.
 - The tokens from `simple_tokens` fit their text and don't overlap.
 
 "Leads to" is part of what's proved. Converting a position gives the same answer as counting from the start of the text, and a lookup gives the same as trying every entry. [core/rules.stet](core/rules.stet) defines the terms from what you declared, without calling the checks' code, and [core/promises.stet](core/promises.stet) states the promises in those terms.
@@ -115,11 +180,12 @@ The proofs don't cover running out of memory, or how long a call takes. They ass
 ## What's only tested
 
 - **That a drift is found at all,** which correction wins, and its count of `failures`. Finding none would keep every promise above, and the anchors would still be listed as wrong origins. Generated inputs test that a shift of every entry is found and that the count is right. Examples test the ranking and the reach.
+- **The rest of reading a map:** its other fields, which text a source gets, the inputs and the numbering that `stage` gives, when it fails for anything but a segment, and what it says is wrong with a segment.
 - **What a finding says is wrong:** a bad entry's `fault`, a wrong origin's `found`, and each `preview`. Faults are compared with a plain model, and the rest have examples.
 - **That the order of the entries makes no difference** to a lookup, unless two cover just the same output and have different sources.
-- **The order of findings** other than drifts, that none is listed twice, where one unmapped stretch ends and the next begins, and `anchor_count`.
+- **The order of findings** other than drifts, that none is listed twice, where one unmapped stretch or sourceless span ends and the next begins, and `anchor_count`.
 - **The wording** of reports, corrections and failures, and which mistake an `InvalidStage` names.
 - **How `simple_tokens` splits a text,** and what the shorthands for an `Entry` or a `Numbering` make.
-- **Speed,** by [test/large.stet](test/large.stet), and by [test/growth.stet](test/growth.stet), which limits the time for inputs that repeat or overlap, and for many names that lead to one huge token.
+- **Speed,** by [test/large.stet](test/large.stet) and [test/large_map.stet](test/large_map.stet), and by [test/growth.stet](test/growth.stet), which limits the time for inputs that repeat or overlap, for many inputs, and for huge names and tokens that many entries lead to.
 
-[tests/generated.tests](tests/generated.tests) also checks the rules themselves. It runs a made-up translator and made-up templates, whose right chains have to be clean, then spoils the entries and compares reports and traces with a separate [plain model](core/model.tests). Its texts come in every numbering, with characters of several bytes, every kind of line end and tokens of several lines.
+[tests/generated.tests](tests/generated.tests) also checks the rules themselves. It runs a made-up translator and made-up templates, whose right chains have to be clean, then spoils the entries and compares reports and traces with a separate [plain model](core/model.tests). Its texts come in every numbering, with characters of several bytes, every kind of line end and tokens of several lines. Its stages may have names, several inputs and entries with no source.
