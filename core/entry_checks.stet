@@ -174,7 +174,6 @@ fn source_end_fault(stage: IndexedStage, entry: Entry, end: Position) -> EntryFa
 
   index = try entry.input
   input = try stage.inputs.get(index)
-  proof empty_tokens_split_nothing(input, rules.input_tokens(stage.declared, index))
   source_end =
     carried(end, entry.start, entry.source) else return EntryFault.out_of_bounds(:source_end)
 

@@ -106,13 +106,7 @@ proof fn parts_fill(text: [u8], separator: u8) {
   claim text.parts(separator).sum(part => part.size + 1) == text.size + 1
   claim text.parts(separator).size <= text.size + 1
 
-  if text.find(separator) is some(at) {
-    prove text == text[..at] + [separator] + text[at + 1..]
-    parts_join(text[..at], separator, text[at + 1..])
-    parts_fill(text[at + 1..], separator)
-  } else {
-    parts_one(text, separator)
-  }
+  if text.find(separator) is some(at) { parts_fill(text[at + 1..], separator) }
 }
 
 fn numbers_of(segment: [u8]) -> List<Int> fails SegmentProblem {
@@ -173,21 +167,10 @@ fn number_of(segment: [u8], start: Int, end: Int) -> Int fails SegmentProblem {
     invariant bits == encoding.bits_of(segment, offset, end) and bits / 2 < 1 << 31
 
     bits = bits * base + digit_at(segment, offset) % base
-    if bits / 2 >= 1 << 31 {
-      proof bits_only_grow(segment, start, offset, end)
-      fail :number_too_large
-    }
+    if bits / 2 >= 1 << 31 { fail :number_too_large }
   }
 
   if bits % 2 == 0 { bits / 2 } else { -(bits / 2) }
-}
-
-proof fn bits_only_grow(text: [u8], start: Int, offset: Int, end: Int) {
-  decreases offset - start
-  require start <= offset <= end
-  claim encoding.bits_of(text, offset, end) <= encoding.bits_of(text, start, end)
-
-  if start < offset { bits_only_grow(text, start + 1, offset, end) }
 }
 
 fn digit_at(segment: [u8], offset: Int) -> Int fails SegmentProblem {

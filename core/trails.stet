@@ -401,13 +401,8 @@ fn step_back(stage: IndexedStage, span: Span) -> Span? {
 
   // The stage saw no name or literal here, as when a template engine copies text that the next
   // stage parses.
-  start = try stage.offset_of(lead)
-  prove every token in rules.input_tokens(stage.declared, lead.input) {
-    token.span.start != start or not rules.is_match(stage.declared, lead, token.span, span)
-  }
-
   prove every token in stage.declared.output_tokens { token.span != span or token.kind == :other }
-  same_text_at(stage, lead.input, start, span)
+  same_text_at(stage, lead.input, try stage.offset_of(lead), span)
 }
 
 // The text itself has to match, and not be just part of a word.
