@@ -1,8 +1,7 @@
 # Notes
 
 ## Open questions
-- **Does "today's programs still compile" cover a pattern that lists every field of a record?** I took it not to, since an entry has to say more than it did. `Stage`, `Entry`, `WrongOrigin` and `BadEntry` have new fields with defaults, so such a pattern needs a `..`.
-- **Should a null in a map's `sources`, or a null for `names` or `sourcesContent`, be read?** It fails as a wrong type. Only an item of `sourcesContent` may be null.
+- **Is a chain clean if a later stage needs an origin for a mark or a keyword that an earlier stage was allowed to leave unmapped?** I took it not to be, by rule 6, since that text can't be traced. It's unmapped in the later stage, as it would be if it led to unmapped white space. So if a minifier keeps the compiler's `else`, both need `allows_unmapped_others`.
 
 ## Rules that must always hold
 1. Text that I declared as generated is never reported for lacking an origin, or for having a wrong one.
@@ -13,12 +12,15 @@
 6. No text that needs an origin goes without one unreported, in one stage or through the whole chain.
 7. However wrong the mapping entries are, I get a report and not a crash.
 8. Whatever a source map's text is, I get either just the entries that it encodes or a failure that says why, and never a crash.
+9. `allows_unmapped_others` never hides a name or a literal that's unmapped or leads to the wrong text.
 
 ## Other rules
 - Every output token of kind `:name` or `:literal` is an anchor, unless some of it is generated. So a name that the input doesn't have fails.
 - Every stage must preserve a later stage's anchors, whole or piece by piece. So a stage is named if it maps such a name only by its statement, even with the kind `:other`.
 - A fault counts even if a later stage drops that text.
-- If text leads to white space that an earlier stage doesn't map, it's the later stage that's wrong.
+- If text that needs an origin leads to white space that an earlier stage doesn't map, it's the later stage that's wrong. So it is with a token that the earlier stage was allowed to leave unmapped.
+- With `allows_unmapped_others`, a stage's output tokens of kind `:other` need no origin, in that stage or further back. One that has an origin still divides two unmapped stretches.
+- That setting changes no broken trail. So if a later stage's anchor leads to such a token with no origin, the trail breaks in the earlier stage, and the anchor is unmapped in the later one.
 - An anchor that leads to the wrong one of two tokens with the same spelling passes.
 - A stage that copies a U+2028 as text is wrong if the stage before took it for a line end and didn't map it. Giving both `has_javascript_line_ends` avoids that.
 - The first stage may have any number of inputs, even none, and a later one has exactly one. Inputs are told apart by their place in the list, so two may have the same name.
@@ -48,4 +50,6 @@
 - A finding quotes at most 40 characters of a text or of an entry's name, but all of an input's name.
 - In a map's `mappings`, an empty segment fails, even after a line's last comma. A number may have any count of leading zeros, and minus zero is 0. Only the numbers as they're written have to be under 2^31 in size, and not their sums.
 - A map's `sourceRoot` is ignored, so a text is supplied under just the name in `sources`. A text that's supplied for no source is ignored too.
+- A null in a map's `sources`, or for its `names` or `sourcesContent`, fails as a wrong type. Only an item of `sourcesContent` may be null.
+- A record may gain fields that have defaults, so a pattern that lists every field needs a `..`.
 - If a map repeats a field, the last one counts, as in JavaScript. Its `sourcesContent` may be shorter or longer than its `sources`.
