@@ -4,7 +4,8 @@ import ./positions { Span }
 import ./rules
 import ./stages { IndexedStage, declared }
 
-// Returns the stretches in order. White space needs no origin, so it neither begins nor ends one.
+// Returns the stretches in order. White space and excused text need no origin, so they neither
+// begin nor end one.
 pub fn unmapped_stretches(stages: [IndexedStage], index: Int) -> List<Span> {
   spec chain = declared(stages)
 
@@ -54,6 +55,8 @@ pub fn unmapped_stretches(stages: [IndexedStage], index: Int) -> List<Span> {
       continue
     } else if text.is_boundary(offset) and not leads_nowhere(stages, index, offset) {
       is_open = false
+    } else if stage.is_excused(offset) {
+      continue
     } else if is_open {
       stretches[stretches.size - 1].end = offset + 1
     } else if text.is_boundary(offset) {
@@ -65,8 +68,8 @@ pub fn unmapped_stretches(stages: [IndexedStage], index: Int) -> List<Span> {
   stretches
 }
 
-// An earlier stage needn't map its white space, so text that leads there may go no further. Any
-// other text that it doesn't map is its own fault.
+// An earlier stage needn't map its white space or its excused text, so text that leads there may go
+// no further. Any other text that it doesn't map is its own fault.
 fn leads_nowhere(stages: [IndexedStage], index: Int, offset: Int) -> Bool {
   spec chain = declared(stages)
 
@@ -85,7 +88,7 @@ fn leads_nowhere(stages: [IndexedStage], index: Int, offset: Int) -> Bool {
 
     document = stage.output.document
     is_text = origin < document.text.size and not document.is_white_space(origin)
-    if is_text or stage.generated.has(origin) { return false }
+    if (is_text and not stage.is_excused(origin)) or stage.generated.has(origin) { return false }
     origin = stage.origin_of(origin) else return true
   }
 

@@ -121,12 +121,19 @@ pub spec fn is_white_space(text: [u8], numbering: Numbering, offset: Int) -> Boo
     or is_separator(text, numbering, offset - 2)
 }
 
-// Whether a character starts at this offset, and is neither white space nor generated.
+// Whether the byte at an offset is in a token that the stage may leave unmapped.
+pub spec fn is_excused(stage: Stage, offset: Int) -> Bool {
+  stage.allows_unmapped_others
+    and any token in stage.output_tokens { token.kind == :other and token.span.holds(offset) }
+}
+
+// Whether a character starts at this offset, and isn't white space, generated or excused.
 pub spec fn needs_origin(stage: Stage, offset: Int) -> Bool {
   0 <= offset < stage.output.size
     and stage.output.is_boundary(offset)
     and not is_white_space(stage.output, stage.numbering, offset)
     and not is_generated(stage, offset)
+    and not is_excused(stage, offset)
 }
 
 pub spec fn output_position(stage: Stage, offset: Int) -> Position? {
@@ -158,8 +165,8 @@ pub spec fn origin_at(stage: Stage, offset: Int) -> Int? {
   offset_of(stage, try lead_at(stage, offset))
 }
 
-// Whether an offset of a stage's output has no origin, or leads only through white space that
-// needs none to a place that has none. The end of a text counts as white space.
+// Whether an offset of a stage's output has no origin, or leads only through white space and
+// excused text to a place that has none. The end of a text counts as white space.
 pub spec fn leads_nowhere(chain: [Stage], index: Int, offset: Int) -> Bool {
   decreases index
 

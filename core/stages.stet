@@ -28,6 +28,8 @@ pub data Stage {
   inputs: List<Input>? = none,
   // The names that entries give by index.
   names: List<Text> = [],
+  // Whether the output tokens of the kind `:other` need no origin.
+  allows_unmapped_others: Bool = false,
 }
 
 // Returns the spans of output where an entry with no source wins. If the translator made that text
@@ -76,6 +78,7 @@ pub type IndexedStage {
   pub readonly generated: Generated,
   pub readonly renames: Renames,
   pub readonly names: Names,
+  allows_unmapped_others: Bool,
 }
   // The checks read just what the tester gave.
   claim rules.is_valid(@declared)
@@ -88,6 +91,7 @@ pub type IndexedStage {
     and @generated.output_size() == @declared.output.size
   claim @renames.has_just(@declared.renames, @inputs)
   claim @names.declared == @declared.names and @names.is_right_for(@inputs)
+  claim @allows_unmapped_others == @declared.allows_unmapped_others
 
 spec fn are_inputs_of(inputs: [Tokenized], stage: Stage) -> Bool {
   inputs.size == rules.input_count(stage)
@@ -135,6 +139,7 @@ pub fn IndexedStage.new(stage: Stage) -> IndexedStage fails InvalidStage {
     generated: Generated(stage.generated, stage.output.size),
     renames,
     names,
+    allows_unmapped_others: stage.allows_unmapped_others,
   }
 }
 
@@ -185,6 +190,13 @@ pub fn IndexedStage.label_of(self, input: Int?) -> Frozen<InputLabel>? {
   claim rules.says_which_input(@declared, input, result)
 
   @labels.get(try input)
+}
+
+// Whether the byte at an output offset is in a token that the stage may leave unmapped.
+pub fn IndexedStage.is_excused(self, offset: Int) -> Bool {
+  claim result == rules.is_excused(@declared, offset)
+
+  @allows_unmapped_others and @output.token_at(offset)?.kind == :other
 }
 
 // Returns where the entries say that an output offset came from.
