@@ -271,14 +271,45 @@ pub fn plain_label(stage: Stage, entry: Entry) -> Frozen<InputLabel>? {
   Frozen.of(InputLabel { index: try entry.input, name: (try plain_input(stage, entry)).name })
 }
 
-// Whether an offset of the final output is lost, having met only white space on its way back.
+pub fn plain_is_excused(stage: Stage, offset: Int) -> Bool {
+  others = stage.output_tokens.filter(token => token.kind is :other)
+  stage.allows_unmapped_others and others.any(token => token.span.start <= offset < token.span.end)
+}
+
+// Whether an offset of the final output is lost, having met only white space and excused text on
+// its way back.
 pub fn plain_leads_nowhere(chain: [Stage], offset: Int) -> Bool {
   origin = plain_origin(chain[chain.size - 1], offset) else return true
   earlier = chain[..chain.size - 1]
   earlier.last() is some(stage)
-    and plain_is_blank(stage.output[origin..].first_chars(1), stage.numbering)
+    and (plain_is_blank(stage.output[origin..].first_chars(1), stage.numbering)
+      or plain_is_excused(stage, origin))
     and not is_declared_generated(stage, origin)
     and plain_leads_nowhere(earlier, origin)
+}
+
+// Finds the runs of lost characters in the final output, and trims the excused ones off their ends.
+pub fn plain_unmapped(chain: [Stage]) -> List<Span> {
+  stage = chain[chain.size - 1]
+  var runs: List<List<Span>> = [[]]
+  for start in 0..stage.output.size {
+    if not stage.output.is_boundary(start) { continue }
+    char = stage.output[start..].first_chars(1)
+    if is_declared_generated(stage, start) {
+      runs.push([])
+    } else if plain_is_blank(char, stage.numbering) {
+      continue
+    } else if plain_leads_nowhere(chain, start) {
+      runs[runs.size - 1].push(Span { start, end: start + char.size })
+    } else {
+      runs.push([])
+    }
+  }
+
+  runs.filter_map(run => {
+    needed = run.filter(char => not plain_is_excused(stage, char.start))
+    Span { start: (try needed.first()).start, end: (try needed.last()).end }
+  })
 }
 
 // Returns each piece that some final output is followed back through, with its stage.

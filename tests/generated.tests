@@ -4,7 +4,7 @@ import ../core/helpers { at, span, stage_of }
 import ../core/model {
   entry_at, is_declared_generated, plain_anchors, plain_faults, plain_head, plain_is_blank,
   plain_label, plain_leads_nowhere, plain_offset, plain_passes, plain_position, plain_original,
-  plain_trail, plain_trace, with_correction,
+  plain_trail, plain_trace, plain_is_excused, plain_unmapped, with_correction,
 }
 import ../mapcheck {
   Chain, Entry, Input, Kind, Numbering, Rename, Span, Stage, StageReport, Token, verify,
@@ -705,6 +705,67 @@ test "text that can't be traced is always reported" (words: List<(Word, Gap)>, l
     if not is_text_at(stages[2], offset) { continue }
     if chain.trace(plain_position(output, numbering, offset)) is some(:lost(_, _)) {
       expect has_unmapped
+    }
+  }
+}
+
+// A stage's setting, and the kinds of token whose entries it leaves out.
+type Laxness { allows_unmapped_others: Bool, left_out: LeftOut }
+type LeftOut = nothing | others | all_but(Kind)
+
+fn lax_chain(words: [(Word, Gap)], links: [(Link, Laxness)]) -> List<Stage> {
+  var chain = spoiled_chain(words, links.map(each => each.0))
+  for index, (_, laxness) in links {
+    edit stage = chain[index]
+    stage.allows_unmapped_others = laxness.allows_unmapped_others
+    stage.entries = stage.entries.filter(entry => {
+      start = plain_offset(stage.output, stage.numbering, entry.start) else return true
+      token = stage.output_tokens.first_where(each => each.span.start <= start < each.span.end)
+      match laxness.left_out {
+        :nothing => true
+        :others => token?.kind != :other
+        :all_but(kind) => token?.kind == kind
+      }
+    })
+  }
+
+  chain
+}
+
+test "the stretches are just the model's, whichever stages allow unmapped others" (
+  words: [(Word, Gap); 8],
+  links: [(Link, Laxness); 3],
+) {
+  chain = lax_chain(words, links)
+  for index, stage in verify(chain).stages {
+    expect stage.unmapped.map(stretch => stretch.span) == plain_unmapped(chain[..index + 1])
+  }
+}
+
+test "allowing unmapped others changes nothing but the stretches" (
+  words: [(Word, Gap); 8],
+  links: [(Link, Laxness); 3],
+) {
+  lax = lax_chain(words, links)
+  strict = lax.map(stage => Stage { ..stage, allows_unmapped_others: false })
+  expect verify(lax).stages.map(stage => StageReport { ..stage, unmapped: [] })
+    == verify(strict).stages.map(stage => StageReport { ..stage, unmapped: [] })
+  expect lax.map(stage => stage.sourceless_spans()) == strict.map(stage => stage.sourceless_spans())
+  expect_traces_as_in_model(lax)
+  expect_no_stage_to_be_cleared(lax)
+}
+
+test "text that's lost is reported, unless its own stage excuses it" (
+  words: [(Word, Gap); 8],
+  links: [(Link, Laxness); 3],
+) {
+  stages = lax_chain(words, links)
+  reports = verify(stages).stages
+  for index, stage in stages {
+    has_unmapped = reports[..index + 1].any(report => not report.unmapped.is_empty())
+    for offset in 0..stage.output.size {
+      if not is_text_at(stage, offset) or plain_is_excused(stage, offset) { continue }
+      if plain_trace(stages[..index + 1], offset) is :lost(_, _) { expect has_unmapped }
     }
   }
 }
