@@ -14,12 +14,19 @@ pub fn unmapped_stretches(stages: [IndexedStage], index: Int) -> List<Span> {
     rules.fits(stretch, chain[index].output)
       and stretch.start < stretch.end
       and rules.needs_origin(chain[index], stretch.start)
+      and not rules.is_excused(chain[index], stretch.end - 1)
       and rules.avoids_generated(chain[index], stretch)
   }
 
   claim every offset in 0..chain[index].output.size {
     if rules.needs_origin(chain[index], offset) {
       rules.leads_nowhere(chain, index, offset) == any stretch in result { stretch.holds(offset) }
+    }
+  }
+
+  claim every stretch in result {
+    every offset in stretch.start..stretch.end {
+      if rules.is_translated(chain[index], offset) { rules.leads_nowhere(chain, index, offset) }
     }
   }
 
@@ -30,6 +37,7 @@ pub fn unmapped_stretches(stages: [IndexedStage], index: Int) -> List<Span> {
   for offset in 0..text.size {
     invariant every stretch in stretches {
       0 <= stretch.start < stretch.end <= offset
+        and not rules.is_excused(chain[index], stretch.end - 1)
         and every inside in stretch.start..stretch.end { not stage.generated.has(inside) }
     }
 
@@ -45,7 +53,9 @@ pub fn unmapped_stretches(stages: [IndexedStage], index: Int) -> List<Span> {
 
     invariant if is_open {
       stretches.size > 0 and every gap in stretches[stretches.size - 1].end..offset {
-        rules.is_white_space(text, document.numbering, gap) and not stage.generated.has(gap)
+        not stage.generated.has(gap)
+          and not rules.needs_origin(chain[index], gap)
+          and (not rules.is_translated(chain[index], gap) or rules.leads_nowhere(chain, index, gap))
       }
     }
 

@@ -14,9 +14,10 @@ import ./rules {
   corrected_source, fails_at, has_fault, have_modest_columns, is_anchor, is_bad_entry, is_chain,
   is_cut, is_generated, is_match, is_piece, is_placed, is_token_edge, is_valid, is_white_space,
   leads_nowhere, needs_origin, origin_at, original_of, output_position, passes, passes_with,
-  name_fits, says_which_input, traced_to,
+  name_fits, says_which_input, traced_to, is_translated, is_excused,
 }
 import ./stages { Stage }
+import ./tokens { Token }
 import ./trails { BrokenTrail, Origin }
 
 pub spec fn is_right_report(report: Report, chain: [Stage]) -> Bool {
@@ -77,7 +78,12 @@ spec fn lists_just_the_failing_anchors(report: StageReport, stage: Stage) -> Boo
 pub spec fn lists_just_the_unmapped_text(report: StageReport, chain: [Stage], index: Int) -> Bool {
   stage = chain.get(index) else return false
   (every stretch in report.unmapped {
-    stretch.span.holds(stretch.span.start) and needs_origin(stage, stretch.span.start)
+    stretch.span.holds(stretch.span.start)
+      and needs_origin(stage, stretch.span.start)
+      and not is_excused(stage, stretch.span.end - 1)
+      and every offset in stretch.span.start..stretch.span.end {
+        if is_translated(stage, offset) { leads_nowhere(chain, index, offset) }
+      }
   })
     and every offset in 0..stage.output.size {
       if needs_origin(stage, offset) {
@@ -201,6 +207,22 @@ pub proof fn no_wrong_origin_is_hidden(report: StageReport, stage: Stage) {
   }
 }
 
+// Whatever a stage allows, its text that has no origin is reported, unless it's in a token of the
+// kind `:other`.
+pub proof fn only_other_tokens_go_unreported(
+  report: Report,
+  chain: [Stage],
+  index: Int,
+  offset: Int,
+) {
+  require is_right_report(report, chain), 0 <= index < chain.size
+  require is_translated(chain[index], offset), origin_at(chain[index], offset) is none
+  claim (any stretch in report.stages[index].unmapped { stretch.span.holds(offset) })
+    or (chain[index].allows_unmapped_others and any token in chain[index].output_tokens {
+      token.kind == :other and token.span.holds(offset)
+    })
+}
+
 // No anchor is excused by a token of another input, or by the name of an entry that starts
 // elsewhere.
 pub proof fn anchor_passes_by_its_own_entry(report: StageReport, stage: Stage, anchor: Span) {
@@ -287,7 +309,8 @@ pub proof fn no_later_stage_hides_a_fault(chain: [Stage], count: Int, index: Int
   }
 }
 
-// If the report is clean, all the final text is traced to the author's text or to generated text.
+// If the report is clean, all the final text that needs an origin is traced to the author's text or
+// to generated text.
 pub proof fn clean_chain_loses_nothing(
   report: Report,
   chain: [Stage],
@@ -300,6 +323,23 @@ pub proof fn clean_chain_loses_nothing(
 
   is_clean_unless_at_fault(report, chain)
   if origin is :lost(index, _) { leads_somewhere(chain, offset, index) }
+}
+
+// So whichever stages allow unmapped others, a clean chain loses no part of a name or a literal.
+pub proof fn clean_chain_loses_no_name_or_literal(
+  report: Report,
+  chain: [Stage],
+  token: Token,
+  offset: Int,
+  origin: Origin,
+) {
+  require is_chain(chain), is_right_report(report, chain), report.is_clean()
+  require chain[chain.size - 1].output_tokens.has(token), token.kind is :name | :literal
+  require token.span.holds(offset), is_translated(chain[chain.size - 1], offset)
+  require is_right_origin(origin, chain, offset)
+  claim origin is not :lost(_, _)
+
+  clean_chain_loses_nothing(report, chain, offset, origin)
 }
 
 proof fn leads_somewhere(chain: [Stage], final_offset: Int, index: Int) {

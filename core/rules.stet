@@ -127,13 +127,16 @@ pub spec fn is_excused(stage: Stage, offset: Int) -> Bool {
     and any token in stage.output_tokens { token.kind == :other and token.span.holds(offset) }
 }
 
-// Whether a character starts at this offset, and isn't white space, generated or excused.
 pub spec fn needs_origin(stage: Stage, offset: Int) -> Bool {
+  is_translated(stage, offset) and not is_excused(stage, offset)
+}
+
+// Whether a character starts at this offset, and is neither white space nor generated.
+pub spec fn is_translated(stage: Stage, offset: Int) -> Bool {
   0 <= offset < stage.output.size
     and stage.output.is_boundary(offset)
     and not is_white_space(stage.output, stage.numbering, offset)
     and not is_generated(stage, offset)
-    and not is_excused(stage, offset)
 }
 
 pub spec fn output_position(stage: Stage, offset: Int) -> Position? {
