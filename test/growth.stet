@@ -248,6 +248,14 @@ fn findings_in_an_input_with_a_huge_name() -> Stage {
   bundle_of([input, input], "x ".repeat(entries.size), entries)
 }
 
+// The first stage maps none of its marks, and the second needs an origin for each.
+fn checks_unmapped_marks(count: Size) -> Bool {
+  marks = "+ ".repeat(count)
+  first = Stage { ..stage_of(marks, marks, []), allows_unmapped_others: true }
+  second = stage_of(marks, marks, [Entry.copied(at(1, 1), at(1, marks.size + 1), at(1, 1))])
+  verify([first, second]).stages.map(stage => stage.unmapped.size) == [0, 1]
+}
+
 fn quotes_that_never_close() -> Stage { stage_of(`\"\'`.repeat(200_000), "", []) }
 
 fn main() {
@@ -265,6 +273,7 @@ fn main() {
     holds_in_time("a huge name that nearly fits", () => checks_a_huge_name(false, 1)),
     holds_in_time("a huge name that's a line off", () => checks_a_huge_name(true, 2)),
     passes("many inputs with many renames", many_inputs_with_many_renames, is_one_drift: true),
+    holds_in_time("marks that may be unmapped", () => checks_unmapped_marks(300_000)),
     passes("names at random places", () => names_at_random_places(20_000)),
     passes("findings in an input with a huge name", findings_in_an_input_with_a_huge_name),
   ]
