@@ -81,6 +81,22 @@ Each segment becomes one point, in the map's order. A source's text is the one t
 
 Anything else, such as a negative position or a source that isn't listed, is left for `verify` to find.
 
+## Leaving keywords, marks and comments unmapped
+
+Many compilers give no entry to an `else`, a closing bracket or the later lines of a comment. If those are your findings, and you don't need errors to point at such text, turn on the stage's `allows_unmapped_others`:
+
+```stet
+var stage = map.stage("compile", output, tokens_of(output), source => tokens_of(source.text))
+stage.allows_unmapped_others = true
+expect verify([stage]).is_clean()
+```
+
+Its output tokens of the kind `:other` then need no origin, and are called *excused*. An unmapped stretch neither begins nor ends with one, though it may have some in the middle. Names, literals and text that's in no token still need an origin. The other kinds of finding stay as they are, and `trace` still says that such text is lost. For text that the translator made up, use `generated` instead.
+
+- Give a whole comment as one token. `simple_tokens` doesn't know comments, and takes their words for names.
+- Leave it off if you give the kind `:other` to text that has to be mapped, such as a template's runs of text, or names that are only mapped by statement.
+- Each stage has its own setting. If a later stage keeps the text that an earlier one left unmapped, turn it on there too, or that text is unmapped in the later stage.
+
 ## What you supply
 
 | Field of `Stage` | What it holds |
@@ -92,6 +108,7 @@ Anything else, such as a negative position or a source that isn't listed, is lef
 | `generated` | Byte spans of output that the translator made up. They never need an origin. `stage.sourceless_spans()` gives those where an entry with no source wins. |
 | `renames` | Each `Rename { original, renamed }` allows one change of spelling in this stage. |
 | `names` | The names that entries give by index. |
+| `allows_unmapped_others` | Whether the output tokens of the kind `:other` need no origin. It's off by default. |
 | `numbering` | How the entries count. The default is lines and characters from 1. There are also `Numbering.source_map()`, which counts UTF-16 from 0, and `Numbering.offsets()`, or you can set its fields. With `has_javascript_line_ends`, which only `source_map()` sets, a lone CR, U+2028 and U+2029 count as an LF does in both texts. |
 
 | Entry | What it says |
@@ -118,7 +135,7 @@ A `Report` has `is_clean()`, `first_wrong_stage()`, `text()` and `summary(max_pe
 | Field of `StageReport` | What it lists |
 |-|-|
 | `bad_entries` | Entries that are out of bounds, run backward, begin or end inside a token, give the same output two sources, or have an input that isn't listed or a name that doesn't fit. |
-| `unmapped` | Stretches of output that lead to no place in the input. White space needs no origin, so text that leads to an earlier stage's white space, and no further, is unmapped too. |
+| `unmapped` | Stretches of output that lead to no place in the input. White space and excused tokens need no origin, so text that leads to those of an earlier stage, and no further, is unmapped too. |
 | `wrong_origins` | Anchors that failed, and what each leads to. `unexplained()` leaves out those in a drift. |
 | `drifts` | Ranges with two or more failing anchors, and a `Correction` with which every anchor in the range passes. |
 | `broken_trails` | Anchors of later stages that are rightly followed back to this one, and go wrong here, with one finding for each piece that does. Each is of the final output, unless a stage dropped it or lost it, so `final_stage` says which output has it. |
@@ -158,7 +175,8 @@ These hold for `verify`, and for `Chain(stages)` and its methods, in every numbe
 - Nothing in the package panics, and every call ends, whatever the entries are. That includes putting a report into words.
 - Text that's declared as generated is never part of an unmapped stretch or a wrong origin, and no trail breaks in it.
 - An anchor is listed as a wrong origin exactly when it doesn't lead, in the input that its entry names, to the start of a token that's spelled the same, was declared as renamed to it, or is fitted by the name of an entry that starts at the anchor and wins there.
-- A character that's neither white space nor generated is in an unmapped stretch exactly when it leads to no place in the input, or is lost in the white space of earlier stages.
+- A character that isn't white space, generated or excused is in an unmapped stretch exactly when it leads to no place in the input, or is lost in the white space or the excused tokens of earlier stages.
+- Only tokens of the kind `:other` are excused, and only in a stage that allows it. No stretch begins or ends with excused text, or takes in any that has an origin, other than white space.
 - An entry is listed as bad exactly when it's out of bounds, runs backward, splits a token, conflicts with an earlier one, or has an input that isn't listed or a name that doesn't fit, apart from the exceptions in [NOTES.md](NOTES.md).
 - Every anchor in a drift's range passes once its correction is added to every entry, unless that overflows or an output column is beyond ±2^60. Each range starts at an anchor that fails, and no two overlap.
 - `unexplained()` leaves out just the wrong origins that start in a drift's range, and that drift's correction fixes them.
@@ -169,7 +187,7 @@ These hold for `verify`, and for `Chain(stages)` and its methods, in every numbe
 - A character is in one of `sourceless_spans()` exactly when an entry with no source wins there, and those spans fit the output.
 - A stage's `is_clean()` is false exactly when it has a bad entry, unmapped text, a failing anchor or a broken trail. `first_wrong_stage()` is the earliest such stage, and the report is clean if there's none.
 - `trace` follows the entries of each stage in turn, and stops at the first stage that generated the text or has no origin for it.
-- If the report is clean, `trace` loses no character of the final output, other than white space.
+- If the report is clean, `trace` loses no character of the final output, other than white space and what the last stage excuses. So it loses none of a name or a literal but its white space, whichever stages allow unmapped others.
 - If the report is clean, and no stage declares renames, names or generated text, every name and literal in the final output that's never cut leads to the very same text in the author's input. For the others, that holds piece by piece: each character but white space is in a piece that leads to the very same text, at every stage.
 - The tokens from `simple_tokens` fit their text and don't overlap.
 
@@ -183,9 +201,10 @@ The proofs don't cover running out of memory, or how long a call takes. They ass
 - **The rest of reading a map:** its other fields, which text a source gets, the inputs and the numbering that `stage` gives, when it fails for anything but a segment, and what it says is wrong with a segment.
 - **What a finding says is wrong:** a bad entry's `fault`, a wrong origin's `found`, and each `preview`. Faults are compared with a plain model, and the rest have examples.
 - **That the order of the entries makes no difference** to a lookup, unless two cover just the same output and have different sources.
+- **That `allows_unmapped_others` changes nothing but the unmapped stretches.** The promises about the other findings and about `trace` hold either way, but a generated test compares the whole reports.
 - **The order of findings** other than drifts, that none is listed twice, where one unmapped stretch or sourceless span ends and the next begins, and `anchor_count`.
 - **The wording** of reports, corrections and failures, and which mistake an `InvalidStage` names.
 - **How `simple_tokens` splits a text,** and what the shorthands for an `Entry` or a `Numbering` make.
 - **Speed,** by [test/large.stet](test/large.stet) and [test/large_map.stet](test/large_map.stet), and by [test/growth.stet](test/growth.stet), which limits the time for inputs that repeat or overlap, for many inputs, and for huge names and tokens that many entries lead to.
 
-[tests/generated.tests](tests/generated.tests) also checks the rules themselves. It runs a made-up translator and made-up templates, whose right chains have to be clean, then spoils the entries and compares reports and traces with a separate [plain model](core/model.tests). Its texts come in every numbering, with characters of several bytes, every kind of line end and tokens of several lines. Its stages may have names, several inputs and entries with no source.
+[tests/generated.tests](tests/generated.tests) also checks the rules themselves. It runs a made-up translator and made-up templates, whose right chains have to be clean, then spoils the entries and compares reports and traces with a separate [plain model](core/model.tests). Its texts come in every numbering, with characters of several bytes, every kind of line end and tokens of several lines. Its stages may have names, several inputs and entries with no source, and may allow unmapped others.
