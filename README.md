@@ -91,7 +91,7 @@ stage.allows_unmapped_others = true
 expect verify([stage]).is_clean()
 ```
 
-Its output tokens of the kind `:other` then need no origin, and are called *excused*. An unmapped stretch neither begins nor ends with one, though it may have some in the middle. Names, literals and text that's in no token still need an origin. The other kinds of finding stay as they are, and `trace` still says that such text is lost. For text that the translator made up, use `generated` instead.
+Its output tokens of the kind `:other` then need no origin, and are called *excused*. An unmapped stretch neither begins nor ends with one, though it may have some in the middle. Names, literals and text that's in no token still need an origin. The other kinds of finding stay as they are, and `trace` still says that an excused token with no origin is lost. For text that the translator made up, use `generated` instead.
 
 - Give a whole comment as one token. `simple_tokens` doesn't know comments, and takes their words for names.
 - Leave it off if you give the kind `:other` to text that has to be mapped, such as a template's runs of text, or names that are only mapped by statement.
