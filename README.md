@@ -161,46 +161,56 @@ Where a stage has several inputs, the `input` of a bad entry or a wrong origin h
 
 ## What's proved
 
-Of `read_source_map`:
+Nothing in the package panics, and every call ends, whatever a map's text or the entries are. That includes putting a report into words. The rules about a chain hold in every numbering, for `verify` and for `Chain(stages)` and its methods.
 
-- It never panics and always ends, whatever the text is.
-- If it succeeds, every segment of the map's `mappings` is well formed, and the entries are just the points that they encode, in order. `stage` keeps those entries and the names.
-- If it fails for a segment, the line and the place are those of the first one that isn't well formed. Its other reasons for failing are only tested.
+**Reading a source map**
+- If a map is read, every segment of its `mappings` is well formed, and the entries are just the points that they encode, in order. `stage` keeps those entries and the names.
+- If it's refused for a segment, the failure gives the line and the place of the first one that isn't well formed.
 
-[core/encoding.stet](core/encoding.stet) says what `mappings` mean, without calling the decoder.
+**Which chains are refused**
+- A chain is refused exactly when it's empty, two neighbors don't join up, a later stage has more or fewer inputs than one, a stage has both kinds of input, tokens overlap, or a token or a generated span doesn't fit its text. The entries never get it refused.
 
-These hold for `verify`, and for `Chain(stages)` and its methods, in every numbering:
-
-- A chain is refused exactly when it's empty, any two neighbors don't join up, a later stage has more or fewer inputs than one, a stage has both kinds of input, tokens overlap, or a token or a generated span doesn't fit its text. The entries never get it refused.
-- Nothing in the package panics, and every call ends, whatever the entries are. That includes putting a report into words.
+**What's reported**
 - Text that's declared as generated is never part of an unmapped stretch or a wrong origin, and no trail breaks in it.
-- An anchor is listed as a wrong origin exactly when it doesn't lead, in the input that its entry names, to the start of a token that's spelled the same, was declared as renamed to it, or is fitted by the name of an entry that starts at the anchor and wins there.
-- A character that isn't white space, generated or excused is in an unmapped stretch exactly when it leads to no place in the input, or is lost in the white space or the excused tokens of earlier stages.
-- Only tokens of the kind `:other` are excused, and only in a stage that allows it. No stretch begins or ends with excused text, or takes in any that has an origin, other than white space.
-- An entry is listed as bad exactly when it's out of bounds, runs backward, splits a token, conflicts with an earlier one, or has an input that isn't listed or a name that doesn't fit, apart from the exceptions in [NOTES.md](NOTES.md).
-- Every anchor in a drift's range passes once its correction is added to every entry, unless that overflows or an output column is beyond ±2^60. Each range starts at an anchor that fails, and no two overlap.
-- `unexplained()` leaves out just the wrong origins that start in a drift's range, and that drift's correction fixes them.
-- A trail is listed as broken at some text of a stage exactly when an anchor of a later stage, or a piece of one, is rightly followed back to that text, meets no generated text, and goes wrong there without being cut. Every such anchor of the final output is named.
-- A stage that's wrong is still wrong when more stages are added.
+- An anchor is a wrong origin exactly when it doesn't lead to the start of a matching token, in the input that its entry names. A token matches if it's spelled the same, if you declared the rename, or if the entry starts at the anchor and has a name that fits the token.
+- Every character needs an origin, unless it's white space, generated or excused. Only tokens of the kind `:other` are excused, and only in a stage that allows it.
+- A character that needs an origin is in an unmapped stretch exactly when it has none. It has none if it leads to no place in the input, or only to white space or excused text of earlier stages that has none itself.
+- An unmapped stretch never begins or ends with excused text. Apart from white space, nothing in it has an origin.
+- An entry is listed as bad exactly when it's out of bounds, runs backward, splits a token, conflicts with an earlier one, or has an input that isn't listed or a name that doesn't fit. [NOTES.md](NOTES.md) has the exceptions.
+- A broken trail is listed exactly where a later stage's anchor, or a piece of one, is followed back and first fails to match. A trail that touches generated text ends there with no finding. Every anchor of the final output whose trail breaks is named.
 - The start and end positions of unmapped stretches, failing anchors, broken trails and drifts are right in their stage's numbering.
 - Where a stage has several inputs, each bad entry, wrong origin, broken trail and trace that leads to one has its index and its name.
-- A character is in one of `sourceless_spans()` exactly when an entry with no source wins there, and those spans fit the output.
+
+**The drifts that are reported**
+- Every anchor in a drift's range passes once its correction is added to every entry, unless that overflows or an output column is beyond ±2^60. The stage may still have other findings.
+- Each range starts at an anchor that fails, and no two overlap.
+- `unexplained()` leaves out just the wrong origins that start in a drift's range, and that drift's correction fixes them.
+
+**Which stage is wrong**
 - A stage's `is_clean()` is false exactly when it has a bad entry, unmapped text, a failing anchor or a broken trail. `first_wrong_stage()` is the earliest such stage, and the report is clean if there's none.
-- `trace` follows the entries of each stage in turn, and stops at the first stage that generated the text or has no origin for it.
-- If the report is clean, `trace` loses no character of the final output, other than white space and what the last stage excuses. So it loses none of a name or a literal but its white space, whichever stages allow unmapped others.
-- If the report is clean, and no stage declares renames, names or generated text, every name and literal in the final output that's never cut leads to the very same text in the author's input. For the others, that holds piece by piece: each character but white space is in a piece that leads to the very same text, at every stage.
+- A stage that's wrong is still wrong when more stages are added.
+
+**What a clean report means**
+- `trace` loses no character of the final output, except perhaps white space and what the last stage excuses. Names and literals are never excused.
+- If no stage has renames, names or generated text, every name and literal in the final output leads to the very same text in the author's input. One that's cut does so piece by piece, leaving out white space. This doesn't cover a map that has `names`, as a minifier's does, since a name that fits allows any spelling.
+
+A clean report doesn't mean that every position is right. Only the start of a name, a literal or a piece is looked up, and it may lead to another copy of the same text. Its later characters, and marks, keywords and comments, may be traced to the wrong place.
+
+**The other calls**
+- `trace` follows the entries back from the last stage, and stops early only at a stage that generated the text or has no origin for it.
+- A character is in one of `sourceless_spans()` exactly when an entry with no source wins there, and those spans fit the output.
 - The tokens from `simple_tokens` fit their text and don't overlap.
 
-"Leads to" is part of what's proved. Converting a position gives the same answer as counting from the start of the text, and a lookup gives the same as trying every entry. [core/rules.stet](core/rules.stet) defines the terms from what you declared, without calling the checks' code, and [core/promises.stet](core/promises.stet) states the promises in those terms.
+"Leads to" is part of what's proved. Converting a position gives the same answer as counting from the start of the text, and a lookup gives the same as trying every entry. [core/rules.stet](core/rules.stet) defines the terms from what you declared, and [core/encoding.stet](core/encoding.stet) says what `mappings` mean, without calling the code that they judge. [core/promises.stet](core/promises.stet) states the promises in those terms.
 
 The proofs don't cover running out of memory, or how long a call takes. They assume the claims of Stet's standard library.
 
 ## What's only tested
 
 - **That a drift is found at all,** which correction wins, and its count of `failures`. Finding none would keep every promise above, and the anchors would still be listed as wrong origins. Generated inputs test that a shift of every entry is found and that the count is right. Examples test the ranking and the reach.
-- **The rest of reading a map:** its other fields, which text a source gets, the inputs and the numbering that `stage` gives, when it fails for anything but a segment, and what it says is wrong with a segment.
+- **The rest of reading a map:** that a good map is read at all, its other fields, which text a source gets, the inputs and the numbering that `stage` gives, when it fails for anything but a segment, and what it says is wrong with a segment.
 - **What a finding says is wrong:** a bad entry's `fault`, a wrong origin's `found`, and each `preview`. Faults are compared with a plain model, and the rest have examples.
-- **That the order of the entries makes no difference** to a lookup, unless two cover just the same output and have different sources.
+- **That the order of the entries makes no difference** to a lookup, unless two cover just the same output and have different sources or names.
 - **That `allows_unmapped_others` changes nothing but the unmapped stretches.** The promises about the other findings and about `trace` hold either way, but a generated test compares the whole reports.
 - **The order of findings** other than drifts, that none is listed twice, where one unmapped stretch or sourceless span ends and the next begins, and `anchor_count`.
 - **The wording** of reports, corrections and failures, and which mistake an `InvalidStage` names.
