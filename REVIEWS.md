@@ -50,3 +50,74 @@ Each of these follows the rules as they're written, but could hurt a user. Posit
 
 9. Two failing anchors are enough for a drift, so chance makes many. A right map of 400,000 anchors, checked without its renames, got 17,813 drifts, such as "move the output positions 34 lines up and 59 columns left". They come first in the report.
 10. After a drifting table of 20,000 zeros, a separate drift of the next 500 names was missed, as README.md warns.
+
+## 2027-01-09, at 503e9b8
+
+A second review of the same code. The first tried source maps and minifiers, so I tried templates, chains and the other kinds of entry, from a caller that adds the package. I found two more bugs, and the first review's is still open. I saw no panic.
+
+### What I tried
+- About 6,000 right chains of one or two templates and a compiler, in six numberings, with six styles of tag, names and literals in pieces, emoji and CR LF. That found bug 1.
+- 2,500 stages of up to five real source files, each with a forgotten header on either side, as points, ranges, a copy for each line and a copy for each file. Every drift was found.
+- About 6,000 small stages with every entry shifted, to see which correction wins. They mixed nested, repeated, named and sourceless entries, and copies of several lines. Only bug 2 turned up.
+- Times: three stages of 400,000 anchors that aren't ASCII took 2 seconds, and 40 MB of equal literals took 3. A chain of 200 stages of 22 KB took 1 second, or 21 with `allows_unmapped_others` in each. One drift of 100,000 anchors took 1 second, 10 with `drift_reach: 50`, and 49 with no limit on the reach.
+- Maps with nulls, unused or repeated sources, and other spellings of the version.
+
+Below, the numbering is the default, and `⏎` stands for an LF.
+
+### Bug 1: a right template is blamed if its text touches a `${…}` tag
+**Input.** A template is followed by a compiler that copies its whole input, with `simple_tokens`. The template has these three tokens on each side, all of the kind `:other`, and the rename `${path}` to `/users`:
+
+| Input token | Output token | Entry |
+|-|-|-|
+| `get("api` | `get("api` | `Entry.copied(at(1, 1), at(1, 9), at(1, 1))` |
+| `${path}` | `/users` | `Entry.range(at(1, 9), at(1, 15), at(1, 9))` |
+| `")` | `")` | `Entry.copied(at(1, 15), at(1, 17), at(1, 16))` |
+
+**The right answer** is a clean report. Every entry is right, and the piece `"api` leads to `"api`, as rule 3 of NOTES.md asks. That isn't "part of a longer word": the tag comes next, and the tester's tokens say so. The same chain is clean with `#{path}` or `{{path}}` as the tag, or with `users` as the value.
+
+**The program** names the template, with a finding that points at the right place:
+```
+The mappings first go wrong at stage 0, template.
+Stage 0, template: wrong, 0 anchors checked
+  broken trail: `"api/users"` at 1:5 in the output of stage 1, since `"api` at 1:5 leads to 1:5, which is inside `get("api` at 1:1
+```
+
+These right templates are blamed too, with a token for each tag, mark or run of text:
+- `x = total${end}` to `x = total;`, even with the `;` declared as generated.
+- `$if(a)$x = y$endif$` and `«IF a»x = y«ENDIF»`, each to `x = y`. One finding is that `` `x` at 1:1 leads to `x = y` at 1:8 ``.
+- `using a;` after a byte order mark, which the template drops. Unlike the first review's case 8, this doesn't come from `simple_tokens`.
+
+Of my right chains, 961 of 3,012 were blamed where the tags were `${…}`, `$…$` or `«…»`, and none of 2,976 where they were `{{…}}`, `<%=…%>` or `#{…}`.
+
+### Bug 2: a forgotten header gets a correction with columns that it doesn't need
+**Input.** A translator wraps each line in a call, and forgets a header of two lines. The tokens are from `simple_tokens`, with `echo` as a keyword.
+- The input is `a⏎b⏎c⏎`.
+- The output is `⏎⏎echo(a);⏎echo(b);⏎echo(c);⏎`.
+- The entries are `Entry.point(at(n, 1), at(n, 1))`, for n from 1 to 3. A source map with `AAAA;AACA;AACA` does the same.
+
+**The right answer** is "move the output positions 2 lines down", which is SPEC.md's own example of a drift. It fixes all three anchors, and the stage is then clean. By NOTES.md, of the corrections that fix the most anchors, the one with the fewest columns wins.
+
+**The program** says this, even with `drift_reach: 50`:
+```
+  drift: 3 anchors fail from 3:6 to 5:7. To fix them, move the output positions 2 lines down and 5 columns right
+```
+That does fix the anchors. But a user who follows it spoils columns that were right, and the stage is still wrong, since each `echo(` is then unmapped.
+
+### The first review's bug also happens with a copy for each line
+Take 60 lines, where line n, from 0, is `self.v`, n, n mod 5 `x`s and ` = None`. The output indents it by n mod 3 spaces, and has a copy for each line's text. The entries forget 10 blank lines that come before each 20. That's three drifts, of 10, 20 and 30 lines down, and each line has a name that occurs once. The program reports 35 drifts, such as "move the source positions 10 lines up and 2 columns left". Here `drift_reach: 50` does find the three.
+
+### For the owner to decide
+Each of these follows the rules as they're written, but could hurt a user.
+
+**A wrong mapping is clean:**
+1. One generated value turns off the check of a whole literal. `{#c#}"Hi {{n}}!"` becomes `"Hi Ann!"`, with `Ann` declared as generated. The chain is clean even if every entry leads to the comment.
+2. A number may lead to part of another. A template whose runs `x = ` and `1.5` become `x = ` and `1`, with a range for the number and no rename, is clean before a right compiler.
+
+**A right mapping is blamed or refused:**
+
+3. A rename doesn't cover a value that has several names. With `{{v}}` renamed to `a + b`, the trails of `a` and `b` both break in the template. Declaring the value as generated avoids that, but then it can't be traced.
+4. A whole map is refused for one source that's null or has no text, even if no segment uses it. So is one with `"sourcesContent": null` or `"names": null`.
+
+**A drift isn't named:**
+
+5. A template whose tokens are runs of text never gets a drift, since it has no anchors of its own. If it forgets a header of two lines, the right stage is named, but with a broken trail for each later name and no correction. SPEC.md names both templates and that header, and README.md's limits don't mention this.
