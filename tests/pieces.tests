@@ -131,3 +131,42 @@ test "two pieces that fail at the same text are listed once" {
   expect findings([first, twice])
     == ["0: `'aa'` at 1:1 in the output of stage 2, since `a` at 1:2 leads to `?` at 1:2"]
 }
+
+// `Ann` is generated, and the three runs of the output lead to these columns.
+fn greeting(sources: [Int; 3]) -> Stage {
+  entries = [range(1, 5, sources[0]), range(5, 8, sources[1]), range(8, 10, sources[2])]
+  Stage {
+    ..template([`{#c#}`, `"Hi `, `{{n}}`, `!"`], [`"Hi `, "Ann", `!"`], entries),
+    generated: [span(4, 7)],
+  }
+}
+
+test "the pieces beside a generated value are checked" {
+  literal = "0: `\"Hi Ann!\"` at 1:1 in the output of stage 1"
+  before = "{literal}, since `\"Hi ` at 1:1 leads to `\{#c#}` at 1:1"
+  after = "{literal}, since `!\"` at 1:8 leads to `\{#c#}` at 1:1"
+  expect findings([greeting([6, 10, 15])]) == []
+  expect findings([greeting([1, 1, 1])]) == [before, after]
+  expect findings([greeting([6, 10, 1])]) == [after]
+}
+
+test "text that touches generated text is cut, even if it would pass whole" {
+  stage = template(["'a", "b", "c'"], ["'a", "b", "c'"], [range(1, 6, 1)])
+  expect failing_pieces(stage) == []
+  expect failing_pieces(Stage { ..stage, generated: [span(2, 3)] }) == ["c'"]
+}
+
+test "generated text ends the trail of its whole token, and it takes two tokens to cut any" {
+  var stage = Stage { ..all_wrong(["'a", "bc", "d'"]), generated: [span(2, 3)] }
+  expect failing_pieces(stage) == ["'a", "d'"]
+  stage.output_tokens.truncate(each(0, 1))
+  expect failing_pieces(stage) == []
+}
+
+test "a piece beside a generated value is followed back through earlier stages" {
+  runs: List<Str> = [`{#c#}`, `"Hi `, `{{n}}`, `!"`]
+  first = template(runs, runs, [copied(1, 15, 1), range(15, 17, 1)])
+  expect findings([first, greeting([6, 10, 15])]) == [
+    "0: `\"Hi Ann!\"` at 1:1 in the output of stage 2, since `!\"` at 1:15 leads to `\{#c#}` at 1:1",
+  ]
+}
