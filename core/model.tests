@@ -327,14 +327,14 @@ pub fn plain_trail(chain: [Stage], span: Span) -> List<(Int, Span)> {
 }
 
 fn plain_pieces(stage: Stage, span: Span) -> List<Span> {
-  for offset in span.start..span.end {
-    if is_declared_generated(stage, offset) { return [] }
-  }
-
   across = stage.output_tokens
     .map(token => token.span)
     .filter(token => token.start < token.end and token.start < span.end and span.start < token.end)
-  if plain_original(stage, span) is not none or across.size < 2 { return [span] }
+  if touches_generated(stage, span) {
+    if across.size < 2 { return [] }
+  } else if plain_original(stage, span) is not none or across.size < 2 {
+    return [span]
+  }
 
   var pieces = List<Span>(), start = span.start
   for end in span.start + 1..=span.end {
@@ -349,7 +349,11 @@ fn plain_pieces(stage: Stage, span: Span) -> List<Span> {
     start = end
   }
 
-  pieces
+  pieces.filter(piece => not touches_generated(stage, piece))
+}
+
+fn touches_generated(stage: Stage, span: Span) -> Bool {
+  stage.generated.any(made_up => max(made_up.start, span.start) < min(made_up.end, span.end))
 }
 
 pub fn plain_original(stage: Stage, span: Span) -> Span? {

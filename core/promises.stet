@@ -14,7 +14,7 @@ import ./rules {
   corrected_source, fails_at, has_fault, have_modest_columns, is_anchor, is_bad_entry, is_chain,
   is_cut, is_generated, is_match, is_piece, is_placed, is_token_edge, is_valid, is_white_space,
   leads_nowhere, needs_origin, origin_at, original_of, output_position, passes, passes_with,
-  name_fits, says_which_input, traced_to, is_translated, is_excused,
+  name_fits, says_which_input, traced_to, is_translated, is_excused, has_text,
 }
 import ./stages { Stage }
 import ./tokens { Token }
@@ -243,6 +243,39 @@ pub proof fn anchor_passes_by_its_own_entry(report: StageReport, stage: Stage, a
             and stage.entries[index].name is some(name)
             and name_fits(stage.names, name, original)))
     }
+}
+
+// A generated value hides no token beside it. If a trail comes to text that has both, and the token
+// doesn't lead to matching input, it's reported.
+pub proof fn generated_text_hides_no_other_token(
+  report: Report,
+  chain: [Stage],
+  index: Int,
+  anchor: Span,
+  value: Token,
+  other: Token,
+) {
+  require is_chain(chain), is_right_report(report, chain), 0 <= index < chain.size - 1
+  require chain[index].output_tokens.has(value), chain[index].output_tokens.has(other)
+  require is_generated(chain[index], value.span.start), value.span.start < value.span.end
+  require avoids_generated(chain[index], other.span), has_text(chain[index], other.span)
+  require is_anchor(chain[index + 1], anchor)
+  require original_of(chain[index + 1], anchor) is some(whole)
+    and whole.holds(value.span.start)
+    and whole.start <= other.span.start
+    and other.span.end <= whole.end
+
+  claim original_of(chain[index], other.span) is not none
+    or any trail in report.stages[index].broken_trails {
+      trail.wrong_origin.anchor.span == other.span
+    }
+
+  if original_of(chain[index + 1], anchor) is some(whole) {
+    prove is_piece(chain[index], whole, other.span)
+    prove if original_of(chain[index], other.span) is none {
+      breaks_at(chain, index + 1, anchor, index, other.span)
+    }
+  }
 }
 
 // Once a drift's correction has been added to the entries, every anchor in its range passes.

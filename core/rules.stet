@@ -430,11 +430,11 @@ pub spec fn fails_at(chain: [Stage], from: Int, span: Span, index: Int, broken: 
 }
 
 // Whether a piece is followed back by itself, when a trail comes to some whole text of the output.
-// None is if that touches generated text, and the whole is the only one unless it's cut.
+// The whole is the only one unless it's cut, and none touches generated text.
 pub spec fn is_piece(stage: Stage, whole: Span, piece: Span) -> Bool {
   opaque
 
-  avoids_generated(stage, whole)
+  avoids_generated(stage, piece)
     and if is_cut(stage, whole) {
       runs_between_edges(stage, whole, piece) and has_text(stage, piece)
     } else {
@@ -443,7 +443,8 @@ pub spec fn is_piece(stage: Stage, whole: Span, piece: Span) -> Bool {
 }
 
 pub spec fn is_cut(stage: Stage, whole: Span) -> Bool {
-  original_of(stage, whole) is none and lies_across_two(stage.output_tokens, whole)
+  lies_across_two(stage.output_tokens, whole)
+    and (not avoids_generated(stage, whole) or original_of(stage, whole) is none)
 }
 
 pub spec fn lies_across_two(tokens: [Token], span: Span) -> Bool {

@@ -560,7 +560,7 @@ test "adding a stage never clears an earlier one" (words: List<(Word, Gap)>, lin
 
 // How a template makes the next run of its output. A value that it fills in is one character, so
 // that no trail comes to just part of one.
-type Run = copied(RunSize) | after_comment(RunSize) | filled_in
+type Run = copied(RunSize) | after_comment(RunSize) | filled_in | made_up
 type Template { runs: List<Run>, numbering: Numbering }
 
 // Makes up a right template with this output, cut anywhere but in a CR LF. The runs repeat as
@@ -568,15 +568,18 @@ type Template { runs: List<Run>, numbering: Numbering }
 fn template_for(text: Str, template: Template) -> Stage {
   Template { runs, numbering } = template
   var input = Lexed {}, output = Lexed {}, renames = List<Rename>(), sources = List<(Int, Bool)>()
+  var generated = List<Span>()
   while output.text.size < text.size {
     run = runs.get(sources.size % max(runs.size, 1)) else Run.after_comment(1)
     rest = text[output.text.size..]
     var size =
       rest.first_chars(if run is :copied(chars) | :after_comment(chars) { chars } else { 1 }).size
     if rest.bytes[size - 1..].starts_with("\r\n") { size += 1 }
-    is_copy = run is not :filled_in or size > rest.first_chars(1).size
+    is_copy = run is :copied(_) | :after_comment(_) or size > rest.first_chars(1).size
     if run is :after_comment(_) { input.add_token("#c#", :other) }
-    if not is_copy {
+    if run is :made_up {
+      generated.push(span(output.text.size, output.text.size + size))
+    } else if not is_copy {
       renames.push(Rename { original: "<v a>", renamed: rest[..size] })
     }
 
@@ -588,6 +591,7 @@ fn template_for(text: Str, template: Template) -> Stage {
   var stage = Stage {
     ..stage_of(input.text, text, []),
     input_tokens: input.tokens,
+    generated,
     renames,
     numbering,
   }
