@@ -43,7 +43,7 @@
 - If an anchor isn't a name or a literal of an earlier stage's output, as in a template's run of text, it may also lead to the same text there, though not to part of a longer word.
 - When text is cut, what lies between two tokens is a piece too. A piece keeps any white space at its ends, and a rename has to give just the piece's text.
 - If several pieces of one anchor come to the same failing text, that's one broken trail. A piece that's just an anchor of its stage is listed under the later anchor alone, as a whole one is.
-- A trail that touches generated text ends there without a finding, and isn't cut. A piece that touches it ends by itself.
+- Text that's followed back and touches generated text is always cut if it lies across two or more output tokens, even if it would pass whole. To touch it is to share a byte with it, and not just to be next to it.
 - `trace` ignores any entry that covers generated text.
 - A report's text lists at most 10 findings of each kind for a stage, and counts the rest.
 - `simple_tokens` takes any character that isn't ASCII for a letter, even a byte order mark, U+2028 or U+2029. Only an LF ends its lines.

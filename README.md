@@ -124,7 +124,7 @@ Entries may nest. Where they overlap, the one that starts last wins, then the on
 
 Every name and literal in the output is an *anchor*, unless some of it is generated. An anchor passes if it leads to the start of an input token that's spelled the same, or was renamed to it. Give the kind `:other` to tokens that the translator needn't preserve, such as keywords, or names that it only maps by statement. In a chain, such a name needs that kind in every later stage too, since each anchor is followed back through all the stages before it.
 
-A template may build a later stage's literal from pieces. So where text that's followed back doesn't pass as a whole, and lies across two or more of that stage's output tokens, it's cut at their edges. Each piece then has to lead to the same text, or to an input token that was renamed to it, and may be cut again further back. A piece that's only white space is left out, and a stage's own anchors are never cut.
+A template may build a later stage's literal from pieces. So where text that's followed back doesn't pass as a whole, and lies across two or more of that stage's output tokens, it's cut at their edges. Each piece then has to lead to the same text, or to an input token that was renamed to it, and may be cut again further back. A piece that's only white space is left out, and a stage's own anchors are never cut. Text that touches generated text is always cut if it lies across two or more tokens. A piece that touches generated text ends there with no finding, and the others are checked as usual.
 
 `verify` fails with `NoStages` or `InvalidStage` if there are no stages, they don't join up, a later one has more or fewer inputs than one, a stage has both kinds of input, or the tokens or generated spans don't fit their text. Anything that's wrong with the entries is a finding.
 
@@ -150,6 +150,7 @@ Where a stage has several inputs, the `input` of a bad entry or a wrong origin h
 
 - An anchor that leads to the wrong one of two tokens with the same spelling passes.
 - Only an anchor's start is looked up, so the later lines of a literal may lead anywhere in the input.
+- Text that's followed back and touches generated text isn't checked in that stage or before it, unless it lies across two or more of that stage's output tokens. So give a generated value a token of its own, and the text on each side of it too. A name or a literal that's partly generated is never an anchor of the stage that generated it.
 - A stage that doesn't find the names in its text, such as a template engine, is checked by the anchors of the stage that does. If those fail there, a fault in the earlier stage may only show once the later one is mended.
 - `simple_tokens` takes U+2028 and U+2029 for letters, so a source map of a text that has them needs tokens from a real lexer.
 - Moving a copy doesn't change the columns of its later lines. So if those were indented, their anchors are wrong origins that no drift explains. Give each line an entry of its own.
@@ -177,7 +178,7 @@ Nothing in the package panics, and every call ends, whatever a map's text or the
 - A character that needs an origin is in an unmapped stretch exactly when it has none. It has none if it leads to no place in the input, or only to white space or excused text of earlier stages that has none itself.
 - An unmapped stretch never begins or ends with excused text. Apart from white space, nothing in it has an origin.
 - An entry is listed as bad exactly when it's out of bounds, runs backward, splits a token, conflicts with an earlier one, or has an input that isn't listed or a name that doesn't fit. [NOTES.md](NOTES.md) has the exceptions.
-- A broken trail is listed exactly where a later stage's anchor, or a piece of one, is followed back and first fails to match. A trail that touches generated text ends there with no finding. Every anchor of the final output whose trail breaks is named.
+- A broken trail is listed exactly where a later stage's anchor, or a piece of one, is followed back and first fails to match. Text that touches generated text is cut if it lies across two or more tokens, and only what still touches it ends there with no finding. Every anchor of the final output whose trail breaks is named.
 - The start and end positions of unmapped stretches, failing anchors, broken trails and drifts are right in their stage's numbering.
 - Where a stage has several inputs, each bad entry, wrong origin, broken trail and trace that leads to one has its index and its name.
 

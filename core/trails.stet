@@ -325,7 +325,8 @@ fn breaks_from(stages: [IndexedStage], index: Int, span: Span, by_input: Breaks)
 }
 
 // Returns the pieces in which some output is followed back, in order. That's the whole of it,
-// unless it fails and lies across several tokens, as a literal that a template put together does.
+// unless it lies across several tokens, as a literal that a template put together does, and fails
+// or touches generated text. A piece that touches generated text is left out.
 fn pieces_of(stage: IndexedStage, whole: Span) -> List<Span> {
   proved require is_text_of(whole, stage.declared.output)
   claim every piece in result {
@@ -337,8 +338,11 @@ fn pieces_of(stage: IndexedStage, whole: Span) -> List<Span> {
   }
 
   proof empty_tokens_cut_nothing(stage.output, stage.declared.output_tokens, whole)
-  if stage.generated.overlaps(whole) { return [] }
-  if not stage.output.has_two_in(whole) or step_back(stage, whole) is not none { return [whole] }
+  if stage.generated.overlaps(whole) {
+    if not stage.output.has_two_in(whole) { return [] }
+  } else if not stage.output.has_two_in(whole) or step_back(stage, whole) is not none {
+    return [whole]
+  }
 
   var pieces = List<Span>(), start = whole.start
   while start < whole.end {
@@ -352,7 +356,7 @@ fn pieces_of(stage: IndexedStage, whole: Span) -> List<Span> {
     }
 
     piece = Span { start, end: min(stage.output.edge_after(start) else whole.end, whole.end) }
-    if has_text(stage, piece) { pieces.push(piece) }
+    if has_text(stage, piece) and not stage.generated.overlaps(piece) { pieces.push(piece) }
     start = piece.end
   }
 
