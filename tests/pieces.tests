@@ -170,3 +170,39 @@ test "a piece beside a generated value is followed back through earlier stages" 
     "0: `\"Hi Ann!\"` at 1:1 in the output of stage 2, since `!\"` at 1:15 leads to `\{#c#}` at 1:1",
   ]
 }
+
+test "text may touch a tag that begins or ends like a word" {
+  in_literal = template(
+    [`get("api`, `${path}`, `")`],
+    [`get("api`, "/users", `")`],
+    [copied(1, 9, 1), range(9, 15, 9), copied(15, 17, 16)],
+  )
+  expect findings([
+    Stage { ..in_literal, renames: [Rename { original: `${path}`, renamed: "/users" }] },
+  ]) == []
+
+  after_name =
+    template(["x = total", `${end}`], ["x = total", ";"], [copied(1, 10, 1), range(10, 11, 10)])
+  expect findings([Stage { ..after_name, renames: [Rename { original: `${end}`, renamed: ";" }] }])
+    == []
+
+  (opening, closing) = each(("$if(a)$", "$endif$"), ("«IF a»", "«ENDIF»"))
+  entries = [copied(1, 6, opening.char_count() + 1)]
+  expect findings([template([opening, "x = y", closing], ["x = y"], entries)]) == []
+}
+
+test "text may follow a byte order mark that the template drops" {
+  expect findings([template(["\u{feff}", "using a;"], ["using a;"], [copied(1, 9, 2)])]) == []
+}
+
+test "part of a longer word fails where no input token begins or ends" {
+  var stage = template(["x = ", "totals"], ["x = ", "total"], [copied(1, 5, 1), range(5, 10, 5)])
+
+  // An empty token is ignored here too.
+  if each(true, false) {
+    stage.input_tokens.push(Token { span: span(9, 9), kind: :other })
+  }
+
+  expect findings([stage])
+    == ["0: `total` at 1:5 in the output of stage 1, since `total` at 1:5 leads to `totals` at 1:5"]
+}
