@@ -370,7 +370,11 @@ pub fn plain_original(stage: Stage, span: Span) -> Span? {
 
   if stage.output_tokens.any(token => token.span == span and token.kind != :other) { return none }
   if not input.text[start..].starts_with(renamed) { return none }
+  edges = input.tokens
+    .filter(token => token.span.start < token.span.end)
+    .flat_map(token => [token.span.start, token.span.end])
   for distance in [0, renamed.size] {
+    if edges.has(start + distance) { continue }
     if is_mid_word(input.text, stage.numbering, start + distance)
         and not is_mid_word(stage.output, stage.numbering, span.start + distance) {
       return none

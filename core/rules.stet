@@ -506,11 +506,17 @@ pub spec fn same_text_at(stage: Stage, index: Int, start: Int, output: Span) -> 
   if not 0 <= start <= end <= input.size { return none }
   is_same = (try input.slice(start, end)) == (try stage.output.slice(output.start, output.end))
     and (is_mid_word(stage.output, stage.numbering, output.start)
-      or not is_mid_word(input, stage.numbering, start))
+      or not is_mid_input_word(stage, index, start))
     and (is_mid_word(stage.output, stage.numbering, output.end)
-      or not is_mid_word(input, stage.numbering, end))
+      or not is_mid_input_word(stage, index, end))
 
   if is_same { Span { start, end } } else { none }
+}
+
+// A word of the input ends wherever one of its tokens begins or ends.
+spec fn is_mid_input_word(stage: Stage, index: Int, offset: Int) -> Bool {
+  is_mid_word(input_text(stage, index), stage.numbering, offset)
+    and not is_token_edge(input_tokens(stage, index), offset)
 }
 
 pub spec fn is_mid_word(text: Str, numbering: Numbering, offset: Int) -> Bool {

@@ -561,12 +561,21 @@ test "adding a stage never clears an earlier one" (words: List<(Word, Gap)>, lin
 // How a template makes the next run of its output. A value that it fills in is one character, so
 // that no trail comes to just part of one.
 type Run = copied(RunSize) | after_comment(RunSize) | filled_in | made_up
-type Template { runs: List<Run>, numbering: Numbering }
+type Template { runs: List<Run>, tags: Tags, numbering: Numbering }
+
+// Some tags begin or end with a character that a word may have.
+table Tags   | comment: Str | value: Str {
+  marks      | "#c#"        | "<v a>"
+  braces     | `${c}`       | `${v}`
+  dollars    | "$c$"        | "$v a$"
+  guillemets | "«c»"        | "«v a»"
+  letters    | "\u{feff}"   | "VALUE"
+}
 
 // Makes up a right template with this output, cut anywhere but in a CR LF. The runs repeat as
 // needed.
 fn template_for(text: Str, template: Template) -> Stage {
-  Template { runs, numbering } = template
+  Template { runs, tags, numbering } = template
   var input = Lexed {}, output = Lexed {}, renames = List<Rename>(), sources = List<(Int, Bool)>()
   var generated = List<Span>()
   while output.text.size < text.size {
@@ -576,15 +585,15 @@ fn template_for(text: Str, template: Template) -> Stage {
       rest.first_chars(if run is :copied(chars) | :after_comment(chars) { chars } else { 1 }).size
     if rest.bytes[size - 1..].starts_with("\r\n") { size += 1 }
     is_copy = run is :copied(_) | :after_comment(_) or size > rest.first_chars(1).size
-    if run is :after_comment(_) { input.add_token("#c#", :other) }
+    if run is :after_comment(_) { input.add_token(tags.comment, :other) }
     if run is :made_up {
       generated.push(span(output.text.size, output.text.size + size))
     } else if not is_copy {
-      renames.push(Rename { original: "<v a>", renamed: rest[..size] })
+      renames.push(Rename { original: tags.value, renamed: rest[..size] })
     }
 
     sources.push((input.text.size, is_copy))
-    input.add_token(if is_copy { rest[..size] } else { "<v a>" }, :other)
+    input.add_token(if is_copy { rest[..size] } else { tags.value }, :other)
     output.add_token(rest[..size], :other)
   }
 
