@@ -124,7 +124,7 @@ Entries may nest. Where they overlap, the one that starts last wins, then the on
 
 Every name and literal in the output is an *anchor*, unless some of it is generated. An anchor passes if it leads to the start of an input token that's spelled the same, or was renamed to it. Give the kind `:other` to tokens that the translator needn't preserve, such as keywords, or names that it only maps by statement. In a chain, such a name needs that kind in every later stage too, since each anchor is followed back through all the stages before it.
 
-A template may build a later stage's literal from pieces. So where text that's followed back doesn't pass as a whole, and lies across two or more of that stage's output tokens, it's cut at their edges. Each piece then has to lead to the same text, or to an input token that was renamed to it, and may be cut again further back. A piece that's only white space is left out, and a stage's own anchors are never cut. Text that touches generated text is always cut if it lies across two or more tokens. A piece that touches generated text ends there with no finding, and the others are checked as usual.
+A template may build a later stage's literal from pieces. So where text that's followed back doesn't pass as a whole, and lies across two or more of that stage's output tokens, it's cut at their edges. Each piece then has to lead to the same text, or to an input token that was renamed to it, and may be cut again further back. The same text mustn't be just part of a longer word, but a word ends wherever one of that stage's input tokens begins or ends, so give a tag such as `${path}` a token of its own. A piece that's only white space is left out, and a stage's own anchors are never cut. Text that touches generated text is always cut if it lies across two or more tokens. A piece that touches generated text ends there with no finding, and the others are checked as usual.
 
 `verify` fails with `NoStages` or `InvalidStage` if there are no stages, they don't join up, a later one has more or fewer inputs than one, a stage has both kinds of input, or the tokens or generated spans don't fit their text. Anything that's wrong with the entries is a finding.
 

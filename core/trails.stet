@@ -418,11 +418,21 @@ fn same_text_at(stage: IndexedStage, index: Int, start: Size, span: Span) -> Spa
       and rules.fits(original, rules.input_text(stage.declared, index))
   }
 
-  input = stage.inputs[index].document
+  input = stage.inputs[index]
   output = stage.output.document
   end = start + (span.end - span.start)
-  if input.text.slice(start, end) != stage.output.spelling(span) { return none }
-  if splits_word(input, start) and not splits_word(output, span.start) { return none }
-  if splits_word(input, end) and not splits_word(output, span.end) { return none }
+  proof empty_tokens_cut_nothing(input, rules.input_tokens(stage.declared, index), span)
+  if input.document.text.slice(start, end) != stage.output.spelling(span) { return none }
+  if splits_input_word(input, start) and not splits_word(output, span.start) { return none }
+  if splits_input_word(input, end) and not splits_word(output, span.end) { return none }
   Span { start, end }
+}
+
+// The tester's tokens say where a word ends, as it does before a tag such as `${path}`.
+fn splits_input_word(input: Tokenized, offset: Int) -> Bool {
+  claim result
+    == (rules.is_mid_word(input.document.text, input.document.numbering, offset)
+      and not rules.is_token_edge(input.tokens, offset))
+
+  splits_word(input.document, offset) and input.edge_after(offset - 1) != offset
 }
