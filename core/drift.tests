@@ -146,3 +146,54 @@ test "a correction has no columns that make no difference" {
   expect described(stage_of("(\nx x\n x x x x x x x x x", "(\nx x\n x x", entries))
     == ["2:1-3:5 source -8,0 fixes 4"]
 }
+
+test "a drift in the middle of one copy is found" {
+  entries = [Entry.copied(at(1, 1), at(4, 1), at(1, 1))]
+  expect described(stage_of("a b\nc d\ne f\n", "a b\n\n\n\nc d\n\n\n\ne f\n", entries))
+    == ["5:1-5:4 output 3,0 fixes 2", "9:1-9:4 output 6,0 fixes 2"]
+}
+
+test "the middle of a copy gets the correction that fixes all of it" {
+  lines = List.filled_by(30, n => "v{n} = w{n} + {100 + n}\n")
+  output = "\n".repeat(2)
+    + lines[..10].join("")
+    + "\n".repeat(15)
+    + lines[10..20].join("")
+    + "\n".repeat(5)
+    + lines[20..].join("")
+  expect described(stage_of(lines.join(""), output, [Entry.copied(at(1, 1), at(31, 1), at(1, 1))]))
+    == [
+      "3:1-12:14 source -2,0 fixes 30",
+      "28:1-37:16 output 17,0 fixes 30",
+      "43:1-52:16 output 22,0 fixes 30",
+    ]
+}
+
+test "a drift is found by a name in the middle of each line's copy" {
+  var input = "", output = "", entries = List<Entry>()
+  for n in 0..60 {
+    line = "self.v{n}{"x".repeat(n % 5)} = None"
+    input.add("{line}\n")
+    output.add("{"\n".repeat(if n % 20 == 0 { 10 } else { 0 })}{" ".repeat(n % 3)}{line}\n")
+    entries.push(Entry.copied(at(n + 1, 1 + n % 3), at(n + 1, 1 + n % 3 + line.size), at(n + 1, 1)))
+  }
+
+  expect described(stage_of(input, output, entries)) == [
+    "11:1-30:21 output 10,0 fixes 60",
+    "41:3-60:20 output 20,0 fixes 60",
+    "71:2-90:22 output 30,0 fixes 60",
+  ]
+}
+
+test "a copy doesn't lead to a name if another entry wins there" {
+  // The first copy would lead to `c d` from line 2, but a range has that line. The last one does,
+  // from line 6.
+  entries = [
+    Entry.copied(at(1, 1), at(4, 1), at(1, 1)),
+    Entry.range(at(2, 1), at(3, 1), at(1, 1)),
+    Entry.copied(at(5, 1), at(8, 1), at(1, 1)),
+  ]
+
+  output = "a b\na\ne f\n\na b\n\n\n\n\nc d"
+  expect described(stage_of("a b\nc d\ne f\n", output, entries)) == ["10:1-10:4 output 4,0 fixes 2"]
+}
