@@ -154,7 +154,7 @@ Where a stage has several inputs, the `input` of a bad entry or a wrong origin h
 - A stage that doesn't find the names in its text, such as a template engine, is checked by the anchors of the stage that does. If those fail there, a fault in the earlier stage may only show once the later one is mended.
 - `simple_tokens` takes U+2028 and U+2029 for letters, so a source map of a text that has them needs tokens from a real lexer.
 - Moving a copy doesn't change the columns of its later lines. So if those were indented, their anchors are wrong origins that no drift explains. Give each line an entry of its own.
-- The search for drift is bounded. Each failing anchor is tried against the 4 nearest tokens of its spelling in each direction, and likewise for the first 4 spellings that were renamed to it, and for the tokens that its entry's name fits. It's also tried at the 4 nearest entries with a fitting name, and the 4 nearest that are as far from the next as it is from the next anchor. `Chain(stages).verify(drift_reach: 50)` tries more. In long text that repeats, such as a table of zeros, and just after it, only some of the anchors are tried. The anchors of a drift that's missed are still reported as wrong origins.
+- The search for drift is bounded. Each failing anchor is tried against the 4 nearest tokens of its spelling in each direction, and likewise for the first 4 spellings that were renamed to it, and for the tokens that its entry's name fits. To move the output positions, those are just the first and the last that each entry leads to, and any whose spelling the inputs have just once and that just one entry leads to. So a drift of whole lines is found wherever it lies in a copy, if one of its failing anchors has such a spelling. An anchor is also tried at the 4 nearest entries with a fitting name, and the 4 nearest that are as far from the next as it is from the next anchor. `Chain(stages).verify(drift_reach: 50)` tries more. In long text that repeats, such as a table of zeros, and just after it, only some of the anchors are tried. The anchors of a drift that's missed are still reported as wrong origins.
 - A name that fits allows any spelling. So a few failing anchors may be called a drift just because some named entries are spaced as they are.
 - A map's text has to be under 1 GiB, which is the limit of Stet's JSON parser.
 - A right map of a million segments and 5,000 sources was read and checked in under 2 seconds, and one with a drift in 3 to 8. [test/large_map.stet](test/large_map.stet) measures that.

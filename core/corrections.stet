@@ -1,7 +1,7 @@
 // Offset corrections, and the guessing of ones that are worth trying.
 
 import ./anchors { Anchor, matching_token }
-import ./mapping { Lead, Segment, carried }
+import ./mapping { Lead, Mapping, Segment, Stretch, carried }
 import ./positions { Position }
 import ./rules
 import ./stages { IndexedStage }
@@ -145,13 +145,21 @@ pub fn Landmarks.new(stage: IndexedStage, anchors: [Anchor], reach: Size) -> Lan
   }
 
   for segment in stage.mapping.segments {
-    // The first and the last are enough to reveal a drift that begins before the segment or in it.
-    reached = reached_by(segment, landmarks)
-    for index in 0..reached.size by max(reached.size - 1, 1) {
-      landmark = reached[index]
+    // The first and the last reveal a drift that takes in either end of the segment. Adding all of
+    // them would take quadratic time where copies overlap.
+    (first, end) =
+      reached_by(Stretch { segment, start: segment.start, end: segment.end }, landmarks)
+    for index in first..end by max(end - first - 1, 1) {
+      landmark = landmarks[index]
       position = carried(landmark.place.position, segment.source, segment.start) else continue
       by_number[landmark.number].in_output.push(position)
     }
+  }
+
+  // A spelling that the inputs have just once reveals a drift in the middle of a copy too.
+  unique_ones = landmarks.filter(landmark => by_number[landmark.number].in_input.size == 1)
+  for index, only in only_ways_to(unique_ones, stage.mapping) {
+    if only is some(position) { by_number[unique_ones[index].number].in_output = [position] }
   }
 
   for edit places in by_number { places.in_output.sort() }
@@ -195,24 +203,61 @@ fn by_step(positions: [Position]) -> Map<Step, List<Position>> {
   groups
 }
 
-// Returns the landmarks that a segment leads to.
-fn reached_by(segment: Segment, landmarks: [Landmark]) -> [Landmark] {
-  claim every landmark in result {
-    any each in landmarks { each.number == landmark.number }
-  }
+// Returns the start and the end of the landmarks that a stretch leads to.
+fn reached_by(stretch: Stretch, landmarks: [Landmark]) -> (Size, Size) {
+  claim result.0 <= result.1 <= landmarks.size
 
-  input = segment.input else return []
+  segment = stretch.segment
+  input = segment.input else return (0, 0)
   source = Place { input, position: segment.source }
-  rest = landmarks[landmarks.partition_point(each => each.place < source)..]
-  count = rest.partition_point(each => if segment.is_copy {
-    each.place.input == input
-      and carried(each.place.position, segment.source, segment.start) is some(output)
-      and output < segment.end
-  } else {
-    each.place == source
+  first = landmarks.partition_point(each => {
+    each.place < source or (segment.is_copy and is_copied_before(each, segment, stretch.start))
   })
 
-  rest[..count]
+  count = landmarks[first..].partition_point(each => {
+    if segment.is_copy {
+      is_copied_before(each, segment, stretch.end)
+    } else {
+      each.place == source
+    }
+  })
+
+  (first, first + count)
+}
+
+// Whether a copy puts a landmark that's at or after its source before an output position.
+fn is_copied_before(landmark: Landmark, segment: Segment, limit: Position) -> Bool {
+  landmark.place.input == segment.input
+    and carried(landmark.place.position, segment.source, segment.start) is some(output)
+    and output < limit
+}
+
+// For each landmark that just one stretch leads to, returns where its segment puts it. None is
+// visited more than twice, however many copies lead to it.
+fn only_ways_to(landmarks: [Landmark], mapping: Mapping) -> List<Position?> {
+  claim result.size == landmarks.size
+
+  var ways = List<Position?>.filled(landmarks.size, none), reached_to = 0, shared_to = 0
+  var ranges = List<(Size, Size, Segment)>()
+  for stretch in mapping.winning_stretches() {
+    invariant every (_, end, _) in ranges { end <= landmarks.size }
+
+    (first, end) = reached_by(stretch, landmarks)
+    if first < end { ranges.push((first, end, stretch.segment)) }
+  }
+
+  ranges.sort_by(range => range.0)
+  for (first, end, segment) in ranges {
+    for index in max(first, shared_to)..min(end, reached_to) { ways[index] = none }
+    for index in max(first, reached_to)..end {
+      ways[index] = carried(landmarks[index].place.position, segment.source, segment.start)
+    }
+
+    shared_to = max(shared_to, min(end, reached_to))
+    reached_to = max(reached_to, end)
+  }
+
+  ways
 }
 
 // Returns corrections that may fix one of the anchors, by leading it to a landmark nearby. `next`

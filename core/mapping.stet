@@ -267,6 +267,23 @@ pub fn Mapping.segment_for(self, position: Position) -> Segment? {
   @segments[try handover.segment]
 }
 
+// The part of a segment's output from `start` up to `end`.
+pub data Stretch { segment: Segment, start: Position, end: Position }
+
+// Returns the stretches in which a segment wins, in order.
+pub fn Mapping.winning_stretches(self) -> List<Stretch> {
+  var stretches = List<Stretch>()
+  for next in 1..@handovers.size {
+    Handover { position: start, segment } = @handovers[next - 1]
+    end = @handovers[next].position
+    if start < end and segment is some(index) {
+      stretches.push(Stretch { segment: @segments[index], start, end })
+    }
+  }
+
+  stretches
+}
+
 // Segments for the same output are neighbors. Given the place of the last of them, this returns the
 // place of the one whose entry is listed first.
 pub fn Mapping.first_rival(self, last: Int) -> Int {

@@ -256,6 +256,29 @@ fn checks_unmapped_marks(count: Size) -> Bool {
   verify([first, second]).stages.map(stage => stage.unmapped.size) == [0, 1]
 }
 
+fn lines_with_names_of_their_own(count: Size) -> List<Text> {
+  List.filled_by(count, n => "self.v{n} = None\n")
+}
+
+// One copy has every line, and each ten are moved further than those before them.
+fn checks_many_drifts_in_one_copy(count: Size) -> Bool {
+  input = lines_with_names_of_their_own(10 * count)
+  output = input.chunks(10).map(block => "\n".repeat(7) + block.join("")).join("")
+  whole = Entry.copied(at(1, 1), at(input.size + 1, 1), at(1, 1))
+  report = verify([stage_of(input.join(""), output, [whole])]).stages[0]
+  report.drifts.size == count and report.unexplained().is_empty()
+}
+
+// Every copy leads to all of the input. They nest if they're closer together than it's long.
+fn copies_of_the_whole_input(count: Size, spacing: Size) -> Stage {
+  input = lines_with_names_of_their_own(count).join("")
+  entries = List.filled_by(count, n => {
+    Entry.copied(at(n * spacing + 1, 1), at(n * spacing + count + 1, 1), at(1, 1))
+  })
+
+  stage_of(input, "\n" + input, entries)
+}
+
 fn quotes_that_never_close() -> Stage { stage_of(`\"\'`.repeat(200_000), "", []) }
 
 fn main() {
@@ -275,6 +298,9 @@ fn main() {
     passes("many inputs with many renames", many_inputs_with_many_renames, is_one_drift: true),
     holds_in_time("marks that may be unmapped", () => checks_unmapped_marks(300_000)),
     passes("names at random places", () => names_at_random_places(20_000)),
+    holds_in_time("many drifts in one copy", () => checks_many_drifts_in_one_copy(2000)),
+    passes("copies that overlap in the input", () => copies_of_the_whole_input(30_000, 30_000)),
+    passes("copies that overlap on both sides", () => copies_of_the_whole_input(30_000, 1)),
     passes("findings in an input with a huge name", findings_in_an_input_with_a_huge_name),
   ]
 
