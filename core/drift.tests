@@ -1,5 +1,6 @@
 import ./anchors { anchors_of, failing }
 import ./helpers { at, point_per_token, span, stage_of }
+import ./lexer { simple_tokens }
 import ./mapping { Entry }
 import ./stages { Stage }
 
@@ -196,4 +197,30 @@ test "a copy doesn't lead to a name if another entry wins there" {
 
   output = "a b\na\ne f\n\na b\n\n\n\n\nc d"
   expect described(stage_of("a b\nc d\ne f\n", output, entries)) == ["10:1-10:4 output 4,0 fixes 2"]
+}
+
+// Wraps each name in a call, after a header that the entries don't allow for.
+fn echoed(input: Str, entries: [Entry]) -> Stage {
+  output = "\n\necho(a);\necho(b);\necho(c);\n"
+  Stage { ..stage_of(input, output, entries), output_tokens: simple_tokens(output, ["echo"]) }
+}
+
+test "a header gets no columns if the entries start before their anchors" {
+  entries = [1, 2, 3].map(line => Entry.point(at(line, 1), at(line, 1)))
+  expect described(echoed("a\nb\nc\n", entries)) == ["3:6-5:7 output 2,0 fixes 3"]
+}
+
+test "lines alone win over a correction that needs columns" {
+  // Moving the sources two lines up and a column left would also fix `a` and `b`.
+  entries =
+    [1, 2, 3, 4].map(line => Entry.point(at(line, 1), at(line, if line > 2 { 2 } else { 1 })))
+  expect described(echoed("a\nb", entries)) == ["3:6-4:7 output 2,0 fixes 2"]
+}
+
+test "a correction loses its columns with the anchors that needed them" {
+  // Two lines down and a column right fixes `d e f g`, but `a b c d e` go to a correction that
+  // fixes more, and the rest are on a later line of their copy.
+  entries = [Entry.copied(at(1, 1), at(3, 1), at(1, 1))]
+  stage = stage_of("\na b c d e\n       d e\nf g", "a b c d e\nf g", entries)
+  expect described(stage) == ["1:1-1:10 source 1,0 fixes 5", "2:1-2:4 source 2,0 fixes 2"]
 }
