@@ -79,6 +79,16 @@ pub fn drifts(
     }
   }
 
+  claim every drift in result {
+    drift.correction.columns == 0 or any anchor in anchors {
+      anchor.span.overlaps(drift.range.span)
+        and not rules.passes_with(stage.declared, anchor.span, Correction {
+          ..drift.correction,
+          columns: 0,
+        })
+    }
+  }
+
   if is_failing.count(each => each) < min_failures { return [] }
 
   runs = best_runs(candidate_runs(stage, anchors, is_failing, reach), is_failing)

@@ -33,6 +33,7 @@ pub spec fn keeps_promises(report: StageReport, stage: Stage) -> Bool {
     and lists_just_the_bad_entries(report, stage)
     and lists_just_the_failing_anchors(report, stage)
     and corrections_fix_their_ranges(report, stage)
+    and corrections_need_their_columns(report, stage)
     and drifts_are_apart_and_needed(report, stage)
     and states_the_right_positions(report, stage)
     and states_the_right_inputs(report, stage)
@@ -99,6 +100,17 @@ spec fn corrections_fix_their_ranges(report: StageReport, stage: Stage) -> Bool 
       if is_anchor(stage, token.span) and token.span.overlaps(drift.range.span) {
         passes_with(stage, token.span, drift.correction)
       }
+    }
+  }
+}
+
+// Nobody is told to move columns where the same lines alone would fix the whole range.
+spec fn corrections_need_their_columns(report: StageReport, stage: Stage) -> Bool {
+  every drift in report.drifts {
+    drift.correction.columns == 0 or any token in stage.output_tokens {
+      is_anchor(stage, token.span)
+        and token.span.overlaps(drift.range.span)
+        and not passes_with(stage, token.span, Correction { ..drift.correction, columns: 0 })
     }
   }
 }

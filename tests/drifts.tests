@@ -1,8 +1,9 @@
-// Runs a made-up translator that copies lines and forgets its insertions, and expects the drifts to
-// be found at the default reach.
+// Runs made-up translators that forget the lines that they insert, and expects the drifts to be
+// found at the default reach.
 
 import ../core/helpers { at, stage_of }
-import ../mapcheck { Entry, Stage, verify }
+import ../core/model { with_correction }
+import ../mapcheck { Correction, Entry, Stage, verify }
 
 type Inserted = Int where 0 <= it <= 12
 type Indent = Int where 0 <= it <= 2
@@ -70,4 +71,37 @@ test "lines that moved are found wherever they lie in a copy, if one has a name 
       expect not (unexplained.has(failures[index - 1]) and unexplained.has(failures[index]))
     }
   }
+}
+
+type Header = Int where 1 <= it <= 12
+type Brackets = Int where 0 <= it <= 5
+
+// A translator puts a name in brackets, and has one entry for them all.
+type Wrapped { brackets: Brackets, is_range: Bool }
+
+test "following the correction for a header makes the stage clean, wherever its entries start" (
+  header: Header,
+  names: [Wrapped; 6],
+  line_length: Header,
+) {
+  var input = "", output = "\n".repeat(header), entries = List<Entry>(), column = 1
+  for index, name in names {
+    line = 1 + index / line_length
+    if index > 0 and index % line_length == 0 {
+      output.add("\n")
+      column = 1
+    }
+
+    text = "{"(".repeat(name.brackets)}v{index}{")".repeat(name.brackets)};"
+    end = if name.is_range { some(at(line, column + text.size)) } else { none }
+    entries.push(Entry { start: at(line, column), end, source: at(index + 1, 1) })
+    input.add("v{index}\n")
+    output.add(text)
+    column += text.size
+  }
+
+  stage = stage_of(input, output, entries)
+  [drift] = verify([stage]).stages[0].drifts else panic("expected one drift")
+  expect drift.correction == Correction { side: :output, lines: header, columns: 0 }
+  expect verify([with_correction(stage, drift.correction)]).is_clean()
 }

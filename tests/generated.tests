@@ -7,7 +7,7 @@ import ../core/model {
   plain_trail, plain_trace, plain_is_excused, plain_unmapped, with_correction,
 }
 import ../mapcheck {
-  Chain, Entry, Input, Kind, Numbering, Rename, Span, Stage, StageReport, Token, verify,
+  Chain, Correction, Entry, Input, Kind, Numbering, Rename, Span, Stage, StageReport, Token, verify,
 }
 
 // With so few words, wrong positions often land on the right spelling by chance.
@@ -318,6 +318,11 @@ fn expect_drifts_to_fix_their_ranges(stage: Stage) {
     inside = plain_anchors(stage).filter(each => each.start < range.end and range.start < each.end)
     corrected = with_correction(stage, drift.correction)
     expect inside.all(anchor => plain_passes(corrected, anchor))
+    if drift.correction.columns != 0 {
+      by_lines = with_correction(stage, Correction { ..drift.correction, columns: 0 })
+      expect inside.any(anchor => not plain_passes(by_lines, anchor))
+    }
+
     expect drift.failures == inside.count(anchor => not plain_passes(stage, anchor))
     expect drift.failures >= 2 and previous_end <= range.start
     previous_end = range.end
