@@ -39,7 +39,7 @@
 - An anchor that keeps its spelling passes even if its entry's name doesn't fit. The entry is still bad.
 - An empty entry covers nothing, but it does end the point entry before it.
 - A position that would overflow an Int leads nowhere.
-- Drifts don't overlap. Where several corrections fit, the one that fixes the most failing anchors wins, then the one with the fewest columns, then the fewest lines, and then one of the source.
+- Drifts don't overlap. Where several corrections fit, the one that fixes the most failing anchors wins, then the one with the fewest columns, then the fewest lines, and then one of the source. But where columns are needed and several amounts would do, any may be given.
 - If an anchor isn't a name or a literal of an earlier stage's output, as in a template's run of text, it may also lead to the same text there, though not to part of a longer word. A word of the input ends wherever an input token that isn't empty begins or ends. Elsewhere it takes in letters, digits, `_`, `$` and all that isn't ASCII or a line end, even a byte order mark.
 - When text is cut, what lies between two tokens is a piece too. A piece keeps any white space at its ends, and a rename has to give just the piece's text.
 - If several pieces of one anchor come to the same failing text, that's one broken trail. A piece that's just an anchor of its stage is listed under the later anchor alone, as a whole one is.

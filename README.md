@@ -140,7 +140,7 @@ A `Report` has `is_clean()`, `first_wrong_stage()`, `text()` and `summary(max_pe
 | `drifts` | Ranges with two or more failing anchors, and a `Correction` with which every anchor in the range passes. |
 | `broken_trails` | Anchors of later stages that are rightly followed back to this one, and go wrong here, with one finding for each piece that does. Each is of the final output, unless a stage dropped it or lost it, so `final_stage` says which output has it. |
 
-A correction adds lines and columns to one side of the entries: to each `source`, or for `:output`, to each `start` and `end`. Each entry keeps its input and its name.
+A correction adds lines and columns to one side of the entries: to each `source`, or for `:output`, to each `start` and `end`. Each entry keeps its input and its name. A correction has no columns if its lines alone, on the same side, fix every anchor in its range. Where columns are needed and several amounts would do, as when the entries start before their anchors, any of them may be given.
 
 `Chain(stages)` keeps the composed stages. Its `trace(position)` follows a position in the final output back to the author's text, or to the stage that generated or lost it, and `in_words()` describes the answer.
 
@@ -184,6 +184,7 @@ Nothing in the package panics, and every call ends, whatever a map's text or the
 
 **The drifts that are reported**
 - Every anchor in a drift's range passes once its correction is added to every entry, unless that overflows or an output column is beyond ±2^60. The stage may still have other findings.
+- If a correction has columns, its lines alone would leave some anchor in its range failing.
 - Each range starts at an anchor that fails, and no two overlap.
 - `unexplained()` leaves out just the wrong origins that start in a drift's range, and that drift's correction fixes them.
 

@@ -27,6 +27,8 @@ fn movement(count: Int, unit: Str, backward: Str, forward: Str) -> Text {
   "{distance} {unit}{plural} {if count < 0 { backward } else { forward }}"
 }
 
+pub fn Correction.lines_alone(self) -> Correction { Correction { ..self, columns: 0 } }
+
 // Whether an anchor passes once the correction is made.
 pub fn fixes(correction: Correction, stage: IndexedStage, anchor: Anchor) -> Bool {
   proved require anchor.is_in(stage.declared)
@@ -330,11 +332,7 @@ fn Landmarks.guess_source(
 // Any columns would do on a copy's later lines, so a guess that's made there has none.
 fn Correction.as_seen_at(self, stage: IndexedStage, position: Position) -> Correction {
   segment = stage.mapping.segment_for(position) else return self
-  if segment.is_copy and segment.start.line != position.line {
-    Correction { ..self, columns: 0 }
-  } else {
-    self
-  }
+  if segment.is_copy and segment.start.line != position.line { @lines_alone() } else { self }
 }
 
 fn Landmarks.nearest<T: Ordered>(self, places: [T], target: T) -> [T] {

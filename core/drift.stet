@@ -96,10 +96,23 @@ pub fn drifts(
     span = Span { start: anchors[run.first].span.start, end: anchors[run.last].span.end }
     Drift {
       range: stage.output.document.excerpt(span),
-      correction: run.correction,
+      correction: without_needless_columns(run.correction, stage, anchors[run.first..run.last + 1]),
       failures: run.failures,
     }
   })
+}
+
+// A run may have lost the anchors that needed its columns to another one.
+fn without_needless_columns(
+  correction: Correction,
+  stage: IndexedStage,
+  anchors: [Anchor],
+) -> Correction {
+  proved require every anchor in anchors { anchor.is_in(stage.declared) }
+
+  if correction.columns == 0 { return correction }
+  lines = correction.lines_alone()
+  if anchors.all(anchor => fixes(lines, stage, anchor)) { lines } else { correction }
 }
 
 // Follows each guess for each failing anchor as far as it goes, in both directions.
@@ -121,13 +134,18 @@ fn candidate_runs(
 
     // The last is never skipped, since it may be the only one to reveal a long header.
     if steps > step_allowance(anchors.size, seed, reach) and seed != last_seed { continue }
-    for correction in landmarks.guesses(stage, anchor, anchors.get(seed + 1)) {
-      if followed_to.get(correction) is some(last) and seed <= last { continue }
-      (start, end) = fixed_around(stage, anchors, seed, correction) else continue
-      steps = steps.saturating_add(end - start - 1)
-      run = run_within(is_failing, start, end, correction) else continue
-      followed_to[correction] = run.last
-      runs.push(run)
+    for guess in landmarks.guesses(stage, anchor, anchors.get(seed + 1)) {
+      // A guess moves an entry's start right onto the anchor. But an entry may rightly start before
+      // that, as at `echo(a)`, so a new guess is also tried without its columns.
+      has_both = guess.lines != 0 and guess.columns != 0
+      for correction in [guess, guess.lines_alone()].first_items(if has_both { 2 } else { 1 }) {
+        if followed_to.get(correction) is some(last) and seed <= last { break }
+        (start, end) = fixed_around(stage, anchors, seed, correction) else continue
+        steps = steps.saturating_add(end - start - 1)
+        run = run_within(is_failing, start, end, correction) else continue
+        followed_to[correction] = run.last
+        runs.push(run)
+      }
     }
   }
 

@@ -44,8 +44,7 @@ test "a drift stands for the wrong origins in its range" {
   expect report.stages[0].wrong_origins.size == 4
   expect report.stages[0].unexplained().map(wrong => wrong.anchor.preview) == ["p", "q"]
   expect report.summary(1).lines()[2..5] == [
-    "  drift: 2 anchors fail from 3:2 to 3:5. To fix them, move the output positions 2 lines down"
-      + " and 1 column right",
+    "  drift: 2 anchors fail from 3:2 to 3:5. To fix them, move the output positions 2 lines down",
     "  wrong origin: `p` at 1:1 leads to `a` at 1:1",
     "  wrong origin: 1 not shown",
   ]
