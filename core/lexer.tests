@@ -69,3 +69,23 @@ test "each literal is one token, whatever is beside it" (literals: List<Literal>
   expect tokens.all(token => token.kind == :literal)
   expect tokens.map(token => "{text[token.span.start..token.span.end]}") == spellings
 }
+
+// What may stand next to a mark. U+FEFC differs from a byte order mark only in its last byte.
+table Neighbor | text: Str {
+  mark         | "€"
+  letter       | "e"
+  near_miss    | "\u{fefc}"
+  digit        | "1"
+  point        | "."
+  sign         | "-"
+  quote        | "'"
+  backslash    | `\`
+  space        | " "
+  line_end     | "\n"
+}
+
+test "a byte order mark divides a text just as any other mark does" (parts: List<Neighbor>) {
+  text = parts.map(part => part.text).join("")
+  expect described(text.replace("€", "\u{feff}"))
+    == described(text.replace("€", "#")).replace("#", "\u{feff}")
+}

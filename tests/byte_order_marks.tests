@@ -1,7 +1,7 @@
 // Texts with a U+FEFF, and the built-in lexer's tokens.
 
 import ../core/helpers { at, stage_of }
-import ../mapcheck { Entry, verify }
+import ../mapcheck { Entry, Input, Stage, simple_tokens, verify }
 
 test "a right map of a text with a byte order mark is clean" {
   (input, first, second) = each(("\u{feff}a b", 2, 4), ("a\u{feff}b", 1, 3))
@@ -21,4 +21,26 @@ test "a finding shows a byte order mark as an escape" {
 test "a byte order mark needs an origin" {
   report = verify([stage_of("a", "\u{feff}a", [Entry.point(at(1, 2), at(1, 1))])])
   expect report.text().lines()[2..] == ["  unmapped: `\\u\{feff}` at 1:1"]
+}
+
+table Part | text: Str {
+  mark     | "\u{feff}"
+  letter   | "a"
+  quote    | "'"
+  space    | " "
+}
+
+type Column = Int where 1 <= it <= 8
+
+test "no finding of any kind has a byte order mark that can't be seen" (
+  parts: [Part; 8],
+  points: [(Column, Column); 3],
+) {
+  text = parts.map(part => part.text).join("")
+  entries =
+    points.map(((start, source)) => Entry { start: at(1, start), source: at(1, source), name: 0 })
+  input = Input { name: text, text, tokens: simple_tokens(text) }
+  bundle = Stage { ..stage_of("", text, entries), inputs: [input, input], names: [text] }
+  compile = stage_of(text, text, [Entry.copied(at(1, 1), at(1, 9), at(1, 1))])
+  expect not verify([bundle, compile]).summary(100).contains("\u{feff}")
 }
