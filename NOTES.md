@@ -46,8 +46,8 @@
 - Text that's followed back and touches generated text is always cut if it lies across two or more output tokens, even if it would pass whole. To touch it is to share a byte with it, and not just to be next to it.
 - `trace` ignores any entry that covers generated text.
 - A report's text lists at most 10 findings of each kind for a stage, and counts the rest.
-- `simple_tokens` takes any character that isn't ASCII for a letter, even a byte order mark, U+2028 or U+2029. Only an LF ends its lines.
-- A finding quotes at most 40 characters of a text or of an entry's name, but all of an input's name.
+- `simple_tokens` takes any character that isn't ASCII for a letter, even U+2028 or U+2029. Only an LF ends its lines. But outside a quoted string, a byte order mark (U+FEFF) is a token of the kind `:other`, wherever it stands. It counts in columns, and needs an origin as any mark does.
+- A finding quotes at most 40 characters of a text or of an entry's name, but all of an input's name. It shows a byte order mark as `\u{feff}`.
 - In a map's `mappings`, an empty segment fails, even after a line's last comma. A number may have any count of leading zeros, and minus zero is 0. Only the numbers as they're written have to be under 2^31 in size, and not their sums.
 - A map's `sourceRoot` is ignored, so a text is supplied under just the name in `sources`. A text that's supplied for no source is ignored too.
 - A null in a map's `sources`, or for its `names` or `sourcesContent`, fails as a wrong type. Only an item of `sourcesContent` may be null.

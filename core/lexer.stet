@@ -4,6 +4,9 @@ import ./positions { Document, Span }
 import ./rules
 import ./tokens { Kind, Token }
 
+// This is a mark of its own, though every other character that isn't ASCII is taken for a letter.
+const byte_order_mark = "\u{feff}"
+
 // Splits a text into names, numbers, quoted strings and single marks. The keywords are given the
 // kind `:other`, so that they aren't anchors. It doesn't know about comments.
 pub fn simple_tokens(text: Str, keywords: [Str] = []) -> List<Token> {
@@ -37,18 +40,20 @@ fn scan_token(bytes: [u8], start: Int, edit unclosed_to: Map<u8, Int>) -> (Int, 
   }
 
   if starts_number(bytes, start) { return (number_end(bytes, start), :literal) }
+  if is_byte_order_mark_at(bytes, start) { return (start + byte_order_mark.size, :other) }
   if not is_in_word(first) { return (start + 1, :other) }
 
   var end = start + 1
-  while end < bytes.size and is_in_word(bytes[end]) { end += 1 }
+  while end < bytes.size and continues_word(bytes, end) { end += 1 }
   (end, :name)
 }
 
 // A number may start with its point, as in `.5`, but not in `0..5` or `pair.0`.
 fn starts_number(bytes: [u8], start: Size) -> Bool {
   if bytes.get(start) != '.' { return is_digit_at(bytes, start) }
+  is_joined = bytes.get(start - 1) is some(before) and (before == '.' or is_in_word(before))
   is_digit_at(bytes, start + 1)
-    and not (bytes.get(start - 1) is some(before) and (before == '.' or is_in_word(before)))
+    and (not is_joined or is_byte_order_mark_at(bytes, start - byte_order_mark.size))
 }
 
 // A number takes in letters, and also a point or an exponent's sign that has a digit after it.
@@ -61,11 +66,22 @@ fn number_end(bytes: [u8], start: Int) -> Int {
   while end < bytes.size {
     is_sign = bytes[end] is '+' | '-' and bytes[end - 1] is 'e' | 'E' and not is_hex
     joins_digits = (is_sign or bytes[end] == '.') and is_digit_at(bytes, end + 1)
-    if not (is_in_word(bytes[end]) or joins_digits) { break }
+    if not (continues_word(bytes, end) or joins_digits) { break }
     end += 1
   }
 
   end
+}
+
+fn continues_word(bytes: [u8], offset: Int) -> Bool {
+  proved require 0 <= offset < bytes.size
+
+  is_in_word(bytes[offset]) and not is_byte_order_mark_at(bytes, offset)
+}
+
+// Testing the first byte by itself makes the lexer faster.
+fn is_byte_order_mark_at(bytes: [u8], offset: Int) -> Bool {
+  bytes.get(offset) == byte_order_mark[0] and bytes[offset..].starts_with(byte_order_mark)
 }
 
 fn is_digit_at(bytes: [u8], offset: Int) -> Bool { bytes.get(offset) is some('0'..='9') }

@@ -33,13 +33,14 @@ pub Excerpt is Shown {
   fn text(self) -> Text { "`{escaped(@preview)}` at {@start}" }
 }
 
-// What a finding quotes is escaped, so that it stays on one line and can't control a terminal.
+// What a finding quotes is escaped, so that it stays on one line and can't control a terminal. So
+// is a byte order mark, which couldn't be seen.
 pub fn escaped(text: Str) -> Text {
   var shown = ""
   for char in text.chars {
     if char == '\n' {
       shown.add("\\n")
-    } else if char.is_unsafe_to_print() {
+    } else if char.is_unsafe_to_print() or char == '\u{feff}' {
       shown.add("\\u\{{Int(char).hex(1)}}")
     } else {
       shown.push_char(char)
