@@ -152,6 +152,7 @@ Where a stage has several inputs, the `input` of a bad entry or a wrong origin h
 - Only an anchor's start is looked up, so the later lines of a literal may lead anywhere in the input.
 - Text that's followed back and touches generated text isn't checked in that stage or before it, unless it lies across two or more of that stage's output tokens. So give a generated value a token of its own, and the text on each side of it too. A name or a literal that's partly generated is never an anchor of the stage that generated it.
 - A stage that doesn't find the names in its text, such as a template engine, is checked by the anchors of the stage that does. If those fail there, a fault in the earlier stage may only show once the later one is mended.
+- A stage with no anchors of its own, such as a template whose tokens are runs of text, gets no drift. If it forgets a header, there's a broken trail for each later anchor, and no correction. Give its names and literals as tokens, in its input and its output, to get one.
 - `simple_tokens` takes U+2028 and U+2029 for letters, so a source map of a text that has them needs tokens from a real lexer.
 - Moving a copy doesn't change the columns of its later lines. So if those were indented, their anchors are wrong origins that no drift explains. Give each line an entry of its own.
 - The search for drift is bounded. Each failing anchor is tried against the 4 nearest tokens of its spelling in each direction, and likewise for the first 4 spellings that were renamed to it, and for the tokens that its entry's name fits. To move the output positions, those are just the first and the last that each entry leads to, and any whose spelling the inputs have just once and that just one entry leads to. So a drift of whole lines is found wherever it lies in a copy, if one of its failing anchors has such a spelling. An anchor is also tried at the 4 nearest entries with a fitting name, and the 4 nearest that are as far from the next as it is from the next anchor. `Chain(stages).verify(drift_reach: 50)` tries more. In long text that repeats, such as a table of zeros, and just after it, only some of the anchors are tried. The anchors of a drift that's missed are still reported as wrong origins.

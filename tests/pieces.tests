@@ -206,3 +206,11 @@ test "part of a longer word fails where no input token begins or ends" {
   expect findings([stage])
     == ["0: `total` at 1:5 in the output of stage 1, since `total` at 1:5 leads to `totals` at 1:5"]
 }
+
+test "a template gets a drift only if its names and literals are its tokens" {
+  entries = [Entry.copied(at(1, 1), at(1, 6), at(1, 1))]
+  expect verify([template(["x = 1"], ["\n\n", "x = 1"], entries)]).stages[0].drifts == []
+  expect verify([stage_of("x = 1", "\n\nx = 1", entries)]).stages[0].drifts
+      .map(drift => drift.correction.text())
+    == ["move the output positions 2 lines down"]
+}
