@@ -1,7 +1,7 @@
 # Notes
 
 ## Open questions
-- **Is a chain clean if a later stage needs an origin for a mark or a keyword that an earlier stage was allowed to leave unmapped?** I took it not to be, by rule 6, since that text can't be traced. It's unmapped in the later stage, as it would be if it led to unmapped white space. So if a minifier keeps the compiler's `else`, both need `allows_unmapped_others`.
+None.
 
 ## Rules that must always hold
 1. Text that I declared as generated is never reported for lacking an origin, or for having a wrong one.
@@ -18,7 +18,7 @@
 - Every output token of kind `:name` or `:literal` is an anchor, unless some of it is generated. So a name that the input doesn't have fails.
 - Every stage must preserve a later stage's anchors, whole or piece by piece. So a stage is named if it maps such a name only by its statement, even with the kind `:other`.
 - A fault counts even if a later stage drops that text.
-- If text that needs an origin leads to white space that an earlier stage doesn't map, it's the later stage that's wrong. So it is with a token that the earlier stage was allowed to leave unmapped.
+- If text that needs an origin leads to white space that an earlier stage doesn't map, it's the later stage that's wrong. So it is with a mark or a keyword that the earlier stage was allowed to leave unmapped, since that text can't be traced. If a minifier keeps the compiler's `else`, both need `allows_unmapped_others`.
 - With `allows_unmapped_others`, a stage's output tokens of kind `:other` need no origin, in that stage or further back. One that has an origin still divides two unmapped stretches.
 - That setting changes no broken trail. So if a later stage's anchor leads to such a token with no origin, the trail breaks in the earlier stage, and the anchor is unmapped in the later one.
 - An anchor that leads to the wrong one of two tokens with the same spelling passes.
