@@ -6,13 +6,14 @@ None.
 ## Rules that must always hold
 1. Text that I declared as generated is never reported for lacking an origin, or for having a wrong one.
 2. An anchor passes only if, in the input that its entry names, it leads to a token that's spelled the same, that I declared as renamed to it, or that the entry's own name fits. Every other anchor is reported.
-3. A piece of a later stage's anchor passes only if it leads to the same text, or through a rename that I declared or an entry's fitting name. Every other piece that's followed back is reported.
+3. A piece of a later stage's anchor that doesn't touch generated text passes only if it leads to the same text, or through a rename that I declared or an entry's fitting name. Every other such piece that's followed back is reported.
 4. An offset correction is suggested only if adding it to my entries fixes every anchor in the range that it states, whatever ends the lines. It never changes an entry's input or its name.
 5. The stage that's named as the first to go wrong has a fault, and no earlier stage has one. Adding a stage never clears an earlier one.
 6. No text that needs an origin goes without one unreported, in one stage or through the whole chain.
 7. However wrong the mapping entries are, I get a report and not a crash.
 8. Whatever a source map's text is, I get either just the entries that it encodes or a failure that says why, and never a crash.
 9. `allows_unmapped_others` never hides a name or a literal that's unmapped or leads to the wrong text.
+10. The search for drift costs a right map nothing, and stays bounded however many copies overlap.
 
 ## Other rules
 - Every output token of kind `:name` or `:literal` is an anchor, unless some of it is generated. So a name that the input doesn't have fails.
@@ -39,7 +40,7 @@ None.
 - An anchor that keeps its spelling passes even if its entry's name doesn't fit. The entry is still bad.
 - An empty entry covers nothing, but it does end the point entry before it.
 - A position that would overflow an Int leads nowhere.
-- Drifts don't overlap. Where several corrections fit, the one that fixes the most failing anchors wins, then the one with the fewest columns, then the fewest lines, and then one of the source. But where columns are needed and several amounts would do, any may be given.
+- Drifts don't overlap. Where several corrections fit, the one that fixes the most failing anchors wins, then the one with the fewest columns, then the fewest lines, and then one of the source. That's among those that the search tries, so where columns are needed and several amounts would do, any may be given.
 - If an anchor isn't a name or a literal of an earlier stage's output, as in a template's run of text, it may also lead to the same text there, though not to part of a longer word. A word of the input ends wherever an input token that isn't empty begins or ends. Elsewhere it takes in letters, digits, `_`, `$` and all that isn't ASCII or a line end, even a byte order mark.
 - When text is cut, what lies between two tokens is a piece too. A piece keeps any white space at its ends, and a rename has to give just the piece's text.
 - If several pieces of one anchor come to the same failing text, that's one broken trail. A piece that's just an anchor of its stage is listed under the later anchor alone, as a whole one is.

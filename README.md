@@ -153,13 +153,14 @@ Where a stage has several inputs, the `input` of a bad entry or a wrong origin h
 - Text that's followed back and touches generated text isn't checked in that stage or before it, unless it lies across two or more of that stage's output tokens. So give a generated value a token of its own, and the text on each side of it too. A name or a literal that's partly generated is never an anchor of the stage that generated it.
 - A stage that doesn't find the names in its text, such as a template engine, is checked by the anchors of the stage that does. If those fail there, a fault in the earlier stage may only show once the later one is mended.
 - A stage with no anchors of its own, such as a template whose tokens are runs of text, gets no drift. If it forgets a header, there's a broken trail for each later anchor, and no correction. Give its names and literals as tokens, in its input and its output, to get one.
-- `simple_tokens` takes U+2028 and U+2029 for letters, so a source map of a text that has them needs tokens from a real lexer.
+- `simple_tokens` takes U+2028 and U+2029 for letters, so a source map of a text that has them needs tokens from a real lexer. It gives a byte order mark a token of its own, but the mark still counts in columns and needs an origin.
 - Moving a copy doesn't change the columns of its later lines. So if those were indented, their anchors are wrong origins that no drift explains. Give each line an entry of its own.
-- The search for drift is bounded. Each failing anchor is tried against the 4 nearest tokens of its spelling in each direction, and likewise for the first 4 spellings that were renamed to it, and for the tokens that its entry's name fits. To move the output positions, those are just the first and the last that each entry leads to, and any whose spelling the inputs have just once and that just one entry leads to. So a drift of whole lines is found wherever it lies in a copy, if one of its failing anchors has such a spelling. An anchor is also tried at the 4 nearest entries with a fitting name, and the 4 nearest that are as far from the next as it is from the next anchor. `Chain(stages).verify(drift_reach: 50)` tries more. In long text that repeats, such as a table of zeros, and just after it, only some of the anchors are tried. The anchors of a drift that's missed are still reported as wrong origins.
+- The search for drift is bounded. Each failing anchor is tried against the 4 nearest tokens of its spelling in each direction, and likewise for the first 4 spellings that were renamed to it, and for the tokens that its entry's name fits. It's also tried at the 4 nearest entries with a fitting name, and the 4 nearest that are as far from the next as it is from the next anchor. `Chain(stages).verify(drift_reach: 50)` tries more. In long text that repeats, such as a table of zeros, and just after it, only some of the anchors are tried. The anchors of a drift that's missed are still reported as wrong origins.
+- To move a copy's output positions, the search tries just its first and last tokens that some anchor would match, and those whose spelling the inputs have just once. So a drift of whole lines is found wherever it lies in a copy, if one of its failing anchors has such a spelling and just one entry leads there. A correction that fixes more may still take its anchors.
 - A name that fits allows any spelling. So a few failing anchors may be called a drift just because some named entries are spaced as they are.
 - A map's text has to be under 1 GiB, which is the limit of Stet's JSON parser.
 - A right map of a million segments and 5,000 sources was read and checked in under 2 seconds, and one with a drift in 3 to 8. [test/large_map.stet](test/large_map.stet) measures that.
-- A stage with a million anchors took 4 to 12 seconds, or 40 if its entries were random, and the run needed under 2 GB. [test/large.stet](test/large.stet) measures the time.
+- A stage with a million anchors took 4 to 12 seconds, or 40 if its entries were random, and the run needed about 2 GB. [test/large.stet](test/large.stet) measures the time.
 
 ## What's proved
 
@@ -180,6 +181,7 @@ Nothing in the package panics, and every call ends, whatever a map's text or the
 - An unmapped stretch never begins or ends with excused text. Apart from white space, nothing in it has an origin.
 - An entry is listed as bad exactly when it's out of bounds, runs backward, splits a token, conflicts with an earlier one, or has an input that isn't listed or a name that doesn't fit. [NOTES.md](NOTES.md) has the exceptions.
 - A broken trail is listed exactly where a later stage's anchor, or a piece of one, is followed back and first fails to match. Text that touches generated text is cut if it lies across two or more tokens, and only what still touches it ends there with no finding. Every anchor of the final output whose trail breaks is named.
+- A generated value hides no token beside it. If an anchor of the next stage leads to text that takes in both, and that token doesn't lead to matching input, it's listed as a broken trail.
 - The start and end positions of unmapped stretches, failing anchors, broken trails and drifts are right in their stage's numbering.
 - Where a stage has several inputs, each bad entry, wrong origin, broken trail and trace that leads to one has its index and its name.
 
@@ -210,9 +212,9 @@ The proofs don't cover running out of memory, or how long a call takes. They ass
 
 ## What's only tested
 
-- **That a drift is found at all,** which correction wins, and its count of `failures`. Finding none would keep every promise above, and the anchors would still be listed as wrong origins. Generated inputs test that a shift of every entry is found and that the count is right. Examples test the ranking and the reach.
+- **That a drift is found at all,** which correction wins, and its count of `failures`. Finding none would keep every promise above, and the anchors would still be listed as wrong origins. Generated inputs test that a shift of every entry is found, as are moved lines in the middle of a copy, that the count is right, and that a forgotten header gets just its lines. Examples test the ranking and the reach.
 - **The rest of reading a map:** that a good map is read at all, its other fields, which text a source gets, the inputs and the numbering that `stage` gives, when it fails for anything but a segment, and what it says is wrong with a segment.
-- **What a finding says is wrong:** a bad entry's `fault`, a wrong origin's `found`, and each `preview`. Faults are compared with a plain model, and the rest have examples.
+- **What a finding says is wrong:** a bad entry's `fault`, a wrong origin's `found`, and each `preview`. Faults are compared with a plain model, and the rest have examples. Generated inputs test that a byte order mark is always quoted as an escape.
 - **That the order of the entries makes no difference** to a lookup, unless two cover just the same output and have different sources or names.
 - **That `allows_unmapped_others` changes nothing but the unmapped stretches.** The promises about the other findings and about `trace` hold either way, but a generated test compares the whole reports.
 - **The order of findings** other than drifts, that none is listed twice, where one unmapped stretch or sourceless span ends and the next begins, and `anchor_count`.
@@ -220,4 +222,4 @@ The proofs don't cover running out of memory, or how long a call takes. They ass
 - **How `simple_tokens` splits a text,** and what the shorthands for an `Entry` or a `Numbering` make.
 - **Speed,** by [test/large.stet](test/large.stet) and [test/large_map.stet](test/large_map.stet), and by [test/growth.stet](test/growth.stet), which limits the time for inputs that repeat or overlap, for many inputs, and for huge names and tokens that many entries lead to.
 
-[tests/generated.tests](tests/generated.tests) also checks the rules themselves. It runs a made-up translator and made-up templates, whose right chains have to be clean, then spoils the entries and compares reports and traces with a separate [plain model](core/model.tests). Its texts come in every numbering, with characters of several bytes, every kind of line end and tokens of several lines. Its stages may have names, several inputs and entries with no source, and may allow unmapped others.
+[tests/generated.tests](tests/generated.tests) also checks the rules themselves. It runs a made-up translator and made-up templates, whose right chains have to be clean, then spoils the entries and compares reports and traces with a separate [plain model](core/model.tests). Its texts come in every numbering, with characters of several bytes, every kind of line end and tokens of several lines. Its templates have tags of five styles, and may generate values. Its stages may have names, several inputs and entries with no source, and may allow unmapped others.
