@@ -224,3 +224,10 @@ test "a correction loses its columns with the anchors that needed them" {
   stage = stage_of("\na b c d e\n       d e\nf g", "a b c d e\nf g", entries)
   expect described(stage) == ["1:1-1:10 source 1,0 fixes 5", "2:1-2:4 source 2,0 fixes 2"]
 }
+
+test "ranges that begin above their anchors are moved right down to them" {
+  // This is a limit that README.md gives, since two lines down would do.
+  entries = [Entry.range(at(1, 1), at(2, 3), at(1, 1)), Entry.range(at(3, 1), at(4, 3), at(2, 1))]
+  expect described(stage_of("a\nb\n", "\n\n(\na)\n(\nb)\n", entries))
+    == ["4:1-6:2 output 3,0 fixes 2"]
+}

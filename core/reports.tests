@@ -85,3 +85,36 @@ test "the text has ten findings of a kind, and counts the rest" {
   expect text.lines()[11..13]
     == ["  wrong origin: `a` at 1:19 has no entry", "  wrong origin: 2 not shown"]
 }
+
+// The entry doesn't allow for a header of two lines.
+fn forgotten_header() -> Chain {
+  Chain([stage_of("a b", "\n\na b", [Entry.copied(at(1, 1), at(1, 4), at(1, 1))])])
+}
+
+test "a reach of 1 finds a drift, and with none its anchors are listed" {
+  expect forgotten_header().verify(drift_reach: 1).stages[0].drifts.map(drift => drift.text())
+    == ["2 anchors fail from 3:1 to 3:4. To fix them, move the output positions 2 lines down"]
+
+  report = forgotten_header().verify(drift_reach: 0)
+  expect report.stages[0].drifts == []
+  expect report.text().lines()[2..4]
+    == ["  wrong origin: `a` at 3:1 has no entry", "  wrong origin: `b` at 3:3 has no entry"]
+}
+
+test "a summary that shows no findings still counts each kind" {
+  expect forgotten_header().verify().summary(0) == """
+    The mappings first go wrong at stage 0, test.
+    Stage 0, test: wrong, 2 anchors checked
+      drift: 1 not shown
+      unmapped: 1 not shown
+      bad entry: 1 not shown
+    """
+}
+
+test "an entry's name is cut short too" {
+  entry = Entry { start: at(1, 1), source: at(1, 1), name: 0 }
+  stage = Stage { ..stage_of("a", "a", [entry]), names: ["n".repeat(41)] }
+  expect Chain([stage]).verify().text().lines()[2..] == [
+    "  bad entry: entry 0, from 1:1 to source 1:1: its name `{"n".repeat(40)}…` doesn't fit its source",
+  ]
+}

@@ -177,3 +177,12 @@ test "a line end of JavaScript isn't part of a word" {
 
   expect Chain([copy_run, copy_of("b")]).verify().is_clean() == is_line_end
 }
+
+test "the end of the text is traced by a point, but is past the end of a copy" {
+  by_points = Chain([copy_of("a b")])
+  by_copy = Chain([stage_of("a b", "a b", [Entry.copied(at(1, 1), at(1, 4), at(1, 1))])])
+  expect by_points.verify().is_clean() and by_copy.verify().is_clean()
+  expect by_points.trace(at(1, 4)) == :source(at(1, 3))
+  expect by_copy.trace(at(1, 4)) == :lost(0, at(1, 4))
+  expect by_points.trace(at(1, 5)) is none and by_copy.trace(at(1, 5)) is none
+}

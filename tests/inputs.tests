@@ -165,3 +165,37 @@ test "a token that doesn't fit is refused, and its input is named" {
   words = verify([stage]).text() catch e { "{e}" }
   expect words.starts_with("stage test: the input token at bytes 2..3 in b.js is out of bounds")
 }
+
+// Two inputs that are both given this name. The `y` leads to the second, which has a `z`.
+fn namesakes(name: Str) -> Chain {
+  entries = [point_in(0, at(1, 1), at(1, 1)), point_in(1, at(1, 3), at(1, 1))]
+  var stage = bundle_of(["x", "z"], "x y", entries)
+  if edit stage.inputs is some(inputs) {
+    for edit input in inputs { input.name = name }
+  }
+
+  Chain([stage])
+}
+
+test "inputs with the same name, or with none, are told apart by their places" {
+  (name, shown) = each(("a.js", "a.js"), ("", "source 1"))
+  chain = namesakes(name)
+  expect chain.verify().text().lines()[2..]
+    == ["  wrong origin: `y` at 1:3 leads to `z` at 1:1 in {shown}"]
+  expect chain.trace(at(1, 1)) is some(:source_in(InputLabel { index: 0, .. }, _))
+  expect chain.trace(at(1, 3)) is some(:source_in(InputLabel { index: 1, .. }, _))
+}
+
+fn refusal_of(chain: [Stage]) -> Text {
+  _ = verify(chain) catch e { return "{e}" }
+  "none"
+}
+
+test "a chain that's refused for its stages or their inputs says why" {
+  link = Stage { ..bundle_of(["", ""], "", []), name: "link" }
+  expect refusal_of([]) == "a chain needs at least one stage"
+  expect refusal_of([stage_of("", "", []), link])
+    == "stage link: it needs exactly one input, since it isn't the first stage"
+  expect refusal_of([Stage { ..link, input: "x" }])
+    == "stage link: it has `inputs`, so it can't have an `input` or `input_tokens` too"
+}

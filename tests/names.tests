@@ -38,6 +38,12 @@ test "any other name allows nothing, and makes a bad entry" {
     == ["entry 0, from 1:1 to source 1:1: its name `total` doesn't fit its source"]
 }
 
+test "so does the name of a string that has an escape" {
+  report = report_of(Stage { ..stage_of(`'a\'b'`, `"a'b"`, [named(1, 1)]), names: ["a'b"] })
+  expect report.wrong_origins.size == 1
+  expect report.bad_entries.map(bad => bad.fault) == [:unfitting_name("a'b")]
+}
+
 test "so does a name that isn't listed" {
   name = each(-1, 1)
   report = report_of(with_total("total", "a", [named(1, 1, name)]))

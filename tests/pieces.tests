@@ -214,3 +214,15 @@ test "a template gets a drift only if its names and literals are its tokens" {
       .map(drift => drift.correction.text())
     == ["move the output positions 2 lines down"]
 }
+
+test "a rename doesn't cover a value that has several names" {
+  fill_in = template([`{{v}}`], ["a + b"], [range(1, 6, 1)])
+  renames = [Rename { original: `{{v}}`, renamed: "a + b" }]
+  expect failing_pieces(Stage { ..fill_in, renames }) == ["a", "b"]
+  expect failing_pieces(Stage { ..fill_in, generated: [span(0, 5)] }) == []
+}
+
+test "a number may lead to the start of a longer one, since a word ends at a point" {
+  expect findings([template(["x = ", "1.5"], ["x = ", "1"], [copied(1, 5, 1), range(5, 6, 5)])])
+    == []
+}

@@ -166,3 +166,17 @@ test "a source or a name that isn't listed, or a negative position, is a finding
 test "a map's columns count UTF-16" {
   expect findings([stage_from(map_of(["'😀' total"], "AAAA,IAAKA", ["total"]), "'😀'a")]) == []
 }
+
+test "sources with the same name have their own contents, but share a text that's supplied" {
+  map = map_of(["x", "y"], "AAAA,ECAA").replace("b.js", "a.js")
+  report = verify([stage_from(map, "x y")])
+  expect report.is_clean() and report.stages[0].anchor_count == 2
+  expect findings([stage_from(map, "x y", [("a.js", "x")])])
+    == ["wrong origin: `y` at 0:2 leads to `x` at 0:0 in a.js"]
+}
+
+test "a map that lost all its sources is clean, if its sourceless spans are called generated" {
+  stage = stage_from(map_of(["x y"], "A"), "x y")
+  report = verify([Stage { ..stage, generated: stage.sourceless_spans() }])
+  expect report.is_clean() and report.stages[0].anchor_count == 0
+}
