@@ -186,8 +186,7 @@ pub fn wrong_origin(stage: IndexedStage, span: Span) -> WrongOrigin {
 
   anchor = stage.output.document.excerpt(span)
   lead = stage.mapping.source_of(anchor.start) else {
-    is_sourceless =
-      stage.mapping.segment_for(anchor.start) is some(segment) and segment.input is none
+    is_sourceless = stage.mapping.extent_at(anchor.start) is some(extent) and extent.input is none
     return WrongOrigin { anchor, found: if is_sourceless { :no_source } else { :no_entry } }
   }
 

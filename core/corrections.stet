@@ -1,7 +1,7 @@
 // Offset corrections, and the guessing of ones that are worth trying.
 
 import ./anchors { Anchor, matching_token }
-import ./mapping { Lead, Mapping, Segment, Stretch, carried }
+import ./mapping { Lead, Mapping, Extent, ExtentPart, carried }
 import ./positions { Position }
 import ./rules
 import ./stages { IndexedStage }
@@ -42,12 +42,12 @@ pub fn fixes(correction: Correction, stage: IndexedStage, anchor: Anchor) -> Boo
 fn Correction.source_of(self, stage: IndexedStage, position: Position) -> Lead? {
   match @side {
     :source => {
-      segment = try stage.mapping.segment_for(position)
-      Segment { ..segment, source: try moved(segment.source, @lines, @columns) }.source_of(position)
+      extent = try stage.mapping.extent_at(position)
+      Extent { ..extent, source: try moved(extent.source, @lines, @columns) }.source_of(position)
     }
     :output => {
-      segment = try stage.mapping.segment_for(try moved(position, -i128(@lines), -i128(@columns)))
-      Segment { ..segment, start: try moved(segment.start, @lines, @columns) }.source_of(position)
+      extent = try stage.mapping.extent_at(try moved(position, -i128(@lines), -i128(@columns)))
+      Extent { ..extent, start: try moved(extent.start, @lines, @columns) }.source_of(position)
     }
   }
 }
@@ -146,14 +146,14 @@ pub fn Landmarks.new(stage: IndexedStage, anchors: [Anchor], reach: Size) -> Lan
     }
   }
 
-  for segment in stage.mapping.segments {
-    // The first and the last reveal a drift that takes in either end of the segment. Adding all of
+  for extent in stage.mapping.extents {
+    // The first and the last reveal a drift that takes in either end of the extent. Adding all of
     // them would take quadratic time where copies overlap.
     (first, end) =
-      reached_by(Stretch { segment, start: segment.start, end: segment.end }, landmarks)
+      reached_by(ExtentPart { extent, start: extent.start, end: extent.end }, landmarks)
     for index in first..end by max(end - first - 1, 1) {
       landmark = landmarks[index]
-      position = carried(landmark.place.position, segment.source, segment.start) else continue
+      position = carried(landmark.place.position, extent.source, extent.start) else continue
       by_number[landmark.number].in_output.push(position)
     }
   }
@@ -190,8 +190,8 @@ fn named_tokens(stage: IndexedStage) -> Map<Int, List<Place>> {
 }
 
 fn named_starts(stage: IndexedStage) -> List<Position> {
-  stage.mapping.segments.filter_map(segment => {
-    if stage.has_fitting_name(try segment.source_of(segment.start)) { segment.start } else { none }
+  stage.mapping.extents.filter_map(extent => {
+    if stage.has_fitting_name(try extent.source_of(extent.start)) { extent.start } else { none }
   })
 }
 
@@ -205,54 +205,50 @@ fn by_step(positions: [Position]) -> Map<Step, List<Position>> {
   groups
 }
 
-// Returns the start and the end of the landmarks that a stretch leads to.
-fn reached_by(stretch: Stretch, landmarks: [Landmark]) -> (Size, Size) {
+// Returns the start and the end of the landmarks that a part of an extent leads to.
+fn reached_by(part: ExtentPart, landmarks: [Landmark]) -> (Size, Size) {
   claim result.0 <= result.1 <= landmarks.size
 
-  segment = stretch.segment
-  input = segment.input else return (0, 0)
-  source = Place { input, position: segment.source }
+  extent = part.extent
+  input = extent.input else return (0, 0)
+  source = Place { input, position: extent.source }
   first = landmarks.partition_point(each => {
-    each.place < source or (segment.is_copy and is_copied_before(each, segment, stretch.start))
+    each.place < source or (extent.is_copy and is_copied_before(each, extent, part.start))
   })
 
   count = landmarks[first..].partition_point(each => {
-    if segment.is_copy {
-      is_copied_before(each, segment, stretch.end)
-    } else {
-      each.place == source
-    }
+    if extent.is_copy { is_copied_before(each, extent, part.end) } else { each.place == source }
   })
 
   (first, first + count)
 }
 
 // Whether a copy puts a landmark that's at or after its source before an output position.
-fn is_copied_before(landmark: Landmark, segment: Segment, limit: Position) -> Bool {
-  landmark.place.input == segment.input
-    and carried(landmark.place.position, segment.source, segment.start) is some(output)
+fn is_copied_before(landmark: Landmark, extent: Extent, limit: Position) -> Bool {
+  landmark.place.input == extent.input
+    and carried(landmark.place.position, extent.source, extent.start) is some(output)
     and output < limit
 }
 
-// For each landmark that just one stretch leads to, returns where its segment puts it. None is
+// For each landmark that just one winning part leads to, returns where its extent puts it. None is
 // visited more than twice, however many copies lead to it.
 fn only_ways_to(landmarks: [Landmark], mapping: Mapping) -> List<Position?> {
   claim result.size == landmarks.size
 
   var ways = List<Position?>.filled(landmarks.size, none), reached_to = 0, shared_to = 0
-  var ranges = List<(Size, Size, Segment)>()
-  for stretch in mapping.winning_stretches() {
+  var ranges = List<(Size, Size, Extent)>()
+  for part in mapping.winning_parts() {
     invariant every (_, end, _) in ranges { end <= landmarks.size }
 
-    (first, end) = reached_by(stretch, landmarks)
-    if first < end { ranges.push((first, end, stretch.segment)) }
+    (first, end) = reached_by(part, landmarks)
+    if first < end { ranges.push((first, end, part.extent)) }
   }
 
   ranges.sort_by(range => range.0)
-  for (first, end, segment) in ranges {
+  for (first, end, extent) in ranges {
     for index in max(first, shared_to)..min(end, reached_to) { ways[index] = none }
     for index in max(first, reached_to)..end {
-      ways[index] = carried(landmarks[index].place.position, segment.source, segment.start)
+      ways[index] = carried(landmarks[index].place.position, extent.source, extent.start)
     }
 
     shared_to = max(shared_to, min(end, reached_to))
@@ -331,8 +327,8 @@ fn Landmarks.guess_source(
 
 // Any columns would do on a copy's later lines, so a guess that's made there has none.
 fn Correction.as_seen_at(self, stage: IndexedStage, position: Position) -> Correction {
-  segment = stage.mapping.segment_for(position) else return self
-  if segment.is_copy and segment.start.line != position.line { @lines_alone() } else { self }
+  extent = stage.mapping.extent_at(position) else return self
+  if extent.is_copy and extent.start.line != position.line { @lines_alone() } else { self }
 }
 
 fn Landmarks.nearest<T: Ordered>(self, places: [T], target: T) -> [T] {

@@ -200,29 +200,29 @@ fn conflicts(stage: IndexedStage) -> List<BadEntry> {
     }
   }
 
-  segments = stage.mapping.segments
+  extents = stage.mapping.extents
   var found = List<BadEntry>(), first_place = 0
-  for place, rival in reverse segments {
-    invariant place == segments.size
-      or (0 <= first_place < segments.size
-        and segments[first_place].covers_same_as(segments[place])
-        and stage.mapping.is_listed_first(segments[first_place]))
+  for place, rival in reverse extents {
+    invariant place == extents.size
+      or (0 <= first_place < extents.size
+        and extents[first_place].covers_same_as(extents[place])
+        and stage.mapping.is_listed_first(extents[first_place]))
 
     invariant every bad in found {
       stage.entries.get(bad.index) == bad.entry and rules.is_overruled(stage.declared, bad.index)
     }
 
-    invariant every done in place..segments.size {
-      if rules.is_overruled(stage.declared, segments[done].index) {
-        any bad in found { bad.index == segments[done].index }
+    invariant every done in place..extents.size {
+      if rules.is_overruled(stage.declared, extents[done].index) {
+        any bad in found { bad.index == extents[done].index }
       }
     }
 
-    if place + 1 == segments.size or not rival.covers_same_as(segments[place + 1]) {
+    if place + 1 == extents.size or not rival.covers_same_as(extents[place + 1]) {
       first_place = stage.mapping.first_rival(place)
     }
 
-    first = segments[first_place]
+    first = extents[first_place]
     if rival.has_same_source_as(first) or is_generated_at(stage, rival.start) { continue }
     found.push(bad_entry(stage, rival.index, :conflicts_with(first.index)))
   }

@@ -5,7 +5,7 @@ part proofs/mapping
 
 import ./positions { Position }
 
-// Says where a stretch of output came from.
+// Says where some output came from.
 pub data Entry {
   start: Position,
   // The first output position that isn't covered. If it's none, the entry runs to the start of the
@@ -35,12 +35,12 @@ pub data Lead {
 // An entry like a segment of a JavaScript source map.
 pub fn Entry.point(start: Position, source: Position) -> Entry { Entry { start, source } }
 
-// An entry for a stretch that all leads to one place.
+// An entry for output that all leads to one place.
 pub fn Entry.range(start: Position, end: Position, source: Position) -> Entry {
   Entry { start, end, source }
 }
 
-// An entry for a stretch that keeps the layout that it had in the input. It may span lines.
+// An entry for output that keeps the layout that it had in the input. It may span lines.
 pub fn Entry.copied(start: Position, end: Position, source: Position) -> Entry {
   Entry { start, end, source, is_copy: true }
 }
@@ -119,8 +119,9 @@ pub spec fn position_if_fits(line: Int, column: Int) -> Position? {
   Position { line, column }
 }
 
-// An entry whose end has been worked out. The index is its place in the translator's list.
-pub data Segment {
+// An entry with its end worked out, so that it says just which output it covers. The index is the
+// entry's place in the translator's list.
+pub data Extent {
   index: Int,
   start: Position,
   end: Position,
@@ -130,16 +131,16 @@ pub data Segment {
   name: Int?,
 }
 
-pub fn Segment.source_of(self, position: Position) -> Lead? {
+pub fn Extent.source_of(self, position: Position) -> Lead? {
   source = if @is_copy { try carried(position, @start, @source) } else { @source }
   Lead { input: try @input, position: source, name: if position == @start { @name } else { none } }
 }
 
-pub fn Segment.has_same_source_as(self, other: Segment) -> Bool {
+pub fn Extent.has_same_source_as(self, other: Extent) -> Bool {
   @input == other.input and (@input is none or @source == other.source)
 }
 
-pub fn Segment.covers_same_as(self, other: Segment) -> Bool {
+pub fn Extent.covers_same_as(self, other: Extent) -> Bool {
   @start == other.start and @end == other.end
 }
 
@@ -160,38 +161,36 @@ pub fn carried(position: Position, before: Position, after: Position) -> Positio
 pub type Mapping {
   pub readonly entries: ProofOnly<List<Entry>>,
   // These are sorted so that where two overlap, the later one wins. None is empty.
-  pub readonly segments: List<Segment>,
-  // The places where the winning segment changes, in order.
+  pub readonly extents: List<Extent>,
+  // The places where the winning extent changes, in order.
   handovers: List<Handover>,
 }
-  claim are_segments_of(@segments, @entries) and are_ranked(@segments)
-  claim are_handovers(@handovers, @segments)
+  claim are_extents_of(@extents, @entries) and are_ranked(@extents)
+  claim are_handovers(@handovers, @extents)
 
-type Handover { position: Position, segment: Int? }
+type Handover { position: Position, extent: Int? }
 
 // Entries may come in any order, and may nest.
 pub fn Mapping.new(entries: [Entry]) -> Mapping {
   claim result.entries == entries
 
   starts = entries.map(entry => entry.start).sorted()
-  var segments = List<Segment>()
+  var extents = List<Extent>()
   for index, entry in entries {
-    invariant every segment in segments {
-      segment.index < index and is_segment_of(segment, entries)
-    }
+    invariant every extent in extents { extent.index < index and is_extent_of(extent, entries) }
 
     Entry { start, source, is_copy, input, name, .. } = entry
     end = entry.end else implied_end(start, starts)
     if start < end {
-      segments.push(Segment { index, start, end, source, is_copy, input, name })
+      extents.push(Extent { index, start, end, source, is_copy, input, name })
     }
   }
 
-  segments.sort_with(
+  extents.sort_with(
     (a, b) => (a.start, b.end, a.is_copy, b.index) < (b.start, a.end, b.is_copy, a.index)
   )
-  handovers = handovers_of(segments)
-  Mapping { entries: proof_only(entries), segments, handovers }
+  handovers = handovers_of(extents)
+  Mapping { entries: proof_only(entries), extents, handovers }
 }
 
 fn implied_end(start: Position, starts: [Position]) -> Position {
@@ -205,39 +204,39 @@ fn implied_end(start: Position, starts: [Position]) -> Position {
   if next.line == start.line { next } else { line_end }
 }
 
-// Sweeps the output with a stack of the segments that have begun, whose top is the winner.
-fn handovers_of(segments: [Segment]) -> List<Handover> {
-  proved require every i, segment in segments {
-    segment.start < segment.end and every j in 0..i { segments[j].start <= segment.start }
+// Sweeps the output with a stack of the extents that have begun, whose top is the winner.
+fn handovers_of(extents: [Extent]) -> List<Handover> {
+  proved require every i, extent in extents {
+    extent.start < extent.end and every j in 0..i { extents[j].start <= extent.start }
   }
 
-  claim are_handovers(result, segments)
+  claim are_handovers(result, extents)
 
   var handovers = List<Handover>(), begun = List<Int>()
-  for index, segment in segments {
+  for index, extent in extents {
     invariant (handovers.size == 0) == (index == 0)
-    invariant if index == 0 { begun.size == 0 } else { is_swept(handovers, begun, segments, index) }
-    invariant if 0 < index < segments.size {
-      handovers[handovers.size - 1].position <= segments[index].start
+    invariant if index == 0 { begun.size == 0 } else { is_swept(handovers, begun, extents, index) }
+    invariant if 0 < index < extents.size {
+      handovers[handovers.size - 1].position <= extents[index].start
         and (begun.size == 0
-          or segments[index].start
-            <= max(handovers[handovers.size - 1].position, segments[begun[begun.size - 1]].end))
+          or extents[index].start
+            <= max(handovers[handovers.size - 1].position, extents[begun[begun.size - 1]].end))
     }
 
-    handovers.push(Handover { position: segment.start, segment: index })
+    handovers.push(Handover { position: extent.start, extent: index })
     begun.push(index)
 
-    next = segments.get(index + 1)
-    var position = segment.start
+    next = extents.get(index + 1)
+    var position = extent.start
     while begun.last() is some(top) {
-      invariant is_swept(handovers, begun, segments, index + 1)
+      invariant is_swept(handovers, begun, extents, index + 1)
       invariant position == handovers[handovers.size - 1].position
       invariant if next is some(following) { position <= following.start }
 
-      position = max(position, segments[top].end)
+      position = max(position, extents[top].end)
       if next is some(following) and following.start < position { break }
       _ = begun.pop()
-      handovers.push(Handover { position, segment: begun.last() })
+      handovers.push(Handover { position, extent: begun.last() })
     }
   }
 
@@ -248,68 +247,67 @@ fn handovers_of(segments: [Segment]) -> List<Handover> {
 pub fn Mapping.source_of(self, position: Position) -> Lead? {
   claim result == source_by(@entries, position)
 
-  (try @segment_for(position)).source_of(position)
+  (try @extent_at(position)).source_of(position)
 }
 
-// Returns the segment that wins at an output position.
-pub fn Mapping.segment_for(self, position: Position) -> Segment? {
+// Returns the extent that wins at an output position.
+pub fn Mapping.extent_at(self, position: Position) -> Extent? {
   claim result?.index == winner_at(@entries, position)
-  claim if result is some(segment) { is_segment_of(segment, @entries) }
+  claim if result is some(extent) { is_extent_of(extent, @entries) }
 
   count = @handovers.partition_point(each => each.position <= position)
   proof last_cover_wins(
-    @segments,
+    @extents,
     @entries,
     position,
-    if count == 0 { none } else { @handovers[count - 1].segment },
+    if count == 0 { none } else { @handovers[count - 1].extent },
   )
   handover = try @handovers.get(count - 1)
-  @segments[try handover.segment]
+  @extents[try handover.extent]
 }
 
-// The part of a segment's output from `start` up to `end`.
-pub data Stretch { segment: Segment, start: Position, end: Position }
+// The part of an extent's output from `start` up to `end`.
+pub data ExtentPart { extent: Extent, start: Position, end: Position }
 
-// Returns the stretches in which a segment wins, in order.
-pub fn Mapping.winning_stretches(self) -> List<Stretch> {
-  var stretches = List<Stretch>()
+// Returns each part of an extent in which it wins, in the order of the output.
+pub fn Mapping.winning_parts(self) -> List<ExtentPart> {
+  var parts = List<ExtentPart>()
   for next in 1..@handovers.size {
-    Handover { position: start, segment } = @handovers[next - 1]
+    Handover { position: start, extent } = @handovers[next - 1]
     end = @handovers[next].position
-    if start < end and segment is some(index) {
-      stretches.push(Stretch { segment: @segments[index], start, end })
+    if start < end and extent is some(index) {
+      parts.push(ExtentPart { extent: @extents[index], start, end })
     }
   }
 
-  stretches
+  parts
 }
 
-// Segments for the same output are neighbors. Given the place of the last of them, this returns the
+// Extents for the same output are neighbors. Given the place of the last of them, this returns the
 // place of the one whose entry is listed first.
 pub fn Mapping.first_rival(self, last: Int) -> Int {
-  proved require 0 <= last < @segments.size
-  proved require last + 1 == @segments.size
-    or not @segments[last].covers_same_as(@segments[last + 1])
+  proved require 0 <= last < @extents.size
+  proved require last + 1 == @extents.size or not @extents[last].covers_same_as(@extents[last + 1])
 
-  claim 0 <= result <= last and @segments[result].covers_same_as(@segments[last])
-  claim @is_listed_first(@segments[result])
+  claim 0 <= result <= last and @extents[result].covers_same_as(@extents[last])
+  claim @is_listed_first(@extents[result])
 
   var first = last
-  for place, rival in reverse @segments[..last] {
-    if not rival.covers_same_as(@segments[last]) { break }
-    if rival.index < @segments[first].index { first = place }
+  for place, rival in reverse @extents[..last] {
+    if not rival.covers_same_as(@extents[last]) { break }
+    if rival.index < @extents[first].index { first = place }
   }
 
-  prove every segment in @segments {
-    if segment.covers_same_as(@segments[last]) { @segments[first].index <= segment.index }
+  prove every extent in @extents {
+    if extent.covers_same_as(@extents[last]) { @extents[first].index <= extent.index }
   }
 
   first
 }
 
-// Whether no earlier entry covers just the same output as a segment.
-pub spec fn Mapping.is_listed_first(self, segment: Segment) -> Bool {
-  0 <= segment.index < @entries.size and every entry in @entries[..segment.index] {
-    entry.start != segment.start or end_of(@entries, entry) != segment.end
+// Whether no earlier entry covers just the same output as an extent.
+pub spec fn Mapping.is_listed_first(self, extent: Extent) -> Bool {
+  0 <= extent.index < @entries.size and every entry in @entries[..extent.index] {
+    entry.start != extent.start or end_of(@entries, entry) != extent.end
   }
 }

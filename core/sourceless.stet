@@ -28,8 +28,8 @@ pub fn spans_of(stage: Stage) -> List<Span> {
     }
 
     if not stage.output.is_boundary(offset) { continue }
-    winner = mapping.segment_for(document.position_of(offset))
-    if winner is some(segment) and segment.input is none {
+    winner = mapping.extent_at(document.position_of(offset))
+    if winner is some(extent) and extent.input is none {
       start = start else offset
     } else if start.take() is some(first) {
       spans.push(Span { start: first, end: offset })

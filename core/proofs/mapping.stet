@@ -2,104 +2,104 @@
 
 part of mapping
 
-spec fn is_segment_of(segment: Segment, entries: [Entry]) -> Bool {
-  entries.get(segment.index) is some(entry)
-    and segment.start == entry.start
-    and segment.end == end_of(entries, entry)
-    and segment.source == entry.source
-    and segment.is_copy == entry.is_copy
-    and segment.input == entry.input
-    and segment.name == entry.name
-    and segment.start < segment.end
+spec fn is_extent_of(extent: Extent, entries: [Entry]) -> Bool {
+  entries.get(extent.index) is some(entry)
+    and extent.start == entry.start
+    and extent.end == end_of(entries, entry)
+    and extent.source == entry.source
+    and extent.is_copy == entry.is_copy
+    and extent.input == entry.input
+    and extent.name == entry.name
+    and extent.start < extent.end
 }
 
-spec fn has_segment(segments: [Segment], entries: [Entry], index: Int) -> Bool {
+spec fn has_extent(extents: [Extent], entries: [Entry], index: Int) -> Bool {
   if entries.get(index) is some(entry) and entry.start < end_of(entries, entry) {
-    any segment in segments { segment.index == index }
+    any extent in extents { extent.index == index }
   } else {
     true
   }
 }
 
-spec fn are_segments_of(segments: [Segment], entries: [Entry]) -> Bool {
-  (every segment in segments { is_segment_of(segment, entries) })
-    and every index in 0..entries.size { has_segment(segments, entries, index) }
+spec fn are_extents_of(extents: [Extent], entries: [Entry]) -> Bool {
+  (every extent in extents { is_extent_of(extent, entries) })
+    and every index in 0..entries.size { has_extent(extents, entries, index) }
 }
 
-spec fn are_ranked(segments: [Segment]) -> Bool {
-  every i, later in segments {
-    every earlier in segments[..i] {
+spec fn are_ranked(extents: [Extent]) -> Bool {
+  every i, later in extents {
+    every earlier in extents[..i] {
       (earlier.start, later.end, earlier.is_copy, later.index)
         <= (later.start, earlier.end, later.is_copy, earlier.index)
     }
   }
 }
 
-// Whether `winner` is the last segment that covers each position from `start` up to `end`.
-spec fn wins_between(segments: [Segment], winner: Int?, start: Position, end: Position) -> Bool {
+// Whether `winner` is the last extent that covers each position from `start` up to `end`.
+spec fn wins_between(extents: [Extent], winner: Int?, start: Position, end: Position) -> Bool {
   start >= end
     or ((if winner is some(index) {
-      0 <= index < segments.size and segments[index].start <= start and end <= segments[index].end
+      0 <= index < extents.size and extents[index].start <= start and end <= extents[index].end
     } else {
       true
     })
-      and every index, segment in segments {
-        index <= (winner else -1) or segment.end <= start or end <= segment.start
+      and every index, extent in extents {
+        index <= (winner else -1) or extent.end <= start or end <= extent.start
       })
 }
 
-// Whether no segment starts before the first handover, and each is right until the next.
-spec fn are_right_so_far(handovers: [Handover], segments: [Segment]) -> Bool {
+// Whether no extent starts before the first handover, and each is right until the next.
+spec fn are_right_so_far(handovers: [Handover], extents: [Extent]) -> Bool {
   handovers.size > 0
-    and (every segment in segments { handovers[0].position <= segment.start })
+    and (every extent in extents { handovers[0].position <= extent.start })
     and every index in 1..handovers.size {
       wins_between(
-        segments,
-        handovers[index - 1].segment,
+        extents,
+        handovers[index - 1].extent,
         handovers[index - 1].position,
         handovers[index].position,
       )
     }
 }
 
-spec fn are_handovers(handovers: [Handover], segments: [Segment]) -> Bool {
-  last = handovers.last() else return segments.size == 0
-  are_right_so_far(handovers, segments)
-    and last.segment is none
-    and every segment in segments { segment.end <= last.position }
+spec fn are_handovers(handovers: [Handover], extents: [Extent]) -> Bool {
+  last = handovers.last() else return extents.size == 0
+  are_right_so_far(handovers, extents)
+    and last.extent is none
+    and every extent in extents { extent.end <= last.position }
 }
 
-// Whether the first `count` segments have begun by the last handover, which is to the top of the
+// Whether the first `count` extents have begun by the last handover, which is to the top of the
 // stack, and those that aren't on the stack have ended.
-spec fn is_swept(handovers: [Handover], begun: [Int], segments: [Segment], count: Int) -> Bool {
+spec fn is_swept(handovers: [Handover], begun: [Int], extents: [Extent], count: Int) -> Bool {
   last = handovers.last() else return false
-  are_right_so_far(handovers, segments)
-    and last.segment == begun.last()
-    and 0 <= count <= segments.size
+  are_right_so_far(handovers, extents)
+    and last.extent == begun.last()
+    and 0 <= count <= extents.size
     and (every i, index in begun {
       0 <= index < count and every j in 0..i { begun[j] < index }
     })
     and every index in 0..count {
-      segments[index].start <= last.position
-        and (begun.has(index) or segments[index].end <= last.position)
+      extents[index].start <= last.position
+        and (begun.has(index) or extents[index].end <= last.position)
     }
 }
 
-proof fn last_cover_wins(segments: [Segment], entries: [Entry], position: Position, winner: Int?) {
-  require are_segments_of(segments, entries), are_ranked(segments)
+proof fn last_cover_wins(extents: [Extent], entries: [Entry], position: Position, winner: Int?) {
+  require are_extents_of(extents, entries), are_ranked(extents)
   require if winner is some(index) {
-    0 <= index < segments.size and segments[index].start <= position < segments[index].end
+    0 <= index < extents.size and extents[index].start <= position < extents[index].end
   }
 
-  require every index, segment in segments {
-    index <= (winner else -1) or not segment.start <= position < segment.end
+  require every index, extent in extents {
+    index <= (winner else -1) or not extent.start <= position < extent.end
   }
 
   claim winner_at(entries, position)
-    == if winner is some(index) { segments[index].index } else { none }
+    == if winner is some(index) { extents[index].index } else { none }
 
   if winner is some(index) {
-    prove range_list(0, entries.size)[segments[index].index] == segments[index].index
+    prove range_list(0, entries.size)[extents[index].index] == extents[index].index
   }
 }
 
