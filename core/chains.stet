@@ -44,7 +44,9 @@ pub fn Chain.new(stages: [Stage]) -> Chain fails InvalidStage | NoStages {
 }
 
 // Runs every check. To find a drift, each failing anchor is tried against the `drift_reach` nearest
-// tokens of its spelling in each direction. More takes longer, and may explain more failures.
+// tokens of its spelling in each direction. The reach also limits how many of the spellings that
+// were renamed to it are tried, how many tokens that its entry's name fits, and how many entries
+// with a fitting name. More takes longer, and may explain more failures. With 0, none is explained.
 pub fn Chain.verify(self, drift_reach: Size = default_drift_reach) -> Report {
   claim is_right_report(result, @declared())
 

@@ -242,8 +242,9 @@ pub fn IndexedStage.has_fitting_name(self, lead: Lead) -> Bool {
     and @names.fits(name, lead.input, token)
 }
 
-// Returns the input offset that an output offset leads to, or none if no entry covers it or its
-// source is out of bounds.
+// Returns the offset that an output offset leads to, in its entry's input. It's none if no entry
+// covers it, or the one that wins has no source, names an input that isn't listed, or leads out of
+// bounds.
 pub fn IndexedStage.origin_of(self, offset: Int) -> Int? {
   proved require @declared.output.is_boundary(offset)
   claim result == rules.origin_at(@declared, offset)

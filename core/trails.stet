@@ -17,7 +17,8 @@ pub type Origin =
   // A position in the first stage's input, if it has just one.
   | source(Position)
   | generated(Int, Position)
-  // That stage has no entry for it, or one that leads out of bounds.
+  // That stage has no entry for it, or the one that wins there has no source, names an input that
+  // isn't listed, or leads out of bounds.
   | lost(Int, Position)
   // A position in one of the first stage's several inputs.
   | source_in(Frozen<InputLabel>, Position)
