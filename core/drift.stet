@@ -1,7 +1,8 @@
 // Finds runs of anchors that are all off by the same amount.
 
 import ./anchors { Anchor, are_anchors_of, marks_the_failing }
-import ./corrections { Correction, Landmarks, fixes }
+import ./corrections { Correction, fixes }
+import ./landmarks { Landmarks }
 import ./positions { Excerpt, Span }
 import ./rules
 import ./stages { IndexedStage }
