@@ -1,6 +1,7 @@
 // Finds runs of anchors that are all off by the same amount.
 
 import ./anchors { Anchor, are_anchors_of, marks_the_failing }
+import ./columns
 import ./corrections { Correction, fixes }
 import ./landmarks { Landmarks }
 import ./positions { Excerpt, Span }
@@ -97,23 +98,10 @@ pub fn drifts(
     span = Span { start: anchors[run.first].span.start, end: anchors[run.last].span.end }
     Drift {
       range: stage.output.document.excerpt(span),
-      correction: without_needless_columns(run.correction, stage, anchors[run.first..run.last + 1]),
+      correction: columns.keep_if_needed(run.correction, stage, anchors[run.first..run.last + 1]),
       failures: run.failures,
     }
   })
-}
-
-// A run may have lost the anchors that needed its columns to another one.
-fn without_needless_columns(
-  correction: Correction,
-  stage: IndexedStage,
-  anchors: [Anchor],
-) -> Correction {
-  proved require every anchor in anchors { anchor.is_in(stage.declared) }
-
-  if correction.columns == 0 { return correction }
-  lines = correction.lines_alone()
-  if anchors.all(anchor => fixes(lines, stage, anchor)) { lines } else { correction }
 }
 
 // Follows each guess for each failing anchor as far as it goes, in both directions.
@@ -129,28 +117,66 @@ fn candidate_runs(
 
   landmarks = Landmarks(stage, anchors, reach)
   last_seed = is_failing.find_last(true)
-  var runs = List<Run>(), followed_to = Map<Correction, Int>(), steps = 0
+  var search = Search {}
   for seed, anchor in anchors {
+    invariant search.has_sound_runs(stage, anchors)
+
     if not is_failing[seed] { continue }
 
     // The last is never skipped, since it may be the only one to reveal a long header.
-    if steps > step_allowance(anchors.size, seed, reach) and seed != last_seed { continue }
+    if search.steps > step_allowance(anchors.size, seed, reach) and seed != last_seed { continue }
     for guess in landmarks.guesses(stage, anchor, anchors.get(seed + 1)) {
-      // A guess moves an entry's start right onto the anchor. But an entry may rightly start before
-      // that, as at `echo(a)`, so a new guess is also tried without its columns.
-      has_both = guess.lines != 0 and guess.columns != 0
-      for correction in [guess, guess.lines_alone()].first_items(if has_both { 2 } else { 1 }) {
-        if followed_to.get(correction) is some(last) and seed <= last { break }
-        (start, end) = fixed_around(stage, anchors, seed, correction) else continue
-        steps = steps.saturating_add(end - start - 1)
-        run = run_within(is_failing, start, end, correction) else continue
-        followed_to[correction] = run.last
-        runs.push(run)
+      invariant search.has_sound_runs(stage, anchors)
+
+      // Each anchor of a drift makes the same guess again. Its second guess was tried when it was
+      // new, and trying that at every anchor would only slow the search down.
+      if search.has_followed(guess, seed) { continue }
+      search.follow(guess, stage, anchors, is_failing, seed)
+      if columns.second_guess(guess) is some(lines) and not search.has_followed(lines, seed) {
+        search.follow(lines, stage, anchors, is_failing, seed)
       }
     }
   }
 
-  runs
+  search.runs
+}
+
+type Search {
+  runs: List<Run> = [],
+  // The last anchor of each correction's latest run.
+  followed_to: Map<Correction, Int> = Map(),
+  // How many anchors the corrections have been followed across, apart from their seeds.
+  steps: Int = 0,
+}
+
+spec fn Search.has_sound_runs(self, stage: IndexedStage, anchors: [Anchor]) -> Bool {
+  every run in @runs { is_sound(run, stage, anchors) }
+}
+
+// Seeds are taken in order, so a run that doesn't end before the seed has it.
+fn Search.has_followed(self, correction: Correction, seed: Int) -> Bool {
+  @followed_to.get(correction) is some(last) and seed <= last
+}
+
+// Adds the correction's run around the seed, if it has one.
+fn Search.follow(
+  edit self,
+  correction: Correction,
+  stage: IndexedStage,
+  anchors: [Anchor],
+  is_failing: [Bool],
+  seed: Int,
+) {
+  proved require every anchor in anchors { anchor.is_in(stage.declared) }
+  proved require 0 <= seed < anchors.size and is_failing.size == anchors.size
+  proved require @has_sound_runs(stage, anchors)
+  claim @has_sound_runs(stage, anchors)
+
+  (start, end) = fixed_around(stage, anchors, seed, correction) else return
+  @steps = @steps.saturating_add(end - start - 1)
+  run = run_within(is_failing, start, end, correction) else return
+  @followed_to[correction] = run.last
+  @runs.push(run)
 }
 
 // In text that repeats, such as a table of zeros, each seed has new guesses that work for long. So

@@ -2,6 +2,7 @@
 // that the anchor could match, and each guess would lead the anchor to one that's nearby.
 
 import ./anchors { Anchor }
+import ./columns
 import ./corrections { Correction, Side }
 import ./mapping { Extent, ExtentPart, Lead, Mapping, carried }
 import ./positions { Position }
@@ -319,7 +320,7 @@ fn Landmarks.guess_output(
 ) {
   for recorded in @nearest(positions, anchor.position) {
     if correction_between(:output, recorded, anchor.position) is some(guess) {
-      guesses.push(as_seen_at(guess, stage, recorded))
+      guesses.push(columns.keep_if_meaningful(guess, stage, recorded))
     }
   }
 }
@@ -336,7 +337,7 @@ fn Landmarks.guess_source(
   for right in @nearest(places, Place { input: lead.input, position: lead.position }) {
     if right.input == lead.input
         and correction_between(:source, lead.position, right.position) is some(guess) {
-      guesses.push(as_seen_at(guess, stage, anchor.position))
+      guesses.push(columns.keep_if_meaningful(guess, stage, anchor.position))
     }
   }
 }
@@ -344,12 +345,6 @@ fn Landmarks.guess_source(
 fn correction_between(side: Side, recorded: Position, right: Position) -> Correction? {
   lines = try Int.of(i128(right.line) - recorded.line)
   Correction { side, lines, columns: try Int.of(i128(right.column) - recorded.column) }
-}
-
-// Any columns would do on a copy's later lines, so a guess that's made there has none.
-fn as_seen_at(guess: Correction, stage: IndexedStage, position: Position) -> Correction {
-  extent = stage.mapping.extent_at(position) else return guess
-  if extent.is_copy and extent.start.line != position.line { guess.lines_alone() } else { guess }
 }
 
 fn Landmarks.nearest<T: Ordered>(self, places: [T], target: T) -> [T] {
