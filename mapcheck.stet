@@ -29,6 +29,7 @@ import ./core/segments
 import ./core/source_maps
 import ./core/stages
 import ./core/tokens
+import ./core/traces
 import ./core/trails
 
 // Checks a chain of one or more stages, of which the first reads the author's text. Whatever is
@@ -129,4 +130,4 @@ pub type Correction = corrections.Correction
 pub type Side = corrections.Side
 pub type BrokenTrail = trails.BrokenTrail
 pub type InputLabel = inputs.InputLabel
-pub type Origin = trails.Origin
+pub type Origin = traces.Origin

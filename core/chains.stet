@@ -9,7 +9,8 @@ import ./promises { is_right_origin, is_right_report, keeps_promises, lists_just
 import ./reports { Report, StageReport }
 import ./rules
 import ./stages { IndexedStage, InvalidStage, Stage, declared, only_input }
-import ./trails { BrokenTrail, Origin, broken_trails, trace_back }
+import ./traces { Origin, trace_back }
+import ./trails { BrokenTrail, broken_trails }
 
 pub type Chain { stages: List<IndexedStage> } where stages.size > 0
   claim rules.is_chain(declared(@stages))

@@ -7,7 +7,7 @@ import ./mapping { Entry }
 import ./positions { Numbering, Position, Span }
 import ./renames { Rename }
 import ./stages { Stage }
-import ./trails { Origin }
+import ./traces { Origin }
 
 // Tries every entry.
 fn plain_winner(entries: [Entry], position: Position) -> Entry? {

@@ -18,7 +18,8 @@ import ./rules {
 }
 import ./stages { Stage }
 import ./tokens { Token }
-import ./trails { BrokenTrail, Origin }
+import ./traces { Origin }
+import ./trails { BrokenTrail }
 
 pub spec fn is_right_report(report: Report, chain: [Stage]) -> Bool {
   report.stages.size == chain.size and every index, stage in chain {

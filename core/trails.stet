@@ -1,62 +1,14 @@
-// Composes the stages, by following their output back to the author's text.
+// Follows the anchors of later stages back through a chain, and gathers the places where their
+// trails break.
 
 part proofs/trails
 
-import ./anchors { WrongOrigin, anchors_of, matching_token, wrong_origin }
-import ./inputs { InputLabel }
-import ./lexer { splits_word }
-import ./positions { Excerpt, Position, Span }
-import ./promises { is_broken_trail, is_right_origin, lists_just_the_broken_trails }
+import ./anchors { WrongOrigin, anchors_of, wrong_origin }
+import ./pieces { is_text_of, pieces_of, step_back }
+import ./positions { Excerpt, Span }
+import ./promises { is_broken_trail, lists_just_the_broken_trails }
 import ./rules
 import ./stages { IndexedStage, Stage, declared }
-import ./tokens { Token, Tokenized }
-
-// Where a position in the final output leads. A stage is given by its index, and the position
-// beside it is in that stage's output.
-pub type Origin =
-  // A position in the first stage's input, if it has just one.
-  | source(Position)
-  | generated(Int, Position)
-  // That stage has no entry for it, or the one that wins there has no source, names an input that
-  // isn't listed, or leads out of bounds.
-  | lost(Int, Position)
-  // A position in one of the first stage's several inputs.
-  | source_in(Frozen<InputLabel>, Position)
-
-pub fn Origin.in_words(self) -> Text {
-  match self {
-    :source(position) => "{position} in the input"
-    :source_in(input, position) => "{position} in {input}"
-    :generated(stage, position) => "generated at {position} by stage {stage}"
-    :lost(stage, position) => "lost at {position} by stage {stage}"
-  }
-}
-
-// Stages are joined by byte offsets, so each may have its own numbering.
-pub fn trace_back(stages: [IndexedStage], final_offset: Int) -> Origin {
-  proved require rules.is_chain(declared(stages))
-  proved require stages[stages.size - 1].declared.output.is_boundary(final_offset)
-  claim is_right_origin(result, declared(stages), final_offset)
-
-  var index = stages.size - 1, offset = final_offset
-  loop {
-    decreases index
-    invariant 0 <= index < stages.size and stages[index].declared.output.is_boundary(offset)
-    invariant rules.traced_to(declared(stages), final_offset, index) == offset
-
-    stage = stages[index]
-    position = stage.output.document.position_of(offset)
-    if stage.generated.has(offset) { return :generated(index, position) }
-    lead = stage.mapping.source_of(position) else return :lost(index, position)
-    offset = stage.offset_of(lead) else return :lost(index, position)
-    if index == 0 {
-      input = stage.label_of(lead.input) else return :source(lead.position)
-      return :source_in(input, lead.position)
-    }
-
-    index -= 1
-  }
-}
 
 // An anchor of a later stage that's rightly followed back, until it goes wrong at an earlier one.
 pub data BrokenTrail {
@@ -323,117 +275,4 @@ fn breaks_from(stages: [IndexedStage], index: Int, span: Span, by_input: Breaks)
   }
 
   found
-}
-
-// Returns the pieces in which some output is followed back, in order. That's the whole of it,
-// unless it lies across several tokens, as a literal that a template put together does, and fails
-// or touches generated text. A piece that touches generated text is left out.
-fn pieces_of(stage: IndexedStage, whole: Span) -> List<Span> {
-  proved require is_text_of(whole, stage.declared.output)
-  claim every piece in result {
-    is_text_of(piece, stage.declared.output) and rules.is_piece(stage.declared, whole, piece)
-  }
-
-  claim every piece: Span {
-    if rules.is_piece(stage.declared, whole, piece) { result.has(piece) }
-  }
-
-  proof empty_tokens_cut_nothing(stage.output, stage.declared.output_tokens, whole)
-  if stage.generated.overlaps(whole) {
-    if not stage.output.has_two_in(whole) { return [] }
-  } else if not stage.output.has_two_in(whole) or step_back(stage, whole) is not none {
-    return [whole]
-  }
-
-  var pieces = List<Span>(), start = whole.start
-  while start < whole.end {
-    decreases whole.end - start
-    invariant start == whole.start
-      or start == whole.end
-      or rules.is_token_edge(stage.declared.output_tokens, start)
-
-    invariant every piece: Span {
-      if rules.is_piece(stage.declared, whole, piece) and piece.start < start { pieces.has(piece) }
-    }
-
-    piece = Span { start, end: min(stage.output.edge_after(start) else whole.end, whole.end) }
-    if has_text(stage, piece) and not stage.generated.overlaps(piece) { pieces.push(piece) }
-    start = piece.end
-  }
-
-  pieces
-}
-
-fn has_text(stage: IndexedStage, span: Span) -> Bool {
-  proved require rules.fits(span, stage.declared.output)
-  claim result == rules.has_text(stage.declared, span)
-
-  for offset in span.start..span.end {
-    if not stage.output.document.is_white_space(offset) { return true }
-  }
-
-  false
-}
-
-// Returns the input that some output leads to, if that matches it.
-fn step_back(stage: IndexedStage, span: Span) -> Span? {
-  proved require span.start < span.end and rules.fits(span, stage.declared.output)
-  claim result == rules.original_of(stage.declared, span)
-  claim if result is some(original) {
-    rules.lead_at(stage.declared, span.start) is some(lead)
-      and 0 <= lead.input < stage.inputs.size
-      and is_text_of(original, rules.input_text(stage.declared, lead.input))
-  }
-
-  lead = try stage.lead_at(span.start)
-  if matching_token(stage, span, lead) is some(token) {
-    // Tokens don't overlap, so no other one starts there.
-    prove every other in rules.input_tokens(stage.declared, lead.input) {
-      if other.span.start == token.span.start
-          and rules.is_match(stage.declared, lead, other.span, span) {
-        other.span == token.span
-      }
-    }
-
-    return token.span
-  }
-
-  if stage.output.token_at(span.start) is some(token)
-      and token.span == span
-      and token.kind != :other {
-    return none
-  }
-
-  // The stage saw no name or literal here, as when a template engine copies text that the next
-  // stage parses.
-  prove every token in stage.declared.output_tokens { token.span != span or token.kind == :other }
-  same_text_at(stage, lead.input, try stage.offset_of(lead), span)
-}
-
-// The text itself has to match, and not be just part of a word.
-fn same_text_at(stage: IndexedStage, index: Int, start: Size, span: Span) -> Span? {
-  proved require 0 <= index < stage.inputs.size and rules.fits(span, stage.declared.output)
-  claim result == rules.same_text_at(stage.declared, index, start, span)
-  claim if result is some(original) {
-    original.end - original.start == span.end - span.start
-      and rules.fits(original, rules.input_text(stage.declared, index))
-  }
-
-  input = stage.inputs[index]
-  output = stage.output.document
-  end = start + (span.end - span.start)
-  proof empty_tokens_cut_nothing(input, rules.input_tokens(stage.declared, index), span)
-  if input.document.text.slice(start, end) != stage.output.spelling(span) { return none }
-  if splits_input_word(input, start) and not splits_word(output, span.start) { return none }
-  if splits_input_word(input, end) and not splits_word(output, span.end) { return none }
-  Span { start, end }
-}
-
-// The tester's tokens say where a word ends, as it does before a tag such as `${path}`.
-fn splits_input_word(input: Tokenized, offset: Int) -> Bool {
-  claim result
-    == (rules.is_mid_word(input.document.text, input.document.numbering, offset)
-      and not rules.is_token_edge(input.tokens, offset))
-
-  splits_word(input.document, offset) and input.edge_after(offset - 1) != offset
 }

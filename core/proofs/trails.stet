@@ -2,18 +2,6 @@
 
 part of trails
 
-spec fn is_text_of(span: Span, text: Str) -> Bool {
-  span.start < span.end and rules.fits(span, text)
-}
-
-proof fn empty_tokens_cut_nothing(text: Tokenized, declared: [Token], span: Span) {
-  require text.has_just(declared)
-  claim rules.lies_across_two(text.tokens, span) == rules.lies_across_two(declared, span)
-  claim every offset: Int {
-    rules.is_token_edge(text.tokens, offset) == rules.is_token_edge(declared, offset)
-  }
-}
-
 spec fn is_start(start: Start, stage: Stage) -> Bool {
   rules.is_anchor(stage, start.anchor) and rules.original_of(stage, start.anchor) == start.original
 }
