@@ -4,33 +4,49 @@ import ./anchors { matching_token }
 import ./lexer { splits_word }
 import ./positions { Span }
 import ./rules
-import ./stages { IndexedStage }
+import ./stages { IndexedStage, Stage }
 import ./tokens { Token, Tokenized }
 
 pub spec fn is_text_of(span: Span, text: Str) -> Bool {
   span.start < span.end and rules.fits(span, text)
 }
 
+spec fn are_pieces_of(pieces: [Span], stage: Stage, whole: Span) -> Bool {
+  (every piece in pieces {
+    is_text_of(piece, stage.output) and rules.is_piece(stage, whole, piece)
+  })
+    and every piece: Span {
+      if rules.is_piece(stage, whole, piece) { pieces.has(piece) }
+    }
+}
+
 // Returns the pieces in which some output is followed back, in order. That's the whole of it,
-// unless it lies across several tokens, as a literal that a template put together does, and fails
-// or touches generated text. A piece that touches generated text is left out.
+// unless it's cut. A trail ends where it touches generated text, so such a piece is left out.
 pub fn pieces_of(stage: IndexedStage, whole: Span) -> List<Span> {
   proved require is_text_of(whole, stage.declared.output)
-  claim every piece in result {
-    is_text_of(piece, stage.declared.output) and rules.is_piece(stage.declared, whole, piece)
-  }
+  claim are_pieces_of(result, stage.declared, whole)
 
-  claim every piece: Span {
-    if rules.is_piece(stage.declared, whole, piece) { result.has(piece) }
-  }
+  if is_cut(stage, whole) { return cut_pieces(stage, whole) }
+  if stage.generated.overlaps(whole) { [] } else { [whole] }
+}
+
+// Text that lies across several tokens, as a literal that a template put together does, is cut if
+// it can't be followed back whole.
+fn is_cut(stage: IndexedStage, whole: Span) -> Bool {
+  proved require is_text_of(whole, stage.declared.output)
+  claim result == rules.is_cut(stage.declared, whole)
 
   proof empty_tokens_cut_nothing(stage.output, stage.declared.output_tokens, whole)
-  if stage.generated.overlaps(whole) {
-    if not stage.output.has_two_in(whole) { return [] }
-  } else if not stage.output.has_two_in(whole) or step_back(stage, whole) is not none {
-    return [whole]
-  }
+  stage.output.has_two_in(whole)
+    and (stage.generated.overlaps(whole) or step_back(stage, whole) is none)
+}
 
+// Cuts some output at the edges of its tokens. What's only white space isn't followed back either.
+fn cut_pieces(stage: IndexedStage, whole: Span) -> List<Span> {
+  proved require is_text_of(whole, stage.declared.output) and rules.is_cut(stage.declared, whole)
+  claim are_pieces_of(result, stage.declared, whole)
+
+  proof empty_tokens_cut_nothing(stage.output, stage.declared.output_tokens, whole)
   var pieces = List<Span>(), start = whole.start
   while start < whole.end {
     decreases whole.end - start
