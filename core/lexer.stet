@@ -1,10 +1,12 @@
 // A rough lexer, for trying the package out on languages that look like C.
 
-import ./positions { Document, Span }
+import ./positions { Span }
 import ./rules
 import ./tokens { Kind, Token }
+import ./words { is_in_word }
 
-// This is a mark of its own, though every other character that isn't ASCII is taken for a letter.
+// The lexer makes this a mark of its own, though words.stet takes it for a letter, as it does every
+// other character that isn't ASCII.
 const byte_order_mark = "\u{feff}"
 
 // Splits a text into names, numbers, quoted strings and single marks. The keywords are given the
@@ -85,21 +87,6 @@ fn is_byte_order_mark_at(bytes: [u8], offset: Int) -> Bool {
 }
 
 fn is_digit_at(bytes: [u8], offset: Int) -> Bool { bytes.get(offset) is some('0'..='9') }
-
-// Whether an offset is in the middle of a name or a number.
-pub fn splits_word(document: Document, offset: Int) -> Bool {
-  claim result == rules.is_mid_word(document.text, document.numbering, offset)
-
-  text = document.text
-  0 < offset < text.size
-    and [offset - 1, offset].all(
-      each => is_in_word(text[each]) and not document.is_white_space(each)
-    )
-}
-
-fn is_in_word(byte: u8) -> Bool {
-  byte.is_letter() or byte.is_digit() or byte is '_' | '$' or byte >= 0x80
-}
 
 // Returns the offset after the closing quote, or none if the line doesn't have one. Then no later
 // quote of that kind on the line is closed either, so `unclosed_to` saves searching again for each.

@@ -1,11 +1,11 @@
 // Steps some output back through one stage, in pieces if it has to be cut.
 
 import ./anchors { matching_token }
-import ./lexer { splits_word }
 import ./positions { Span }
 import ./rules
 import ./stages { IndexedStage, Stage }
 import ./tokens { Token, Tokenized }
+import ./words { splits_input_word, splits_word }
 
 pub spec fn is_text_of(span: Span, text: Str) -> Bool {
   span.start < span.end and rules.fits(span, text)
@@ -129,15 +129,6 @@ fn same_text_at(stage: IndexedStage, index: Int, start: Size, span: Span) -> Spa
   if splits_input_word(input, start) and not splits_word(output, span.start) { return none }
   if splits_input_word(input, end) and not splits_word(output, span.end) { return none }
   Span { start, end }
-}
-
-// The tester's tokens say where a word ends, as it does before a tag such as `${path}`.
-fn splits_input_word(input: Tokenized, offset: Int) -> Bool {
-  claim result
-    == (rules.is_mid_word(input.document.text, input.document.numbering, offset)
-      and not rules.is_token_edge(input.tokens, offset))
-
-  splits_word(input.document, offset) and input.edge_after(offset - 1) != offset
 }
 
 proof fn empty_tokens_cut_nothing(text: Tokenized, declared: [Token], span: Span) {

@@ -75,6 +75,14 @@ pub fn Tokenized.has_two_in(self, span: Span) -> Bool {
   @tokens.get(first + 1) is some(second) and second.span.start < span.end
 }
 
+// Whether a token starts or ends at an offset.
+pub fn Tokenized.has_edge_at(self, offset: Int) -> Bool {
+  claim result == rules.is_token_edge(@tokens, offset)
+
+  token = @tokens.get(@tokens.partition_point(each => each.span.end < offset)) else return false
+  token.span.start == offset or token.span.end == offset
+}
+
 // Returns the first start or end of a token that's after an offset.
 pub fn Tokenized.edge_after(self, offset: Int) -> Int? {
   claim if result is some(edge) {

@@ -10,6 +10,12 @@ test "tokens are found whatever order they came in" {
   expect text.token_at(each(-1, 2, 6)) is none
 }
 
+test "the edges are the starts and ends of the tokens that aren't empty" {
+  text = tokenized([name_token(0, 2), name_token(1, 1), name_token(3, 4), name_token(4, 6)])
+  offset = each(-1..8)
+  expect text.has_edge_at(offset) == [0, 2, 3, 4, 6].has(offset)
+}
+
 test "a token that doesn't fit the text is refused" {
   bad = each(span(-1, 2), span(3, 7), span(3, 5), span(2, 1))
   expect tokenized([name_token(bad.start, bad.end)]) fails BadToken { .. }
