@@ -5,7 +5,9 @@ import ./coverage { unmapped_stretches }
 import ./drift { drifts }
 import ./entry_checks { bad_entries }
 import ./positions { Position, offset_at }
-import ./promises { is_right_origin, is_right_report, keeps_promises, lists_just_the_unmapped_text }
+import ./promises {
+  is_right_origin, is_right_report, is_right_within_stage, lists_just_the_unmapped_text,
+}
 import ./reports { Report, StageReport }
 import ./rules
 import ./stages { IndexedStage, InvalidStage, Stage, declared, only_input }
@@ -86,7 +88,7 @@ fn check_stage(
     rules.avoids_generated(chain[index], trail.wrong_origin.anchor.span)
   }
 
-  claim keeps_promises(result, chain[index]) and result.broken_trails == trails
+  claim is_right_within_stage(result, chain[index]) and result.broken_trails == trails
   claim lists_just_the_unmapped_text(result, chain, index)
 
   stage = stages[index]

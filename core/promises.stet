@@ -1,4 +1,6 @@
-// What's proved of a report, in the terms of rules.stet. Nothing here is compiled.
+// What's proved of a report, in the terms of rules.stet. `verify` keeps `is_right_report`, and each
+// `proof fn` here is a promise that follows from that. The lemmas that they call are only steps,
+// and are in proofs/promises.stet. Nothing here is compiled.
 
 part proofs/promises
 
@@ -23,13 +25,15 @@ import ./trails { BrokenTrail }
 
 pub spec fn is_right_report(report: Report, chain: [Stage]) -> Bool {
   report.stages.size == chain.size and every index, stage in chain {
-    keeps_promises(report.stages[index], stage)
+    is_right_within_stage(report.stages[index], stage)
       and lists_just_the_unmapped_text(report.stages[index], chain, index)
       and lists_just_the_broken_trails(report.stages[index].broken_trails, chain, index)
   }
 }
 
-pub spec fn keeps_promises(report: StageReport, stage: Stage) -> Bool {
+// The promises that can be judged from one stage. Just which text is unmapped, and which trails
+// break, depend on the other stages too.
+pub spec fn is_right_within_stage(report: StageReport, stage: Stage) -> Bool {
   spares_generated_text(report, stage)
     and lists_just_the_bad_entries(report, stage)
     and lists_just_the_failing_anchors(report, stage)
@@ -213,7 +217,7 @@ spec fn author_input(chain: [Stage], final_offset: Int) -> Int? {
 
 // `unexplained` leaves a wrong origin out only if the report has a correction that fixes it.
 pub proof fn no_wrong_origin_is_hidden(report: StageReport, stage: Stage) {
-  require keeps_promises(report, stage)
+  require is_right_within_stage(report, stage)
   claim every wrong in report.wrong_origins {
     report.unexplained().has(wrong)
       or any drift in report.drifts { passes_with(stage, wrong.anchor.span, drift.correction) }
@@ -239,7 +243,7 @@ pub proof fn only_other_tokens_go_unreported(
 // No anchor is excused by a token of another input, or by the name of an entry that starts
 // elsewhere.
 pub proof fn anchor_passes_by_its_own_entry(report: StageReport, stage: Stage, anchor: Span) {
-  require is_valid(stage), keeps_promises(report, stage), is_anchor(stage, anchor)
+  require is_valid(stage), is_right_within_stage(report, stage), is_anchor(stage, anchor)
   require every wrong in report.wrong_origins { wrong.anchor.span != anchor }
   claim output_position(stage, anchor.start) is some(position)
     and winner_at(stage.entries, position) is some(index)
@@ -284,10 +288,8 @@ pub proof fn generated_text_hides_no_other_token(
     }
 
   if original_of(chain[index + 1], anchor) is some(whole) {
-    prove is_piece(chain[index], whole, other.span)
-    prove if original_of(chain[index], other.span) is none {
-      breaks_at(chain, index + 1, anchor, index, other.span)
-    }
+    token_beside_a_value_is_a_piece(chain[index], whole, value, other)
+    failing_piece_breaks_the_trail(chain, index, anchor, other.span)
   }
 }
 
@@ -299,44 +301,16 @@ pub proof fn corrected_entries_pass(
   entries: List<Entry>,
   anchor: Span,
 ) {
-  require is_valid(stage), keeps_promises(report, stage), report.drifts.has(drift)
+  require is_valid(stage), is_right_within_stage(report, stage), report.drifts.has(drift)
   require is_anchor(stage, anchor), anchor.overlaps(drift.range.span)
   require are_corrected(entries, stage.entries, drift.correction)
   require have_modest_columns(entries), have_modest_columns(stage.entries)
   claim passes(Stage { ..stage, entries }, anchor)
 
-  corrected = Stage { ..stage, entries }
-  prove passes_with(stage, anchor, drift.correction)
-  if output_position(stage, anchor.start) is some(position) {
-    corrected_entries_agree(entries, stage.entries, drift.correction, position)
-  }
-
-  if lead_at(corrected, anchor.start) is some(lead) {
-    prove every token in input_tokens(stage, lead.input) {
-      is_match(corrected, lead, token.span, anchor) == is_match(stage, lead, token.span, anchor)
-    }
-  }
+  corrected_anchor_passes(stage, drift.correction, entries, anchor)
 }
 
-proof fn corrected_entries_agree(
-  corrected: [Entry],
-  entries: [Entry],
-  correction: Correction,
-  position: Position,
-) {
-  require are_corrected(corrected, entries, correction), 0 <= position.column <= 1 << 60
-  require have_modest_columns(corrected), have_modest_columns(entries)
-  require corrected_source(entries, position, correction) is not none
-  claim source_by(corrected, position) == corrected_source(entries, position, correction)
-
-  Correction { side, lines, columns } = correction
-  if side is :source {
-    same_entry_wins(corrected, entries, 0, 0, position, position)
-  } else if position_if_fits(position.line - lines, position.column - columns) is some(recorded) {
-    same_entry_wins(corrected, entries, lines, columns, position, recorded)
-  }
-}
-
+// A stage's report is clean exactly when nothing is wrong with the stage.
 pub proof fn is_clean_unless_at_fault(report: Report, chain: [Stage]) {
   require is_right_report(report, chain)
   claim every index, stage in report.stages { stage.is_clean() != has_fault(chain, index) }
@@ -347,12 +321,7 @@ pub proof fn no_later_stage_hides_a_fault(chain: [Stage], count: Int, index: Int
   require 0 <= index < count <= chain.size, has_fault(chain[..count], index)
   claim has_fault(chain, index)
 
-  prove every from in 0..count {
-    every span: Span, broken: Span {
-      fails_at(chain[..count], from, span, index, broken)
-        == fails_at(chain, from, span, index, broken)
-    }
-  }
+  later_stages_change_no_failure(chain, count, index)
 }
 
 // If the report is clean, all the final text that needs an origin is traced to the author's text or
@@ -388,53 +357,14 @@ pub proof fn clean_chain_loses_no_name_or_literal(
   clean_chain_loses_nothing(report, chain, offset, origin)
 }
 
-proof fn leads_somewhere(chain: [Stage], final_offset: Int, index: Int) {
-  decreases chain.size - index
-  require 0 <= index < chain.size, needs_origin(chain[chain.size - 1], final_offset)
-  require every each in 0..chain.size { not has_fault(chain, each) }
-  claim if traced_to(chain, final_offset, index) is some(offset) {
-    is_generated(chain[index], offset) or not leads_nowhere(chain, index, offset)
-  }
-
-  if index < chain.size - 1 { leads_somewhere(chain, final_offset, index + 1) }
-}
-
 // Whether a stage is declared to generate nothing and rename nothing, even by its entries' names.
 spec fn keeps_its_text(stage: Stage) -> Bool {
   stage.generated.is_empty() and stage.renames.is_empty() and stage.names.is_empty()
 }
 
-// A clean report never lets a name or a literal that isn't cut be traced to other text than its
-// own, unless the tester declared that text was generated or renamed.
-pub proof fn clean_chain_leads_to_the_same_text(report: Report, chain: [Stage], anchor: Span) {
-  require is_chain(chain), is_right_report(report, chain), report.is_clean()
-  require every stage in chain { keeps_its_text(stage) }
-  require is_anchor(chain[chain.size - 1], anchor), is_never_cut(chain, chain.size - 1, anchor)
-  claim traced_to(chain, anchor.start, -1) is some(start)
-    and author_input(chain, anchor.start) is some(input)
-    and input_text(chain[0], input).slice(start, start + anchor.end - anchor.start)
-      is some(original)
-    and chain[chain.size - 1].output.slice(anchor.start, anchor.end) == original
-
-  is_clean_unless_at_fault(report, chain)
-  final_anchor_never_fails(chain, anchor)
-  whole_keeps_its_text(chain, anchor.start, chain.size - 1, anchor)
-}
-
-// Whether some output of the stage `index` is cut neither there nor at an earlier stage.
-spec fn is_never_cut(chain: [Stage], index: Int, span: Span) -> Bool {
-  decreases index
-
-  stage = chain.get(index) else return true
-  not is_cut(stage, span)
-    and if original_of(stage, span) is some(original) {
-      is_never_cut(chain, index - 1, original)
-    } else {
-      true
-    }
-}
-
-// The same holds piece by piece for one that is cut, and only white space is left out.
+// Unless the tester declared that text was generated or renamed, a clean report means that every
+// name and literal leads to its own text at each stage, piece by piece where it's cut. Only white
+// space is left out.
 pub proof fn clean_chain_leads_each_piece_to_the_same_text(
   report: Report,
   chain: [Stage],
@@ -473,4 +403,35 @@ spec fn same_text_of(stage: Stage, output: Span) -> Span? {
   if not 0 <= start <= end <= input.size { return none }
   is_same = (try input.slice(start, end)) == (try stage.output.slice(output.start, output.end))
   if is_same { Span { start, end } } else { none }
+}
+
+// The promise about pieces goes one stage at a time, leaves out white space, and says nothing of
+// `trace`. For an anchor that's never cut, this adds that the place where `trace` ends has all of
+// the anchor's text in one run, white space included.
+pub proof fn clean_chain_leads_to_the_same_text(report: Report, chain: [Stage], anchor: Span) {
+  require is_chain(chain), is_right_report(report, chain), report.is_clean()
+  require every stage in chain { keeps_its_text(stage) }
+  require is_anchor(chain[chain.size - 1], anchor), is_never_cut(chain, chain.size - 1, anchor)
+  claim traced_to(chain, anchor.start, -1) is some(start)
+    and author_input(chain, anchor.start) is some(input)
+    and input_text(chain[0], input).slice(start, start + anchor.end - anchor.start)
+      is some(original)
+    and chain[chain.size - 1].output.slice(anchor.start, anchor.end) == original
+
+  is_clean_unless_at_fault(report, chain)
+  final_anchor_never_fails(chain, anchor)
+  whole_keeps_its_text(chain, anchor.start, chain.size - 1, anchor)
+}
+
+// Whether some output of the stage `index` is cut neither there nor at an earlier stage.
+spec fn is_never_cut(chain: [Stage], index: Int, span: Span) -> Bool {
+  decreases index
+
+  stage = chain.get(index) else return true
+  not is_cut(stage, span)
+    and if original_of(stage, span) is some(original) {
+      is_never_cut(chain, index - 1, original)
+    } else {
+      true
+    }
 }

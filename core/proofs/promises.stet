@@ -1,6 +1,88 @@
-// Why the promises about trails follow from the rules.
+// The steps by which the promises follow from the rules.
 
 part of promises
+
+proof fn token_beside_a_value_is_a_piece(stage: Stage, whole: Span, value: Token, other: Token) {
+  require is_valid(stage), stage.output_tokens.has(value), stage.output_tokens.has(other)
+  require is_generated(stage, value.span.start), value.span.start < value.span.end
+  require avoids_generated(stage, other.span), has_text(stage, other.span)
+  require whole.holds(value.span.start),
+    whole.start <= other.span.start,
+    other.span.end <= whole.end
+  claim is_piece(stage, whole, other.span)
+}
+
+proof fn failing_piece_breaks_the_trail(chain: [Stage], index: Int, anchor: Span, piece: Span) {
+  require 0 <= index < chain.size - 1
+  require original_of(chain[index + 1], anchor) is some(whole)
+    and is_piece(chain[index], whole, piece)
+  claim if original_of(chain[index], piece) is none {
+    breaks_at(chain, index + 1, anchor, index, piece)
+  }
+}
+
+proof fn corrected_anchor_passes(
+  stage: Stage,
+  correction: Correction,
+  entries: List<Entry>,
+  anchor: Span,
+) {
+  require is_valid(stage), is_anchor(stage, anchor), passes_with(stage, anchor, correction)
+  require are_corrected(entries, stage.entries, correction)
+  require have_modest_columns(entries), have_modest_columns(stage.entries)
+  claim passes(Stage { ..stage, entries }, anchor)
+
+  corrected = Stage { ..stage, entries }
+  if output_position(stage, anchor.start) is some(position) {
+    corrected_entries_agree(entries, stage.entries, correction, position)
+  }
+
+  if lead_at(corrected, anchor.start) is some(lead) {
+    prove every token in input_tokens(stage, lead.input) {
+      is_match(corrected, lead, token.span, anchor) == is_match(stage, lead, token.span, anchor)
+    }
+  }
+}
+
+proof fn corrected_entries_agree(
+  corrected: [Entry],
+  entries: [Entry],
+  correction: Correction,
+  position: Position,
+) {
+  require are_corrected(corrected, entries, correction), 0 <= position.column <= 1 << 60
+  require have_modest_columns(corrected), have_modest_columns(entries)
+  require corrected_source(entries, position, correction) is not none
+  claim source_by(corrected, position) == corrected_source(entries, position, correction)
+
+  Correction { side, lines, columns } = correction
+  if side is :source {
+    same_entry_wins(corrected, entries, 0, 0, position, position)
+  } else if position_if_fits(position.line - lines, position.column - columns) is some(recorded) {
+    same_entry_wins(corrected, entries, lines, columns, position, recorded)
+  }
+}
+
+proof fn later_stages_change_no_failure(chain: [Stage], count: Int, index: Int) {
+  require 0 <= count <= chain.size
+  claim every from in 0..count {
+    every span: Span, broken: Span {
+      fails_at(chain[..count], from, span, index, broken)
+        == fails_at(chain, from, span, index, broken)
+    }
+  }
+}
+
+proof fn leads_somewhere(chain: [Stage], final_offset: Int, index: Int) {
+  decreases chain.size - index
+  require 0 <= index < chain.size, needs_origin(chain[chain.size - 1], final_offset)
+  require every each in 0..chain.size { not has_fault(chain, each) }
+  claim if traced_to(chain, final_offset, index) is some(offset) {
+    is_generated(chain[index], offset) or not leads_nowhere(chain, index, offset)
+  }
+
+  if index < chain.size - 1 { leads_somewhere(chain, final_offset, index + 1) }
+}
 
 spec fn never_fails(chain: [Stage], from: Int, span: Span) -> Bool {
   every index in 0..chain.size {
