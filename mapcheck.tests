@@ -1,4 +1,4 @@
-import ./core/helpers { at, name_token, point_per_token, stage_of }
+import ./tests/helpers { at, name_token, point_per_token, stage_of }
 
 const text = "a = b\nc(d)"
 

@@ -1,4 +1,4 @@
-import ./helpers { at, span, stage_of }
+import ../tests/helpers { at, span, stage_of }
 import ./mapping { Entry }
 import ./renames { Rename }
 import ./stages { Stage }

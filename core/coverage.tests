@@ -1,4 +1,4 @@
-import ./helpers { at, span, stage_of }
+import ../tests/helpers { at, span, stage_of }
 import ./mapping { Entry }
 
 fn unmapped(output: Str, entries: [Entry], generated: [Span] = []) -> List<Text> {

@@ -1,4 +1,4 @@
-import ./helpers { at, name_token, span, stage_of }
+import ../tests/helpers { at, name_token, span, stage_of }
 import ./positions { Span }
 import ./stages { Stage }
 

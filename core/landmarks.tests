@@ -1,6 +1,6 @@
+import ../tests/helpers { at, stage_of }
 import ./anchors { anchors_of }
 import ./corrections { fixes }
-import ./helpers { at, stage_of }
 import ./mapping { Entry }
 import ./renames { Rename }
 import ./stages { Stage }

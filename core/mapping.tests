@@ -1,5 +1,5 @@
 import random
-import ./helpers { at }
+import ../tests/helpers { at }
 import ./model { plain_source_of }
 
 test "a point runs to the next entry, or to the end of its line" {

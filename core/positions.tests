@@ -1,4 +1,4 @@
-import ./helpers { at }
+import ../tests/helpers { at }
 
 test "a column counts the unit that the numbering names" {
   text = "a\né😀x"

@@ -1,5 +1,5 @@
+import ../tests/helpers { at, point_per_token, stage_of }
 import ./chains { Chain }
-import ./helpers { at, point_per_token, stage_of }
 import ./mapping { Entry }
 import ./stages { Stage }
 

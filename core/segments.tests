@@ -1,4 +1,4 @@
-import ./helpers { at, encoded }
+import ../tests/helpers { at, encoded }
 
 test "segments of four, one and five numbers" {
   expect decode("AAAA,E,ICEGI") == [

@@ -1,4 +1,4 @@
-import ./helpers { at }
+import ../tests/helpers { at }
 
 fn read_fields(fields: Str, supplied: [(Text, Text)] = []) -> SourceMap {
   read("\{{fields}}", Map.of_pairs(supplied))

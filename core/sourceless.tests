@@ -1,6 +1,6 @@
+import ../tests/helpers { at, span, stage_of }
 import ./chains { Chain }
 import ./entry_checks { BadEntry }
-import ./helpers { at, span, stage_of }
 import ./mapping { Entry }
 
 fn with_temporary() -> Stage {

@@ -1,4 +1,4 @@
-import ./helpers { name_token, span, stage_of }
+import ../tests/helpers { name_token, span, stage_of }
 
 test "a tester's mistake is refused, and says where it is" {
   stage = stage_of("a", "é", [])

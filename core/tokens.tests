@@ -1,4 +1,4 @@
-import ./helpers { name_token, span }
+import ../tests/helpers { name_token, span }
 import ./positions { Numbering }
 
 fn tokenized(tokens: [Token]) -> Tokenized { Tokenized(Document("ab cé", Numbering {}), tokens) }

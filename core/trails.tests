@@ -1,5 +1,5 @@
+import ../tests/helpers { at, point_per_token, span, stage_of }
 import ./chains { Chain }
-import ./helpers { at, point_per_token, span, stage_of }
 import ./lexer { simple_tokens }
 import ./mapping { Entry }
 import ./positions { Numbering }

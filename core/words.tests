@@ -1,4 +1,4 @@
-import ./helpers { name_token }
+import ../tests/helpers { name_token }
 import ./lexer { simple_tokens }
 import ./positions { Numbering }
 

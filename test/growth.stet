@@ -3,24 +3,12 @@
 
 import random
 import tasks
-import ../mapcheck { Entry, Input, Position, Rename, Span, Stage, Token, simple_tokens, verify }
+import ../mapcheck { Entry, Input, Rename, Span, Stage, Token, simple_tokens, verify }
+import ../tests/helpers { at, has_one_drift, stage_of }
 
 const cpu_limit = 5s
 
 data Failed { cases: Int }
-
-fn at(line: Int, column: Int) -> Position { Position { line, column } }
-
-fn stage_of(input: Str, output: Str, entries: [Entry]) -> Stage {
-  Stage {
-    name: "growth",
-    input,
-    output,
-    input_tokens: simple_tokens(input),
-    output_tokens: simple_tokens(output),
-    entries,
-  }
-}
 
 // Runs a check within the limit, and prints how it went.
 fn holds_in_time<E: Copy>(title: Str, check: concurrent fn() -> Bool fails E) -> Bool {
@@ -41,9 +29,7 @@ fn holds_in_time<E: Copy>(title: Str, check: concurrent fn() -> Bool fails E) ->
 fn passes(title: Str, build: concurrent fn() -> Stage, is_one_drift: Bool = false) -> Bool {
   holds_in_time(title, () => {
     report = verify([build()]).stages[0]
-    not is_one_drift
-      or report.wrong_origins.size < 2
-      or (report.drifts.size == 1 and report.unexplained().is_empty())
+    not is_one_drift or report.wrong_origins.size < 2 or has_one_drift(report)
   })
 }
 
@@ -222,8 +208,8 @@ fn names_at_random_places(count: Size) -> Stage {
   Stage { ..stage_of("total", output, entries), names: ["total"] }
 }
 
-fn bundle_of(take inputs: List<Input>, output: Str, entries: [Entry]) -> Stage {
-  Stage { name: "growth", inputs, output, output_tokens: simple_tokens(output), entries }
+fn stage_with_inputs(take inputs: List<Input>, output: Str, entries: [Entry]) -> Stage {
+  Stage { ..stage_of("", output, entries), inputs }
 }
 
 // Each input has a name and a rename of its own, and all are a line off.
@@ -239,13 +225,13 @@ fn many_inputs_with_many_renames() -> Stage {
   })
 
   renames = names.map(original => Rename { original, renamed: "y" })
-  Stage { ..bundle_of(inputs, "x ".repeat(count), entries), names, renames }
+  Stage { ..stage_with_inputs(inputs, "x ".repeat(count), entries), names, renames }
 }
 
 fn findings_in_an_input_with_a_huge_name() -> Stage {
   input = Input { name: "a".repeat(2_000_000), text: "", tokens: [] }
   entries = List.filled_by(100_000, n => Entry.point(at(1, 2 * n + 1), at(2, 1)))
-  bundle_of([input, input], "x ".repeat(entries.size), entries)
+  stage_with_inputs([input, input], "x ".repeat(entries.size), entries)
 }
 
 // The first stage maps none of its marks, and the second needs an origin for each.

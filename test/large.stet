@@ -2,39 +2,17 @@
 // took. An argument sets the number of lines.
 
 import random
-import ../mapcheck { Entry, Position, Rename, Stage, StageReport, simple_tokens, verify }
-
-data Unexpected { shape: Text }
-
-fn at(line: Int, column: Int) -> Position { Position { line, column } }
-
-fn stage_of(input: Str, output: Str, entries: [Entry]) -> Stage {
-  Stage {
-    name: "large",
-    input,
-    output,
-    input_tokens: simple_tokens(input),
-    output_tokens: simple_tokens(output),
-    entries,
-  }
-}
+import ../mapcheck { Entry, Rename, Stage, StageReport, verify }
+import ../tests/helpers { at, has_one_drift, stage_of }
+import ./timing { argument_or, expect_report }
 
 fn check(shape: Str, chain: [Stage], is_expected: fn(StageReport) -> Bool) {
   started = Clock.monotonic()
-  report = verify(chain)
-  Console.print("{shape}: {report.stages[0].anchor_count} anchors, {Clock.monotonic() - started}")
-  if not is_expected(report.stages[0]) {
-    Console.print(report.text())
-    fail Unexpected { shape }
-  }
-}
-
-fn has_one_drift(report: StageReport) -> Bool {
-  report.drifts.size == 1 and report.unexplained().is_empty()
+  expect_report(shape, verify(chain), started, is_expected)
 }
 
 fn main() {
-  lines = Env.args().first().map(arg => arg.to_int() else panic("expected a number")) else 20_000
+  lines = argument_or(20_000)
 
   // Each line has five tokens, which start in the same columns.
   varied = List.filled_by(lines, line => "v{(line % 5000).zero_pad(4)} = é + {line}\n").join("")

@@ -3,19 +3,19 @@
 
 import json
 import tasks
-import ../mapcheck { StageReport, read_source_map, simple_tokens, verify }
+import ../mapcheck { Report, StageReport, read_source_map, simple_tokens, verify }
+import ../tests/helpers { add_number, has_one_drift }
+import ./timing { argument_or, expect_report }
 
 // A right map needs a tenth of this or less.
 const cpu_limit = 30s
 
 const source_count = 5000
 
-data Unexpected { shape: Text }
-
 // Each line of a source, such as `v0042 = price + 1`, becomes `a=b+1 `, with five segments.
 data Bundle { map: Text, output: Text }
 
-fn bundle_of(lines: Size, source_header: Str, output_header: Str) -> Bundle {
+fn minified(lines: Size, source_header: Str, output_header: Str) -> Bundle {
   var sources = List<Text>(), contents = List<Text>(), names: List<Text> = ["price"]
   var mappings = ""
   for index in 0..source_count {
@@ -50,18 +50,7 @@ fn bundle_of(lines: Size, source_header: Str, output_header: Str) -> Bundle {
   Bundle { map, output: output_header + "a=b+1 ".repeat(lines * source_count) }
 }
 
-fn add_number(edit mappings: Text, number: Int) {
-  alphabet = "ABCDEFGHIJKLMNOPQRSTUVWXYZabcdefghijklmnopqrstuvwxyz0123456789+/"
-  var bits = 2 * number.abs() + Int(number < 0)
-  while bits >= 32 {
-    mappings.push(alphabet[32 + bits % 32])
-    bits /= 32
-  }
-
-  mappings.push(alphabet[bits])
-}
-
-fn report_of(bundle: Bundle) -> StageReport {
+fn read_and_verify(bundle: Bundle) -> Report {
   map = read_source_map(bundle.map)
   stage = map.stage(
     "bundle",
@@ -69,29 +58,25 @@ fn report_of(bundle: Bundle) -> StageReport {
     simple_tokens(bundle.output),
     source => simple_tokens(source.text),
   )
-  verify([stage]).stages[0]
+  verify([stage])
 }
 
 fn check(shape: Str, bundle: Bundle, is_expected: fn(StageReport) -> Bool) {
   started = Clock.monotonic()
-  report = tasks.isolated(limits: tasks.Limits { cpu: :total(cpu_limit) }, () => report_of(bundle))
-  Console.print("{shape}: {report.anchor_count} anchors, {Clock.monotonic() - started}")
-  if not is_expected(report) { fail Unexpected { shape } }
-}
-
-fn has_one_drift(report: StageReport) -> Bool {
-  report.drifts.size == 1 and report.unexplained().is_empty()
+  report =
+    tasks.isolated(limits: tasks.Limits { cpu: :total(cpu_limit) }, () => read_and_verify(bundle))
+  expect_report(shape, report, started, is_expected)
 }
 
 // An argument sets the lines of each source in the wrong maps, where 40 make a million segments.
 fn main() {
-  lines = Env.args().first().map(arg => arg.to_int() else panic("expected a number")) else 4
+  lines = argument_or(4)
 
   check(
     "a right map",
-    bundle_of(40, "", ""),
+    minified(40, "", ""),
     report => report.is_clean() and report.anchor_count == 600_000,
   )
-  check("a header in the output", bundle_of(lines, "", "\n\n"), has_one_drift)
-  check("a header in each source", bundle_of(lines, "\n\n", ""), has_one_drift)
+  check("a header in the output", minified(lines, "", "\n\n"), has_one_drift)
+  check("a header in each source", minified(lines, "\n\n", ""), has_one_drift)
 }

@@ -1,7 +1,7 @@
 // Texts with a U+FEFF, and the built-in lexer's tokens.
 
-import ../core/helpers { at, stage_of }
 import ../mapcheck { Entry, Input, Stage, simple_tokens, verify }
+import ./helpers { at, stage_of }
 
 test "a right map of a text with a byte order mark is clean" {
   (input, first, second) = each(("\u{feff}a b", 2, 4), ("a\u{feff}b", 1, 3))

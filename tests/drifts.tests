@@ -1,9 +1,9 @@
 // Runs made-up translators that forget the lines that they insert, and expects the drifts to be
 // found at the default reach.
 
-import ../core/helpers { at, stage_of }
 import ../core/model { with_correction }
 import ../mapcheck { Correction, Entry, Stage, verify }
+import ./helpers { at, stage_of }
 
 type Inserted = Int where 0 <= it <= 12
 type Indent = Int where 0 <= it <= 2

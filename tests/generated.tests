@@ -1,6 +1,5 @@
 // Runs a made-up translator, spoils its entries, and compares the report with the plain model.
 
-import ../core/helpers { at, span, stage_of }
 import ../core/model {
   entry_at, is_declared_generated, plain_anchors, plain_faults, plain_head, plain_is_blank,
   plain_label, plain_leads_nowhere, plain_offset, plain_passes, plain_position, plain_original,
@@ -9,6 +8,7 @@ import ../core/model {
 import ../mapcheck {
   Chain, Correction, Entry, Input, Kind, Numbering, Rename, Span, Stage, StageReport, Token, verify,
 }
+import ./helpers { at, has_one_drift, span, stage_of }
 
 // With so few words, wrong positions often land on the right spelling by chance.
 table Word | text: Str              | kind: Kind {
@@ -430,9 +430,7 @@ test "a shift of every entry is explained by one drift" (
 
   // This reach is more than the words in a text, so the search misses nothing.
   report = Chain([stage]).verify(drift_reach: 16).stages[0]
-  if report.wrong_origins.size >= 2 {
-    expect report.drifts.size == 1 and report.unexplained() == []
-  }
+  if report.wrong_origins.size >= 2 { expect has_one_drift(report) }
 }
 
 fn right_chain(words: [(Word, Gap)], translators: [Translator]) -> List<Stage> {

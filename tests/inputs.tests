@@ -1,9 +1,9 @@
 // A first stage may have any number of inputs.
 
-import ../core/helpers { at, bundle_of, name_token, point_per_token, span, stage_of }
 import ../mapcheck {
   Chain, Entry, InputLabel, InvalidStage, Position, Rename, Stage, Token, verify,
 }
+import ./helpers { at, bundle_of, name_token, point_per_token, span, stage_of }
 
 fn point_in(input: Int, start: Position, source: Position) -> Entry {
   Entry { start, source, input }

@@ -1,8 +1,8 @@
 // An entry's name stands for a rename of one token.
 
 import random
-import ../core/helpers { at, bundle_of, point_per_token, span, stage_of }
 import ../mapcheck { Entry, Stage, StageReport, Token, verify }
+import ./helpers { at, bundle_of, has_one_drift, point_per_token, span, stage_of }
 
 // A point from a column of the first line to another, with the name that has this index.
 fn named(start: Int, source: Int, name: Int = 0) -> Entry {
@@ -161,7 +161,7 @@ test "a long header is measured, though every name is common and every token is 
     .map(entry => Entry { ..entry, name: if entry.start.column == 7 { none } else { 0 } })
   output = "\n".repeat(each(2, 200)) + "a     + b\n".repeat(50)
   report = report_of(with_total(input, output, entries))
-  expect report.drifts.size == 1 and report.unexplained() == []
+  expect has_one_drift(report)
 }
 
 // Has 60 tokens of one name, with gaps that vary as they do in real text.

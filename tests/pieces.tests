@@ -1,7 +1,7 @@
 // Templates that build a literal from pieces, with a right compiler after them.
 
-import ../core/helpers { at, span, stage_of }
 import ../mapcheck { Entry, Numbering, Rename, Stage, Token, verify }
+import ./helpers { at, span, stage_of }
 
 // Makes a token of the kind `:other` from each run of a text.
 fn tokens_of(runs: [Str]) -> List<Token> {

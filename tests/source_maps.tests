@@ -1,11 +1,11 @@
 // Reads source maps and checks them, as a user would.
 
 import json
-import ../core/helpers { at, span }
 import ../mapcheck {
   BadSegment, Chain, Entry, InputLabel, InvalidStage, Numbering, Stage, read_source_map,
   simple_tokens, verify,
 }
+import ./helpers { at, span }
 
 // The sources are named a.js, b.js and so on.
 fn map_of(sources: [Text], mappings: Str, names: [Text] = []) -> Text {

@@ -1,8 +1,8 @@
 // Stages that may leave their keywords, marks and comments unmapped.
 
 import json
-import ../core/helpers { at, span, stage_of }
 import ../mapcheck { Chain, Entry, Numbering, Stage, Token, read_source_map, simple_tokens, verify }
+import ./helpers { at, span, stage_of }
 
 // The simple tokens, but a comment that begins the text is one token.
 fn tokens_of(text: Str) -> List<Token> {

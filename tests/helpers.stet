@@ -1,9 +1,10 @@
-import ./inputs { Input }
-import ./lexer { simple_tokens }
-import ./mapping { Entry }
-import ./positions { Document, Numbering, Position, Span }
-import ./stages { Stage }
-import ./tokens { Token }
+// What the tests share with each other, and with the scripts in test/. It isn't a .tests file,
+// since a script can't import one.
+
+import ../core/positions { Document }
+import ../mapcheck {
+  Entry, Input, Numbering, Position, Span, Stage, StageReport, Token, simple_tokens,
+}
 
 pub fn at(line: Int, column: Int) -> Position { Position { line, column } }
 
@@ -44,6 +45,11 @@ pub fn point_per_token(text: Str) -> List<Entry> {
   })
 }
 
+// Whether one drift explains every wrong origin.
+pub fn has_one_drift(report: StageReport) -> Bool {
+  report.drifts.size == 1 and report.unexplained().is_empty()
+}
+
 // Writes points, whose lines are in order, as a source map's `mappings`.
 pub fn encoded(entries: [Entry]) -> Text {
   var mappings = "", line = 0, previous = [0; 5]
@@ -67,7 +73,8 @@ pub fn encoded(entries: [Entry]) -> Text {
   mappings
 }
 
-fn add_number(edit mappings: Text, number: Int) {
+// Writes one number of a segment.
+pub fn add_number(edit mappings: Text, number: Int) {
   alphabet = "ABCDEFGHIJKLMNOPQRSTUVWXYZabcdefghijklmnopqrstuvwxyz0123456789+/"
   var bits = (number.abs() << 1) | Int(number < 0)
   loop {
