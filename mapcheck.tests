@@ -1,8 +1,8 @@
-import ./tests/helpers { at, name_token, point_per_token, stage_of }
+import ./tests/helpers { at, copy_of, name_token, stage_of }
 
 const text = "a = b\nc(d)"
 
-fn right_stage() -> Stage { stage_of(text, text, point_per_token(text)) }
+fn right_stage() -> Stage { copy_of(text) }
 
 fn wrong_stage() -> Stage {
   var stage = right_stage()

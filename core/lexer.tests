@@ -1,19 +1,18 @@
 import ./positions { Document, Numbering }
 import ./tokens { Tokenized }
 
-fn described(text: Str) -> Text {
+fn lexed(text: Str) -> Text {
   tokens = simple_tokens(text, ["let"])
   tokens.map(token => "{token.kind.name}:{text[token.span.start..token.span.end]}").join(" ")
 }
 
-expect described("let café = f(42)")
-  == "other:let name:café other:= name:f other:( literal:42 other:)"
+expect lexed("let café = f(42)") == "other:let name:café other:= name:f other:( literal:42 other:)"
 
-expect described(`"a \" b" 'c'`) == `literal:"a \" b" literal:'c'`
-expect described("it's\nok'") == "name:it other:' name:s name:ok other:'"
-expect described(`' "a" \'` + "\n'b'") == `other:' literal:"a" other:\ other:' literal:'b'`
+expect lexed(`"a \" b" 'c'`) == `literal:"a \" b" literal:'c'`
+expect lexed("it's\nok'") == "name:it other:' name:s name:ok other:'"
+expect lexed(`' "a" \'` + "\n'b'") == `other:' literal:"a" other:\ other:' literal:'b'`
 
-expect described("0..5 a.0 1.b e-1")
+expect lexed("0..5 a.0 1.b e-1")
   == "literal:0 other:. other:. literal:5 name:a other:. literal:0 literal:1 other:. name:b name:e"
     + " other:- literal:1"
 
@@ -86,6 +85,6 @@ table Neighbor | text: Str {
 
 test "a byte order mark divides a text just as any other mark does" (parts: List<Neighbor>) {
   text = parts.map(part => part.text).join("")
-  expect described(text.replace("€", "\u{feff}"))
-    == described(text.replace("€", "#")).replace("#", "\u{feff}")
+  expect lexed(text.replace("€", "\u{feff}"))
+    == lexed(text.replace("€", "#")).replace("#", "\u{feff}")
 }

@@ -1,10 +1,10 @@
-import ../tests/helpers { at, point_per_token, stage_of }
+import ../tests/helpers { at, copy_of, point_per_token, stage_of }
 import ./chains { Chain }
 import ./mapping { Entry }
 import ./stages { Stage }
 
 test "a clean report says how much was checked" {
-  expect Chain([stage_of("a", "a", point_per_token("a"))]).verify().text()
+  expect Chain([copy_of("a")]).verify().text()
     == "No faults were found.\nStage 0, test: clean, 1 anchor checked"
 }
 
@@ -64,7 +64,7 @@ test "a wrong origin that only touches a drift's range isn't explained by it" {
 }
 
 test "the text names the first wrong stage, and gives each stage its own verdict" {
-  right = stage_of("+", "+", point_per_token("+"))
+  right = copy_of("+")
   chain = [
     right,
     Stage { ..right, name: "lower", entries: [] },

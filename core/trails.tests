@@ -1,4 +1,4 @@
-import ../tests/helpers { at, point_per_token, span, stage_of }
+import ../tests/helpers { at, copy_of, point_per_token, span, stage_of }
 import ./chains { Chain }
 import ./lexer { simple_tokens }
 import ./mapping { Entry }
@@ -72,8 +72,6 @@ test "a name may be part of a longer word only where it already was" {
   copy_run = stage_of("abc", "abc", [Entry.copied(at(1, 1), at(1, 4), at(1, 1))])
   expect Chain([copy_run, Stage { ..pick, input_tokens: simple_tokens(" b ") }]).verify().is_clean()
 }
-
-fn copy_of(text: Str) -> Stage { stage_of(text, text, point_per_token(text)) }
 
 test "a trail that breaks is listed at that stage alone, however far back it is" {
   var chain = List.filled(4, copy_of("a b"))

@@ -1,10 +1,9 @@
 // Reads and checks the map of a minified bundle, of a million segments and 5,000 sources, and then
 // smaller ones that are wrong. Each has to end within a limit.
 
-import json
 import tasks
 import ../mapcheck { Report, StageReport, read_source_map, simple_tokens, verify }
-import ../tests/helpers { add_number, has_one_drift }
+import ../tests/helpers { add_number, has_one_drift, map_of }
 import ./timing { argument_or, expect_report }
 
 // A right map needs a tenth of this or less.
@@ -15,11 +14,10 @@ const source_count = 5000
 // Each line of a source, such as `v0042 = price + 1`, becomes `a=b+1 `, with five segments.
 data Bundle { map: Text, output: Text }
 
-fn minified(lines: Size, source_header: Str, output_header: Str) -> Bundle {
-  var sources = List<Text>(), contents = List<Text>(), names: List<Text> = ["price"]
+fn minified_bundle(lines: Size, source_header: Str, output_header: Str) -> Bundle {
+  var contents = List<Text>(), names: List<Text> = ["price"]
   var mappings = ""
   for index in 0..source_count {
-    sources.push("src/{index}.js")
     names.push("v{index.zero_pad(4)}")
     contents.push(source_header + "{names[index + 1]} = price + 1\n".repeat(lines))
     for line in 0..lines {
@@ -40,13 +38,7 @@ fn minified(lines: Size, source_header: Str, output_header: Str) -> Bundle {
     }
   }
 
-  map = json.object()
-    .int("version", 3)
-    .texts("sources", sources)
-    .texts("sourcesContent", contents)
-    .texts("names", names)
-    .text("mappings", mappings)
-    .finish()
+  map = map_of(contents, mappings, names)
   Bundle { map, output: output_header + "a=b+1 ".repeat(lines * source_count) }
 }
 
@@ -74,9 +66,9 @@ fn main() {
 
   check(
     "a right map",
-    minified(40, "", ""),
+    minified_bundle(40, "", ""),
     report => report.is_clean() and report.anchor_count == 600_000,
   )
-  check("a header in the output", minified(lines, "", "\n\n"), has_one_drift)
-  check("a header in each source", minified(lines, "\n\n", ""), has_one_drift)
+  check("a header in the output", minified_bundle(lines, "", "\n\n"), has_one_drift)
+  check("a header in each source", minified_bundle(lines, "\n\n", ""), has_one_drift)
 }

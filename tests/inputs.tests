@@ -3,7 +3,7 @@
 import ../mapcheck {
   Chain, Entry, InputLabel, InvalidStage, Position, Rename, Stage, Token, verify,
 }
-import ./helpers { at, bundle_of, name_token, point_per_token, span, stage_of }
+import ./helpers { at, bundle_of, copy_of, name_token, point_per_token, span, stage_of }
 
 fn point_in(input: Int, start: Position, source: Position) -> Entry {
   Entry { start, source, input }
@@ -96,7 +96,7 @@ test "only the first stage may have more or fewer inputs than one" {
 }
 
 test "an input that `inputs` would hide is refused" {
-  old_style = stage_of("x", "x", point_per_token("x"))
+  old_style = copy_of("x")
   inputs = bundle_of(["x"], "", []).inputs
   stage =
     each(Stage { ..old_style, inputs, input: "" }, Stage { ..old_style, inputs, input_tokens: [] })

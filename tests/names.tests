@@ -1,8 +1,11 @@
 // An entry's name stands for a rename of one token.
 
 import random
-import ../mapcheck { Entry, Stage, StageReport, Token, verify }
-import ./helpers { at, bundle_of, has_one_drift, point_per_token, span, stage_of }
+import ../mapcheck { Entry, Stage, Token, verify }
+import ./helpers {
+  at, broken_pieces, bundle_of, copy_of, drifts_of, has_one_drift, point_per_token, report_of, span,
+  stage_of,
+}
 
 // A point from a column of the first line to another, with the name that has this index.
 fn named(start: Int, source: Int, name: Int = 0) -> Entry {
@@ -12,8 +15,6 @@ fn named(start: Int, source: Int, name: Int = 0) -> Entry {
 fn with_total(input: Str, output: Str, entries: [Entry]) -> Stage {
   Stage { ..stage_of(input, output, entries), names: ["total"] }
 }
-
-fn report_of(stage: Stage) -> StageReport { verify([stage]).stages[0] }
 
 fn failing_columns(stage: Stage) -> List<Int> {
   report_of(stage).wrong_origins.map(wrong => wrong.anchor.start.column)
@@ -88,8 +89,6 @@ test "a name only counts if its entry wins" {
   expect report.wrong_origins.size == 1 and report.bad_entries == []
 }
 
-fn copy_of(text: Str) -> Stage { stage_of(text, text, point_per_token(text)) }
-
 test "a trail is followed through names" {
   second = Stage { ..stage_of("a", "b", [named(1, 1)]), names: ["a"] }
   expect verify([with_total("total", "a", [named(1, 1)]), second, copy_of("b")]).is_clean()
@@ -98,7 +97,7 @@ test "a trail is followed through names" {
 }
 
 // A template fills `total` in between two quotes, and knows none of its output as a name.
-fn template(ends: [Int]) -> Stage {
+fn quoted_total(ends: [Int]) -> Stage {
   Stage {
     ..with_total("' total", "'ab'", [
       Entry.point(at(1, 1), at(1, 1)),
@@ -112,13 +111,9 @@ fn template(ends: [Int]) -> Stage {
   }
 }
 
-fn broken_pieces(chain: [Stage]) -> List<Text> {
-  verify(chain).stages[0].broken_trails.map(trail => trail.wrong_origin.anchor.preview)
-}
-
 test "a name counts for a piece that's just its token" {
-  expect verify([template([0, 1, 3, 4]), copy_of("'ab'")]).is_clean()
-  expect broken_pieces([template([0, 1, 2, 3, 4]), copy_of("'ab'")]) == ["b"]
+  expect verify([quoted_total([0, 1, 3, 4]), copy_of("'ab'")]).is_clean()
+  expect broken_pieces([quoted_total([0, 1, 2, 3, 4]), copy_of("'ab'")]) == ["b"]
 }
 
 test "a name doesn't count for part of its token, or for more than it" {
@@ -131,28 +126,25 @@ test "a name doesn't count for part of its token, or for more than it" {
     output_tokens: [Token { span: span(0, output.size), kind: :name }],
   }
 
-  expect broken_pieces([template([1, 3]), pick]) == [output]
+  expect broken_pieces([quoted_total([1, 3]), pick]) == [output]
 }
 
-fn drifts_of(input: Str, output: Str) -> List<Text> {
-  stage = Stage {
-    ..stage_of(input, output, [named(1, 1), named(3, 9, 1)]),
-    names: ["total", "price"],
-  }
-
-  report_of(stage).drifts.map(drift => "{drift.failures}: {drift.correction}")
+// Its entries are right if `total   price` becomes `a b`.
+fn with_two_names(input: Str, output: Str) -> Stage {
+  Stage { ..stage_of(input, output, [named(1, 1), named(3, 9, 1)]), names: ["total", "price"] }
 }
 
 test "a drift on either side is found where names do all the renaming" {
   input = each("total   price", "'total' \"price\"")
-  expect drifts_of("\n\n{input}", "a b") == ["2: move the source positions 2 lines down"]
-  expect drifts_of(input, "\n\n a b")
+  expect drifts_of(with_two_names("\n\n{input}", "a b"))
+    == ["2: move the source positions 2 lines down"]
+  expect drifts_of(with_two_names(input, "\n\n a b"))
     == ["2: move the output positions 2 lines down and 1 column right"]
 }
 
 test "no correction relies on a name that wouldn't fit" {
-  expect drifts_of("\n\nprice   total", "a b") == []
-  expect drifts_of("price   total", "\n\na b") == []
+  expect drifts_of(with_two_names("\n\nprice   total", "a b")) == []
+  expect drifts_of(with_two_names("price   total", "\n\na b")) == []
 }
 
 test "a long header is measured, though every name is common and every token is renamed" {

@@ -1,31 +1,14 @@
 // Reads source maps and checks them, as a user would.
 
-import json
 import ../mapcheck {
   BadSegment, Chain, Entry, InputLabel, InvalidStage, Numbering, Stage, read_source_map,
   simple_tokens, verify,
 }
-import ./helpers { at, span }
-
-// The sources are named a.js, b.js and so on.
-fn map_of(sources: [Text], mappings: Str, names: [Text] = []) -> Text {
-  json.object()
-    .int("version", 3)
-    .texts("sources", ["a.js", "b.js"].first_items(sources.size).map(name => "{name}"))
-    .texts("sourcesContent", sources)
-    .texts("names", names)
-    .text("mappings", mappings)
-    .finish()
-}
+import ./helpers { at, drifts_of, findings, map_of, span }
 
 fn stage_from(map: Str, output: Str, supplied: [(Text, Text)] = []) -> Stage {
   read_source_map(map, Map.of_pairs(supplied))
     .stage("map", output, simple_tokens(output), source => simple_tokens(source.text))
-}
-
-// Every finding of a chain, other than the wrong origins that a drift explains.
-fn findings(chain: [Stage]) -> List<Text> {
-  verify(chain).text().lines().filter_map(line => line.strip_prefix("  ").map(text => "{text}"))
 }
 
 const minified =
@@ -85,10 +68,6 @@ test "a bundle's findings say which source" {
     "unmapped: `z` at 1:0",
     "bad entry: entry 2, from 1:0 to source 2:0 in a.js: its source is out of bounds",
   ]
-}
-
-fn drifts_of(stage: Stage) -> List<Text> {
-  verify([stage]).stages[0].drifts.map(drift => "{drift.failures}: {drift.correction}")
 }
 
 test "a bundle's header is one drift" {

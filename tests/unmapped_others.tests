@@ -1,11 +1,10 @@
 // Stages that may leave their keywords, marks and comments unmapped.
 
-import json
 import ../mapcheck { Chain, Entry, Numbering, Stage, Token, read_source_map, simple_tokens, verify }
-import ./helpers { at, span, stage_of }
+import ./helpers { at, drifts_of, findings, map_of, report_of, span, stage_of }
 
 // The simple tokens, but a comment that begins the text is one token.
-fn tokens_of(text: Str) -> List<Token> {
+fn tokens_with_comment(text: Str) -> List<Token> {
   end = if text.starts_with("//") {
     text.find_or_end('\n')
   } else {
@@ -18,23 +17,13 @@ fn tokens_of(text: Str) -> List<Token> {
 }
 
 fn translated(source: Str, mappings: Str, output: Str) -> Stage {
-  map = json.object()
-    .int("version", 3)
-    .texts("sources", ["a.js"])
-    .texts("sourcesContent", ["{source}"])
-    .text("mappings", mappings)
-    .finish()
-  read_source_map(map).stage("map", output, tokens_of(output), input => tokens_of(input.text))
+  read_source_map(map_of(["{source}"], mappings))
+    .stage("map", output, tokens_with_comment(output), input => tokens_with_comment(input.text))
 }
 
-fn copied(source: Str, mappings: Str) -> Stage { translated(source, mappings, source) }
+fn unchanged(source: Str, mappings: Str) -> Stage { translated(source, mappings, source) }
 
 fn lenient(stage: Stage) -> Stage { Stage { ..stage, allows_unmapped_others: true } }
-
-// Every finding of a chain, other than the wrong origins that a drift explains.
-fn findings(chain: [Stage]) -> List<Text> {
-  verify(chain).text().lines().filter_map(line => line.strip_prefix("  ").map(text => "{text}"))
-}
 
 fn stretches(stage: Stage) -> List<Text> {
   verify([stage]).stages[0].unmapped.map(each => stage.output[each.span.start..each.span.end])
@@ -44,7 +33,7 @@ const branch = "a\nelse b\n}"
 const commented = "/* x\ny */\na"
 
 test "a keyword and a bracket need no origin once the setting is on" {
-  stage = copied(branch, "AAAA;KACK")
+  stage = unchanged(branch, "AAAA;KACK")
   expect findings([stage]) == ["unmapped: `else` at 1:0", "unmapped: `}` at 2:0"]
   report = verify([lenient(stage)])
   expect report.is_clean() and report.stages[0].anchor_count == 2
@@ -52,13 +41,13 @@ test "a keyword and a bracket need no origin once the setting is on" {
 
 test "a trace is the same either way" {
   chain =
-    Chain([Stage { ..copied(branch, "AAAA;KACK"), allows_unmapped_others: each(true, false) }])
+    Chain([Stage { ..unchanged(branch, "AAAA;KACK"), allows_unmapped_others: each(true, false) }])
   expect chain.trace(at(1, 5)) == :source(at(1, 5))
   expect chain.trace(at(1, 0)) == :lost(0, at(1, 0))
 }
 
 test "a comment's later lines need no origin, if it's a token" {
-  stage = copied(commented, "AAAA;;AAEA")
+  stage = unchanged(commented, "AAAA;;AAEA")
   expect findings([stage]) == ["unmapped: `y */` at 1:0"]
   report = verify([lenient(stage)])
   expect report.is_clean() and report.stages[0].anchor_count == 1
@@ -68,13 +57,13 @@ test "a comment's later lines need no origin, if it's a token" {
 }
 
 test "a literal's later lines still need an origin" {
-  var stage = lenient(copied(commented, "AAAA;;AAEA"))
+  var stage = lenient(unchanged(commented, "AAAA;;AAEA"))
   stage.output_tokens[0].kind = :literal
   expect findings([stage]) == ["unmapped: `y */` at 1:0"]
 }
 
 test "a stretch may have marks in the middle, but not at its ends" {
-  stage = copied("(a, b);", "")
+  stage = unchanged("(a, b);", "")
   wrong: List<Text> = [
     "wrong origin: `a` at 0:1 has no entry",
     "wrong origin: `b` at 0:4 has no entry",
@@ -84,25 +73,25 @@ test "a stretch may have marks in the middle, but not at its ends" {
 }
 
 test "a mark that's mapped or generated still divides two stretches" {
-  expect stretches(lenient(copied("(a, b);", "EAAE,C"))) == ["a", "b"]
-  expect stretches(lenient(Stage { ..copied("(a, b);", ""), generated: [span(2, 3)] }))
+  expect stretches(lenient(unchanged("(a, b);", "EAAE,C"))) == ["a", "b"]
+  expect stretches(lenient(Stage { ..unchanged("(a, b);", ""), generated: [span(2, 3)] }))
     == ["a", "b"]
 }
 
 test "a mark's entry may still be bad, or have no source" {
-  expect findings([lenient(copied("a + b", "AAAA,EASA,EATI"))])
+  expect findings([lenient(unchanged("a + b", "AAAA,EASA,EATI"))])
     == ["bad entry: entry 1, from 0:2 to source 9:0: its source is out of bounds"]
 
-  sourceless = lenient(copied("a + b", "AAAA,E,EAAI"))
+  sourceless = lenient(unchanged("a + b", "AAAA,E,EAAI"))
   expect findings([sourceless]) == []
   expect sourceless.sourceless_spans() == [span(2, 4)]
 }
 
 test "a header is still a drift" {
-  stage = lenient(translated(branch, "AAAA;KACK", "// hi\n{branch}"))
-  report = verify([Stage { ..stage, generated: [span(0, 6)] }]).stages[0]
-  expect report.drifts.map(drift => "{drift.failures}: {drift.correction}")
-    == ["2: move the output positions 1 line down"]
+  var stage = lenient(translated(branch, "AAAA;KACK", "// hi\n{branch}"))
+  stage.generated = [span(0, 6)]
+  expect drifts_of(stage) == ["2: move the output positions 1 line down"]
+  report = report_of(stage)
   expect report.bad_entries.map(bad => (bad.index, bad.fault)) == [(1, :out_of_bounds(:start))]
   expect report.unmapped.map(stretch => (stretch.start, stretch.span)) == [(at(1, 0), span(6, 14))]
 }
@@ -111,12 +100,12 @@ test "the setting works in any numbering, and for characters of several bytes" (
   numbering: Numbering,
 ) {
   text = "/*😀\r\n€*/é,€/"
-  stage = Stage { ..stage_of(text, text, []), output_tokens: tokens_of(text), numbering }
+  stage = Stage { ..stage_of(text, text, []), output_tokens: tokens_with_comment(text), numbering }
   expect stretches(lenient(stage)) == ["é,€"]
 }
 
 test "each stage has its own setting" {
-  compiler = copied(commented, "AAAA;;AAEA")
+  compiler = unchanged(commented, "AAAA;;AAEA")
   minifier = translated(commented, "AAEA", "a")
   chain = Chain([lenient(compiler), minifier])
   expect chain.verify().is_clean() and chain.trace(at(0, 0)) == :source(at(2, 0))
@@ -130,24 +119,25 @@ test "each stage has its own setting" {
 fn branch_minifier() -> Stage { translated(branch, "AAAA,EACA,KAAK,CACL", "a else b}") }
 
 test "a later stage that needs an origin for a keyword doesn't lose it unreported" {
-  compiler = lenient(copied(branch, "AAAA;KACK"))
+  compiler = lenient(unchanged(branch, "AAAA;KACK"))
   expect verify([compiler, branch_minifier()]).first_wrong_stage() == 1
   expect findings([compiler, branch_minifier()])
     == ["unmapped: `else` at 0:2", "unmapped: `}` at 0:8"]
   expect findings([compiler, lenient(branch_minifier())]) == []
-  expect findings([lenient(copied(branch, "AAAA;AACA,KAAK;AACL")), branch_minifier()]) == []
+  expect findings([lenient(unchanged(branch, "AAAA;AACA,KAAK;AACL")), branch_minifier()]) == []
 }
 
 test "a mark that leads to unmapped white space is passed on to the stage that needs it" {
-  first = copied("a\n ", "AAAA")
+  first = unchanged("a\n ", "AAAA")
   second = lenient(translated("a\n ", "AAAA,CACA", "a;"))
   expect findings([first, second]) == []
-  expect verify([first, second, copied("a;", "AAAA,CAAC")]).stages.map(stage => stage.unmapped.size)
+  expect verify([first, second, unchanged("a;", "AAAA,CAAC")]).stages
+      .map(stage => stage.unmapped.size)
     == [0, 0, 1]
 }
 
 test "a later stage's name isn't hidden by an earlier stage that calls it something else" {
-  var compiler = lenient(copied("a\nb", "AAAA"))
+  var compiler = lenient(unchanged("a\nb", "AAAA"))
   compiler.output_tokens[1].kind = :other
   minifier = Stage {
     ..translated("a\nb", "AAAA,EACA", "a b"),
