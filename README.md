@@ -222,4 +222,4 @@ The proofs don't cover running out of memory, or how long a call takes. They ass
 - **How `simple_tokens` splits a text,** and what the shorthands for an `Entry` or a `Numbering` make.
 - **Speed,** by [test/large.stet](test/large.stet) and [test/large_map.stet](test/large_map.stet), and by [test/growth.stet](test/growth.stet), which limits the time for inputs that repeat or overlap, for many inputs, and for huge names and tokens that many entries lead to.
 
-[tests/generated.tests](tests/generated.tests) also checks the rules themselves. It runs a made-up translator and made-up templates, whose right chains have to be clean, then spoils the entries and compares reports and traces with a separate [plain model](core/model.tests). Its texts come in every numbering, with characters of several bytes, every kind of line end and tokens of several lines. Its templates have tags of five styles, and may generate values. Its stages may have names, several inputs and entries with no source, and may allow unmapped others.
+The tests in [tests/properties](tests/properties) also check the rules themselves. They run a made-up translator and made-up templates, whose right chains have to be clean, then spoil the entries and compare reports and traces with a separate [plain model](core/model.tests). Its texts come in every numbering, with characters of several bytes, every kind of line end and tokens of several lines. Its templates have tags of five styles, and may generate values. Its stages may have names, several inputs and entries with no source, and may allow unmapped others.
