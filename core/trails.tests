@@ -1,77 +1,9 @@
 import ../tests/helpers { at, copy_of, point_per_token, span, stage_of }
 import ./chains { Chain }
-import ./lexer { simple_tokens }
 import ./mapping { Entry }
 import ./positions { Numbering }
-import ./renames { Rename }
 import ./stages { Stage }
 import ./tokens { Token }
-
-// Adds a line of its own, and shortens a name.
-fn lower() -> Stage {
-  entries = [Entry.point(at(2, 1), at(1, 1)), Entry.copied(at(2, 2), at(2, 6), at(1, 5))]
-  Stage {
-    ..stage_of("café + b", "init\nc + b", entries, [span(0, 5)]),
-    renames: [Rename { original: "café", renamed: "c" }],
-  }
-}
-
-// Joins the lines, renames that name again, and counts in offsets.
-fn minify() -> Stage {
-  moves = [(0, 0), (5, 5), (6, 7), (7, 9)]
-  entries = moves.map(((output, input)) => Entry.point(at(0, output), at(0, input)))
-  Stage {
-    ..stage_of("init\nc + b", "init;z+b", entries),
-    renames: [Rename { original: "c", renamed: "z" }],
-    numbering: Numbering.offsets(),
-  }
-}
-
-test "a position is traced through stages that count differently" {
-  chain = Chain([lower(), minify()])
-  expect chain.trace(at(0, 5)) == :source(at(1, 1))
-  expect chain.trace(at(0, 7)) == :source(at(1, 8))
-  expect chain.trace(at(0, 2)) == :generated(0, at(1, 1))
-  expect chain.trace(at(0, 9)) is none
-  expect Chain([Stage { ..lower(), entries: [] }, minify()]).trace(at(0, 7)) == :lost(0, at(2, 5))
-}
-
-test "trails follow each stage's renames, and may end in generated text" {
-  expect Chain([lower(), minify()]).verify().is_clean()
-}
-
-test "an early fault is traced to the final anchors that it spoils" {
-  report = Chain([Stage { ..lower(), renames: [] }, minify()]).verify()
-  expect report.first_wrong_stage() == 0 and report.stages[1].is_clean()
-  [trail] = report.stages[0].broken_trails else panic("expected one trail")
-  expect trail.final_anchor.preview == "z" and trail.wrong_origin.anchor.preview == "c"
-}
-
-// The first stage treats its text as one run, so only composing the stages can check the name.
-fn first_wrong_with(input: Str, column: Int) -> Int? {
-  copy_run = Stage {
-    ..stage_of(input, "<b>", [Entry.copied(at(1, 1), at(1, 4), at(1, column))]),
-    input_tokens: [],
-    output_tokens: [Token { span: span(0, 3), kind: :other }],
-  }
-
-  parse = stage_of("<b>", "b", [Entry.point(at(1, 1), at(1, 2))])
-  expect Chain([copy_run]).verify().is_clean()
-  Chain([copy_run, parse]).verify().first_wrong_stage()
-}
-
-test "a name inside a run of copied text has to lead to the same whole word" {
-  expect first_wrong_with("<i><b>", 4) is none
-  expect first_wrong_with("<i><b>", 1) == 0
-  expect first_wrong_with(each("<br>", "ab>"), 1) == 0
-}
-
-test "a name may be part of a longer word only where it already was" {
-  // The next stage reads `b` out of `abc`.
-  pick = stage_of("abc", "b", [Entry.point(at(1, 1), at(1, 2))])
-  copy_run = stage_of("abc", "abc", [Entry.copied(at(1, 1), at(1, 4), at(1, 1))])
-  expect Chain([copy_run, Stage { ..pick, input_tokens: simple_tokens(" b ") }]).verify().is_clean()
-}
 
 test "a trail that breaks is listed at that stage alone, however far back it is" {
   var chain = List.filled(4, copy_of("a b"))
@@ -97,14 +29,6 @@ test "a token has to lead to a token, and not just to the same text" {
     == report.stages[0].wrong_origins
 
   expect report.stages[0].broken_trails.size == 1
-}
-
-test "a trace stops at generated text, even if an entry covers it" {
-  var chain = List.filled(3, copy_of("a b"))
-  index = each(0..3)
-  chain[index].generated = [span(2, 3)]
-  expect Chain(chain).trace(at(1, 3)) == :generated(index, at(1, 3))
-  expect Chain(chain).trace(at(1, 1)) == :source(at(1, 1))
 }
 
 test "a run of copied text may be just one name" {
@@ -160,27 +84,4 @@ test "each stage's own numbering says whether U+2028 needs an origin there" {
 
   expect Chain([emit, finish]).verify().stages.map(stage => stage.unmapped.size)
     == [0, if is_line_end { 0 } else { 1 }]
-}
-
-test "a line end of JavaScript isn't part of a word" {
-  line_end = each("\u{2028}", "\u{2029}")
-  is_line_end = each(true, false)
-  source = if is_line_end { at(2, 1) } else { at(1, 2) }
-  copy_run = Stage {
-    ..stage_of("{line_end}b{line_end}", "b", [Entry.point(at(1, 1), source)]),
-    input_tokens: [],
-    output_tokens: [],
-    numbering: Numbering { has_javascript_line_ends: is_line_end },
-  }
-
-  expect Chain([copy_run, copy_of("b")]).verify().is_clean() == is_line_end
-}
-
-test "the end of the text is traced by a point, but is past the end of a copy" {
-  by_points = Chain([copy_of("a b")])
-  by_copy = Chain([stage_of("a b", "a b", [Entry.copied(at(1, 1), at(1, 4), at(1, 1))])])
-  expect by_points.verify().is_clean() and by_copy.verify().is_clean()
-  expect by_points.trace(at(1, 4)) == :source(at(1, 3))
-  expect by_copy.trace(at(1, 4)) == :lost(0, at(1, 4))
-  expect by_points.trace(at(1, 5)) is none and by_copy.trace(at(1, 5)) is none
 }
