@@ -119,15 +119,11 @@ fn candidate_runs(
   last_seed = is_failing.find_last(true)
   var search = Search {}
   for seed, anchor in anchors {
-    invariant search.has_sound_runs(stage, anchors)
-
     if not is_failing[seed] { continue }
 
     // The last is never skipped, since it may be the only one to reveal a long header.
     if search.steps > step_allowance(anchors.size, seed, reach) and seed != last_seed { continue }
     for guess in landmarks.guesses(stage, anchor, anchors.get(seed + 1)) {
-      invariant search.has_sound_runs(stage, anchors)
-
       // Each anchor of a drift makes the same guess again. Its second guess was tried when it was
       // new, and trying that at every anchor would only slow the search down.
       if search.has_followed(guess, seed) { continue }

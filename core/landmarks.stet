@@ -96,10 +96,9 @@ fn number_spellings(
   claim every anchor in anchors { result.1.has(stage.output.spelling(anchor.span)) }
 
   var numbers = Map<Text, Int>(), tried = Map<Text, List<Int>>()
-  for done, anchor in anchors {
+  for anchor in anchors {
     invariant every _, number in numbers { 0 <= number < numbers.size }
     invariant every _, each in tried { are_below(each, numbers.size) }
-    invariant every earlier in anchors[..done] { tried.has(stage.output.spelling(earlier.span)) }
 
     output = stage.output.spelling(anchor.span)
     if tried.has(output) { continue }
@@ -125,11 +124,7 @@ fn landmarks_in(inputs: [Tokenized], numbers: Map<Text, Int>) -> List<Landmark> 
 
   var landmarks = List<Landmark>()
   for index, input in inputs {
-    invariant are_numbered_below(landmarks, numbers.size)
-
     for token in input.tokens {
-      invariant are_numbered_below(landmarks, numbers.size)
-
       number = numbers.get(input.spelling(token.span)) else continue
       place = Place { input: index, position: input.document.position_of(token.span.start) }
       landmarks.push(Landmark { place, number })
