@@ -144,9 +144,9 @@ fn input_places(landmarks: [Landmark], spelling_count: Size) -> List<List<Place>
 }
 
 // Finding every output position that leads to a landmark would take quadratic time where copies
-// overlap. So a spelling gets the only way to it if there is one, which reveals a drift anywhere in
-// a copy. The others get the extents whose first or last landmark they are, which reveals a drift
-// that takes in either end of one.
+// overlap, so each spelling gets just some. If the inputs have it once, and there's only one way to
+// it, it gets that position, which reveals a drift anywhere in a copy. Otherwise it gets one from
+// each extent whose first or last landmark it is, which reveals a drift at either end of that.
 fn output_positions(
   landmarks: [Landmark],
   in_input: [List<Place>],
